@@ -1,0 +1,39 @@
+# Notes
+
+## Open questions
+The brief leaves these open. Each has the answer that the app gives today.
+
+- **Is the end date itself covered?** Yes. An exception applies through the whole of its end date, by the server's time zone, and not a day longer.
+- **Does an exception for a stand-in cover just the absence that prompted it?** No. The brief ties it to one person and one pair, so it covers that person for that pair in every absence, and also if they come to hold both duties every day. The auditor is told so before recording it.
+- **Is there a longest exception?** No. The brief gives none.
+- **Can someone have different stand-ins for different duties?** No. Each person names one stand-in, or nobody, and the stand-in inherits all of their own duties.
+- **Who audits the auditors?** Each other. Auditors have forms too, and none can decide on an exception for themselves.
+- **May employees see the forbidden pairs, or who has named them?** No. The first would tempt them to leave a duty out, and the second is part of someone else's form.
+
+## Rules that must always hold
+
+### Who may see and do what
+- **A visitor** can only sign in, or choose a password by a mailed link. Everyone joins by invitation.
+- **An employee** sees the list of duties, their colleagues' names and job titles, and their own form, which they can send again at any time. They see nobody else's form, and no pair, case or exception.
+- **An auditor** also lists duties and forbidden pairs, reads every form, sees the cases, records and withdraws exceptions, and invites and disables employees.
+- **A lead auditor** is an auditor who also gives out roles.
+
+### Forms
+- Only I can fill in or change my form. An auditor can't, and nobody can delete it.
+- What I sent before is kept as I sent it.
+- No other employee can find out what's on my form.
+- I can't be my own stand-in.
+
+### Cases
+- If I hold both duties of a forbidden pair, the auditor sees a case.
+- If one colleague's absence would leave me holding both, the auditor sees a case that names that colleague.
+- There are no other cases. In particular, a stand-in inherits only the absent person's own duties, and never those that the absent person covers for others.
+- Only an auditor can change the duties or the pairs.
+
+### Exceptions
+- An exception applies to one person and one pair, until its end date. It doesn't pass to that person's stand-in.
+- Only an auditor can record or withdraw one, in their own name, and never for themselves.
+- An exception is never backdated, rewritten or deleted. It can only be withdrawn or replaced, once.
+- A person has at most one exception in force for a pair.
+
+## Other rules
