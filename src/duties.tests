@@ -1,7 +1,8 @@
 import test_tabs { css }
 import server/scenarios { anonymous }
-import ./account { joined, signed_in }
+import ./account { signed_in }
 import ./main { play }
+import ./people { employee }
 
 test "an auditor lists a duty, but not twice" with scenarios, test_tabs {
   play(() => {
@@ -22,7 +23,7 @@ test "an auditor lists a duty, but not twice" with scenarios, test_tabs {
 test "an employee or a visitor can't add a duty" with scenarios {
   play(() => {
     adding = Server.duties.add(Wording { name: "Open the mail", area: "Receipts" })
-    expect joined("ann").send(adding) fails e and e.kind is :forbidden
+    expect employee("ann").send(adding) fails e and e.kind is :forbidden
     expect anonymous().send(adding) fails e and e.kind is :signed_out
   })
 }
