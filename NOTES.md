@@ -37,3 +37,4 @@ The brief leaves these open. Each has the answer that the app gives today.
 - A person has at most one exception in force for a pair.
 
 ## Other rules
+- Two people in the office can't have the same name, since stand-ins are picked by name. The first lead auditor is called "Lead auditor" until they change that under People.

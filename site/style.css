@@ -36,3 +36,5 @@
 /* What several screens share */
 .two-lines { display: grid; gap: 0.1rem }
 .two-lines small { color: var(--muted-foreground); font-weight: normal }
+.two-lines strong { font-weight: 550 }
+.person { display: inline-flex; align-items: center; gap: 0.6rem }

@@ -4,6 +4,7 @@ import server/two_worlds
 import ./account { signed_in }
 import ./main { play }
 import ./people { employee, invited }
+import ./state { Profile }
 
 // This fails if a user can see or change what's another's, or use what's only for staff. It finds
 // each export by itself, so keep it when you replace the example. If the app is meant to share
@@ -23,8 +24,12 @@ test "only staff can tell what a member's email address is" with scenarios {
     _ = worlds.secretly_either(
       owner: admin,
       outsiders: [bo, anonymous()],
-      () => admin.post_call(Server.people.invite("Ann", "ann@example.com", :employee)),
-      () => admin.post_call(Server.people.invite("Ann", "amy@example.com", :employee)),
+      () => admin.post_call(
+        Server.people.invite(Profile { name: "Ann" }, "ann@example.com", :employee)
+      ),
+      () => admin.post_call(
+        Server.people.invite(Profile { name: "Ann" }, "amy@example.com", :employee)
+      ),
     )
   })
 }
@@ -32,7 +37,7 @@ test "only staff can tell what a member's email address is" with scenarios {
 // List what a lower role may use after `except`, so that a route that's added later is refused too.
 const only_for_admins = """
   /_calls/people/* except /_calls/people/list /_calls/people/invite /_calls/people/withdraw
-  /_calls/people/set_disabled
+  /_calls/people/set_disabled /_calls/people/rename
   """
 
 // This is called for each of two users, on one server. If the test can't make an export work, it

@@ -1,20 +1,15 @@
 // Signing in, and a user's own account.
 import server/backend { Password, Session, User }
 import ./roles
-import ./roles { Role }
 import ./state { database, State }
-
-pub type UserName = state.UserName
-
-pub fn name_of(db: State, user_id: Str) -> Text { db.names.get(user_id) else "" }
 
 pub data Me { name: Text, is_auditor: Bool, is_lead: Bool }
 
 export query me(user: User, db: State) -> Me {
   Me {
-    name: name_of(db, user.id),
+    name: db.person(user.id).profile.name,
     is_auditor: roles.is_auditor(user.role),
-    is_lead: user.role >= Role.lead_auditor.rank(),
+    is_lead: roles.is_lead(user.role),
   }
 }
 

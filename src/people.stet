@@ -1,79 +1,104 @@
-// What staff and admins do to other people's accounts. Each can change those of a lower rank, and
-// admins can also demote or disable each other. Nobody can change their own, so an admin is always
-// left.
+// What auditors do to people's accounts. An auditor looks after employees' accounts, and a lead
+// auditor after everyone else's. Nobody can demote or disable themselves, so a lead is always left.
 //
-// Nothing here sets a password or an address, since whoever can do that can sign in as anyone, and
-// read what's private to them. People choose their own passwords, by a link that's mailed to them.
+// Nothing here sets a password or an address, since whoever can do that could sign in as anyone and
+// send their form. People choose their own passwords, by a link that's mailed to them.
+import calls { Edit }
+import unicode
 import server/backend { After, Staff, Tx }
 import server/members
 import server/password_reset
-import ./account
-import ./account { UserName }
+import ./access
 import ./account_mail
 import ./roles
 import ./roles { Role }
-import ./state { database, State }
+import ./state { database, Person, Profile, State }
 
-// If the role went to whoever joined first, a stranger could take over a new server. If no admin
-// can sign in, a new ADMIN_EMAIL adds another, who can then disable the old ones.
-pub fn add_first_admin() {
+// If the role went to whoever came first, a stranger could take over a new server. If no lead
+// auditor can sign in, a new ADMIN_EMAIL adds another, who can then disable the old ones.
+pub fn add_first_lead() {
   members.add_admin_from_env_with(
     "ADMIN_EMAIL",
     "ADMIN_PASSWORD",
     database,
     Role.lead_auditor.rank(),
-    (draft, admin) => { draft.state.names.insert(admin.id, "Admin") },
+    (draft, lead) => {
+      draft.state.people.insert(lead.id, Person { profile: Profile { name: "Lead auditor" } })
+    },
   )
 }
 
-pub data Person {
+pub type Status = active | invited | disabled
+
+pub data Account {
   key id: Text,
-  name: Text,
+  profile: Profile,
   email: Text,
   role: Role,
-  is_invited: Bool,
-  is_disabled: Bool,
-  may_change: Bool,
+  status: Status,
+  may_manage: Bool,
+  may_rename: Bool,
 }
 
-export query list(staff: Staff) -> List<Person> {
-  database.members().list().items.map(member => Person {
+export query list(staff: Staff) -> List<Account> {
+  database.members().list().items.map(member => Account {
     id: member.id,
-    name: account.name_of(database.state(), member.id),
+    profile: database.state().person(member.id).profile,
     email: member.name,
     role: roles.with_rank(member.role),
-    is_invited: member.invited,
-    is_disabled: member.disabled,
-    may_change: member.role < staff.role
-      or (member.role == staff.role
-        and staff.role >= Role.lead_auditor.rank()
-        and member.id != staff.id),
+    status: if member.disabled { :disabled } else if member.invited { :invited } else { :active },
+    may_manage: access.may_manage(staff, member),
+    may_rename: access.may_rename(staff, member),
   })
 }
 
-// Adds a member, and mails them a link. Until they've used it, inviting them again sends a new one.
+// Adds someone, and mails them a link. Until they've used it, inviting them again sends a new one.
 // Checking the mail settings needs a port, which a transaction can't use. So this returns `After`,
 // and Invitation's `save` is the transaction.
-export mutation invite(_: Staff, name: UserName, email: Text, role: Role) -> After<Invitation, ()> {
+export mutation invite(
+  _: Staff,
+  profile: Profile,
+  email: Text,
+  role: Role,
+) -> After<Invitation, ()> {
   account_mail.check_can_send()
-  After(Invitation { name, email, role })
+  After(Invitation { profile, email, role })
 }
 
-data Invitation { name: UserName, email: Text, role: Role }
+data Invitation { profile: Profile, email: Text, role: Role }
 
 Invitation is backend.Change {
   fn save(self, staff: Staff, edit db: State, edit tx: Tx) {
     if @role is not :employee { roles.check_is_lead(staff.role) }
     member = password_reset.invite(edit tx, @email, members.as_staff(staff), database)
     members.set_role(edit tx, member.id, @role.rank(), members.as_staff(staff), database)
-    db.names.put(member.id, @name)
+    save_person(edit db, member.id, Person { profile: @profile, has_left: member.disabled })
   }
 }
 
-// Removes someone who hasn't accepted, which ends their link and frees their address.
+// Removes the account of someone who hasn't accepted, which ends their link and frees their
+// address.
 export mutation withdraw(staff: Staff, edit db: State, edit tx: Tx, id: Text) {
   members.withdraw_invitation(edit tx, id, members.as_staff(staff), database)
-  db.names.remove(id)
+  save_person(edit db, id, Person { ..db.person(id), has_left: true })
+}
+
+export mutation rename(
+  staff: Staff,
+  edit db: State,
+  edit tx: Tx,
+  id: Text,
+  change: Edit<Profile>,
+) -> Profile {
+  member = tx.members.get(id) else fail calls.not_found("That account has been removed.")
+  if not access.may_rename(staff, member) {
+    fail calls.forbidden("Only a lead auditor can rename another auditor.")
+  }
+
+  person = db.person(id)
+  profile = change.over(person.profile)
+  save_person(edit db, id, Person { ..person, profile })
+  profile
 }
 
 export mutation set_role(staff: Staff, edit _db: State, edit tx: Tx, id: Text, role: Role) {
@@ -81,10 +106,10 @@ export mutation set_role(staff: Staff, edit _db: State, edit tx: Tx, id: Text, r
   members.set_role(edit tx, id, role.rank(), members.as_staff(staff), database)
 }
 
-// For someone who has left. They're signed out and can't sign in, and their rows stay.
+// For someone who has left. They're signed out and can't sign in, and their records stay.
 export mutation set_disabled(
   staff: Staff,
-  edit _db: State,
+  edit db: State,
   edit tx: Tx,
   id: Text,
   is_disabled: Bool,
@@ -94,4 +119,20 @@ export mutation set_disabled(
   } else {
     members.enable(edit tx, id, members.as_staff(staff), database)
   }
+
+  save_person(edit db, id, Person { ..db.person(id), has_left: is_disabled })
+}
+
+// People pick their stand-in by name, so no two in the office may share one.
+fn save_person(edit db: State, id: Str, person: Person) {
+  name = unicode.name_key(person.profile.name)
+  is_taken = db.people.all().to_list().any(((other_id, other)) => {
+    other_id != id and not other.has_left and unicode.name_key(other.profile.name) == name
+  })
+
+  if is_taken and not person.has_left {
+    fail calls.invalid("Someone else has that name. Add an initial to tell them apart.")
+  }
+
+  db.people.put(id, person)
 }

@@ -1,15 +1,15 @@
-import test_tabs { open_tab }
-import server/scenarios { TestClient, anonymous, checkpoint }
-import ./account { mailed_code, signed_in }
+import test_tabs { css }
+import server/scenarios { TestClient, anonymous, checkpoint, wait }
+import ./account { address, mailed_code, signed_in }
 import ./main { play }
 import ./people
 import ./reset
 import ./roles { Role }
 
-// Returns someone whom the admin has invited, and their account's id.
+// Returns someone whom the lead auditor has invited, and their account's id.
 pub fn invited(name: Str, role: Role = :employee) -> (TestClient, Text) {
   (admin, since) = (signed_in("admin"), checkpoint())
-  admin.send(Server.people.invite(name, "{name}@example.com", role))
+  admin.send(Server.people.invite(Profile { name }, address(name), role))
   anonymous().send(Server.reset.set_password(mailed_code(name, since), "a-password"))
   (signed_in(name), id_of(admin, name))
 }
@@ -18,41 +18,87 @@ pub fn employee(name: Str) -> TestClient { invited(name).0 }
 
 fn id_of(staff: TestClient, name: Str) -> Text {
   everyone = staff.send(Server.people.list())
-  copy (everyone.first_where(it => it.email == "{name}@example.com") else panic("not listed")).id
+  copy (everyone.first_where(it => it.email == address(name)) else panic("not listed")).id
 }
 
-test "an admin invites someone as staff, demotes them, and disables them"
+test "a lead invites someone as an auditor, demotes them, and marks them as having left"
     with scenarios, test_tabs {
   play(() => {
-    (office, since) = (signed_in("admin").open_tab("/account"), checkpoint())
-    office.click("People")
-    office.type("Their name", "ann")
+    (office, since) = (signed_in("admin").open_tab("/people"), checkpoint())
+    office.click("Invite someone")
+    office.type("Full name", "Ann Lee")
     office.type("Their email", "ann@example.com")
-    office.type("Their role", "auditor")
+    office.type("Their role", "Auditor")
     office.click("Invite")
+    expect office.texts(css("tbody .status")) == ["Invited", "Active"]
     anonymous().send(Server.reset.set_password(mailed_code("ann", since), "a-password"))
 
     ann = signed_in("ann")
     expect ann.send(Server.people.list()).size == 2
-    office.click("Make ann@example.com employee")
+    wait(3s)
+    office.click("Actions for Ann Lee")
+    office.click("Make employee")
     expect ann.send(Server.people.list()) fails e and e.kind is :forbidden
-    office.click("Disable ann@example.com")
+    office.click("Actions for Ann Lee")
+    office.click("Mark as having left")
+    office.click("Yes, they've left")
     expect ann.send(Server.people.list()) fails e and e.kind is :signed_out
+    expect office.texts(css("tbody .status")) == ["Has left", "Active"]
   })
 }
 
-test "staff can't give a role, or change their equals or an admin" with scenarios {
+test "a name can be corrected, but not to a colleague's" with scenarios, test_tabs {
+  play(() => {
+    _ = employee("Ann")
+    tab = signed_in("admin").open_tab("/people")
+    tab.click("Actions for Lead auditor")
+    tab.click("Edit name or job title")
+    tab.type("Full name", "ANN")
+    tab.click("Save")
+    expect tab.is_visible("Someone else has that name. Add an initial to tell them apart.")
+    tab.type("Full name", "Ida")
+    tab.click("Save")
+    expect tab.texts(css("tbody strong")) == ["Ann", "Ida"]
+  })
+}
+
+test "an invitation can be sent again, and one that's withdrawn frees its name" with scenarios {
+  play(() => {
+    (lead, ann) = (signed_in("admin"), Profile { name: "Ann" })
+    for _ in 0..2 {
+      lead.send(Server.people.invite(ann, "typo@example.com", :employee))
+    }
+
+    expect lead.send(Server.people.invite(ann, "ann@example.com", :employee)) fails _
+    lead.send(Server.people.withdraw(id_of(lead, "typo")))
+    lead.send(Server.people.invite(ann, "ann@example.com", :employee))
+    expect lead.send(Server.people.list()).size == 2
+  })
+}
+
+test "an auditor can't take over an account by inviting its owner again" with scenarios {
+  play(() => {
+    _ = employee("ann")
+    inviting = Server.people.invite(Profile { name: "Other" }, "ann@example.com", :employee)
+    expect signed_in("admin").send(inviting) fails _
+    expect signed_in("ann").send(Server.account.me()).name == "ann"
+  })
+}
+
+test "an auditor can't give a role, or change their equals or a lead" with scenarios {
   play(() => {
     ((ann, _), _) = (invited("ann", :auditor), invited("bo", :auditor))
-    inviting = Server.people.invite("cy", "cy@example.com", :auditor)
+    inviting = Server.people.invite(Profile { name: "cy" }, "cy@example.com", :auditor)
     expect ann.send(inviting) fails e and e.kind is :forbidden
     for person in ann.send(Server.people.list()) {
       expect ann.send(Server.people.set_disabled(person.id, true)) fails e and e.kind is :forbidden
+      renaming = Server.people.rename(person.id, Edit.of(person.profile, Profile { name: "Other" }))
+      expect (ann.send(renaming) fails _) == (person.email != "ann@example.com")
     }
   })
 }
 
-test "an admin can disable another, even the first, but not themselves" with scenarios {
+test "a lead can disable another, even the first, but not themselves" with scenarios {
   play(() => {
     ((ann, ann_id), first) = (invited("ann", :lead_auditor), signed_in("admin"))
     ann.send(Server.people.set_disabled(id_of(ann, "admin"), true))

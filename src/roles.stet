@@ -22,6 +22,8 @@ pub fn is_auditor(rank: Int) -> Bool {
   rank >= Role.auditor.rank()
 }
 
+pub fn is_lead(rank: Int) -> Bool { rank >= Role.lead_auditor.rank() }
+
 pub fn check_is_lead(rank: Int) {
-  if rank < Role.lead_auditor.rank() { fail calls.forbidden("Only a lead auditor can give roles.") }
+  if not is_lead(rank) { fail calls.forbidden("Only a lead auditor can give roles.") }
 }

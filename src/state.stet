@@ -8,8 +8,10 @@ import ./roles
 import ./roles { Role }
 
 // A form shows the message that follows each `where`.
-pub type UserName = Text
+pub type PersonName = Text
   where not it.is_blank() and it.char_count() <= 100, "Enter a name of up to 100 characters."
+
+pub type JobTitle = Text where it.char_count() <= 60, "Keep the job title to 60 characters."
 
 pub type DutyName = Text
   where not it.is_blank() and it.char_count() <= 80, "Name the duty, in up to 80 characters."
@@ -18,6 +20,11 @@ pub type Area = Text
   where not it.is_blank() and it.char_count() <= 40, "Name an area, in up to 40 characters."
 
 pub type Note = Text where it.char_count() <= 1_000, "Keep this to 1,000 characters."
+
+pub data Profile { name: PersonName, job_title: JobTitle = "" }
+
+// Someone who has left keeps their row, since forms and exceptions refer to it.
+pub data Person { profile: Profile, has_left: Bool = false }
 
 // How a duty is put to people. Their forms group the duties by area.
 pub data Wording { name: DutyName, area: Area, description: Note = "" }
@@ -32,14 +39,17 @@ pub DutyIndexes is store.Indexes<Text, Duty> {
   }
 }
 
-// Every user may see all of these rows. In a table that would hurt to leak, make them private.
 pub type State {
-  // By user id. Show these to others, and not email addresses.
-  pub names: store.Table<Text, UserName> = store.Table(),
+  pub people: store.Table<Text, Person> = store.Table(),  // by account id
   pub duties: store.Table<Text, Duty, store.InMemory, DutyIndexes> = store.Table(),  // by id
 }
 
 pub State is store.Tables
+
+// For an id that the server has saved, and not one that a caller has sent.
+pub fn State.person(self, id: Str) -> Person {
+  @people.get(id) else panic("every account has a person, who is never removed")
+}
 
 pub const database = saved_state.Database<State>.new()
 
@@ -48,8 +58,7 @@ pub const store_options: saved_state.Options = saved_state.Options {
   members: members.Options {
     token_transport: :cookie,
     names: :confirmed_emails,
-    // So that an admin who leaves can be removed by another. Any admin can then demote or disable
-    // the rest, so say that in your README.
+    // This lets one lead auditor disable another who has left.
     top_role: Role.lead_auditor.rank(),
   },
 }
@@ -60,15 +69,19 @@ pub State is saved_state.Stored {
   staff_role = Role.auditor.rank()  // The lowest rank for an export that takes `Staff`.
 
   // This runs after every change, whichever mutation or job made it. If a rule is broken,
-  // nothing is saved. To add a rule, copy one of these, and test it in state.tests.
+  // nothing is saved.
   fn rules(before: State, after: State, edit tx: saved_state.Tx) {
-    // A new table won't compile until it's listed here. Give it a rule, or write `name: _`.
-    State { names, duties } = after
+    State { people, duties } = after
 
-    only_own_name = names.all_changes(before.names, (member_id, _, _) => member_id == tx.user_id)
+    // The server adds the first lead auditor in their own name.
+    people_by_auditor = people.all_changes(before.people, (id, old_person, new_person) => {
+      new_person is not none
+        and (roles.is_auditor(tx.role) or (old_person is none and id == tx.user_id))
+    })
+
     tx.guard_rule(
-      "only staff can set someone else's name",
-      only_own_name or tx.role >= Role.auditor.rank(),
+      "only an auditor can change the list of people, and nobody is removed",
+      people_by_auditor,
     )
 
     by_auditor = duties.all_changes(before.duties, (_, _, _) => roles.is_auditor(tx.role))

@@ -1,5 +1,8 @@
 // Small views that several screens share.
+import avatar { Avatar }
+import icons { Icon }
 import widgets/dialog
+import widgets/menus
 
 // An input and its label. If what's typed is refused, Stet puts the reason after the label, inside
 // the div.
@@ -26,4 +29,21 @@ pub view FormButtons(submit: Str, on.cancel) {
     <button type="button" on.click={on.cancel()}>"Cancel"</button>
     <button class="primary">{submit}</button>
   </footer>
+}
+
+// The menu at the end of a table's row.
+pub view RowMenu(subject: Str, children: view()) {
+  <menus.Menu class="ghost icon" aria-label="Actions for {subject}">
+    view label() { <Icon name={icons.ellipsis}/> }
+    children()
+  </menus.Menu>
+}
+
+pub view PersonLabel(name: Str, detail: Str = "") {
+  <span class="person">
+    <Avatar name={name} aria-hidden="true"/>
+    <span class="two-lines">
+      <strong>{name}</strong> if not detail.is_empty() { <small>{detail}</small> }
+    </span>
+  </span>
 }
