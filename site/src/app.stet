@@ -1,7 +1,7 @@
 // The page. Each screen is a view with an address, in one of the files that's imported here.
 import calls { CallError }
 import site
-import ./layout { Lobby, Shell }
+import ./layout { Layout, Lobby, Shell }
 import ./account_screen
 import ./duties_screen
 import ./people_screen
@@ -16,12 +16,14 @@ view Home() at "/" in Shell {
 
 // This takes a screen's place if there's no such address, or if a query that the screen awaits is
 // refused.
-view ErrorPage(error: CallError) at else in Lobby {
-  // If a session has just ended, the layout is already offering a sign-in.
-  if error.kind is :signed_out and not Server.session_ended {
-    <SignInForm/>
-  } else {
-    <h1>{error.message}</h1>
-    <a href="/">"Go to the first page"</a>
-  }
+view ErrorPage(error: CallError) at else in Layout {
+  <Lobby>
+    // If a session has just ended, the layout is already offering a sign-in.
+    if error.kind is :signed_out and not Server.session_ended {
+      <SignInForm/>
+    } else {
+      <h1>{error.message}</h1>
+      <a href="/">"Go to the first page"</a>
+    }
+  </Lobby>
 }

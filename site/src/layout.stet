@@ -26,8 +26,8 @@ pub view Layout(children: view()) {
   if Server.session_ended { <title>"Sign in again"</title> }
 }
 
-// Goes around the screens that need no account.
-pub view Lobby(children: view()) in Layout {
+// What a screen that needs no account draws around itself.
+pub view Lobby(children: view()) {
   <main class="lobby">
     <div class="pitch">
       <Logo/>
