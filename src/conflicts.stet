@@ -1,0 +1,146 @@
+// Finds who holds both duties of a forbidden pair, every day or during one colleague's absence.
+// People and duties are known here only by their ids.
+
+// Two duties. They're kept in order, so that a pair can be written in only one way.
+pub data Pair { first: Text, second: Text } where first < second
+
+// Returns none if the two are the same duty.
+pub fn Pair.of(one: Str, other: Str) -> Pair? {
+  if one < other { return Pair { first: one, second: other } }
+  if other < one { return Pair { first: other, second: one } }
+  none
+}
+
+// What one person's form says.
+pub data Post { duties: List<Text>, stand_in: Text? = none }
+
+// Someone who hasn't sent a form has no post, but can still be another's stand-in.
+pub data Office { posts: Map<Text, Post>, forbidden: List<Pair> }
+
+// `absent` is none if the holder has both duties every day.
+pub data Conflict { holder: Text, pair: Pair, absent: Text? }
+
+// ## What a conflict is
+// These put the brief's words in a form that the claims can use. No code calls them.
+
+spec fn Office.performs(self, person: Str, duty: Str) -> Bool {
+  @posts.get(person) is some(post) and post.duties.has(duty)
+}
+
+// A stand-in inherits what the absent person performs, and not what that person holds in turn.
+spec fn Office.holds(self, person: Str, duty: Str, absent: Text?) -> Bool {
+  @performs(person, duty)
+    or (absent is some(away)
+      and @posts.get(away) is some(post)
+      and post.stand_in == person
+      and @performs(away, duty))
+}
+
+spec fn Office.holds_both(self, person: Str, pair: Pair, absent: Text?) -> Bool {
+  @holds(person, pair.first, absent) and @holds(person, pair.second, absent)
+}
+
+// A pair that's held every day isn't counted again for each absence.
+spec fn Office.is_conflict(self, found: Conflict) -> Bool {
+  @forbidden.has(found.pair)
+    and @holds_both(found.holder, found.pair, found.absent)
+    and (found.absent is none or not @holds_both(found.holder, found.pair, none))
+}
+
+// ## Finding them
+
+// Gives the everyday conflicts, and then those of each absence.
+pub fn Office.conflicts(self) -> List<Conflict> {
+  claim every found: Conflict { result.has(found) == @is_conflict(found) }
+
+  // Whoever is away, nobody holds both keys without the auditor being told of them and that pair.
+  claim every person: Text, pair: Pair, absent: Text? {
+    if @forbidden.has(pair) and @holds_both(person, pair, absent) {
+      any found in result { found.holder == person and found.pair == pair }
+    }
+  }
+
+  // Nobody is blamed for a duty that's on neither their own form nor the absent colleague's.
+  claim every found in result {
+    every duty in [found.pair.first, found.pair.second] {
+      @performs(found.holder, duty) or (found.absent is some(away) and @performs(away, duty))
+    }
+  }
+
+  @everyday_conflicts() + @absence_conflicts()
+}
+
+fn Office.everyday_conflicts(self) -> List<Conflict> {
+  claim every found: Conflict {
+    result.has(found) == (found.absent is none and @is_conflict(found))
+  }
+
+  var conflicts = List<Conflict>()
+  for holder, post in @posts {
+    invariant every found: Conflict {
+      conflicts.has(found)
+        == (found.absent is none and @is_conflict(found) and not _rest.has(found.holder))
+    }
+
+    held = @forbidden.filter(pair => post.duties.has(pair.first) and post.duties.has(pair.second))
+    conflicts += held.map(pair => Conflict { holder, pair, absent: none })
+  }
+
+  conflicts
+}
+
+fn Office.absence_conflicts(self) -> List<Conflict> {
+  claim every found: Conflict {
+    result.has(found) == (found.absent is not none and @is_conflict(found))
+  }
+
+  var conflicts = List<Conflict>()
+  for absent, _ in @posts {
+    invariant every found: Conflict {
+      conflicts.has(found)
+        == (found.absent is some(away) and @is_conflict(found) and not _rest.has(away))
+    }
+
+    conflicts += @conflicts_without(absent)
+  }
+
+  conflicts
+}
+
+// Gives the conflicts that arise while this one person is away.
+pub fn Office.conflicts_without(self, absent: Str) -> List<Conflict> {
+  claim every found: Conflict {
+    result.has(found) == (found.absent == absent and @is_conflict(found))
+  }
+
+  post = @posts.get(absent) else return []
+  stand_in = post.stand_in else return []
+  @pairs_gained(stand_in, absent)
+    .map(pair => Conflict { holder: stand_in, pair, absent: Text(absent) })
+}
+
+// Gives the forbidden pairs that someone would come to hold by standing in, whether or not they've
+// been named.
+pub fn Office.pairs_gained(self, stand_in: Str, absent: Str) -> List<Pair> {
+  claim every pair: Pair {
+    result.has(pair)
+      == (@forbidden.has(pair)
+        and (@performs(stand_in, pair.first) or @performs(absent, pair.first))
+        and (@performs(stand_in, pair.second) or @performs(absent, pair.second))
+        and not @holds_both(stand_in, pair, none))
+  }
+
+  (own, inherited) = (@duties_of(stand_in), @duties_of(absent))
+  @forbidden.filter(pair => match (own.has(pair.first), own.has(pair.second)) {
+    (true, true) => false
+    (true, false) => inherited.has(pair.second)
+    (false, true) => inherited.has(pair.first)
+    (false, false) => inherited.has(pair.first) and inherited.has(pair.second)
+  })
+}
+
+pub fn Office.duties_of(self, person: Str) -> List<Text> {
+  claim every duty: Text { result.has(duty) == @performs(person, duty) }
+
+  @posts.get(person)?.duties else []
+}
