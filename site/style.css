@@ -38,3 +38,10 @@
 .two-lines small { color: var(--muted-foreground); font-weight: normal }
 .two-lines strong { font-weight: 550 }
 .person { display: inline-flex; align-items: center; gap: 0.6rem }
+footer > .aside { margin-inline-end: auto }
+
+/* A pair's two duties always have a brass key and a steel one. */
+.pair { display: grid; gap: 0.15rem }
+.pair > span { display: flex; gap: 0.45rem; align-items: baseline }
+.pair svg { flex: none; width: 1em; height: 1em; translate: 0 0.15em; color: var(--brass) }
+.pair > :last-child svg { color: var(--steel) }

@@ -11,6 +11,8 @@ pub fn Pair.of(one: Str, other: Str) -> Pair? {
   none
 }
 
+pub fn Pair.key(self) -> (Text, Text) { (@first, @second) }
+
 // What one person's form says.
 pub data Post { duties: List<Text>, stand_in: Text? = none }
 

@@ -10,9 +10,11 @@ export query list(_: Staff, db: State) -> List<ListedDuty> {
   db.duties.all().map(row => ListedDuty { id: row.key(), wording: row.value().wording })
 }
 
-export mutation add(_: Staff, edit db: State, edit tx: Tx, wording: Wording) {
+export mutation add(_: Staff, edit db: State, edit tx: Tx, wording: Wording) -> Text {
   check_name_is_free(db, wording.name)
-  db.duties.insert(tx.new_id(), Duty { wording })
+  id = tx.new_id()
+  db.duties.insert(id, Duty { wording })
+  id
 }
 
 // If two duties had one name, ticks would be split between them and a case could be missed.

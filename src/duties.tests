@@ -1,8 +1,12 @@
 import test_tabs { css }
-import server/scenarios { anonymous }
+import server/scenarios { TestClient, anonymous }
 import ./account { signed_in }
 import ./main { play }
 import ./people { employee }
+
+pub fn add_duty(auditor: TestClient, name: Str) -> Text {
+  auditor.send(Server.duties.add(Wording { name, area: "Refunds" }))
+}
 
 test "an auditor lists a duty, but not twice" with scenarios, test_tabs {
   play(() => {

@@ -4,6 +4,7 @@ import unicode
 import server/members
 import server/saved_state
 import server/store
+import ./conflicts { Pair }
 import ./roles
 import ./roles { Role }
 
@@ -39,16 +40,32 @@ pub DutyIndexes is store.Indexes<Text, Duty> {
   }
 }
 
+pub type Risk = high | medium | low
+
+// Why a pair of duties is forbidden.
+pub data Concern { risk: Risk, harm: Note = "" }
+
+pub data Ban { concern: Concern }
+
 pub type State {
   pub people: store.Table<Text, Person> = store.Table(),  // by account id
   pub duties: store.Table<Text, Duty, store.InMemory, DutyIndexes> = store.Table(),  // by id
+  pub pairs: store.Table<(Text, Text), Ban> = store.Table(),  // by Pair.key
 }
 
 pub State is store.Tables
 
-// For an id that the server has saved, and not one that a caller has sent.
+// This and `duty` are for an id that the server has saved, and not one that a caller has sent.
 pub fn State.person(self, id: Str) -> Person {
   @people.get(id) else panic("every account has a person, who is never removed")
+}
+
+pub fn State.duty(self, id: Str) -> Duty { @duties.get(id) else panic("a duty is never removed") }
+
+pub fn State.forbidden_pairs(self) -> List<Pair> {
+  @pairs.all()
+    .keys()
+    .map(((first, second)) => Pair.of(first, second) else panic("a pair has two duties"))
 }
 
 pub const database = saved_state.Database<State>.new()
@@ -71,7 +88,7 @@ pub State is saved_state.Stored {
   // This runs after every change, whichever mutation or job made it. If a rule is broken,
   // nothing is saved.
   fn rules(before: State, after: State, edit tx: saved_state.Tx) {
-    State { people, duties } = after
+    State { people, duties, pairs } = after
 
     // The server adds the first lead auditor in their own name.
     people_by_auditor = people.all_changes(before.people, (id, old_person, new_person) => {
@@ -84,8 +101,24 @@ pub State is saved_state.Stored {
       people_by_auditor,
     )
 
-    by_auditor = duties.all_changes(before.duties, (_, _, _) => roles.is_auditor(tx.role))
-    kept_duties = tx.keeps_rule("only an auditor can change the duties", by_auditor)
-    proved require kept_duties
+    by_auditor = duties.all_changes(
+      before.duties,
+      (_, _, duty) => duty is not none and roles.is_auditor(tx.role),
+    ) and pairs.all_changes(before.pairs, (_, _, _) => roles.is_auditor(tx.role))
+    kept_lists = tx.keeps_rule(
+      "only an auditor can change the duties or the pairs, and no duty is removed",
+      by_auditor,
+    )
+    proved require kept_lists
+  }
+
+  // A new release also tests these on the rows that it starts with.
+  fn invariants(before: State, after: State, edit checks: saved_state.Checks) {
+    State { duties, pairs, .. } = after
+    pairs_are_real = pairs.all_changes(before.pairs, (key, _, ban) => {
+      ban is none or (key.0 < key.1 and duties.has(key.0) and duties.has(key.1))
+    })
+
+    checks.guard_rule("a pair is two listed duties, in order", pairs_are_real)
   }
 }

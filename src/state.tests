@@ -2,6 +2,10 @@
 // would notice if a rule were weakened or removed.
 
 const auditor = Role.auditor.rank()
+const refunds = Pair { first: "approve", second: "prepare" }
+const ban = Ban { concern: Concern { risk: :high } }
+
+fn duty(name: Str) -> Duty { Duty { wording: Wording { name, area: "Refunds" } } }
 
 fn sample_state() -> State {
   var sample = State {}
@@ -9,6 +13,8 @@ fn sample_state() -> State {
     sample.people.put(id, Person { profile: Profile { name: "Someone" } })
   }
 
+  for id in ["approve", "file", "prepare"] { sample.duties.put(id, duty(id)) }
+  sample.pairs.put(refunds.key(), ban)
   sample
 }
 
@@ -28,8 +34,17 @@ test "only an auditor can change the list of people, and nobody is removed" {
   expect not is_allowed("ida", auditor, current => current.people.remove("ann"))
 }
 
-test "only an auditor can change the duties" {
-  duty = Duty { wording: Wording { name: "Open the mail", area: "Receipts" } }
-  expect is_allowed("ida", auditor, current => current.duties.put("mail", duty))
-  expect not is_allowed("ann", current => current.duties.put("mail", duty))
+test "only an auditor can change the duties or the pairs, and no duty is removed" {
+  expect is_allowed("ida", auditor, current => current.duties.put("mail", duty("Open the mail")))
+  expect not is_allowed("ann", current => current.duties.put("mail", duty("Open the mail")))
+  expect not is_allowed("ida", auditor, current => current.duties.remove("file"))
+  expect is_allowed("ida", auditor, current => current.pairs.remove(refunds.key()))
+  expect not is_allowed("ann", current => current.pairs.remove(refunds.key()))
+}
+
+test "a pair is two listed duties, in order" {
+  expect is_allowed("ida", auditor, current => current.pairs.put(("approve", "file"), ban))
+  key: (Text, Text) =
+    each(("file", "approve"), ("file", "file"), ("file", "unlisted"), ("bogus", "file"))
+  expect not is_allowed("ida", auditor, current => current.pairs.put(key, ban))
 }

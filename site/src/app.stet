@@ -4,6 +4,7 @@ import site
 import ./layout { Layout, Lobby, Shell }
 import ./account_screen
 import ./duties_screen
+import ./pairs_screen
 import ./people_screen
 import ./reset_screens
 import ./sign_in { SignInForm }

@@ -53,7 +53,7 @@ view NewDutyDialog(on.close) {
       edits={edit @draft}
       key={1}
       on.submit={
-        await Server.duties.add(form)
+        _ = await Server.duties.add(form)
         on.close()
       }
     >

@@ -1,0 +1,69 @@
+// The auditors' list of forbidden pairs.
+import fields
+import icons { Icon }
+import extra/data_table { DataTable, column }
+import ../../src/conflicts { Pair }
+import ../../src/duties
+import ../../src/pairs { ListedPair }
+import ./layout { Shell }
+import ./pair_forms { NewPairDialog, PairEditor }
+import ./pair_parts { PairLabel, RiskBadge, pair_title, risk_column }
+import ./parts { Heading }
+
+view PairsScreen() at "/pairs" in Shell {
+  live forbidden = await Server.pairs.list()
+  live all_duties = await Server.duties.list()
+  var is_adding = false
+  var editing: Pair? = none
+
+  <main class="flow">
+    <Heading
+      title="Forbidden pairs"
+      about="Duties that have to stay in different hands. Only auditors see these."
+    >
+      <button class="primary" on.click={@is_adding = true}>
+        <Icon name={icons.plus}/>"Forbid a pair"
+      </button>
+    </Heading>
+    <PairTable forbidden={@forbidden} on.edit={@editing = value}/>
+    if @is_adding {
+      <NewPairDialog duties={@all_duties} on.close={@is_adding = false}/>
+    }
+    if @forbidden.first_where(it => it.pair.ids == @editing) is some(listed) {
+      <PairEditor listed={listed} on.close={@editing = none}/>
+    }
+  </main>
+}
+
+data PairRow { title: Text, listed: ListedPair }
+
+PairRow is fields.Fields
+
+view PairTable(forbidden: List<ListedPair>, on.edit: Pair) {
+  live rows = forbidden.map(listed => PairRow { title: pair_title(listed.pair), listed })
+  live columns = [
+    column("title", "Pair", cell_class: "wrap"),
+    risk_column("listed.concern.risk"),
+    column("listed.concern.harm", "What could go wrong", sortable: false, cell_class: "wrap"),
+    data_table.actions_column("Edit"),
+  ]
+  live table =
+    data_table.table(@rows, row => row.title, @columns, default_sort: "listed.concern.risk")
+
+  <DataTable table={@table} label="Forbidden pairs" empty="No pairs are forbidden yet.">
+    view cell(row, field) {
+      match field {
+        "title" => <PairLabel pair={row.listed.pair}/>
+        "listed.concern.risk" => <RiskBadge risk={row.listed.concern.risk}/>
+        "actions" => <button
+          class="ghost icon"
+          aria-label="Edit {row.title}"
+          on.click={on.edit(row.listed.pair.ids)}
+        >
+          <Icon name={icons.pencil}/>
+        </button>
+        else => "{@table.cell_text(row, field)}"
+      }
+    }
+  </DataTable>
+}

@@ -1,0 +1,49 @@
+// The pairs of duties that have to stay in different hands. Only auditors see them.
+import calls { Edit, Seen }
+import server/backend { Staff }
+import ./conflicts { Pair }
+import ./state { Ban, Concern, State }
+
+// A pair with its duties' names.
+pub data NamedPair { ids: Pair, first: Text, second: Text }
+
+pub fn named(db: State, pair: Pair) -> NamedPair {
+  NamedPair {
+    ids: pair,
+    first: db.duty(pair.first).wording.name,
+    second: db.duty(pair.second).wording.name,
+  }
+}
+
+pub data ListedPair { pair: NamedPair, concern: Concern }
+
+pub fn listed(db: State, pair: Pair) -> ListedPair {
+  ban = db.pairs.get(pair.key()) else fail calls.not_found("That pair is no longer forbidden.")
+  ListedPair { pair: named(db, pair), concern: ban.concern }
+}
+
+export query list(_: Staff, db: State) -> List<ListedPair> {
+  db.forbidden_pairs().map(pair => listed(db, pair))
+}
+
+export mutation forbid(_: Staff, edit db: State, concern: Concern, one: Text, other: Text) {
+  if not db.duties.has(one) or not db.duties.has(other) {
+    fail calls.invalid("Choose two duties from the list.")
+  }
+
+  pair = Pair.of(one, other) else fail calls.invalid("Choose two different duties.")
+  if db.pairs.has(pair.key()) { fail calls.invalid("That pair is already forbidden.") }
+  db.pairs.insert(pair.key(), Ban { concern })
+}
+
+export mutation update(_: Staff, edit db: State, pair: Pair, change: Edit<Concern>) -> Concern {
+  concern = change.over(listed(db, pair).concern)
+  db.pairs.put(pair.key(), Ban { concern })
+  concern
+}
+
+export mutation remove(_: Staff, edit db: State, seen: Seen<ListedPair>) {
+  pair = seen.value.pair.ids
+  seen.check_unchanged(listed(db, pair))
+  db.pairs.remove(pair.key())
+}

@@ -1,0 +1,64 @@
+import test_tabs { css }
+import server/scenarios { TestClient }
+import ./account { signed_in }
+import ./duties { add_duty }
+import ./main { play }
+import ./state { Risk }
+
+pub fn forbid_pair(auditor: TestClient, one: Str, other: Str, risk: Risk = :high) -> Pair {
+  auditor.send(Server.pairs.forbid(Concern { risk }, one, other))
+  Pair.of(one, other) else panic("the server took it")
+}
+
+test "an auditor forbids a pair, lowers its risk, and removes it" with scenarios, test_tabs {
+  play(() => {
+    ida = signed_in("admin")
+    for name in ["Prepare", "Approve", "File"] { _ = add_duty(ida, name) }
+    tab = ida.open_tab("/pairs")
+    tab.click("Forbid a pair")
+    tab.type("Whoever does this", "Approve")
+    tab.type("must not also do this", "Approve")
+    tab.type("What could go wrong", "A false refund")
+    tab.click("Forbid")
+    expect tab.is_visible("Choose two different duties.")
+    tab.type("must not also do this", "Prepare")
+    tab.click("Forbid")
+    expect tab.texts(css("tbody td")) == ["Prepare Approve", "High", "A false refund", ""]
+
+    tab.click("Edit Prepare and Approve")
+    tab.type("Level of risk", "Low")
+    tab.click("Save")
+    expect tab.texts(css("tbody .badge")) == ["Low"]
+    tab.click("Edit Prepare and Approve")
+    tab.click("Remove pair")
+    tab.click("Remove")
+    expect tab.is_visible("No pairs are forbidden yet.")
+  })
+}
+
+test "a pair needs two listed duties, and can't be added again the other way round" with scenarios {
+  play(() => {
+    ida = signed_in("admin")
+    (prepare, approve) = (add_duty(ida, "Prepare"), add_duty(ida, "Approve"))
+    _ = forbid_pair(ida, prepare, approve)
+    expect forbid_pair(ida, approve, prepare) fails e
+      and e.message == "That pair is already forbidden."
+    expect forbid_pair(ida, approve, "made up") fails e
+      and e.message == "Choose two duties from the list."
+  })
+}
+
+test "a pair isn't removed from a screen that's behind, or brought back by a late edit"
+    with scenarios {
+  play(() => {
+    ida = signed_in("admin")
+    pair = forbid_pair(ida, add_duty(ida, "Prepare"), add_duty(ida, "Approve"), risk: :low)
+    as_it_was = ida.send(Server.pairs.list())[0]
+    raising = Server.pairs.update(pair, Edit.of(as_it_was.concern, Concern { risk: :high }))
+    _ = ida.send(raising)
+    expect ida.send(Server.pairs.remove(Seen.of(as_it_was))) fails e
+      and e.code == "changed_elsewhere"
+    ida.send(Server.pairs.remove(Seen.of(ida.send(Server.pairs.list())[0])))
+    expect ida.send(raising) fails e and e.message == "That pair is no longer forbidden."
+  })
+}
