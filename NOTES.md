@@ -38,3 +38,4 @@ The brief leaves these open. Each has the answer that the app gives today.
 
 ## Other rules
 - Two people in the office can't have the same name, since stand-ins are picked by name. The first lead auditor is called "Lead auditor" until they change that under People.
+- Two duties can't have the same name, whatever its case. A duty is retired and never deleted, and only once it's in no forbidden pair, so that retiring it can't hide a case.

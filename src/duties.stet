@@ -1,25 +1,64 @@
 // The office's duties, which the auditors list.
-import calls
+import calls { Edit, Seen }
 import unicode
 import server/backend { Staff, Tx }
 import ./state { Duty, State, Wording }
 
-pub data ListedDuty { key id: Text, wording: Wording }
+pub data ListedDuty { key id: Text, wording: Wording, is_retired: Bool }
+
+fn listed(id: Str, duty: Duty) -> ListedDuty {
+  ListedDuty { id, wording: duty.wording, is_retired: duty.is_retired }
+}
+
+fn saved_duty(db: State, id: Str) -> Duty { db.duties.get(id) else fail calls.not_found() }
 
 export query list(_: Staff, db: State) -> List<ListedDuty> {
-  db.duties.all().map(row => ListedDuty { id: row.key(), wording: row.value().wording })
+  db.duties.all().map(row => listed(row.key(), row.value()))
 }
 
 export mutation add(_: Staff, edit db: State, edit tx: Tx, wording: Wording) -> Text {
-  check_name_is_free(db, wording.name)
   id = tx.new_id()
-  db.duties.insert(id, Duty { wording })
+  db.duties.insert(id, Duty { wording: checked_wording(db, id, wording) })
   id
 }
 
-// If two duties had one name, ticks would be split between them and a case could be missed.
-fn check_name_is_free(db: State, name: Str) {
-  if db.duties.find(it => it.name, unicode.name_key(name)) is not none {
-    fail calls.invalid("There's already a duty with that name.", field: "name")
+export mutation reword(_: Staff, edit db: State, id: Text, change: Edit<Wording>) -> Wording {
+  var duty = saved_duty(db, id)
+  duty.wording = checked_wording(db, id, change.over(duty.wording))
+  db.duties.put(id, duty)
+  duty.wording
+}
+
+// A duty is retired and never removed, since people's forms say that they ticked it.
+export mutation retire(_: Staff, edit db: State, seen: Seen<ListedDuty>) {
+  id = seen.value.id
+  duty = saved_duty(db, id)
+  seen.check_unchanged(listed(id, duty))
+  if db.is_in_a_pair(id) {
+    fail calls.invalid("That duty is in a forbidden pair. Remove its pairs before you retire it.")
   }
+
+  db.duties.put(id, Duty { ..duty, is_retired: true })
+}
+
+export mutation restore(_: Staff, edit db: State, id: Text) {
+  db.duties.put(id, Duty { ..saved_duty(db, id), is_retired: false })
+}
+
+// If two duties had one name, ticks would be split between them and a case could be missed. An area
+// takes the spelling that other duties have, so that a form doesn't show it as two groups.
+fn checked_wording(db: State, id: Str, wording: Wording) -> Wording {
+  if db.duties.find(it => it.name, unicode.name_key(wording.name)) is some((other_id, other))
+      and other_id != id {
+    advice = if other.is_retired { " It's retired, and you can restore it." } else { "" }
+    fail calls.invalid("There's already a duty with that name.{advice}", field: "name")
+  }
+
+  for other_id, other in db.duties.all().to_map() {
+    if other_id != id and unicode.name_key(other.wording.area) == unicode.name_key(wording.area) {
+      return Wording { ..wording, area: other.wording.area }
+    }
+  }
+
+  wording
 }

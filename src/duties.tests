@@ -2,6 +2,7 @@ import test_tabs { css }
 import server/scenarios { TestClient, anonymous }
 import ./account { signed_in }
 import ./main { play }
+import ./pairs { forbid_pair }
 import ./people { employee }
 
 pub fn add_duty(auditor: TestClient, name: Str) -> Text {
@@ -29,5 +30,42 @@ test "an employee or a visitor can't add a duty" with scenarios {
     adding = Server.duties.add(Wording { name: "Open the mail", area: "Receipts" })
     expect employee("ann").send(adding) fails e and e.kind is :forbidden
     expect anonymous().send(adding) fails e and e.kind is :signed_out
+  })
+}
+
+test "an auditor rewords a duty, retires it and restores it" with scenarios, test_tabs {
+  play(() => {
+    ida = signed_in("admin")
+    for name in ["Prepare", "Aprove"] { _ = add_duty(ida, name) }
+    tab = ida.open_tab("/duties")
+    tab.click("Actions for Aprove")
+    tab.click("Reword")
+    tab.type("Name", "Approve")
+    tab.type("Area", "REFUNDS")
+    tab.click("Save")
+    expect tab.texts(css("tbody td")) == ["Prepare", "Refunds", "", "Approve", "Refunds", ""]
+
+    for (choice, label) in [("Retire", "Approve Retired"), ("Restore", "Approve")] {
+      tab.click("Actions for Approve")
+      tab.click(choice)
+      expect tab.texts(css("tbody strong")) == ["Prepare", label]
+    }
+  })
+}
+
+test "a duty in a pair can't be retired, and a retired one can't be paired" with scenarios {
+  play(() => {
+    ida = signed_in("admin")
+    ids = ["Prepare", "Approve", "File"].map(name => add_duty(ida, name))
+    _ = forbid_pair(ida, ids[0], ids[1])
+    all = ida.send(Server.duties.list())
+    for paired in all[..2] {
+      expect ida.send(Server.duties.retire(Seen.of(paired))) fails e
+        and e.message.contains("Remove its pairs")
+    }
+
+    ida.send(Server.duties.retire(Seen.of(all[2])))
+    expect forbid_pair(ida, ids[0], ids[2]) fails e and e.kind is :invalid
+    expect add_duty(ida, "File") fails e and e.message.contains("you can restore it")
   })
 }

@@ -27,7 +27,7 @@ export query list(_: Staff, db: State) -> List<ListedPair> {
 }
 
 export mutation forbid(_: Staff, edit db: State, concern: Concern, one: Text, other: Text) {
-  if not db.duties.has(one) or not db.duties.has(other) {
+  if not db.is_asked(one) or not db.is_asked(other) {
     fail calls.invalid("Choose two duties from the list.")
   }
 

@@ -30,7 +30,7 @@ pub data Person { profile: Profile, has_left: Bool = false }
 // How a duty is put to people. Their forms group the duties by area.
 pub data Wording { name: DutyName, area: Area, description: Note = "" }
 
-pub data Duty { wording: Wording }
+pub data Duty { wording: Wording, is_retired: Bool = false }
 
 pub data DutyIndexes { name: store.Index<Text> }
 
@@ -66,6 +66,12 @@ pub fn State.forbidden_pairs(self) -> List<Pair> {
   @pairs.all()
     .keys()
     .map(((first, second)) => Pair.of(first, second) else panic("a pair has two duties"))
+}
+
+pub fn State.is_asked(self, duty_id: Str) -> Bool { @duties.get(duty_id)?.is_retired == false }
+
+pub fn State.is_in_a_pair(self, duty_id: Str) -> Bool {
+  @pairs.all().keys().any(((first, second)) => first == duty_id or second == duty_id)
 }
 
 pub const database = saved_state.Database<State>.new()
@@ -116,9 +122,13 @@ pub State is saved_state.Stored {
   fn invariants(before: State, after: State, edit checks: saved_state.Checks) {
     State { duties, pairs, .. } = after
     pairs_are_real = pairs.all_changes(before.pairs, (key, _, ban) => {
-      ban is none or (key.0 < key.1 and duties.has(key.0) and duties.has(key.1))
+      ban is none or (key.0 < key.1 and after.is_asked(key.0) and after.is_asked(key.1))
     })
+      and duties.all_changes(
+        before.duties,
+        (id, _, _) => after.is_asked(id) or not after.is_in_a_pair(id),
+      )
 
-    checks.guard_rule("a pair is two listed duties, in order", pairs_are_real)
+    checks.guard_rule("a pair is two duties that are on the form, in order", pairs_are_real)
   }
 }

@@ -42,9 +42,13 @@ test "only an auditor can change the duties or the pairs, and no duty is removed
   expect not is_allowed("ann", current => current.pairs.remove(refunds.key()))
 }
 
-test "a pair is two listed duties, in order" {
+test "a pair is two duties that are on the form, in order" {
   expect is_allowed("ida", auditor, current => current.pairs.put(("approve", "file"), ban))
   key: (Text, Text) =
     each(("file", "approve"), ("file", "file"), ("file", "unlisted"), ("bogus", "file"))
   expect not is_allowed("ida", auditor, current => current.pairs.put(key, ban))
+
+  id = each("approve", "file", "prepare")
+  retired = Duty { ..duty(id), is_retired: true }
+  expect is_allowed("ida", auditor, current => current.duties.put(id, retired)) == (id == "file")
 }

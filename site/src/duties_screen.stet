@@ -1,29 +1,19 @@
 // The auditors' list of the office's duties.
-import editing { Draft }
+import calls
 import fields
 import icons { Icon }
 import extra/data_table { DataTable, column }
+import widgets/menus { MenuItem }
 import ../../src/duties { ListedDuty }
-import ../../src/state { Wording }
+import ./duty_forms { DutyEditor, NewDutyDialog, areas_of }
 import ./layout { Shell }
-import ./parts { Field, FormButtons, FormDialog, Heading }
-
-data DutyRow { duty: ListedDuty }
-
-DutyRow is fields.Fields
+import ./parts { Heading, RowMenu }
 
 view DutiesScreen() at "/duties" in Shell {
   live listed = await Server.duties.list()
-  live columns = [
-    column("duty.wording.name", "Duty", cell_class: "wrap", also_shows: [
-      "duty.wording.description",
-    ]),
-    column("duty.wording.area", "Area", filter: true),
-  ]
-  live rows = @listed.map(duty => DutyRow { duty })
-  live table =
-    data_table.table(@rows, row => row.duty.id, @columns, default_sort: "duty.wording.area")
+  live areas = areas_of(@listed.map(duty => duty.wording))
   var is_adding = false
+  var editing: Text? = none
 
   <main class="flow">
     <Heading title="Duties" about="The work that people can tick on their forms.">
@@ -31,44 +21,58 @@ view DutiesScreen() at "/duties" in Shell {
         <Icon name={icons.plus}/>"Add a duty"
       </button>
     </Heading>
-    <DataTable table={@table} label="Duties" empty="No duties are listed yet.">
-      view cell(row, field) {
-        match field {
-          "duty.wording.name" => <div class="two-lines">
-            <strong>{row.duty.wording.name}</strong><small>{row.duty.wording.description}</small>
-          </div>
-          else => "{@table.cell_text(row, field)}"
-        }
-      }
-    </DataTable>
-    if @is_adding { <NewDutyDialog on.close={@is_adding = false}/> }
+    <DutyTable listed={@listed} on.edit={@editing = value}/>
+    if @is_adding {
+      <NewDutyDialog areas={@areas} on.close={@is_adding = false}/>
+    }
+    if @listed.first_where(it => it.id == @editing) is some(duty) {
+      <DutyEditor duty={duty} areas={@areas} on.close={@editing = none}/>
+    }
   </main>
 }
 
-view NewDutyDialog(on.close) {
-  var draft = Draft<Wording>.blank()
+data DutyRow { name: Text, area: Text, duty: ListedDuty }
 
-  <FormDialog title="New duty" on.close={on.close()}>
-    <form
-      edits={edit @draft}
-      key={1}
-      on.submit={
-        _ = await Server.duties.add(form)
-        on.close()
+DutyRow is fields.Fields
+
+view DutyTable(listed: List<ListedDuty>, on.edit: Text) {
+  live rows = listed.map(duty => DutyRow { name: duty.wording.name, area: duty.wording.area, duty })
+  live columns = [
+    column("name", "Duty", cell_class: "wrap", also_shows: ["duty.wording.description"]),
+    column("area", "Area", filter: true),
+    data_table.actions_column("Actions"),
+  ]
+  live table = data_table.table(@rows, row => row.duty.id, @columns, default_sort: "area")
+
+  <DataTable table={@table} label="Duties" empty="No duties are listed yet.">
+    view cell(row, field) {
+      match field {
+        "name" => <DutyLabel duty={row.duty}/>
+        "actions" => <DutyActions duty={row.duty} on.edit={on.edit(row.duty.id)}/>
+        else => "{@table.cell_text(row, field)}"
       }
-    >
-      <Field
-        label="Name"
-        value={edit @draft.name}
-        placeholder="Approve refunds"
-        required
-        autofocus
-      />
-      <Field label="Area" value={edit @draft.area} placeholder="Refunds" required/>
-      <div>
-        <label>"What it involves" <textarea value={edit @draft.description}></textarea></label>
-      </div>
-      <FormButtons submit="Add" on.cancel={on.close()}/>
-    </form>
-  </FormDialog>
+    }
+  </DataTable>
+}
+
+view DutyLabel(duty: ListedDuty) {
+  <div class="two-lines" class.muted={duty.is_retired}>
+    <strong>
+      {duty.wording.name} if duty.is_retired { " " <span class="badge">"Retired"</span> }
+    </strong>
+    <small>{duty.wording.description}</small>
+  </div>
+}
+
+view DutyActions(duty: ListedDuty, on.edit) {
+  live decision = calls.deciding_on(duty)
+
+  <RowMenu subject={duty.wording.name}>
+    <MenuItem on.click={on.edit()}>"Reword"</MenuItem>
+    if duty.is_retired {
+      <MenuItem on.click={await Server.duties.restore(duty.id)}>"Restore"</MenuItem>
+    } else {
+      <MenuItem on.click={await Server.duties.retire(@decision.seen)}>"Retire"</MenuItem>
+    }
+  </RowMenu>
 }

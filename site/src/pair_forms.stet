@@ -5,6 +5,7 @@ import widgets/dialog
 import ../../src/duties { ListedDuty }
 import ../../src/pairs { ListedPair }
 import ../../src/state { Concern, Risk }
+import ./duty_forms { areas_of }
 import ./pair_parts { PairLabel, pair_title, risk_label }
 import ./parts { FormButtons, FormDialog }
 
@@ -29,7 +30,7 @@ pub view NewPairDialog(duties: List<ListedDuty>, on.close) {
 }
 
 view DutySelect(label: Str, duties: List<ListedDuty>, ...select) {
-  live areas = Set.of(duties.map(duty => duty.wording.area))
+  live areas = areas_of(duties.map(duty => duty.wording))
 
   <label>
     {label}

@@ -13,6 +13,7 @@ import ./parts { Heading }
 view PairsScreen() at "/pairs" in Shell {
   live forbidden = await Server.pairs.list()
   live all_duties = await Server.duties.list()
+  live asked = @all_duties.filter(duty => not duty.is_retired)
   var is_adding = false
   var editing: Pair? = none
 
@@ -27,7 +28,7 @@ view PairsScreen() at "/pairs" in Shell {
     </Heading>
     <PairTable forbidden={@forbidden} on.edit={@editing = value}/>
     if @is_adding {
-      <NewPairDialog duties={@all_duties} on.close={@is_adding = false}/>
+      <NewPairDialog duties={@asked} on.close={@is_adding = false}/>
     }
     if @forbidden.first_where(it => it.pair.ids == @editing) is some(listed) {
       <PairEditor listed={listed} on.close={@editing = none}/>
