@@ -2,56 +2,105 @@ import server/access_test { Customer }
 import server/scenarios { anonymous }
 import server/two_worlds
 import ./account { signed_in }
+import ./duties { add_duty }
 import ./main { play }
+import ./my_form { Answers, answer, sending }
+import ./pairs { forbid_pair }
 import ./people { employee, invited }
-import ./state { Profile }
+import ./state { Concern, Profile }
 
-// This fails if a user can see or change what's another's, or use what's only for staff. It finds
-// each export by itself, so keep it when you replace the example. If the app is meant to share
-// something, list that here.
+// This fails if an employee can see or change what's another's, or use what's only for auditors. It
+// finds each export by itself.
 test "each route keeps users apart" with scenarios {
   set_time_limit(5m)
-  access_test.run(play, set_up_users, [:shared("/_calls/reset/*")])
+  access_test.run(play_with_duties, set_up_users, [
+    :shared("/_calls/reset/*"),
+    :shared_reply("/_calls/my_form/colleagues"),
+    :shared_input("/_calls/my_form/send", "stand_in"),
+  ])
 }
 
-// The test above lets a `:shared` route send anything. This one plays a scene twice, changing only
-// a secret, and fails if any route then sends an outsider something different. Copy it for each
-// thing that your app hides, such as a private title or a bid.
-test "only staff can tell what a member's email address is" with scenarios {
+// The next tests each play a scene twice, changing only a secret, and fail if any route then sends
+// an outsider something different.
+test "an employee can't tell what's on a colleague's form, even as their stand-in" with scenarios {
   set_time_limit(5m)
   two_worlds.run(play, worlds => {
-    (admin, (bo, _)) = (signed_in("admin"), invited("bo"))
-    _ = worlds.secretly_either(
-      owner: admin,
+    (ida, ann, (bo, bo_id)) = (signed_in("admin"), employee("ann"), invited("bo"))
+    (prepare, approve) = (add_duty(ida, "Prepare"), add_duty(ida, "Approve"))
+    _ = forbid_pair(ida, prepare, approve)
+    answer(bo, [approve])
+    secret = Answers { duties: [prepare], stand_in: bo_id, note: "Only on Fridays" }
+    _ = worlds.secretly(
+      owner: ann,
       outsiders: [bo, anonymous()],
-      () => admin.post_call(
-        Server.people.invite(Profile { name: "Ann" }, "ann@example.com", :employee)
-      ),
-      () => admin.post_call(
-        Server.people.invite(Profile { name: "Ann" }, "amy@example.com", :employee)
-      ),
+      () => ann.post_call(sending(ann, secret)),
     )
   })
 }
 
-// List what a lower role may use after `except`, so that a route that's added later is refused too.
-const only_for_admins = """
+test "an employee can't tell which pairs are forbidden" with scenarios {
+  set_time_limit(5m)
+  two_worlds.run(play, worlds => {
+    (ida, ann) = (signed_in("admin"), employee("ann"))
+    (prepare, approve) = (add_duty(ida, "Prepare"), add_duty(ida, "Approve"))
+    answer(ann, [prepare, approve])
+    forbidding = Server.pairs.forbid(Concern { risk: :high }, prepare, approve)
+    _ = worlds.secretly(owner: ida, outsiders: [ann, anonymous()], () => ida.post_call(forbidding))
+  })
+}
+
+test "only an auditor can tell what someone's email address is" with scenarios {
+  set_time_limit(5m)
+  two_worlds.run(play, worlds => {
+    (ida, bo, ann) = (signed_in("admin"), employee("bo"), Profile { name: "Ann" })
+    _ = forbid_pair(ida, add_duty(ida, "Prepare"), add_duty(ida, "Approve"))
+    _ = worlds.secretly_either(
+      owner: ida,
+      outsiders: [bo, anonymous()],
+      () => ida.post_call(Server.people.invite(ann, "ann@example.com", :employee)),
+      () => ida.post_call(Server.people.invite(ann, "amy@example.com", :employee)),
+    )
+  })
+}
+
+// These two list what a role may use after `except`, so that a route that's added later is refused.
+const not_for_employees = """
+  /_calls/* except /_calls/my_form/* /_calls/account/* /_calls/reset/* /_calls/session
+  /_calls/sign_out
+  """
+
+const only_for_leads = """
   /_calls/people/* except /_calls/people/list /_calls/people/invite /_calls/people/withdraw
   /_calls/people/set_disabled /_calls/people/rename
   """
 
-// This is called for each of two users, on one server. If the test can't make an export work, it
-// prints a line to add here, and a release waits for that.
+// The duties belong to the whole office, so they're listed before anyone is set up.
+fn play_with_duties(scene: fn()) {
+  play(() => {
+    lead = signed_in("admin")
+    _ = forbid_pair(lead, add_duty(lead, "Prepare"), add_duty(lead, "Approve"))
+    scene()
+  })
+}
+
+// This is called for each of two employees, on one server.
 fn set_up_users(name: Str) -> Customer {
-  (user, signed_out, admin) = (employee(name), employee("old-{name}"), signed_in("admin"))
+  (user, signed_out, lead) = (employee(name), employee("old-{name}"), signed_in("admin"))
   expect signed_out.post("/_calls/sign_out", "").status() == 204
-  ((clerk, _), (leaver, leaver_id)) =
-    (invited("clerk-{name}", :auditor), invited("left-{name}", :auditor))
+  ((auditor, _), (leaver, leaver_id)) =
+    (invited("aud-{name}", :auditor), invited("left-{name}", :auditor))
+
+  duties = lead.send(Server.duties.list()).map(duty => duty.id)
+  _ = user.send(sending(user, Answers { duties, note: "From {name}" }))
   Customer {
-    people: [user],
-    staff: [copy admin, copy clerk],  // They may see every user's data.
+    people: [copy user],
+    staff: [copy lead, copy auditor],
     staff_only: ["/_calls/people/*", "/_calls/duties/*", "/_calls/pairs/*"],
-    refused: [(signed_out, "/_calls/account/me"), (clerk, only_for_admins)],
-    leavers: [(leaver, admin.new_call(Server.people.set_disabled(leaver_id, true)))],
+    refused: [
+      (signed_out, "/_calls/account/me"),
+      (user, not_for_employees),
+      (auditor, only_for_leads),
+    ],
+    leavers: [(leaver, lead.new_call(Server.people.set_disabled(leaver_id, true)))],
   }
 }

@@ -18,15 +18,22 @@ export query list(_: Staff, db: State) -> List<ListedDuty> {
 
 export mutation add(_: Staff, edit db: State, edit tx: Tx, wording: Wording) -> Text {
   id = tx.new_id()
-  db.duties.insert(id, Duty { wording: checked_wording(db, id, wording) })
+  ask_anew(edit db, id, checked_wording(db, id, wording))
   id
 }
 
 export mutation reword(_: Staff, edit db: State, id: Text, change: Edit<Wording>) -> Wording {
-  var duty = saved_duty(db, id)
-  duty.wording = checked_wording(db, id, change.over(duty.wording))
-  db.duties.put(id, duty)
-  duty.wording
+  duty = saved_duty(db, id)
+  wording = checked_wording(db, id, change.over(duty.wording))
+  means_the_same =
+    wording.name == duty.wording.name and wording.description == duty.wording.description
+  if means_the_same or duty.is_retired {
+    db.duties.put(id, Duty { ..duty, wording })
+  } else {
+    ask_anew(edit db, id, wording)
+  }
+
+  wording
 }
 
 // A duty is retired and never removed, since people's forms say that they ticked it.
@@ -42,7 +49,14 @@ export mutation retire(_: Staff, edit db: State, seen: Seen<ListedDuty>) {
 }
 
 export mutation restore(_: Staff, edit db: State, id: Text) {
-  db.duties.put(id, Duty { ..saved_duty(db, id), is_retired: false })
+  duty = saved_duty(db, id)
+  if duty.is_retired { ask_anew(edit db, id, duty.wording) }
+}
+
+// Puts a duty on the questionnaire. Nobody has answered it yet, so every form goes out of date.
+fn ask_anew(edit db: State, id: Str, wording: Wording) {
+  db.edition += 1
+  db.duties.put(id, Duty { wording, edition: db.edition })
 }
 
 // If two duties had one name, ticks would be split between them and a case could be missed. An area

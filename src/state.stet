@@ -1,10 +1,13 @@
-// What the server saves, and the rules that it follows. Rows are held in memory, and each change is
-// synced to a log on disk before the reply is sent.
+// What the server saves. Rows are held in memory, and each change is synced to a log on disk before
+// the reply is sent. rules.stet says how they may change.
+part rules
+
 import unicode
 import server/members
+import server/private_rows { Private }
 import server/saved_state
 import server/store
-import ./conflicts { Pair }
+import ./conflicts { Pair, Post }
 import ./roles
 import ./roles { Role }
 
@@ -30,7 +33,8 @@ pub data Person { profile: Profile, has_left: Bool = false }
 // How a duty is put to people. Their forms group the duties by area.
 pub data Wording { name: DutyName, area: Area, description: Note = "" }
 
-pub data Duty { wording: Wording, is_retired: Bool = false }
+// `edition` is the first that asked about the duty in these words.
+pub data Duty { wording: Wording, edition: Int = 0, is_retired: Bool = false }
 
 pub data DutyIndexes { name: store.Index<Text> }
 
@@ -47,10 +51,24 @@ pub data Concern { risk: Risk, harm: Note = "" }
 
 pub data Ban { concern: Concern }
 
+// A tick keeps the name that the duty had, so that rewording it can't change what someone said.
+pub data Tick { duty_id: Text, name: DutyName }
+
+pub data Form { ticks: List<Tick>, stand_in: Text?, note: Note, edition: Int, sent_at: Moment }
+
+pub type FormStatus = not_sent | stand_in_left | out_of_date | up_to_date
+
 pub type State {
   pub people: store.Table<Text, Person> = store.Table(),  // by account id
   pub duties: store.Table<Text, Duty, store.InMemory, DutyIndexes> = store.Table(),  // by id
   pub pairs: store.Table<(Text, Text), Ban> = store.Table(),  // by Pair.key
+  pub forms: store.Table<Text, Private<Form>> = store.Table(),  // each person's latest, by their id
+
+  // The forms that have been replaced, by person and then by a count from 0.
+  pub past_forms: store.Table<(Text, Int), Private<Form>> = store.Table(),
+
+  // The questionnaire's edition, which goes up whenever people need to look at it again.
+  pub edition: Int = 0,
 }
 
 pub State is store.Tables
@@ -74,6 +92,30 @@ pub fn State.is_in_a_pair(self, duty_id: Str) -> Bool {
   @pairs.all().keys().any(((first, second)) => first == duty_id or second == duty_id)
 }
 
+pub fn State.asked_duties(self) -> List<(Text, Duty)> {
+  @duties.all().to_list().filter(((_, duty)) => not duty.is_retired)
+}
+
+pub fn State.is_present(self, person_id: Str) -> Bool { @people.get(person_id)?.has_left == false }
+
+pub fn State.present_people(self) -> List<(Text, Person)> {
+  @people.all().to_list().filter(((_, person)) => not person.has_left)
+}
+
+// Gives what still counts in a form, without retired duties or a stand-in who has left.
+pub fn State.post_of(self, form: Form) -> Post {
+  Post {
+    duties: form.ticks.map(tick => tick.duty_id).filter(id => @is_asked(id)),
+    stand_in: if form.stand_in is some(id) and @is_present(id) { id } else { none },
+  }
+}
+
+pub fn State.status_of(self, form: Form?) -> FormStatus {
+  sent = form else return :not_sent
+  if sent.stand_in is some(id) and not @is_present(id) { return :stand_in_left }
+  if sent.edition < @edition { :out_of_date } else { :up_to_date }
+}
+
 pub const database = saved_state.Database<State>.new()
 
 // Users sign in with an email address that they've shown is theirs. Their session is in a cookie.
@@ -84,51 +126,4 @@ pub const store_options: saved_state.Options = saved_state.Options {
     // This lets one lead auditor disable another who has left.
     top_role: Role.lead_auditor.rank(),
   },
-}
-
-pub State is saved_state.Stored {
-  keeps_members = true
-  keeps_jobs = true
-  staff_role = Role.auditor.rank()  // The lowest rank for an export that takes `Staff`.
-
-  // This runs after every change, whichever mutation or job made it. If a rule is broken,
-  // nothing is saved.
-  fn rules(before: State, after: State, edit tx: saved_state.Tx) {
-    State { people, duties, pairs } = after
-
-    // The server adds the first lead auditor in their own name.
-    people_by_auditor = people.all_changes(before.people, (id, old_person, new_person) => {
-      new_person is not none
-        and (roles.is_auditor(tx.role) or (old_person is none and id == tx.user_id))
-    })
-
-    tx.guard_rule(
-      "only an auditor can change the list of people, and nobody is removed",
-      people_by_auditor,
-    )
-
-    by_auditor = duties.all_changes(
-      before.duties,
-      (_, _, duty) => duty is not none and roles.is_auditor(tx.role),
-    ) and pairs.all_changes(before.pairs, (_, _, _) => roles.is_auditor(tx.role))
-    kept_lists = tx.keeps_rule(
-      "only an auditor can change the duties or the pairs, and no duty is removed",
-      by_auditor,
-    )
-    proved require kept_lists
-  }
-
-  // A new release also tests these on the rows that it starts with.
-  fn invariants(before: State, after: State, edit checks: saved_state.Checks) {
-    State { duties, pairs, .. } = after
-    pairs_are_real = pairs.all_changes(before.pairs, (key, _, ban) => {
-      ban is none or (key.0 < key.1 and after.is_asked(key.0) and after.is_asked(key.1))
-    })
-      and duties.all_changes(
-        before.duties,
-        (id, _, _) => after.is_asked(id) or not after.is_in_a_pair(id),
-      )
-
-    checks.guard_rule("a pair is two duties that are on the form, in order", pairs_are_real)
-  }
 }

@@ -7,6 +7,11 @@ const ban = Ban { concern: Concern { risk: :high } }
 
 fn duty(name: Str) -> Duty { Duty { wording: Wording { name, area: "Refunds" } } }
 
+fn form_of(owner: Str, stand_in: Text? = none) -> Private<Form> {
+  Private(owner, Form { ticks: [], stand_in, note: "", edition: 0, sent_at: Moment.epoch() })
+}
+
+// Ann and Bo are employees, and Ida is an auditor. Ann has sent two forms.
 fn sample_state() -> State {
   var sample = State {}
   for id in ["ann", "bo", "ida"] {
@@ -15,6 +20,8 @@ fn sample_state() -> State {
 
   for id in ["approve", "file", "prepare"] { sample.duties.put(id, duty(id)) }
   sample.pairs.put(refunds.key(), ban)
+  sample.past_forms.put(("ann", 0), form_of("ann", "bo"))
+  sample.forms.put("ann", form_of("ann"))
   sample
 }
 
@@ -40,6 +47,7 @@ test "only an auditor can change the duties or the pairs, and no duty is removed
   expect not is_allowed("ida", auditor, current => current.duties.remove("file"))
   expect is_allowed("ida", auditor, current => current.pairs.remove(refunds.key()))
   expect not is_allowed("ann", current => current.pairs.remove(refunds.key()))
+  expect not is_allowed("ann", current => current.edition += 1)
 }
 
 test "a pair is two duties that are on the form, in order" {
@@ -51,4 +59,47 @@ test "a pair is two duties that are on the form, in order" {
   id = each("approve", "file", "prepare")
   retired = Duty { ..duty(id), is_retired: true }
   expect is_allowed("ida", auditor, current => current.duties.put(id, retired)) == (id == "file")
+}
+
+fn replace_anns_form(edit current: State, form: Private<Form>) {
+  current.past_forms.put(("ann", 1), form_of("ann"))
+  current.forms.put("ann", form)
+}
+
+test "only its owner can change a form, and nobody can delete it" {
+  expect is_allowed("ann", current => replace_anns_form(edit current, form_of("ann", "ida")))
+  expect not is_allowed(
+    "ida",
+    auditor,
+    current => replace_anns_form(edit current, form_of("ann", "ida")),
+  )
+  expect not is_allowed(
+    "ida",
+    auditor,
+    current => current.forms.put("bo", form_of(each("bo", "ida"))),
+  )
+  expect not is_allowed("bo", current => current.forms.put("bo", form_of("ann")))
+  expect not is_allowed(
+    "ida",
+    auditor,
+    current => current.past_forms.put(("ann", 1), form_of("ann")),
+  )
+  expect not is_allowed("ann", current => {
+    current.past_forms.put(("ann", 1), form_of("ann"))
+    current.forms.remove("ann")
+  })
+}
+
+test "what someone sent before is kept as they sent it" {
+  expect not is_allowed("ann", current => current.forms.put("ann", form_of("ann", "ida")))
+  expect not is_allowed("ann", current => current.past_forms.put(("ann", 0), form_of("ann")))
+  expect not is_allowed("ann", current => current.past_forms.remove(("ann", 0)))
+}
+
+test "a stand-in is someone else in the office" {
+  expect is_allowed("bo", current => current.forms.put("bo", form_of("bo", "ann")))
+  expect not is_allowed(
+    "bo",
+    current => current.forms.put("bo", form_of("bo", each("bo", "stranger"))),
+  )
 }

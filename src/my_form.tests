@@ -1,0 +1,94 @@
+import tasks
+import server/scenarios { TestClient, kill, start }
+import ./account { signed_in }
+import ./duties { add_duty }
+import ./main { play }
+import ./people { employee, invited }
+
+// The call that the person's page would make, if they had just opened it.
+pub fn sending(person: TestClient, answers: Answers) -> calls.ExportCall<Answers> {
+  form = person.send(Server.my_form.get())
+  Server.my_form.send(Seen.of(form.edition), Edit.of(form.answers, answers))
+}
+
+pub fn answer(person: TestClient, duties: List<Text>, stand_in: Text? = none) {
+  _ = person.send(sending(person, Answers { duties, stand_in }))
+}
+
+fn form_of(person: TestClient) -> MyForm { person.send(Server.my_form.get()) }
+
+test "a form is saved for its sender alone, and lasts through a restart" with scenarios {
+  play(() => {
+    (ida, ann, (bo, bo_id)) = (signed_in("admin"), employee("ann"), invited("bo"))
+    (prepare, _) = (add_duty(ida, "Prepare"), add_duty(ida, "Approve"))
+    answer(ann, [prepare, prepare, "made up"], stand_in: bo_id)
+    kill()
+    start([])
+    expect form_of(ann).answers == Answers { duties: [prepare], stand_in: bo_id }
+    expect form_of(ann).status is :up_to_date
+    expect form_of(bo).answers == Answers {} and form_of(bo).status is :not_sent
+  })
+}
+
+test "a stand-in has to be someone else who is still in the office" with scenarios {
+  play(() => {
+    (ida, (ann, ann_id), (_, bo_id)) = (signed_in("admin"), invited("ann"), invited("bo"))
+    expect answer(ann, [], stand_in: ann_id) fails e
+      and e.message == "You can't stand in for yourself."
+    answer(ann, [], stand_in: bo_id)
+    ida.send(Server.people.set_disabled(bo_id, true))
+    expect form_of(ann).status is :stand_in_left and form_of(ann).answers.stand_in is none
+    expect ann.send(Server.my_form.colleagues()).map(it => it.profile.name) == ["Lead auditor"]
+    for id in [bo_id, "made up"] {
+      expect answer(ann, [], stand_in: id) fails e and e.message.contains("no longer in the office")
+    }
+  })
+}
+
+test "a new or reworded duty puts a form out of date, and can't be vouched for unseen"
+    with scenarios {
+  play(() => {
+    (ida, ann) = (signed_in("admin"), employee("ann"))
+    prepare = add_duty(ida, "Prepare")
+    answer(ann, [prepare])
+    from_old_screen = sending(ann, Answers { duties: [prepare] })
+    _ = add_duty(ida, "Approve")
+    expect ann.send(from_old_screen) fails e and e.message.contains("has just changed")
+    expect form_of(ann).status is :out_of_date
+    expect form_of(ann).questions.map(it => it.is_new) == [false, true]
+
+    answer(ann, [prepare])
+    wording = Wording { name: "Prepare", area: "Refunds" }
+    moved =
+      ida.send(Server.duties.reword(prepare, Edit.of(wording, Wording { ..wording, area: "Desk" })))
+    expect form_of(ann).status is :up_to_date
+    _ = ida.send(Server.duties.reword(prepare, Edit.of(moved, Wording { ..moved, name: "Pay" })))
+    expect form_of(ann).questions.map(it => it.is_new) == [true, false]
+  })
+}
+
+test "a retired duty leaves the form, and is asked about again once it's restored" with scenarios {
+  play(() => {
+    (ida, ann) = (signed_in("admin"), employee("ann"))
+    file = add_duty(ida, "File")
+    answer(ann, [file])
+    ida.send(Server.duties.retire(Seen.of(ida.send(Server.duties.list())[0])))
+    expect form_of(ann).questions.is_empty() and form_of(ann).answers.duties.is_empty()
+    expect form_of(ann).status is :up_to_date
+    ida.send(Server.duties.restore(file))
+    expect form_of(ann).status is :out_of_date and form_of(ann).answers.duties == [file]
+  })
+}
+
+test "of three devices that send different answers at once, only one is saved" with scenarios {
+  play(() => {
+    (ida, ann) = (signed_in("admin"), employee("ann"))
+    ids = ["Prepare", "Approve", "File"].map(name => add_duty(ida, name))
+    sends = ids.map(id => sending(ann, Answers { duties: [id] }))
+    simulate(only: [], () => {
+      statuses = tasks.map_index(3, i => ann.post_call(sends[i]).status())
+      expect statuses.count(it => it == 200) == 1
+      expect form_of(ann).answers.duties == [ids[statuses.find(200) else never]]
+    })
+  })
+}
