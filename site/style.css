@@ -45,3 +45,24 @@ footer > .aside { margin-inline-end: auto }
 .pair > span { display: flex; gap: 0.45rem; align-items: baseline }
 .pair svg { flex: none; width: 1em; height: 1em; translate: 0 0.15em; color: var(--brass) }
 .pair > :last-child svg { color: var(--steel) }
+
+/* The questionnaire */
+.questionnaire { max-width: 54rem }
+.questionnaire form { max-width: none; gap: 2rem; counter-reset: step }
+.step { display: grid; gap: 0.5rem }
+.step h2 { display: flex; gap: 0.6rem; align-items: center; font-size: 1.15rem }
+.step h2::before {
+  counter-increment: step; content: counter(step) / ""; flex: none; display: grid; place-items: center;
+  width: 1.7rem; height: 1.7rem; border-radius: 50%; font-size: 0.85rem;
+  background: var(--primary); color: var(--primary-foreground);
+}
+fieldset.duties { display: grid; gap: 0.5rem; grid-template-columns: repeat(auto-fill, minmax(min(20rem, 100%), 1fr)); margin-top: 0.75rem }
+label.duty {
+  display: flex; gap: 0.75rem; align-items: flex-start; width: auto; padding: 0.75rem 0.9rem; cursor: pointer;
+  border: 1px solid var(--border); border-radius: var(--radius); background: var(--card);
+}
+label.duty:hover { border-color: var(--primary-text) }
+label.duty:has(:checked) { border-color: var(--primary-text); background: color-mix(in oklab, var(--primary) 8%, var(--card)) }
+.stand-in { max-width: 24rem }
+.send-bar { position: sticky; bottom: 0; padding-block: 0.75rem; background: var(--background); align-items: center }
+.send-bar output { margin-inline-end: auto; color: var(--muted-foreground) }

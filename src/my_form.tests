@@ -1,5 +1,6 @@
 import tasks
-import server/scenarios { TestClient, kill, start }
+import test_tabs { css }
+import server/scenarios { TestClient, becomes_true, kill, start, wait }
 import ./account { signed_in }
 import ./duties { add_duty }
 import ./main { play }
@@ -90,5 +91,64 @@ test "of three devices that send different answers at once, only one is saved" w
       expect statuses.count(it => it == 200) == 1
       expect form_of(ann).answers.duties == [ids[statuses.find(200) else never]]
     })
+  })
+}
+
+// ## Through the page
+
+test "an employee ticks their duties, names a stand-in, and later clears it"
+    with scenarios, test_tabs {
+  play(() => {
+    (ida, ann, (_, bo_id)) = (signed_in("admin"), employee("ann"), invited("bo"))
+    tab = ann.open_tab("/")
+    expect tab.has_text(css("main"), "There's nothing to answer yet.")
+    ids = ["Prepare", "Approve", "File"].map(name => add_duty(ida, name))
+    tab.reload()
+    for name in ["File", "Prepare"] { tab.click(name) }
+    tab.type("Stand-in", "nobody real")
+    tab.click("Send my form")
+    expect tab.is_visible("Choose a colleague from the list, or leave this blank.")
+    tab.type("Stand-in", "bo")
+    tab.type("Note", "I also post letters.")
+    tab.click("Send my form")
+    expect tab.is_visible("You sent this on Mar 1, 2027. If your work changes, send it again.")
+    expect form_of(ann).answers
+      == Answers { duties: [ids[0], ids[2]], stand_in: bo_id, note: "I also post letters." }
+
+    tab.reload()
+    expect tab.is_checked("File")
+      and not tab.is_checked("Approve")
+      and tab.value("Stand-in") == "bo"
+    expect tab.is_visible("2 duties ticked")
+    tab.type("Stand-in", "")
+    tab.click("Send my form")
+    expect form_of(ann).answers.stand_in is none
+  })
+}
+
+test "a duty that's added while a form is open is pointed out before it's sent"
+    with scenarios, test_tabs {
+  play(() => {
+    (ida, ann) = (signed_in("admin"), employee("ann"))
+    prepare = add_duty(ida, "Prepare")
+    answer(ann, [])
+    tab = ann.open_tab("/my-form")
+    tab.click("Prepare")
+    _ = add_duty(ida, "Approve")
+    expect becomes_true(5s, () => tab.is_visible("Approve New or reworded"))
+    wait(1s)
+    tab.click("Send my form")
+    expect form_of(ann).status is :out_of_date and tab.has_text(css("body"), "has changed since")
+    tab.click("Send my form")
+    expect form_of(ann).status is :up_to_date and form_of(ann).answers.duties == [prepare]
+  })
+}
+
+test "someone with no duties can say so" with scenarios, test_tabs {
+  play(() => {
+    ann = employee("ann")
+    _ = add_duty(signed_in("admin"), "Prepare")
+    ann.open_tab("/my-form").click("Send my form")
+    expect form_of(ann).status is :up_to_date
   })
 }

@@ -1,9 +1,11 @@
 // The page. Each screen is a view with an address, in one of the files that's imported here.
 import calls { CallError }
+import router
 import site
 import ./layout { Layout, Lobby, Shell }
 import ./account_screen
 import ./duties_screen
+import ./my_form_screen
 import ./pairs_screen
 import ./people_screen
 import ./reset_screens
@@ -12,7 +14,9 @@ import ./sign_in { SignInForm }
 const config = site.Config {}
 
 view Home() at "/" in Shell {
-  <main class="flow"><h1>"Welcome"</h1></main>
+  task go_on { router.replace("/my-form") }
+
+  <main></main>
 }
 
 // This takes a screen's place if there's no such address, or if a query that the screen awaits is

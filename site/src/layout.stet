@@ -1,5 +1,6 @@
 // The frames that go around the screens.
 import avatar { Avatar }
+import drafts
 import icons { Icon }
 import router
 import widgets/dialog
@@ -51,6 +52,7 @@ pub view Shell(children: view()) in Layout {
       <div class="row"><AccountMenu me={@me}/></div>
     </header>
     children()
+    <drafts.UnsavedDrafts/>
   </div>
 }
 
@@ -75,6 +77,7 @@ view AccountMenu(me: account.Me) {
     view label() {
       <Avatar name={me.name}/> <span class="wide-only">{me.name}</span>
     }
+    <menus.MenuLink href="/my-form">"Your form"</menus.MenuLink>
     <menus.MenuLink href="/account">"Change password"</menus.MenuLink>
     <menus.MenuItem on.click={Server.sign_out("/")}>"Sign out"</menus.MenuItem>
   </menus.Menu>
