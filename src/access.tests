@@ -95,7 +95,9 @@ fn set_up_users(name: Str) -> Customer {
   Customer {
     people: [copy user],
     staff: [copy lead, copy auditor],
-    staff_only: ["/_calls/people/*", "/_calls/duties/*", "/_calls/pairs/*"],
+    staff_only: [
+      "/_calls/people/*", "/_calls/duties/*", "/_calls/pairs/*", "/_calls/standard_list/*",
+    ],
     refused: [
       (signed_out, "/_calls/account/me"),
       (user, not_for_employees),

@@ -54,7 +54,7 @@ export mutation restore(_: Staff, edit db: State, id: Text) {
 }
 
 // Puts a duty on the questionnaire. Nobody has answered it yet, so every form goes out of date.
-fn ask_anew(edit db: State, id: Str, wording: Wording) {
+pub fn ask_anew(edit db: State, id: Str, wording: Wording) {
   db.edition += 1
   db.duties.put(id, Duty { wording, edition: db.edition })
 }

@@ -5,6 +5,7 @@ import icons { Icon }
 import extra/data_table { DataTable, column }
 import widgets/menus { MenuItem }
 import ../../src/duties { ListedDuty }
+import ../../src/standard_list
 import ./duty_forms { DutyEditor, NewDutyDialog, areas_of }
 import ./layout { Shell }
 import ./parts { Heading, RowMenu }
@@ -21,7 +22,11 @@ view DutiesScreen() at "/duties" in Shell {
         <Icon name={icons.plus}/>"Add a duty"
       </button>
     </Heading>
-    <DutyTable listed={@listed} on.edit={@editing = value}/>
+    if @listed.is_empty() {
+      <NoDuties/>
+    } else {
+      <DutyTable listed={@listed} on.edit={@editing = value}/>
+    }
     if @is_adding {
       <NewDutyDialog areas={@areas} on.close={@is_adding = false}/>
     }
@@ -29,6 +34,17 @@ view DutiesScreen() at "/duties" in Shell {
       <DutyEditor duty={duty} areas={@areas} on.close={@editing = none}/>
     }
   </main>
+}
+
+view NoDuties() {
+  <div class="empty">
+    <Icon name={icons.list_checks}/>
+    <h2>"No duties are listed yet"</h2>
+    <p>
+      "Add your own, or start from the duties and forbidden pairs that most revenue offices have, and adapt them."
+    </p>
+    <button on.click={await Server.standard_list.load()}>"Start from the standard list"</button>
+  </div>
 }
 
 data DutyRow { name: Text, area: Text, duty: ListedDuty }
@@ -44,7 +60,7 @@ view DutyTable(listed: List<ListedDuty>, on.edit: Text) {
   ]
   live table = data_table.table(@rows, row => row.duty.id, @columns, default_sort: "area")
 
-  <DataTable table={@table} label="Duties" empty="No duties are listed yet.">
+  <DataTable table={@table} label="Duties">
     view cell(row, field) {
       match field {
         "name" => <DutyLabel duty={row.duty}/>
