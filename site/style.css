@@ -10,7 +10,7 @@
 
 /* The frames */
 .logo { display: inline-flex; flex: none; color: var(--brass) }
-.logo > :last-child { margin-inline-start: -0.45em; color: var(--steel); scale: -1 1 }
+.logo > :last-child { margin-inline-start: -0.2em; color: var(--steel); scale: -1 1 }
 .brand { font-family: var(--font-heading) }
 
 .lobby { display: grid; min-height: 100dvh; max-width: none; padding: 0; grid-template-rows: auto 1fr }
@@ -18,7 +18,7 @@
 .pitch { --brass: #e3b45b; --steel: #a9c9ee; gap: 0.75rem; background: #132c4a; color: #d5e1f0 }
 .pitch .logo { font-size: 2.5rem }
 .pitch .logo svg { width: 1em; height: 1em }
-.pitch p { max-width: 26rem; font-size: 1.1rem }
+.pitch p { max-width: 26rem; margin: 0; font-size: 1.1rem }
 .pitch .name { font: 600 clamp(1.6rem, 3.2vw, 2.6rem) / 1.1 var(--font-heading); color: white; max-width: none }
 .door > * { width: 100%; max-width: 24rem; margin-inline: auto }
 
@@ -34,6 +34,7 @@
 .sign-in-again::backdrop { background: var(--background) }
 
 /* What several screens share */
+tbody td { padding-block: 0.5rem }
 .two-lines { display: grid; gap: 0.1rem }
 .two-lines small { color: var(--muted-foreground); font-weight: normal }
 .two-lines strong { font-weight: 550 }
@@ -49,7 +50,8 @@ footer > .aside { margin-inline-end: auto }
 /* The questionnaire */
 .questionnaire { max-width: 54rem }
 .questionnaire form { max-width: none; gap: 2rem; counter-reset: step }
-.step { display: grid; gap: 0.5rem }
+.step { display: grid; gap: 0.5rem; margin: 0; padding: 0; border: 0 }
+.step > * { max-width: none; margin-block: 0 }
 .step h2 { display: flex; gap: 0.6rem; align-items: center; font-size: 1.15rem }
 .step h2::before {
   counter-increment: step; content: counter(step) / ""; flex: none; display: grid; place-items: center;
@@ -57,12 +59,14 @@ footer > .aside { margin-inline-end: auto }
   background: var(--primary); color: var(--primary-foreground);
 }
 fieldset.duties { display: grid; gap: 0.5rem; grid-template-columns: repeat(auto-fill, minmax(min(20rem, 100%), 1fr)); margin-top: 0.75rem }
+fieldset.duties legend { font-weight: 600; color: var(--muted-foreground) }
 label.duty {
   display: flex; gap: 0.75rem; align-items: flex-start; width: auto; padding: 0.75rem 0.9rem; cursor: pointer;
   border: 1px solid var(--border); border-radius: var(--radius); background: var(--card);
 }
 label.duty:hover { border-color: var(--primary-text) }
 label.duty:has(:checked) { border-color: var(--primary-text); background: color-mix(in oklab, var(--primary) 8%, var(--card)) }
-.stand-in { max-width: 24rem }
-.send-bar { position: sticky; bottom: 0; padding-block: 0.75rem; background: var(--background); align-items: center }
+.step .stand-in { max-width: 24rem }
+.step :is(.stand-in input, textarea) { width: 100%; max-width: none }
+.send-bar { align-items: center }
 .send-bar output { margin-inline-end: auto; color: var(--muted-foreground) }
