@@ -41,3 +41,4 @@ The brief leaves these open. Each has the answer that the app gives today.
 - Two duties can't have the same name, whatever its case. A duty is retired and never deleted, and only once it's in no forbidden pair, so that retiring it can't hide a case.
 - Adding, restoring or rewording a duty puts every form out of date until its owner sends it again. Moving a duty to another area doesn't. A form that's out of date still counts, and each tick keeps the name that the duty had when it was ticked.
 - Someone whose stand-in has left is treated as having none, and is asked to name another.
+- An auditor can start a new round, which puts every form out of date. Nobody is mailed about that.

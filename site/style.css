@@ -40,6 +40,17 @@ tbody td { padding-block: 0.5rem }
 .two-lines strong { font-weight: 550 }
 .person { display: inline-flex; align-items: center; gap: 0.6rem }
 footer > .aside { margin-inline-end: auto }
+.plain-link { color: inherit; text-decoration: none }
+.back { display: inline-flex; gap: 0.3rem; align-items: center; color: var(--muted-foreground); text-decoration: none }
+.flow > .back + header { margin-top: -1rem }
+.written { white-space: pre-line; overflow-wrap: anywhere }
+.progress { max-width: 22rem }
+
+.timeline { display: grid; margin: 0; padding: 0; list-style: none }
+.timeline > li { position: relative; margin: 0 0 0 0.3rem; padding: 0 0 1.1rem 1.1rem; border-inline-start: 1px solid var(--border) }
+.timeline > li::before { content: ""; position: absolute; inset-inline-start: -0.3rem; top: 0.35rem; width: 0.55rem; height: 0.55rem; border-radius: 50%; background: var(--primary-text) }
+.timeline small { color: var(--muted-foreground) }
+.timeline p { margin: 0.15rem 0 0 }
 
 /* A pair's two duties always have a brass key and a steel one. */
 .pair { display: grid; gap: 0.15rem }
@@ -70,3 +81,5 @@ label.duty:has(:checked) { border-color: var(--primary-text); background: color-
 .step :is(.stand-in input, textarea) { width: 100%; max-width: none }
 .send-bar { align-items: center }
 .send-bar output { margin-inline-end: auto; color: var(--muted-foreground) }
+.answers h2:not(:first-child) { margin-top: 1.5rem }
+.ticks svg { color: var(--primary-text) }

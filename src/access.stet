@@ -1,8 +1,9 @@
 // Who may see and do what. An export that takes `Staff` is only for auditors, and every other test
 // of who the caller is belongs here.
+import calls
 import server/backend { Staff, User }
 import server/members { Member }
-import server/private_rows
+import server/private_rows { Private }
 import ./roles
 import ./state { Form, State }
 
@@ -13,6 +14,28 @@ pub fn own_form(db: State, user: User) -> Form? {
 
   stored = try db.forms.get(user.id)
   stored.read(private_rows.read_as(user.id))
+}
+
+// Returns none if they haven't sent one.
+pub fn audited_form(db: State, staff: Staff, person_id: Str) -> Form? {
+  audit(staff, try db.forms.get(person_id))
+}
+
+// Gives every form that they've sent, with the latest first.
+pub fn audited_history(db: State, staff: Staff, person_id: Str) -> List<Form> {
+  latest = audited_form(db, staff, person_id) else return []
+  earlier = db.past_forms.all().under(person_id).reversed().values()
+  [latest] + earlier.map(stored => audit(staff, stored))
+}
+
+pub fn audit(staff: Staff, stored: Private<Form>) -> Form {
+  claim succeeds == roles.is_auditor(staff.role)
+
+  if not roles.is_auditor(staff.role) {
+    fail calls.forbidden("Only an auditor can read someone else's form.")
+  }
+
+  stored.read(private_rows.read_as(stored.owner)) else never
 }
 
 // ## Accounts

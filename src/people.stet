@@ -28,6 +28,14 @@ pub fn add_first_lead() {
   )
 }
 
+// Someone as the auditors' screens refer to them.
+pub data Named { key id: Text, name: Text, job_title: Text, has_left: Bool }
+
+pub fn named(db: State, id: Str) -> Named {
+  Person { profile, has_left } = db.person(id)
+  Named { id, name: profile.name, job_title: profile.job_title, has_left }
+}
+
 pub type Status = active | invited | disabled
 
 pub data Account {

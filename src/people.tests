@@ -7,9 +7,9 @@ import ./reset
 import ./roles { Role }
 
 // Returns someone whom the lead auditor has invited, and their account's id.
-pub fn invited(name: Str, role: Role = :employee) -> (TestClient, Text) {
+pub fn invited(name: Str, role: Role = :employee, job_title: Str = "") -> (TestClient, Text) {
   (admin, since) = (signed_in("admin"), checkpoint())
-  admin.send(Server.people.invite(Profile { name }, address(name), role))
+  admin.send(Server.people.invite(Profile { name, job_title }, address(name), role))
   anonymous().send(Server.reset.set_password(mailed_code(name, since), "a-password"))
   (signed_in(name), id_of(admin, name))
 }

@@ -4,6 +4,7 @@ import server/http
 import ./account
 import ./account_mail
 import ./duties
+import ./forms
 import ./my_form
 import ./pairs
 import ./people
@@ -22,6 +23,7 @@ pub fn config() -> http.Config {
 pub fn add(edit router: backend.Router) {
   account.add_routes(edit router)
   duties.add_routes(edit router)
+  forms.add_routes(edit router)
   my_form.add_routes(edit router)
   pairs.add_routes(edit router)
   people.add_routes(edit router)

@@ -5,6 +5,8 @@ import site
 import ./layout { Layout, Lobby, Shell }
 import ./account_screen
 import ./duties_screen
+import ./form_history_screen
+import ./forms_screen
 import ./my_form_screen
 import ./pairs_screen
 import ./people_screen
@@ -27,7 +29,9 @@ view ErrorPage(error: CallError) at else in Layout {
     if error.kind is :signed_out and not Server.session_ended {
       <SignInForm/>
     } else {
-      <h1>{error.message}</h1>
+      <h1>
+        if error.kind is :forbidden { "This page is only for auditors." } else { {error.message} }
+      </h1>
       <a href="/">"Go to the first page"</a>
     }
   </Lobby>

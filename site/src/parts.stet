@@ -3,6 +3,7 @@ import avatar { Avatar }
 import icons { Icon }
 import widgets/dialog
 import widgets/menus
+import ../../src/people { Named }
 
 // An input and its label. If what's typed is refused, Stet puts the reason after the label, inside
 // the div.
@@ -47,4 +48,14 @@ pub view PersonLabel(name: Str, detail: Str = "") {
       <strong>{name}</strong> if not detail.is_empty() { <small>{detail}</small> }
     </span>
   </span>
+}
+
+// Someone's name, which leads to their form.
+pub view PersonLink(person: Named) {
+  <a href="/forms/{person.id}">{person.name}</a>
+  if person.has_left { " (has left)" }
+}
+
+pub view BackLink(children: view(), ...a) {
+  <a class="back" ...><Icon name={icons.arrow_left}/>children()</a>
 }

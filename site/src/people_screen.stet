@@ -55,7 +55,9 @@ view PeopleScreen() at "/people" in Shell {
     <DataTable table={@table} label="People">
       view cell(row, field) {
         match field {
-          "name" => <PersonLabel name={row.name} detail={row.account.profile.job_title}/>
+          "name" => <a class="plain-link" href="/forms/{row.account.id}">
+            <PersonLabel name={row.name} detail={row.account.profile.job_title}/>
+          </a>
           "status" => <span
             class="status"
             class.success={row.account.status is :active}

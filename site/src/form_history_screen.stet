@@ -1,0 +1,99 @@
+// One person's form as an auditor reads it, and how it has changed.
+import icons { Icon }
+import locale
+import ../../src/forms { SentForm, TickedDuty }
+import ./forms_screen { FormStatusLabel }
+import ./layout { Shell }
+import ./parts { BackLink, Heading, PersonLink }
+
+view FormHistoryScreen(person_id: Text) at "/forms/{person_id}" in Shell {
+  live history = await Server.forms.history(person_id)
+  live person = @history.person
+
+  <main class="flow">
+    <BackLink href="/forms">"Forms"</BackLink>
+    <Heading title="{@person.name}'s form" about={@person.job_title}>
+      if @person.has_left {
+        <span class="status">"Has left, so this no longer counts"</span>
+      } else {
+        <FormStatusLabel status={@history.status}/>
+      }
+    </Heading>
+    if @history.versions.first() is some(latest) {
+      <div class="columns">
+        <LatestAnswers form={latest}/>
+        <Changes versions={@history.versions}/>
+      </div>
+    } else {
+      <p class="empty">"{@person.name} hasn't sent a form, so their own duties aren't known."</p>
+    }
+  </main>
+}
+
+view LatestAnswers(form: SentForm) {
+  <section class="wide answers">
+    <h2>"Duties"</h2>
+    if form.duties.is_empty() { <p class="muted">"They ticked none."</p> }
+    <ul class="list ticks">
+      for duty in form.duties {
+        <li>
+          <Icon name={icons.square_check}/>
+          <div>
+            {duty.name}
+            if duty.name_now != duty.name { <small>"Since reworded as “{duty.name_now}”"</small> }
+          </div>
+          if duty.is_retired { <span class="badge">"Retired"</span> }
+        </li>
+      }
+    </ul>
+    <h2>"Stand-in"</h2>
+    <p>
+      if form.stand_in is some(stand_in) { <PersonLink person={stand_in}/> } else { "Nobody" }
+    </p>
+    if not form.note.is_blank() {
+      <h2>"Note"</h2>
+      <blockquote class="written">{form.note}</blockquote>
+    }
+  </section>
+}
+
+view Changes(versions: List<SentForm>) {
+  <section>
+    <h2>"History"</h2>
+    <ol class="timeline">
+      for i, form in versions key i {
+        <li>
+          <small>{locale.date_time(form.sent_at)}</small>
+          for line, change in changes(versions.get(i + 1), form) key line {
+            <p class="written">{change}</p>
+          }
+        </li>
+      }
+    </ol>
+  </section>
+}
+
+// Says how a form differs from the one that was sent before it.
+fn changes(previous: SentForm?, form: SentForm) -> List<Text> {
+  var lines = List<Text>()
+  duties_before = previous?.duties else []
+  for duty in missing_from(duties_before, form.duties) { lines.push("Ticked {duty.name}") }
+  for duty in missing_from(form.duties, duties_before) { lines.push("No longer ticks {duty.name}") }
+  if form.stand_in?.id != previous?.stand_in?.id {
+    lines.push("Named {form.stand_in?.name else "nobody"} as stand-in")
+  }
+
+  if form.note != (previous?.note else "") {
+    lines.push(if form.note.is_blank() { "Removed the note" } else { "Wrote “{form.note}”" })
+  }
+
+  if lines.is_empty() {
+    lines.push(if previous is none { "Ticked nothing" } else { "Confirmed with no changes" })
+  }
+
+  lines
+}
+
+fn missing_from(list: [TickedDuty], wanted: [TickedDuty]) -> List<TickedDuty> {
+  wanted.filter(duty => not list.any(other => other.id == duty.id))
+}

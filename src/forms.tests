@@ -1,0 +1,76 @@
+import calls { Edit }
+import test_tabs { css }
+import server/scenarios { wait }
+import ./main { play }
+import ./my_form { Answers, sending }
+import ./office { rows, sample_office }
+import ./state { Wording }
+import ./duties
+
+test "an auditor sees who has answered, and starts a new round" with scenarios, test_tabs {
+  play(() => {
+    office = sample_office()
+    office.ida.send(Server.people.set_disabled(office.flo.id, true))
+    tab = office.ida.open_tab("/forms")
+    expect rows(tab) == [
+      "Lead auditor Not sent",
+      "Bo Diaz Refund supervisor Stand-in has left Mar 1, 2027 Nobody 1",
+      "Ann Lee Refund clerk Up to date Mar 1, 2027 Bo Diaz 1",
+      "Cy Okafor Cashier Up to date Mar 1, 2027 Di Novak 2",
+      "Di Novak Accountant Up to date Mar 1, 2027 Nobody 1",
+      "Ed Park Records officer Up to date Mar 1, 2027 Ann Lee 1",
+      "Gus Adler Refund clerk Up to date Mar 1, 2027 Bo Diaz 2",
+    ]
+    expect tab.is_visible("5 of 7 up to date")
+
+    tab.click("Start a new round")
+    tab.click("Ask everyone")
+    expect tab.is_visible("0 of 7 up to date")
+    office.ann.answers(["Prepare refunds"], stand_in: office.bo)
+    tab.reload()
+    expect tab.is_visible("1 of 7 up to date")
+  })
+}
+
+test "a form's history shows each change, and rewording a duty doesn't alter a tick"
+    with scenarios, test_tabs {
+  play(() => {
+    office = sample_office()
+    office.cy.answers(["Receive payments", "Post payments"], stand_in: office.di)
+    office.cy.answers(["Receive payments", "Assess tax"])
+    assess = office.ida.send(Server.duties.list())[3]
+    renamed = Wording { ..assess.wording, name: "Sign checks" }
+    _ = office.ida.send(Server.duties.reword(assess.id, Edit.of(assess.wording, renamed)))
+
+    tab = office.ida.open_tab("/forms")
+    tab.click("Cy Okafor's form")
+    expect tab.texts(css(".ticks li"))
+      == ["Assess tax Since reworded as “Sign checks”", "Receive payments"]
+    expect tab.texts(css(".timeline p")) == [
+      "Ticked Assess tax", "No longer ticks Post payments", "Named nobody as stand-in",
+      "Confirmed with no changes",
+      "Ticked Receive payments", "Ticked Post payments", "Named Di Novak as stand-in",
+    ]
+    expect tab.count(css("main input, main textarea, main button")) == 0
+  })
+}
+
+test "an employee who follows a link to a colleague's form is turned away"
+    with scenarios, test_tabs {
+  play(() => {
+    office = sample_office()
+    tab = office.bo.client.open_tab("/forms/{office.ann.id}")
+    expect not tab.received_text().contains("Prepare refunds")
+    expect tab.texts(css("h1")) == ["This page is only for auditors."]
+  })
+}
+
+test "an auditor who sends an employee's own call changes only the auditor's form" with scenarios {
+  play(() => {
+    office = sample_office()
+    before = office.ida.send(Server.forms.history(office.flo.id))
+    _ = office.ida.send(sending(office.flo.client, Answers { note: "Written by Ida" }))
+    expect office.ida.send(Server.forms.history(office.flo.id)) == before
+    expect office.ida.send(Server.my_form.get()).answers.note == "Written by Ida"
+  })
+}

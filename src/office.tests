@@ -1,0 +1,63 @@
+// A small office for scenes to use, with the standard duties and pairs.
+import test_tabs { BrowserTab, css }
+import server/scenarios { TestClient }
+import ./account { signed_in }
+import ./my_form
+import ./people { invited }
+import ./standard_list
+
+pub data Worker { client: TestClient, id: Text }
+
+// Ida is the lead auditor. Neither she nor Flo has sent a form.
+pub data Staff {
+  ida: TestClient,
+  ann: Worker,
+  bo: Worker,
+  cy: Worker,
+  di: Worker,
+  ed: Worker,
+  flo: Worker,
+  gus: Worker,
+}
+
+pub fn sample_office() -> Staff {
+  office = Staff {
+    ida: signed_in("admin"),
+    ann: hired("Ann Lee", "Refund clerk"),
+    bo: hired("Bo Diaz", "Refund supervisor"),
+    cy: hired("Cy Okafor", "Cashier"),
+    di: hired("Di Novak", "Accountant"),
+    ed: hired("Ed Park", "Records officer"),
+    flo: hired("Flo Marsh", "Deputy director"),
+    gus: hired("Gus Adler", "Refund clerk"),
+  }
+
+  office.ida.send(Server.standard_list.load())
+  office.ann.answers(["Prepare refunds"], stand_in: office.bo)
+  office.bo.answers(["Approve refunds"], stand_in: office.flo)
+  office.cy.answers(["Receive payments", "Post payments"], stand_in: office.di)
+  office.di.answers(["Reconcile the bank account"])
+  office.ed.answers(["Change taxpayer bank details"], stand_in: office.ann)
+  office.gus.answers(["Prepare refunds", "Assess tax"], stand_in: office.bo)
+  office
+}
+
+fn hired(name: Str, job_title: Str) -> Worker {
+  (client, id) = invited(name, job_title: job_title)
+  Worker { client, id }
+}
+
+// Sends a form that ticks the duties with these names.
+pub fn Worker.answers(self, duties: [Str], stand_in: Worker? = none) {
+  questions = @client.send(Server.my_form.get()).questions
+  ticked = questions.filter(question => duties.has(question.wording.name))
+  expect ticked.size == duties.size
+  my_form.answer(@client, ticked.map(question => question.id), stand_in: stand_in?.id)
+}
+
+// Gives the text of each row in the page's tables, without the initials in an avatar.
+pub fn rows(tab: BrowserTab) -> List<Text> {
+  initials = tab.texts(css("tbody .avatar"))
+  tab.texts(css("tbody tr"))
+    .map(row => row.words().list().filter(word => not initials.has(word)).join(" "))
+}
