@@ -42,3 +42,5 @@ The brief leaves these open. Each has the answer that the app gives today.
 - Adding, restoring or rewording a duty puts every form out of date until its owner sends it again. Moving a duty to another area doesn't. A form that's out of date still counts, and each tick keeps the name that the duty had when it was ticked.
 - Someone whose stand-in has left is treated as having none, and is asked to name another.
 - An auditor can start a new round, which puts every form out of date. Nobody is mailed about that.
+- A case is one person and one pair, and lists every absence that brings it about. A pair that someone holds every day isn't listed again for an absence.
+- A stand-in who hasn't sent a form still inherits duties. The form of someone who has left doesn't count.

@@ -83,3 +83,7 @@ label.duty:has(:checked) { border-color: var(--primary-text); background: color-
 .send-bar output { margin-inline-end: auto; color: var(--muted-foreground) }
 .answers h2:not(:first-child) { margin-top: 1.5rem }
 .ticks svg { color: var(--primary-text) }
+
+/* Cases */
+.first-steps { max-width: 36rem }
+.first-steps li + li { margin-top: 0.5rem }

@@ -4,6 +4,7 @@ import calls
 import server/backend { Staff, User }
 import server/members { Member }
 import server/private_rows { Private }
+import ./conflicts { Office, Post }
 import ./roles
 import ./state { Form, State }
 
@@ -26,6 +27,16 @@ pub fn audited_history(db: State, staff: Staff, person_id: Str) -> List<Form> {
   latest = audited_form(db, staff, person_id) else return []
   earlier = db.past_forms.all().under(person_id).reversed().values()
   [latest] + earlier.map(stored => audit(staff, stored))
+}
+
+// Gathers the latest forms of everyone who hasn't left.
+pub fn office(db: State, staff: Staff) -> Office {
+  var posts = Map<Text, Post>()
+  for (id, _) in db.present_people() {
+    if audited_form(db, staff, id) is some(form) { posts[id] = db.post_of(form) }
+  }
+
+  Office { posts, forbidden: db.forbidden_pairs() }
 }
 
 pub fn audit(staff: Staff, stored: Private<Form>) -> Form {

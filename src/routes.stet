@@ -3,6 +3,7 @@ import server/backend
 import server/http
 import ./account
 import ./account_mail
+import ./cases
 import ./duties
 import ./forms
 import ./my_form
@@ -22,6 +23,7 @@ pub fn config() -> http.Config {
 // A file's add_routes serves its queries and mutations.
 pub fn add(edit router: backend.Router) {
   account.add_routes(edit router)
+  cases.add_routes(edit router)
   duties.add_routes(edit router)
   forms.add_routes(edit router)
   my_form.add_routes(edit router)

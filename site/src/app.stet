@@ -2,8 +2,10 @@
 import calls { CallError }
 import router
 import site
+import ../../src/account
 import ./layout { Layout, Lobby, Shell }
 import ./account_screen
+import ./cases_screen
 import ./duties_screen
 import ./form_history_screen
 import ./forms_screen
@@ -16,7 +18,11 @@ import ./sign_in { SignInForm }
 const config = site.Config {}
 
 view Home() at "/" in Shell {
-  task go_on { router.replace("/my-form") }
+  live me = await Server.account.me()
+
+  task go_on {
+    router.replace(if @me.is_auditor { "/cases" } else { "/my-form" })
+  }
 
   <main></main>
 }

@@ -1,0 +1,118 @@
+// The auditors' first screen, which lists who holds both keys.
+import fields
+import locale
+import extra/data_table { DataTable, FilterOption, column }
+import ../../src/cases { Case }
+import ../../src/forms { FormSummary }
+import ../../src/pairs
+import ./layout { Shell }
+import ./pair_parts { PairLabel, RiskBadge, pair_title, risk_column }
+import ./parts { Heading, PersonLabel }
+
+view CasesScreen() at "/cases" in Shell {
+  live found = await Server.cases.list()
+  live summaries = await Server.forms.list()
+  live forbidden = await Server.pairs.list()
+
+  <main class="flow">
+    <Heading
+      title="Cases"
+      about="People who hold both duties of a forbidden pair, or would while one colleague is away."
+    />
+    if @forbidden.is_empty() {
+      <FirstSteps/>
+    } else {
+      <Totals cases={@found} summaries={@summaries}/>
+      <MissingForms summaries={@summaries}/>
+      <CaseTable cases={@found}/>
+    }
+  </main>
+}
+
+view FirstSteps() {
+  <div class="card stack first-steps">
+    <h2>"There's nothing to look for yet"</h2>
+    <ol>
+      <li><a href="/duties">"List the office's duties"</a>", or start from a standard list."</li>
+      <li><a href="/pairs">"Say which pairs"</a>" have to stay in different hands."</li>
+      <li><a href="/people">"Invite the staff"</a>". Cases appear here as their forms come in."</li>
+    </ol>
+  </div>
+}
+
+view Totals(cases: List<Case>, summaries: List<FormSummary>) {
+  <dl class="stats">
+    <div><dt>"Held every day"</dt><dd>"{cases.count(case => case.absences.is_empty())}"</dd></div>
+    <div>
+      <dt>"During an absence"</dt><dd>"{cases.count(case => not case.absences.is_empty())}"</dd>
+    </div>
+    <div>
+      <dt>"Forms up to date"</dt>
+      <dd>"{summaries.count(form => form.status is :up_to_date)} of {summaries.size}"</dd>
+    </div>
+  </dl>
+}
+
+// A short list of cases is only good news if everyone has answered.
+view MissingForms(summaries: List<FormSummary>) {
+  live missing = summaries.count(form => form.status is not :up_to_date)
+
+  if @missing > 0 {
+    <p class="alert warning">
+      <span>
+        "There may be more cases, since {@missing.with_noun("form is", "forms are")} missing or out of date. "
+        <a href="/forms">"See whose"</a>
+      </span>
+    </p>
+  }
+}
+
+table Timing | label: Str {
+  every_day  | "Every day"
+  in_absence | "During an absence"
+}
+
+data CaseRow { case: Case, pair: Text, timing: Timing, when: Text }
+
+CaseRow is fields.Fields
+
+fn CaseRow.new(case: Case) -> CaseRow {
+  timing: Timing = if case.absences.is_empty() { :every_day } else { :in_absence }
+  CaseRow { case, pair: pair_title(case.forbidden.pair), timing, when: when_held(case) }
+}
+
+pub fn when_held(case: Case) -> Text {
+  if case.absences.is_empty() { return "Every day" }
+  "While {locale.list(case.absences.map(person => person.name), list_type: :disjunction)} is away"
+}
+
+view CaseTable(cases: List<Case>) {
+  live timings = Timing.all.map(it => FilterOption { value: it.name, label: it.label })
+  live columns = [
+    column("case.holder.name", "Person", also_shows: ["case.holder.job_title"]),
+    column("pair", "Holds both", cell_class: "wrap"),
+    column("timing", "When", options: @timings[..], cell_class: "wrap", also_shows: ["when"]),
+    risk_column("case.forbidden.concern.risk"),
+  ]
+  live rows = cases.map(case => CaseRow(case))
+  live table = data_table.table(
+    @rows,
+    row => "{row.case.holder.id} {row.pair}",
+    @columns,
+    default_sort: "timing,case.forbidden.concern.risk,case.holder.name",
+  )
+
+  <DataTable table={@table} label="Cases" empty="On the forms sent so far, nobody holds both keys.">
+    view cell(row, field) {
+      case = row.case
+      match field {
+        "case.holder.name" => <PersonLabel name={case.holder.name} detail={case.holder.job_title}/>
+        "pair" => <PairLabel pair={case.forbidden.pair}/>
+        "timing" => {
+          if row.timing is :every_day { <strong>{row.when}</strong> } else { {row.when} }
+        }
+        else => <RiskBadge risk={case.forbidden.concern.risk}/>
+      }
+    }
+  </DataTable>
+}
