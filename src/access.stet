@@ -1,7 +1,7 @@
 // Who may see and do what. An export that takes `Staff` is only for auditors, and every other test
 // of who the caller is belongs here.
 import calls
-import server/backend { Staff, User }
+import server/backend { Staff, Tx, User }
 import server/members { Member }
 import server/private_rows { Private }
 import ./conflicts { Office, Post }
@@ -47,6 +47,17 @@ pub fn audit(staff: Staff, stored: Private<Form>) -> Form {
   }
 
   stored.read(private_rows.read_as(stored.owner)) else never
+}
+
+// ## Exceptions
+
+// An auditor who could excuse themselves would hold both keys to this app.
+pub fn may_decide(auditor_id: Str, holder_id: Str) -> Bool { auditor_id != holder_id }
+
+pub fn check_may_decide(tx: Tx, holder_id: Str) {
+  if not may_decide(tx.user_id, holder_id) {
+    fail calls.forbidden("Another auditor has to decide on an exception for you.")
+  }
 }
 
 // ## Accounts

@@ -3,11 +3,13 @@ import server/scenarios { anonymous }
 import server/two_worlds
 import ./account { signed_in }
 import ./duties { add_duty }
+import ./exceptions { march, recording }
 import ./main { play }
 import ./my_form { Answers, answer, sending }
 import ./pairs { forbid_pair }
 import ./people { employee, invited }
 import ./state { Concern, Profile }
+import ./cases
 
 // This fails if an employee can see or change what's another's, or use what's only for auditors. It
 // finds each export by itself.
@@ -92,12 +94,14 @@ fn set_up_users(name: Str) -> Customer {
 
   duties = lead.send(Server.duties.list()).map(duty => duty.id)
   _ = user.send(sending(user, Answers { duties, note: "From {name}" }))
+  case = lead.send(Server.cases.list()).first_where(it => it.holder.name == name) else never
+  lead.send(recording(case, march(31)))
   Customer {
     people: [copy user],
     staff: [copy lead, copy auditor],
     staff_only: [
-      "/_calls/people/*", "/_calls/duties/*", "/_calls/pairs/*", "/_calls/cases/*",
-      "/_calls/forms/*", "/_calls/standard_list/*",
+      "/_calls/people/*", "/_calls/duties/*", "/_calls/pairs/*", "/_calls/exceptions/*",
+      "/_calls/cases/*", "/_calls/forms/*", "/_calls/standard_list/*",
     ],
     refused: [
       (signed_out, "/_calls/account/me"),

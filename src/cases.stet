@@ -1,7 +1,8 @@
 // The cases that auditors review. They're worked out from the forms at each request and never
 // saved, so they can't fall behind.
 import calls
-import server/backend { Staff }
+import time { Date }
+import server/backend { Now, ServerZone, Staff }
 import ./access
 import ./conflicts { Conflict, Office, Pair }
 import ./pairs { ListedPair }
@@ -17,21 +18,36 @@ pub data Case {
   absences: List<Named>,
   performs_first: Bool,
   performs_second: Bool,
+  excepted_until: Date?,
+  last_exception: LastException?,
 }
 
-export query list(staff: Staff, db: State) -> List<Case> {
+// The exception that a new one would replace. It's in force, or else it has expired.
+pub data LastException { id: Text, ends_on: Date }
+
+export query list(staff: Staff, db: State, now: Now, zone: ServerZone) -> List<Case> {
+  all(db, staff, zone.to_local(now).date)
+}
+
+pub fn find(db: State, staff: Staff, holder_id: Str, pair: Pair, today: Date) -> Case? {
+  all(db, staff, today)
+    .first_where(case => case.holder.id == holder_id and case.forbidden.pair.ids == pair)
+}
+
+fn all(db: State, staff: Staff, today: Date) -> List<Case> {
   office = access.office(db, staff)
   by_case = office.conflicts().group_by(found => (found.holder, found.pair))
-  by_case.map(((holder, pair), conflicts) => describe(db, office, holder, pair, conflicts))
-}
-
-fn describe(db: State, office: Office, holder: Str, pair: Pair, conflicts: [Conflict]) -> Case {
-  own = office.duties_of(holder)
-  Case {
-    holder: named(db, holder),
-    forbidden: pairs.listed(db, pair),
-    absences: conflicts.filter_map(found => found.absent).map(id => named(db, id)),
-    performs_first: own.has(pair.first),
-    performs_second: own.has(pair.second),
-  }
+  by_case.map(((holder, pair), conflicts) => {
+    own = office.duties_of(holder)
+    Case {
+      holder: named(db, holder),
+      forbidden: pairs.listed(db, pair),
+      absences: conflicts.filter_map(found => found.absent).map(id => named(db, id)),
+      performs_first: own.has(pair.first),
+      performs_second: own.has(pair.second),
+      excepted_until: db.excepted_until(holder, pair, today),
+      last_exception: db.unclosed_exception(holder, pair)
+        .map(((id, it)) => LastException { id, ends_on: it.ends_on }),
+    }
+  })
 }

@@ -5,6 +5,7 @@ import ./account
 import ./account_mail
 import ./cases
 import ./duties
+import ./exceptions
 import ./forms
 import ./my_form
 import ./pairs
@@ -25,6 +26,7 @@ pub fn add(edit router: backend.Router) {
   account.add_routes(edit router)
   cases.add_routes(edit router)
   duties.add_routes(edit router)
+  exceptions.add_routes(edit router)
   forms.add_routes(edit router)
   my_form.add_routes(edit router)
   pairs.add_routes(edit router)

@@ -8,7 +8,7 @@ pub State is saved_state.Stored {
   staff_role = Role.auditor.rank()  // The lowest rank for an export that takes `Staff`.
 
   fn rules(before: State, after: State, edit tx: saved_state.Tx) {
-    State { people, duties, edition, pairs, forms, past_forms } = after
+    State { people, duties, edition, pairs, forms, past_forms, exceptions } = after
     by_auditor = roles.is_auditor(tx.role)
 
     // The server adds the first lead auditor in their own name.
@@ -56,6 +56,41 @@ pub State is saved_state.Stored {
     })
 
     tx.guard_rule("a stand-in is someone else in the office", names_a_colleague)
+
+    decided_by_another = exceptions.all_changes(before.exceptions, (_, old_row, new_row) => {
+      exception = new_row else return false
+      signed_by = if old_row is none { some(exception.recorded_by) } else { exception.closing?.by }
+      by_auditor and signed_by == tx.user_id and exception.holder_id != tx.user_id
+    })
+
+    kept_decider = tx.keeps_rule(
+      "only an auditor decides on an exception, in their own name and never for themselves",
+      decided_by_another,
+    )
+    proved require kept_decider
+
+    only_closed = exceptions.all_changes(before.exceptions, (_, old_row, new_row) => {
+      exception = new_row else return false
+      if old_row is none {
+        exception.closing is none
+      } else {
+        old_row == Exception { ..exception, closing: none }
+      }
+    })
+
+    kept_terms = tx.keeps_rule(
+      "an exception is never rewritten or deleted, and is closed only once",
+      only_closed,
+    )
+    proved require kept_terms
+
+    // The rules don't know the office's zone, but every zone is within a day of UTC.
+    dated_today = exceptions.all_new_values(
+      before.exceptions,
+      exception => exception.recorded_on,
+      day => time.days_between(day, time.date(tx.now)).abs() <= 1,
+    )
+    tx.guard_rule("an exception isn't backdated", dated_today)
   }
 
   // A new release also tests these on the rows that it starts with.

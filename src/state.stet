@@ -1,7 +1,9 @@
 // What the server saves. Rows are held in memory, and each change is synced to a log on disk before
 // the reply is sent. rules.stet says how they may change.
+part exception
 part rules
 
+import time { Date }
 import unicode
 import server/members
 import server/private_rows { Private }
@@ -66,6 +68,8 @@ pub type State {
 
   // The forms that have been replaced, by person and then by a count from 0.
   pub past_forms: store.Table<(Text, Int), Private<Form>> = store.Table(),
+
+  pub exceptions: store.Table<Text, Exception, store.InMemory, ExceptionIndexes> = store.Table(),
 
   // The questionnaire's edition, which goes up whenever people need to look at it again.
   pub edition: Int = 0,

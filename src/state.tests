@@ -11,7 +11,25 @@ fn form_of(owner: Str, stand_in: Text? = none) -> Private<Form> {
   Private(owner, Form { ticks: [], stand_in, note: "", edition: 0, sent_at: Moment.epoch() })
 }
 
-// Ann and Bo are employees, and Ida is an auditor. Ann has sent two forms.
+fn exception_for(holder_id: Str, by: Str) -> Exception {
+  today = time.date(Moment.epoch())
+  Exception {
+    holder_id,
+    pair: refunds,
+    duty_names: ("Approve", "Prepare"),
+    reason: "A small office",
+    recorded_by: by,
+    recorded_on: today,
+    ends_on: today,
+  }
+}
+
+fn closed(exception: Exception, by: Str) -> Exception {
+  Exception { ..exception, closing: Closing { kind: :withdrawn, on: exception.recorded_on, by } }
+}
+
+// Ann and Bo are employees, and Ida is an auditor. Ann has sent two forms, and has an exception and
+// an older one that was withdrawn.
 fn sample_state() -> State {
   var sample = State {}
   for id in ["ann", "bo", "ida"] {
@@ -22,6 +40,8 @@ fn sample_state() -> State {
   sample.pairs.put(refunds.key(), ban)
   sample.past_forms.put(("ann", 0), form_of("ann", "bo"))
   sample.forms.put("ann", form_of("ann"))
+  sample.exceptions.put("old", closed(exception_for("ann", by: "ida"), by: "ida"))
+  sample.exceptions.put("current", exception_for("ann", by: "ida"))
   sample
 }
 
@@ -102,4 +122,46 @@ test "a stand-in is someone else in the office" {
     "bo",
     current => current.forms.put("bo", form_of("bo", each("bo", "stranger"))),
   )
+}
+
+fn may_save(user_id: Str, role: Int, id: Str, exception: Exception) -> Bool {
+  is_allowed(user_id, role, current => current.exceptions.put(id, exception))
+}
+
+test "only an auditor decides on an exception, in their own name and never for themselves" {
+  expect may_save("ida", auditor, "new", exception_for("bo", by: "ida"))
+  expect not may_save("ann", 0, "new", exception_for("bo", by: "ann"))
+  expect not may_save("ida", auditor, "new", exception_for("bo", by: "jo"))
+  expect not may_save("ida", auditor, "new", exception_for("ida", by: "ida"))
+
+  anns = exception_for("ann", by: "ida")
+  expect may_save("jo", auditor, "current", closed(anns, by: "jo"))
+  expect not may_save("jo", auditor, "current", closed(anns, by: "ida"))
+  expect not may_save("ann", auditor, "current", closed(anns, by: "ann"))
+}
+
+test "an exception is never rewritten or deleted, and is closed only once" {
+  anns = exception_for("ann", by: "ida")
+  expect not may_save(
+    "ida",
+    auditor,
+    "current",
+    closed(Exception { ..anns, reason: "Other" }, by: "ida"),
+  )
+  expect not may_save("jo", auditor, "old", closed(anns, by: "jo"))
+  expect not may_save("ida", auditor, "new", closed(anns, by: "jo"))
+  expect not is_allowed(
+    "ida",
+    auditor,
+    current => current.exceptions.remove(each("old", "current")),
+  )
+}
+
+test "an exception isn't backdated" {
+  earlier = Exception {
+    ..exception_for("bo", by: "ida"),
+    recorded_on: time.date(Moment.epoch() - 48h),
+  }
+
+  expect not may_save("ida", auditor, "new", earlier)
 }

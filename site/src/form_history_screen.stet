@@ -74,7 +74,7 @@ view Changes(versions: List<SentForm>) {
 }
 
 // Says how a form differs from the one that was sent before it.
-fn changes(previous: SentForm?, form: SentForm) -> List<Text> {
+fn changes(previous: read SentForm?, form: SentForm) -> List<Text> {
   var lines = List<Text>()
   duties_before = previous?.duties else []
   for duty in missing_from(duties_before, form.duties) { lines.push("Ticked {duty.name}") }

@@ -1,0 +1,114 @@
+// Recording and withdrawing exceptions, and the register of them.
+import calls { Seen }
+import time { Date }
+import server/backend { Now, ServerZone, Staff, Tx }
+import ./access
+import ./cases { Case }
+import ./pairs { NamedPair }
+import ./people { Named, named }
+import ./state { Closing, ClosingKind, Exception, Reason, State }
+
+pub type Stage = in_force | expired | withdrawn | replaced
+
+// `closed` says when and by whom, if it was withdrawn or replaced while it was in force.
+pub data ListedException {
+  key id: Text,
+  holder: Named,
+  pair: NamedPair,
+  reason: Text,
+  recorded_by: Text,
+  recorded_on: Date,
+  ends_on: Date,
+  stage: Stage,
+  closed: Closed?,
+}
+
+pub data Closed { on: Date, by: Text }
+
+pub fn listed(db: State, id: Str, exception: Exception, today: Date) -> ListedException {
+  early = if exception.closing is some(closing) and closing.on <= exception.ends_on {
+    some(closing)
+  } else {
+    none
+  }
+
+  ListedException {
+    id,
+    holder: named(db, exception.holder_id),
+    pair: NamedPair {
+      ids: exception.pair,
+      first: exception.duty_names.0,
+      second: exception.duty_names.1,
+    },
+    reason: exception.reason,
+    recorded_by: named(db, exception.recorded_by).name,
+    recorded_on: exception.recorded_on,
+    ends_on: exception.ends_on,
+    stage: match early?.kind {
+      some(:withdrawn) => :withdrawn
+      some(:replaced) => :replaced
+      none => if exception.is_in_force(today) { :in_force } else { :expired }
+    },
+    closed: early.map(it => Closed { on: it.on, by: named(db, it.by).name }),
+  }
+}
+
+pub data Register { today: Date, exceptions: List<ListedException> }
+
+// Gives the newest first.
+export query register(_: Staff, db: State, now: Now, zone: ServerZone) -> Register {
+  today = zone.to_local(now).date
+  exceptions = db.exceptions.all().reversed().map(row => listed(db, row.key(), row.value(), today))
+  Register { today, exceptions }
+}
+
+// The new exception replaces any that the person already has for the pair.
+export mutation record(
+  staff: Staff,
+  edit db: State,
+  edit tx: Tx,
+  zone: ServerZone,
+  seen: Seen<Case>,
+  ends_on: Date,
+  reason: Reason,
+) {
+  (holder_id, pair) = (seen.value.holder.id, seen.value.forbidden.pair.ids)
+  access.check_may_decide(tx, holder_id)
+  today = zone.to_local(tx.now).date
+  case = cases.find(db, staff, holder_id, pair, today)
+    else fail calls.invalid("This is no longer a case, so it needs no exception.")
+  seen.check_unchanged(case)
+  if ends_on < today {
+    fail calls.invalid("That date has already passed.", field: "ends_on")
+  }
+
+  if db.unclosed_exception(holder_id, pair) is some((earlier_id, _)) {
+    close(edit db, earlier_id, Closing { kind: :replaced, on: today, by: tx.user_id })
+  }
+
+  db.exceptions.insert(tx.new_id(), Exception {
+    holder_id,
+    pair,
+    duty_names: (case.forbidden.pair.first, case.forbidden.pair.second),
+    reason,
+    recorded_by: tx.user_id,
+    recorded_on: today,
+    ends_on,
+  })
+}
+
+// An exception's terms never change, so its id says exactly what the auditor saw.
+export mutation withdraw(_: Staff, edit db: State, edit tx: Tx, zone: ServerZone, id: Text) {
+  exception = db.exceptions.get(id) else fail calls.not_found()
+  access.check_may_decide(tx, exception.holder_id)
+  today = zone.to_local(tx.now).date
+  if not exception.is_in_force(today) {
+    fail calls.invalid("That exception has already expired, or been withdrawn or replaced.")
+  }
+
+  close(edit db, id, Closing { kind: :withdrawn, on: today, by: tx.user_id })
+}
+
+fn close(edit db: State, id: Str, closing: Closing) {
+  _ = db.exceptions.update(id, exception => { exception.closing = closing })
+}
