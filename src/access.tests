@@ -37,17 +37,19 @@ test "an employee can't tell what's on a colleague's form, even as their stand-i
       outsiders: [bo, anonymous()],
       () => ann.post_call(sending(ann, secret)),
     )
+    _ = bo.post_call(Server.exceptions.case_file(bo_id, prepare, approve))
   })
 }
 
 test "an employee can't tell which pairs are forbidden" with scenarios {
   set_time_limit(5m)
   two_worlds.run(play, worlds => {
-    (ida, ann) = (signed_in("admin"), employee("ann"))
+    (ida, (ann, ann_id)) = (signed_in("admin"), invited("ann"))
     (prepare, approve) = (add_duty(ida, "Prepare"), add_duty(ida, "Approve"))
     answer(ann, [prepare, approve])
     forbidding = Server.pairs.forbid(Concern { risk: :high }, prepare, approve)
     _ = worlds.secretly(owner: ida, outsiders: [ann, anonymous()], () => ida.post_call(forbidding))
+    _ = ann.post_call(Server.exceptions.case_file(ann_id, prepare, approve))
   })
 }
 

@@ -17,14 +17,14 @@ test "the auditor sees the everyday cases, and then those of each absence"
   play(() => {
     tab = sample_office().ida.open_tab("/")
     expect rows(tab) == [
-      "Cy Okafor Cashier Receive payments Post payments Every day High",
-      "Ann Lee Refund clerk Prepare refunds Change taxpayer bank details While Ed Park is away High",
-      "Bo Diaz Refund supervisor Prepare refunds Approve refunds While Ann Lee or Gus Adler is away High",
-      "Di Novak Accountant Receive payments Post payments While Cy Okafor is away High",
-      "Di Novak Accountant Receive payments Reconcile the bank account While Cy Okafor is away High",
-      "Di Novak Accountant Post payments Reconcile the bank account While Cy Okafor is away Low",
+      "Cy Okafor Cashier Receive payments Post payments Every day High Open",
+      "Ann Lee Refund clerk Prepare refunds Change taxpayer bank details While Ed Park is away High Open",
+      "Bo Diaz Refund supervisor Prepare refunds Approve refunds While Ann Lee or Gus Adler is away High Open",
+      "Di Novak Accountant Receive payments Post payments While Cy Okafor is away High Open",
+      "Di Novak Accountant Receive payments Reconcile the bank account While Cy Okafor is away High Open",
+      "Di Novak Accountant Post payments Reconcile the bank account While Cy Okafor is away Low Open",
     ]
-    expect tab.texts(css(".stats dd")) == ["1", "5", "6 of 8"]
+    expect tab.texts(css(".stats dd")) == ["1", "5", "0", "6 of 8"]
     expect tab.has_text(css(".alert"), "2 forms are missing or out of date")
   })
 }

@@ -4,6 +4,7 @@ import time { Date }
 import server/backend { Now, ServerZone, Staff, Tx }
 import ./access
 import ./cases { Case }
+import ./conflicts { Pair }
 import ./pairs { NamedPair }
 import ./people { Named, named }
 import ./state { Closing, ClosingKind, Exception, Reason, State }
@@ -60,6 +61,42 @@ export query register(_: Staff, db: State, now: Now, zone: ServerZone) -> Regist
   today = zone.to_local(now).date
   exceptions = db.exceptions.all().reversed().map(row => listed(db, row.key(), row.value(), today))
   Register { today, exceptions }
+}
+
+// `case` is none if the person doesn't hold that pair. `exceptions` has the newest first.
+pub data CaseFile {
+  holder: Named,
+  pair: NamedPair,
+  case: Case?,
+  exceptions: List<ListedException>,
+  may_decide: Bool,
+  today: Date,
+}
+
+export query case_file(
+  staff: Staff,
+  db: State,
+  now: Now,
+  zone: ServerZone,
+  holder_id: Text,
+  first: Text,
+  second: Text,
+) -> CaseFile {
+  is_known = db.people.has(holder_id) and db.duties.has(first) and db.duties.has(second)
+  if not is_known { fail calls.not_found() }
+  pair = Pair.of(first, second) else fail calls.not_found()
+  today = zone.to_local(now).date
+  theirs = db.exceptions.all_with_key(it => it.holder, holder_id).reversed().to_list()
+  CaseFile {
+    holder: named(db, holder_id),
+    pair: pairs.named(db, pair),
+    case: cases.find(db, staff, holder_id, pair, today),
+    exceptions: theirs
+      .filter(((_, it)) => it.pair == pair)
+      .map(((id, it)) => listed(db, id, it, today)),
+    may_decide: access.may_decide(staff.id, holder_id),
+    today,
+  }
 }
 
 // The new exception replaces any that the person already has for the pair.

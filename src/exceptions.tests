@@ -1,7 +1,8 @@
 import tasks
-import server/scenarios { TestClient, kill, move_clock, start }
+import test_tabs { BrowserTab, css }
+import server/scenarios { TestClient, becomes_true, wait, kill, move_clock, start }
 import ./main { play, play_in_zone }
-import ./office { Worker, sample_office }
+import ./office { Worker, rows, sample_office }
 import ./people { invited }
 
 pub fn march(day: Int) -> Date { Date.of(2027, 3, day) else panic("March has no such day") }
@@ -125,5 +126,88 @@ test "an exception is recorded once, even if the server crashes or its disk fail
     kill()
     start([])
     expect stages(office.ida) == [:in_force]
+  })
+}
+
+// ## Through the page
+
+const bos_case = "Bo Diaz: Prepare refunds and Approve refunds"
+
+fn fill_in_exception(tab: BrowserTab, last_day: Str) {
+  tab.type("Last day that it applies", last_day)
+  tab.type("Reason, and what makes up for the risk", "Flo checks each refund.")
+}
+
+test "an auditor reads a case, records an exception, extends it and withdraws it"
+    with scenarios, test_tabs {
+  play(() => {
+    office = sample_office()
+    allow(office.ida, office.di, march(4))
+    tab = office.ida.open_tab("/cases")
+    tab.click(bos_case)
+    expect tab.texts(css(".key"))
+      == ["Prepare refunds Inherited from Ann Lee or Gus Adler", "Approve refunds Their own duty"]
+    tab.click("Record an exception")
+    fill_in_exception(tab, "2027-03-12")
+    tab.click("Record")
+    tab.click(css("nav a", text: "Cases"))
+    expect tab.texts(css(".stats dd")) == ["1", "3", "2", "6 of 8"]
+    expect rows(tab)[4].starts_with("Bo Diaz")
+      and rows(tab)[4].ends_with("Excepted until Mar 12, 2027")
+
+    tab.click(bos_case)
+    tab.click("Extend or replace")
+    fill_in_exception(tab, "2027-04-30")
+    tab.click("Record")
+    tab.click("Withdraw")
+    tab.click("Withdraw it")
+    expect tab.texts(css(".timeline .row"))
+      == ["Until Apr 30, 2027 Withdrawn", "Until Mar 12, 2027 Replaced"]
+    expect tab.texts(css(".facts .status")) == ["Open"]
+  })
+}
+
+test "a case that's left on the screen overnight reopens when its exception ends"
+    with scenarios, test_tabs {
+  play(() => {
+    office = sample_office()
+    allow(office.ida, office.cy, march(1))
+    tab = office.ida.open_tab("/cases")
+    expect tab.texts(css(".stats dd"))[0] == "0"
+    move_clock(15h)
+    expect becomes_true(10s, () => tab.texts(css(".stats dd"))[0] == "1")
+    expect rows(tab)[0].ends_with("Open Exception ended Mar 1, 2027")
+  })
+}
+
+test "an exception is recorded once, whatever the network does" with scenarios, test_tabs {
+  play(() => {
+    ida = sample_office().ida
+    tab = ida.open_tab("/cases")
+    tab.click(bos_case)
+    tab.click("Record an exception")
+    fill_in_exception(tab, "2027-03-12")
+    tab.set_network(
+      each(:lost_request(1), :lost_reply(1), :repeat(5s)),
+      only: "/_calls/exceptions/record",
+    )
+    tab.click("Record")
+    wait(45s)
+    expect stages(ida) == [:in_force] and tab.is_visible("Extend or replace")
+  })
+}
+
+test "a case's page offers no decision to its subject, or once it's been resolved"
+    with scenarios, test_tabs {
+  play(() => {
+    office = sample_office()
+    office.ida.send(Server.people.set_role(office.bo.id, :auditor))
+    (own, idas) = (office.bo.client.open_tab("/cases"), office.ida.open_tab("/cases"))
+    for tab in [own, idas] { tab.click(bos_case) }
+    expect own.is_visible("This is about you, so another auditor has to decide.")
+    expect not own.is_visible("Record an exception") and idas.is_visible("Record an exception")
+    office.bo.answers([])
+    expect becomes_true(5s, () => idas.is_visible("This isn't a case today"))
+    expect not idas.is_visible("Record an exception")
   })
 }

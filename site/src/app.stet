@@ -5,6 +5,7 @@ import site
 import ../../src/account
 import ./layout { Layout, Lobby, Shell }
 import ./account_screen
+import ./case_screen
 import ./cases_screen
 import ./duties_screen
 import ./form_history_screen

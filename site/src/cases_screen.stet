@@ -1,10 +1,10 @@
 // The auditors' first screen, which lists who holds both keys.
 import fields
-import locale
 import extra/data_table { DataTable, FilterOption, column }
 import ../../src/cases { Case }
 import ../../src/forms { FormSummary }
 import ../../src/pairs
+import ./case_parts { CaseStatus, case_link, when_held }
 import ./layout { Shell }
 import ./pair_parts { PairLabel, RiskBadge, pair_title, risk_column }
 import ./parts { Heading, PersonLabel }
@@ -41,15 +41,15 @@ view FirstSteps() {
 }
 
 view Totals(cases: List<Case>, summaries: List<FormSummary>) {
+  live open = cases.filter(case => case.excepted_until is none)
+  live every_day = @open.count(case => case.absences.is_empty())
+  live up_to_date = summaries.count(form => form.status is :up_to_date)
+
   <dl class="stats">
-    <div><dt>"Held every day"</dt><dd>"{cases.count(case => case.absences.is_empty())}"</dd></div>
-    <div>
-      <dt>"During an absence"</dt><dd>"{cases.count(case => not case.absences.is_empty())}"</dd>
-    </div>
-    <div>
-      <dt>"Forms up to date"</dt>
-      <dd>"{summaries.count(form => form.status is :up_to_date)} of {summaries.size}"</dd>
-    </div>
+    <div><dt>"Open, held every day"</dt><dd class.danger={@every_day > 0}>"{@every_day}"</dd></div>
+    <div><dt>"Open, during an absence"</dt><dd>"{@open.size - @every_day}"</dd></div>
+    <div><dt>"Under an exception"</dt><dd>"{cases.size - @open.size}"</dd></div>
+    <div><dt>"Forms up to date"</dt><dd>"{@up_to_date} of {summaries.size}"</dd></div>
   </dl>
 }
 
@@ -72,41 +72,54 @@ table Timing | label: Str {
   in_absence | "During an absence"
 }
 
-data CaseRow { case: Case, pair: Text, timing: Timing, when: Text }
+data CaseRow { case: Case, pair: Text, timing: Timing, when: Text, is_excepted: Bool }
 
 CaseRow is fields.Fields
 
 fn CaseRow.new(case: Case) -> CaseRow {
   timing: Timing = if case.absences.is_empty() { :every_day } else { :in_absence }
-  CaseRow { case, pair: pair_title(case.forbidden.pair), timing, when: when_held(case) }
-}
-
-pub fn when_held(case: Case) -> Text {
-  if case.absences.is_empty() { return "Every day" }
-  "While {locale.list(case.absences.map(person => person.name), list_type: :disjunction)} is away"
+  CaseRow {
+    case,
+    pair: pair_title(case.forbidden.pair),
+    timing,
+    when: when_held(case),
+    is_excepted: case.excepted_until is not none,
+  }
 }
 
 view CaseTable(cases: List<Case>) {
   live timings = Timing.all.map(it => FilterOption { value: it.name, label: it.label })
+  live statuses = [
+    FilterOption { value: "false", label: "Open" },
+    FilterOption { value: "true", label: "Excepted" },
+  ]
   live columns = [
     column("case.holder.name", "Person", also_shows: ["case.holder.job_title"]),
     column("pair", "Holds both", cell_class: "wrap"),
     column("timing", "When", options: @timings[..], cell_class: "wrap", also_shows: ["when"]),
     risk_column("case.forbidden.concern.risk"),
+    column("is_excepted", "Status", options: @statuses[..]),
   ]
   live rows = cases.map(case => CaseRow(case))
   live table = data_table.table(
     @rows,
     row => "{row.case.holder.id} {row.pair}",
     @columns,
-    default_sort: "timing,case.forbidden.concern.risk,case.holder.name",
+    default_sort: "is_excepted,timing,case.forbidden.concern.risk,case.holder.name",
   )
 
   <DataTable table={@table} label="Cases" empty="On the forms sent so far, nobody holds both keys.">
     view cell(row, field) {
       case = row.case
       match field {
-        "case.holder.name" => <PersonLabel name={case.holder.name} detail={case.holder.job_title}/>
+        "case.holder.name" => <a
+          class="row-link"
+          href={case_link(case.holder.id, case.forbidden.pair.ids)}
+          aria-label="{case.holder.name}: {row.pair}"
+        >
+          <PersonLabel name={case.holder.name} detail={case.holder.job_title}/>
+        </a>
+        "is_excepted" => <CaseStatus case={case}/>
         "pair" => <PairLabel pair={case.forbidden.pair}/>
         "timing" => {
           if row.timing is :every_day { <strong>{row.when}</strong> } else { {row.when} }
