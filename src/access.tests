@@ -102,8 +102,8 @@ fn set_up_users(name: Str) -> Customer {
     people: [copy user],
     staff: [copy lead, copy auditor],
     staff_only: [
-      "/_calls/people/*", "/_calls/duties/*", "/_calls/pairs/*", "/_calls/exceptions/*",
-      "/_calls/cases/*", "/_calls/forms/*", "/_calls/standard_list/*",
+      "/_calls/people/*", "/_calls/duties/*", "/_calls/pairs/*", "/_calls/absences/*",
+      "/_calls/exceptions/*", "/_calls/cases/*", "/_calls/forms/*", "/_calls/standard_list/*",
     ],
     refused: [
       (signed_out, "/_calls/account/me"),
