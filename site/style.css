@@ -87,7 +87,7 @@ label.duty:has(:checked) { border-color: var(--primary-text); background: color-
 /* Cases */
 .first-steps { max-width: 36rem }
 .first-steps li + li { margin-top: 0.5rem }
-.keys { display: grid; grid-template-columns: 1fr auto 1fr; gap: 0.75rem; align-items: center; margin-block: 1rem 1.5rem }
+.keys, .handover { display: grid; grid-template-columns: 1fr auto 1fr; gap: 0.75rem; align-items: center; margin-block: 1rem 1.5rem }
 .key {
   --metal: var(--brass); align-self: stretch; display: grid; gap: 0.25rem; align-content: start; padding: 1.1rem;
   border: 2px solid var(--metal); border-radius: var(--radius); background: color-mix(in oklab, var(--metal) 7%, var(--card));
@@ -97,11 +97,14 @@ label.duty:has(:checked) { border-color: var(--primary-text); background: color-
 .key > svg { width: 2.25rem; height: 2.25rem; margin-bottom: 0.5rem; color: var(--metal) }
 .key strong { font: 600 1.2rem / 1.2 var(--font-heading) }
 .key p { margin: 0; color: var(--muted-foreground) }
+.handover .card { align-self: stretch; align-content: start }
+.chips { --gap: 0.4rem }
+.chips .badge { white-space: normal }
 .facts { display: grid; grid-template-columns: auto 1fr; gap: 0.75rem 1.5rem; align-items: baseline }
 .facts dt { color: var(--muted-foreground) }
 .facts dd { display: flex; gap: 0.5rem; align-items: baseline; margin: 0 }
 
 @media (max-width: 36rem) {
-  .keys { grid-template-columns: 1fr }
-  .keys > svg { justify-self: center }
+  .keys, .handover { grid-template-columns: 1fr }
+  .keys > svg, .handover > svg { justify-self: center; rotate: 90deg }
 }

@@ -20,3 +20,25 @@ test "each absence shows its outcome, counting only the stand-in's exceptions"
     ]
   })
 }
+
+test "an absence shows what's handed over, and who could safely stand in instead"
+    with scenarios, test_tabs {
+  play(() => {
+    tab = sample_office().ida.open_tab("/absences")
+    tab.click("If Ann Lee is away")
+    expect tab.texts(css(".handover .card"))
+      == ["Ann Lee hands over Prepare refunds", "to Bo Diaz, who already performs Approve refunds"]
+    expect tab.texts(css(".gains .pair")) == ["Prepare refunds Approve refunds"]
+    expect rows(tab) == [
+      "Cy Okafor Cashier No new conflict",
+      "Di Novak Accountant No new conflict",
+      "Gus Adler Refund clerk No new conflict",
+      "Flo Marsh Deputy director Not known Flo Marsh hasn't sent a form",
+      "Lead auditor Not known Lead auditor hasn't sent a form",
+      "Ed Park Records officer Conflict 1 forbidden pair with no exception Prepare refunds and Change taxpayer bank details",
+    ]
+
+    tab.click("See the case: Prepare refunds and Approve refunds")
+    expect tab.title() == "Bo Diaz"
+  })
+}

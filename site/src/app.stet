@@ -4,6 +4,7 @@ import router
 import site
 import ../../src/account
 import ./layout { Layout, Lobby, Shell }
+import ./absence_screen
 import ./absences_screen
 import ./account_screen
 import ./case_screen

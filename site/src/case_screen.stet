@@ -64,6 +64,9 @@ view Explanation(case: Case) {
     </dd>
     <dt>"Status"</dt><dd><CaseStatus case={case}/></dd>
   </dl>
+  for absent in case.absences {
+    <p><a href="/absences/{absent.id}">"See who else could stand in for {absent.name}"</a></p>
+  }
 }
 
 view Key(duty: Str, is_own: Bool, case: Case) {

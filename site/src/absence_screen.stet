@@ -1,0 +1,123 @@
+// One person's absence: what their stand-in would hold, and how it would go with anyone else.
+import fields
+import icons { Icon }
+import locale
+import extra/data_table { DataTable, column }
+import ../../src/absences { AbsenceFile, Cover }
+import ./absences_screen { Outcome, OutcomeLabel, outcome_column, outcome_of }
+import ./case_parts { case_link }
+import ./layout { Shell }
+import ./pair_parts { PairLabel, RiskBadge, pair_title }
+import ./parts { BackLink, Heading, PersonLabel, PersonLink }
+
+view AbsenceScreen(id: Text) at "/absences/{id}" in Shell {
+  live file = await Server.absences.file(id)
+  live name = @file.absent.name
+
+  <main class="flow">
+    <BackLink href="/absences">"Absences"</BackLink>
+    <Heading
+      title="If {@name} is away"
+      about="A stand-in inherits {@name}'s own duties, and none that {@name} covers for others."
+    />
+    <Handover file={@file}/>
+    if @file.stand_in is some(cover) and not cover.gains.is_empty() { <Gains cover={cover}/> }
+    <section>
+      <h2>"Who else could stand in"</h2>
+      <p class="muted">
+        "This changes nothing. Only {@name} can name another stand-in, on their own form."
+      </p>
+      <Candidates covers={@file.others}/>
+    </section>
+  </main>
+}
+
+view Handover(file: AbsenceFile) {
+  <div class="handover">
+    <div class="card stack">
+      <p><PersonLink person={file.absent}/>" hands over"</p>
+      <DutyChips names={file.handed_over}/>
+    </div>
+    <Icon name={icons.arrow_right}/>
+    <div class="card stack">
+      if file.stand_in is some(cover) {
+        <p>
+          "to "
+          <PersonLink person={cover.person}/> if cover.has_form {
+            ", who already performs"
+          } else {
+            ", who hasn't sent a form"
+          }
+        </p>
+        if cover.has_form { <DutyChips names={file.stand_in_duties}/> }
+      } else {
+        <p>"to nobody, since they have no stand-in"</p>
+      }
+    </div>
+  </div>
+}
+
+view DutyChips(names: List<Text>) {
+  <div class="row chips">
+    for name in names { <span class="badge">{name}</span> }
+    if names.is_empty() { <span class="muted">"none of the listed duties"</span> }
+  </div>
+}
+
+view Gains(cover: Cover) {
+  <section>
+    <h2>"{cover.person.name} would then hold both keys"</h2>
+    <ul class="list gains">
+      for gain in cover.gains key gain.forbidden.pair.ids {
+        pair = gain.forbidden.pair
+        <li>
+          <div><PairLabel pair={pair}/></div>
+          if gain.excepted_until is some(last_day) {
+            <span class="status success">"Excepted until {locale.date(last_day)}"</span>
+          }
+          <RiskBadge risk={gain.forbidden.concern.risk}/>
+          <a
+            href={case_link(cover.person.id, pair.ids)}
+            aria-label="See the case: {pair_title(pair)}"
+          >
+            "See the case"
+          </a>
+        </li>
+      }
+    </ul>
+  </section>
+}
+
+data CandidateRow { cover: Cover, outcome: Outcome }
+
+CandidateRow is fields.Fields
+
+view Candidates(covers: List<Cover>) {
+  live rows = covers.map(cover => CandidateRow { cover, outcome: outcome_of(cover) })
+  live columns = [
+    column("cover.person.name", "Person", also_shows: ["cover.person.job_title"]),
+    outcome_column("Outcome"),
+    column("gains", "Would hold both", cell_class: "wrap", has_data: false),
+  ]
+  live table = data_table.table(
+    @rows,
+    row => row.cover.person.id,
+    @columns,
+    default_sort: "-outcome,cover.person.name",
+  )
+
+  <DataTable table={@table} label="Other stand-ins" empty="There's nobody else in the office.">
+    view cell(row, field) {
+      person = row.cover.person
+      match field {
+        "outcome" => <OutcomeLabel outcome={row.outcome} cover={row.cover}/>
+        "gains" => {
+          for gain in row.cover.gains key gain.forbidden.pair.ids {
+            <div>{pair_title(gain.forbidden.pair)}</div>
+          }
+        }
+        else => <PersonLabel name={person.name} detail={person.job_title}/>
+      }
+    }
+  </DataTable>
+}
