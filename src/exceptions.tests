@@ -211,3 +211,38 @@ test "a case's page offers no decision to its subject, or once it's been resolve
     expect not idas.is_visible("Record an exception")
   })
 }
+
+test "the register lists every exception, with those that end soonest first"
+    with scenarios, test_tabs {
+  play(() => {
+    office = sample_office()
+    ida = office.ida
+    expect ida.open_tab("/exceptions").has_text(css("main"), "None has been recorded.")
+    for (holder, day) in [
+      (office.ann, 17),
+      (office.bo, 1),
+      (office.cy, 31),
+      (office.cy, 2),
+      (office.di, 16),
+    ] {
+      allow(ida, holder, march(day))
+    }
+
+    move_clock(24h)
+    tab = ida.open_tab("/exceptions")
+    expect tab.texts(css("tbody strong"))
+      == ["Cy Okafor", "Di Novak", "Ann Lee", "Bo Diaz", "Cy Okafor"]
+    expect tab.texts(css("tbody td:nth-child(4)"))
+      == ["Mar 2, 2027", "Mar 16, 2027", "Mar 17, 2027", "Mar 1, 2027", "Mar 31, 2027"]
+    expect tab.texts(css("tbody td:nth-child(5)")) == [
+      "In force Ends today",
+      "In force Ends in 14 days",
+      "In force",
+      "Expired",
+      "Replaced on Mar 1, 2027",
+    ]
+    expect rows(tab)[0].contains(
+      "Receive payments Post payments The director checks their work weekly. Lead auditor, Mar 1, 2027"
+    )
+  })
+}

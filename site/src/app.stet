@@ -10,6 +10,7 @@ import ./account_screen
 import ./case_screen
 import ./cases_screen
 import ./duties_screen
+import ./exceptions_screen
 import ./form_history_screen
 import ./forms_screen
 import ./my_form_screen

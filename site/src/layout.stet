@@ -60,6 +60,7 @@ view AuditorLinks() {
   <nav aria-label="Main">
     <NavLink section="cases"><Icon name={icons.shield_alert}/>"Cases"</NavLink>
     <NavLink section="absences"><Icon name={icons.calendar_off}/>"Absences"</NavLink>
+    <NavLink section="exceptions"><Icon name={icons.stamp}/>"Exceptions"</NavLink>
     <NavLink section="forms"><Icon name={icons.clipboard_list}/>"Forms"</NavLink>
     <NavLink section="duties"><Icon name={icons.list_checks}/>"Duties"</NavLink>
     <NavLink section="pairs"><Icon name={icons.unlink}/>"Pairs"</NavLink>

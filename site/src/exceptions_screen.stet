@@ -1,0 +1,68 @@
+// The register of every exception that has been recorded.
+import extra/data_table { DataTable, FilterOption, column }
+import fields
+import locale
+import time { Date }
+import ../../src/exceptions { ListedException, Stage }
+import ./case_parts { case_link }
+import ./exception_panel { stage_label }
+import ./layout { Shell }
+import ./pair_parts { PairLabel, pair_title }
+import ./parts { Heading, PersonLabel }
+
+// An exception is pointed out this many days before its last, to leave time to review it.
+const days_of_notice = 14
+
+data ExceptionRow { exception: ListedException, pair: Text }
+
+ExceptionRow is fields.Fields
+
+view ExceptionsScreen() at "/exceptions" in Shell {
+  live register = await Server.exceptions.register()
+  live stages = Stage.all.map(it => FilterOption { value: it.name, label: stage_label(it) })
+  live columns = [
+    column("exception.holder.name", "Person"),
+    column("pair", "Pair", cell_class: "wrap"),
+    column("exception.reason", "Reason", sortable: false, cell_class: "wrap", also_shows: ["exception.recorded_by"]),
+    column("exception.ends_on", "Last day"),
+    column("exception.stage", "Status", options: @stages[..]),
+  ]
+  live rows = @register.exceptions.map(exception => ExceptionRow { exception, pair: pair_title(exception.pair) })
+  live table = data_table.table(@rows, row => row.exception.id, @columns, default_sort: "exception.stage,exception.ends_on")
+
+  <main class="flow">
+    <Heading title="Exceptions" about="Each covers one person and one pair, through its last day. None is ever deleted."/>
+    <DataTable table={@table} label="Exceptions" empty="None has been recorded. To record one, open its case.">
+      view cell(row, field) {
+        exception = row.exception
+        match field {
+          "exception.holder.name" => <a class="row-link" href={case_link(exception.holder.id, exception.pair.ids)}><PersonLabel name={exception.holder.name} detail={if exception.holder.has_left { "Has left" } else { "" }}/></a>
+          "pair" => <PairLabel pair={exception.pair}/>
+          "exception.reason" => <div class="two-lines reason"><span class="written">{exception.reason}</span><small>"{exception.recorded_by}, {locale.date(exception.recorded_on)}"</small></div>
+          "exception.ends_on" => "{locale.date(exception.ends_on)}"
+          else => <StageLabel exception={exception} today={@register.today}/>
+        }
+      }
+    </DataTable>
+  </main>
+}
+
+view StageLabel(exception: ListedException, today: Date) {
+  live is_in_force = exception.stage is :in_force
+
+  <span class="two-lines">
+    <span class="status" class.success={@is_in_force}>{stage_label(exception.stage)}</span>
+    if exception.closed is some(closed) { <small>"on {locale.date(closed.on)}"</small> }
+    if @is_in_force and notice(today, exception.ends_on) is some(words) { <span class="warning">{words}</span> }
+  </span>
+}
+
+fn notice(today: Date, last_day: Date) -> Text? {
+  days = time.days_between(today, last_day)
+  if days > days_of_notice { return none }
+  match days {
+    0 => "Ends today"
+    1 => "Ends tomorrow"
+    else => "Ends in {days} days"
+  }
+}
