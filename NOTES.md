@@ -45,3 +45,4 @@ The brief leaves these open. Each has the answer that the app gives today.
 - A case is one person and one pair, and lists every absence that brings it about. A pair that someone holds every day isn't listed again for an absence.
 - A stand-in who hasn't sent a form still inherits duties. The form of someone who has left doesn't count.
 - An exception can be recorded only for a case that exists, needs a reason, and starts on the day that it's recorded. A new one replaces the old. It stays in force if its case goes away and comes back.
+- A downloaded spreadsheet has the rows that match the table's search and filters.

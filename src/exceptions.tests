@@ -246,3 +246,28 @@ test "the register lists every exception, with those that end soonest first"
     )
   })
 }
+
+test "a spreadsheet has the rows that match the search, and runs no formula"
+    with scenarios, test_tabs {
+  play(() => {
+    office = sample_office()
+    office.ida.send(
+      Server.exceptions.record(Seen.of(case_of(office.ida, office.cy)), march(9), "=1+1")
+    )
+    tab = office.ida.open_tab("/cases")
+    tab.type("Search", "Refund")
+    tab.click("Download as CSV")
+    tab.type("Search", "Cashier")
+    tab.click("Download as CSV")
+    tab.click("Exceptions")
+    tab.click("Download as CSV")
+    expect tab.downloads().map(file => file.text().replace("\"", "").lines()[1..].join("\n")) == [
+      """
+        Ann Lee,Refund clerk,Prepare refunds,Change taxpayer bank details,While Ed Park is away,High,Open,
+        Bo Diaz,Refund supervisor,Prepare refunds,Approve refunds,While Ann Lee or Gus Adler is away,High,Open,
+        """,
+      "Cy Okafor,Cashier,Receive payments,Post payments,Every day,High,Excepted,2027-03-09",
+      "Cy Okafor,Receive payments,Post payments,'=1+1,Lead auditor,2027-03-01,2027-03-09,In force,,",
+    ]
+  })
+}

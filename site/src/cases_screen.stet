@@ -8,6 +8,7 @@ import ./case_parts { CaseStatus, case_link, when_held }
 import ./layout { Shell }
 import ./pair_parts { PairLabel, RiskBadge, pair_title, risk_column }
 import ./parts { Heading, PersonLabel }
+import ./spreadsheets { DownloadButton, download_cases }
 
 view CasesScreen() at "/cases" in Shell {
   live found = await Server.cases.list()
@@ -109,6 +110,7 @@ view CaseTable(cases: List<Case>) {
   )
 
   <DataTable table={@table} label="Cases" empty="On the forms sent so far, nobody holds both keys.">
+    view buttons() { <DownloadButton on.click={download_cases(@table.matching_rows().map(row => row.case))}/> }
     view cell(row, field) {
       case = row.case
       match field {

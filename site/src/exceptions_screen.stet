@@ -9,6 +9,7 @@ import ./exception_panel { stage_label }
 import ./layout { Shell }
 import ./pair_parts { PairLabel, pair_title }
 import ./parts { Heading, PersonLabel }
+import ./spreadsheets { DownloadButton, download_exceptions }
 
 // An exception is pointed out this many days before its last, to leave time to review it.
 const days_of_notice = 14
@@ -33,6 +34,7 @@ view ExceptionsScreen() at "/exceptions" in Shell {
   <main class="flow">
     <Heading title="Exceptions" about="Each covers one person and one pair, through its last day. None is ever deleted."/>
     <DataTable table={@table} label="Exceptions" empty="None has been recorded. To record one, open its case.">
+      view buttons() { <DownloadButton on.click={download_exceptions(@table.matching_rows().map(row => row.exception))}/> }
       view cell(row, field) {
         exception = row.exception
         match field {
