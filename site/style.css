@@ -10,7 +10,7 @@
 
 /* The frames */
 .logo { display: inline-flex; flex: none; color: var(--brass) }
-.logo > :last-child { margin-inline-start: -0.2em; color: var(--steel); scale: -1 1 }
+.logo > :last-child { margin-inline-start: -0.15em; color: var(--steel) }
 .brand { font-family: var(--font-heading) }
 
 .lobby { display: grid; min-height: 100dvh; max-width: none; padding: 0; grid-template-rows: auto 1fr }
@@ -42,11 +42,14 @@ tbody td { padding-block: 0.5rem }
 footer > .aside { margin-inline-end: auto }
 .plain-link { color: inherit; text-decoration: none }
 .back { display: inline-flex; gap: 0.3rem; align-items: center; color: var(--muted-foreground); text-decoration: none }
-.flow > .back + header { margin-top: -1rem }
+.flow > .back + header { margin-top: -0.5rem }
+.flow > .alert { max-width: none; margin-bottom: 0.75rem }
+.with-aside { --column-width: 19rem }
+.with-aside > .wide { flex-grow: 6 }
 .written { white-space: pre-line; overflow-wrap: anywhere }
 .progress { max-width: 22rem }
 
-.timeline { display: grid; margin: 0; padding: 0; list-style: none }
+.timeline { display: grid; margin: 1rem 0 0; padding: 0; list-style: none }
 .timeline > li { position: relative; margin: 0 0 0 0.3rem; padding: 0 0 1.1rem 1.1rem; border-inline-start: 1px solid var(--border) }
 .timeline > li::before { content: ""; position: absolute; inset-inline-start: -0.3rem; top: 0.35rem; width: 0.55rem; height: 0.55rem; border-radius: 50%; background: var(--primary-text) }
 .timeline small { color: var(--muted-foreground) }
@@ -82,6 +85,7 @@ label.duty:has(:checked) { border-color: var(--primary-text); background: color-
 .send-bar { align-items: center }
 .send-bar output { margin-inline-end: auto; color: var(--muted-foreground) }
 .answers h2:not(:first-child) { margin-top: 1.5rem }
+.ticks li { align-items: center }
 .ticks svg { color: var(--primary-text) }
 
 /* Cases */

@@ -30,6 +30,7 @@ export query list(staff: Staff, db: State, now: Now, zone: ServerZone) -> List<A
 pub data AbsenceFile {
   absent: Named,
   handed_over: List<Text>,
+  holds_a_pair: Bool,
   stand_in: Cover?,
   stand_in_duties: List<Text>,
   others: List<Cover>,
@@ -44,6 +45,7 @@ export query file(staff: Staff, db: State, now: Now, zone: ServerZone, id: Text)
   AbsenceFile {
     absent: named(db, id),
     handed_over: duty_names(db, office, id),
+    holds_a_pair: office.conflicts().any(found => found.holder == id and found.absent is none),
     stand_in: post.stand_in.map(stand_in => cover(db, office, stand_in, id, today)),
     stand_in_duties: post.stand_in.map(stand_in => duty_names(db, office, stand_in)) else [],
     others: others.map(other => cover(db, office, other, id, today)),

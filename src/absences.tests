@@ -38,7 +38,12 @@ test "an absence shows what's handed over, and who could safely stand in instead
       "Ed Park Records officer Conflict 1 forbidden pair with no exception Prepare refunds and Change taxpayer bank details",
     ]
 
+    expect tab.count(css(".alert")) == 0
     tab.click("See the case: Prepare refunds and Approve refunds")
     expect tab.title() == "Bo Diaz"
+
+    tab.visit("/absences")
+    tab.click("If Cy Okafor is away")
+    expect tab.has_text(css(".alert"), "Cy Okafor holds a forbidden pair every day")
   })
 }

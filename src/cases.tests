@@ -69,3 +69,12 @@ test "a new office is shown where to begin, and isn't told that all is well"
     expect tab.has_text(css(".alert"), "1 form is missing")
   })
 }
+
+test "a filter is still on after reading a case and going back" with scenarios, test_tabs {
+  play(() => {
+    tab = sample_office().ida.open_tab("/cases?filter=timing:every_day")
+    tab.click("Cy Okafor: Receive payments and Post payments")
+    tab.back()
+    expect tab.texts(css("tbody .person strong")) == ["Cy Okafor"]
+  })
+}

@@ -18,7 +18,7 @@ view AbsenceScreen(id: Text) at "/absences/{id}" in Shell {
     <BackLink href="/absences">"Absences"</BackLink>
     <Heading
       title="If {@name} is away"
-      about="A stand-in inherits {@name}'s own duties, and none that {@name} covers for others."
+      about="The stand-in inherits their own duties, and none that they cover for others."
     />
     <Handover file={@file}/>
     if @file.stand_in is some(cover) and not cover.gains.is_empty() { <Gains cover={cover}/> }
@@ -27,6 +27,11 @@ view AbsenceScreen(id: Text) at "/absences/{id}" in Shell {
       <p class="muted">
         "This changes nothing. Only {@name} can name another stand-in, on their own form."
       </p>
+      if @file.holds_a_pair {
+        <p class="alert warning">
+          "{@name} holds a forbidden pair every day, so any stand-in would hold it too."
+        </p>
+      }
       <Candidates covers={@file.others}/>
     </section>
   </main>

@@ -18,11 +18,11 @@ view CaseScreen(
   <main class="flow">
     <BackLink href="/cases">"Cases"</BackLink>
     <Heading title={@file.holder.name} about={@file.holder.job_title}>
-      <a class="button ghost" href="/forms/{holder_id}">
+      <a class="button" href="/forms/{holder_id}">
         <Icon name={icons.clipboard_list}/>"Read their form"
       </a>
     </Heading>
-    <div class="columns">
+    <div class="columns with-aside">
       <section class="wide">
         if @file.case is some(case) {
           <Explanation case={case}/>

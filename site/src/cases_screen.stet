@@ -1,6 +1,6 @@
 // The auditors' first screen, which lists who holds both keys.
 import fields
-import extra/data_table { DataTable, FilterOption, column }
+import extra/data_table { DataTable, FilterOption, Query, column }
 import ../../src/cases { Case }
 import ../../src/forms { FormSummary }
 import ../../src/pairs
@@ -10,10 +10,24 @@ import ./pair_parts { PairLabel, RiskBadge, pair_title, risk_column }
 import ./parts { Heading, PersonLabel }
 import ./spreadsheets { DownloadButton, download_cases }
 
-view CasesScreen() at "/cases" in Shell {
+// The table's search, filters and order are in the address, so they're still there after Back.
+view CasesScreen(
+  edit search: Text = "",
+  edit filter: Text = "",
+  edit sort: Text = "",
+  edit page: Int = 1,
+  edit page_size: Int = 25,
+) at "/cases" in Shell {
   live found = await Server.cases.list()
   live summaries = await Server.forms.list()
   live forbidden = await Server.pairs.list()
+  live query = Query {
+    search: @search,
+    filter: @filter,
+    sort: @sort,
+    page: @page,
+    page_size: @page_size,
+  }
 
   <main class="flow">
     <Heading
@@ -25,7 +39,11 @@ view CasesScreen() at "/cases" in Shell {
     } else {
       <Totals cases={@found} summaries={@summaries}/>
       <MissingForms summaries={@summaries}/>
-      <CaseTable cases={@found}/>
+      <CaseTable
+        cases={@found}
+        query={@query}
+        on.query={(@search, @filter, @sort, @page, @page_size) = value.parts()}
+      />
     }
   </main>
 }
@@ -88,7 +106,12 @@ fn CaseRow.new(case: Case) -> CaseRow {
   }
 }
 
-view CaseTable(cases: List<Case>) {
+// Open cases come first, and among them the everyday ones, and then the riskiest.
+fn CaseRow.urgency(self) -> (Bool, Int, Int, Text) {
+  (@is_excepted, Int(@timing), Int(@case.forbidden.concern.risk), @case.holder.name)
+}
+
+view CaseTable(cases: List<Case>, query: Query, on.query: Query) {
   live timings = Timing.all.map(it => FilterOption { value: it.name, label: it.label })
   live statuses = [
     FilterOption { value: "false", label: "Open" },
@@ -101,16 +124,19 @@ view CaseTable(cases: List<Case>) {
     risk_column("case.forbidden.concern.risk"),
     column("is_excepted", "Status", options: @statuses[..]),
   ]
-  live rows = cases.map(case => CaseRow(case))
+  live rows = cases.map(case => CaseRow(case)).sorted_by(row => row.urgency())
   live table = data_table.table(
     @rows,
     row => "{row.case.holder.id} {row.pair}",
     @columns,
-    default_sort: "is_excepted,timing,case.forbidden.concern.risk,case.holder.name",
+    query,
+    on.query: on.query(value),
   )
 
   <DataTable table={@table} label="Cases" empty="On the forms sent so far, nobody holds both keys.">
-    view buttons() { <DownloadButton on.click={download_cases(@table.matching_rows().map(row => row.case))}/> }
+    view buttons() {
+      <DownloadButton on.click={download_cases(@table.matching_rows().map(row => row.case))}/>
+    }
     view cell(row, field) {
       case = row.case
       match field {

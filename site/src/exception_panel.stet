@@ -54,7 +54,7 @@ view ExceptionEntry(exception: ListedException, may_decide: Bool) {
         {stage_label(exception.stage)}
       </span>
       if may_decide and exception.stage is :in_force {
-        <button class="ghost small end" on.click={await withdraw()}>"Withdraw"</button>
+        <button class="small end" on.click={await withdraw()}>"Withdraw"</button>
       }
     </div>
     <p class="written">{exception.reason}</p>

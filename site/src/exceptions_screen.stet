@@ -1,8 +1,8 @@
 // The register of every exception that has been recorded.
-import extra/data_table { DataTable, FilterOption, column }
 import fields
 import locale
 import time { Date }
+import extra/data_table { DataTable, FilterOption, column }
 import ../../src/exceptions { ListedException, Stage }
 import ./case_parts { case_link }
 import ./exception_panel { stage_label }
@@ -24,23 +24,56 @@ view ExceptionsScreen() at "/exceptions" in Shell {
   live columns = [
     column("exception.holder.name", "Person"),
     column("pair", "Pair", cell_class: "wrap"),
-    column("exception.reason", "Reason", sortable: false, cell_class: "wrap", also_shows: ["exception.recorded_by"]),
+    column("exception.reason", "Reason", sortable: false, cell_class: "wrap", also_shows: [
+      "exception.recorded_by",
+    ]),
     column("exception.ends_on", "Last day"),
     column("exception.stage", "Status", options: @stages[..]),
   ]
-  live rows = @register.exceptions.map(exception => ExceptionRow { exception, pair: pair_title(exception.pair) })
-  live table = data_table.table(@rows, row => row.exception.id, @columns, default_sort: "exception.stage,exception.ends_on")
+  live rows = @register.exceptions.map(exception => ExceptionRow {
+    exception,
+    pair: pair_title(exception.pair),
+  })
+
+  live table = data_table.table(
+    @rows,
+    row => row.exception.id,
+    @columns,
+    default_sort: "exception.stage,exception.ends_on",
+  )
 
   <main class="flow">
-    <Heading title="Exceptions" about="Each covers one person and one pair, through its last day. None is ever deleted."/>
-    <DataTable table={@table} label="Exceptions" empty="None has been recorded. To record one, open its case.">
-      view buttons() { <DownloadButton on.click={download_exceptions(@table.matching_rows().map(row => row.exception))}/> }
+    <Heading
+      title="Exceptions"
+      about="Each covers one person and one pair, through its last day. None is ever deleted."
+    />
+    <DataTable
+      table={@table}
+      label="Exceptions"
+      empty="None has been recorded. To record one, open its case."
+    >
+      view buttons() {
+        <DownloadButton
+          on.click={download_exceptions(@table.matching_rows().map(row => row.exception))}
+        />
+      }
       view cell(row, field) {
         exception = row.exception
         match field {
-          "exception.holder.name" => <a class="row-link" href={case_link(exception.holder.id, exception.pair.ids)}><PersonLabel name={exception.holder.name} detail={if exception.holder.has_left { "Has left" } else { "" }}/></a>
+          "exception.holder.name" => <a
+            class="row-link"
+            href={case_link(exception.holder.id, exception.pair.ids)}
+          >
+            <PersonLabel
+              name={exception.holder.name}
+              detail={if exception.holder.has_left { "Has left" } else { "" }}
+            />
+          </a>
           "pair" => <PairLabel pair={exception.pair}/>
-          "exception.reason" => <div class="two-lines reason"><span class="written">{exception.reason}</span><small>"{exception.recorded_by}, {locale.date(exception.recorded_on)}"</small></div>
+          "exception.reason" => <div class="two-lines reason">
+            <span class="written">{exception.reason}</span>
+            <small>"{exception.recorded_by}, {locale.date(exception.recorded_on)}"</small>
+          </div>
           "exception.ends_on" => "{locale.date(exception.ends_on)}"
           else => <StageLabel exception={exception} today={@register.today}/>
         }
@@ -55,7 +88,9 @@ view StageLabel(exception: ListedException, today: Date) {
   <span class="two-lines">
     <span class="status" class.success={@is_in_force}>{stage_label(exception.stage)}</span>
     if exception.closed is some(closed) { <small>"on {locale.date(closed.on)}"</small> }
-    if @is_in_force and notice(today, exception.ends_on) is some(words) { <span class="warning">{words}</span> }
+    if @is_in_force and notice(today, exception.ends_on) is some(words) {
+      <span class="warning">{words}</span>
+    }
   </span>
 }
 

@@ -20,7 +20,7 @@ view FormHistoryScreen(person_id: Text) at "/forms/{person_id}" in Shell {
       }
     </Heading>
     if @history.versions.first() is some(latest) {
-      <div class="columns">
+      <div class="columns with-aside">
         <LatestAnswers form={latest}/>
         <Changes versions={@history.versions}/>
       </div>

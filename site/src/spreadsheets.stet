@@ -15,7 +15,9 @@ pub view DownloadButton(...button) {
 
 pub fn download_cases(cases: [Case]) {
   var sheet = csv.Writer.for_people(',')
-  sheet.write_row(["Person", "Job title", "First duty", "Second duty", "When", "Risk", "Status", "Excepted until"])
+  sheet.write_row([
+    "Person", "Job title", "First duty", "Second duty", "When", "Risk", "Status", "Excepted until",
+  ])
   for case in cases {
     sheet.write_row([
       case.holder.name,
@@ -34,7 +36,10 @@ pub fn download_cases(cases: [Case]) {
 
 pub fn download_exceptions(exceptions: [ListedException]) {
   var sheet = csv.Writer.for_people(',')
-  sheet.write_row(["Person", "First duty", "Second duty", "Reason", "Recorded by", "Recorded on", "Last day", "Status", "Closed by", "Closed on"])
+  sheet.write_row([
+    "Person", "First duty", "Second duty", "Reason", "Recorded by", "Recorded on", "Last day",
+    "Status", "Closed by", "Closed on",
+  ])
   for exception in exceptions {
     sheet.write_row([
       exception.holder.name,
