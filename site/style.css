@@ -112,3 +112,19 @@ label.duty:has(:checked) { border-color: var(--primary-text); background: color-
   .keys, .handover { grid-template-columns: 1fr }
   .keys > svg, .handover > svg { justify-self: center; rotate: 90deg }
 }
+
+/* The grid of pairs */
+.pair-grid { overflow-x: auto; margin-top: 1rem }
+.pair-grid table { width: auto; margin: 0; border-collapse: separate; border-spacing: 3px }
+.pair-grid :is(tr, th, td) { height: auto; padding: 0; border: 0; background: none; box-shadow: none }
+.pair-grid th { font-size: inherit; font-weight: normal; color: var(--foreground); white-space: nowrap; vertical-align: middle }
+.pair-grid th:first-child { padding-inline-end: 0.75rem; text-align: end }
+.pair-grid td { width: 2.1rem }
+.pair-grid .diagonal { height: 2.1rem; padding-inline-start: 0.65rem; color: var(--muted-foreground) }
+.pair-grid .diagonal::before { content: "↓ " / "" }
+.pair-grid tr:last-child .diagonal { visibility: hidden }
+.pair-grid button { display: grid; place-items: center; width: 2.1rem; height: 2.1rem; border-radius: 4px; background: var(--border); font-weight: 600 }
+.pair-grid button:hover { outline: 2px solid var(--primary-text) }
+.pair-grid [data-risk=high] { background: #b42323; color: white }
+.pair-grid [data-risk=medium] { background: #f0b94d; color: #3d2a00 }
+.pair-grid [data-risk=low] { background: #b3c5da; color: #132c4a }

@@ -62,3 +62,21 @@ test "a pair isn't removed from a screen that's behind, or brought back by a lat
     expect ida.send(raising) fails e and e.message == "That pair is no longer forbidden."
   })
 }
+
+test "the grid has a square for each pair, where it can be forbidden or changed"
+    with scenarios, test_tabs {
+  play(() => {
+    ida = signed_in("admin")
+    ids = ["Prepare", "Approve", "Pay"].map(name => add_duty(ida, name))
+    _ = forbid_pair(ida, ids[2], ids[0], risk: :medium)
+    tab = ida.open_tab("/pairs")
+    tab.click("Grid")
+    expect tab.texts(css(".pair-grid td")) == ["", "M", ""]
+    tab.click("Approve and Pay: allowed")
+    tab.click("Forbid")
+    tab.click("Prepare and Pay: medium risk")
+    tab.type("Level of risk", "Low")
+    tab.click("Save")
+    expect tab.texts(css(".pair-grid td")) == ["", "L", "H"]
+  })
+}

@@ -2,6 +2,7 @@
 import calls
 import editing { Draft }
 import widgets/dialog
+import ../../src/conflicts { Pair }
 import ../../src/duties { ListedDuty }
 import ../../src/pairs { ListedPair }
 import ../../src/state { Concern, Risk }
@@ -9,7 +10,7 @@ import ./duty_forms { areas_of }
 import ./pair_parts { PairLabel, pair_title, risk_label }
 import ./parts { FormButtons, FormDialog }
 
-pub view NewPairDialog(duties: List<ListedDuty>, on.close) {
+pub view NewPairDialog(duties: List<ListedDuty>, chosen: Pair?, on.close) {
   var draft = Draft.of(Concern { risk: :high })
 
   <FormDialog title="New forbidden pair" on.close={on.close()}>
@@ -21,8 +22,8 @@ pub view NewPairDialog(duties: List<ListedDuty>, on.close) {
         on.close()
       }
     >
-      <DutySelect label="Whoever does this" duties={duties} name="one"/>
-      <DutySelect label="must not also do this" duties={duties} name="other"/>
+      <DutySelect label="Whoever does this" duties={duties} name="one" value={chosen?.first else ""}/>
+      <DutySelect label="must not also do this" duties={duties} name="other" value={chosen?.second else ""}/>
       <ConcernFields concern={edit @draft}/>
       <FormButtons submit="Forbid" on.cancel={on.close()}/>
     </form>

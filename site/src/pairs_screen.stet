@@ -2,34 +2,55 @@
 import fields
 import icons { Icon }
 import extra/data_table { DataTable, column }
+import widgets/tabs
 import ../../src/conflicts { Pair }
 import ../../src/duties
 import ../../src/pairs { ListedPair }
 import ./layout { Shell }
 import ./pair_forms { NewPairDialog, PairEditor }
+import ./pair_grid { PairGrid }
 import ./pair_parts { PairLabel, RiskBadge, pair_title, risk_column }
 import ./parts { Heading }
 
-view PairsScreen() at "/pairs" in Shell {
+table Shape | label: Str {
+  list | "List"
+  grid | "Grid"
+}
+
+view PairsScreen(edit shape: Shape = :list) at "/pairs" in Shell {
   live forbidden = await Server.pairs.list()
   live all_duties = await Server.duties.list()
   live asked = @all_duties.filter(duty => not duty.is_retired)
-  var is_adding = false
   var editing: Pair? = none
+  var is_adding = false
+  var chosen: Pair? = none
+
+  fn open(pair: Pair?) {
+    if @forbidden.any(it => it.pair.ids == pair) {
+      @editing = pair
+    } else {
+      (@is_adding, @chosen, @editing) = (true, pair, none)
+    }
+  }
 
   <main class="flow">
-    <Heading
-      title="Forbidden pairs"
-      about="Duties that have to stay in different hands. Only auditors see these."
-    >
-      <button class="primary" on.click={@is_adding = true}>
-        <Icon name={icons.plus}/>"Forbid a pair"
-      </button>
+    <Heading title="Forbidden pairs" about="Duties that have to stay in different hands. Only auditors see these.">
+      <button class="primary" disabled={@asked.size < 2} on.click={open(none)}><Icon name={icons.plus}/>"Forbid a pair"</button>
     </Heading>
-    <PairTable forbidden={@forbidden} on.edit={@editing = value}/>
-    if @is_adding {
-      <NewPairDialog duties={@asked} on.close={@is_adding = false}/>
+    if @asked.size < 2 {
+      <p class="empty"><span>"First "<a href="/duties">"list at least two duties"</a>"."</span></p>
+    } else {
+      <tabs.Tabs id="shape" aria-label="Show as" items={Shape.all} selected={@shape} on.select={@shape = value}>
+        view label(tab) { {tab.label} }
+      </tabs.Tabs>
+      <tabs.Panel id="shape">
+        match @shape {
+          :list => <PairTable forbidden={@forbidden} on.edit={open(value)}/>
+          :grid => <PairGrid duties={@asked} forbidden={@forbidden} on.pick={open(value)}/>
+        }
+      </tabs.Panel>
     }
+    if @is_adding { <NewPairDialog duties={@asked} chosen={@chosen} on.close={@is_adding = false}/> }
     if @forbidden.first_where(it => it.pair.ids == @editing) is some(listed) {
       <PairEditor listed={listed} on.close={@editing = none}/>
     }
