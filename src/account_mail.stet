@@ -26,8 +26,8 @@ pub fn send_links<D: members.Database>(database: D) {
       database,
       code => link_text(site_url, code, "an hour"),
       subject: "Reset your password",
-      invitation_text: code => link_text(site_url, code, "a week of being invited"),
-      invitation_subject: "You're invited",
+      invitation_text: code => link_text(site_url, code, "a week of being invited") + why_invited,
+      invitation_subject: "Please fill in your form on Who Holds Both Keys",
     )
   }
 }
@@ -37,5 +37,8 @@ fn link_text(site_url: Href, code: Str, limit: Str) -> Text {
   link: Href = "{site_url}/reset#{code}"
   "{link}\n\nTo choose a password, open that link within {limit}. {closing}"
 }
+
+const why_invited =
+  "\nYour internal auditor is asking which duties you perform, and who stands in for you.\n"
 
 const closing = "If you didn't expect this email, ignore it.\n"

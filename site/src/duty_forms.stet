@@ -26,6 +26,9 @@ pub view NewDutyDialog(areas: List<Text>, on.close) {
       }
     >
       <WordingFields wording={edit @draft} areas={areas}/>
+      <small class="muted">
+        "Forms that have been sent will be out of date until people answer this too."
+      </small>
       <FormButtons submit="Add" on.cancel={on.close()}/>
     </form>
   </FormDialog>
@@ -44,6 +47,9 @@ pub view DutyEditor(duty: ListedDuty, areas: List<Text>, on.close) {
       }
     >
       <WordingFields wording={edit @draft} areas={areas}/>
+      <small class="muted">
+        "If you change the name or what it involves, every form will be out of date until it's sent again."
+      </small>
       <FormButtons submit="Save" on.cancel={on.close()}/>
     </form>
   </FormDialog>

@@ -22,8 +22,18 @@ pub view NewPairDialog(duties: List<ListedDuty>, chosen: Pair?, on.close) {
         on.close()
       }
     >
-      <DutySelect label="Whoever does this" duties={duties} name="one" value={chosen?.first else ""}/>
-      <DutySelect label="must not also do this" duties={duties} name="other" value={chosen?.second else ""}/>
+      <DutySelect
+        label="Whoever does this"
+        duties={duties}
+        name="one"
+        value={chosen?.first else ""}
+      />
+      <DutySelect
+        label="must not also do this"
+        duties={duties}
+        name="other"
+        value={chosen?.second else ""}
+      />
       <ConcernFields concern={edit @draft}/>
       <FormButtons submit="Forbid" on.cancel={on.close()}/>
     </form>

@@ -9,7 +9,9 @@ import ./pair_parts { risk_label }
 pub view PairGrid(duties: List<ListedDuty>, forbidden: List<ListedPair>, on.pick: Pair) {
   live risks = Map.of(forbidden, listed => (listed.pair.ids, listed.concern.risk))
 
-  <p class="muted">"H, M and L are pairs of high, medium and low risk. Choose a square to forbid its pair, or to change it."</p>
+  <p class="muted">
+    "H, M and L are pairs of high, medium and low risk. Choose a square to forbid its pair, or to change it."
+  </p>
   <div class="pair-grid">
     <table aria-label="Every pair of duties">
       <tbody>

@@ -13,8 +13,8 @@ import ./pair_parts { PairLabel, RiskBadge, pair_title, risk_column }
 import ./parts { Heading }
 
 table Shape | label: Str {
-  list | "List"
-  grid | "Grid"
+  list      | "List"
+  grid      | "Grid"
 }
 
 view PairsScreen(edit shape: Shape = :list) at "/pairs" in Shell {
@@ -34,13 +34,24 @@ view PairsScreen(edit shape: Shape = :list) at "/pairs" in Shell {
   }
 
   <main class="flow">
-    <Heading title="Forbidden pairs" about="Duties that have to stay in different hands. Only auditors see these.">
-      <button class="primary" disabled={@asked.size < 2} on.click={open(none)}><Icon name={icons.plus}/>"Forbid a pair"</button>
+    <Heading
+      title="Forbidden pairs"
+      about="Duties that have to stay in different hands. Only auditors see these."
+    >
+      <button class="primary" disabled={@asked.size < 2} on.click={open(none)}>
+        <Icon name={icons.plus}/>"Forbid a pair"
+      </button>
     </Heading>
     if @asked.size < 2 {
       <p class="empty"><span>"First "<a href="/duties">"list at least two duties"</a>"."</span></p>
     } else {
-      <tabs.Tabs id="shape" aria-label="Show as" items={Shape.all} selected={@shape} on.select={@shape = value}>
+      <tabs.Tabs
+        id="shape"
+        aria-label="Show as"
+        items={Shape.all}
+        selected={@shape}
+        on.select={@shape = value}
+      >
         view label(tab) { {tab.label} }
       </tabs.Tabs>
       <tabs.Panel id="shape">
@@ -50,7 +61,9 @@ view PairsScreen(edit shape: Shape = :list) at "/pairs" in Shell {
         }
       </tabs.Panel>
     }
-    if @is_adding { <NewPairDialog duties={@asked} chosen={@chosen} on.close={@is_adding = false}/> }
+    if @is_adding {
+      <NewPairDialog duties={@asked} chosen={@chosen} on.close={@is_adding = false}/>
+    }
     if @forbidden.first_where(it => it.pair.ids == @editing) is some(listed) {
       <PairEditor listed={listed} on.close={@editing = none}/>
     }
