@@ -1,4 +1,6 @@
+import calls { Seen }
 import server/access_test { Customer }
+import server/request_search
 import server/scenarios { anonymous }
 import server/two_worlds
 import ./account { signed_in }
@@ -83,6 +85,8 @@ fn play_with_duties(scene: fn()) {
   play(() => {
     lead = signed_in("admin")
     _ = forbid_pair(lead, add_duty(lead, "Prepare"), add_duty(lead, "Approve"))
+    for name in ["File", "Stamp"] { _ = add_duty(lead, name) }
+    lead.send(Server.duties.retire(Seen.of(lead.send(Server.duties.list())[3])))
     scene()
   })
 }
@@ -112,4 +116,9 @@ fn set_up_users(name: Str) -> Customer {
     ],
     leavers: [(leaver, lead.new_call(Server.people.set_disabled(leaver_id, true)))],
   }
+}
+
+test "no request breaks a rule" (seed: request_search.Seed) with scenarios {
+  set_time_limit(5m)
+  request_search.run(play_with_duties, seed, set_up_users)
 }
