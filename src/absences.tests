@@ -47,3 +47,20 @@ test "an absence shows what's handed over, and who could safely stand in instead
     expect tab.has_text(css(".alert"), "Cy Okafor holds a forbidden pair every day")
   })
 }
+
+test "someone with no duties needs no cover, and an excepted pair is marked"
+    with scenarios, test_tabs {
+  play(() => {
+    office = sample_office()
+    office.flo.answers([])
+    allow(office.ida, office.di, march(9))
+    tab = office.ida.open_tab("/absences")
+    expect rows(tab).has("Flo Marsh Deputy director Nobody No new conflict 0")
+    tab.click("If Cy Okafor is away")
+    expect tab.texts(css(".gains li")) == [
+      "Receive payments Post payments Excepted until Mar 9, 2027 High See the case",
+      "Receive payments Reconcile the bank account High See the case",
+      "Post payments Reconcile the bank account Low See the case",
+    ]
+  })
+}

@@ -4,6 +4,7 @@ import server/scenarios { TestClient, becomes_true, wait, kill, move_clock, star
 import ./main { play, play_in_zone }
 import ./office { Worker, rows, sample_office }
 import ./people { invited }
+import ./duties
 
 pub fn march(day: Int) -> Date { Date.of(2027, 3, day) else panic("March has no such day") }
 
@@ -269,5 +270,31 @@ test "a spreadsheet has the rows that match the search, and runs no formula"
       "Cy Okafor,Cashier,Receive payments,Post payments,Every day,High,Excepted,2027-03-09",
       "Cy Okafor,Receive payments,Post payments,'=1+1,Lead auditor,2027-03-01,2027-03-09,In force,,",
     ]
+  })
+}
+
+test "a case's page lists only that pair's exceptions" with scenarios, test_tabs {
+  play(() => {
+    office = sample_office()
+    allow(office.ida, office.di, march(9))
+    tab = office.ida.open_tab("/cases")
+    tab.click("Di Novak: Post payments and Reconcile the bank account")
+    expect tab.is_visible("None has been recorded for this person and this pair.")
+  })
+}
+
+test "the register keeps a duty's old name, and a withdrawal on the last day"
+    with scenarios, test_tabs {
+  play(() => {
+    office = sample_office()
+    ida = office.ida
+    allow(ida, office.bo, march(1))
+    ida.send(Server.exceptions.withdraw(ida.send(Server.exceptions.register()).exceptions[0].id))
+    prepare = ida.send(Server.duties.list())[0]
+    renamed = state.Wording { ..prepare.wording, name: "Open the mail" }
+    _ = ida.send(Server.duties.reword(prepare.id, calls.Edit.of(prepare.wording, renamed)))
+    [row] = rows(ida.open_tab("/exceptions")) else never
+    expect row.starts_with("Bo Diaz Prepare refunds Approve refunds")
+      and row.ends_with("Withdrawn on Mar 1, 2027")
   })
 }

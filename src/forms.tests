@@ -74,3 +74,16 @@ test "an auditor who sends an employee's own call changes only the auditor's for
     expect office.ida.send(Server.my_form.get()).answers.note == "Written by Ida"
   })
 }
+
+test "an auditor is shown that a form has a note, and reads it" with scenarios, test_tabs {
+  play(() => {
+    office = sample_office()
+    flo = office.flo.client
+    _ = flo.send(sending(flo, Answers { stand_in: office.di.id, note: "I keep the safe's key." }))
+    tab = office.ida.open_tab("/forms")
+    expect rows(tab).has("Flo Marsh Deputy director Up to date Has a note Mar 1, 2027 Di Novak 0")
+    tab.click("Flo Marsh's form")
+    expect tab.texts(css(".answers"))
+      == ["Duties They ticked none. Stand-in Di Novak Note I keep the safe's key."]
+  })
+}
