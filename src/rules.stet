@@ -8,48 +8,34 @@ pub State is saved_state.Stored {
   staff_role = Role.auditor.rank()  // The lowest rank for an export that takes `Staff`.
 
   fn rules(before: State, after: State, edit tx: saved_state.Tx) {
-    State { people, duties, edition, pairs, forms, past_forms, exceptions } = after
-    by_auditor = roles.is_auditor(tx.role)
-
-    // The server adds the first lead auditor in their own name.
-    people_by_auditor = people.all_changes(before.people, (id, old_person, new_person) => {
-      new_person is not none and (by_auditor or (old_person is none and id == tx.user_id))
-    })
+    // A new table won't compile until it's listed here, as a reminder to give it a rule.
+    State { people: _, duties: _, edition: _, pairs: _, forms, past_forms: _, exceptions: _ } =
+      after
 
     tx.guard_rule(
       "only an auditor can change the list of people, and nobody is removed",
-      people_by_auditor,
+      people_by_auditor(before, after, tx),
     )
 
-    lists_by_auditor = duties.all_changes(
-      before.duties,
-      (_, _, duty) => by_auditor and duty is not none,
-    )
-      and pairs.all_changes(before.pairs, (_, _, _) => by_auditor)
-      and (by_auditor or edition == before.edition)
     kept_lists = tx.keeps_rule(
       "only an auditor can change the duties or the pairs, and no duty is removed",
-      lists_by_auditor,
+      lists_by_auditor(before, after, tx),
     )
     proved require kept_lists
 
-    only_own_form = forms.all_changes(
-      before.forms,
-      (id, _, form) => id == tx.user_id and form?.owner == id,
-    ) and past_forms.all_changes(before.past_forms, (key, _, _) => key.0 == tx.user_id)
-    kept_own_form =
-      tx.keeps_rule("only its owner can change a form, and nobody can delete it", only_own_form)
+    kept_own_form = tx.keeps_rule(
+      "only its owner can change a form, and nobody can delete it",
+      only_own_form(before, after, tx),
+    )
     proved require kept_own_form
 
-    history_is_kept = past_forms.all_old_rows(before.past_forms, _ => false)
-      and forms.all_changes(before.forms, (id, previous, _) => {
-        previous is none or past_forms.get((id, before.past_forms.count_under(id))) == previous
-      })
-
-    kept_history =
-      tx.keeps_rule("what someone sent before is kept as they sent it", history_is_kept)
+    kept_history = tx.keeps_rule(
+      "what someone sent before is kept as they sent it",
+      history_is_kept(before, after),
+    )
     proved require kept_history
 
+    // This looks inside forms, which main.stet doesn't let a helper do.
     names_a_colleague = forms.all_changes(before.forms, (id, _, stored) => {
       stand_in = stored?.read(private_rows.read_as(id))?.stand_in else return true
       stand_in != id and after.is_present(stand_in)
@@ -57,53 +43,87 @@ pub State is saved_state.Stored {
 
     tx.guard_rule("a stand-in is someone else in the office", names_a_colleague)
 
-    decided_by_another = exceptions.all_changes(before.exceptions, (_, old_row, new_row) => {
-      exception = new_row else return false
-      signed_by = if old_row is none { some(exception.recorded_by) } else { exception.closing?.by }
-      by_auditor and signed_by == tx.user_id and exception.holder_id != tx.user_id
-    })
-
     kept_decider = tx.keeps_rule(
       "only an auditor decides on an exception, in their own name and never for themselves",
-      decided_by_another,
+      decided_by_another(before, after, tx),
     )
     proved require kept_decider
 
-    only_closed = exceptions.all_changes(before.exceptions, (_, old_row, new_row) => {
-      exception = new_row else return false
-      if old_row is none {
-        exception.closing is none
-      } else {
-        old_row == Exception { ..exception, closing: none }
-      }
-    })
-
     kept_terms = tx.keeps_rule(
       "an exception is never rewritten or deleted, and is closed only once",
-      only_closed,
+      only_closed(before, after),
     )
     proved require kept_terms
 
-    // The rules don't know the office's zone, but every zone is within a day of UTC.
-    dated_today = exceptions.all_new_values(
-      before.exceptions,
-      exception => exception.recorded_on,
-      day => time.days_between(day, time.date(tx.now)).abs() <= 1,
-    )
-    tx.guard_rule("an exception isn't backdated", dated_today)
+    tx.guard_rule("an exception isn't backdated", dated_today(before, after, tx))
   }
 
-  // A new release also tests these on the rows that it starts with.
+  // A new release also tests this on the rows that it starts with.
   fn invariants(before: State, after: State, edit checks: saved_state.Checks) {
-    State { duties, pairs, .. } = after
-    pairs_are_real = pairs.all_changes(before.pairs, (key, _, ban) => {
-      ban is none or (key.0 < key.1 and after.is_asked(key.0) and after.is_asked(key.1))
-    })
-      and duties.all_changes(
-        before.duties,
-        (id, _, _) => after.is_asked(id) or not after.is_in_a_pair(id),
-      )
-
-    checks.guard_rule("a pair is two duties that are on the form, in order", pairs_are_real)
+    checks.guard_rule(
+      "a pair is two duties that are on the form, in order",
+      pairs_are_real(before, after),
+    )
   }
+}
+
+// The server adds the first lead auditor in their own name.
+fn people_by_auditor(before: State, after: State, tx: saved_state.Tx) -> Bool {
+  after.people.all_changes(before.people, (id, old_person, new_person) => {
+    is_adding_self = old_person is none and id == tx.user_id
+    new_person is not none and (roles.is_auditor(tx.role) or is_adding_self)
+  })
+}
+
+fn lists_by_auditor(before: State, after: State, tx: saved_state.Tx) -> Bool {
+  by_auditor = roles.is_auditor(tx.role)
+  after.duties.all_changes(before.duties, (_, _, duty) => by_auditor and duty is not none)
+    and after.pairs.all_changes(before.pairs, (_, _, _) => by_auditor)
+    and (by_auditor or after.edition == before.edition)
+}
+
+fn pairs_are_real(before: State, after: State) -> Bool {
+  after.pairs.all_changes(before.pairs, (key, _, ban) => {
+    ban is none or (key.0 < key.1 and after.is_asked(key.0) and after.is_asked(key.1))
+  })
+    and after.duties.all_changes(before.duties, (id, _, _) => {
+      after.is_asked(id) or not after.is_in_a_pair(id)
+    })
+}
+
+fn only_own_form(before: State, after: State, tx: saved_state.Tx) -> Bool {
+  after.forms.all_changes(before.forms, (id, _, form) => id == tx.user_id and form?.owner == id)
+    and after.past_forms.all_changes(before.past_forms, (key, _, _) => key.0 == tx.user_id)
+}
+
+fn history_is_kept(before: State, after: State) -> Bool {
+  after.past_forms.all_old_rows(before.past_forms, _ => false)
+    and after.forms.all_changes(before.forms, (id, previous, _) => {
+      previous is none or after.past_forms.get((id, before.past_forms.count_under(id))) == previous
+    })
+}
+
+fn decided_by_another(before: State, after: State, tx: saved_state.Tx) -> Bool {
+  after.exceptions.all_changes(before.exceptions, (_, old_row, new_row) => {
+    exception = new_row else return false
+    signed_by = if old_row is none { some(exception.recorded_by) } else { exception.closing?.by }
+    roles.is_auditor(tx.role) and signed_by == tx.user_id and exception.holder_id != tx.user_id
+  })
+}
+
+fn only_closed(before: State, after: State) -> Bool {
+  after.exceptions.all_changes(before.exceptions, (_, old_row, new_row) => {
+    exception = new_row else return false
+    if old_row is none { return exception.closing is none }
+    old_row == Exception { ..exception, closing: none }
+  })
+}
+
+// The rules don't know the office's zone, but every zone is within a day of UTC.
+fn dated_today(before: State, after: State, tx: saved_state.Tx) -> Bool {
+  after.exceptions.all_new_values(
+    before.exceptions,
+    exception => exception.recorded_on,
+    day => time.days_between(day, time.date(tx.now)).abs() <= 1,
+  )
 }
