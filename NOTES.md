@@ -16,7 +16,7 @@ The brief leaves these open. Each has the answer that the app gives today.
 - **A visitor** can only sign in, or choose a password by a mailed link. Everyone joins by invitation.
 - **An employee** sees the list of duties, their colleagues' names and job titles, and their own form, which they can send again at any time. They see nobody else's form, and no pair, case or exception.
 - **An auditor** also lists duties and forbidden pairs, reads every form, sees the cases, records and withdraws exceptions, and invites and disables employees.
-- **A lead auditor** is an auditor who also gives out roles.
+- **A lead auditor** is an auditor who also gives out roles, and can disable other auditors.
 
 ### Forms
 - Only I can fill in or change my form. An auditor can't, and nobody can delete it.
@@ -46,3 +46,6 @@ The brief leaves these open. Each has the answer that the app gives today.
 - A stand-in who hasn't sent a form still inherits duties. The form of someone who has left doesn't count.
 - An exception can be recorded only for a case that exists, needs a reason, and starts on the day that it's recorded. A new one replaces the old. It stays in force if its case goes away and comes back.
 - A downloaded spreadsheet has the rows that match the table's search and filters.
+- Rewording a duty keeps its pairs and exceptions, so an auditor who means different work should add a new duty. The register shows the names that the duties had when each exception was recorded.
+- The register points out an exception from 14 days before its last day.
+- For an absence, a colleague who hasn't sent a form is never shown as a safe stand-in, since their own duties aren't known.
