@@ -11,7 +11,12 @@ import ./state { Form, State }
 // ## Forms
 
 pub fn own_form(db: State, user: User) -> Form? {
-  claim if result is not none { db.forms.row(user.id)?.owner == user.id }
+  // People get the form that they sent themselves, and never another's.
+  claim if db.forms.row(user.id)?.owner == user.id {
+    result == db.latest_form(user.id)
+  } else {
+    result is none
+  }
 
   stored = try db.forms.get(user.id)
   stored.read(private_rows.read_as(user.id))
@@ -19,13 +24,30 @@ pub fn own_form(db: State, user: User) -> Form? {
 
 // Returns none if they haven't sent one.
 pub fn audited_form(db: State, staff: Staff, person_id: Str) -> Form? {
+  claim if roles.is_auditor(staff.role) { succeeds and result == db.latest_form(person_id) }
+
   audit(staff, try db.forms.get(person_id))
 }
 
 // Gives every form that they've sent, with the latest first.
 pub fn audited_history(db: State, staff: Staff, person_id: Str) -> List<Form> {
+  claim if roles.is_auditor(staff.role) { succeeds }
+  claim if succeeds { result.first() == db.latest_form(person_id) }
+
+  // None of their earlier forms is missing, and none is anyone else's.
+  claim if succeeds and not result.is_empty() {
+    every form: Form { result[1..].has(form) == db.once_sent(person_id, form) }
+  }
+
   latest = audited_form(db, staff, person_id) else return []
   earlier = db.past_forms.all().under(person_id).reversed().values()
+  prove every stored in earlier {
+    any key: (Text, Int) {
+      key.0 == person_id and identical(db.past_forms.row(key), some(stored))
+    }
+  }
+
+  prove every stored in earlier { db.once_sent(person_id, state.form_in(stored)) }
   [latest] + earlier.map(stored => audit(staff, stored))
 }
 
@@ -41,6 +63,7 @@ pub fn office(db: State, staff: Staff) -> Office {
 
 pub fn audit(staff: Staff, stored: Private<Form>) -> Form {
   claim succeeds == roles.is_auditor(staff.role)
+  claim if succeeds { result == state.form_in(stored) }
 
   if not roles.is_auditor(staff.role) {
     fail calls.forbidden("Only an auditor can read someone else's form.")
