@@ -9,7 +9,7 @@ pub State is saved_state.Stored {
 
   fn rules(before: State, after: State, edit tx: saved_state.Tx) {
     // A new table won't compile until it's listed here, as a reminder to give it a rule.
-    State { people: _, duties: _, edition: _, pairs: _, forms, past_forms: _, exceptions: _ } =
+    State { people: _, duties: _, edition: _, pairs: _, forms: _, past_forms: _, exceptions: _ } =
       after
 
     tx.guard_rule(
@@ -35,13 +35,25 @@ pub State is saved_state.Stored {
     )
     proved require kept_history
 
-    // This looks inside forms, which main.stet doesn't let a helper do.
-    names_a_colleague = forms.all_changes(before.forms, (id, _, stored) => {
-      stand_in = stored?.read(private_rows.read_as(id))?.stand_in else return true
-      stand_in != id and after.is_present(stand_in)
-    })
+    // A change can only save its author's form, so that's the only one that these need to read.
+    author = private_rows.read_as(tx.user_id)
+    kept_genuine = tx.keeps_rule(
+      "the history gains only the form that has just been replaced",
+      history_is_genuine(before, after, author, tx.now),
+    )
+    proved require kept_genuine
 
-    tx.guard_rule("a stand-in is someone else in the office", names_a_colleague)
+    kept_stamp = tx.keeps_rule(
+      "a form has the time that it was sent, and the edition that it answered",
+      stamped_now(before, after, author, tx.now),
+    )
+    proved require kept_stamp
+
+    kept_stand_in = tx.keeps_rule(
+      "a stand-in is someone else in the office",
+      names_a_colleague(before, after, author),
+    )
+    proved require kept_stand_in
 
     kept_decider = tx.keeps_rule(
       "only an auditor decides on an exception, in their own name and never for themselves",
@@ -101,6 +113,31 @@ fn history_is_kept(before: State, after: State) -> Bool {
     and after.forms.all_changes(before.forms, (id, previous, _) => {
       previous is none or after.past_forms.get((id, before.past_forms.count_under(id))) == previous
     })
+}
+
+// The same answers sent twice in one instant leave the latest form unchanged, so this goes by its
+// time to tell that one was sent.
+fn history_is_genuine(before: State, after: State, author: Reader, now: Moment) -> Bool {
+  after.past_forms.all_changes(before.past_forms, (key, _, added) => {
+    (id, count) = key
+    added == before.forms.get(id)
+      and count == before.past_forms.count_under(id)
+      and after.forms.get(id) is some(latest)
+      and latest.read(author)?.sent_at == now
+  })
+}
+
+fn stamped_now(before: State, after: State, author: Reader, now: Moment) -> Bool {
+  after.forms.all_changes(before.forms, (_, _, stored) => {
+    stored?.read(author) is some(form) and form.sent_at == now and form.edition == before.edition
+  })
+}
+
+fn names_a_colleague(before: State, after: State, author: Reader) -> Bool {
+  after.forms.all_changes(before.forms, (id, _, stored) => {
+    stand_in = stored?.read(author)?.stand_in else return true
+    stand_in != id and after.is_present(stand_in)
+  })
 }
 
 fn decided_by_another(before: State, after: State, tx: saved_state.Tx) -> Bool {

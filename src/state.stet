@@ -7,7 +7,7 @@ part rules
 import time { Date }
 import unicode
 import server/members
-import server/private_rows { Private }
+import server/private_rows { Private, Reader }
 import server/saved_state
 import server/store
 import ./conflicts { Pair, Post }

@@ -1,18 +1,27 @@
 // These tests break each rule in `State.rules` on purpose. The mutations never do, so nothing else
-// would notice if a rule were weakened or removed.
+// would notice if a rule were weakened or removed. Each refusal has to come from the rule that's
+// being tested, so that another rule can't stand in for it.
 
+const now = Moment.epoch() + 240h
 const auditor = Role.auditor.rank()
 const refunds = Pair { first: "approve", second: "prepare" }
 const ban = Ban { concern: Concern { risk: :high } }
 
 fn duty(name: Str) -> Duty { Duty { wording: Wording { name, area: "Refunds" } } }
 
-fn form_of(owner: Str, stand_in: Text? = none) -> Private<Form> {
-  Private(owner, Form { ticks: [], stand_in, note: "", edition: 0, sent_at: Moment.epoch() })
+fn form_of(
+  owner: Str,
+  stand_in: Text? = none,
+  sent_at: Moment = now,
+  edition: Int = 0,
+) -> Private<Form> {
+  Private(owner, Form { ticks: [], stand_in, note: "", edition, sent_at })
 }
 
+fn anns_latest() -> Private<Form> { form_of("ann", sent_at: now - 1h) }
+
 fn exception_for(holder_id: Str, by: Str) -> Exception {
-  today = time.date(Moment.epoch())
+  today = time.date(now)
   Exception {
     holder_id,
     pair: refunds,
@@ -28,140 +37,162 @@ fn closed(exception: Exception, by: Str) -> Exception {
   Exception { ..exception, closing: Closing { kind: :withdrawn, on: exception.recorded_on, by } }
 }
 
-// Ann and Bo are employees, and Ida is an auditor. Ann has sent two forms, and has an exception and
-// an older one that was withdrawn.
+// Ann and Bo are employees, Ida is an auditor, and Lou has left. Ann has sent two forms, and has an
+// exception and an older one that was withdrawn.
 fn sample_state() -> State {
   var sample = State {}
   for id in ["ann", "bo", "ida"] {
     sample.people.put(id, Person { profile: Profile { name: "Someone" } })
   }
 
+  sample.people.put("lou", Person { profile: Profile { name: "Lou" }, has_left: true })
   for id in ["approve", "file", "prepare"] { sample.duties.put(id, duty(id)) }
   sample.pairs.put(refunds.key(), ban)
-  sample.past_forms.put(("ann", 0), form_of("ann", "bo"))
-  sample.forms.put("ann", form_of("ann"))
+  sample.past_forms.put(("ann", 0), form_of("ann", "bo", sent_at: now - 2h))
+  sample.forms.put("ann", anns_latest())
   sample.exceptions.put("old", closed(exception_for("ann", by: "ida"), by: "ida"))
   sample.exceptions.put("current", exception_for("ann", by: "ida"))
   sample
 }
 
-// Returns whether the rules let `user_id` make this edit to the sample.
-fn is_allowed(user_id: Str, role: Int = 0, make_edit: fn(edit State)) -> Bool {
+// Gives the first rule that's broken if `user_id` makes this edit to the sample.
+fn broken_by(user_id: Str, role: Int = 0, make_edit: fn(edit State)) -> Text? {
   before = sample_state()
-  var after = copy before, tx = saved_state.fake_tx(user_id, Moment.epoch(), role)
+  var after = copy before, tx = saved_state.fake_tx(user_id, now, role)
   make_edit(edit after)
   saved_state.run_rules(before, after, edit tx)
-  tx.broken_rule is none
+  tx.broken_rule.map(rule => "{rule.text()}")
 }
 
 test "only an auditor can change the list of people, and nobody is removed" {
+  rule = "only an auditor can change the list of people, and nobody is removed"
   renamed = Person { profile: Profile { name: "Annie" } }
-  expect is_allowed("ida", auditor, current => current.people.put("ann", renamed))
-  expect not is_allowed(each("ann", "bo"), current => current.people.put("ann", renamed))
-  expect not is_allowed("ida", auditor, current => current.people.remove("ann"))
+  expect broken_by("ida", auditor, db => db.people.put("ann", renamed)) is none
+  expect broken_by(each("ann", "bo"), db => db.people.put("ann", renamed)) == rule
+  expect broken_by("ida", auditor, db => db.people.remove("ann")) == rule
 }
 
 test "only an auditor can change the duties or the pairs, and no duty is removed" {
-  expect is_allowed("ida", auditor, current => current.duties.put("mail", duty("Open the mail")))
-  expect not is_allowed("ann", current => current.duties.put("mail", duty("Open the mail")))
-  expect not is_allowed("ida", auditor, current => current.duties.remove("file"))
-  expect is_allowed("ida", auditor, current => current.pairs.remove(refunds.key()))
-  expect not is_allowed("ann", current => current.pairs.remove(refunds.key()))
-  expect not is_allowed("ann", current => current.edition += 1)
+  rule = "only an auditor can change the duties or the pairs, and no duty is removed"
+  expect broken_by("ida", auditor, db => db.duties.put("mail", duty("Open the mail"))) is none
+  expect broken_by("ann", db => db.duties.put("mail", duty("Open the mail"))) == rule
+  expect broken_by("ida", auditor, db => db.duties.remove("file")) == rule
+  expect broken_by("ida", auditor, db => db.pairs.remove(refunds.key())) is none
+  expect broken_by("ann", db => db.pairs.remove(refunds.key())) == rule
+  expect broken_by("ann", db => db.edition += 1) == rule
 }
 
 test "a pair is two duties that are on the form, in order" {
-  expect is_allowed("ida", auditor, current => current.pairs.put(("approve", "file"), ban))
+  rule = "a pair is two duties that are on the form, in order"
+  expect broken_by("ida", auditor, db => db.pairs.put(("approve", "file"), ban)) is none
   key: (Text, Text) =
     each(("file", "approve"), ("file", "file"), ("file", "unlisted"), ("bogus", "file"))
-  expect not is_allowed("ida", auditor, current => current.pairs.put(key, ban))
+  expect broken_by("ida", auditor, db => db.pairs.put(key, ban)) == rule
 
-  id = each("approve", "file", "prepare")
-  retired = Duty { ..duty(id), is_retired: true }
-  expect is_allowed("ida", auditor, current => current.duties.put(id, retired)) == (id == "file")
+  for id in ["approve", "file", "prepare"] {
+    retiring =
+      broken_by("ida", auditor, db => db.duties.put(id, Duty { ..duty(id), is_retired: true }))
+    expect retiring == if id == "file" { none } else { some(rule) }
+  }
 }
 
-fn replace_anns_form(edit current: State, form: Private<Form>) {
-  current.past_forms.put(("ann", 1), form_of("ann"))
-  current.forms.put("ann", form)
+fn replace_anns_form(edit db: State, form: Private<Form>) {
+  db.past_forms.put(("ann", 1), anns_latest())
+  db.forms.put("ann", form)
 }
 
 test "only its owner can change a form, and nobody can delete it" {
-  expect is_allowed("ann", current => replace_anns_form(edit current, form_of("ann", "ida")))
-  expect not is_allowed(
-    "ida",
-    auditor,
-    current => replace_anns_form(edit current, form_of("ann", "ida")),
-  )
-  expect not is_allowed(
-    "ida",
-    auditor,
-    current => current.forms.put("bo", form_of(each("bo", "ida"))),
-  )
-  expect not is_allowed("bo", current => current.forms.put("bo", form_of("ann")))
-  expect not is_allowed(
-    "ida",
-    auditor,
-    current => current.past_forms.put(("ann", 1), form_of("ann")),
-  )
-  expect not is_allowed("ann", current => {
-    current.past_forms.put(("ann", 1), form_of("ann"))
-    current.forms.remove("ann")
+  rule = "only its owner can change a form, and nobody can delete it"
+  expect broken_by("ann", db => replace_anns_form(edit db, form_of("ann", "ida"))) is none
+  expect broken_by("ida", auditor, db => replace_anns_form(edit db, form_of("ann", "ida"))) == rule
+  expect broken_by("ida", auditor, db => db.forms.put("bo", form_of(each("bo", "ida")))) == rule
+  expect broken_by("bo", db => db.forms.put("bo", form_of("ann"))) == rule
+  expect broken_by("ida", auditor, db => db.past_forms.put(("ann", 1), anns_latest())) == rule
+
+  deleting = broken_by("ann", db => {
+    db.past_forms.put(("ann", 1), anns_latest())
+    db.forms.remove("ann")
   })
+
+  expect deleting == rule
 }
 
 test "what someone sent before is kept as they sent it" {
-  expect not is_allowed("ann", current => current.forms.put("ann", form_of("ann", "ida")))
-  expect not is_allowed("ann", current => current.past_forms.put(("ann", 0), form_of("ann")))
-  expect not is_allowed("ann", current => current.past_forms.remove(("ann", 0)))
+  rule = "what someone sent before is kept as they sent it"
+  expect broken_by("ann", db => db.forms.put("ann", form_of("ann", "ida"))) == rule
+  expect broken_by("ann", db => db.past_forms.put(("ann", 0), form_of("ann"))) == rule
+  expect broken_by("ann", db => db.past_forms.remove(("ann", 0))) == rule
+}
+
+test "the history gains only the form that has just been replaced" {
+  rule = "the history gains only the form that has just been replaced"
+
+  // With no new form, nothing has been replaced.
+  expect broken_by("ann", db => db.past_forms.put(("ann", 1), anns_latest())) == rule
+  expect broken_by("ann", db => db.past_forms.put(("ann", 1), form_of("ann", "ida"))) == rule
+
+  // A form that's really sent can't bring a second version with it, even a copy of a true one.
+  (count, extra) = (each(-1, 2), each(form_of("ann", "ida"), anns_latest()))
+  adding_two = broken_by("ann", db => {
+    replace_anns_form(edit db, form_of("ann"))
+    db.past_forms.put(("ann", count), extra)
+  })
+
+  expect adding_two == rule
+
+  inventing_a_past = broken_by("bo", db => {
+    db.forms.put("bo", form_of("bo"))
+    db.past_forms.put(("bo", 0), form_of("bo", "ann"))
+  })
+
+  expect inventing_a_past == rule
+}
+
+test "a form has the time that it was sent, and the edition that it answered" {
+  rule = "a form has the time that it was sent, and the edition that it answered"
+  expect broken_by("bo", db => db.forms.put("bo", form_of("bo"))) is none
+  misdated = form_of("bo", sent_at: now + each(-1ms, 1ms))
+  expect broken_by("bo", db => db.forms.put("bo", misdated)) == rule
+  expect broken_by("bo", db => db.forms.put("bo", form_of("bo", edition: each(-1, 1)))) == rule
 }
 
 test "a stand-in is someone else in the office" {
-  expect is_allowed("bo", current => current.forms.put("bo", form_of("bo", "ann")))
-  expect not is_allowed(
-    "bo",
-    current => current.forms.put("bo", form_of("bo", each("bo", "stranger"))),
-  )
+  rule = "a stand-in is someone else in the office"
+  expect broken_by("bo", db => db.forms.put("bo", form_of("bo", "ann"))) is none
+  expect broken_by("bo", db => db.forms.put("bo", form_of("bo", each("bo", "stranger", "lou"))))
+    == rule
 }
 
-fn may_save(user_id: Str, role: Int, id: Str, exception: Exception) -> Bool {
-  is_allowed(user_id, role, current => current.exceptions.put(id, exception))
+fn broken_by_saving(user_id: Str, role: Int, id: Str, exception: Exception) -> Text? {
+  broken_by(user_id, role, db => db.exceptions.put(id, exception))
 }
 
 test "only an auditor decides on an exception, in their own name and never for themselves" {
-  expect may_save("ida", auditor, "new", exception_for("bo", by: "ida"))
-  expect not may_save("ann", 0, "new", exception_for("bo", by: "ann"))
-  expect not may_save("ida", auditor, "new", exception_for("bo", by: "jo"))
-  expect not may_save("ida", auditor, "new", exception_for("ida", by: "ida"))
+  rule = "only an auditor decides on an exception, in their own name and never for themselves"
+  expect broken_by_saving("ida", auditor, "new", exception_for("bo", by: "ida")) is none
+  expect broken_by_saving("ann", 0, "new", exception_for("bo", by: "ann")) == rule
+  expect broken_by_saving("ida", auditor, "new", exception_for("bo", by: "jo")) == rule
+  expect broken_by_saving("ida", auditor, "new", exception_for("ida", by: "ida")) == rule
 
   anns = exception_for("ann", by: "ida")
-  expect may_save("jo", auditor, "current", closed(anns, by: "jo"))
-  expect not may_save("jo", auditor, "current", closed(anns, by: "ida"))
-  expect not may_save("ann", auditor, "current", closed(anns, by: "ann"))
+  expect broken_by_saving("jo", auditor, "current", closed(anns, by: "jo")) is none
+  expect broken_by_saving("jo", auditor, "current", closed(anns, by: "ida")) == rule
+  expect broken_by_saving("ann", auditor, "current", closed(anns, by: "ann")) == rule
 }
 
 test "an exception is never rewritten or deleted, and is closed only once" {
+  rule = "an exception is never rewritten or deleted, and is closed only once"
   anns = exception_for("ann", by: "ida")
-  expect not may_save(
-    "ida",
-    auditor,
-    "current",
-    closed(Exception { ..anns, reason: "Other" }, by: "ida"),
-  )
-  expect not may_save("jo", auditor, "old", closed(anns, by: "jo"))
-  expect not may_save("ida", auditor, "new", closed(anns, by: "jo"))
-  expect not is_allowed(
-    "ida",
-    auditor,
-    current => current.exceptions.remove(each("old", "current")),
-  )
+  rewritten = closed(Exception { ..anns, reason: "Other" }, by: "ida")
+  expect broken_by_saving("ida", auditor, "current", rewritten) == rule
+  expect broken_by_saving("jo", auditor, "old", closed(anns, by: "jo")) == rule
+  expect broken_by_saving("ida", auditor, "new", closed(anns, by: "jo")) == rule
+
+  // Nobody signs a deletion, so the rule on who decides refuses it first.
+  expect broken_by("ida", auditor, db => db.exceptions.remove(each("old", "current"))) is not none
 }
 
 test "an exception isn't backdated" {
-  earlier = Exception {
-    ..exception_for("bo", by: "ida"),
-    recorded_on: time.date(Moment.epoch() - 48h),
-  }
-
-  expect not may_save("ida", auditor, "new", earlier)
+  earlier = Exception { ..exception_for("bo", by: "ida"), recorded_on: time.date(now - 48h) }
+  expect broken_by_saving("ida", auditor, "new", earlier) == "an exception isn't backdated"
 }
