@@ -12,10 +12,11 @@ pub State is saved_state.Stored {
     State { people: _, duties: _, edition: _, pairs: _, forms: _, past_forms: _, exceptions: _ } =
       after
 
-    tx.guard_rule(
+    kept_people = tx.keeps_rule(
       "only an auditor can change the list of people, and nobody is removed",
       people_by_auditor(before, after, tx),
     )
+    proved require kept_people
 
     kept_lists = tx.keeps_rule(
       "only an auditor can change the duties or the pairs, and no duty is removed",
@@ -67,15 +68,17 @@ pub State is saved_state.Stored {
     )
     proved require kept_terms
 
+    // This can't be proved, since the type of a time zone allows any offset.
     tx.guard_rule("an exception isn't backdated", dated_today(before, after, tx))
   }
 
   // A new release also tests this on the rows that it starts with.
   fn invariants(before: State, after: State, edit checks: saved_state.Checks) {
-    checks.guard_rule(
+    kept_pairs = checks.keeps_rule(
       "a pair is two duties that are on the form, in order",
       pairs_are_real(before, after),
     )
+    proved require kept_pairs
   }
 }
 
@@ -94,12 +97,13 @@ fn lists_by_auditor(before: State, after: State, tx: saved_state.Tx) -> Bool {
     and (by_auditor or after.edition == before.edition)
 }
 
+// This tests a pair when it's added, and a duty when it's retired.
 fn pairs_are_real(before: State, after: State) -> Bool {
-  after.pairs.all_changes(before.pairs, (key, _, ban) => {
-    ban is none or (key.0 < key.1 and after.is_asked(key.0) and after.is_asked(key.1))
+  after.pairs.all_changes(before.pairs, (key, old_ban, _) => {
+    old_ban is not none or (key.0 < key.1 and after.is_asked(key.0) and after.is_asked(key.1))
   })
-    and after.duties.all_changes(before.duties, (id, _, _) => {
-      after.is_asked(id) or not after.is_in_a_pair(id)
+    and after.duties.all_changes(before.duties, (id, old_duty, _) => {
+      old_duty?.is_retired == true or after.is_asked(id) or not after.is_in_a_pair(id)
     })
 }
 
@@ -158,9 +162,9 @@ fn only_closed(before: State, after: State) -> Bool {
 
 // The rules don't know the office's zone, but every zone is within a day of UTC.
 fn dated_today(before: State, after: State, tx: saved_state.Tx) -> Bool {
-  after.exceptions.all_new_values(
-    before.exceptions,
-    exception => exception.recorded_on,
-    day => time.days_between(day, time.date(tx.now)).abs() <= 1,
-  )
+  after.exceptions.all_changes(before.exceptions, (_, _, new_row) => {
+    exception = new_row else return true
+    day = exception.closing?.on else exception.recorded_on
+    time.days_between(day, time.date(tx.now)).abs() <= 1
+  })
 }

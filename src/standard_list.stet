@@ -78,6 +78,9 @@ export mutation load(_: Staff, edit db: State, edit tx: Tx) {
 
   var ids = Map<StandardDuty, Text>()
   for duty in StandardDuty.all {
+    invariant every _, listed in ids { db.duties.row(listed)?.is_retired == false }
+    invariant every listed: Text { db.duties.row(listed)?.is_retired != true }
+
     id = tx.new_id()
     duties.ask_anew(edit db, id, Wording {
       name: duty.title,
@@ -89,6 +92,11 @@ export mutation load(_: Staff, edit db: State, edit tx: Tx) {
   }
 
   for StandardPair { one, other, risk, harm } in standard_pairs {
+    invariant every key: (Text, Text) {
+      identical(db.pairs.row(key), (old db).pairs.row(key))
+        or (key.0 < key.1 and db.is_asked(key.0) and db.is_asked(key.1))
+    }
+
     forbidden = Pair.of(ids[one], ids[other]) else panic("each pair has two duties")
     db.pairs.insert(forbidden.key(), Ban { concern: Concern { risk, harm } })
   }

@@ -193,6 +193,14 @@ test "an exception is never rewritten or deleted, and is closed only once" {
 }
 
 test "an exception isn't backdated" {
-  earlier = Exception { ..exception_for("bo", by: "ida"), recorded_on: time.date(now - 48h) }
-  expect broken_by_saving("ida", auditor, "new", earlier) == "an exception isn't backdated"
+  // The office's date may be a day either side of UTC's.
+  days = each(-2..=2)
+  day = time.date(now + 24h * days)
+  broken: Text? = if days.abs() > 1 { "an exception isn't backdated" } else { none }
+  recorded = Exception { ..exception_for("bo", by: "ida"), recorded_on: day, ends_on: day }
+  expect broken_by_saving("ida", auditor, "new", recorded) == broken
+
+  closing = Closing { kind: :withdrawn, on: day, by: "ida" }
+  withdrawn = Exception { ..exception_for("ann", by: "ida"), closing }
+  expect broken_by_saving("ida", auditor, "current", withdrawn) == broken
 }
