@@ -23,9 +23,21 @@ pub fn add_first_lead() {
     database,
     Role.lead_auditor.rank(),
     (draft, lead) => {
-      draft.state.people.insert(lead.id, Person { profile: Profile { name: "Lead auditor" } })
+      name = name_for_lead(draft.state, lead.id)
+      draft.state.people.insert(lead.id, Person { profile: Profile { name } })
     },
   )
+}
+
+// An earlier lead may never have changed theirs.
+fn name_for_lead(db: State, id: Str) -> Text {
+  var name = "Lead auditor", number = 1
+  while is_name_taken(db, id, name) {
+    number += 1
+    name = "Lead auditor {number}"
+  }
+
+  name
 }
 
 // Someone as the auditors' screens refer to them.
@@ -133,14 +145,25 @@ export mutation set_disabled(
 
 // People pick their stand-in by name, so no two in the office may share one.
 fn save_person(edit db: State, id: Str, person: Person) {
-  name = unicode.name_key(person.profile.name)
-  is_taken = db.people.all().to_list().any(((other_id, other)) => {
-    other_id != id and not other.has_left and unicode.name_key(other.profile.name) == name
-  })
-
-  if is_taken and not person.has_left {
+  if not person.has_left and is_name_taken(db, id, person.profile.name) {
     fail calls.invalid("Someone else has that name. Add an initial to tell them apart.")
   }
 
   db.people.put(id, person)
+}
+
+fn is_name_taken(db: State, id: Str, name: Str) -> Bool {
+  claim every other_id: Text {
+    if other_id != id
+        and db.people.row(other_id) is some(other)
+        and not other.has_left
+        and unicode.name_key(other.profile.name) == unicode.name_key(name) {
+      result
+    }
+  }
+
+  key = unicode.name_key(name)
+  db.people.all().to_list().any(((other_id, other)) => {
+    other_id != id and not other.has_left and unicode.name_key(other.profile.name) == key
+  })
 }

@@ -1,5 +1,5 @@
 import test_tabs { css }
-import server/scenarios { TestClient, anonymous, checkpoint, wait }
+import server/scenarios { TestClient, anonymous, checkpoint, start, wait }
 import ./account { address, mailed_code, signed_in }
 import ./main { play }
 import ./people
@@ -104,5 +104,14 @@ test "a lead can disable another, even the first, but not themselves" with scena
     ann.send(Server.people.set_disabled(id_of(ann, "admin"), true))
     expect first.send(Server.people.list()) fails e and e.kind is :signed_out
     expect ann.send(Server.people.set_disabled(ann_id, true)) fails e and e.kind is :forbidden
+  })
+}
+
+test "a lead auditor whom the settings add later gets a name that's free" with scenarios {
+  play(() => {
+    _ = employee("LEAD auditor 2")
+    start(["ADMIN_EMAIL=ida@example.com"])
+    names = signed_in("ida").send(Server.people.list()).map(it => it.profile.name)
+    expect names == ["Lead auditor", "LEAD auditor 2", "Lead auditor 3"]
   })
 }

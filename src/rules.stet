@@ -18,6 +18,10 @@ pub State is saved_state.Stored {
     )
     proved require kept_people
 
+    kept_names =
+      tx.keeps_rule("no two people in the office share a name", names_differ(before, after))
+    proved require kept_names
+
     kept_lists = tx.keeps_rule(
       "only an auditor can change the duties or the pairs, and no duty is removed",
       lists_by_auditor(before, after, tx),
@@ -87,6 +91,16 @@ fn people_by_auditor(before: State, after: State, tx: saved_state.Tx) -> Bool {
   after.people.all_changes(before.people, (id, old_person, new_person) => {
     is_adding_self = old_person is none and id == tx.user_id
     new_person is not none and (roles.is_auditor(tx.role) or is_adding_self)
+  })
+}
+
+fn names_differ(before: State, after: State) -> Bool {
+  after.people.all_changes(before.people, (id, _, new_person) => {
+    person = new_person else return true
+    name = unicode.name_key(person.profile.name)
+    person.has_left or after.present_people().all(((other_id, other)) => {
+      other_id == id or unicode.name_key(other.profile.name) != name
+    })
   })
 }
 

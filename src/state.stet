@@ -104,6 +104,11 @@ pub fn State.asked_duties(self) -> List<(Text, Duty)> {
 pub fn State.is_present(self, person_id: Str) -> Bool { @people.get(person_id)?.has_left == false }
 
 pub fn State.present_people(self) -> List<(Text, Person)> {
+  claim every (id, person) in result { @people.row(id) == person and not person.has_left }
+  claim every id: Text {
+    if @people.row(id) is some(person) and not person.has_left { result.has((id, person)) }
+  }
+
   @people.all().to_list().filter(((_, person)) => not person.has_left)
 }
 

@@ -42,7 +42,7 @@ fn closed(exception: Exception, by: Str) -> Exception {
 fn sample_state() -> State {
   var sample = State {}
   for id in ["ann", "bo", "ida"] {
-    sample.people.put(id, Person { profile: Profile { name: "Someone" } })
+    sample.people.put(id, Person { profile: Profile { name: id } })
   }
 
   sample.people.put("lou", Person { profile: Profile { name: "Lou" }, has_left: true })
@@ -70,6 +70,17 @@ test "only an auditor can change the list of people, and nobody is removed" {
   expect broken_by("ida", auditor, db => db.people.put("ann", renamed)) is none
   expect broken_by(each("ann", "bo"), db => db.people.put("ann", renamed)) == rule
   expect broken_by("ida", auditor, db => db.people.remove("ann")) == rule
+}
+
+test "no two people in the office share a name" {
+  rule = "no two people in the office share a name"
+  (bo, lou) =
+    (Person { profile: Profile { name: "BO" } }, Person { profile: Profile { name: "Lou" } })
+  expect broken_by("ida", auditor, db => db.people.put("bo", bo)) is none
+  expect broken_by("ida", auditor, db => db.people.put(each("ann", "lou", "new"), bo)) == rule
+  expect broken_by("ida", auditor, db => db.people.put("new", lou)) is none
+  expect broken_by("ida", auditor, db => db.people.put("lou", Person { ..bo, has_left: true }))
+    is none
 }
 
 test "only an auditor can change the duties or the pairs, and no duty is removed" {
