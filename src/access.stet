@@ -53,8 +53,19 @@ pub fn audited_history(db: State, staff: Staff, person_id: Str) -> List<Form> {
 
 // Gathers the latest forms of everyone who hasn't left.
 pub fn office(db: State, staff: Staff) -> Office {
+  claim if roles.is_auditor(staff.role) { succeeds }
+  claim if succeeds { db.is_described_by(result) }
+
   var posts = Map<Text, Post>()
-  for (id, _) in db.present_people() {
+  present = db.present_people()
+  for done, (id, _) in present {
+    invariant every i in 0..done { db.has_answered(present[i].0) == posts.has(present[i].0) }
+    invariant every person, post in posts {
+      db.has_answered(person)
+        and (every duty: Text { post.duties.has(duty) == db.performs(person, duty) })
+        and (every other: Text { (post.stand_in == other) == db.stands_in(other, person) })
+    }
+
     if audited_form(db, staff, id) is some(form) { posts[id] = db.post_of(form) }
   }
 

@@ -25,7 +25,7 @@ pub data Conflict { holder: Text, pair: Pair, absent: Text? }
 // ## What a conflict is
 // These put the brief's words in a form that the claims can use. No code calls them.
 
-spec fn Office.performs(self, person: Str, duty: Str) -> Bool {
+pub spec fn Office.performs(self, person: Str, duty: Str) -> Bool {
   @posts.get(person) is some(post) and post.duties.has(duty)
 }
 

@@ -14,3 +14,46 @@ pub spec fn State.once_sent(self, person: Str, form: Form) -> Bool {
     @past_forms.row((Text(person), count)) is some(it) and form_in(it) == form
   }
 }
+
+// ## Who does what
+
+pub spec fn State.works_here(self, person: Str) -> Bool {
+  @people.row(person) is some(it) and not it.has_left
+}
+
+pub spec fn State.has_answered(self, person: Str) -> Bool {
+  @works_here(person) and @forms.row(person) is not none
+}
+
+// A form counts even if it's out of date, but a retired duty doesn't.
+pub spec fn State.form_lists(self, form: Form, duty: Str) -> Bool {
+  @duties.row(duty)?.is_retired == false and any tick in form.ticks { tick.duty_id == duty }
+}
+
+pub spec fn State.form_names(self, form: Form, stand_in: Str) -> Bool {
+  form.stand_in == stand_in and @works_here(stand_in)
+}
+
+pub spec fn State.performs(self, person: Str, duty: Str) -> Bool {
+  @works_here(person) and @latest_form(person) is some(form) and @form_lists(form, duty)
+}
+
+pub spec fn State.stands_in(self, person: Str, absent: Str) -> Bool {
+  @works_here(absent) and @latest_form(absent) is some(form) and @form_names(form, person)
+}
+
+pub spec fn State.forbids(self, pair: Pair) -> Bool {
+  @pairs.row((pair.first, pair.second)) is not none
+}
+
+// Whether the search would be given just what the rows say.
+pub spec fn State.is_described_by(self, office: Office) -> Bool {
+  (every person: Text { office.posts.has(person) == @has_answered(person) })
+    and (every person: Text, duty: Text {
+      office.performs(person, duty) == @performs(person, duty)
+    })
+    and (every person: Text, absent: Text {
+      (office.posts.get(absent)?.stand_in == person) == @stands_in(person, absent)
+    })
+    and (every pair: Pair { office.forbidden.has(pair) == @forbids(pair) })
+}

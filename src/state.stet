@@ -10,7 +10,7 @@ import server/members
 import server/private_rows { Private, Reader }
 import server/saved_state
 import server/store
-import ./conflicts { Pair, Post }
+import ./conflicts { Office, Pair, Post }
 import ./roles
 import ./roles { Role }
 
@@ -86,9 +86,9 @@ pub fn State.person(self, id: Str) -> Person {
 pub fn State.duty(self, id: Str) -> Duty { @duties.get(id) else panic("a duty is never removed") }
 
 pub fn State.forbidden_pairs(self) -> List<Pair> {
-  @pairs.all()
-    .keys()
-    .map(((first, second)) => Pair.of(first, second) else panic("a pair has two duties"))
+  claim every pair: Pair { result.has(pair) == @forbids(pair) }
+
+  @pairs.all().keys().map(((first, second)) => Pair { first, second })
 }
 
 pub fn State.is_asked(self, duty_id: Str) -> Bool { @duties.get(duty_id)?.is_retired == false }
@@ -114,6 +114,9 @@ pub fn State.present_people(self) -> List<(Text, Person)> {
 
 // Gives what still counts in a form, without retired duties or a stand-in who has left.
 pub fn State.post_of(self, form: Form) -> Post {
+  claim every duty: Text { result.duties.has(duty) == @form_lists(form, duty) }
+  claim every person: Text { (result.stand_in == person) == @form_names(form, person) }
+
   Post {
     duties: form.ticks.map(tick => tick.duty_id).filter(id => @is_asked(id)),
     stand_in: if form.stand_in is some(id) and @is_present(id) { id } else { none },
