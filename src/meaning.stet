@@ -57,3 +57,41 @@ pub spec fn State.is_described_by(self, office: Office) -> Bool {
     })
     and (every pair: Pair { office.forbidden.has(pair) == @forbids(pair) })
 }
+
+// ## Cases
+
+// A stand-in inherits what the absent person performs, and not what that person holds in turn.
+pub spec fn State.holds(self, person: Str, duty: Str, absent: Text?) -> Bool {
+  @performs(person, duty)
+    or (absent is some(away) and @stands_in(person, away) and @performs(away, duty))
+}
+
+pub spec fn State.holds_both(self, person: Str, pair: Pair, absent: Text?) -> Bool {
+  @holds(person, pair.first, absent) and @holds(person, pair.second, absent)
+}
+
+// Whether they hold a forbidden pair every day, or would during some one absence.
+pub spec fn State.is_case(self, person: Str, pair: Pair) -> Bool {
+  @forbids(pair) and any absent: Text? { @holds_both(person, pair, absent) }
+}
+
+// Whether this absence would give them a forbidden pair that they don't hold every day.
+pub spec fn State.gains(self, person: Str, pair: Pair, absent: Str) -> Bool {
+  @forbids(pair) and @holds_both(person, pair, Text(absent)) and not @holds_both(person, pair, none)
+}
+
+pub spec fn State.is_conflict(self, found: Conflict) -> Bool {
+  if found.absent is some(away) { return @gains(found.holder, found.pair, away) }
+  @forbids(found.pair) and @holds_both(found.holder, found.pair, none)
+}
+
+// Whether an exception for this person and this pair is in force today, and ends on `last_day`.
+pub spec fn State.is_excepted(self, person: Str, pair: Pair, today: Date, last_day: Date) -> Bool {
+  today <= last_day and any id: Text {
+    @exceptions.row(id) is some(it)
+      and it.holder_id == person
+      and it.pair == pair
+      and it.closing is none
+      and it.ends_on == last_day
+  }
+}

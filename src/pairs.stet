@@ -17,7 +17,17 @@ pub fn named(db: State, pair: Pair) -> NamedPair {
 
 pub data ListedPair { pair: NamedPair, concern: Concern }
 
+pub spec fn ListedPair.is_true(self, db: State) -> Bool {
+  ids = @pair.ids
+  db.duties.row(ids.first)?.wording.name == @pair.first
+    and db.duties.row(ids.second)?.wording.name == @pair.second
+    and db.pairs.row((ids.first, ids.second))?.concern == @concern
+}
+
 pub fn listed(db: State, pair: Pair) -> ListedPair {
+  claim succeeds == db.forbids(pair)
+  claim if succeeds { result.pair.ids == pair and result.is_true(db) }
+
   ban = db.pairs.get(pair.key()) else fail calls.not_found("That pair is no longer forbidden.")
   ListedPair { pair: named(db, pair), concern: ban.concern }
 }

@@ -10,7 +10,7 @@ import server/members
 import server/private_rows { Private, Reader }
 import server/saved_state
 import server/store
-import ./conflicts { Office, Pair, Post }
+import ./conflicts { Conflict, Office, Pair, Post }
 import ./roles
 import ./roles { Role }
 
