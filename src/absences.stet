@@ -3,9 +3,10 @@ import calls
 import time { Date }
 import server/backend { Now, ServerZone, Staff }
 import ./access
-import ./conflicts { Office }
+import ./conflicts { Office, Pair }
 import ./pairs { ListedPair }
 import ./people { Named, named }
+import ./roles
 import ./state { State }
 
 // A forbidden pair that a stand-in would come to hold, and the end of their exception for it.
@@ -15,16 +16,6 @@ pub data Gain { forbidden: ListedPair, excepted_until: Date? }
 pub data Cover { person: Named, has_form: Bool, gains: List<Gain> }
 
 pub data Absence { absent: Named, duty_count: Int, stand_in: Cover? }
-
-// Lists everyone who has sent a form.
-export query list(staff: Staff, db: State, now: Now, zone: ServerZone) -> List<Absence> {
-  (office, today) = (access.office(db, staff), zone.to_local(now).date)
-  office.posts.map((id, post) => Absence {
-    absent: named(db, id),
-    duty_count: post.duties.size,
-    stand_in: post.stand_in.map(stand_in => cover(db, office, stand_in, id, today)),
-  })
-}
 
 // `handed_over` and `stand_in_duties` are duties' names.
 pub data AbsenceFile {
@@ -36,29 +27,141 @@ pub data AbsenceFile {
   others: List<Cover>,
 }
 
+// ## What the auditor has to be told
+
+spec fn Gain.is_true(self, db: State, person: Str, today: Date) -> Bool {
+  @forbidden.is_true(db) and every day: Date {
+    (@excepted_until == day) == db.is_excepted(person, @forbidden.pair.ids, today, day)
+  }
+}
+
+// Whether this has each pair that they would gain and no other, with their own exception for it.
+spec fn Cover.is_true(self, db: State, absent: Str, today: Date) -> Bool {
+  @person.is_true(db)
+    and @has_form == db.has_answered(@person.id)
+    and (every pair: Pair {
+      @gains.any(gain => gain.forbidden.pair.ids == pair) == db.would_gain(@person.id, pair, absent)
+    })
+    and every gain in @gains { gain.is_true(db, @person.id, today) }
+}
+
+// The page says that all is well if `duty_count` is 0.
+spec fn Absence.is_true(self, db: State, today: Date) -> Bool {
+  @absent.is_true(db)
+    and (@duty_count > 0) == (any duty: Text { db.performs(@absent.id, duty) })
+    and is_stand_in(@stand_in, db, @absent.id, today)
+}
+
+spec fn AbsenceFile.is_true(self, db: State, today: Date) -> Bool {
+  id = @absent.id
+  @absent.is_true(db)
+    and @holds_a_pair == (any pair: Pair { db.forbids(pair) and db.holds_both(id, pair, none) })
+    and is_stand_in(@stand_in, db, id, today)
+    and are_the_others(@others, db, id, today)
+}
+
+// Whether this is about the stand-in whom they've named, or is none because they have none.
+spec fn is_stand_in(cover: Cover?, db: State, absent: Str, today: Date) -> Bool {
+  (every person: Text { (cover?.person.id == person) == db.stands_in(person, absent) })
+    and if cover is some(it) { it.is_true(db, absent, today) }
+}
+
+// Whether everyone else in the office is considered, and nobody looks safer than they are.
+spec fn are_the_others(covers: [Cover], db: State, absent: Str, today: Date) -> Bool {
+  (every person: Text {
+    covers.any(it => it.person.id == person) == is_other(db, person, absent)
+  }) and every it in covers { it.is_true(db, absent, today) }
+}
+
+spec fn is_other(db: State, person: Str, absent: Str) -> Bool {
+  db.works_here(person) and person != absent and not db.stands_in(person, absent)
+}
+
+// ## Working it out
+
+// Lists everyone who has sent a form.
+export query list(staff: Staff, db: State, now: Now, zone: ServerZone) -> List<Absence> {
+  claim if roles.is_auditor(staff.role) { succeeds }
+  claim if succeeds {
+    every person: Text {
+      result.any(it => it.absent.id == person) == db.has_answered(person)
+    }
+  }
+
+  claim if succeeds {
+    every absence in result { absence.is_true(db, zone.to_local(now).date) }
+  }
+
+  (office, today) = (access.office(db, staff), zone.to_local(now).date)
+  office.posts.keys().map(id => absence_of(db, office, id, today))
+}
+
 export query file(staff: Staff, db: State, now: Now, zone: ServerZone, id: Text) -> AbsenceFile {
+  claim if roles.is_auditor(staff.role) { succeeds == db.has_answered(id) }
+  claim if succeeds {
+    result.absent.id == id and result.is_true(db, zone.to_local(now).date)
+  }
+
   (office, today) = (access.office(db, staff), zone.to_local(now).date)
   post =
     office.posts.get(id) else fail calls.not_found("That person has left, or hasn't sent a form.")
-  others =
-    db.present_people().map(((other, _)) => other).filter(it => it != id and it != post.stand_in)
   AbsenceFile {
     absent: named(db, id),
     handed_over: duty_names(db, office, id),
     holds_a_pair: office.conflicts().any(found => found.holder == id and found.absent is none),
-    stand_in: post.stand_in.map(stand_in => cover(db, office, stand_in, id, today)),
+    stand_in: named_cover(db, office, id, today),
     stand_in_duties: post.stand_in.map(stand_in => duty_names(db, office, stand_in)) else [],
-    others: others.map(other => cover(db, office, other, id, today)),
+    others: other_covers(db, office, id, today),
   }
 }
 
+fn absence_of(db: State, office: Office, id: Str, today: Date) -> Absence {
+  proved require db.is_described_by(office)
+  claim succeeds and result.absent.id == id and result.is_true(db, today)
+
+  Absence {
+    absent: named(db, id),
+    duty_count: office.duties_of(id).size,
+    stand_in: named_cover(db, office, id, today),
+  }
+}
+
+fn named_cover(db: State, office: Office, absent: Str, today: Date) -> Cover? {
+  proved require db.is_described_by(office)
+  claim succeeds and is_stand_in(result, db, absent, today)
+
+  stand_in = try office.posts.get(absent)?.stand_in
+  cover(db, office, stand_in, absent, today)
+}
+
+fn other_covers(db: State, office: Office, absent: Str, today: Date) -> List<Cover> {
+  proved require db.is_described_by(office)
+  claim succeeds and are_the_others(result, db, absent, today)
+
+  stand_in = office.posts.get(absent)?.stand_in
+  others = db.present_people().map(((id, _)) => id).filter(id => id != absent and id != stand_in)
+  prove every person: Text { others.has(person) == is_other(db, person, absent) }
+  others.map(other => cover(db, office, other, absent, today))
+}
+
 fn cover(db: State, office: Office, stand_in: Str, absent: Str, today: Date) -> Cover {
-  gains = office.pairs_gained(stand_in, absent).map(pair => Gain {
+  proved require db.is_described_by(office)
+  claim succeeds and result.person.id == stand_in and result.is_true(db, absent, today)
+
+  gains = office.pairs_gained(stand_in, absent).map(pair => gain_of(db, stand_in, pair, today))
+  Cover { person: named(db, stand_in), has_form: office.posts.has(stand_in), gains }
+}
+
+fn gain_of(db: State, stand_in: Str, pair: Pair, today: Date) -> Gain {
+  claim succeeds == db.forbids(pair)
+  claim if succeeds {
+    result.forbidden.pair.ids == pair and result.is_true(db, stand_in, today)
+  }
+
+  Gain {
     forbidden: pairs.listed(db, pair),
     excepted_until: db.excepted_until(stand_in, pair, today),
-  })
-
-  Cover { person: named(db, stand_in), has_form: office.posts.has(stand_in), gains }
+  }
 }
 
 fn duty_names(db: State, office: Office, person: Str) -> List<Text> {

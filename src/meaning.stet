@@ -80,6 +80,14 @@ pub spec fn State.gains(self, person: Str, pair: Pair, absent: Str) -> Bool {
   @forbids(pair) and @holds_both(person, pair, Text(absent)) and not @holds_both(person, pair, none)
 }
 
+// The same, if they were to stand in, whether or not they've been named.
+pub spec fn State.would_gain(self, person: Str, pair: Pair, absent: Str) -> Bool {
+  @forbids(pair)
+    and (@performs(person, pair.first) or @performs(absent, pair.first))
+    and (@performs(person, pair.second) or @performs(absent, pair.second))
+    and not @holds_both(person, pair, none)
+}
+
 pub spec fn State.is_conflict(self, found: Conflict) -> Bool {
   if found.absent is some(away) { return @gains(found.holder, found.pair, away) }
   @forbids(found.pair) and @holds_both(found.holder, found.pair, none)
