@@ -82,6 +82,11 @@ export query case_file(
   first: Text,
   second: Text,
 ) -> CaseFile {
+  claim if succeeds {
+    Pair.of(first, second) is some(asked)
+      and cases.is_case_of(result.case, db, holder_id, asked, zone.to_local(now).date)
+  }
+
   is_known = db.people.has(holder_id) and db.duties.has(first) and db.duties.has(second)
   if not is_known { fail calls.not_found() }
   pair = Pair.of(first, second) else fail calls.not_found()
@@ -109,6 +114,25 @@ export mutation record(
   ends_on: Date,
   reason: Reason,
 ) {
+  spec asked = (seen.value.holder.id, seen.value.forbidden.pair.ids)
+  spec day = zone.to_local(old tx.now).date
+  claim if succeeds {
+    (old db).is_case(asked.0, asked.1) and db.is_excepted(asked.0, asked.1, day, ends_on)
+  }
+
+  // Nobody else is let off, or loses an exception, and nor does this person for another pair.
+  claim every id: Text {
+    identical(db.exceptions.row(id), (old db).exceptions.row(id))
+      or (db.exceptions.row(id) is some(it) and (it.holder_id, it.pair) == asked)
+  }
+
+  // What's added starts today, and has the terms that the auditor gave.
+  claim every id: Text {
+    if (old db).exceptions.row(id) is none and db.exceptions.row(id) is some(it) {
+      it.recorded_on == day and it.ends_on == ends_on and it.reason == reason
+    }
+  }
+
   (holder_id, pair) = (seen.value.holder.id, seen.value.forbidden.pair.ids)
   access.check_may_decide(tx, holder_id)
   today = zone.to_local(tx.now).date
@@ -136,6 +160,18 @@ export mutation record(
 
 // An exception's terms never change, so its id says exactly what the auditor saw.
 export mutation withdraw(_: Staff, edit db: State, edit tx: Tx, zone: ServerZone, id: Text) {
+  spec day = zone.to_local(old tx.now).date
+  claim succeeds
+    == ((old db).exceptions.row(id) is some(it)
+      and it.holder_id != old tx.user_id
+      and it.closing is none
+      and day <= it.ends_on)
+  claim if succeeds {
+    db.exceptions.row(id)?.closing == Closing { kind: :withdrawn, on: day, by: old tx.user_id }
+  }
+
+  claim db.exceptions.differs_only_at((old db).exceptions, id)
+
   exception = db.exceptions.get(id) else fail calls.not_found()
   access.check_may_decide(tx, exception.holder_id)
   today = zone.to_local(tx.now).date
