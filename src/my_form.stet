@@ -21,7 +21,20 @@ pub data MyForm {
   sent_at: Moment?,
 }
 
+// Whether these are the answers that still count in the form.
+spec fn Answers.are_on(self, form: Form, db: State) -> Bool {
+  (every duty: Text { @duties.has(duty) == db.form_lists(form, duty) })
+    and (every person: Text { (@stand_in == person) == db.form_names(form, person) })
+    and @note == form.note
+}
+
 export query get(user: User, db: State) -> MyForm {
+  claim if db.forms.row(user.id)?.owner == user.id {
+    succeeds and db.latest_form(user.id) is some(sent) and result.answers.are_on(sent, db)
+  } else {
+    succeeds and result.answers == Answers {}
+  }
+
   form = access.own_form(db, user)
   MyForm {
     edition: db.edition,
@@ -62,16 +75,29 @@ export mutation send(
     message: "The list of duties has just changed. Look it over, and send your form again.",
   )
   answers = change.over(answers_in(db, access.own_form(db, user)))
+  form = save(edit db, tx, answers)
+  answers_in(db, form)
+}
+
+fn save(edit db: State, tx: Tx, answers: Answers) -> Form {
+  spec me = tx.user_id
+  claim succeeds == (if answers.stand_in is some(id) { id != me and (old db).works_here(id) })
+  claim if succeeds { db.latest_form(me) == result }
+
+  // What they entered is what's saved, so no conflict is lost here.
+  claim if succeeds {
+    are_ticked(result.ticks, old db, answers.duties)
+      and result.stand_in == answers.stand_in
+      and result.note == answers.note
+  }
+
   if answers.stand_in == tx.user_id { fail calls.invalid("You can't stand in for yourself.") }
   if answers.stand_in is some(id) and not db.is_present(id) {
     fail calls.invalid("That person is no longer in the office. Name another stand-in.")
   }
 
-  ticks = db.asked_duties()
-    .filter(((id, _)) => answers.duties.has(id))
-    .map(((id, duty)) => Tick { duty_id: id, name: duty.wording.name })
   form = Form {
-    ticks,
+    ticks: ticks_for(db, answers.duties),
     stand_in: answers.stand_in,
     note: answers.note,
     edition: db.edition,
@@ -83,5 +109,28 @@ export mutation send(
   }
 
   db.forms.put(tx.user_id, Private(tx.user_id, form))
-  answers_in(db, form)
+  form
+}
+
+// Whether these are the chosen duties that are on the questionnaire, under today's names.
+spec fn are_ticked(ticks: [Tick], db: State, chosen: [Text]) -> Bool {
+  (every id in chosen {
+    if db.duties.row(id)?.is_retired == false {
+      any tick in ticks { tick.duty_id == id }
+    }
+  })
+    and every tick in ticks {
+      chosen.has(tick.duty_id)
+        and db.duties.row(tick.duty_id) is some(duty)
+        and not duty.is_retired
+        and duty.wording.name == tick.name
+    }
+}
+
+fn ticks_for(db: State, chosen: [Text]) -> List<Tick> {
+  claim are_ticked(result, db, chosen)
+
+  db.asked_duties()
+    .filter(((id, _)) => chosen.has(id))
+    .map(((id, duty)) => Tick { duty_id: id, name: duty.wording.name })
 }

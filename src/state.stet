@@ -98,6 +98,11 @@ pub fn State.is_in_a_pair(self, duty_id: Str) -> Bool {
 }
 
 pub fn State.asked_duties(self) -> List<(Text, Duty)> {
+  claim every (id, duty) in result { @duties.row(id) == duty and not duty.is_retired }
+  claim every id: Text {
+    if @duties.row(id) is some(duty) and not duty.is_retired { result.has((id, duty)) }
+  }
+
   @duties.all().to_list().filter(((_, duty)) => not duty.is_retired)
 }
 
