@@ -1,17 +1,20 @@
 import calls { Seen }
 import server/access_test { Customer }
 import server/request_search
-import server/scenarios { anonymous }
+import server/scenarios { TestClient, anonymous }
 import server/two_worlds
 import ./account { signed_in }
+import ./cases { Case }
+import ./conflicts { Pair }
 import ./duties { add_duty }
-import ./exceptions { march, recording }
+import ./exceptions { allow, case_of, march, recording }
 import ./main { play }
 import ./my_form { Answers, answer, sending }
-import ./pairs { forbid_pair }
-import ./people { employee, invited }
+import ./office { Worker }
+import ./pairs { ListedPair, NamedPair, forbid_pair }
+import ./people { Named, employee, invited }
 import ./state { Concern, Profile }
-import ./cases
+import ./standard_list
 
 // This fails if an employee can see or change what's another's, or use what's only for auditors. It
 // finds each export by itself.
@@ -39,7 +42,7 @@ test "an employee can't tell what's on a colleague's form, even as their stand-i
       outsiders: [bo, anonymous()],
       () => ann.post_call(sending(ann, secret)),
     )
-    _ = bo.post_call(Server.exceptions.case_file(bo_id, prepare, approve))
+    pry([bo, anonymous()], bo_id, prepare, approve)
   })
 }
 
@@ -51,21 +54,93 @@ test "an employee can't tell which pairs are forbidden" with scenarios {
     answer(ann, [prepare, approve])
     forbidding = Server.pairs.forbid(Concern { risk: :high }, prepare, approve)
     _ = worlds.secretly(owner: ida, outsiders: [ann, anonymous()], () => ida.post_call(forbidding))
-    _ = ann.post_call(Server.exceptions.case_file(ann_id, prepare, approve))
+    pry([ann, anonymous()], ann_id, prepare, approve)
   })
+}
+
+// Ann's latest form is the same in both worlds, so only her history differs.
+test "an employee can't tell what a colleague sent before, or how often" with scenarios {
+  set_time_limit(5m)
+  two_worlds.run(play, worlds => {
+    (ida, (ann, ann_id), (bo, bo_id)) = (signed_in("admin"), invited("ann"), invited("bo"))
+    (prepare, approve) = (add_duty(ida, "Prepare"), add_duty(ida, "Approve"))
+    _ = forbid_pair(ida, prepare, approve)
+    answer(bo, [approve], stand_in: ann_id)
+    secret = Answers { duties: [prepare], stand_in: bo_id, note: "Only on Fridays" }
+    _ = worlds.secretly(
+      owner: ida,
+      outsiders: [bo, anonymous()],
+      () => ann.post_call(sending(ann, secret)),
+    )
+    answer(ann, [], stand_in: bo_id)
+    pry([bo, anonymous()], ann_id, prepare, approve)
+  })
+}
+
+type Decision = record | replace | withdraw
+
+test "an employee can't tell what's decided about an exception, even their own" with scenarios {
+  set_time_limit(5m)
+  decision = each(Decision.all)
+  two_worlds.run(play, worlds => {
+    (ida, (ann, ann_id), (bo, bo_id)) = (signed_in("admin"), invited("ann"), invited("bo"))
+    (prepare, approve) = (add_duty(ida, "Prepare"), add_duty(ida, "Approve"))
+    _ = forbid_pair(ida, prepare, approve)
+    answer(ann, [prepare, approve], stand_in: bo_id)
+    (holder, outsiders) = (Worker { client: ann, id: ann_id }, [ann, bo, anonymous()])
+    if decision is not :record { allow(ida, holder, march(9)) }
+    deciding = if decision is :withdraw {
+      Server.exceptions.withdraw(ida.send(Server.exceptions.register()).exceptions[0].id)
+    } else {
+      recording(case_of(ida, holder), march(31))
+    }
+
+    _ = worlds.secretly(owner: ida, outsiders: outsiders, () => ida.post_call(deciding))
+
+    // Employees see duties' ids, which mustn't count the exceptions that came before them.
+    _ = add_duty(ida, "File")
+    pry(outsiders, ann_id, prepare, approve)
+  })
+}
+
+// Makes the calls for which two_worlds can't find telling arguments by itself.
+fn pry(outsiders: [TestClient], holder_id: Str, prepare: Str, approve: Str) {
+  pair = NamedPair {
+    ids: Pair.of(prepare, approve) else never,
+    first: "Prepare",
+    second: "Approve",
+  }
+
+  guess = Case {
+    holder: Named { id: holder_id, name: "ann", job_title: "", has_left: false },
+    forbidden: ListedPair { pair, concern: Concern { risk: :high } },
+    absences: [],
+    performs_first: true,
+    performs_second: true,
+    excepted_until: none,
+    last_exception: none,
+  }
+
+  for outsider in outsiders {
+    _ = outsider.post_call(Server.exceptions.case_file(holder_id, prepare, approve))
+    _ = outsider.post_call(recording(guess, march(31)))
+    _ = outsider.post_call(Server.standard_list.load())
+  }
 }
 
 test "only an auditor can tell what someone's email address is" with scenarios {
   set_time_limit(5m)
   two_worlds.run(play, worlds => {
-    (ida, bo, ann) = (signed_in("admin"), employee("bo"), Profile { name: "Ann" })
-    _ = forbid_pair(ida, add_duty(ida, "Prepare"), add_duty(ida, "Approve"))
+    (ida, (bo, bo_id), ann) = (signed_in("admin"), invited("bo"), Profile { name: "Ann" })
+    (prepare, approve) = (add_duty(ida, "Prepare"), add_duty(ida, "Approve"))
+    _ = forbid_pair(ida, prepare, approve)
     _ = worlds.secretly_either(
       owner: ida,
       outsiders: [bo, anonymous()],
       () => ida.post_call(Server.people.invite(ann, "ann@example.com", :employee)),
       () => ida.post_call(Server.people.invite(ann, "amy@example.com", :employee)),
     )
+    pry([bo, anonymous()], bo_id, prepare, approve)
   })
 }
 
