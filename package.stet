@@ -7,6 +7,10 @@ limits src/main.stet
   may read $BACKUP_SENT, /etc/localtime, /usr/share/zoneinfo
   // `including` lets an operator link a subfolder to another disk, which they name in MORE_DATA.
   may edit ($DATA or data) including $MORE_DATA
+  // With these, a change could skip the rules' proofs, or pass them in someone else's name.
+  nobody may use saved_state.Tx.skip_proof, saved_state.Tx.act_for
+  // Whoever can set a person's password or address can sign in as them, and send their form.
+  nobody may use members.set_password, members.set_name, members.allowed_by_app
 
 // The sites that the page may load from or send to. It checks each address against this as it runs (stet doc NEEDS, Pages).
 limits site
