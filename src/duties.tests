@@ -9,6 +9,14 @@ pub fn add_duty(auditor: TestClient, name: Str) -> Text {
   auditor.send(Server.duties.add(Wording { name, area: "Refunds" }))
 }
 
+fn rename(auditor: TestClient, id: Str, name: Str) {
+  duty = auditor.send(Server.duties.list()).first_where(it => it.id == id) else panic("not listed")
+  _ = auditor.send(Server.duties.reword(id, Edit.of(duty.wording, Wording {
+    ..duty.wording,
+    name,
+  })))
+}
+
 test "an auditor lists a duty, but not twice" with scenarios, test_tabs {
   play(() => {
     tab = signed_in("admin").open_tab("/duties")
@@ -50,6 +58,22 @@ test "an auditor rewords a duty, retires it and restores it" with scenarios, tes
       tab.click(choice)
       expect tab.texts(css("tbody strong")) == ["Prepare", label]
     }
+  })
+}
+
+test "a duty isn't retired from a screen that's behind, or restored by rewording it"
+    with scenarios {
+  play(() => {
+    ida = signed_in("admin")
+    id = add_duty(ida, "File")
+    as_it_was = ida.send(Server.duties.list())[0]
+    rename(ida, id, "Sign checks")
+    expect ida.send(Server.duties.retire(Seen.of(as_it_was))) fails e
+      and e.code == "changed_elsewhere"
+    ida.send(Server.duties.retire(Seen.of(ida.send(Server.duties.list())[0])))
+    rename(ida, id, "Sign letters")
+    expect ida.send(Server.duties.list()).map(it => (it.wording.name, it.is_retired))
+      == [("Sign letters", true)]
   })
 }
 

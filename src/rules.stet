@@ -28,6 +28,12 @@ pub State is saved_state.Stored {
     )
     proved require kept_lists
 
+    kept_edition = tx.keeps_rule(
+      "a new question puts every form out of date, and the edition never goes back",
+      asks_again(before, after),
+    )
+    proved require kept_edition
+
     kept_own_form = tx.keeps_rule(
       "only its owner can change a form, and nobody can delete it",
       only_own_form(before, after, tx),
@@ -109,6 +115,19 @@ fn lists_by_auditor(before: State, after: State, tx: saved_state.Tx) -> Bool {
   after.duties.all_changes(before.duties, (_, _, duty) => by_auditor and duty is not none)
     and after.pairs.all_changes(before.pairs, (_, _, _) => by_auditor)
     and (by_auditor or after.edition == before.edition)
+}
+
+// Otherwise a form could look up to date, though its owner was never asked about some duty.
+fn asks_again(before: State, after: State) -> Bool {
+  after.edition >= before.edition
+    and after.duties.all_changes(before.duties, (_, old_duty, new_duty) => {
+      duty = new_duty else return true
+      was_asked = old_duty is some(it)
+        and not it.is_retired
+        and it.wording.name == duty.wording.name
+        and it.wording.description == duty.wording.description
+      was_asked or duty.is_retired or after.edition > before.edition
+    })
 }
 
 // This tests a pair when it's added, and a duty when it's retired.

@@ -47,6 +47,7 @@ fn sample_state() -> State {
 
   sample.people.put("lou", Person { profile: Profile { name: "Lou" }, has_left: true })
   for id in ["approve", "file", "prepare"] { sample.duties.put(id, duty(id)) }
+  sample.duties.put("stamp", Duty { ..duty("stamp"), is_retired: true })
   sample.pairs.put(refunds.key(), ban)
   sample.past_forms.put(("ann", 0), form_of("ann", "bo", sent_at: now - 2h))
   sample.forms.put("ann", anns_latest())
@@ -83,9 +84,14 @@ test "no two people in the office share a name" {
     is none
 }
 
+fn ask(edit db: State, id: Str, question: Duty) {
+  db.edition += 1
+  db.duties.put(id, question)
+}
+
 test "only an auditor can change the duties or the pairs, and no duty is removed" {
   rule = "only an auditor can change the duties or the pairs, and no duty is removed"
-  expect broken_by("ida", auditor, db => db.duties.put("mail", duty("Open the mail"))) is none
+  expect broken_by("ida", auditor, db => ask(edit db, "mail", duty("Open the mail"))) is none
   expect broken_by("ann", db => db.duties.put("mail", duty("Open the mail"))) == rule
   expect broken_by("ida", auditor, db => db.duties.remove("file")) == rule
   expect broken_by("ida", auditor, db => db.pairs.remove(refunds.key())) is none
@@ -93,11 +99,34 @@ test "only an auditor can change the duties or the pairs, and no duty is removed
   expect broken_by("ann", db => db.edition += 1) == rule
 }
 
+test "a new question puts every form out of date, and the edition never goes back" {
+  rule = "a new question puts every form out of date, and the edition never goes back"
+  wording = duty("file").wording
+  described = Duty { wording: Wording { ..wording, description: "And shred." } }
+  (id, question): (Str, Duty) = each(
+    ("new", duty("new")),
+    ("stamp", duty("stamp")),
+    ("file", duty("shred")),
+    ("file", described),
+  )
+  expect broken_by("ida", auditor, db => db.duties.put(id, question)) == rule
+  expect broken_by("ida", auditor, db => ask(edit db, id, question)) is none
+
+  moved = Duty { wording: Wording { ..wording, area: "Records" } }
+  expect broken_by("ida", auditor, db => db.duties.put("file", moved)) is none
+  expect broken_by("ida", auditor, db => db.edition -= 1) == rule
+}
+
 test "a pair is two duties that are on the form, in order" {
   rule = "a pair is two duties that are on the form, in order"
   expect broken_by("ida", auditor, db => db.pairs.put(("approve", "file"), ban)) is none
-  key: (Text, Text) =
-    each(("file", "approve"), ("file", "file"), ("file", "unlisted"), ("bogus", "file"))
+  key: (Text, Text) = each(
+    ("file", "approve"),
+    ("file", "file"),
+    ("file", "unlisted"),
+    ("bogus", "file"),
+    ("file", "stamp"),
+  )
   expect broken_by("ida", auditor, db => db.pairs.put(key, ban)) == rule
 
   for id in ["approve", "file", "prepare"] {
