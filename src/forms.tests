@@ -1,6 +1,7 @@
-import calls { Edit }
+import calls { Edit, Seen }
 import test_tabs { css }
-import server/scenarios { wait }
+import time
+import server/scenarios { move_clock }
 import ./main { play }
 import ./my_form { Answers, sending }
 import ./office { rows, sample_office }
@@ -52,6 +53,30 @@ test "a form's history shows each change, and rewording a duty doesn't alter a t
       "Ticked Receive payments", "Ticked Post payments", "Named Di Novak as stand-in",
     ]
     expect tab.count(css("main input, main textarea, main button")) == 0
+  })
+}
+
+test "each version is dated and in order, even after a duty is retired and its sender has left"
+    with scenarios {
+  play(() => {
+    office = sample_office()
+    (ida, flo) = (office.ida, office.flo)
+    expect ida.send(Server.forms.history(flo.id)).versions.is_empty()
+    file = duties.add_duty(ida, "File")
+    for duty in ["File", "Assess tax", "Post payments"] {
+      move_clock(24h)
+      ida.send(Server.forms.ask_again())
+      flo.answers([duty])
+    }
+
+    expect ida.send(Server.forms.history(flo.id)).status is :up_to_date
+    listed = ida.send(Server.duties.list()).first_where(it => it.id == file) else never
+    ida.send(Server.duties.retire(Seen.of(listed)))
+    ida.send(Server.people.set_disabled(flo.id, true))
+    versions = ida.send(Server.forms.history(flo.id)).versions
+    expect versions.map(
+      it => (time.date(it.sent_at).day, it.duties[0].name, it.duties[0].is_retired)
+    ) == [(4, "Post payments", false), (3, "Assess tax", false), (2, "File", true)]
   })
 }
 

@@ -2,6 +2,7 @@ import test_tabs { css }
 import server/scenarios { TestClient, anonymous, checkpoint, start, wait }
 import ./account { address, mailed_code, signed_in }
 import ./main { play }
+import ./my_form
 import ./people
 import ./reset
 import ./roles { Role }
@@ -73,6 +74,20 @@ test "an invitation can be sent again, and one that's withdrawn frees its name" 
     lead.send(Server.people.withdraw(id_of(lead, "typo")))
     lead.send(Server.people.invite(ann, "ann@example.com", :employee))
     expect lead.send(Server.people.list()).size == 2
+  })
+}
+
+// Otherwise their form would count again, and they could be named as a stand-in.
+test "someone who has left stays gone if they're renamed or invited again" with scenarios {
+  play(() => {
+    (lead, ann) = (signed_in("admin"), Profile { name: "Ann" })
+    lead.send(Server.people.invite(ann, "ann@example.com", :employee))
+    id = id_of(lead, "ann")
+    lead.send(Server.people.set_disabled(id, true))
+    expect lead.send(Server.people.invite(ann, "ann@example.com", :employee)) fails e
+      and e.code == "taken"
+    _ = lead.send(Server.people.rename(id, Edit.of(ann, Profile { name: "Annie" })))
+    expect lead.send(Server.my_form.colleagues()).is_empty()
   })
 }
 
