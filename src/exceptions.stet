@@ -27,6 +27,14 @@ pub data ListedException {
 pub data Closed { on: Date, by: Text }
 
 pub fn listed(db: State, id: Str, exception: Exception, today: Date) -> ListedException {
+  claim result.id == id
+    and result.holder.id == exception.holder_id
+    and result.pair.ids == exception.pair
+  claim result.recorded_on == exception.recorded_on and result.ends_on == exception.ends_on
+
+  // The register can't call an exception ended while it still lets someone off, or the reverse.
+  claim (result.stage is :in_force) == (exception.closing is none and today <= exception.ends_on)
+
   early = if exception.closing is some(closing) and closing.on <= exception.ends_on {
     some(closing)
   } else {
@@ -58,9 +66,14 @@ pub data Register { today: Date, exceptions: List<ListedException> }
 
 // Gives the newest first.
 export query register(_: Staff, db: State, now: Now, zone: ServerZone) -> Register {
+  // No exception is kept out of sight.
+  claim succeeds and every id: Text {
+    result.exceptions.any(it => it.id == id) == (db.exceptions.row(id) is not none)
+  }
+
   today = zone.to_local(now).date
-  exceptions = db.exceptions.all().reversed().map(row => listed(db, row.key(), row.value(), today))
-  Register { today, exceptions }
+  rows = db.exceptions.all().reversed().to_list()
+  Register { today, exceptions: rows.map(((id, exception)) => listed(db, id, exception, today)) }
 }
 
 // `case` is none if the person doesn't hold that pair. `exceptions` has the newest first.

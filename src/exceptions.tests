@@ -88,6 +88,31 @@ test "an exception isn't recorded for a case that has grown or gone since it was
   })
 }
 
+test "an exception isn't replaced unseen, even by one with the same last day" with scenarios {
+  play(() => {
+    office = sample_office()
+    allow(office.ida, office.cy, march(9))
+    as_it_was = case_of(office.ida, office.cy)
+    allow(invited("Jo", :auditor).0, office.cy, march(9))
+    expect office.ida.send(recording(as_it_was, march(31))) fails e
+      and e.code == "changed_elsewhere"
+  })
+}
+
+test "an exception is still in force when its case goes away and comes back" with scenarios {
+  play(() => {
+    office = sample_office()
+    allow(office.ida, office.bo, march(9))
+    office.bo.answers([])
+    expect excepted(office.ida).is_empty() and stages(office.ida) == [:in_force]
+
+    // It was recorded for an absence, and now he holds the pair every day.
+    office.bo.answers(["Prepare refunds", "Approve refunds"])
+    case = case_of(office.ida, office.bo)
+    expect case.absences.is_empty() and case.excepted_until == march(9)
+  })
+}
+
 test "an employee can't decide on an exception, and nor can an auditor on their own"
     with scenarios {
   play(() => {
@@ -273,13 +298,38 @@ test "a spreadsheet has the rows that match the search, and runs no formula"
   })
 }
 
-test "a case's page lists only that pair's exceptions" with scenarios, test_tabs {
+test "a case's page lists only that person's exceptions for that pair" with scenarios, test_tabs {
   play(() => {
     office = sample_office()
     allow(office.ida, office.di, march(9))
     tab = office.ida.open_tab("/cases")
-    tab.click("Di Novak: Post payments and Reconcile the bank account")
+    tab.click(
+      each(
+        "Di Novak: Post payments and Reconcile the bank account",
+        "Cy Okafor: Receive payments and Post payments",
+      )
+    )
     expect tab.is_visible("None has been recorded for this person and this pair.")
+  })
+}
+
+test "the register says who withdrew an exception and when, even after its holder has left"
+    with scenarios, test_tabs {
+  play(() => {
+    office = sample_office()
+    (ida, (jo, _)) = (office.ida, invited("Jo", :auditor))
+    allow(ida, office.cy, march(9))
+    move_clock(48h)
+    jo.send(Server.exceptions.withdraw(jo.send(Server.exceptions.register()).exceptions[0].id))
+    ida.send(Server.people.set_disabled(office.cy.id, true))
+    tab = ida.open_tab("/exceptions")
+    expect rows(tab)[0].starts_with("Cy Okafor Has left")
+    tab.click("Download as CSV")
+    expect tab.downloads()[0]
+      .text()
+      .replace("\"", "")
+      .lines()[1]
+      .ends_with("Lead auditor,2027-03-01,2027-03-09,Withdrawn,Jo,2027-03-03")
   })
 }
 
