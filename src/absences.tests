@@ -64,3 +64,32 @@ test "someone with no duties needs no cover, and an excepted pair is marked"
     ]
   })
 }
+
+test "an exception doesn't make an absence look safe while other pairs are open or unknown"
+    with scenarios, test_tabs {
+  play(() => {
+    office = sample_office()
+    allow(office.ida, office.di, march(9))
+    tab = office.ida.open_tab("/absences")
+    expect rows(tab)
+      .has("Cy Okafor Cashier Di Novak Conflict 2 forbidden pairs with no exception 2")
+
+    office.cy.answers(["Receive payments", "Post payments"], stand_in: office.flo)
+    allow(office.ida, office.flo, march(9))
+    tab.reload()
+    expect rows(tab).has("Cy Okafor Cashier Flo Marsh Not known Flo Marsh hasn't sent a form 2")
+  })
+}
+
+test "a stand-in who would inherit both duties is shown as having neither of their own"
+    with scenarios, test_tabs {
+  play(() => {
+    tab = sample_office().ida.open_tab("/absences")
+    tab.click("If Cy Okafor is away")
+    expect tab.texts(css(".handover .badge"))
+      == ["Receive payments", "Post payments", "Reconcile the bank account"]
+    tab.click("See the case: Receive payments and Post payments")
+    expect tab.texts(css(".key"))
+      == ["Receive payments Inherited from Cy Okafor", "Post payments Inherited from Cy Okafor"]
+  })
+}
