@@ -20,7 +20,7 @@ The brief leaves these open. Each has the answer that the app gives today.
 
 ### Forms
 - Only I can fill in or change my form. An auditor can't, and nobody can delete it.
-- What I sent before is kept as I sent it.
+- What I sent before is kept as I sent it, with the time that I sent it. My history has nothing that I didn't send.
 - No other employee can find out what's on my form.
 - I can't be my own stand-in.
 
@@ -33,7 +33,7 @@ The brief leaves these open. Each has the answer that the app gives today.
 ### Exceptions
 - An exception applies to one person and one pair, until its end date. It doesn't pass to that person's stand-in.
 - Only an auditor can record or withdraw one, in their own name, and never for themselves.
-- An exception is never backdated, rewritten or deleted. It can only be withdrawn or replaced, once.
+- An exception is never backdated, rewritten or deleted. It can only be withdrawn or replaced, once, and that isn't backdated either.
 - A person has at most one exception in force for a pair.
 
 ## Other rules

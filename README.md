@@ -14,23 +14,48 @@ Sign in at http://127.0.0.1:8081 as that lead auditor. Under Duties, start from 
 
 ## What's proved
 
-- **The search finds every conflict, and no others.** Given everyone's duties and stand-ins, it finds each person who holds a forbidden pair, every day or during one absence. A stand-in inherits only the absent person's own duties. Gathering the forms for the search, and grouping its results into cases, are only tested.
-- **An exception covers just its own person and pair,** through its last day, unless it's been withdrawn or replaced. Working out today's date, and asking about the right person and pair, are only tested.
-- **Only its owner can change a form.** Nobody can delete one, and each earlier version is kept unchanged.
-- **Only an auditor can change the duties or the pairs.**
-- **Only an auditor can record or withdraw an exception,** in their own name and never for themselves. Its terms are never rewritten, and it's never deleted.
-- **Two functions hand out a saved form.** One gives people only their own, and the other refuses anyone but an auditor. What the queries then send is only tested.
+### What auditors are sent
+These run from the saved rows to the reply of each query. src/meaning.stet says what the rows mean.
 
-The proofs take Stet's store and its sign-in on trust. Nothing about the page is proved.
+- **Every conflict is a case, and nothing else is.** An auditor gets one case for each person and forbidden pair that the saved forms put together, every day or during one absence. It has the right names, and exactly the absences that bring it about. A stand-in inherits only the absent person's own duties.
+- **A case is marked as excepted just when that person has an exception for that pair,** through its last day, that hasn't been withdrawn or replaced.
+- **Each absence shows the pairs that its stand-in would gain,** marked with the stand-in's own exceptions, and the same for everyone else who could stand in. The lists of duties on that screen are only tested.
+- **The register lists every exception.** The function that describes one says that it's in force just when it is. Its other columns are only tested.
+
+### What employees are sent
+- **People are shown their own saved answers,** and nobody else's. The only other function that hands out a saved form refuses anyone but an auditor.
+- **Nothing that an employee is sent depends on a colleague's form, past or present, or on any pair or exception,** even their own. That covers the three queries that they may call, and sending a form, including refusals. A query that's added later is covered once it's listed in src/privacy.stet. The proof says nothing of timing, or of the routes for signing in and passwords.
+
+### What's saved
+These hold for every change, including those that are added later.
+
+- **Only its owner can change a form,** and nobody can delete one. It carries the time and the edition at which it was sent, and any stand-in is someone else in the office.
+- **A form's history has each version that was replaced, unchanged, and no others.**
+- **Only an auditor can change the duties or the pairs.** A pair is two duties that are on the form. A new, restored or reworded duty starts a new edition, and the edition never goes back.
+- **Only an auditor can change the list of people,** though a new account may add itself, as the first lead does. Nobody is removed, and nobody is given the name of someone else in the office.
+- **Only an auditor can record or withdraw an exception,** in their own name and never for themselves. Its terms are never rewritten, and it's never deleted.
+
+These hold for today's mutations.
+
+- **A form is saved with the stand-in, note and listed duties that were entered.** Taking those from the request, and refusing one from an out-of-date screen, are only tested.
+- **An exception is recorded only for a real case,** with today's date and the terms that were given, and changes no other person's or pair's. That a valid one is accepted is only tested.
+- **Withdrawing an exception ends just that one,** and works whenever it's in force and is someone else's.
+
+### Where the proofs stop
+They take Stet's store, its sign-in and its time zones on trust, including that only an auditor reaches a route that's for auditors. They say nothing of a request that panics, or of rows that an earlier release saved in breach of a newer rule. Nothing about the page is proved.
+
+The compiler also refuses the library's calls that would skip a rule's proof, make a change in another's name, or set someone's password or address for them. package.stet lists those.
 
 ## What's checked on every save
 
-A stand-in is someone else in the office. A pair is two duties that are on the form. An exception doesn't end before it's recorded, and is dated within a day of the server's clock. A person has at most one in force for a pair. Only an auditor changes the list of people.
+An exception doesn't end before it's recorded. It's recorded, withdrawn or replaced on a date within a day of the server's clock. A person has at most one in force for a pair, and no two duties have the same name.
 
 ## What's only tested
 
-- That people can do what they're allowed to, and that what's saved is what they entered.
-- That an employee learns nothing of a colleague's form or of the pairs, and is refused by every route that's for auditors.
+- That people can do what they're allowed to, and that duties, pairs and people are saved as they were entered.
+- That an employee is refused by every route that's for auditors, and that no route at all tells them of a colleague's forms or address, a pair or an exception. These tests find new routes by themselves.
+- Who may invite, rename, disable and give roles, and that a disabled account counts as having left.
+- The order of a form's history, and whether a form is shown as out of date.
 - The rows and figures on each screen, and the spreadsheets, against answers worked out by hand.
 - Out-of-date screens, two people acting at once, lost replies, crashes, and midnight in three time zones.
 - The built server's cases for a random office of 200 people, against a separate model in test/large_office.py.
@@ -41,7 +66,7 @@ It knows only what people say about themselves. It also trusts its auditors: one
 
 ## Reading the code
 
-Start with src/conflicts.stet, which finds the conflicts. src/state.stet and src/exception.stet have the saved data, src/rules.stet says how it may change, and src/access.stet says who may see it. The other files in src/ export what the screens in site/src/ call.
+Start with src/conflicts.stet, which finds the conflicts. src/state.stet and src/exception.stet have the saved data, src/meaning.stet says what it means, src/rules.stet says how it may change, and src/access.stet says who may see it. src/privacy.stet is only a proof. The other files in src/ export what the screens in site/src/ call.
 
 The page uses Stet's data table, dialogs, menus, tabs, toasts, tooltips and combobox. Three parts that might have fitted were left:
 - The grid of pairs isn't an extra/data_table, since it's a triangle with its headings on the diagonal, and has no rows to sort or filter.
