@@ -1,8 +1,9 @@
 import test_tabs { css }
 import server/scenarios { TestClient, anonymous, checkpoint, start, wait }
 import ./account { address, mailed_code, signed_in }
+import ./forms
 import ./main { play }
-import ./my_form
+import ./my_form { answer }
 import ./people
 import ./reset
 import ./roles { Role }
@@ -74,6 +75,30 @@ test "an invitation can be sent again, and one that's withdrawn frees its name" 
     lead.send(Server.people.withdraw(id_of(lead, "typo")))
     lead.send(Server.people.invite(ann, "ann@example.com", :employee))
     expect lead.send(Server.people.list()).size == 2
+  })
+}
+
+test "inviting someone at a colleague's address doesn't change whom a form names" with scenarios {
+  play(() => {
+    (lead, (ann, ann_id)) = (signed_in("admin"), invited("ann"))
+    lead.send(Server.people.invite(Profile { name: "Bo" }, "bo@example.com", :employee))
+    answer(ann, [], stand_in: id_of(lead, "bo"))
+    _ = lead.post_call(Server.people.invite(Profile { name: "Cy" }, "BO@example.com", :employee))
+    expect lead.send(Server.forms.history(ann_id)).versions[0].stand_in?.name == "Bo"
+  })
+}
+
+test "a new invitation that arrives late doesn't undo a demotion" with scenarios, test_tabs {
+  play(() => {
+    lead = signed_in("admin")
+    lead.send(Server.people.invite(Profile { name: "Bo" }, "bo@example.com", :auditor))
+    tab = lead.open_tab("/people")
+    tab.click("Actions for Bo")
+    tab.set_network(:late_request(5s))
+    tab.click("Send a new invitation")
+    lead.send(Server.people.set_role(id_of(lead, "bo"), :employee))
+    wait(10s)
+    expect lead.send(Server.people.list())[1].role is :employee
   })
 }
 
