@@ -98,6 +98,13 @@ data Invitation { profile: Profile, email: Text, role: Role }
 
 Invitation is backend.Change {
   fn save(self, staff: Staff, edit db: State, edit tx: Tx) {
+    // Forms and exceptions refer to people by id, so a newcomer mustn't take over anyone's row.
+    claim if succeeds {
+      every id: Text {
+        if (old db).people.row(id) is some(person) { db.people.row(id) == person }
+      }
+    }
+
     if @role is not :employee { roles.check_is_lead(staff.role) }
     member = password_reset.invite(edit tx, @email, members.as_staff(staff), database)
     members.set_role(edit tx, member.id, @role.rank(), members.as_staff(staff), database)

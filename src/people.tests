@@ -102,6 +102,32 @@ test "a new invitation that arrives late doesn't undo a demotion" with scenarios
   })
 }
 
+test "an invitation changes no account that's already there" with scenarios {
+  (status, role, new_role) = (each(Status.all), each(Role.employee, :auditor), each(Role.all))
+  play(() => {
+    lead = signed_in("admin")
+    if status is :active {
+      _ = invited("Bo", role)
+    } else {
+      lead.send(Server.people.invite(Profile { name: "Bo" }, "bo@example.com", role))
+    }
+
+    if status is :disabled {
+      lead.send(Server.people.set_disabled(id_of(lead, "bo"), true))
+    }
+
+    before = lead.send(Server.people.list())
+    for name in ["Bo", "Cy"] {
+      for email in ["bo@example.com", " BO@example.com", "admin@example.com", "cy@example.com"] {
+        _ = lead.post_call(
+          Server.people.invite(Profile { name, job_title: "New" }, email, new_role)
+        )
+        expect lead.send(Server.people.list())[..before.size] == before[..]
+      }
+    }
+  })
+}
+
 // Otherwise their form would count again, and they could be named as a stand-in.
 test "someone who has left stays gone if they're renamed or invited again" with scenarios {
   play(() => {
