@@ -39,6 +39,7 @@ These hold for today's mutations.
 
 - **A form is saved with the stand-in, note and listed duties that were entered.** Taking those from the request, and refusing one from an out-of-date screen, are only tested.
 - **An exception is recorded only for a real case,** with today's date and the terms that were given, and changes no other person's or pair's. That a valid one is accepted is only tested.
+- **An invitation changes nobody who is already on the list of people.** That it leaves their roles alone is only tested.
 - **Withdrawing an exception ends just that one,** and works whenever it's in force and is someone else's.
 
 ### Where the proofs stop

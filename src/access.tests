@@ -152,7 +152,7 @@ const not_for_employees = """
 
 const only_for_leads = """
   /_calls/people/* except /_calls/people/list /_calls/people/invite /_calls/people/withdraw
-  /_calls/people/set_disabled /_calls/people/rename
+  /_calls/people/set_disabled /_calls/people/rename /_calls/people/invite_again
   """
 
 // The duties belong to the whole office, so they're listed before anyone is set up.

@@ -67,14 +67,41 @@ test "a name can be corrected, but not to a colleague's" with scenarios, test_ta
 test "an invitation can be sent again, and one that's withdrawn frees its name" with scenarios {
   play(() => {
     (lead, ann) = (signed_in("admin"), Profile { name: "Ann" })
-    for _ in 0..2 {
-      lead.send(Server.people.invite(ann, "typo@example.com", :employee))
-    }
-
+    lead.send(Server.people.invite(ann, "typo@example.com", :employee))
+    id = id_of(lead, "typo")
+    lead.send(Server.people.invite_again(id))
     expect lead.send(Server.people.invite(ann, "ann@example.com", :employee)) fails _
-    lead.send(Server.people.withdraw(id_of(lead, "typo")))
+    lead.send(Server.people.withdraw(id))
+    expect lead.send(Server.people.invite_again(id)) fails e and e.kind is :not_found
     lead.send(Server.people.invite(ann, "ann@example.com", :employee))
     expect lead.send(Server.people.list()).size == 2
+  })
+}
+
+test "a new link ends the old one, and only goes to someone whom the auditor looks after"
+    with scenarios {
+  play(() => {
+    (lead, (jo, _), first) = (signed_in("admin"), invited("Jo", :auditor), checkpoint())
+    lead.send(Server.people.invite(Profile { name: "Bo" }, "bo@example.com", :auditor))
+    (id, old_code, second) = (id_of(lead, "bo"), mailed_code("bo", first), checkpoint())
+    expect jo.send(Server.people.invite_again(id)) fails e and e.kind is :forbidden
+    lead.send(Server.people.invite_again(id))
+    new_code = mailed_code("bo", second)
+    expect anonymous().send(Server.reset.set_password(old_code, "a-password")) fails _
+    anonymous().send(Server.reset.set_password(new_code, "a-password"))
+    expect lead.send(Server.people.invite_again(id)) fails e and e.message.contains("accepted")
+  })
+}
+
+test "inviting an address twice says whose it is, and leaves their link working" with scenarios {
+  play(() => {
+    (lead, since) = (signed_in("admin"), checkpoint())
+    lead.send(Server.people.invite(Profile { name: "Bo" }, "bo@example.com", :employee))
+    code = mailed_code("bo", since)
+    expect lead.send(
+      Server.people.invite(Profile { name: "Cy" }, "bo@example.com", :employee)
+    ) fails e and e.message == "Bo has already been invited at that address."
+    anonymous().send(Server.reset.set_password(code, "a-password"))
   })
 }
 

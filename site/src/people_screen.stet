@@ -121,6 +121,6 @@ fn mark_as_left(person: Account) {
 }
 
 fn invite_again(person: Account) {
-  await Server.people.invite(person.profile, person.email, person.role)
+  await Server.people.invite_again(person.id)
   toasts.show("A new link is on its way to {person.email}.", kind: :success)
 }
