@@ -80,6 +80,23 @@ test "each version is dated and in order, even after a duty is retired and its s
   })
 }
 
+test "an employee can't make their form too large to read by sending it again and again"
+    with scenarios {
+  play(() => {
+    office = sample_office()
+    sizes = [1, 2].map(_ => {
+      for _ in 0..40 {
+        move_clock(1h)
+        office.flo.answers(["Assess tax"])
+      }
+
+      office.ida.send(Server.forms.history(office.flo.id)).versions.size
+    })
+
+    expect sizes[0] == sizes[1]
+  })
+}
+
 test "an employee who follows a link to a colleague's form is turned away"
     with scenarios, test_tabs {
   play(() => {
