@@ -37,7 +37,12 @@ pub data SentForm { sent_at: Moment, duties: List<TickedDuty>, stand_in: Named?,
 // `versions` has the latest first.
 pub data FormHistory { person: Named, status: FormStatus, versions: List<SentForm> }
 
+const versions_per_page = 25
+
 export query history(staff: Staff, db: State, person_id: Text) -> FormHistory {
+  // However often someone sends their form, an auditor can still open it.
+  claim if succeeds { result.versions.size <= versions_per_page }
+
   if not db.people.has(person_id) { fail calls.not_found("There's no such person.") }
   forms = access.audited_history(db, staff, person_id)
   FormHistory {
