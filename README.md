@@ -20,6 +20,7 @@ These run from the saved rows to the reply of each query. src/meaning.stet says 
 - **Every conflict is a case, and nothing else is.** An auditor gets one case for each person and forbidden pair that the saved forms put together, every day or during one absence. It has the right names, and exactly the absences that bring it about. A stand-in inherits only the absent person's own duties.
 - **A case is marked as excepted just when that person has an exception for that pair,** through its last day, that hasn't been withdrawn or replaced.
 - **Each absence shows the pairs that its stand-in would gain,** marked with the stand-in's own exceptions, and the same for everyone else who could stand in. The lists of duties on that screen are only tested.
+- **A form's history comes in order, at most 25 versions at a time,** each with the time, ticks, stand-in and note that were sent.
 - **The register lists every exception.** The function that describes one says that it's in force just when it is. Its other columns are only tested.
 
 ### What employees are sent
@@ -56,7 +57,7 @@ An exception doesn't end before it's recorded. It's recorded, withdrawn or repla
 - That people can do what they're allowed to, and that duties, pairs and people are saved as they were entered.
 - That an employee is refused by every route that's for auditors, and that no route at all tells them of a colleague's forms or address, a pair or an exception. These tests find new routes by themselves.
 - Who may invite, rename, disable and give roles, and that a disabled account counts as having left.
-- The order of a form's history, and whether a form is shown as out of date.
+- Whether a form is shown as out of date.
 - The rows and figures on each screen, and the spreadsheets, against answers worked out by hand.
 - Out-of-date screens, two people acting at once, lost replies, crashes, and midnight in three time zones.
 - The built server's cases for a random office of 200 people, against a separate model in test/large_office.py.

@@ -29,26 +29,12 @@ pub fn audited_form(db: State, staff: Staff, person_id: Str) -> Form? {
   audit(staff, try db.forms.get(person_id))
 }
 
-// Gives every form that they've sent, with the latest first.
-pub fn audited_history(db: State, staff: Staff, person_id: Str) -> List<Form> {
+// Gives the form that they sent `age` forms before their latest, if they've sent that many.
+pub fn audited_version(db: State, staff: Staff, person_id: Str, age: Size) -> Form? {
   claim if roles.is_auditor(staff.role) { succeeds }
-  claim if succeeds { result.first() == db.latest_form(person_id) }
+  claim if succeeds { result == db.sent_form(person_id, age) }
 
-  // None of their earlier forms is missing, and none is anyone else's.
-  claim if succeeds and not result.is_empty() {
-    every form: Form { result[1..].has(form) == db.once_sent(person_id, form) }
-  }
-
-  latest = audited_form(db, staff, person_id) else return []
-  earlier = db.past_forms.all().under(person_id).reversed().values()
-  prove every stored in earlier {
-    any key: (Text, Int) {
-      key.0 == person_id and identical(db.past_forms.row(key), some(stored))
-    }
-  }
-
-  prove every stored in earlier { db.once_sent(person_id, state.form_in(stored)) }
-  [latest] + earlier.map(stored => audit(staff, stored))
+  audit(staff, try db.stored_form(person_id, age))
 }
 
 // Gathers the latest forms of everyone who hasn't left.

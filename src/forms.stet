@@ -3,6 +3,7 @@ import calls
 import server/backend { Staff }
 import ./access
 import ./people { Named, named }
+import ./roles
 import ./state { Form, FormStatus, State }
 
 pub data FormSummary {
@@ -34,22 +35,69 @@ pub data TickedDuty { key id: Text, name: Text, name_now: Text, is_retired: Bool
 
 pub data SentForm { sent_at: Moment, duties: List<TickedDuty>, stand_in: Named?, note: Text }
 
-// `versions` has the latest first.
-pub data FormHistory { person: Named, status: FormStatus, versions: List<SentForm> }
+// `versions` is one page of them, with the latest first, and `earlier` is the next after those.
+pub data FormHistory {
+  person: Named,
+  status: FormStatus,
+  latest: SentForm?,
+  versions: List<SentForm>,
+  earlier: SentForm?,
+}
 
 const versions_per_page = 25
 
-export query history(staff: Staff, db: State, person_id: Text) -> FormHistory {
+// Whether this shows that form, or is none because there isn't one.
+spec fn shows(version: SentForm?, sent: Form?) -> Bool {
+  form = sent else return version is none
+  version is some(it)
+    and it.sent_at == form.sent_at
+    and it.duties.size == form.ticks.size
+    and (every i in 0..form.ticks.size { it.duties[i].name == form.ticks[i].name })
+    and it.stand_in?.id == form.stand_in
+    and it.note == form.note
+}
+
+// Page 0 starts with their latest form.
+export query history(staff: Staff, db: State, person_id: Text, page: u32 = 0) -> FormHistory {
   // However often someone sends their form, an auditor can still open it.
   claim if succeeds { result.versions.size <= versions_per_page }
+  claim if roles.is_auditor(staff.role) { succeeds == (db.people.row(person_id) is not none) }
+
+  // The pages have each form that they've sent, in order, and nobody else's.
+  spec start = page * versions_per_page
+  claim if succeeds {
+    shows(result.latest, db.latest_form(person_id))
+      and (every i in 0..result.versions.size {
+        shows(result.versions[i], db.sent_form(person_id, start + i))
+      })
+      and shows(result.earlier, db.sent_form(person_id, start + result.versions.size))
+      and (result.earlier is none or result.versions.size == versions_per_page)
+  }
 
   if not db.people.has(person_id) { fail calls.not_found("There's no such person.") }
-  forms = access.audited_history(db, staff, person_id)
+  first = Int(page) * versions_per_page
+  var versions = List<SentForm>()
+  for done in 0..versions_per_page {
+    invariant versions.size == done
+      and every i in 0..done { shows(versions[i], db.sent_form(person_id, start + i)) }
+
+    versions.push(version(db, staff, person_id, first + done) else break)
+  }
+
   FormHistory {
     person: named(db, person_id),
-    status: db.status_of(forms.first()),
-    versions: forms.map(form => shown(db, form)),
+    status: db.status_of(access.audited_form(db, staff, person_id)),
+    latest: version(db, staff, person_id, 0),
+    earlier: version(db, staff, person_id, first + versions.size),
+    versions,
   }
+}
+
+fn version(db: State, staff: Staff, person_id: Str, age: Size) -> SentForm? {
+  claim if roles.is_auditor(staff.role) { succeeds }
+  claim if succeeds { shows(result, db.sent_form(person_id, age)) }
+
+  shown(db, try access.audited_version(db, staff, person_id, age))
 }
 
 fn shown(db: State, form: Form) -> SentForm {

@@ -97,6 +97,28 @@ test "an employee can't make their form too large to read by sending it again an
   })
 }
 
+test "a long history is read a page at a time, beside the latest answers"
+    with scenarios, test_tabs {
+  play(() => {
+    office = sample_office()
+    flo = office.flo.client
+    for n in 1..=26 {
+      _ = flo.send(sending(flo, Answers { stand_in: office.di.id, note: "Note {n}" }))
+    }
+
+    tab = office.ida.open_tab("/forms/{office.flo.id}")
+    expect tab.texts(css(".timeline p")) == List.filled_by(25, i => "Wrote “Note {26 - i}”")
+    expect not tab.is_visible("Later versions")
+    tab.click("Earlier versions")
+    expect tab.texts(css(".timeline p")) == ["Named Di Novak as stand-in", "Wrote “Note 1”"]
+    expect tab.texts(css("blockquote")) == ["Note 26"] and not tab.is_visible("Earlier versions")
+    tab.click("Later versions")
+    expect tab.count(css(".timeline li")) == 25
+    expect office.ida.send(Server.forms.history(office.flo.id, page: u32.max_value())).versions
+      .is_empty()
+  })
+}
+
 test "an employee who follows a link to a colleague's form is turned away"
     with scenarios, test_tabs {
   play(() => {

@@ -8,11 +8,10 @@ pub spec fn form_in(stored: Private<Form>) -> Form {
 
 pub spec fn State.latest_form(self, person: Str) -> Form? { form_in(try @forms.row(person)) }
 
-// Whether this is one of the forms that they've since replaced.
-pub spec fn State.once_sent(self, person: Str, form: Form) -> Bool {
-  any count: Int {
-    @past_forms.row((Text(person), count)) is some(it) and form_in(it) == form
-  }
+// The form that they sent `age` forms before their latest.
+pub spec fn State.sent_form(self, person: Str, age: Int) -> Form? {
+  if age == 0 { return @latest_form(person) }
+  form_in(try @past_forms.row((Text(person), @past_forms.count_under(Text(person)) - age)))
 }
 
 // ## Who does what

@@ -117,6 +117,12 @@ pub fn State.present_people(self) -> List<(Text, Person)> {
   @people.all().to_list().filter(((_, person)) => not person.has_left)
 }
 
+// `age` is 0 for their latest form, 1 for the one that it replaced, and so on.
+pub fn State.stored_form(self, person_id: Str, age: Size) -> Private<Form>? {
+  if age == 0 { return @forms.get(person_id) }
+  @past_forms.get((Text(person_id), @past_forms.count_under(Text(person_id)) - age))
+}
+
 // Gives what still counts in a form, without retired duties or a stand-in who has left.
 pub fn State.post_of(self, form: Form) -> Post {
   claim every duty: Text { result.duties.has(duty) == @form_lists(form, duty) }

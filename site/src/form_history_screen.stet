@@ -1,13 +1,13 @@
 // One person's form as an auditor reads it, and how it has changed.
 import icons { Icon }
 import locale
-import ../../src/forms { SentForm, TickedDuty }
+import ../../src/forms { FormHistory, SentForm, TickedDuty }
 import ./forms_screen { FormStatusLabel }
 import ./layout { Shell }
 import ./parts { BackLink, Heading, PersonLink }
 
-view FormHistoryScreen(person_id: Text) at "/forms/{person_id}" in Shell {
-  live history = await Server.forms.history(person_id)
+view FormHistoryScreen(person_id: Text, page: u32 = 0) at "/forms/{person_id}" in Shell {
+  live history = await Server.forms.history(person_id, page: page)
   live person = @history.person
 
   <main class="flow">
@@ -19,10 +19,10 @@ view FormHistoryScreen(person_id: Text) at "/forms/{person_id}" in Shell {
         <FormStatusLabel status={@history.status}/>
       }
     </Heading>
-    if @history.versions.first() is some(latest) {
+    if @history.latest is some(latest) {
       <div class="columns with-aside">
         <LatestAnswers form={latest}/>
-        <Changes versions={@history.versions}/>
+        <Changes history={@history} page={page}/>
       </div>
     } else {
       <p class="empty">"{@person.name} hasn't sent a form, so their own duties aren't known."</p>
@@ -57,19 +57,25 @@ view LatestAnswers(form: SentForm) {
   </section>
 }
 
-view Changes(versions: List<SentForm>) {
+view Changes(history: FormHistory, page: u32) {
   <section>
     <h2>"History"</h2>
     <ol class="timeline">
-      for i, form in versions key i {
+      for i, form in history.versions key i {
         <li>
           <small>{locale.date_time(form.sent_at)}</small>
-          for line, change in changes(versions.get(i + 1), form) key line {
+          for line, change in changes(history.versions.get(i + 1) else history.earlier, form) key line {
             <p class="written">{change}</p>
           }
         </li>
       }
     </ol>
+    <div class="row">
+      if page > 0 { <a href="/forms/{history.person.id}?page={page - 1}">"Later versions"</a> }
+      if history.earlier is not none {
+        <a href="/forms/{history.person.id}?page={Int(page) + 1}">"Earlier versions"</a>
+      }
+    </div>
   </section>
 }
 
