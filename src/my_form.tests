@@ -94,6 +94,15 @@ test "of three devices that send different answers at once, only one is saved" w
   })
 }
 
+test "one employee can't fill the server with forms" with scenarios {
+  play(() => {
+    ann = employee("ann")
+    call = sending(ann, Answers {})
+    statuses = List.filled_by(100, _ => ann.post_call(call).status())
+    expect statuses.count(it => it == 200) <= 50
+  })
+}
+
 // ## Through the page
 
 test "an employee ticks their duties, names a stand-in, and later clears it"
