@@ -60,6 +60,12 @@ pub State is saved_state.Stored {
     )
     proved require kept_stamp
 
+    kept_pace = tx.keeps_rule(
+      "nobody sends more than the limit of forms in 24 hours",
+      within_daily_limit(before, after, author, tx.now),
+    )
+    proved require kept_pace
+
     kept_stand_in = tx.keeps_rule(
       "a stand-in is someone else in the office",
       names_a_colleague(before, after, author),
@@ -167,6 +173,14 @@ fn history_is_genuine(before: State, after: State, author: Reader, now: Moment) 
 fn stamped_now(before: State, after: State, author: Reader, now: Moment) -> Bool {
   after.forms.all_changes(before.forms, (_, _, stored) => {
     stored?.read(author) is some(form) and form.sent_at == now and form.edition == before.edition
+  })
+}
+
+// A history gains one form for each that's sent, apart from the first.
+fn within_daily_limit(before: State, after: State, author: Reader, now: Moment) -> Bool {
+  after.past_forms.all_changes(before.past_forms, (key, _, _) => {
+    oldest = before.stored_form(key.0, max_forms_a_day - 1)?.read(author) else return true
+    now - oldest.sent_at >= 24h
   })
 }
 

@@ -59,6 +59,9 @@ pub data Tick { duty_id: Text, name: DutyName }
 
 pub data Form { ticks: List<Tick>, stand_in: Text?, note: Note, edition: Int, sent_at: Moment }
 
+// Every form is kept for good, so without a limit one account could fill the server.
+pub const max_forms_a_day = 50
+
 pub type FormStatus = not_sent | stand_in_left | out_of_date | up_to_date
 
 pub type State {

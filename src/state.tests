@@ -196,6 +196,27 @@ test "a form has the time that it was sent, and the edition that it answered" {
   expect broken_by("bo", db => db.forms.put("bo", form_of("bo", edition: each(-1, 1)))) == rule
 }
 
+test "nobody sends more than the limit of forms in 24 hours" {
+  (count, first_age) = (each(49, 50), each(24h, 24h - 1ms))
+  var before = sample_state(), tx = saved_state.fake_tx("bo", now, 0)
+  latest = form_of("bo", sent_at: now - 1h)
+  before.past_forms.put(("bo", 0), form_of("bo", sent_at: now - first_age))
+  for i in 1..count - 1 { before.past_forms.put(("bo", i), latest) }
+  before.forms.put("bo", latest)
+
+  var after = copy before
+  after.past_forms.put(("bo", count - 1), latest)
+  after.forms.put("bo", form_of("bo"))
+  saved_state.run_rules(before, after, edit tx)
+  broken: Text? = if count == 50 and first_age < 24h {
+    "nobody sends more than the limit of forms in 24 hours"
+  } else {
+    none
+  }
+
+  expect tx.broken_rule.map(rule => "{rule.text()}") == broken
+}
+
 test "a stand-in is someone else in the office" {
   rule = "a stand-in is someone else in the office"
   expect broken_by("bo", db => db.forms.put("bo", form_of("bo", "ann"))) is none
