@@ -7,6 +7,7 @@ The brief leaves these open. Each has the answer that the app gives today.
 - **Does an exception for a stand-in cover just the absence that prompted it?** No. The brief ties it to one person and one pair, so it covers that person for that pair in every absence, and also if they come to hold both duties every day. The auditor is told so before recording it.
 - **Is there a longest exception?** No. The brief gives none.
 - **Can someone have different stand-ins for different duties?** No. Each person names one stand-in, or nobody, and the stand-in inherits all of their own duties.
+- **How often can someone send their form?** 50 times in 24 hours. The brief gives no limit, but every form is kept, so one account could otherwise fill the server.
 - **Who audits the auditors?** Each other. Auditors have forms too, and none can decide on an exception for themselves.
 - **May employees see the forbidden pairs, or who has named them?** No. The first would tempt them to leave a duty out, and the second is part of someone else's form.
 
@@ -14,7 +15,7 @@ The brief leaves these open. Each has the answer that the app gives today.
 
 ### Who may see and do what
 - **A visitor** can only sign in, or choose a password by a mailed link. Everyone joins by invitation.
-- **An employee** sees the list of duties, their colleagues' names and job titles, and their own form, which they can send again at any time. They see nobody else's form, and no pair, case or exception.
+- **An employee** sees the list of duties, their colleagues' names and job titles, and their own form, which they can send again, up to 50 times in 24 hours. They see nobody else's form, and no pair, case or exception.
 - **An auditor** also lists duties and forbidden pairs, reads every form, sees the cases, records and withdraws exceptions, and invites and disables employees.
 - **A lead auditor** is an auditor who also gives out roles, and can disable other auditors.
 

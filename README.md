@@ -31,7 +31,7 @@ These run from the saved rows to the reply of each query. src/meaning.stet says 
 These hold for every change, including those that are added later.
 
 - **Only its owner can change a form,** and nobody can delete one. It carries the time and the edition at which it was sent, and any stand-in is someone else in the office.
-- **A form's history has each version that was replaced, unchanged, and no others.**
+- **A form's history has each version that was replaced, unchanged, and no others.** Nobody sends more than 50 forms in 24 hours.
 - **Only an auditor can change the duties or the pairs.** A pair is two duties that are on the form. A new, restored or reworded duty starts a new edition, and the edition never goes back.
 - **Only an auditor can change the list of people,** though a new account may add itself, as the first lead does. Nobody is removed, and no change gives two people in the office the same name.
 - **Only an auditor can record or withdraw an exception,** in their own name and never for themselves. Its terms are never rewritten, and it's never deleted.

@@ -10,15 +10,16 @@ import ./state { Form, State }
 
 // ## Forms
 
-pub fn own_form(db: State, user: User) -> Form? {
-  // People get the form that they sent themselves, and never another's.
-  claim if db.forms.row(user.id)?.owner == user.id {
-    result == db.latest_form(user.id)
+// Gives their latest form, or the one that they sent `age` forms before it.
+pub fn own_form(db: State, user: User, age: Size = 0) -> Form? {
+  // People get a form that they sent themselves, and never another's.
+  claim if db.stored_form(user.id, age)?.owner == user.id {
+    result == db.sent_form(user.id, age)
   } else {
     result is none
   }
 
-  stored = try db.forms.get(user.id)
+  stored = try db.stored_form(user.id, age)
   stored.read(private_rows.read_as(user.id))
 }
 

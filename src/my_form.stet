@@ -3,7 +3,7 @@ import calls { Edit, Seen }
 import server/backend { Tx, User }
 import server/private_rows { Private }
 import ./access
-import ./state { Form, FormStatus, Note, Profile, State, Tick, Wording }
+import ./state { Form, FormStatus, Note, Profile, State, Tick, Wording, max_forms_a_day }
 
 // `duties` and `stand_in` are ids.
 pub data Answers { duties: List<Text> = [], stand_in: Text? = none, note: Note = "" }
@@ -75,6 +75,13 @@ export mutation send(
     message: "The list of duties has just changed. Look it over, and send your form again.",
   )
   answers = change.over(answers_in(db, access.own_form(db, user)))
+  if access.own_form(db, user, age: max_forms_a_day - 1) is some(oldest)
+      and tx.now - oldest.sent_at < 24h {
+    fail calls.invalid(
+      "You've sent your form {max_forms_a_day} times in 24 hours. Try again tomorrow."
+    )
+  }
+
   form = save(edit db, tx, answers)
   answers_in(db, form)
 }

@@ -1,6 +1,6 @@
 import tasks
 import test_tabs { css }
-import server/scenarios { TestClient, becomes_true, kill, start, wait }
+import server/scenarios { TestClient, becomes_true, kill, move_clock, start, wait }
 import ./account { signed_in }
 import ./duties { add_duty }
 import ./main { play }
@@ -94,12 +94,18 @@ test "of three devices that send different answers at once, only one is saved" w
   })
 }
 
-test "one employee can't fill the server with forms" with scenarios {
+test "one employee can't fill the server with forms, and can send again the next day"
+    with scenarios {
   play(() => {
-    ann = employee("ann")
+    (ann, bo) = (employee("ann"), employee("bo"))
     call = sending(ann, Answers {})
     statuses = List.filled_by(100, _ => ann.post_call(call).status())
-    expect statuses.count(it => it == 200) <= 50
+    expect statuses.count(it => it == 200) == 50
+    answer(bo, [])
+    move_clock(24h - 1m)
+    expect ann.send(call) fails e and e.message.contains("50 times in 24 hours")
+    move_clock(1m)
+    for _ in 0..50 { _ = ann.send(call) }
   })
 }
 
