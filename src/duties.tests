@@ -4,6 +4,7 @@ import ./account { signed_in }
 import ./main { play }
 import ./pairs { forbid_pair }
 import ./people { employee }
+import ./state { Profile }
 
 pub fn add_duty(auditor: TestClient, name: Str) -> Text {
   auditor.send(Server.duties.add(Wording { name, area: "Refunds" }))
@@ -30,6 +31,20 @@ test "an auditor lists a duty, but not twice" with scenarios, test_tabs {
     expect tab.is_visible("There's already a duty with that name.")
     tab.click("Cancel")
     expect tab.texts(css("tbody strong")) == ["Prepare refunds"]
+  })
+}
+
+test "a second space doesn't make a second duty or colleague" with scenarios {
+  play(() => {
+    (ida, _) = (signed_in("admin"), employee("Ann Lee"))
+    _ = add_duty(ida, "Prepare refunds")
+    if each(true, false) {
+      expect add_duty(ida, "Prepare  refunds") fails e and e.message.contains("already a duty")
+    } else {
+      expect ida.send(
+        Server.people.invite(Profile { name: "Ann  Lee" }, "lee@example.com", :employee)
+      ) fails e and e.message.contains("has that name")
+    }
   })
 }
 
