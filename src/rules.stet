@@ -109,10 +109,9 @@ fn people_by_auditor(before: State, after: State, tx: saved_state.Tx) -> Bool {
 fn names_differ(before: State, after: State) -> Bool {
   after.people.all_changes(before.people, (id, _, new_person) => {
     person = new_person else return true
-    name = unicode.name_key(person.profile.name)
-    person.has_left or after.present_people().all(((other_id, other)) => {
-      other_id == id or unicode.name_key(other.profile.name) != name
-    })
+    name = names.key(person.profile.name)
+    person.has_left or after.present_people()
+      .all(((other_id, other)) => { other_id == id or names.key(other.profile.name) != name })
   })
 }
 

@@ -11,6 +11,7 @@ import server/private_rows { Private, Reader }
 import server/saved_state
 import server/store
 import ./conflicts { Conflict, Office, Pair, Post }
+import ./names
 import ./roles
 import ./roles { Role }
 

@@ -80,6 +80,10 @@ test "no two people in the office share a name" {
   expect broken_by("ida", auditor, db => db.people.put("bo", bo)) is none
   expect broken_by("ida", auditor, db => db.people.put(each("ann", "lou", "new"), bo)) == rule
   expect broken_by("ida", auditor, db => db.people.put("new", lou)) is none
+  expect broken_by("ida", auditor, db => db.people.put("new", Person {
+    profile: Profile { name: "B\u{ad}o" },
+  })) == rule
+
   expect broken_by("ida", auditor, db => db.people.put("lou", Person { ..bo, has_left: true }))
     is none
 }

@@ -1,0 +1,61 @@
+import calls { Edit }
+import server/scenarios
+import ./account { signed_in }
+import ./duties { add_duty }
+import ./main { play }
+import ./people { invited }
+import ./state { Profile, Wording }
+
+// What typing or pasting can leave in a name without showing.
+table Gap        | text: Str {
+  space          | " "
+  no_break_space | "\u{a0}"
+  tab            | "\t"
+  line_break     | "\n"
+}
+
+table Hidden       | text: Str {
+  zero_width_space | "\u{200b}"
+  soft_hyphen      | "\u{ad}"
+  direction_mark   | "\u{200e}"
+  word_joiner      | "\u{2060}"
+}
+
+data Disguise { gap: Gap, second_gap: Gap?, hidden: Hidden?, at: u8, is_capitals: Bool }
+
+fn Disguise.of_name(self, name: Str) -> Text {
+  at = Int(@at) % (name.size + 1)
+  marked = "{name[..at]}{@hidden?.text else ""}{name[at..]}"
+  spaced = marked.replace(" ", "{@gap.text}{@second_gap?.text else ""}")
+  if @is_capitals { spaced.upper_ascii() } else { spaced }
+}
+
+test "names that read the same are one name, wherever they're entered" (disguise: Disguise)
+    with scenarios {
+  play(() => {
+    (ida, _, (_, bo_id)) = (signed_in("admin"), invited("Ann Lee"), invited("Bo"))
+    ann = Profile { name: disguise.of_name("Ann Lee") }
+    expect ida.send(Server.people.invite(ann, "lee@example.com", :employee)) fails e
+      and e.message.contains("has that name")
+    expect ida.send(Server.people.rename(bo_id, Edit.of(Profile { name: "Bo" }, ann))) fails e
+      and e.message.contains("has that name")
+
+    _ = ida.send(Server.duties.add(Wording { name: "Pay out", area: "Cash desk" }))
+    file_id =
+      ida.send(Server.duties.add(Wording { name: "File", area: disguise.of_name("Cash desk") }))
+    file = ida.send(Server.duties.list())[1].wording
+    expect file.area == "Cash desk"
+    pay = Wording { ..file, name: disguise.of_name("Pay out") }
+    expect ida.send(Server.duties.add(pay)) fails e and e.message.contains("already a duty")
+    expect ida.send(Server.duties.reword(file_id, Edit.of(file, pay))) fails e
+      and e.message.contains("already a duty")
+  })
+}
+
+test "names that read differently are different names" with scenarios {
+  play(() => {
+    ida = signed_in("admin")
+    for name in ["Pay out", "Payout", "Pay-out", "Páy out", "Out pay"] { _ = add_duty(ida, name) }
+    expect ida.send(Server.duties.list()).size == 5
+  })
+}
