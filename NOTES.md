@@ -39,8 +39,9 @@ The brief leaves these open. Each has the answer that the app gives today.
 
 ## Other rules
 - Two people in the office can't have the same name, since stand-ins are picked by name. The first lead auditor is called "Lead auditor" until they change that under People. One whom the settings add later gets a number after it, if that name is taken.
+- Names that differ only in case, in runs of spaces or in invisible characters count as the same. Letters of different alphabets that look alike don't.
 - An address can be invited only once. Until its owner accepts, an auditor can send a new link, which changes nothing else, or withdraw the invitation.
-- Two duties can't have the same name, whatever its case. A duty is retired and never deleted, and only once it's in no forbidden pair, so that retiring it can't hide a case.
+- Two duties can't have the same name. A duty is retired and never deleted, and only once it's in no forbidden pair, so that retiring it can't hide a case.
 - Adding, restoring or rewording a duty puts every form out of date until its owner sends it again. Moving a duty to another area doesn't. A form that's out of date still counts, and each tick keeps the name that the duty had when it was ticked.
 - Someone whose stand-in has left is treated as having none, and is asked to name another.
 - An auditor can start a new round, which puts every form out of date. Nobody is mailed about that.

@@ -1,7 +1,7 @@
 // The office's duties, which the auditors list.
 import calls { Edit, Seen }
-import unicode
 import server/backend { Staff, Tx }
+import ./names
 import ./state { Duty, State, Wording }
 
 pub data ListedDuty { key id: Text, wording: Wording, is_retired: Bool }
@@ -62,14 +62,15 @@ pub fn ask_anew(edit db: State, id: Str, wording: Wording) {
 // If two duties had one name, ticks would be split between them and a case could be missed. An area
 // takes the spelling that other duties have, so that a form doesn't show it as two groups.
 fn checked_wording(db: State, id: Str, wording: Wording) -> Wording {
-  if db.duties.find(it => it.name, unicode.name_key(wording.name)) is some((other_id, other))
-      and other_id != id {
+  (name, area) = (names.key(wording.name), names.key(wording.area))
+  others = db.duties.all().to_list().filter(((other_id, _)) => other_id != id)
+  if others.first_where(((_, it)) => names.key(it.wording.name) == name) is some((_, other)) {
     advice = if other.is_retired { " It's retired, and you can restore it." } else { "" }
     fail calls.invalid("There's already a duty with that name.{advice}", field: "name")
   }
 
-  for other_id, other in db.duties.all().to_map() {
-    if other_id != id and unicode.name_key(other.wording.area) == unicode.name_key(wording.area) {
+  for (_, other) in others {
+    if names.key(other.wording.area) == area {
       return Wording { ..wording, area: other.wording.area }
     }
   }

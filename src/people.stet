@@ -4,12 +4,12 @@
 // Nothing here sets a password or an address, since whoever can do that could sign in as anyone and
 // send their form. People choose their own passwords, by a link that's mailed to them.
 import calls { Edit }
-import unicode
 import server/backend { After, Staff, Tx }
 import server/members
 import server/password_reset
 import ./access
 import ./account_mail
+import ./names
 import ./roles
 import ./roles { Role }
 import ./state { database, Person, Profile, State }
@@ -198,13 +198,13 @@ fn is_name_taken(db: State, id: Str, name: Str) -> Bool {
     if other_id != id
         and db.people.row(other_id) is some(other)
         and not other.has_left
-        and unicode.name_key(other.profile.name) == unicode.name_key(name) {
+        and names.key(other.profile.name) == names.key(name) {
       result
     }
   }
 
-  key = unicode.name_key(name)
+  key = names.key(name)
   db.people.all().to_list().any(((other_id, other)) => {
-    other_id != id and not other.has_left and unicode.name_key(other.profile.name) == key
+    other_id != id and not other.has_left and names.key(other.profile.name) == key
   })
 }

@@ -40,6 +40,7 @@ pub data Wording { name: DutyName, area: Area, description: Note = "" }
 // `edition` is the first that asked about the duty in these words.
 pub data Duty { wording: Wording, edition: Int = 0, is_retired: Bool = false }
 
+// This only backs up the test in duties.stet, which also refuses a name that just reads the same.
 pub data DutyIndexes { name: store.Index<Text> }
 
 pub DutyIndexes is store.Indexes<Text, Duty> {

@@ -64,14 +64,17 @@ view Changes(history: FormHistory, page: u32) {
       for i, form in history.versions key i {
         <li>
           <small>{locale.date_time(form.sent_at)}</small>
-          for line, change in changes(history.versions.get(i + 1) else history.earlier, form) key line {
+          for line, change in changes(history.versions.get(i + 1) else history.earlier, form)
+              key line {
             <p class="written">{change}</p>
           }
         </li>
       }
     </ol>
     <div class="row">
-      if page > 0 { <a href="/forms/{history.person.id}?page={page - 1}">"Later versions"</a> }
+      if page > 0 {
+        <a href="/forms/{history.person.id}?page={page - 1}">"Later versions"</a>
+      }
       if history.earlier is not none {
         <a href="/forms/{history.person.id}?page={Int(page) + 1}">"Earlier versions"</a>
       }
