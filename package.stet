@@ -10,7 +10,11 @@ limits src/main.stet
   // With these, a change could skip the rules' proofs, or pass them in someone else's name.
   nobody may use saved_state.Tx.skip_proof, saved_state.Tx.act_for
   // Whoever can set a person's password or address can sign in as them, and send their form.
-  nobody may use members.set_password, members.set_name, members.allowed_by_app
+  nobody may use members.set_password, members.set_name, members.allowed_by_app, members.add_account
+  // The same goes for whoever sees the code in their link, so only the mail may have that.
+  only src/account_mail may use password_reset.mail_codes, mail.Transport.implement
+  // This covers the library's other ways to weaken a check, such as password_reset.invite_by_hand.
+  nobody may use other opt-outs
 
 // The sites that the page may load from or send to. It checks each address against this as it runs (stet doc NEEDS, Pages).
 limits site
