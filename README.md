@@ -57,6 +57,7 @@ An exception doesn't end before it's recorded. It's recorded, withdrawn or repla
 - That people can do what they're allowed to, and that duties, pairs and people are saved as they were entered.
 - That an employee is refused by every route that's for auditors, and that no route at all tells them of a colleague's forms or address, a pair or an exception. These tests find new routes by themselves.
 - Who may invite, rename, disable and give roles, and that a disabled account counts as having left.
+- That renaming someone, changing a role, rewording a duty or a pair, or starting a new round ends no case and no exception.
 - Whether a form is shown as out of date.
 - The rows and figures on each screen, and the spreadsheets, against answers worked out by hand.
 - Out-of-date screens, two people acting at once, lost replies, crashes, and midnight in three time zones.

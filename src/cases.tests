@@ -1,9 +1,14 @@
-import calls { Seen }
+import calls { Edit, Seen }
 import test_tabs { css }
 import server/scenarios { TestClient, becomes_true }
 import ./account { signed_in }
+import ./conflicts { Pair }
+import ./duties { add_duty }
+import ./exceptions { allow, march }
 import ./main { play }
 import ./office { rows, sample_office }
+import ./roles { Role }
+import ./state { Concern, Profile, Wording }
 import ./forms
 
 fn holders(auditor: TestClient) -> List<Text> {
@@ -54,6 +59,53 @@ test "a form that's out of date still counts, and a pair that's removed doesn't"
     ida.send(Server.forms.ask_again())
     ida.send(Server.pairs.remove(Seen.of(ida.send(Server.pairs.list())[0])))
     expect holders(ida) == ["Ann Lee", "Cy Okafor", "Di Novak", "Di Novak", "Di Novak"]
+  })
+}
+
+// Gives each case's person, pair, absences and exception, with no names.
+fn findings(auditor: TestClient) -> List<(Text, Pair, List<Text>, Date?)> {
+  auditor.send(Server.cases.list()).map(case => {
+    (case.holder.id, case.forbidden.pair.ids, case.absences.map(it => it.id), case.excepted_until)
+  })
+}
+
+// The claims say that the cases follow from the rows, and not which rows a mutation may change.
+test "looking after people, duties and pairs ends no case and no exception" with scenarios {
+  play(() => {
+    office = sample_office()
+    ida = office.ida
+    for holder in [office.bo, office.cy] { allow(ida, holder, march(9)) }
+    before = findings(ida)
+
+    for person in ida.send(Server.people.list()).filter(it => it.may_manage) {
+      renamed = Profile { name: "{person.profile.name} Jr" }
+      _ = ida.send(Server.people.rename(person.id, Edit.of(person.profile, renamed)))
+      for role in [Role.auditor, :lead_auditor, :employee] {
+        ida.send(Server.people.set_role(person.id, role))
+      }
+
+      expect findings(ida) == before
+    }
+
+    for duty in ida.send(Server.duties.list()) {
+      moved = Wording { ..duty.wording, area: "Front desk" }
+      reworded = Wording { ..moved, name: "{moved.name} online", description: "" }
+      _ = ida.send(Server.duties.reword(duty.id, Edit.of(duty.wording, moved)))
+      _ = ida.send(Server.duties.reword(duty.id, Edit.of(moved, reworded)))
+      expect findings(ida) == before
+    }
+
+    for listed in ida.send(Server.pairs.list()) {
+      _ = ida.send(Server.pairs.update(listed.pair.ids, Edit.of(listed.concern, Concern {
+        risk: :low,
+      })))
+    }
+
+    file = add_duty(ida, "File")
+    ida.send(Server.duties.retire(Seen.of(ida.send(Server.duties.list()).last() else never)))
+    ida.send(Server.duties.restore(file))
+    ida.send(Server.forms.ask_again())
+    expect findings(ida) == before and before.size == 6
   })
 }
 
