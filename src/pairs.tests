@@ -1,8 +1,9 @@
 import test_tabs { css }
-import server/scenarios { TestClient }
+import server/scenarios { TestClient, becomes_true }
 import ./account { signed_in }
 import ./duties { add_duty }
 import ./main { play }
+import ./my_form { answer }
 import ./state { Risk }
 
 pub fn forbid_pair(auditor: TestClient, one: Str, other: Str, risk: Risk = :high) -> Pair {
@@ -78,5 +79,21 @@ test "the grid has a square for each pair, where it can be forbidden or changed"
     tab.type("Level of risk", "Low")
     tab.click("Save")
     expect tab.texts(css(".pair-grid td")) == ["", "L", "H"]
+  })
+}
+
+test "the keyboard stays on its row when a pair with the same title goes"
+    with scenarios, test_tabs {
+  path = each("/pairs", "/cases")
+  play(() => {
+    ida = signed_in("admin")
+    ids = ["Open", "sort and file", "Open and sort", "file"].map(name => add_duty(ida, name))
+    for first in [0, 2] { _ = forbid_pair(ida, ids[first], ids[first + 1]) }
+    answer(ida, ids.map(id => id))
+    tab = ida.open_tab(path)
+    tab.press_in(css("tbody tr:nth-child(2) :is(a, button)"), "shift")
+    ida.send(Server.pairs.remove(Seen.of(ida.send(Server.pairs.list())[0])))
+    expect becomes_true(5s, () => tab.count(css("tbody tr")) == 1)
+    expect tab.is_focused(css("tbody :is(a, button)"))
   })
 }
