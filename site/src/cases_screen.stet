@@ -6,7 +6,7 @@ import ../../src/forms { FormSummary }
 import ../../src/pairs
 import ./case_parts { CaseStatus, case_link, when_held }
 import ./layout { Shell }
-import ./pair_parts { PairLabel, RiskBadge, pair_title, risk_column }
+import ./pair_parts { PairLabel, RiskBadge, pair_key, pair_title, risk_column }
 import ./parts { Heading, PersonLabel }
 import ./spreadsheets { DownloadButton, download_cases }
 
@@ -127,7 +127,7 @@ view CaseTable(cases: List<Case>, query: Query, on.query: Query) {
   live rows = cases.map(case => CaseRow(case)).sorted_by(row => row.urgency())
   live table = data_table.table(
     @rows,
-    row => "{row.case.holder.id} {row.pair}",
+    row => "{row.case.holder.id} {pair_key(row.case.forbidden.pair)}",
     @columns,
     query,
     on.query: on.query(value),

@@ -17,6 +17,9 @@ pub fn risk_column(field: Str) -> Column {
 
 pub fn pair_title(pair: NamedPair) -> Text { "{pair.first} and {pair.second}" }
 
+// Two pairs can have the same title, so a table tells its rows apart by this.
+pub fn pair_key(pair: NamedPair) -> Text { "{pair.ids.first} {pair.ids.second}" }
+
 pub view RiskBadge(risk: Risk) {
   <span class="badge" class.danger={risk is :high} class.warning={risk is :medium}>
     {risk_label(risk)}

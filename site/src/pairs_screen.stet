@@ -9,7 +9,7 @@ import ../../src/pairs { ListedPair }
 import ./layout { Shell }
 import ./pair_forms { NewPairDialog, PairEditor }
 import ./pair_grid { PairGrid }
-import ./pair_parts { PairLabel, RiskBadge, pair_title, risk_column }
+import ./pair_parts { PairLabel, RiskBadge, pair_key, pair_title, risk_column }
 import ./parts { Heading }
 
 table Shape | label: Str {
@@ -82,8 +82,12 @@ view PairTable(forbidden: List<ListedPair>, on.edit: Pair) {
     column("listed.concern.harm", "What could go wrong", sortable: false, cell_class: "wrap"),
     data_table.actions_column("Edit"),
   ]
-  live table =
-    data_table.table(@rows, row => row.title, @columns, default_sort: "listed.concern.risk")
+  live table = data_table.table(
+    @rows,
+    row => pair_key(row.listed.pair),
+    @columns,
+    default_sort: "listed.concern.risk",
+  )
 
   <DataTable table={@table} label="Forbidden pairs" empty="No pairs are forbidden yet.">
     view cell(row, field) {
