@@ -1,6 +1,15 @@
 # Notes
 
 ## Open questions
+
+### To answer before a release
+Each lets an auditor get round a rule below, and no claim or test forbids it.
+
+- **May an auditor end their own case?** Today any auditor can, by removing its pair, or by marking as having left the employee whose absence causes it. No screen shows who did so, and the server's log doesn't say which pair it was. Instead, that could need another auditor, and removed pairs could be kept in the register. An office with one auditor then couldn't take back a pair that they hold.
+- **May an auditor reuse the name of someone who has left?** Today any auditor can mark Ann as having left, invite a new "Ann" at an address of their own, and send a form that takes the place of hers in the lists. Her own is unchanged, and People shows both accounts. Instead, invitations and departures could need a lead auditor, or a second auditor.
+- **May renaming change what a form or an exception appears to say?** Today it can. A tick, a pair and an exception all follow a duty that's reworded into different work, even for the auditor whom the exception covers. A stand-in and an exception follow a person who's renamed, and their old name isn't kept. Instead, rewording could end a duty's exceptions, and old names could be shown. Correcting a typo would then do so too.
+
+### Others
 The brief leaves these open. Each has the answer that the app gives today.
 
 - **Is the end date itself covered?** Yes. An exception applies through the whole of its end date, by the server's time zone, and not a day longer.
@@ -8,6 +17,7 @@ The brief leaves these open. Each has the answer that the app gives today.
 - **Is there a longest exception?** No. The brief gives none.
 - **Can someone have different stand-ins for different duties?** No. Each person names one stand-in, or nobody, and the stand-in inherits all of their own duties.
 - **How often can someone send their form?** 50 times in 24 hours. The brief gives no limit, but every form is kept, so one account could otherwise fill the server.
+- **Is a colleague whose form is out of date a safe stand-in?** Their last answers count, so the Absences screens can say "No new conflict" though they were never asked about a new duty. They could say "Not known" instead.
 - **Who audits the auditors?** Each other. Auditors have forms too, and none can decide on an exception for themselves.
 - **May employees see the forbidden pairs, or who has named them?** No. The first would tempt them to leave a duty out, and the second is part of someone else's form.
 

@@ -50,12 +50,13 @@ The compiler also refuses the library's calls that would skip a rule's proof, ma
 
 ## What's checked on every save
 
-An exception doesn't end before it's recorded. It's recorded, withdrawn or replaced on a date within a day of the server's clock. A person has at most one in force for a pair, and no two duties have the same name.
+An exception doesn't end before it's recorded. It's recorded, withdrawn or replaced on a date within a day of the server's clock. A person has at most one in force for a pair, and no two duties have the same name, whatever its case.
 
 ## What's only tested
 
 - That people can do what they're allowed to, and that duties, pairs and people are saved as they were entered.
 - That an employee is refused by every route that's for auditors, and that no route at all tells them of a colleague's forms or address, a pair or an exception. These tests find new routes by themselves.
+- Which names read the same, and that a duty is refused such a name.
 - Who may invite, rename, disable and give roles, and that a disabled account counts as having left.
 - That renaming someone, changing a role, rewording a duty or a pair, or starting a new round ends no case and no exception.
 - Whether a form is shown as out of date.
@@ -65,7 +66,9 @@ An exception doesn't end before it's recorded. It's recorded, withdrawn or repla
 
 ## What it can't do
 
-It knows only what people say about themselves. It also trusts its auditors: one can remove a pair or mark someone as having left, which ends their cases, and only the server's log shows that it was done. Lead auditors can demote or disable each other, and one could invite a second account of their own.
+It knows only what people say about themselves. It also trusts its auditors: one can remove a pair or mark someone as having left, which ends their cases, and only the server's log shows who did it. The log doesn't say which pair was removed. Lead auditors can demote or disable each other, and any auditor could invite a second account of their own, under the name of someone whom they've marked as having left. NOTES.md puts these to the owner.
+
+It's sized for an office, and not a whole agency. If someone ticks all of 60 duties, with 150 pairs, the screen for their absence loads 9 MB among 200 people, and is refused as too large among 4,000.
 
 ## Reading the code
 
