@@ -46,7 +46,7 @@ These hold for today's mutations.
 ### Where the proofs stop
 They take Stet's store, its sign-in and its time zones on trust, including that only an auditor reaches a route that's for auditors. They say nothing of a request that panics, or of rows that an earlier release saved in breach of a newer rule. Nothing about the page is proved.
 
-The compiler also refuses the library's calls that would skip a rule's proof, make a change in another's name, set someone's password or address for them, or hand the code in their link to anything but the mail. package.stet lists those, and refuses any other call that the library marks as weakening a check.
+The compiler also refuses the library's calls that would skip a rule's proof, make a change in another's name, set an existing account's password or address, or give the code in a mailed link to any module but src/account_mail.stet. package.stet lists those, and refuses any other call that the library marks as weakening a check.
 
 ## What's checked on every save
 
