@@ -1,8 +1,11 @@
 import test_tabs { css }
 import server/scenarios
+import ./account { signed_in }
+import ./duties { add_duty }
 import ./exceptions { allow, march }
 import ./main { play }
-import ./office { rows, sample_office }
+import ./office { hired, rows, sample_office }
+import ./pairs { forbid_pair }
 
 test "each absence shows its outcome, counting only the stand-in's exceptions"
     with scenarios, test_tabs {
@@ -91,5 +94,23 @@ test "a stand-in who would inherit both duties is shown as having neither of the
     tab.click("See the case: Receive payments and Post payments")
     expect tab.texts(css(".key"))
       == ["Receive payments Inherited from Cy Okafor", "Post payments Inherited from Cy Okafor"]
+  })
+}
+
+test "a stand-in who was never asked about a duty isn't shown as safe" with scenarios, test_tabs {
+  play(() => {
+    (ida, ann, bo, cy) = (signed_in("admin"), hired("Ann"), hired("Bo"), hired("Cy"))
+    prepare = add_duty(ida, "Prepare refunds")
+    for person in [bo, cy] { person.answers([]) }
+    _ = forbid_pair(ida, prepare, add_duty(ida, "Approve refunds"))
+    ann.answers(["Prepare refunds"], stand_in: bo)
+    tab = ida.open_tab("/absences")
+    expect rows(tab)[0] == "Ann Bo Not known Bo's form is out of date 1"
+
+    bo.answers([])
+    tab.reload()
+    expect rows(tab).has("Ann Bo No new conflict 1")
+    tab.click("If Ann is away")
+    expect rows(tab)[0] == "Cy Not known Cy's form is out of date"
   })
 }

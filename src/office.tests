@@ -42,7 +42,7 @@ pub fn sample_office() -> Staff {
   office
 }
 
-fn hired(name: Str, job_title: Str) -> Worker {
+pub fn hired(name: Str, job_title: Str = "") -> Worker {
   (client, id) = invited(name, job_title: job_title)
   Worker { client, id }
 }
