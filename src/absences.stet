@@ -12,17 +12,19 @@ import ./state { State }
 // A forbidden pair that a stand-in would come to hold, and the end of their exception for it.
 pub data Gain { forbidden: ListedPair, excepted_until: Date? }
 
-// What would happen if this person stood in. Without a form, their own duties aren't known.
-pub data Cover { person: Named, has_form: Bool, gains: List<Gain> }
+// The worst comes first.
+pub type Outcome = conflict | uncovered | unknown | excepted | clear
 
-pub data Absence { absent: Named, duty_count: Int, stand_in: Cover? }
+// What would happen if this person stood in. Without a form, their own duties aren't known.
+pub data Cover { person: Named, has_form: Bool, gains: List<Gain>, outcome: Outcome }
+
+pub data Absence { absent: Named, duty_count: Int, stand_in: Cover?, outcome: Outcome }
 
 // `handed_over` and `stand_in_duties` are duties' names.
 pub data AbsenceFile {
-  absent: Named,
+  absence: Absence,
   handed_over: List<Text>,
   holds_a_pair: Bool,
-  stand_in: Cover?,
   stand_in_duties: List<Text>,
   others: List<Cover>,
 }
@@ -45,7 +47,6 @@ spec fn Cover.is_true(self, db: State, absent: Str, today: Date) -> Bool {
     and every gain in @gains { gain.is_true(db, @person.id, today) }
 }
 
-// The page says that all is well if `duty_count` is 0.
 spec fn Absence.is_true(self, db: State, today: Date) -> Bool {
   @absent.is_true(db)
     and (@duty_count > 0) == (any duty: Text { db.performs(@absent.id, duty) })
@@ -53,10 +54,9 @@ spec fn Absence.is_true(self, db: State, today: Date) -> Bool {
 }
 
 spec fn AbsenceFile.is_true(self, db: State, today: Date) -> Bool {
-  id = @absent.id
-  @absent.is_true(db)
+  id = @absence.absent.id
+  @absence.is_true(db, today)
     and @holds_a_pair == (any pair: Pair { db.forbids(pair) and db.holds_both(id, pair, none) })
-    and is_stand_in(@stand_in, db, id, today)
     and are_the_others(@others, db, id, today)
 }
 
@@ -99,17 +99,16 @@ export query list(staff: Staff, db: State, now: Now, zone: ServerZone) -> List<A
 export query file(staff: Staff, db: State, now: Now, zone: ServerZone, id: Text) -> AbsenceFile {
   claim if roles.is_auditor(staff.role) { succeeds == db.has_answered(id) }
   claim if succeeds {
-    result.absent.id == id and result.is_true(db, zone.to_local(now).date)
+    result.absence.absent.id == id and result.is_true(db, zone.to_local(now).date)
   }
 
   (office, today) = (access.office(db, staff), zone.to_local(now).date)
   post =
     office.posts.get(id) else fail calls.not_found("That person has left, or hasn't sent a form.")
   AbsenceFile {
-    absent: named(db, id),
+    absence: absence_of(db, office, id, today),
     handed_over: duty_names(db, office, id),
     holds_a_pair: office.conflicts().any(found => found.holder == id and found.absent is none),
-    stand_in: named_cover(db, office, id, today),
     stand_in_duties: post.stand_in.map(stand_in => duty_names(db, office, stand_in)) else [],
     others: other_covers(db, office, id, today),
   }
@@ -119,11 +118,9 @@ fn absence_of(db: State, office: Office, id: Str, today: Date) -> Absence {
   proved require db.is_described_by(office)
   claim succeeds and result.absent.id == id and result.is_true(db, today)
 
-  Absence {
-    absent: named(db, id),
-    duty_count: office.duties_of(id).size,
-    stand_in: named_cover(db, office, id, today),
-  }
+  (duty_count, stand_in) = (office.duties_of(id).size, named_cover(db, office, id, today))
+  outcome: Outcome = if duty_count > 0 { stand_in?.outcome else :uncovered } else { :clear }
+  Absence { absent: named(db, id), duty_count, stand_in, outcome }
 }
 
 fn named_cover(db: State, office: Office, absent: Str, today: Date) -> Cover? {
@@ -149,7 +146,14 @@ fn cover(db: State, office: Office, stand_in: Str, absent: Str, today: Date) -> 
   claim succeeds and result.person.id == stand_in and result.is_true(db, absent, today)
 
   gains = office.pairs_gained(stand_in, absent).map(pair => gain_of(db, stand_in, pair, today))
-  Cover { person: named(db, stand_in), has_form: office.posts.has(stand_in), gains }
+  has_form = office.posts.has(stand_in)
+  Cover { person: named(db, stand_in), has_form, outcome: outcome_of(gains, has_form), gains }
+}
+
+fn outcome_of(gains: [Gain], is_known: Bool) -> Outcome {
+  if gains.any(gain => gain.excepted_until is none) { return :conflict }
+  if not is_known { return :unknown }
+  if gains.is_empty() { :clear } else { :excepted }
 }
 
 fn gain_of(db: State, stand_in: Str, pair: Pair, today: Date) -> Gain {

@@ -4,7 +4,7 @@ import icons { Icon }
 import locale
 import extra/data_table { DataTable, column }
 import ../../src/absences { AbsenceFile, Cover }
-import ./absences_screen { Outcome, OutcomeLabel, outcome_column, outcome_of }
+import ./absences_screen { OutcomeLabel, outcome_column }
 import ./case_parts { case_link }
 import ./layout { Shell }
 import ./pair_parts { PairLabel, RiskBadge, pair_title }
@@ -12,7 +12,7 @@ import ./parts { BackLink, Heading, PersonLabel, PersonLink }
 
 view AbsenceScreen(id: Text) at "/absences/{id}" in Shell {
   live file = await Server.absences.file(id)
-  live name = @file.absent.name
+  live name = @file.absence.absent.name
 
   <main class="flow">
     <BackLink href="/absences">"Absences"</BackLink>
@@ -21,7 +21,9 @@ view AbsenceScreen(id: Text) at "/absences/{id}" in Shell {
       about="The stand-in inherits their own duties, and none that they cover for others."
     />
     <Handover file={@file}/>
-    if @file.stand_in is some(cover) and not cover.gains.is_empty() { <Gains cover={cover}/> }
+    if @file.absence.stand_in is some(cover) and not cover.gains.is_empty() {
+      <Gains cover={cover}/>
+    }
     <section>
       <h2>"Who else could stand in"</h2>
       <p class="muted">
@@ -40,12 +42,12 @@ view AbsenceScreen(id: Text) at "/absences/{id}" in Shell {
 view Handover(file: AbsenceFile) {
   <div class="handover">
     <div class="card stack">
-      <p><PersonLink person={file.absent}/>" hands over"</p>
+      <p><PersonLink person={file.absence.absent}/>" hands over"</p>
       <DutyChips names={file.handed_over}/>
     </div>
     <Icon name={icons.arrow_right}/>
     <div class="card stack">
-      if file.stand_in is some(cover) {
+      if file.absence.stand_in is some(cover) {
         <p>
           "to "
           <PersonLink person={cover.person}/> if cover.has_form {
@@ -93,29 +95,29 @@ view Gains(cover: Cover) {
   </section>
 }
 
-data CandidateRow { cover: Cover, outcome: Outcome }
+data CandidateRow { cover: Cover }
 
 CandidateRow is fields.Fields
 
 view Candidates(covers: List<Cover>) {
-  live rows = covers.map(cover => CandidateRow { cover, outcome: outcome_of(cover) })
+  live rows = covers.map(cover => CandidateRow { cover })
   live columns = [
     column("cover.person.name", "Person", also_shows: ["cover.person.job_title"]),
-    outcome_column("Outcome"),
+    outcome_column("cover.outcome"),
     column("gains", "Would hold both", cell_class: "wrap", has_data: false),
   ]
   live table = data_table.table(
     @rows,
     row => row.cover.person.id,
     @columns,
-    default_sort: "-outcome,cover.person.name",
+    default_sort: "-cover.outcome,cover.person.name",
   )
 
   <DataTable table={@table} label="Other stand-ins" empty="There's nobody else in the office.">
     view cell(row, field) {
       person = row.cover.person
       match field {
-        "outcome" => <OutcomeLabel outcome={row.outcome} cover={row.cover}/>
+        "cover.outcome" => <OutcomeLabel outcome={row.cover.outcome} cover={row.cover}/>
         "gains" => {
           for gain in row.cover.gains key gain.forbidden.pair.ids {
             <div>{pair_title(gain.forbidden.pair)}</div>

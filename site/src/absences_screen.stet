@@ -1,33 +1,32 @@
 // The auditors' list of what would happen if each person were away.
 import fields
 import extra/data_table { Column, DataTable, FilterOption, column }
-import ../../src/absences { Absence, Cover }
+import ../../src/absences { Absence, Cover, Outcome }
 import ./layout { Shell }
 import ./parts { Heading, PersonLabel }
 
-// The worst comes first.
-pub table Outcome | label: Str           | tone: Literal {
-  conflict        | "Conflict"           | "danger"
-  uncovered       | "Nobody covers"      | "warning"
-  unknown         | "Not known"          | "warning"
-  excepted        | "Under an exception" | "success"
-  clear           | "No new conflict"    | "success"
+table outcome_label(outcome: Outcome) -> Str {
+  :conflict  => "Conflict"
+  :uncovered => "Nobody covers"
+  :unknown   => "Not known"
+  :excepted  => "Under an exception"
+  :clear     => "No new conflict"
 }
 
-pub fn outcome_of(cover: Cover) -> Outcome {
-  if cover.gains.any(gain => gain.excepted_until is none) { return :conflict }
-  if not cover.has_form { return :unknown }
-  if cover.gains.is_empty() { :clear } else { :excepted }
+table outcome_tone(outcome: Outcome) -> Literal {
+  :conflict              => "danger"
+  :uncovered or :unknown => "warning"
+  :excepted or :clear    => "success"
 }
 
-pub fn outcome_column(label: Str) -> Column {
-  options = Outcome.all.map(it => FilterOption { value: it.name, label: it.label })
-  column("outcome", label, options: options[..])
+pub fn outcome_column(field: Str) -> Column {
+  options = Outcome.all.map(it => FilterOption { value: it.name, label: outcome_label(it) })
+  column(field, "Outcome", options: options[..])
 }
 
 pub view OutcomeLabel(outcome: Outcome, cover: read Cover?) {
   <span class="two-lines">
-    <span class="status {outcome.tone}">{outcome.label}</span>
+    <span class="status {outcome_tone(outcome)}">{outcome_label(outcome)}</span>
     if cover is some(known) and outcome is not :clear { <small>{explanation(known)}</small> }
   </span>
 }
@@ -42,18 +41,12 @@ fn explanation(cover: Cover) -> Text {
   cover.gains.size.with_noun("forbidden pair", "forbidden pairs")
 }
 
-data AbsenceRow { absence: Absence, stand_in: Text, outcome: Outcome }
+data AbsenceRow { absence: Absence, stand_in: Text }
 
 AbsenceRow is fields.Fields
 
 fn AbsenceRow.new(absence: Absence) -> AbsenceRow {
-  outcome: Outcome = match absence.stand_in {
-    _ if absence.duty_count == 0 => :clear
-    some(cover) => outcome_of(cover)
-    none => :uncovered
-  }
-
-  AbsenceRow { absence, stand_in: absence.stand_in?.person.name else "Nobody", outcome }
+  AbsenceRow { absence, stand_in: absence.stand_in?.person.name else "Nobody" }
 }
 
 view AbsencesScreen() at "/absences" in Shell {
@@ -62,14 +55,14 @@ view AbsencesScreen() at "/absences" in Shell {
   live columns = [
     column("absence.absent.name", "Who is away", also_shows: ["absence.absent.job_title"]),
     column("stand_in", "Stand-in"),
-    outcome_column("Outcome"),
+    outcome_column("absence.outcome"),
     column("absence.duty_count", "Duties to cover"),
   ]
   live table = data_table.table(
     @rows,
     row => row.absence.absent.id,
     @columns,
-    default_sort: "outcome,absence.absent.name",
+    default_sort: "absence.outcome,absence.absent.name",
   )
 
   <main class="flow">
@@ -88,7 +81,10 @@ view AbsencesScreen() at "/absences" in Shell {
           >
             <PersonLabel name={absent.name} detail={absent.job_title}/>
           </a>
-          "outcome" => <OutcomeLabel outcome={row.outcome} cover={row.absence.stand_in}/>
+          "absence.outcome" => <OutcomeLabel
+            outcome={row.absence.outcome}
+            cover={row.absence.stand_in}
+          />
           else => "{@table.cell_text(row, field)}"
         }
       }
