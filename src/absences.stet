@@ -41,16 +41,35 @@ spec fn Gain.is_true(self, db: State, person: Str, today: Date) -> Bool {
 spec fn Cover.is_true(self, db: State, absent: Str, today: Date) -> Bool {
   @person.is_true(db)
     and @has_form == db.has_answered(@person.id)
+    and @outcome.fits(@gains, db.is_up_to_date(absent) and db.is_up_to_date(@person.id))
     and (every pair: Pair {
       @gains.any(gain => gain.forbidden.pair.ids == pair) == db.would_gain(@person.id, pair, absent)
     })
     and every gain in @gains { gain.is_true(db, @person.id, today) }
 }
 
+spec fn Outcome.fits(self, gains: [Gain], are_both_up_to_date: Bool) -> Bool {
+  are_all_excepted = every gain in gains { gain.excepted_until is not none }
+  match self {
+    :conflict => not are_all_excepted
+    :uncovered => false
+    :unknown => are_all_excepted and not are_both_up_to_date
+    :excepted => are_all_excepted and are_both_up_to_date and not gains.is_empty()
+    :clear => are_both_up_to_date and gains.is_empty()
+  }
+}
+
+spec fn Outcome.looks_safe(self) -> Bool { self is :excepted | :clear }
+
 spec fn Absence.is_true(self, db: State, today: Date) -> Bool {
   @absent.is_true(db)
     and (@duty_count > 0) == (any duty: Text { db.performs(@absent.id, duty) })
     and is_stand_in(@stand_in, db, @absent.id, today)
+    and if @duty_count > 0 {
+      @outcome == (@stand_in?.outcome else Outcome.uncovered)
+    } else {
+      @outcome == if db.is_up_to_date(@absent.id) { Outcome.clear } else { Outcome.unknown }
+    }
 }
 
 spec fn AbsenceFile.is_true(self, db: State, today: Date) -> Bool {
@@ -92,6 +111,19 @@ export query list(staff: Staff, db: State, now: Now, zone: ServerZone) -> List<A
     every absence in result { absence.is_true(db, zone.to_local(now).date) }
   }
 
+  // An absence never looks safe on the strength of a form that's missing or out of date.
+  claim if succeeds {
+    every it in result {
+      if it.outcome.looks_safe() {
+        db.is_up_to_date(it.absent.id) and every duty: Text, person: Text {
+          if db.performs(it.absent.id, duty) and db.stands_in(person, it.absent.id) {
+            db.is_up_to_date(person)
+          }
+        }
+      }
+    }
+  }
+
   (office, today) = (access.office(db, staff), zone.to_local(now).date)
   office.posts.keys().map(id => absence_of(db, office, id, today))
 }
@@ -100,6 +132,13 @@ export query file(staff: Staff, db: State, now: Now, zone: ServerZone, id: Text)
   claim if roles.is_auditor(staff.role) { succeeds == db.has_answered(id) }
   claim if succeeds {
     result.absence.absent.id == id and result.is_true(db, zone.to_local(now).date)
+  }
+
+  // Nor does anyone who could stand in.
+  claim if succeeds {
+    every it in result.others {
+      if it.outcome.looks_safe() { db.is_up_to_date(id) and db.is_up_to_date(it.person.id) }
+    }
   }
 
   (office, today) = (access.office(db, staff), zone.to_local(now).date)

@@ -24,6 +24,12 @@ pub spec fn State.has_answered(self, person: Str) -> Bool {
   @works_here(person) and @forms.row(person) is not none
 }
 
+// Whether they've sent their form since the last new question or round. It makes no difference
+// whether their stand-in has left.
+pub spec fn State.is_up_to_date(self, person: Str) -> Bool {
+  @works_here(person) and @latest_form(person) is some(form) and form.edition >= @edition
+}
+
 // A form counts even if it's out of date, but a retired duty doesn't.
 pub spec fn State.form_lists(self, form: Form, duty: Str) -> Bool {
   @duties.row(duty)?.is_retired == false and any tick in form.ticks { tick.duty_id == duty }
