@@ -17,7 +17,6 @@ The brief leaves these open. Each has the answer that the app gives today.
 - **Is there a longest exception?** No. The brief gives none.
 - **Can someone have different stand-ins for different duties?** No. Each person names one stand-in, or nobody, and the stand-in inherits all of their own duties.
 - **How often can someone send their form?** 50 times in 24 hours. The brief gives no limit, but every form is kept, so one account could otherwise fill the server.
-- **Is a colleague whose form is out of date a safe stand-in?** Their last answers count, so the Absences screens can say "No new conflict" though they were never asked about a new duty. They could say "Not known" instead.
 - **Who audits the auditors?** Each other. Auditors have forms too, and none can decide on an exception for themselves.
 - **May employees see the forbidden pairs, or who has named them?** No. The first would tempt them to leave a duty out, and the second is part of someone else's form.
 
@@ -40,6 +39,7 @@ The brief leaves these open. Each has the answer that the app gives today.
 - If one colleague's absence would leave me holding both, the auditor sees a case that names that colleague.
 - There are no other cases. In particular, a stand-in inherits only the absent person's own duties, and never those that the absent person covers for others.
 - Only an auditor can change the duties or the pairs.
+- An absence never looks safe on the strength of a form that's missing or out of date.
 
 ### Exceptions
 - An exception applies to one person and one pair, until its end date. It doesn't pass to that person's stand-in.
@@ -61,4 +61,5 @@ The brief leaves these open. Each has the answer that the app gives today.
 - A downloaded spreadsheet has the rows that match the table's search and filters.
 - Rewording a duty keeps its pairs and exceptions, so an auditor who means different work should add a new duty. The register shows the names that the duties had when each exception was recorded.
 - The register points out an exception from 14 days before its last day.
-- For an absence, a colleague who hasn't sent a form is never shown as a safe stand-in, since their own duties aren't known.
+- An absence or a possible stand-in is "Not known", in place of "No new conflict" or "Under an exception", if the absent person's form or the stand-in's is missing or out of date, and the screen says whose. A form isn't out of date just because its own stand-in has left.
+- In the list of absences, someone whose up-to-date form ticks nothing is "No new conflict", whoever stands in.

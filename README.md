@@ -20,6 +20,7 @@ These run from the saved rows to the reply of each query. src/meaning.stet says 
 - **Every conflict is a case, and nothing else is.** An auditor gets one case for each person and forbidden pair that the saved forms put together, every day or during one absence. It has the right names, and exactly the absences that bring it about. A stand-in inherits only the absent person's own duties.
 - **A case is marked as excepted just when that person has an exception for that pair,** through its last day, that hasn't been withdrawn or replaced.
 - **Each absence shows the pairs that its stand-in would gain,** marked with the stand-in's own exceptions, and the same for everyone else who could stand in. The lists of duties on that screen are only tested.
+- **An absence or a possible stand-in looks safe only if both people's forms are up to date,** and every pair that the stand-in would gain is excepted. An absence with no duties to hand over needs only the absent person's form. The reply says whose form is missing or out of date.
 - **A form's history comes in order, at most 25 versions at a time,** each with the time, ticks, stand-in and note that were sent.
 - **The register lists every exception.** The function that describes one says that it's in force just when it is. Its other columns are only tested.
 
@@ -59,7 +60,7 @@ An exception doesn't end before it's recorded. It's recorded, withdrawn or repla
 - Which names read the same, and that a duty is refused such a name.
 - Who may invite, rename, disable and give roles, and that a disabled account counts as having left.
 - That renaming someone, changing a role, rewording a duty or a pair, or starting a new round ends no case and no exception.
-- Whether a form is shown as out of date.
+- Whether a form is shown as out of date to its owner, and under Forms.
 - The rows and figures on each screen, and the spreadsheets, against answers worked out by hand.
 - Out-of-date screens, two people acting at once, lost replies, crashes, and midnight in three time zones.
 - The built server's cases for a random office of 200 people, against a separate model in test/large_office.py.

@@ -15,10 +15,19 @@ pub data Gain { forbidden: ListedPair, excepted_until: Date? }
 // The worst comes first.
 pub type Outcome = conflict | uncovered | unknown | excepted | clear
 
-// What would happen if this person stood in. Without a form, their own duties aren't known.
-pub data Cover { person: Named, has_form: Bool, gains: List<Gain>, outcome: Outcome }
+// Someone's duties are only known from a form that's up to date.
+pub type Freshness = missing | out_of_date | up_to_date
 
-pub data Absence { absent: Named, duty_count: Int, stand_in: Cover?, outcome: Outcome }
+// What would happen if this person stood in.
+pub data Cover { person: Named, form: Freshness, gains: List<Gain>, outcome: Outcome }
+
+pub data Absence {
+  absent: Named,
+  form: Freshness,
+  duty_count: Int,
+  stand_in: Cover?,
+  outcome: Outcome,
+}
 
 // `handed_over` and `stand_in_duties` are duties' names.
 pub data AbsenceFile {
@@ -37,10 +46,15 @@ spec fn Gain.is_true(self, db: State, person: Str, today: Date) -> Bool {
   }
 }
 
+spec fn Freshness.is_true(self, db: State, person: Str) -> Bool {
+  (self is not :missing) == db.has_answered(person)
+    and (self is :up_to_date) == db.is_up_to_date(person)
+}
+
 // Whether this has each pair that they would gain and no other, with their own exception for it.
 spec fn Cover.is_true(self, db: State, absent: Str, today: Date) -> Bool {
   @person.is_true(db)
-    and @has_form == db.has_answered(@person.id)
+    and @form.is_true(db, @person.id)
     and @outcome.fits(@gains, db.is_up_to_date(absent) and db.is_up_to_date(@person.id))
     and (every pair: Pair {
       @gains.any(gain => gain.forbidden.pair.ids == pair) == db.would_gain(@person.id, pair, absent)
@@ -63,6 +77,7 @@ spec fn Outcome.looks_safe(self) -> Bool { self is :excepted | :clear }
 
 spec fn Absence.is_true(self, db: State, today: Date) -> Bool {
   @absent.is_true(db)
+    and @form.is_true(db, @absent.id)
     and (@duty_count > 0) == (any duty: Text { db.performs(@absent.id, duty) })
     and is_stand_in(@stand_in, db, @absent.id, today)
     and if @duty_count > 0 {
@@ -158,8 +173,14 @@ fn absence_of(db: State, office: Office, id: Str, today: Date) -> Absence {
   claim succeeds and result.absent.id == id and result.is_true(db, today)
 
   (duty_count, stand_in) = (office.duties_of(id).size, named_cover(db, office, id, today))
-  outcome: Outcome = if duty_count > 0 { stand_in?.outcome else :uncovered } else { :clear }
-  Absence { absent: named(db, id), duty_count, stand_in, outcome }
+  form = freshness(office, id)
+  outcome: Outcome = if duty_count > 0 {
+    stand_in?.outcome else :uncovered
+  } else {
+    outcome_of([], form is :up_to_date)
+  }
+
+  Absence { absent: named(db, id), form, duty_count, stand_in, outcome }
 }
 
 fn named_cover(db: State, office: Office, absent: Str, today: Date) -> Cover? {
@@ -185,8 +206,14 @@ fn cover(db: State, office: Office, stand_in: Str, absent: Str, today: Date) -> 
   claim succeeds and result.person.id == stand_in and result.is_true(db, absent, today)
 
   gains = office.pairs_gained(stand_in, absent).map(pair => gain_of(db, stand_in, pair, today))
-  has_form = office.posts.has(stand_in)
-  Cover { person: named(db, stand_in), has_form, outcome: outcome_of(gains, has_form), gains }
+  form = freshness(office, stand_in)
+  is_known = form is :up_to_date and freshness(office, absent) is :up_to_date
+  Cover { person: named(db, stand_in), form, outcome: outcome_of(gains, is_known), gains }
+}
+
+fn freshness(office: Office, person: Str) -> Freshness {
+  post = office.posts.get(person) else return :missing
+  if post.is_out_of_date { :out_of_date } else { :up_to_date }
 }
 
 fn outcome_of(gains: [Gain], is_known: Bool) -> Outcome {

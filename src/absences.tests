@@ -2,10 +2,11 @@ import test_tabs { css }
 import server/scenarios
 import ./account { signed_in }
 import ./duties { add_duty }
-import ./exceptions { allow, march }
+import ./exceptions { allow, case_of, march }
 import ./main { play }
-import ./office { hired, rows, sample_office }
+import ./office { hired, refund_office, rows, sample_office }
 import ./pairs { forbid_pair }
+import ./forms
 
 test "each absence shows its outcome, counting only the stand-in's exceptions"
     with scenarios, test_tabs {
@@ -112,5 +113,71 @@ test "a stand-in who was never asked about a duty isn't shown as safe" with scen
     expect rows(tab).has("Ann Bo No new conflict 1")
     tab.click("If Ann is away")
     expect rows(tab)[0] == "Cy Not known Cy's form is out of date"
+  })
+}
+
+test "a conflict outlasts a new round, but an exception only reassures once both have answered"
+    with scenarios, test_tabs {
+  play(() => {
+    (ida, ann, bo) = (refund_office(), hired("Ann"), hired("Bo"))
+    ann.answers(["Prepare refunds"], stand_in: bo)
+    bo.answers(["Approve refunds"])
+    ida.send(Server.forms.ask_again())
+    tab = ida.open_tab("/absences")
+    expect rows(tab)
+      == ["Ann Bo Conflict 1 forbidden pair with no exception 1", "Bo Nobody Nobody covers 1"]
+
+    allow(ida, bo, march(9))
+    expect case_of(ida, bo).excepted_until == march(9)
+    tab.reload()
+    expect rows(tab).has("Ann Bo Not known Ann's form is out of date Bo's form is out of date 1")
+    tab.click("If Ann is away")
+    expect tab.texts(css(".alert"))
+      == ["Not known: Ann's form is out of date and Bo's form is out of date."]
+
+    bo.answers(["Approve refunds"])
+    tab.visit("/absences")
+    expect rows(tab).has("Ann Bo Not known Ann's form is out of date 1")
+    ann.answers(["Prepare refunds"], stand_in: bo)
+    tab.reload()
+    expect rows(tab).has("Ann Bo Under an exception 1 forbidden pair 1")
+  })
+}
+
+test "a form isn't out of date because its stand-in has left, but a new round still makes it so"
+    with scenarios, test_tabs {
+  play(() => {
+    (ida, ann, bo, cy, di) = (refund_office(), hired("Ann"), hired("Bo"), hired("Cy"), hired("Di"))
+    ann.answers(["Prepare refunds"], stand_in: bo)
+    bo.answers([], stand_in: cy)
+    di.answers([])
+    ida.send(Server.people.set_disabled(cy.id, true))
+    tab = ida.open_tab("/absences")
+    expect rows(tab)
+      == ["Ann Bo No new conflict 1", "Bo Nobody No new conflict 0", "Di Nobody No new conflict 0"]
+
+    ida.send(Server.forms.ask_again())
+    tab.reload()
+    expect rows(tab) == [
+      "Ann Bo Not known Ann's form is out of date Bo's form is out of date 1",
+      "Bo Nobody Not known Bo's form is out of date 0",
+      "Di Nobody Not known Di's form is out of date 0",
+    ]
+  })
+}
+
+test "an up-to-date form that ticks nothing is safe in the list, whoever stands in"
+    with scenarios, test_tabs {
+  play(() => {
+    (ida, ann, bo, cy) = (refund_office(), hired("Ann"), hired("Bo"), hired("Cy"))
+    bo.answers([])
+    ida.send(Server.forms.ask_again())
+    ann.answers([], stand_in: bo)
+    cy.answers([], stand_in: hired("Di"))
+    tab = ida.open_tab("/absences")
+    expect rows(tab)[1..] == ["Ann Bo No new conflict 0", "Cy Di No new conflict 0"]
+
+    tab.click("If Bo is away")
+    expect rows(tab)[0] == "Ann Not known Bo's form is out of date"
   })
 }

@@ -49,6 +49,7 @@ pub fn office(db: State, staff: Staff) -> Office {
     invariant every i in 0..done { db.has_answered(present[i].0) == posts.has(present[i].0) }
     invariant every person, post in posts {
       db.has_answered(person)
+        and post.is_out_of_date != db.is_up_to_date(person)
         and (every duty: Text { post.duties.has(duty) == db.performs(person, duty) })
         and (every other: Text { (post.stand_in == other) == db.stands_in(other, person) })
     }

@@ -14,7 +14,7 @@ pub fn Pair.of(one: Str, other: Str) -> Pair? {
 pub fn Pair.key(self) -> (Text, Text) { (@first, @second) }
 
 // What one person's form says.
-pub data Post { duties: List<Text>, stand_in: Text? = none }
+pub data Post { duties: List<Text>, stand_in: Text? = none, is_out_of_date: Bool = false }
 
 // Someone who hasn't sent a form has no post, but can still be another's stand-in.
 pub data Office { posts: Map<Text, Post>, forbidden: List<Pair> }

@@ -54,6 +54,9 @@ pub spec fn State.forbids(self, pair: Pair) -> Bool {
 // Whether the search would be given just what the rows say.
 pub spec fn State.is_described_by(self, office: Office) -> Bool {
   (every person: Text { office.posts.has(person) == @has_answered(person) })
+    and (every person: Text {
+      (office.posts.get(person)?.is_out_of_date == false) == @is_up_to_date(person)
+    })
     and (every person: Text, duty: Text {
       office.performs(person, duty) == @performs(person, duty)
     })

@@ -2,7 +2,9 @@
 import test_tabs { BrowserTab, css }
 import server/scenarios { TestClient }
 import ./account { signed_in }
+import ./duties { add_duty }
 import ./my_form
+import ./pairs { forbid_pair }
 import ./people { invited }
 import ./standard_list
 
@@ -40,6 +42,13 @@ pub fn sample_office() -> Staff {
   office.ed.answers(["Change taxpayer bank details"], stand_in: office.ann)
   office.gus.answers(["Prepare refunds", "Assess tax"], stand_in: office.bo)
   office
+}
+
+// Lists two duties and forbids them together. Returns the lead auditor.
+pub fn refund_office() -> TestClient {
+  ida = signed_in("admin")
+  _ = forbid_pair(ida, add_duty(ida, "Prepare refunds"), add_duty(ida, "Approve refunds"))
+  ida
 }
 
 pub fn hired(name: Str, job_title: Str = "") -> Worker {

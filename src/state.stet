@@ -132,10 +132,12 @@ pub fn State.stored_form(self, person_id: Str, age: Size) -> Private<Form>? {
 pub fn State.post_of(self, form: Form) -> Post {
   claim every duty: Text { result.duties.has(duty) == @form_lists(form, duty) }
   claim every person: Text { (result.stand_in == person) == @form_names(form, person) }
+  claim result.is_out_of_date == (form.edition < @edition)
 
   Post {
     duties: form.ticks.map(tick => tick.duty_id).filter(id => @is_asked(id)),
     stand_in: if form.stand_in is some(id) and @is_present(id) { id } else { none },
+    is_out_of_date: form.edition < @edition,
   }
 }
 

@@ -3,8 +3,8 @@ import fields
 import icons { Icon }
 import locale
 import extra/data_table { DataTable, column }
-import ../../src/absences { AbsenceFile, Cover }
-import ./absences_screen { OutcomeLabel, outcome_column }
+import ../../src/absences { Absence, AbsenceFile, Cover }
+import ./absences_screen { OutcomeLabel, explanation, outcome_column }
 import ./case_parts { case_link }
 import ./layout { Shell }
 import ./pair_parts { PairLabel, RiskBadge, pair_title }
@@ -20,6 +20,10 @@ view AbsenceScreen(id: Text) at "/absences/{id}" in Shell {
       title="If {@name} is away"
       about="The stand-in inherits their own duties, and none that they cover for others."
     />
+    if @file.absence.outcome is :unknown {
+      reasons = explanation(:unknown, @file.absence, @file.absence.stand_in)
+      <p class="alert warning">"Not known: {locale.list(reasons)}."</p>
+    }
     <Handover file={@file}/>
     if @file.absence.stand_in is some(cover) and not cover.gains.is_empty() {
       <Gains cover={cover}/>
@@ -34,7 +38,7 @@ view AbsenceScreen(id: Text) at "/absences/{id}" in Shell {
           "{@name} holds a forbidden pair every day, so any stand-in would hold it too."
         </p>
       }
-      <Candidates covers={@file.others}/>
+      <Candidates absence={@file.absence} covers={@file.others}/>
     </section>
   </main>
 }
@@ -50,13 +54,13 @@ view Handover(file: AbsenceFile) {
       if file.absence.stand_in is some(cover) {
         <p>
           "to "
-          <PersonLink person={cover.person}/> if cover.has_form {
+          <PersonLink person={cover.person}/> if cover.form is not :missing {
             ", who already performs"
           } else {
             ", who hasn't sent a form"
           }
         </p>
-        if cover.has_form { <DutyChips names={file.stand_in_duties}/> }
+        if cover.form is not :missing { <DutyChips names={file.stand_in_duties}/> }
       } else {
         <p>"to nobody, since they have no stand-in"</p>
       }
@@ -99,7 +103,7 @@ data CandidateRow { cover: Cover }
 
 CandidateRow is fields.Fields
 
-view Candidates(covers: List<Cover>) {
+view Candidates(absence: Absence, covers: List<Cover>) {
   live rows = covers.map(cover => CandidateRow { cover })
   live columns = [
     column("cover.person.name", "Person", also_shows: ["cover.person.job_title"]),
@@ -117,7 +121,11 @@ view Candidates(covers: List<Cover>) {
     view cell(row, field) {
       person = row.cover.person
       match field {
-        "cover.outcome" => <OutcomeLabel outcome={row.cover.outcome} cover={row.cover}/>
+        "cover.outcome" => <OutcomeLabel
+          outcome={row.cover.outcome}
+          absence={absence}
+          cover={row.cover}
+        />
         "gains" => {
           for gain in row.cover.gains key gain.forbidden.pair.ids {
             <div>{pair_title(gain.forbidden.pair)}</div>

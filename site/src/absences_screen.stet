@@ -1,7 +1,8 @@
 // The auditors' list of what would happen if each person were away.
 import fields
 import extra/data_table { Column, DataTable, FilterOption, column }
-import ../../src/absences { Absence, Cover, Outcome }
+import ../../src/absences { Absence, Cover, Freshness, Outcome }
+import ../../src/people { Named }
 import ./layout { Shell }
 import ./parts { Heading, PersonLabel }
 
@@ -24,21 +25,33 @@ pub fn outcome_column(field: Str) -> Column {
   column(field, "Outcome", options: options[..])
 }
 
-pub view OutcomeLabel(outcome: Outcome, cover: read Cover?) {
+// `cover` is the absence's own stand-in, or someone else who could be.
+pub view OutcomeLabel(outcome: Outcome, absence: Absence, cover: read Cover?) {
   <span class="two-lines">
     <span class="status {outcome_tone(outcome)}">{outcome_label(outcome)}</span>
-    if cover is some(known) and outcome is not :clear { <small>{explanation(known)}</small> }
+    for i, line in explanation(outcome, absence, cover) key i { <small>{line}</small> }
   </span>
 }
 
-fn explanation(cover: Cover) -> Text {
-  open = cover.gains.count(gain => gain.excepted_until is none)
-  if open > 0 {
-    return "{open.with_noun("forbidden pair", "forbidden pairs")} with no exception"
+pub fn explanation(outcome: Outcome, absence: Absence, cover: read Cover?) -> List<Text> {
+  gains = cover?.gains else []
+  match outcome {
+    :conflict => ["{pair_count(gains.count(it => it.excepted_until is none))} with no exception"]
+    :excepted => [pair_count(gains.size)]
+    :unknown =>
+      doubts(absence.absent, absence.form) + (cover.map(it => doubts(it.person, it.form)) else [])
+    :uncovered | :clear => []
   }
+}
 
-  if not cover.has_form { return "{cover.person.name} hasn't sent a form" }
-  cover.gains.size.with_noun("forbidden pair", "forbidden pairs")
+fn pair_count(count: Int) -> Text { count.with_noun("forbidden pair", "forbidden pairs") }
+
+fn doubts(person: Named, form: Freshness) -> List<Text> {
+  match form {
+    :missing => ["{person.name} hasn't sent a form"]
+    :out_of_date => ["{person.name}'s form is out of date"]
+    :up_to_date => []
+  }
 }
 
 data AbsenceRow { absence: Absence, stand_in: Text }
@@ -83,6 +96,7 @@ view AbsencesScreen() at "/absences" in Shell {
           </a>
           "absence.outcome" => <OutcomeLabel
             outcome={row.absence.outcome}
+            absence={row.absence}
             cover={row.absence.stand_in}
           />
           else => "{@table.cell_text(row, field)}"
