@@ -4,6 +4,7 @@ import ./account { address, mailed_code, signed_in }
 import ./forms
 import ./main { play }
 import ./my_form { answer }
+import ./office { hired }
 import ./people
 import ./reset
 import ./roles { Role }
@@ -206,5 +207,23 @@ test "a lead auditor whom the settings add later gets a name that's free" with s
     start(["ADMIN_EMAIL=ida@example.com"])
     names = signed_in("ida").send(Server.people.list()).map(it => it.profile.name)
     expect names == ["Lead auditor", "LEAD auditor 2", "Lead auditor 3"]
+  })
+}
+
+test "a newcomer can't take the name of a leaver who sent a form" with scenarios, test_tabs {
+  play(() => {
+    ((al, _), ann) = (invited("Al", :auditor), hired("Ann"))
+    ann.answers([])
+    al.send(Server.people.set_disabled(ann.id, true))
+    tab = al.open_tab("/people")
+    tab.click("Invite someone")
+    tab.type("Full name", "ann")
+    tab.type("Their email", "al.at.home@example.com")
+    tab.click("Invite")
+    expect al.send(Server.people.list()).size == 3
+    expect tab.screen().contains("has sent a form has that name, and keeps it after they leave")
+
+    al.send(Server.people.set_disabled(ann.id, false))
+    expect signed_in("ann").send(Server.account.me()).name == "Ann"
   })
 }
