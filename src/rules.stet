@@ -22,6 +22,12 @@ pub State is saved_state.Stored {
       tx.keeps_rule("no two people in the office share a name", names_differ(before, after))
     proved require kept_names
 
+    kept_taken = tx.keeps_rule(
+      "nobody is given the name of someone who has sent a form",
+      names_stay_taken(before, after),
+    )
+    proved require kept_taken
+
     kept_lists = tx.keeps_rule(
       "only an auditor can change the duties or the pairs, and no duty is removed",
       lists_by_auditor(before, after, tx),
@@ -112,6 +118,18 @@ fn names_differ(before: State, after: State) -> Bool {
     name = names.key(person.profile.name)
     person.has_left or after.present_people()
       .all(((other_id, other)) => { other_id == id or names.key(other.profile.name) != name })
+  })
+}
+
+// People who already share a name can keep it.
+fn names_stay_taken(before: State, after: State) -> Bool {
+  after.people.all_changes(before.people, (id, old_person, new_person) => {
+    person = new_person else return true
+    name = names.key(person.profile.name)
+    if old_person is some(it) and names.key(it.profile.name) == name { return true }
+    after.people.all().to_list().all(((other_id, other)) => {
+      other_id == id or not after.forms.has(other_id) or names.key(other.profile.name) != name
+    })
   })
 }
 

@@ -88,6 +88,20 @@ test "no two people in the office share a name" {
     is none
 }
 
+test "nobody is given the name of someone who has sent a form" {
+  rule = "nobody is given the name of someone who has sent a form"
+  ann = Person { profile: Profile { name: "ANN" }, has_left: true }
+  expect broken_by("ida", auditor, db => db.people.put("ann", ann)) is none
+
+  (id, has_left) = (each("bo", "lou", "new"), each(true, false))
+  taking_it = broken_by("ida", auditor, db => {
+    db.people.put("ann", ann)
+    db.people.put(id, Person { ..ann, has_left })
+  })
+
+  expect taking_it == rule
+}
+
 fn ask(edit db: State, id: Str, question: Duty) {
   db.edition += 1
   db.duties.put(id, question)
