@@ -6,7 +6,6 @@
 Each lets an auditor get round a rule below, and no claim or test forbids it.
 
 - **May an auditor end their own case?** Today any auditor can, by removing its pair, or by marking as having left the employee whose absence causes it. No screen shows who did so, and the server's log doesn't say which pair it was. Instead, that could need another auditor, and removed pairs could be kept in the register. An office with one auditor then couldn't take back a pair that they hold.
-- **May an auditor reuse the name of someone who has left?** Today any auditor can mark Ann as having left, invite a new "Ann" at an address of their own, and send a form that takes the place of hers in the lists. Her own is unchanged, and People shows both accounts. Instead, invitations and departures could need a lead auditor, or a second auditor.
 - **May renaming change what a form or an exception appears to say?** Today it can. A tick, a pair and an exception all follow a duty that's reworded into different work, even for the auditor whom the exception covers. A stand-in and an exception follow a person who's renamed, and their old name isn't kept. Instead, rewording could end a duty's exceptions, and old names could be shown. Correcting a typo would then do so too.
 
 ### Others
@@ -49,6 +48,7 @@ The brief leaves these open. Each has the answer that the app gives today.
 
 ## Other rules
 - Two people in the office can't have the same name, since stand-ins are picked by name. The first lead auditor is called "Lead auditor" until they change that under People. One whom the settings add later gets a number after it, if that name is taken.
+- Once someone has sent a form, their name stays taken after they leave. It's refused in an invitation, and in renaming anyone, even another leaver. People who already share a name keep it.
 - Names that differ only in case, in runs of spaces or in invisible characters count as the same. Letters of different alphabets that look alike don't.
 - An address can be invited only once. Until its owner accepts, an auditor can send a new link, which changes nothing else, or withdraw the invitation.
 - Two duties can't have the same name. A duty is retired and never deleted, and only once it's in no forbidden pair, so that retiring it can't hide a case.

@@ -34,7 +34,7 @@ These hold for every change, including those that are added later.
 - **Only its owner can change a form,** and nobody can delete one. It carries the time and the edition at which it was sent, and any stand-in is someone else in the office.
 - **A form's history has each version that was replaced, unchanged, and no others.** Nobody sends more than 50 forms in 24 hours.
 - **Only an auditor can change the duties or the pairs.** A pair is two duties that are on the form. A new, restored or reworded duty starts a new edition, and the edition never goes back.
-- **Only an auditor can change the list of people,** though a new account may add itself, as the first lead does. Nobody is removed, and no change gives two people in the office the same name.
+- **Only an auditor can change the list of people,** though a new account may add itself, as the first lead does. Nobody is removed, and no change gives two people in the office the same name, or gives anyone a name that someone who has sent a form has, even if they've left.
 - **Only an auditor can record or withdraw an exception,** in their own name and never for themselves. Its terms are never rewritten, and it's never deleted.
 
 These hold for today's mutations.
@@ -67,7 +67,7 @@ An exception doesn't end before it's recorded. It's recorded, withdrawn or repla
 
 ## What it can't do
 
-It knows only what people say about themselves. It also trusts its auditors: one can remove a pair or mark someone as having left, which ends their cases, and only the server's log shows who did it. The log doesn't say which pair was removed. Lead auditors can demote or disable each other, and any auditor could invite a second account of their own, under the name of someone whom they've marked as having left. NOTES.md puts these to the owner.
+It knows only what people say about themselves. It also trusts its auditors: one can remove a pair or mark someone as having left, which ends their cases, and only the server's log shows who did it. The log doesn't say which pair was removed. Lead auditors can demote or disable each other, and any auditor could invite a second account of their own. NOTES.md puts these to the owner.
 
 It's sized for an office, and not a whole agency. If someone ticks all of 60 duties, with 150 pairs, the screen for their absence loads 9 MB among 200 people, and is refused as too large among 4,000.
 

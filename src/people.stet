@@ -32,7 +32,7 @@ pub fn add_first_lead() {
 // An earlier lead may never have changed theirs.
 fn name_for_lead(db: State, id: Str) -> Text {
   var name = "Lead auditor", number = 1
-  while is_name_taken(db, id, name) {
+  while is_name_taken(db, id, name) or is_name_on_a_form(db, id, name) {
     number += 1
     name = "Lead auditor {number}"
   }
@@ -184,10 +184,19 @@ export mutation set_disabled(
   save_person(edit db, id, Person { ..db.person(id), has_left: is_disabled })
 }
 
-// People pick their stand-in by name, so no two in the office may share one.
+// People pick their stand-in by name, so no two in the office may share one. Nor may anyone take a
+// name that a form was sent under, since their own form could then pass for that one.
 fn save_person(edit db: State, id: Str, person: Person) {
-  if not person.has_left and is_name_taken(db, id, person.profile.name) {
+  name = person.profile.name
+  if not person.has_left and is_name_taken(db, id, name) {
     fail calls.invalid("Someone else has that name. Add an initial to tell them apart.")
+  }
+
+  has_it_already = db.people.get(id) is some(it) and names.key(it.profile.name) == names.key(name)
+  if not has_it_already and is_name_on_a_form(db, id, name) {
+    fail calls.invalid(
+      "Someone who has sent a form has that name, and keeps it after they leave. Add an initial to tell them apart."
+    )
   }
 
   db.people.put(id, person)
@@ -206,5 +215,19 @@ fn is_name_taken(db: State, id: Str, name: Str) -> Bool {
   key = names.key(name)
   db.people.all().to_list().any(((other_id, other)) => {
     other_id != id and not other.has_left and names.key(other.profile.name) == key
+  })
+}
+
+fn is_name_on_a_form(db: State, id: Str, name: Str) -> Bool {
+  claim result == any other_id: Text {
+    other_id != id
+      and db.people.row(other_id) is some(other)
+      and db.forms.row(other_id) is not none
+      and names.key(other.profile.name) == names.key(name)
+  }
+
+  key = names.key(name)
+  db.people.all().to_list().any(((other_id, other)) => {
+    other_id != id and db.forms.has(other_id) and names.key(other.profile.name) == key
   })
 }

@@ -1,4 +1,5 @@
 import test_tabs { css }
+import server/private_rows { Private }
 import server/scenarios { TestClient, anonymous, checkpoint, start, wait }
 import ./account { address, mailed_code, signed_in }
 import ./forms
@@ -8,6 +9,7 @@ import ./office { hired }
 import ./people
 import ./reset
 import ./roles { Role }
+import ./state { Form }
 
 // Returns someone whom the lead auditor has invited, and their account's id.
 pub fn invited(name: Str, role: Role = :employee, job_title: Str = "") -> (TestClient, Text) {
@@ -226,4 +228,42 @@ test "a newcomer can't take the name of a leaver who sent a form" with scenarios
     al.send(Server.people.set_disabled(ann.id, false))
     expect signed_in("ann").send(Server.account.me()).name == "Ann"
   })
+}
+
+test "nobody can be renamed after a leaver who sent a form, even while they're away themselves"
+    with scenarios {
+  (is_away, name) = (each(false, true), each("Ann", " A\u{ad}NN"))
+  play(() => {
+    (ida, ann, bo) = (signed_in("admin"), hired("Ann"), hired("Bo"))
+    ann.answers([])
+    ida.send(Server.people.set_disabled(ann.id, true))
+    ida.send(Server.people.set_disabled(bo.id, is_away))
+    expect ida.send(
+      Server.people.rename(bo.id, Edit.of(Profile { name: "Bo" }, Profile { name }))
+    ) fails e and e.message.contains("keeps it after they leave")
+  })
+}
+
+test "a leaver who never sent a form frees their name" with scenarios {
+  play(() => {
+    ida = signed_in("admin")
+    ida.send(Server.people.set_disabled(hired("Ann").id, true))
+    ida.send(Server.people.invite(Profile { name: "Ann" }, "other.ann@example.com", :employee))
+  })
+}
+
+// An earlier release could save two such people.
+test "someone who already shares a leaver's name can change their job, leave and come back" {
+  var db = State {}
+  form = Form { ticks: [], stand_in: none, note: "", edition: 0, sent_at: Moment.epoch() }
+  for id in ["first", "second"] {
+    db.people.put(id, Person { profile: Profile { name: "Ann" }, has_left: id == "first" })
+    db.forms.put(id, Private(id, form))
+  }
+
+  for has_left in [false, true, false] {
+    promoted = Person { profile: Profile { name: "Ann", job_title: "Supervisor" }, has_left }
+    save_person(edit db, "second", promoted)
+    expect db.person("second") == promoted
+  }
 }
