@@ -1,7 +1,9 @@
 import test_tabs { css }
 import server/scenarios { TestClient, anonymous }
 import ./account { signed_in }
+import ./exceptions { allow, case_of, march }
 import ./main { play }
+import ./office { hired, refund_office }
 import ./pairs { forbid_pair }
 import ./people { employee }
 import ./state { Profile }
@@ -106,5 +108,22 @@ test "a duty in a pair can't be retired, and a retired one can't be paired" with
     ida.send(Server.duties.retire(Seen.of(all[2])))
     expect forbid_pair(ida, ids[0], ids[2]) fails e and e.kind is :invalid
     expect add_duty(ida, "File") fails e and e.message.contains("you can restore it")
+  })
+}
+
+test "an auditor can't reword their own exception into other work" with scenarios, test_tabs {
+  play(() => {
+    (ida, al) = (refund_office(), hired("Al", role: :auditor))
+    al.answers(["Prepare refunds", "Approve refunds"])
+    allow(ida, al, march(9))
+    tab = al.client.open_tab("/duties")
+    tab.click("Actions for Approve refunds")
+    tab.click("Reword")
+    tab.type("Name", "Approve write-offs")
+    tab.click("Save")
+    expect case_of(ida, al).forbidden.pair.second == "Approve refunds"
+    expect tab.is_visible(
+      "You have an exception that involves this duty, so another auditor has to reword it."
+    )
   })
 }

@@ -6,6 +6,7 @@ import ./duties { add_duty }
 import ./my_form
 import ./pairs { forbid_pair }
 import ./people { invited }
+import ./roles { Role }
 import ./standard_list
 
 pub data Worker { client: TestClient, id: Text }
@@ -51,8 +52,8 @@ pub fn refund_office() -> TestClient {
   ida
 }
 
-pub fn hired(name: Str, job_title: Str = "") -> Worker {
-  (client, id) = invited(name, job_title: job_title)
+pub fn hired(name: Str, job_title: Str = "", role: Role = :employee) -> Worker {
+  (client, id) = invited(name, role, job_title)
   Worker { client, id }
 }
 
