@@ -1,6 +1,6 @@
 // The office's duties, which the auditors list.
 import calls { Edit, Seen }
-import server/backend { Staff, Tx }
+import server/backend { ServerZone, Staff, Tx }
 import ./names
 import ./state { Duty, State, Wording }
 
@@ -22,7 +22,22 @@ export mutation add(_: Staff, edit db: State, edit tx: Tx, wording: Wording) -> 
   id
 }
 
-export mutation reword(_: Staff, edit db: State, id: Text, change: Edit<Wording>) -> Wording {
+export mutation reword(
+  _: Staff,
+  edit db: State,
+  edit tx: Tx,
+  zone: ServerZone,
+  id: Text,
+  change: Edit<Wording>,
+) -> Wording {
+  // An auditor can't change what any of their own exceptions is for.
+  claim every duty_id: Text {
+    if (old db).is_excepted_for_duty(old tx.user_id, duty_id, zone.to_local(old tx.now).date) {
+      (was, now) = ((old db).duties.row(duty_id)?.wording, db.duties.row(duty_id)?.wording)
+      now?.name == was?.name and now?.description == was?.description
+    }
+  }
+
   duty = saved_duty(db, id)
   wording = checked_wording(db, id, change.over(duty.wording))
   means_the_same =

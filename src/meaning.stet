@@ -111,3 +111,15 @@ pub spec fn State.is_excepted(self, person: Str, pair: Pair, today: Date, last_d
       and it.ends_on == last_day
   }
 }
+
+// Whether they have an exception in force for a pair with this duty, even one that's no longer
+// forbidden.
+pub spec fn State.is_excepted_for_duty(self, person: Str, duty: Str, today: Date) -> Bool {
+  any id: Text {
+    @exceptions.row(id) is some(it)
+      and it.holder_id == person
+      and (it.pair.first == duty or it.pair.second == duty)
+      and it.closing is none
+      and today <= it.ends_on
+  }
+}

@@ -90,8 +90,12 @@ pub State is saved_state.Stored {
     )
     proved require kept_terms
 
-    // This can't be proved, since the type of a time zone allows any offset.
+    // These can't be proved, since the type of a time zone allows any offset.
     tx.guard_rule("an exception isn't backdated", dated_today(before, after, tx))
+    tx.guard_rule(
+      "nobody rewords a duty that they have an exception for",
+      reworded_by_another(before, after, tx),
+    )
   }
 
   // A new release also tests this on the rows that it starts with.
@@ -230,5 +234,19 @@ fn dated_today(before: State, after: State, tx: saved_state.Tx) -> Bool {
     exception = new_row else return true
     day = exception.closing?.on else exception.recorded_on
     time.days_between(day, time.date(tx.now)).abs() <= 1
+  })
+}
+
+// An exception that ends after today in UTC is in force in every zone. duties.reword goes by the
+// office's own date.
+fn reworded_by_another(before: State, after: State, tx: saved_state.Tx) -> Bool {
+  after.duties.all_changes(before.duties, (id, old_duty, new_duty) => {
+    (was, now) = (old_duty?.wording else return true, new_duty?.wording else return true)
+    if was.name == now.name and was.description == now.description { return true }
+    not before.exceptions.all_with_key(it => it.holder, tx.user_id).values().any(it => {
+      (it.pair.first == id or it.pair.second == id)
+        and it.closing is none
+        and it.ends_on > time.date(tx.now)
+    })
   })
 }

@@ -283,3 +283,33 @@ test "an exception isn't backdated" {
   withdrawn = Exception { ..exception_for("ann", by: "ida"), closing }
   expect broken_by_saving("ida", auditor, "current", withdrawn) == broken
 }
+
+test "nobody rewords a duty that they have an exception for" {
+  (user_id, id, days_left) = (each("ann", "ida"), each("approve", "file", "prepare"), each(-1, 1))
+  (was, is_closed) = (duty(id).wording, each(false, true))
+  wording = each(
+    Wording { ..was, name: "Pay" },
+    Wording { ..was, description: "And pay." },
+    Wording { ..was, area: "Records" },
+  )
+
+  var before = sample_state(), tx = saved_state.fake_tx(user_id, now, auditor)
+  anns = Exception {
+    ..exception_for("ann", by: "ida"),
+    recorded_on: time.date(now - 48h),
+    ends_on: time.date(now + 24h * days_left),
+  }
+
+  before.exceptions.put("current", if is_closed { closed(anns, by: "ida") } else { anns })
+  var after = copy before
+  ask(edit after, id, Duty { wording })
+  saved_state.run_rules(before, after, edit tx)
+  is_hers = user_id == "ann" and id != "file" and days_left > 0 and not is_closed
+  broken: Text? = if is_hers and wording.area == was.area {
+    "nobody rewords a duty that they have an exception for"
+  } else {
+    none
+  }
+
+  expect tx.broken_rule.map(rule => "{rule.text()}") == broken
+}
