@@ -6,7 +6,6 @@
 Each lets an auditor get round a rule below, and no claim or test forbids it.
 
 - **May an auditor end their own case?** Today any auditor can, by removing its pair, or by marking as having left the employee whose absence causes it. No screen shows who did so, and the server's log doesn't say which pair it was. Instead, that could need another auditor, and removed pairs could be kept in the register. An office with one auditor then couldn't take back a pair that they hold.
-- **May renaming change what a form or an exception appears to say?** Today it can. A tick, a pair and an exception all follow a duty that's reworded into different work, even for the auditor whom the exception covers. A stand-in and an exception follow a person who's renamed, and their old name isn't kept. Instead, rewording could end a duty's exceptions, and old names could be shown. Correcting a typo would then do so too.
 
 ### Others
 The brief leaves these open. Each has the answer that the app gives today.
@@ -45,6 +44,7 @@ The brief leaves these open. Each has the answer that the app gives today.
 - Only an auditor can record or withdraw one, in their own name, and never for themselves.
 - An exception is never backdated, rewritten or deleted. It can only be withdrawn or replaced, once, and that isn't backdated either.
 - A person has at most one exception in force for a pair.
+- An auditor can't change a duty's name or description while they have an exception in force for a pair that includes it, even a pair that's no longer forbidden. They can move it to another area, and any other auditor can reword it.
 
 ## Other rules
 - Two people in the office can't have the same name, since stand-ins are picked by name. The first lead auditor is called "Lead auditor" until they change that under People. One whom the settings add later gets a number after it, if that name is taken.

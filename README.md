@@ -42,6 +42,7 @@ These hold for today's mutations.
 - **A form is saved with the stand-in, note and listed duties that were entered.** Taking those from the request, and refusing one from an out-of-date screen, are only tested.
 - **An exception is recorded only for a real case,** with today's date and the terms that were given, and changes no other person's or pair's. That a valid one is accepted is only tested.
 - **An invitation changes nobody who is already on the list of people.** That it leaves their roles alone is only tested.
+- **An auditor can't change the name or description of a duty that they have an exception in force for.** That other rewordings are accepted is only tested.
 - **Withdrawing an exception ends just that one,** and works whenever it's in force and is someone else's.
 
 ### Where the proofs stop
@@ -51,7 +52,7 @@ The compiler also refuses the library's calls that would skip a rule's proof, ma
 
 ## What's checked on every save
 
-An exception doesn't end before it's recorded. It's recorded, withdrawn or replaced on a date within a day of the server's clock. A person has at most one in force for a pair, and no two duties have the same name, whatever its case.
+An exception doesn't end before it's recorded. It's recorded, withdrawn or replaced on a date within a day of the server's clock. A person has at most one in force for a pair, and no two duties have the same name, whatever its case. Nobody rewords a duty that they have an exception for, if that ends after today in UTC.
 
 ## What's only tested
 

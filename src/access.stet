@@ -1,6 +1,7 @@
 // Who may see and do what. An export that takes `Staff` is only for auditors, and every other test
 // of who the caller is belongs here.
 import calls
+import time { Date }
 import server/backend { Staff, Tx, User }
 import server/members { Member }
 import server/private_rows { Private }
@@ -79,6 +80,20 @@ pub fn may_decide(auditor_id: Str, holder_id: Str) -> Bool { auditor_id != holde
 pub fn check_may_decide(tx: Tx, holder_id: Str) {
   if not may_decide(tx.user_id, holder_id) {
     fail calls.forbidden("Another auditor has to decide on an exception for you.")
+  }
+}
+
+// An exception follows its duties' wording, so its holder could otherwise move it to other work.
+pub fn check_may_reword(db: State, tx: Tx, duty_id: Str, today: Date) {
+  claim fails == db.is_excepted_for_duty(tx.user_id, duty_id, today)
+
+  own = db.exceptions.all_with_key(it => it.holder, tx.user_id).to_list()
+  if own.any(
+    ((_, it)) => it.is_in_force(today) and (it.pair.first == duty_id or it.pair.second == duty_id)
+  ) {
+    fail calls.forbidden(
+      "You have an exception that involves this duty, so another auditor has to reword it."
+    )
   }
 }
 

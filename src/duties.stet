@@ -1,6 +1,7 @@
 // The office's duties, which the auditors list.
 import calls { Edit, Seen }
 import server/backend { ServerZone, Staff, Tx }
+import ./access
 import ./names
 import ./state { Duty, State, Wording }
 
@@ -42,6 +43,10 @@ export mutation reword(
   wording = checked_wording(db, id, change.over(duty.wording))
   means_the_same =
     wording.name == duty.wording.name and wording.description == duty.wording.description
+  if not means_the_same {
+    access.check_may_reword(db, tx, id, zone.to_local(tx.now).date)
+  }
+
   if means_the_same or duty.is_retired {
     db.duties.put(id, Duty { ..duty, wording })
   } else {

@@ -1,8 +1,8 @@
 import test_tabs { css }
-import server/scenarios { TestClient, anonymous }
+import server/scenarios { TestClient, anonymous, move_clock }
 import ./account { signed_in }
 import ./exceptions { allow, case_of, march }
-import ./main { play }
+import ./main { play, play_in_zone }
 import ./office { hired, refund_office }
 import ./pairs { forbid_pair }
 import ./people { employee }
@@ -12,7 +12,7 @@ pub fn add_duty(auditor: TestClient, name: Str) -> Text {
   auditor.send(Server.duties.add(Wording { name, area: "Refunds" }))
 }
 
-fn rename(auditor: TestClient, id: Str, name: Str) {
+pub fn rename(auditor: TestClient, id: Str, name: Str) {
   duty = auditor.send(Server.duties.list()).first_where(it => it.id == id) else panic("not listed")
   _ = auditor.send(Server.duties.reword(id, Edit.of(duty.wording, Wording {
     ..duty.wording,
@@ -125,5 +125,52 @@ test "an auditor can't reword their own exception into other work" with scenario
     expect tab.is_visible(
       "You have an exception that involves this duty, so another auditor has to reword it."
     )
+  })
+}
+
+test "an excepted auditor can only move their duties, and another auditor can reword them"
+    with scenarios {
+  play(() => {
+    (ida, al) = (refund_office(), hired("Al", role: :auditor))
+    al.answers(["Prepare refunds", "Approve refunds"])
+    allow(ida, al, march(9))
+    duties = ida.send(Server.duties.list())
+    for ListedDuty { id, wording, .. } in duties {
+      for other in [
+        Wording { ..wording, name: "Pay" },
+        Wording { ..wording, description: "Pay." },
+      ] {
+        expect al.client.send(Server.duties.reword(id, Edit.of(wording, other))) fails e
+          and e.kind is :forbidden
+      }
+
+      moving = Server.duties.reword(id, Edit.of(wording, Wording { ..wording, area: "Desk" }))
+      expect al.client.send(moving).area == "Desk"
+    }
+
+    rename(al.client, add_duty(ida, "File"), "File letters")
+    rename(ida, duties[0].id, "Draft refunds")
+    expect case_of(ida, al).excepted_until == march(9)
+    ida.send(Server.exceptions.withdraw(ida.send(Server.exceptions.register()).exceptions[0].id))
+    rename(al.client, duties[0].id, "Enter refunds")
+  })
+}
+
+// The exception would come back with the pair.
+test "removing the pair doesn't let an auditor reword it before their exception's last day is over"
+    with scenarios {
+  // A scene starts at 09:00 UTC on March 1.
+  (zone, until_midnight): (Str, Duration) = each(("UTC0", 15h), ("JST-9", 6h), ("EST5", 20h))
+  play_in_zone(zone, () => {
+    (ida, al) = (refund_office(), hired("Al", role: :auditor))
+    al.answers(["Prepare refunds", "Approve refunds"])
+    allow(ida, al, march(1))
+    al.client.send(Server.pairs.remove(Seen.of(ida.send(Server.pairs.list())[0])))
+    duty = ida.send(Server.duties.list())[0]
+    al.client.send(Server.duties.retire(Seen.of(duty)))
+    move_clock(until_midnight - 10m)
+    expect rename(signed_in("Al"), duty.id, "Enter write-offs") fails e and e.kind is :forbidden
+    move_clock(20m)
+    rename(signed_in("Al"), duty.id, "Enter write-offs")
   })
 }
