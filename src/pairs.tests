@@ -4,6 +4,7 @@ import ./account { signed_in }
 import ./duties { add_duty }
 import ./main { play }
 import ./my_form { answer }
+import ./office { hired, refund_office }
 import ./state { Risk }
 
 pub fn forbid_pair(auditor: TestClient, one: Str, other: Str, risk: Risk = :high) -> Pair {
@@ -95,5 +96,15 @@ test "the keyboard stays on its row when a pair with the same title goes"
     ida.send(Server.pairs.remove(Seen.of(ida.send(Server.pairs.list())[0])))
     expect becomes_true(5s, () => tab.count(css("tbody tr")) == 1)
     expect tab.is_focused(css("tbody :is(a, button)"))
+  })
+}
+
+test "an auditor can't remove a pair that they hold unseen" with scenarios, test_tabs {
+  play(() => {
+    (ida, al) = (refund_office(), hired("Al", role: :auditor))
+    al.answers(["Prepare refunds", "Approve refunds"])
+    al.client.send(Server.pairs.remove(Seen.of(ida.send(Server.pairs.list())[0])))
+    expect ida.open_tab("/changes")
+      .is_visible("Removed the pair “Prepare refunds” and “Approve refunds”")
   })
 }
