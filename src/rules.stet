@@ -9,8 +9,16 @@ pub State is saved_state.Stored {
 
   fn rules(before: State, after: State, edit tx: saved_state.Tx) {
     // A new table won't compile until it's listed here, as a reminder to give it a rule.
-    State { people: _, duties: _, edition: _, pairs: _, forms: _, past_forms: _, exceptions: _ } =
-      after
+    State {
+      people: _,
+      duties: _,
+      edition: _,
+      pairs: _,
+      forms: _,
+      past_forms: _,
+      exceptions: _,
+      record: _,
+    } = after
 
     kept_people = tx.keeps_rule(
       "only an auditor can change the list of people, and nobody is removed",
@@ -89,6 +97,27 @@ pub State is saved_state.Stored {
       only_closed(before, after),
     )
     proved require kept_terms
+
+    kept_entries = tx.keeps_rule(
+      "an entry is never altered or deleted",
+      after.record.all_old_rows(before.record, _ => false),
+    )
+    proved require kept_entries
+
+    kept_record = tx.keeps_rule(
+      "no change to duties, pairs or people is saved without its entry",
+      is_recorded(before, after, tx),
+    )
+    proved require kept_record
+
+    kept_truth = tx.keeps_rule(
+      "a new entry comes last, and says truly when, who and what",
+      entries_are_true(before, after, tx),
+    )
+    proved require kept_truth
+
+    // This can't be proved, since the library doesn't say that a new password sets no role.
+    tx.guard_rule("no role is given without its entry", roles_are_recorded(before, after, tx))
 
     // These can't be proved, since the type of a time zone allows any offset.
     tx.guard_rule("an exception isn't backdated", dated_today(before, after, tx))
@@ -249,4 +278,92 @@ fn reworded_by_another(before: State, after: State, tx: saved_state.Tx) -> Bool 
         and it.ends_on > time.date(tx.now)
     })
   })
+}
+
+fn newly_recorded(before: State, after: State) -> List<Change> {
+  after.record.get(before.record.size())?.changes else []
+}
+
+// A lead auditor whom the settings add is no auditor's doing.
+fn is_added_by_settings(before: State, tx: saved_state.Tx, id: Str) -> Bool {
+  id == tx.user_id and not before.people.has(id)
+}
+
+fn is_recorded(before: State, after: State, tx: saved_state.Tx) -> Bool {
+  changes = newly_recorded(before, after)
+  after.duties.all_changes(before.duties, (id, _, _) => changes.any(it => duty_in(it) == id))
+    and after.pairs.all_changes(before.pairs, (ids, _, _) => changes.any(it => pair_in(it) == ids))
+    and after.people.all_changes(before.people, (id, _, _) => {
+      is_added_by_settings(before, tx, id) or changes.any(it => person_in(it) == id)
+    })
+    and (after.edition == before.edition or changes.any(it => it is :new_round | :duty(_, _, _)))
+}
+
+fn roles_are_recorded(before: State, after: State, tx: saved_state.Tx) -> Bool {
+  tx.members.new_roles().all(given => {
+    is_added_by_settings(before, tx, given.id)
+      or newly_recorded(before, after).any(it => role_in(it) == (given.id, given.role))
+  })
+}
+
+fn duty_in(change: Change) -> Text? {
+  if change is :duty(id, _, _) { id } else { none }
+}
+
+fn pair_in(change: Change) -> (Text, Text)? {
+  if change is :pair(ids, _, _, _) { ids } else { none }
+}
+
+fn person_in(change: Change) -> Text? {
+  match change {
+    :person(id, _, _) | :invitation(id, _, _, _) | :withdrawn_invitation(id, _, _) => id
+    else => none
+  }
+}
+
+fn role_in(change: Change) -> (Text, Int)? {
+  match change {
+    :role(id, _, _, role) | :invitation(id, _, _, role) => (id, role.rank())
+    else => none
+  }
+}
+
+fn entries_are_true(before: State, after: State, tx: saved_state.Tx) -> Bool {
+  after.record.all_changes(before.record, (number, _, added) => {
+    entry = added else return false
+    number == before.record.size()
+      and roles.is_auditor(tx.role)
+      and entry.at == tx.now
+      and entry.by_id == tx.user_id
+      and entry.by_name == before.people.get(tx.user_id)?.profile.name
+      and not entry.changes.is_empty()
+      and entry.changes.all(change => was_made(change, before, after))
+  })
+}
+
+// An address and an earlier role are in the library's tables, which a rule can't compare.
+fn was_made(change: Change, before: State, after: State) -> Bool {
+  match change {
+    :duty(id, was, now) =>
+      was != now and before.duties.get(id) == was and after.duties.get(id) == now
+    :pair(ids, (first, second), was, now) => was != now
+      and before.pairs.get(ids) == was
+      and after.pairs.get(ids) == now
+      and not is_misnamed(after, ids.0, first)
+      and not is_misnamed(after, ids.1, second)
+    :person(id, was, now) =>
+      was != now and before.people.get(id) == was and after.people.get(id) == now
+    :role(id, name, was, now) => was != now and after.people.get(id)?.profile.name == name
+    :invitation(id, profile, _, _) => not before.people.has(id)
+      and after.people.get(id) == Person { profile }
+    :new_link(id, name, _) => after.people.get(id)?.profile.name == name
+    :withdrawn_invitation(id, was, _) => before.people.get(id) == was
+      and after.people.get(id) == Person { ..was, has_left: true }
+    :new_round => after.edition > before.edition
+    :standard_list => before.duties.size() == 0
+  }
+}
+
+fn is_misnamed(db: State, duty_id: Str, name: Str) -> Bool {
+  db.duties.get(duty_id) is some(duty) and duty.wording.name != name
 }

@@ -1,5 +1,6 @@
 // What the server saves. Rows are held in memory, and each change is synced to a log on disk before
 // the reply is sent. rules.stet says how they may change.
+part entry
 part exception
 part meaning
 part rules
@@ -76,6 +77,8 @@ pub type State {
   pub past_forms: store.Table<(Text, Int), Private<Form>> = store.Table(),
 
   pub exceptions: store.Table<Text, Exception, store.InMemory, ExceptionIndexes> = store.Table(),
+
+  pub record: store.Table<Int, Entry> = store.Table(),  // by a count from 0
 
   // The questionnaire's edition, which goes up whenever people need to look at it again.
   pub edition: Int = 0,

@@ -53,11 +53,45 @@ fn sample_state() -> State {
   sample.forms.put("ann", anns_latest())
   sample.exceptions.put("old", closed(exception_for("ann", by: "ida"), by: "ida"))
   sample.exceptions.put("current", exception_for("ann", by: "ida"))
+  sample.record.put(0, entry_by("ida", [:new_round]))
   sample
 }
 
-// Gives the first rule that's broken if `user_id` makes this edit to the sample.
+// Gives the first rule that's broken if `user_id` makes this edit to the sample, and records it.
 fn broken_by(user_id: Str, role: Int = 0, make_edit: fn(edit State)) -> Text? {
+  broken_by_just(user_id, role, db => {
+    make_edit(edit db)
+    add_entry(sample_state(), edit db, user_id)
+  })
+}
+
+fn entry_by(by_id: Str, changes: List<Change>) -> Entry {
+  Entry { at: now, by_id, by_name: by_id, changes }
+}
+
+fn add_entry(before: State, edit after: State, by_id: Str) {
+  var changes = List<Change>()
+  for (id, person) in after.people.all().to_list() {
+    if before.people.get(id) == person { continue }
+    changes.push(match before.people.get(id) {
+      some(was) => :person(id, was, person)
+      none => :invitation(id, person.profile, "{id}@example.com", :employee)
+    })
+  }
+
+  for (id, row) in after.duties.all().to_list() {
+    if before.duties.get(id) != row { changes.push(:duty(id, before.duties.get(id), row)) }
+  }
+
+  for ids in before.pairs.all().keys() + after.pairs.all().keys() {
+    (was, row) = (before.pairs.get(ids), after.pairs.get(ids))
+    if was != row { changes.push(:pair(ids, ids, was, row)) }
+  }
+
+  if not changes.is_empty() { after.record.put(1, entry_by(by_id, changes)) }
+}
+
+fn broken_by_just(user_id: Str, role: Int, make_edit: fn(edit State)) -> Text? {
   before = sample_state()
   var after = copy before, tx = saved_state.fake_tx(user_id, now, role)
   make_edit(edit after)
@@ -303,6 +337,7 @@ test "nobody rewords a duty that they have an exception for" {
   before.exceptions.put("current", if is_closed { closed(anns, by: "ida") } else { anns })
   var after = copy before
   ask(edit after, id, Duty { wording })
+  add_entry(before, edit after, user_id)
   saved_state.run_rules(before, after, edit tx)
   is_hers = user_id == "ann" and id != "file" and days_left > 0 and not is_closed
   broken: Text? = if is_hers and wording.area == was.area {
@@ -312,4 +347,91 @@ test "nobody rewords a duty that they have an exception for" {
   }
 
   expect tx.broken_rule.map(rule => "{rule.text()}") == broken
+}
+
+test "an entry is never altered or deleted" {
+  rule = "an entry is never altered or deleted"
+  expect broken_by("ida", auditor, db => db.record.put(0, entry_by("bo", [:new_round]))) == rule
+  expect broken_by("ida", auditor, db => db.record.remove(0)) == rule
+}
+
+test "no change to duties, pairs or people is saved without its entry" {
+  rule = "no change to duties, pairs or people is saved without its entry"
+  (edited, has_other_entry) = (each(0..5), each(false, true))
+  unrecorded = broken_by_just("ida", auditor, db => {
+    match edited {
+      0 => db.duties.put("file", Duty { ..duty("file"), is_retired: true })
+      1 => db.pairs.remove(refunds.key())
+      2 => db.people.put("ida", Person { profile: Profile { name: "Ada" } })
+      3 => db.people.put("new", Person { profile: Profile { name: "Ada" } })
+      else => db.edition += 1
+    }
+
+    if has_other_entry {
+      db.record.put(1, entry_by("ida", [:new_link("bo", "bo", "bo@example.com")]))
+    }
+  })
+
+  expect unrecorded == rule
+}
+
+test "no role is given without its entry" {
+  var before = sample_state(), tx = saved_state.fake_tx("ida", now, auditor)
+  id = members.add_account(edit tx, "cy@example.com", members.no_password(), database).id
+  before.people.put(id, Person { profile: Profile { name: "Cy" } })
+  members.set_role(edit tx, id, auditor, members.allowed_by_app(), database)
+
+  recorded: Role? = each(none, some(Role.auditor), some(Role.lead_auditor))
+  var after = copy before
+  if recorded is some(role) {
+    after.record.put(1, entry_by("ida", [:role(id, "Cy", :employee, role)]))
+  }
+
+  saved_state.run_rules(before, after, edit tx)
+  broken: Text? = if recorded is some(:auditor) {
+    none
+  } else {
+    "no role is given without its entry"
+  }
+
+  expect tx.broken_rule.map(rule => "{rule.text()}") == broken
+}
+
+test "a new entry comes last, and says truly when, who and what" {
+  rule = "a new entry comes last, and says truly when, who and what"
+  link = entry_by("ida", [:new_link("bo", "bo", "bo@example.com")])
+  expect broken_by("ida", auditor, db => db.record.put(1, link)) is none
+  expect broken_by("ida", auditor, db => db.record.put(each(-1, 2), link)) == rule
+  expect broken_by("ida", db => db.record.put(1, link)) == rule
+
+  (bo, cy) = (sample_state().person("bo"), Person { profile: Profile { name: "Cy" } })
+  invented: List<Change> = [
+    :duty("file", none, duty("file")),
+    :duty("file", duty("file"), duty("file")),
+    :pair(refunds.key(), refunds.key(), ban, none),
+    :person("bo", bo, cy),
+    :role("bo", "bo", :employee, :employee),
+    :invitation("bo", bo.profile, "bo@example.com", :employee),
+    :new_link("bo", "Cy", "bo@example.com"),
+    :withdrawn_invitation("bo", bo, "bo@example.com"),
+    :new_round,
+    :standard_list,
+  ]
+  misleading = [
+    Entry { ..link, at: now - 1ms },
+    Entry { ..link, by_id: "bo" },
+    Entry { ..link, by_name: "bo" },
+    Entry { ..link, changes: [] },
+  ]
+  for entry in invented.map(change => entry_by("ida", [change])) + misleading {
+    expect broken_by("ida", auditor, db => db.record.put(1, entry)) == rule
+  }
+
+  misnaming = broken_by_just("ida", auditor, db => {
+    db.pairs.remove(refunds.key())
+    names: (Text, Text) = each(("file", "prepare"), ("approve", "file"))
+    db.record.put(1, entry_by("ida", [:pair(refunds.key(), names, ban, none)]))
+  })
+
+  expect misnaming == rule
 }
