@@ -2,8 +2,9 @@
 import calls { Edit, Seen }
 import server/backend { ServerZone, Staff, Tx }
 import ./access
+import ./changes
 import ./names
-import ./state { Duty, State, Wording }
+import ./state { Change, Duty, State, Wording }
 
 pub data ListedDuty { key id: Text, wording: Wording, is_retired: Bool }
 
@@ -18,8 +19,9 @@ export query list(_: Staff, db: State) -> List<ListedDuty> {
 }
 
 export mutation add(_: Staff, edit db: State, edit tx: Tx, wording: Wording) -> Text {
-  id = tx.new_id()
-  ask_anew(edit db, id, checked_wording(db, id, wording))
+  id = new_id(db, edit tx)
+  added = ask_anew(edit db, id, checked_wording(db, id, wording))
+  changes.record(edit db, tx, [added])
   id
 }
 
@@ -47,17 +49,18 @@ export mutation reword(
     access.check_may_reword(db, tx, id, zone.to_local(tx.now).date)
   }
 
-  if means_the_same or duty.is_retired {
-    db.duties.put(id, Duty { ..duty, wording })
+  reworded = if means_the_same or duty.is_retired {
+    save(edit db, id, Duty { ..duty, wording })
   } else {
     ask_anew(edit db, id, wording)
   }
 
+  changes.record(edit db, tx, [reworded])
   wording
 }
 
 // A duty is retired and never removed, since people's forms say that they ticked it.
-export mutation retire(_: Staff, edit db: State, seen: Seen<ListedDuty>) {
+export mutation retire(_: Staff, edit db: State, edit tx: Tx, seen: Seen<ListedDuty>) {
   id = seen.value.id
   duty = saved_duty(db, id)
   seen.check_unchanged(listed(id, duty))
@@ -65,18 +68,34 @@ export mutation retire(_: Staff, edit db: State, seen: Seen<ListedDuty>) {
     fail calls.invalid("That duty is in a forbidden pair. Remove its pairs before you retire it.")
   }
 
-  db.duties.put(id, Duty { ..duty, is_retired: true })
+  retired = save(edit db, id, Duty { ..duty, is_retired: true })
+  changes.record(edit db, tx, [retired])
 }
 
-export mutation restore(_: Staff, edit db: State, id: Text) {
+export mutation restore(_: Staff, edit db: State, edit tx: Tx, id: Text) {
   duty = saved_duty(db, id)
-  if duty.is_retired { ask_anew(edit db, id, duty.wording) }
+  if not duty.is_retired { return }
+  restored = ask_anew(edit db, id, duty.wording)
+  changes.record(edit db, tx, [restored])
+}
+
+pub fn new_id(db: State, edit tx: Tx) -> Text {
+  id = tx.new_id()
+  if db.duties.has(id) { panic("an id is never given out twice") }
+  id
 }
 
 // Puts a duty on the questionnaire. Nobody has answered it yet, so every form goes out of date.
-pub fn ask_anew(edit db: State, id: Str, wording: Wording) {
+pub fn ask_anew(edit db: State, id: Str, wording: Wording) -> Change {
   db.edition += 1
-  db.duties.put(id, Duty { wording, edition: db.edition })
+  save(edit db, id, Duty { wording, edition: db.edition })
+}
+
+// Returns the change, for the caller to record.
+fn save(edit db: State, id: Str, duty: Duty) -> Change {
+  was = db.duties.get(id)
+  db.duties.put(id, duty)
+  :duty(id, was, duty)
 }
 
 // If two duties had one name, ticks would be split between them and a case could be missed. An area

@@ -1,7 +1,8 @@
 // Everyone's forms, as the auditors read them. Nothing here can change one.
 import calls
-import server/backend { Staff }
+import server/backend { Staff, Tx }
 import ./access
+import ./changes
 import ./people { Named, named }
 import ./roles
 import ./state { Form, FormStatus, State }
@@ -120,4 +121,7 @@ fn shown(db: State, form: Form) -> SentForm {
 }
 
 // Starts a new round, such as a yearly one. Each form goes on counting until it's sent again.
-export mutation ask_again(_: Staff, edit db: State) { db.edition += 1 }
+export mutation ask_again(_: Staff, edit db: State, edit tx: Tx) {
+  db.edition += 1
+  changes.record(edit db, tx, [:new_round])
+}

@@ -1,8 +1,9 @@
 // The pairs of duties that have to stay in different hands. Only auditors see them.
 import calls { Edit, Seen }
-import server/backend { Staff }
+import server/backend { Staff, Tx }
+import ./changes
 import ./conflicts { Pair }
-import ./state { Ban, Concern, State }
+import ./state { Ban, Change, Concern, State }
 
 // A pair with its duties' names.
 pub data NamedPair { ids: Pair, first: Text, second: Text }
@@ -36,24 +37,46 @@ export query list(_: Staff, db: State) -> List<ListedPair> {
   db.forbidden_pairs().map(pair => listed(db, pair))
 }
 
-export mutation forbid(_: Staff, edit db: State, concern: Concern, one: Text, other: Text) {
+export mutation forbid(
+  _: Staff,
+  edit db: State,
+  edit tx: Tx,
+  concern: Concern,
+  one: Text,
+  other: Text,
+) {
   if not db.is_asked(one) or not db.is_asked(other) {
     fail calls.invalid("Choose two duties from the list.")
   }
 
   pair = Pair.of(one, other) else fail calls.invalid("Choose two different duties.")
   if db.pairs.has(pair.key()) { fail calls.invalid("That pair is already forbidden.") }
+  changes.record(edit db, tx, [change_to(db, pair, Ban { concern })])
   db.pairs.insert(pair.key(), Ban { concern })
 }
 
-export mutation update(_: Staff, edit db: State, pair: Pair, change: Edit<Concern>) -> Concern {
+export mutation update(
+  _: Staff,
+  edit db: State,
+  edit tx: Tx,
+  pair: Pair,
+  change: Edit<Concern>,
+) -> Concern {
   concern = change.over(listed(db, pair).concern)
+  changes.record(edit db, tx, [change_to(db, pair, Ban { concern })])
   db.pairs.put(pair.key(), Ban { concern })
   concern
 }
 
-export mutation remove(_: Staff, edit db: State, seen: Seen<ListedPair>) {
+export mutation remove(_: Staff, edit db: State, edit tx: Tx, seen: Seen<ListedPair>) {
   pair = seen.value.pair.ids
   seen.check_unchanged(listed(db, pair))
+  changes.record(edit db, tx, [change_to(db, pair, none)])
   db.pairs.remove(pair.key())
+}
+
+// Describes a change that's about to be made. `ban` is none if the pair is to be removed.
+pub fn change_to(db: State, pair: Pair, ban: Ban?) -> Change {
+  NamedPair { first, second, .. } = named(db, pair)
+  :pair(pair.key(), (first, second), db.pairs.get(pair.key()), ban)
 }

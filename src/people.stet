@@ -5,10 +5,11 @@
 // send their form. People choose their own passwords, by a link that's mailed to them.
 import calls { Edit }
 import server/backend { After, Staff, Tx }
-import server/members
+import server/members { Member }
 import server/password_reset
 import ./access
 import ./account_mail
+import ./changes
 import ./names
 import ./roles
 import ./roles { Role }
@@ -114,6 +115,7 @@ Invitation is backend.Change {
     }
 
     members.set_role(edit tx, member.id, @role.rank(), members.as_staff(staff), database)
+    changes.record(edit db, tx, [:invitation(member.id, @profile, member.name, @role)])
     save_person(edit db, member.id, Person { profile: @profile })
   }
 }
@@ -127,21 +129,25 @@ export mutation invite_again(_: Staff, id: Text) -> After<NewLink, ()> {
 data NewLink { id: Text }
 
 NewLink is backend.Change {
-  fn save(self, staff: Staff, edit _db: State, edit tx: Tx) {
+  fn save(self, staff: Staff, edit db: State, edit tx: Tx) {
     member = tx.members.get(@id) else fail calls.not_found("That invitation has been withdrawn.")
     if not member.invited {
       fail calls.invalid("They've already accepted their invitation.")
     }
 
     _ = password_reset.invite(edit tx, member.name, members.as_staff(staff), database)
+    changes.record(edit db, tx, [:new_link(@id, db.person(@id).profile.name, member.name)])
   }
 }
 
 // Removes the account of someone who hasn't accepted, which ends their link and frees their
 // address.
 export mutation withdraw(staff: Staff, edit db: State, edit tx: Tx, id: Text) {
+  member = account_of(tx, id)
   members.withdraw_invitation(edit tx, id, members.as_staff(staff), database)
-  save_person(edit db, id, Person { ..db.person(id), has_left: true })
+  was = db.person(id)
+  save_person(edit db, id, Person { ..was, has_left: true })
+  changes.record(edit db, tx, [:withdrawn_invitation(id, was, member.name)])
 }
 
 export mutation rename(
@@ -151,20 +157,30 @@ export mutation rename(
   id: Text,
   change: Edit<Profile>,
 ) -> Profile {
-  member = tx.members.get(id) else fail calls.not_found("That account has been removed.")
-  if not access.may_rename(staff, member) {
+  if not access.may_rename(staff, account_of(tx, id)) {
     fail calls.forbidden("Only a lead auditor can rename another auditor.")
   }
 
-  person = db.person(id)
-  profile = change.over(person.profile)
-  save_person(edit db, id, Person { ..person, profile })
-  profile
+  was = db.person(id)
+  now = Person { ..was, profile: change.over(was.profile) }
+
+  // This comes first, so that an auditor who renames themselves signs it with their old name.
+  changes.record(edit db, tx, [:person(id, was, now)])
+  save_person(edit db, id, now)
+  now.profile
 }
 
-export mutation set_role(staff: Staff, edit _db: State, edit tx: Tx, id: Text, role: Role) {
+export mutation set_role(staff: Staff, edit db: State, edit tx: Tx, id: Text, role: Role) {
   roles.check_is_lead(staff.role)
+  member = account_of(tx, id)
+  if not access.may_manage(staff, member) {
+    fail calls.forbidden("You can't change your own role.")
+  }
+
+  was = roles.with_rank(member.role)
+  if role == was { return }
   members.set_role(edit tx, id, role.rank(), members.as_staff(staff), database)
+  changes.record(edit db, tx, [:role(id, db.person(id).profile.name, was, role)])
 }
 
 // For someone who has left. They're signed out and can't sign in, and their records stay.
@@ -181,7 +197,14 @@ export mutation set_disabled(
     members.enable(edit tx, id, members.as_staff(staff), database)
   }
 
-  save_person(edit db, id, Person { ..db.person(id), has_left: is_disabled })
+  was = db.person(id)
+  now = Person { ..was, has_left: is_disabled }
+  save_person(edit db, id, now)
+  changes.record(edit db, tx, [:person(id, was, now)])
+}
+
+fn account_of(tx: Tx, id: Str) -> Member {
+  tx.members.get(id) else fail calls.not_found("That account has been removed.")
 }
 
 // People pick their stand-in by name, so no two in the office may share one. Nor may anyone take a

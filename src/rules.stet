@@ -342,7 +342,7 @@ fn entries_are_true(before: State, after: State, tx: saved_state.Tx) -> Bool {
 }
 
 // An address and an earlier role are in the library's tables, which a rule can't compare.
-fn was_made(change: Change, before: State, after: State) -> Bool {
+pub fn was_made(change: Change, before: State, after: State) -> Bool {
   match change {
     :duty(id, was, now) =>
       was != now and before.duties.get(id) == was and after.duties.get(id) == now

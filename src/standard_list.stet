@@ -1,9 +1,11 @@
 // Duties and pairs that most revenue offices have, for an auditor to start from and then adapt.
 import calls
 import server/backend { Staff, Tx }
+import ./changes
 import ./conflicts { Pair }
 import ./duties
-import ./state { Area, Ban, Concern, DutyName, Note, Risk, State, Wording }
+import ./pairs
+import ./state { Area, Ban, Change, Concern, DutyName, Note, Risk, State, Wording }
 
 table StandardDuty   | area: Str     | title: Str                     | description: Str {
   prepare_refunds    | "Refunds"     | "Prepare refunds"              | "Work out a refund and enter it for payment."
@@ -71,22 +73,32 @@ const standard_pairs = [
   ),
 ]
 
+spec fn are_additions(made: [Change], before: State, after: State) -> Bool {
+  (every change in made {
+    state.was_made(change, before, after) and change is not :pair(_, _, _, none)
+  })
+    and every key: (Text, Text) {
+      before.pairs.row(key) is none or after.pairs.row(key) is not none
+    }
+}
+
 export mutation load(_: Staff, edit db: State, edit tx: Tx) {
   if db.duties.size() > 0 {
     fail calls.invalid("Some duties have been listed already, so the standard list wasn't added.")
   }
 
-  var ids = Map<StandardDuty, Text>()
+  var ids = Map<StandardDuty, Text>(), made: List<Change> = [:standard_list]
   for duty in StandardDuty.all {
     invariant every _, listed in ids { db.duties.row(listed)?.is_retired == false }
     invariant every listed: Text { db.duties.row(listed)?.is_retired != true }
+    invariant are_additions(made, old db, db)
 
-    id = tx.new_id()
-    duties.ask_anew(edit db, id, Wording {
+    id = duties.new_id(db, edit tx)
+    made.push(duties.ask_anew(edit db, id, Wording {
       name: duty.title,
       area: duty.area,
       description: duty.description,
-    })
+    }))
 
     ids[duty] = id
   }
@@ -97,7 +109,13 @@ export mutation load(_: Staff, edit db: State, edit tx: Tx) {
         or (key.0 < key.1 and db.is_asked(key.0) and db.is_asked(key.1))
     }
 
+    invariant are_additions(made, old db, db)
+
     forbidden = Pair.of(ids[one], ids[other]) else panic("each pair has two duties")
-    db.pairs.insert(forbidden.key(), Ban { concern: Concern { risk, harm } })
+    ban = Ban { concern: Concern { risk, harm } }
+    made.push(pairs.change_to(db, forbidden, ban))
+    db.pairs.insert(forbidden.key(), ban)
   }
+
+  changes.record(edit db, tx, made)
 }
