@@ -13,7 +13,7 @@ fn changes_nothing(change: Change) -> Bool {
   match change {
     :duty(_, was, now) => was == now
     :pair(_, _, was, now) => was == now
-    :person(_, was, now) => was == now
+    :profile(_, was, now) => was == now
     else => false
   }
 }

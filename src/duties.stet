@@ -4,7 +4,7 @@ import server/backend { ServerZone, Staff, Tx }
 import ./access
 import ./changes
 import ./names
-import ./state { Change, Duty, State, Wording }
+import ./state { Duty, State, Wording }
 
 pub data ListedDuty { key id: Text, wording: Wording, is_retired: Bool }
 
@@ -20,8 +20,9 @@ export query list(_: Staff, db: State) -> List<ListedDuty> {
 
 export mutation add(_: Staff, edit db: State, edit tx: Tx, wording: Wording) -> Text {
   id = new_id(db, edit tx)
-  added = ask_anew(edit db, id, checked_wording(db, id, wording))
-  changes.record(edit db, tx, [added])
+  checked = checked_wording(db, id, wording)
+  ask_anew(edit db, id, checked)
+  changes.record(edit db, tx, [:duty(id, none, checked)])
   id
 }
 
@@ -49,13 +50,13 @@ export mutation reword(
     access.check_may_reword(db, tx, id, zone.to_local(tx.now).date)
   }
 
-  reworded = if means_the_same or duty.is_retired {
-    save(edit db, id, Duty { ..duty, wording })
+  if means_the_same or duty.is_retired {
+    db.duties.put(id, Duty { ..duty, wording })
   } else {
     ask_anew(edit db, id, wording)
   }
 
-  changes.record(edit db, tx, [reworded])
+  changes.record(edit db, tx, [:duty(id, duty.wording, wording)])
   wording
 }
 
@@ -68,15 +69,16 @@ export mutation retire(_: Staff, edit db: State, edit tx: Tx, seen: Seen<ListedD
     fail calls.invalid("That duty is in a forbidden pair. Remove its pairs before you retire it.")
   }
 
-  retired = save(edit db, id, Duty { ..duty, is_retired: true })
-  changes.record(edit db, tx, [retired])
+  if duty.is_retired { return }
+  db.duties.put(id, Duty { ..duty, is_retired: true })
+  changes.record(edit db, tx, [:retirement(id, duty.wording.name, true)])
 }
 
 export mutation restore(_: Staff, edit db: State, edit tx: Tx, id: Text) {
   duty = saved_duty(db, id)
   if not duty.is_retired { return }
-  restored = ask_anew(edit db, id, duty.wording)
-  changes.record(edit db, tx, [restored])
+  ask_anew(edit db, id, duty.wording)
+  changes.record(edit db, tx, [:retirement(id, duty.wording.name, false)])
 }
 
 pub fn new_id(db: State, edit tx: Tx) -> Text {
@@ -86,16 +88,9 @@ pub fn new_id(db: State, edit tx: Tx) -> Text {
 }
 
 // Puts a duty on the questionnaire. Nobody has answered it yet, so every form goes out of date.
-pub fn ask_anew(edit db: State, id: Str, wording: Wording) -> Change {
+pub fn ask_anew(edit db: State, id: Str, wording: Wording) {
   db.edition += 1
-  save(edit db, id, Duty { wording, edition: db.edition })
-}
-
-// Returns the change, for the caller to record.
-fn save(edit db: State, id: Str, duty: Duty) -> Change {
-  was = db.duties.get(id)
-  db.duties.put(id, duty)
-  :duty(id, was, duty)
+  db.duties.put(id, Duty { wording, edition: db.edition })
 }
 
 // If two duties had one name, ticks would be split between them and a case could be missed. An area

@@ -4,13 +4,15 @@ part of state
 
 // `was` is none for something that was added, and `now` is none for something that was removed.
 pub type Change =
-  | duty(id: Text, was: Duty?, now: Duty)
-  | pair(ids: (Text, Text), duty_names: (Text, Text), was: Ban?, now: Ban?)
-  | person(id: Text, was: Person, now: Person)
+  | duty(id: Text, was: Wording?, now: Wording)
+  | retirement(id: Text, name: Text, is_retired: Bool)
+  | pair(ids: (Text, Text), duty_names: (Text, Text), was: Concern?, now: Concern?)
+  | profile(id: Text, was: Profile, now: Profile)
+  | departure(id: Text, name: Text, has_left: Bool)
   | role(id: Text, name: Text, was: Role, now: Role)
   | invitation(id: Text, profile: Profile, email: Text, role: Role)
   | new_link(id: Text, name: Text, email: Text)
-  | withdrawn_invitation(id: Text, was: Person, email: Text)
+  | withdrawn_invitation(id: Text, name: Text, email: Text)
   | new_round
   | standard_list
 

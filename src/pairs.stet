@@ -51,7 +51,7 @@ export mutation forbid(
 
   pair = Pair.of(one, other) else fail calls.invalid("Choose two different duties.")
   if db.pairs.has(pair.key()) { fail calls.invalid("That pair is already forbidden.") }
-  changes.record(edit db, tx, [change_to(db, pair, Ban { concern })])
+  changes.record(edit db, tx, [change_to(db, pair, concern)])
   db.pairs.insert(pair.key(), Ban { concern })
 }
 
@@ -63,7 +63,7 @@ export mutation update(
   change: Edit<Concern>,
 ) -> Concern {
   concern = change.over(listed(db, pair).concern)
-  changes.record(edit db, tx, [change_to(db, pair, Ban { concern })])
+  changes.record(edit db, tx, [change_to(db, pair, concern)])
   db.pairs.put(pair.key(), Ban { concern })
   concern
 }
@@ -75,8 +75,8 @@ export mutation remove(_: Staff, edit db: State, edit tx: Tx, seen: Seen<ListedP
   db.pairs.remove(pair.key())
 }
 
-// Describes a change that's about to be made. `ban` is none if the pair is to be removed.
-pub fn change_to(db: State, pair: Pair, ban: Ban?) -> Change {
+// Describes a change that's about to be made. `concern` is none if the pair is to be removed.
+pub fn change_to(db: State, pair: Pair, concern: Concern?) -> Change {
   NamedPair { first, second, .. } = named(db, pair)
-  :pair(pair.key(), (first, second), db.pairs.get(pair.key()), ban)
+  :pair(pair.key(), (first, second), db.pairs.get(pair.key())?.concern, concern)
 }

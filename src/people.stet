@@ -145,9 +145,9 @@ NewLink is backend.Change {
 export mutation withdraw(staff: Staff, edit db: State, edit tx: Tx, id: Text) {
   member = account_of(tx, id)
   members.withdraw_invitation(edit tx, id, members.as_staff(staff), database)
-  was = db.person(id)
-  save_person(edit db, id, Person { ..was, has_left: true })
-  changes.record(edit db, tx, [:withdrawn_invitation(id, was, member.name)])
+  person = db.person(id)
+  save_person(edit db, id, Person { ..person, has_left: true })
+  changes.record(edit db, tx, [:withdrawn_invitation(id, person.profile.name, member.name)])
 }
 
 export mutation rename(
@@ -161,13 +161,13 @@ export mutation rename(
     fail calls.forbidden("Only a lead auditor can rename another auditor.")
   }
 
-  was = db.person(id)
-  now = Person { ..was, profile: change.over(was.profile) }
+  person = db.person(id)
+  profile = change.over(person.profile)
 
   // This comes first, so that an auditor who renames themselves signs it with their old name.
-  changes.record(edit db, tx, [:person(id, was, now)])
-  save_person(edit db, id, now)
-  now.profile
+  changes.record(edit db, tx, [:profile(id, person.profile, profile)])
+  save_person(edit db, id, Person { ..person, profile })
+  profile
 }
 
 export mutation set_role(staff: Staff, edit db: State, edit tx: Tx, id: Text, role: Role) {
@@ -197,10 +197,10 @@ export mutation set_disabled(
     members.enable(edit tx, id, members.as_staff(staff), database)
   }
 
-  was = db.person(id)
-  now = Person { ..was, has_left: is_disabled }
-  save_person(edit db, id, now)
-  changes.record(edit db, tx, [:person(id, was, now)])
+  person = db.person(id)
+  if person.has_left == is_disabled { return }
+  save_person(edit db, id, Person { ..person, has_left: is_disabled })
+  changes.record(edit db, tx, [:departure(id, person.profile.name, is_disabled)])
 }
 
 fn account_of(tx: Tx, id: Str) -> Member {

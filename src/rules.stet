@@ -296,7 +296,8 @@ fn is_recorded(before: State, after: State, tx: saved_state.Tx) -> Bool {
     and after.people.all_changes(before.people, (id, _, _) => {
       is_added_by_settings(before, tx, id) or changes.any(it => person_in(it) == id)
     })
-    and (after.edition == before.edition or changes.any(it => it is :new_round | :duty(_, _, _)))
+    and (after.edition == before.edition
+      or changes.any(it => it is :new_round or duty_in(it) is not none))
 }
 
 fn roles_are_recorded(before: State, after: State, tx: saved_state.Tx) -> Bool {
@@ -307,7 +308,7 @@ fn roles_are_recorded(before: State, after: State, tx: saved_state.Tx) -> Bool {
 }
 
 fn duty_in(change: Change) -> Text? {
-  if change is :duty(id, _, _) { id } else { none }
+  if change is :duty(id, _, _) | :retirement(id, _, _) { id } else { none }
 }
 
 fn pair_in(change: Change) -> (Text, Text)? {
@@ -316,7 +317,10 @@ fn pair_in(change: Change) -> (Text, Text)? {
 
 fn person_in(change: Change) -> Text? {
   match change {
-    :person(id, _, _) | :invitation(id, _, _, _) | :withdrawn_invitation(id, _, _) => id
+    :profile(id, _, _)
+      | :departure(id, _, _)
+      | :invitation(id, _, _, _)
+      | :withdrawn_invitation(id, _, _) => id
     else => none
   }
 }
@@ -344,24 +348,38 @@ fn entries_are_true(before: State, after: State, tx: saved_state.Tx) -> Bool {
 // An address and an earlier role are in the library's tables, which a rule can't compare.
 pub fn was_made(change: Change, before: State, after: State) -> Bool {
   match change {
-    :duty(id, was, now) =>
-      was != now and before.duties.get(id) == was and after.duties.get(id) == now
+    :duty(id, was, now) => was != now
+      and before.duties.get(id)?.wording == was
+      and after.duties.get(id)?.wording == now
+      and after.is_asked(id) == (was is none or before.is_asked(id))
+    :retirement(id, name, is_retired) => before.duties.get(id) is some(duty)
+      and (duty.wording.name, duty.is_retired) == (name, not is_retired)
+      and after.duties.get(id)?.wording == duty.wording
+      and after.is_asked(id) != is_retired
     :pair(ids, (first, second), was, now) => was != now
-      and before.pairs.get(ids) == was
-      and after.pairs.get(ids) == now
+      and before.pairs.get(ids)?.concern == was
+      and after.pairs.get(ids)?.concern == now
       and not is_misnamed(after, ids.0, first)
       and not is_misnamed(after, ids.1, second)
-    :person(id, was, now) =>
-      was != now and before.people.get(id) == was and after.people.get(id) == now
+    :profile(id, was, now) => was != now
+      and before.people.get(id) is some(person)
+      and person.profile == was
+      and after.people.get(id) == Person { ..person, profile: now }
+    :departure(id, name, has_left) =>
+      before.is_present(id) == has_left and sets_has_left(before, after, id, name, has_left)
     :role(id, name, was, now) => was != now and after.people.get(id)?.profile.name == name
     :invitation(id, profile, _, _) => not before.people.has(id)
       and after.people.get(id) == Person { profile }
     :new_link(id, name, _) => after.people.get(id)?.profile.name == name
-    :withdrawn_invitation(id, was, _) => before.people.get(id) == was
-      and after.people.get(id) == Person { ..was, has_left: true }
+    :withdrawn_invitation(id, name, _) => sets_has_left(before, after, id, name, true)
     :new_round => after.edition > before.edition
     :standard_list => before.duties.size() == 0
   }
+}
+
+fn sets_has_left(before: State, after: State, id: Str, name: Str, has_left: Bool) -> Bool {
+  person = before.people.get(id) else return false
+  person.profile.name == name and after.people.get(id) == Person { ..person, has_left }
 }
 
 fn is_misnamed(db: State, duty_id: Str, name: Str) -> Bool {

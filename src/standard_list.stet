@@ -94,12 +94,9 @@ export mutation load(_: Staff, edit db: State, edit tx: Tx) {
     invariant are_additions(made, old db, db)
 
     id = duties.new_id(db, edit tx)
-    made.push(duties.ask_anew(edit db, id, Wording {
-      name: duty.title,
-      area: duty.area,
-      description: duty.description,
-    }))
-
+    wording = Wording { name: duty.title, area: duty.area, description: duty.description }
+    made.push(:duty(id, none, wording))
+    duties.ask_anew(edit db, id, wording)
     ids[duty] = id
   }
 
@@ -112,9 +109,9 @@ export mutation load(_: Staff, edit db: State, edit tx: Tx) {
     invariant are_additions(made, old db, db)
 
     forbidden = Pair.of(ids[one], ids[other]) else panic("each pair has two duties")
-    ban = Ban { concern: Concern { risk, harm } }
-    made.push(pairs.change_to(db, forbidden, ban))
-    db.pairs.insert(forbidden.key(), ban)
+    concern = Concern { risk, harm }
+    made.push(pairs.change_to(db, forbidden, concern))
+    db.pairs.insert(forbidden.key(), Ban { concern })
   }
 
   changes.record(edit db, tx, made)

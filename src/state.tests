@@ -74,18 +74,24 @@ fn add_entry(before: State, edit after: State, by_id: Str) {
   for (id, person) in after.people.all().to_list() {
     if before.people.get(id) == person { continue }
     changes.push(match before.people.get(id) {
-      some(was) => :person(id, was, person)
+      some(was) if was.profile != person.profile => :profile(id, was.profile, person.profile)
+      some(_) => :departure(id, person.profile.name, person.has_left)
       none => :invitation(id, person.profile, "{id}@example.com", :employee)
     })
   }
 
   for (id, row) in after.duties.all().to_list() {
-    if before.duties.get(id) != row { changes.push(:duty(id, before.duties.get(id), row)) }
+    was = before.duties.get(id)
+    if was?.wording != row.wording {
+      changes.push(:duty(id, was?.wording, row.wording))
+    } else if was != row {
+      changes.push(:retirement(id, row.wording.name, row.is_retired))
+    }
   }
 
   for ids in before.pairs.all().keys() + after.pairs.all().keys() {
     (was, row) = (before.pairs.get(ids), after.pairs.get(ids))
-    if was != row { changes.push(:pair(ids, ids, was, row)) }
+    if was != row { changes.push(:pair(ids, ids, was?.concern, row?.concern)) }
   }
 
   if not changes.is_empty() { after.record.put(1, entry_by(by_id, changes)) }
@@ -124,8 +130,10 @@ test "no two people in the office share a name" {
 
 test "nobody is given the name of someone who has sent a form" {
   rule = "nobody is given the name of someone who has sent a form"
-  ann = Person { profile: Profile { name: "ANN" }, has_left: true }
-  expect broken_by("ida", auditor, db => db.people.put("ann", ann)) is none
+  ann = Person { profile: Profile { name: "ann" }, has_left: true }
+  for same in [ann, Person { profile: Profile { name: "ANN" } }] {
+    expect broken_by("ida", auditor, db => db.people.put("ann", same)) is none
+  }
 
   (id, has_left) = (each("bo", "lou", "new"), each(true, false))
   taking_it = broken_by("ida", auditor, db => {
@@ -404,16 +412,18 @@ test "a new entry comes last, and says truly when, who and what" {
   expect broken_by("ida", auditor, db => db.record.put(each(-1, 2), link)) == rule
   expect broken_by("ida", db => db.record.put(1, link)) == rule
 
-  (bo, cy) = (sample_state().person("bo"), Person { profile: Profile { name: "Cy" } })
+  (bo, file) = (Profile { name: "bo" }, duty("file").wording)
   invented: List<Change> = [
-    :duty("file", none, duty("file")),
-    :duty("file", duty("file"), duty("file")),
-    :pair(refunds.key(), refunds.key(), ban, none),
-    :person("bo", bo, cy),
+    :duty("file", none, file),
+    :duty("file", file, file),
+    :retirement("file", "file", true),
+    :pair(refunds.key(), refunds.key(), ban.concern, none),
+    :profile("bo", bo, Profile { name: "Cy" }),
+    :departure("lou", "Lou", true),
     :role("bo", "bo", :employee, :employee),
-    :invitation("bo", bo.profile, "bo@example.com", :employee),
+    :invitation("bo", bo, "bo@example.com", :employee),
     :new_link("bo", "Cy", "bo@example.com"),
-    :withdrawn_invitation("bo", bo, "bo@example.com"),
+    :withdrawn_invitation("bo", "bo", "bo@example.com"),
     :new_round,
     :standard_list,
   ]
@@ -430,7 +440,7 @@ test "a new entry comes last, and says truly when, who and what" {
   misnaming = broken_by_just("ida", auditor, db => {
     db.pairs.remove(refunds.key())
     names: (Text, Text) = each(("file", "prepare"), ("approve", "file"))
-    db.record.put(1, entry_by("ida", [:pair(refunds.key(), names, ban, none)]))
+    db.record.put(1, entry_by("ida", [:pair(refunds.key(), names, ban.concern, none)]))
   })
 
   expect misnaming == rule
