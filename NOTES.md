@@ -46,6 +46,11 @@ The brief leaves these open. Each has the answer that the app gives today.
 - A person has at most one exception in force for a pair.
 - An auditor can't change a duty's name or description while they have an exception in force for a pair that includes it, even a pair that's no longer forbidden. They can move it to another area, and any other auditor can reword it.
 
+### The record of changes
+- No auditor's change to duties, pairs or people is saved without its entry. That includes roles, invitations, departures and new rounds.
+- Nobody can alter or delete an entry. It says when, who, and what changed from what to what, with the names as they were then.
+- Every auditor can read the record, and employees learn nothing from it.
+
 ## Other rules
 - Two people in the office can't have the same name, since stand-ins are picked by name. The first lead auditor is called "Lead auditor" until they change that under People. One whom the settings add later gets a number after it, if that name is taken.
 - Once someone has sent a form, their name stays taken after they leave. It's refused in an invitation, and in renaming anyone, even another leaver. People who already share a name keep it.
@@ -60,6 +65,7 @@ The brief leaves these open. Each has the answer that the app gives today.
 - An exception can be recorded only for a case that exists, needs a reason, and starts on the day that it's recorded. A new one replaces the old. It stays in force if its case goes away and comes back.
 - A downloaded spreadsheet has the rows that match the table's search and filters.
 - Rewording a duty keeps its pairs and exceptions, so an auditor who means different work should add a new duty. The register shows the names that the duties had when each exception was recorded.
+- The record of changes has the newest entry first, 25 to a page. Loading the standard list is one entry, and sending an invitation again is one too. A request that's refused, or changes nothing, adds none. Nor does a lead auditor whom the settings add, or an exception, which is in the register.
 - The register points out an exception from 14 days before its last day.
 - An absence or a possible stand-in is "Not known", in place of "No new conflict" or "Under an exception", if the absent person's form or the stand-in's is missing or out of date, and the screen says whose. A form isn't out of date just because its own stand-in has left.
 - In the list of absences, someone whose up-to-date form ticks nothing is "No new conflict", whoever stands in.

@@ -5,6 +5,7 @@ import ./absences
 import ./account
 import ./account_mail
 import ./cases
+import ./changes
 import ./duties
 import ./exceptions
 import ./forms
@@ -27,6 +28,7 @@ pub fn add(edit router: backend.Router) {
   absences.add_routes(edit router)
   account.add_routes(edit router)
   cases.add_routes(edit router)
+  changes.add_routes(edit router)
   duties.add_routes(edit router)
   exceptions.add_routes(edit router)
   forms.add_routes(edit router)

@@ -9,6 +9,7 @@ import ./absences_screen
 import ./account_screen
 import ./case_screen
 import ./cases_screen
+import ./changes_screen
 import ./duties_screen
 import ./exceptions_screen
 import ./form_history_screen

@@ -67,6 +67,7 @@ view AuditorLinks() {
     <NavLink section="duties"><Icon name={icons.list_checks}/>"Duties"</NavLink>
     <NavLink section="pairs"><Icon name={icons.unlink}/>"Pairs"</NavLink>
     <NavLink section="people"><Icon name={icons.users}/>"People"</NavLink>
+    <NavLink section="changes"><Icon name={icons.history}/>"Changes"</NavLink>
     <NavLink section="my-form" class="wide-only"><Icon name={icons.pen_line}/>"Your form"</NavLink>
   </nav>
 }
