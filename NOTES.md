@@ -49,6 +49,7 @@ The brief leaves these open. Each has the answer that the app gives today.
 ### The record of changes
 - No auditor's change to duties, pairs or people is saved without its entry. That includes roles, invitations, departures and new rounds.
 - Nobody can alter or delete an entry. It says when, who, and what changed from what to what, with the names as they were then.
+- An entry names each case (person and pair) that its change ended, and is marked if one was that auditor's own.
 - Every auditor can read the record, and employees learn nothing from it.
 
 ## Other rules

@@ -8,7 +8,7 @@ import ./conflicts { Conflict, Office, Pair }
 import ./pairs { ListedPair }
 import ./people { Named, named }
 import ./roles
-import ./state { State }
+import ./state { EndedCase, State }
 
 // One person and one forbidden pair. `absences` has each colleague whose absence would give them
 // both duties, and is empty if they hold both every day. `performs_first` and `performs_second` say
@@ -97,6 +97,19 @@ pub fn find(db: State, staff: Staff, holder_id: Str, pair: Pair, today: Date) ->
 pub spec fn is_case_of(found: Case?, db: State, person: Str, pair: Pair, today: Date) -> Bool {
   case = found else return not db.is_case(person, pair)
   case.is_about(person, pair) and case.is_true(db, today)
+}
+
+// Gives the cases that a change has ended.
+pub fn ended(before: State, after: State, staff: Staff) -> List<EndedCase> {
+  claim if succeeds { state.are_ended(result, before, after) }
+
+  earlier = conflicts_by_case(before, access.office(before, staff))
+  remaining = conflicts_by_case(after, access.office(after, staff))
+  earlier.keys().filter(key => not remaining.has(key)).map(((holder_id, pair)) => {
+    names = pairs.named(before, pair)
+    holder_name = before.person(holder_id).profile.name
+    EndedCase { holder_id, holder_name, pair, duty_names: (names.first, names.second) }
+  })
 }
 
 fn all(db: State, staff: Staff, today: Date) -> List<Case> {

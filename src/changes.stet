@@ -1,12 +1,18 @@
 // The record of what auditors have changed. Only auditors see it.
 import server/backend { Staff, Tx }
-import ./state { Change, Entry, State }
+import ./state { Change, EndedCase, Entry, State }
 
 // Adds the entry for one request, unless it changed nothing.
-pub fn record(edit db: State, tx: Tx, changes: List<Change>) {
+pub fn record(edit db: State, tx: Tx, changes: List<Change>, ended: List<EndedCase> = []) {
   if changes.all(changes_nothing) { return }
   by_name = db.person(tx.user_id).profile.name
-  db.record.insert(db.record.size(), Entry { at: tx.now, by_id: tx.user_id, by_name, changes })
+  db.record.insert(db.record.size(), Entry {
+    at: tx.now,
+    by_id: tx.user_id,
+    by_name,
+    changes,
+    ended,
+  })
 }
 
 fn changes_nothing(change: Change) -> Bool {
@@ -24,10 +30,14 @@ pub data ListedEntry {
   by_id: Text,
   by_name: Text,
   changes: List<Change>,
+  ended: List<EndedCase>,
+  ends_own_case: Bool,
 }
 
 spec fn ListedEntry.is_true(self, db: State) -> Bool {
-  db.record.row(@number) == Entry { at: @at, by_id: @by_id, by_name: @by_name, changes: @changes }
+  db.record.row(@number)
+      == Entry { at: @at, by_id: @by_id, by_name: @by_name, changes: @changes, ended: @ended }
+    and @ends_own_case == any case in @ended { case.holder_id == @by_id }
 }
 
 pub data RecordPage { entries: List<ListedEntry>, page_count: Size }
@@ -56,7 +66,8 @@ export query list(_: Staff, db: State, page: PageNumber = 1) -> RecordPage {
 }
 
 fn listed(db: State, number: Int) -> ListedEntry {
-  Entry { at, by_id, by_name, changes } =
+  Entry { at, by_id, by_name, changes, ended } =
     db.record.get(number) else panic("entries are numbered in turn")
-  ListedEntry { number, at, by_id, by_name, changes }
+  ends_own_case = ended.any(case => case.holder_id == by_id)
+  ListedEntry { number, at, by_id, by_name, changes, ended, ends_own_case }
 }

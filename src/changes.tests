@@ -1,10 +1,10 @@
 import calls { Edit, Seen }
 import test_tabs { BrowserTab, css }
-import server/scenarios { TestClient, anonymous }
+import server/scenarios { TestClient, anonymous, kill, move_clock, start }
 import ./account { signed_in }
-import ./duties { add_duty }
+import ./duties { add_duty, rename }
 import ./main { play }
-import ./office { hired, refund_office }
+import ./office { Worker, hired, refund_office }
 import ./pairs { forbid_pair }
 import ./state { Concern, Profile, Wording }
 import ./forms
@@ -117,5 +117,77 @@ test "only an auditor has a link to the record, or can ask for it" with scenario
     expect ann.open_tab("/changes").texts(css("h1")) == ["This page is only for auditors."]
     expect ann.send(Server.changes.list()) fails e and e.kind is :forbidden
     expect anonymous().send(Server.changes.list()) fails e and e.kind is :signed_out
+  })
+}
+
+// ## The cases that a change ends
+
+const both: List<Str> = ["Prepare refunds", "Approve refunds"]
+const refunds = "“Prepare refunds” and “Approve refunds”"
+
+test "an auditor who ends their own case is marked, and the entry never reads differently"
+    with scenarios, test_tabs {
+  play(() => {
+    (ida, al, bo) = (refund_office(), hired("Al", role: :auditor), hired("Bo"))
+    for person in [al, bo] { person.answers(both) }
+    earlier = record_of(ida)
+    move_clock(90m)
+    al.client.send(Server.pairs.remove(Seen.of(ida.send(Server.pairs.list())[0])))
+    removal =
+      "Al Removed the pair {refunds} Risk: High Ended their own case Al: {refunds} Bo: {refunds}"
+    expect record_of(ida) == [removal] + earlier
+    expect ida.open_tab("/changes").texts(css("tbody td"))[0] == "Mar 1, 2027, 10:30 AM"
+
+    renaming = Edit.of(Profile { name: "Al" }, Profile { name: "Alf" })
+    _ = ida.send(Server.people.rename(al.id, renaming))
+    rename(ida, ida.send(Server.duties.list())[0].id, "Draft refunds")
+    later = record_of(ida)
+    expect later[2..] == [removal] + earlier
+    kill()
+    start([])
+    expect record_of(ida) == later
+  })
+}
+
+test "a departure ends the leaver's case and their stand-in's" with scenarios, test_tabs {
+  play(() => {
+    (ida, al, ann, bo) = (refund_office(), hired("Al", role: :auditor), hired("Ann"), hired("Bo"))
+    ann.answers(both, stand_in: bo)
+    bo.answers([])
+    al.client.send(Server.people.set_disabled(ann.id, true))
+    record = record_of(ida)
+    expect record[0] == "Al Marked Ann as having left Ann: {refunds} Bo: {refunds}"
+
+    inviting = Server.people.invite(Profile { name: "ann" }, "new@example.com", :employee)
+    expect al.client.send(inviting) fails e and e.kind is :invalid
+    renaming = Edit.of(Profile { name: "Bo" }, Profile { name: "Ann" })
+    expect al.client.send(Server.people.rename(bo.id, renaming)) fails e and e.kind is :invalid
+    expect record_of(ida) == record
+  })
+}
+
+test "an auditor's case for two absences only ends with the second departure"
+    with scenarios, test_tabs {
+  play(() => {
+    (ida, al, ann, bo) = (refund_office(), hired("Al", role: :auditor), hired("Ann"), hired("Bo"))
+    al.answers(["Approve refunds"])
+    for person in [ann, bo] { person.answers(["Prepare refunds"], stand_in: al) }
+    for person in [ann, bo] { al.client.send(Server.people.set_disabled(person.id, true)) }
+    expect record_of(ida)[..2] == [
+      "Al Marked Bo as having left Ended their own case Al: {refunds}",
+      "Al Marked Ann as having left",
+    ]
+  })
+}
+
+test "withdrawing a stand-in's invitation ends their case" with scenarios, test_tabs {
+  play(() => {
+    (ida, ann) = (refund_office(), hired("Ann"))
+    ida.send(Server.people.invite(Profile { name: "Di" }, "di@example.com", :employee))
+    di = Worker { client: anonymous(), id: ida.send(Server.people.list())[2].id }
+    ann.answers(both, stand_in: di)
+    ida.send(Server.people.withdraw(di.id))
+    expect record_of(ida)[0]
+      == "Lead auditor Withdrew Di's invitation at di@example.com Di: {refunds}"
   })
 }

@@ -16,5 +16,13 @@ pub type Change =
   | new_round
   | standard_list
 
+pub data EndedCase { holder_id: Text, holder_name: Text, pair: Pair, duty_names: (Text, Text) }
+
 // One request's changes. Only the standard list has several, where its duties and pairs follow it.
-pub data Entry { at: Moment, by_id: Text, by_name: Text, changes: List<Change> }
+pub data Entry {
+  at: Moment,
+  by_id: Text,
+  by_name: Text,
+  changes: List<Change>,
+  ended: List<EndedCase>,
+}

@@ -123,3 +123,16 @@ pub spec fn State.is_excepted_for_duty(self, person: Str, duty: Str, today: Date
       and today <= it.ends_on
   }
 }
+
+// Whether these are just the cases that a change ended, under the names that they had.
+pub spec fn are_ended(listed: [EndedCase], before: State, after: State) -> Bool {
+  (every person: Text, pair: Pair {
+    listed.any(it => it.holder_id == person and it.pair == pair)
+      == (before.is_case(person, pair) and not after.is_case(person, pair))
+  })
+    and every it in listed {
+      before.people.row(it.holder_id)?.profile.name == it.holder_name
+        and before.duties.row(it.pair.first)?.wording.name == it.duty_names.0
+        and before.duties.row(it.pair.second)?.wording.name == it.duty_names.1
+    }
+}

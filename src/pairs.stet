@@ -1,6 +1,7 @@
 // The pairs of duties that have to stay in different hands. Only auditors see them.
 import calls { Edit, Seen }
 import server/backend { Staff, Tx }
+import ./cases
 import ./changes
 import ./conflicts { Pair }
 import ./state { Ban, Change, Concern, State }
@@ -68,11 +69,12 @@ export mutation update(
   concern
 }
 
-export mutation remove(_: Staff, edit db: State, edit tx: Tx, seen: Seen<ListedPair>) {
+export mutation remove(staff: Staff, edit db: State, edit tx: Tx, seen: Seen<ListedPair>) {
   pair = seen.value.pair.ids
   seen.check_unchanged(listed(db, pair))
-  changes.record(edit db, tx, [change_to(db, pair, none)])
+  before = copy db
   db.pairs.remove(pair.key())
+  changes.record(edit db, tx, [change_to(before, pair, none)], cases.ended(before, db, staff))
 }
 
 // Describes a change that's about to be made. `concern` is none if the pair is to be removed.

@@ -9,6 +9,7 @@ import server/members { Member }
 import server/password_reset
 import ./access
 import ./account_mail
+import ./cases
 import ./changes
 import ./names
 import ./roles
@@ -145,9 +146,12 @@ NewLink is backend.Change {
 export mutation withdraw(staff: Staff, edit db: State, edit tx: Tx, id: Text) {
   member = account_of(tx, id)
   members.withdraw_invitation(edit tx, id, members.as_staff(staff), database)
-  person = db.person(id)
+  (person, before) = (db.person(id), copy db)
   save_person(edit db, id, Person { ..person, has_left: true })
-  changes.record(edit db, tx, [:withdrawn_invitation(id, person.profile.name, member.name)])
+
+  // They may have a case already, as someone's stand-in.
+  ended = cases.ended(before, db, staff)
+  changes.record(edit db, tx, [:withdrawn_invitation(id, person.profile.name, member.name)], ended)
 }
 
 export mutation rename(
@@ -197,10 +201,11 @@ export mutation set_disabled(
     members.enable(edit tx, id, members.as_staff(staff), database)
   }
 
-  person = db.person(id)
+  (person, before) = (db.person(id), copy db)
   if person.has_left == is_disabled { return }
   save_person(edit db, id, Person { ..person, has_left: is_disabled })
-  changes.record(edit db, tx, [:departure(id, person.profile.name, is_disabled)])
+  ended = cases.ended(before, db, staff)
+  changes.record(edit db, tx, [:departure(id, person.profile.name, is_disabled)], ended)
 }
 
 fn account_of(tx: Tx, id: Str) -> Member {

@@ -116,6 +116,16 @@ pub State is saved_state.Stored {
     )
     proved require kept_truth
 
+    // An entry names each case that its change ended. This is only proved, since a guard would have
+    // to search every form at each change.
+    if not tx.skips_proof {
+      proved require every number: Int {
+        if before.record.row(number) is none and after.record.row(number) is some(entry) {
+          are_ended(entry.ended, before, after)
+        }
+      }
+    }
+
     // This can't be proved, since the library doesn't say that a new password sets no role.
     tx.guard_rule("no role is given without its entry", roles_are_recorded(before, after, tx))
 

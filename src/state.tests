@@ -66,7 +66,7 @@ fn broken_by(user_id: Str, role: Int = 0, make_edit: fn(edit State)) -> Text? {
 }
 
 fn entry_by(by_id: Str, changes: List<Change>) -> Entry {
-  Entry { at: now, by_id, by_name: by_id, changes }
+  Entry { at: now, by_id, by_name: by_id, changes, ended: [] }
 }
 
 fn add_entry(before: State, edit after: State, by_id: Str) {

@@ -6,7 +6,7 @@ import extra/data_table { column }
 import extra/data_table/pagination { Pagination }
 import ../../src/changes { ListedEntry, PageNumber }
 import ../../src/state { Change }
-import ./change_words { details, headline }
+import ./change_words { details, headline, quoted_pair }
 import ./layout { Shell }
 import ./parts { Heading }
 
@@ -21,6 +21,7 @@ view ChangesScreen(page: PageNumber = 1) at "/changes" in Shell {
     column("when", "When", sortable: false, has_data: false),
     column("who", "Who", sortable: false, has_data: false),
     column("what", "What changed", sortable: false, cell_class: "wrap", has_data: false),
+    column("ended", "Cases ended", sortable: false, cell_class: "wrap", has_data: false),
   ]
   live table = data_table.table(@rows, row => "{row.entry.number}", @columns)
 
@@ -42,7 +43,8 @@ view ChangesScreen(page: PageNumber = 1) at "/changes" in Shell {
         match field {
           "when" => "{locale.date_time(entry.at)}"
           "who" => <a href="/forms/{entry.by_id}">{entry.by_name}</a>
-          else => <WhatChanged entry={entry}/>
+          "what" => <WhatChanged entry={entry}/>
+          else => <EndedCases entry={entry}/>
         }
       }
     </data_table.Table>
@@ -75,5 +77,17 @@ view ChangeLabel(change: Change) {
   <div class="two-lines written">
     <strong>{headline(change)}</strong>
     for i, line in details(change) key i { <small>{line}</small> }
+  </div>
+}
+
+view EndedCases(entry: ListedEntry) {
+  if entry.ended.is_empty() { return }
+  <div class="two-lines written">
+    if entry.ends_own_case {
+      <span class="status danger own-case">"Ended their own case"</span>
+    }
+    for i, case in entry.ended key i {
+      <div>"{case.holder_name}: {quoted_pair(case.duty_names)}"</div>
+    }
   </div>
 }
