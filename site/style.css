@@ -113,6 +113,23 @@ label.duty:has(:checked) { border-color: var(--primary-text); background: color-
   .keys > svg, .handover > svg { justify-self: center; rotate: 90deg }
 }
 
+/* The record of changes */
+.record .wrap { overflow-wrap: anywhere }
+.record details, .record summary { margin: 0; padding: 0; border: 0; min-height: 0 }
+.record summary strong { font-weight: 550 }
+.record details > .stack { margin-top: 0.75rem }
+.record tr:has(.own-case) { --row-background: color-mix(in oklab, #b42323 10%, var(--background)) }
+.own-case { justify-self: start }
+
+@media (min-width: 50rem) {
+  .record td { padding-block: 0.6rem; vertical-align: baseline }
+}
+
+@media (max-width: 36rem) {
+  .record td.wrap { grid-column: 1 / -1; flex-basis: 100% }
+  .shell nav a { font-size: 0.625rem }
+}
+
 /* The grid of pairs */
 .pair-grid { overflow-x: auto; margin-top: 1rem }
 .pair-grid table { width: auto; margin: 0; border-collapse: separate; border-spacing: 3px }

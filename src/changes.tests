@@ -91,7 +91,7 @@ test "the standard list is one entry, which has all of its duties and pairs"
     tab = ida.open_tab("/changes")
     expect entries(tab).size == 1
     tab.click("Loaded the standard list")
-    lines = tab.texts(css("details strong"))
+    lines = tab.texts(css("details .stack strong"))
     expect lines.size == 24 and lines[0] == "Added the duty “Prepare refunds”"
     expect lines[12] == "Forbade the pair “Prepare refunds” and “Approve refunds”"
   })

@@ -65,7 +65,7 @@ view WhatChanged(entry: ListedEntry) {
     <ChangeLabel change={first}/>
   } else {
     <details>
-      <summary>{headline(first)}</summary>
+      <summary><strong>{headline(first)}</strong></summary>
       <div class="stack">
         for i, change in entry.changes[1..] key i { <ChangeLabel change={change}/> }
       </div>
@@ -74,7 +74,7 @@ view WhatChanged(entry: ListedEntry) {
 }
 
 view ChangeLabel(change: Change) {
-  <div class="two-lines written">
+  <div class="two-lines">
     <strong>{headline(change)}</strong>
     for i, line in details(change) key i { <small>{line}</small> }
   </div>
@@ -82,9 +82,9 @@ view ChangeLabel(change: Change) {
 
 view EndedCases(entry: ListedEntry) {
   if entry.ended.is_empty() { return }
-  <div class="two-lines written">
+  <div class="two-lines">
     if entry.ends_own_case {
-      <span class="status danger own-case">"Ended their own case"</span>
+      <span class="badge danger own-case">"Ended their own case"</span>
     }
     for i, case in entry.ended key i {
       <div>"{case.holder_name}: {quoted_pair(case.duty_names)}"</div>
