@@ -103,6 +103,21 @@ test "an employee can't tell what's decided about an exception, even their own" 
   })
 }
 
+// The duties and pairs end up the same in both worlds, so only the record differs.
+test "an employee can't tell what's in the record of changes" with scenarios {
+  set_time_limit(5m)
+  two_worlds.run(play, worlds => {
+    (ida, (ann, ann_id)) = (signed_in("admin"), invited("ann"))
+    (prepare, approve) = (add_duty(ida, "Prepare"), add_duty(ida, "Approve"))
+    _ = forbid_pair(ida, prepare, approve)
+    answer(ann, [prepare, approve])
+    removing = Server.pairs.remove(Seen.of(ida.send(Server.pairs.list())[0]))
+    _ = worlds.secretly(owner: ida, outsiders: [ann, anonymous()], () => ida.post_call(removing))
+    _ = ida.post_call(Server.pairs.forbid(Concern { risk: :high }, prepare, approve))
+    pry([ann, anonymous()], ann_id, prepare, approve)
+  })
+}
+
 // Makes the calls for which two_worlds can't find telling arguments by itself.
 fn pry(outsiders: [TestClient], holder_id: Str, prepare: Str, approve: Str) {
   pair = NamedPair {
@@ -173,6 +188,8 @@ fn set_up_users(name: Str) -> Customer {
   ((auditor, _), (leaver, leaver_id)) =
     (invited("aud-{name}", :auditor), invited("left-{name}", :auditor))
 
+  // This changes nothing, but shows the test a request to retire a duty that works.
+  lead.send(Server.duties.retire(Seen.of(lead.send(Server.duties.list())[3])))
   duties = lead.send(Server.duties.list()).map(duty => duty.id)
   _ = user.send(sending(user, Answers { duties, note: "From {name}" }))
   case = lead.send(Server.cases.list()).first_where(it => it.holder.name == name) else never

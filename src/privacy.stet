@@ -6,7 +6,7 @@ import server/backend { Tx, User }
 import server/private_rows { Private }
 import ./account { Me }
 import ./my_form { Answers, Colleague, MyForm }
-import ./state { Ban, Exception, Form, State }
+import ./state { Ban, Entry, Exception, Form, State }
 
 // A row that's added or replaced, or removed if it's none. Cases are worked out from these.
 pub type Secret =
@@ -14,12 +14,13 @@ pub type Secret =
   | past_form(person: Text, count: Int, row: Private<Form>?)
   | pair(first: Text, second: Text, row: Ban?)
   | exception(id: Text, row: Exception?)
+  | entry(number: Int, row: Entry?)
 
 // An exception is hidden even from the person whom it's for.
 fn Secret.is_hidden_from(self, user_id: Str) -> Bool {
   match self {
     :form(person, _) | :past_form(person, _, _) => person != user_id
-    :pair(_, _, _) | :exception(_, _) => true
+    :pair(_, _, _) | :exception(_, _) | :entry(_, _) => true
   }
 }
 
@@ -33,6 +34,8 @@ fn Secret.put_in(self, edit db: State) {
     :pair(first, second, none) => db.pairs.remove((first, second))
     :exception(id, some(row)) => db.exceptions.put(id, row)
     :exception(id, none) => db.exceptions.remove(id)
+    :entry(number, some(row)) => db.record.put(number, row)
+    :entry(number, none) => db.record.remove(number)
   }
 }
 
