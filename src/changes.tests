@@ -1,15 +1,20 @@
 import calls { Edit, Seen }
+import tasks
 import test_tabs { BrowserTab, css }
 import server/scenarios { TestClient, anonymous, kill, move_clock, start }
 import ./account { signed_in }
-import ./duties { add_duty, rename }
-import ./main { play }
-import ./office { Worker, hired, refund_office }
-import ./pairs { forbid_pair }
-import ./state { Concern, Profile, Wording }
+import ./cases
+import ./conflicts { Pair }
+import ./duties { ListedDuty, add_duty, rename }
 import ./forms
-import ./people
+import ./main { play }
+import ./my_form
+import ./office { Worker, hired, refund_office }
+import ./pairs { ListedPair, forbid_pair }
+import ./people { Account }
+import ./roles { Role }
 import ./standard_list
+import ./state { Concern, Profile, Risk, Wording }
 
 // Gives the text of each entry, without its time.
 fn entries(tab: BrowserTab) -> List<Text> {
@@ -189,5 +194,147 @@ test "withdrawing a stand-in's invitation ends their case" with scenarios, test_
     ida.send(Server.people.withdraw(di.id))
     expect record_of(ida)[0]
       == "Lead auditor Withdrew Di's invitation at di@example.com Di: {refunds}"
+  })
+}
+
+// ## Any requests, in any order
+
+type Request =
+  | invite
+  | withdraw
+  | rename
+  | set_role
+  | leave
+  | come_back
+  | add_duty
+  | reword
+  | retire
+  | restore
+  | forbid
+  | update_pair
+  | remove_pair
+  | new_round
+  | standard_list
+
+// `which` picks a person, duty or pair, and `value` what it's given. Both have few choices, so that
+// many requests are refused or change nothing.
+data Step { is_by_lead: Bool, request: Request, which: u8, value: u8 }
+
+fn Step.send(self, auditor: TestClient) {
+  (which, value) = (Int(@which), Int(@value) % 3)
+  accounts = auditor.send(Server.people.list())
+  duties = auditor.send(Server.duties.list())
+  listed = auditor.send(Server.pairs.list())
+  (person, duty) = (accounts[which % accounts.size], duties[which % duties.size])
+  pair = listed.get(which % 2) else listed.first()
+  profile = Profile { name: ["Ann", "Bo", "Zed"][value] }
+  wording = Wording { name: ["Prepare refunds", "File", "Scan"][value], area: "Refunds" }
+  concern = Concern { risk: Risk.all[value] }
+  match @request {
+    :invite => auditor.send(Server.people.invite(profile, "{which}@example.com", :employee))
+    :withdraw => auditor.send(Server.people.withdraw(person.id))
+    :rename => _ = auditor.send(Server.people.rename(person.id, Edit.of(person.profile, profile)))
+    :set_role => auditor.send(Server.people.set_role(person.id, Role.all[value]))
+    :leave => auditor.send(Server.people.set_disabled(person.id, true))
+    :come_back => auditor.send(Server.people.set_disabled(person.id, false))
+    :add_duty => _ = auditor.send(Server.duties.add(wording))
+    :reword => _ = auditor.send(Server.duties.reword(duty.id, Edit.of(duty.wording, wording)))
+    :retire => auditor.send(Server.duties.retire(Seen.of(duty)))
+    :restore => auditor.send(Server.duties.restore(duty.id))
+    :forbid => auditor.send(Server.pairs.forbid(concern, duty.id, duties[value].id))
+    :update_pair => if pair is some(it) {
+      _ = auditor.send(Server.pairs.update(it.pair.ids, Edit.of(it.concern, concern)))
+    }
+    :remove_pair => if pair is some(it) { auditor.send(Server.pairs.remove(Seen.of(it))) }
+    :new_round => auditor.send(Server.forms.ask_again())
+    :standard_list => auditor.send(Server.standard_list.load())
+  }
+}
+
+fn all_that_shows(lead: TestClient) -> (List<Account>, List<ListedDuty>, List<ListedPair>, Int) {
+  (
+    lead.send(Server.people.list()),
+    lead.send(Server.duties.list()),
+    lead.send(Server.pairs.list()),
+    lead.send(Server.my_form.get()).edition,
+  )
+}
+
+fn case_keys(auditor: TestClient) -> List<(Text, Pair)> {
+  auditor.send(Server.cases.list()).map(case => (case.holder.id, case.forbidden.pair.ids))
+}
+
+fn check_entries(steps: [Step]) {
+  (ida, al, ann, bo) = (refund_office(), hired("Al", role: :auditor), hired("Ann"), hired("Bo"))
+  _ = add_duty(ida, "File")
+  ida.send(Server.people.invite(Profile { name: "Di" }, "di@example.com", :employee))
+  di = Worker { client: anonymous(), id: ida.send(Server.people.list())[4].id }
+  al.answers(["Approve refunds"])
+  ann.answers(["Prepare refunds", "File"], stand_in: al)
+  bo.answers(both, stand_in: di)
+  for step in steps {
+    (shown, held) = (all_that_shows(ida), case_keys(ida))
+    earlier = ida.send(Server.changes.list()).entries
+
+    // Al can't demote or disable Ida, even as a lead, or nobody would be left to read the record.
+    is_by_lead = step.is_by_lead
+      or (step.request is :set_role | :leave and Int(step.which) % shown.0.size == 0)
+    step.send(if is_by_lead { ida } else { al.client }) catch refusal {
+      expect refusal.kind is :invalid | :forbidden | :signed_out
+    }
+
+    later = ida.send(Server.changes.list()).entries
+    if all_that_shows(ida) == shown {
+      expect later == earlier
+      continue
+    }
+
+    expect later[1..] == earlier[..min(earlier.size, 24)]
+    (entry, remaining) = (later[0], case_keys(ida))
+    ended = held.filter(key => not remaining.has(key))
+    expect entry.ended.map(it => (it.holder_id, it.pair)) == ended
+    expect (entry.by_id == al.id) != is_by_lead
+    expect entry.ends_own_case == ended.any(key => key.0 == entry.by_id)
+  }
+}
+
+test "a request adds one entry if it changes anything, and none otherwise" (steps: [Step; 20])
+    with scenarios {
+  set_time_limit(5m)
+  play(() => check_entries(steps))
+}
+
+test "so does each kind of request, when it's sent twice" with scenarios {
+  (request, which) = (each(Request.all), each(u8(0), 2, 4))
+  step = Step { is_by_lead: true, request, which, value: 0 }
+  play(() => check_entries([step, step]))
+}
+
+test "auditors who act at once each get an entry, and a case is only ended once" with scenarios {
+  play(() => {
+    (ida, al, ann) = (refund_office(), hired("Al", role: :auditor), hired("Ann"))
+    ann.answers(both)
+    removing = Server.pairs.remove(Seen.of(ida.send(Server.pairs.list())[0]))
+    calls = [removing, removing, Server.people.set_disabled(ann.id, true)]
+    (auditors, count) = ([ida, al.client, al.client], ida.send(Server.changes.list()).entries.size)
+    simulate(only: [], () => {
+      statuses = tasks.map_index(3, i => auditors[i].post_call(calls[i]).status())
+      record = ida.send(Server.changes.list()).entries
+      expect statuses.count(it => it == 200) == 2 and record.size == count + 2
+      expect record.flat_map(it => it.ended).map(it => it.holder_name) == ["Ann"]
+    })
+  })
+}
+
+test "a change and its entry are saved together, even if the server crashes or its disk fails"
+    with scenarios {
+  play(() => {
+    ida = refund_office()
+    removing = Server.pairs.remove(Seen.of(ida.send(Server.pairs.list())[0]))
+    _ = simulate(() => ida.post_call(removing))
+    kill()
+    start([])
+    is_removed = ida.send(Server.pairs.list()).is_empty()
+    expect ida.send(Server.changes.list()).entries.size == if is_removed { 4 } else { 3 }
   })
 }
