@@ -1,5 +1,5 @@
 #!/usr/bin/env python3
-"""Fills the built server with a large random office, and compares its cases with a plain model.
+"""Fills the built server with a large random office, and compares it with a plain model.
 
 The proofs cover the search for conflicts. This also covers what feeds it and what it's turned into.
 """
@@ -10,9 +10,10 @@ import re
 import subprocess
 import time
 import urllib.request
+from collections import Counter
 from itertools import combinations
 
-PEOPLE, DUTIES, PAIRS = 200, 60, 150
+PEOPLE, DUTIES, PAIRS, LEAVERS, ROUNDS = 200, 60, 150, 10, 1000
 PASSWORD = "a-password"
 URL = os.environ["URL"]
 
@@ -94,19 +95,59 @@ def listed_conflicts(cases):
             yield case["holder"]["id"], pair, absent
 
 
+def expected_outcome(absent, own, stand_ins, pairs, leavers, out_of_date):
+    holder = stand_ins[absent]
+    if not own[absent]:
+        return "unknown" if absent in out_of_date else "clear"
+    if holder is None or holder in leavers:
+        return "uncovered"
+    usual = own.get(holder, set())
+    if any(pair <= usual | own[absent] and not pair <= usual for pair in pairs):
+        return "conflict"
+    return "unknown" if holder not in own or {absent, holder} & out_of_date else "clear"
+
+
+def cases_in(conflicts):
+    return {(holder, pair) for holder, pair, _ in conflicts}
+
+
+def last_ended(auditor):
+    ended = auditor.call("changes/list", page=1)["entries"][0]["ended"]
+    return Counter((case["holder_id"], frozenset(case["pair"].values())) for case in ended)
+
+
+def check_long_record(auditor):
+    for _ in range(ROUNDS):
+        auditor.call("forms/ask_again")
+    started = time.monotonic()
+    newest = auditor.call("changes/list", page=1)
+    oldest = auditor.call("changes/list", page=newest["page_count"])
+    count = newest["entries"][0]["number"] + 1
+    print(f"Both ends of a record of {count} entries were read in {time.monotonic() - started:.3f} s")
+    assert count == DUTIES + PAIRS + PEOPLE + 1 + LEAVERS + ROUNDS, count
+    assert len(newest["entries"]) == 25 and oldest["entries"][-1]["number"] == 0
+
+
 def compare_with_model():
     auditor = signed_in("lead@example.com")
     duties, pairs = list_duties_and_pairs(auditor)
     emails = invite_everyone(auditor)
     own, stand_ins = {}, {}
     for person in list(emails)[10:]:  # The first ten never answer.
+        if len(own) == 40:
+            auditor.call("forms/ask_again")
+            out_of_date = set(own)
         own[person] = set(random.sample(duties, random.randint(0, 8)))
         stand_ins[person] = random.choice([other for other in emails if other != person] + [None] * 20)
         send_form(emails[person], list(own[person]), stand_ins[person])
 
-    leavers = random.sample(list(own), 10)
-    for person in leavers:
+    leavers = []
+    for person in random.sample(list(own), LEAVERS):
+        before = cases_in(expected_conflicts(own, stand_ins, pairs, leavers))
         auditor.call("people/set_disabled", id=person, is_disabled=True)
+        leavers.append(person)
+        after = cases_in(expected_conflicts(own, stand_ins, pairs, leavers))
+        assert last_ended(auditor) == Counter(before - after)
 
     started = time.monotonic()
     cases = auditor.call("cases/list")
@@ -114,6 +155,15 @@ def compare_with_model():
     listed, expected = list(listed_conflicts(cases)), expected_conflicts(own, stand_ins, pairs, leavers)
     assert len(listed) == len(expected) > PEOPLE, (len(listed), len(expected))
     assert set(listed) == expected
+
+    outcomes = {it["absent"]["id"]: it["outcome"] for it in auditor.call("absences/list")}
+    assert set(outcomes.values()) == {"conflict", "uncovered", "unknown", "clear"}
+    assert outcomes == {
+        person: expected_outcome(person, own, stand_ins, pairs, leavers, out_of_date)
+        for person in own
+        if person not in leavers
+    }
+    check_long_record(auditor)
 
 
 def main():
