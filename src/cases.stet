@@ -5,7 +5,7 @@ import time { Date }
 import server/backend { Now, ServerZone, Staff }
 import ./access
 import ./conflicts { Conflict, Office, Pair }
-import ./pairs { ListedPair }
+import ./pairs { ListedPair, NamedPair }
 import ./people { Named, named }
 import ./roles
 import ./state { EndedCase, State }
@@ -103,12 +103,15 @@ pub spec fn is_case_of(found: Case?, db: State, person: Str, pair: Pair, today: 
 pub fn ended(before: State, after: State, staff: Staff) -> List<EndedCase> {
   claim if succeeds { state.are_ended(result, before, after) }
 
-  earlier = conflicts_by_case(before, access.office(before, staff))
-  remaining = conflicts_by_case(after, access.office(after, staff))
-  earlier.keys().filter(key => not remaining.has(key)).map(((holder_id, pair)) => {
-    names = pairs.named(before, pair)
+  (was, now) = (access.office(before, staff), access.office(after, staff))
+  keys = was.lost_cases(now)
+  prove every person: Text, pair: Pair { was.is_case(person, pair) == before.is_case(person, pair) }
+  prove every person: Text, pair: Pair { now.is_case(person, pair) == after.is_case(person, pair) }
+
+  keys.map(((holder_id, pair)) => {
+    NamedPair { first, second, .. } = pairs.named(before, pair)
     holder_name = before.person(holder_id).profile.name
-    EndedCase { holder_id, holder_name, pair, duty_names: (names.first, names.second) }
+    EndedCase { holder_id, holder_name, pair, duty_names: (first, second) }
   })
 }
 

@@ -292,7 +292,8 @@ fn check_entries(steps: [Step]) {
     expect later[1..] == earlier[..min(earlier.size, 24)]
     (entry, remaining) = (later[0], case_keys(ida))
     ended = held.filter(key => not remaining.has(key))
-    expect entry.ended.map(it => (it.holder_id, it.pair)) == ended
+    expect entry.ended.size == ended.size
+    expect ended.all(key => entry.ended.any(it => (it.holder_id, it.pair) == key))
     expect (entry.by_id == al.id) != is_by_lead
     expect entry.ends_own_case == ended.any(key => key.0 == entry.by_id)
   }

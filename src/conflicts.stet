@@ -49,6 +49,10 @@ spec fn Office.is_conflict(self, found: Conflict) -> Bool {
     and (found.absent is none or not @holds_both(found.holder, found.pair, none))
 }
 
+pub spec fn Office.is_case(self, person: Str, pair: Pair) -> Bool {
+  @forbidden.has(pair) and any absent: Text? { @holds_both(person, pair, absent) }
+}
+
 // ## Finding them
 
 // Gives the everyday conflicts, and then those of each absence.
@@ -139,6 +143,60 @@ pub fn Office.pairs_gained(self, stand_in: Str, absent: Str) -> List<Pair> {
     (false, true) => inherited.has(pair.first)
     (false, false) => inherited.has(pair.first) and inherited.has(pair.second)
   })
+}
+
+// Gives each person and pair that's a case here, and isn't in `later`. It goes a pair at a time,
+// since a request may not have the memory for every conflict in both.
+pub fn Office.lost_cases(self, later: Office) -> List<(Text, Pair)> {
+  claim every person: Text, pair: Pair {
+    result.has((person, pair)) == (@is_case(person, pair) and not later.is_case(person, pair))
+  }
+
+  var lost = List<(Text, Pair)>()
+  for done, pair in @forbidden {
+    invariant every person: Text, earlier: Pair {
+      lost.has((person, earlier))
+        == (@forbidden[..done].has(earlier)
+          and @is_case(person, earlier)
+          and not later.is_case(person, earlier))
+    }
+
+    remaining = later.holders(pair)
+    lost += @holders(pair).keys().filter(id => not remaining.has(id)).map(id => (id, pair))
+  }
+
+  lost
+}
+
+fn Office.holders(self, pair: Pair) -> Set<Text> {
+  claim every person: Text { result.has(person) == @is_case(person, pair) }
+
+  var holders = Set<Text>()
+  if not @forbidden.has(pair) { return holders }
+  for id, post in @posts {
+    invariant every person: Text {
+      holders.has(person) == any done: Text {
+        not _rest.has(done)
+          and @posts.get(done) is some(it)
+          and ((person == done and @holds_both(person, pair, none))
+            or (it.stand_in == person and @holds_both(person, pair, done)))
+      }
+    }
+
+    (has_first, has_second) = (post.duties.has(pair.first), post.duties.has(pair.second))
+    if has_first and has_second { holders.add(id) }
+    stand_in = post.stand_in else continue
+    if (has_first or @has_ticked(stand_in, pair.first))
+        and (has_second or @has_ticked(stand_in, pair.second)) {
+      holders.add(stand_in)
+    }
+  }
+
+  holders
+}
+
+fn Office.has_ticked(self, person: Str, duty: Str) -> Bool {
+  @posts.get(person) is some(post) and post.duties.has(duty)
 }
 
 pub fn Office.duties_of(self, person: Str) -> List<Text> {
