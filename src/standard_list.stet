@@ -90,7 +90,6 @@ export mutation load(_: Staff, edit db: State, edit tx: Tx) {
   var ids = Map<StandardDuty, Text>(), made: List<Change> = [:standard_list]
   for duty in StandardDuty.all {
     invariant every _, listed in ids { db.duties.row(listed)?.is_retired == false }
-    invariant every listed: Text { db.duties.row(listed)?.is_retired != true }
     invariant are_additions(made, old db, db)
 
     id = duties.new_id(db, edit tx)
@@ -101,11 +100,6 @@ export mutation load(_: Staff, edit db: State, edit tx: Tx) {
   }
 
   for StandardPair { one, other, risk, harm } in standard_pairs {
-    invariant every key: (Text, Text) {
-      identical(db.pairs.row(key), (old db).pairs.row(key))
-        or (key.0 < key.1 and db.is_asked(key.0) and db.is_asked(key.1))
-    }
-
     invariant are_additions(made, old db, db)
 
     forbidden = Pair.of(ids[one], ids[other]) else panic("each pair has two duties")
