@@ -2,7 +2,7 @@
 
 An internal control questionnaire for a revenue agency. It finds people who can both do and approve the same work, including when they cover for an absent colleague.
 
-Employees tick their duties and name a stand-in. Auditors list the duties and the forbidden pairs, review the cases, see who else could safely stand in, and record dated exceptions. [NOTES.md](NOTES.md) has the rules, and the questions that the brief left open.
+Employees tick their duties and name a stand-in. Auditors list the duties and the forbidden pairs, review the cases, see who else could safely stand in, and record dated exceptions. What they change is kept in a record that all of them can read. [NOTES.md](NOTES.md) has the rules, and a question that's still open.
 
 ## Starting it
 
@@ -23,10 +23,11 @@ These run from the saved rows to the reply of each query. src/meaning.stet says 
 - **An absence or a possible stand-in looks safe only if both people's forms are up to date,** and every pair that the stand-in would gain is excepted. An absence with no duties to hand over needs only the absent person's form. The reply says whose form is missing or out of date.
 - **A form's history comes in order, at most 25 versions at a time,** each with the time, ticks, stand-in and note that were sent.
 - **The register lists every exception.** The function that describes one says that it's in force just when it is. Its other columns are only tested.
+- **The record of changes comes newest first, 25 entries at a time,** with none left out, and each as it was saved. An entry is marked just when one of the cases that it ended was its author's.
 
 ### What employees are sent
 - **People are shown their own saved answers,** and nobody else's. The only other function that hands out a saved form refuses anyone but an auditor.
-- **Nothing that an employee is sent depends on a colleague's form, past or present, or on any pair or exception,** even their own. That covers the three queries that they may call, and sending a form, including refusals. A query that's added later is covered once it's listed in src/privacy.stet. The proof says nothing of timing, or of the routes for signing in and passwords.
+- **Nothing that an employee is sent depends on a colleague's form, past or present, on any pair or exception, even their own, or on the record of changes.** That covers the three queries that they may call, and sending a form, including refusals. A query that's added later is covered once it's listed in src/privacy.stet. The proof says nothing of timing, or of the routes for signing in and passwords.
 
 ### What's saved
 These hold for every change, including those that are added later.
@@ -36,6 +37,9 @@ These hold for every change, including those that are added later.
 - **Only an auditor can change the duties or the pairs.** A pair is two duties that are on the form. A new, restored or reworded duty starts a new edition, and the edition never goes back.
 - **Only an auditor can change the list of people,** though a new account may add itself, as the first lead does. Nobody is removed, and no change gives two people in the office the same name, or gives anyone a name that someone who has sent a form has, even if they've left.
 - **Only an auditor can record or withdraw an exception,** in their own name and never for themselves. Its terms are never rewritten, and it's never deleted.
+- **No change to a duty, a pair or the list of people, and no new round, is saved without its entry,** apart from a new account that adds itself. Roles are checked on every save instead. Addresses, invitations' links and whether an account can sign in are in Stet's own tables, so what the record says of them is only tested.
+- **Nobody can alter or delete an entry.** A new one has the time, the auditor who made the change, and what the duty, pair or person was before and after, under the names of the time.
+- **An entry names just the cases that its change ended.**
 
 These hold for today's mutations.
 
@@ -52,33 +56,46 @@ The compiler also refuses the library's calls that would skip a rule's proof, ma
 
 ## What's checked on every save
 
-An exception doesn't end before it's recorded. It's recorded, withdrawn or replaced on a date within a day of the server's clock. A person has at most one in force for a pair, and no two duties have the same name, whatever its case. Nobody rewords a duty that they have an exception for, if that ends after today in UTC.
+An exception doesn't end before it's recorded. It's recorded, withdrawn or replaced on a date within a day of the server's clock. A person has at most one in force for a pair, and no two duties have the same name, whatever its case. Nobody rewords a duty that they have an exception for, if that ends after today in UTC. No role is given without an entry that names the person and the role.
 
 ## What's only tested
 
 - That people can do what they're allowed to, and that duties, pairs and people are saved as they were entered.
-- That an employee is refused by every route that's for auditors, and that no route at all tells them of a colleague's forms or address, a pair or an exception. These tests find new routes by themselves.
+- That an employee is refused by every route that's for auditors, and that no route at all tells them of a colleague's forms or address, a pair, an exception or an entry in the record. These tests find new routes by themselves.
 - Which names read the same, and that a duty is refused such a name.
 - Who may invite, rename, disable and give roles, and that a disabled account counts as having left.
 - That renaming someone, changing a role, rewording a duty or a pair, or starting a new round ends no case and no exception.
 - Whether a form is shown as out of date to its owner, and under Forms.
+- That a request which is refused, or changes nothing, adds no entry, and that an entry has the right earlier role.
 - The rows and figures on each screen, and the spreadsheets, against answers worked out by hand.
 - Out-of-date screens, two people acting at once, lost replies, crashes, and midnight in three time zones.
-- The built server's cases for a random office of 200 people, against a separate model in test/large_office.py.
+- The built server's cases, absences and ended cases for a random office of 200 people, against a separate model in test/large_office.py.
 
 ## What it can't do
 
-It knows only what people say about themselves. It also trusts its auditors: one can remove a pair or mark someone as having left, which ends their cases, and only the server's log shows who did it. The log doesn't say which pair was removed. Lead auditors can demote or disable each other, and any auditor could invite a second account of their own. NOTES.md puts these to the owner.
+It knows only what people say about themselves.
 
-It's sized for an office, and not a whole agency. If someone ticks all of 60 duties, with 150 pairs, the screen for their absence loads 9 MB among 200 people, and is refused as too large among 4,000.
+It's sized for an office, and not a whole agency. If someone ticks all of 60 duties, with 150 pairs, the screen for their absence loads 9 MB among 200 people, and is refused as too large among 4,000. A page of the record grows with the cases that its entries ended: 25 removals of pairs that everyone held come to 1 MB among 200 people, and 21 MB among 4,000.
+
+### What an auditor can still get away with
+The record shows what was done, and prevents none of it. Nobody is alerted, so it only helps if another auditor reads it. It has no search, so an entry can be pushed many pages back by harmless changes.
+
+- **End their own case,** by removing its pair, or by marking as having left the employee whose absence causes it. That entry is marked.
+- **Keep a case from arising, or play it down.** They can remove a pair before they tick its duties, lower its risk, or reword a duty that they have no exception for. Each has an entry, which isn't marked. A pair that's never forbidden has none.
+- **Leave a duty off their own form,** as anyone can. Unticking one shows in the form's history, and not in the record.
+- **Invite a second account of their own,** under a new name, one with lookalike letters, or one that they've freed by renaming its owner. The entry shows the address. A lead auditor can make that account an auditor, and use it to record their own exception or reword its duties.
+- **Agree with another auditor** to record each other's exceptions, and reword each other's duties.
+- **Demote or disable the other auditors,** if they're a lead, which leaves nobody else to read the record.
+
+Whoever runs the server can add a lead auditor by its settings, or restore an older backup, and neither has an entry.
 
 ## Reading the code
 
-Start with src/conflicts.stet, which finds the conflicts. src/state.stet and src/exception.stet have the saved data, src/meaning.stet says what it means, src/rules.stet says how it may change, and src/access.stet says who may see it. src/privacy.stet is only a proof. The other files in src/ export what the screens in site/src/ call.
+Start with src/conflicts.stet, which finds the conflicts. src/state.stet, src/exception.stet and src/entry.stet have the saved data, src/meaning.stet says what it means, src/rules.stet says how it may change, and src/access.stet says who may see it. src/privacy.stet is only a proof. The other files in src/ export what the screens in site/src/ call.
 
 The page uses Stet's data table, dialogs, menus, tabs, toasts, tooltips and combobox. Three parts that might have fitted were left:
 - The grid of pairs isn't an extra/data_table, since it's a triangle with its headings on the diagonal, and has no rows to sort or filter.
-- A form's history doesn't use extra/diff_view, which compares documents and code. A change of ticks reads better as a sentence.
+- A form's history and the record of changes don't use extra/diff_view, which compares documents and code. A change of ticks, or of a name, reads better as a sentence.
 - Duties aren't an extra/sortable list, since a form groups them by area and their order decides nothing.
 
 ## Putting it online
@@ -87,7 +104,7 @@ Stet's pages are experimental.
 For a hosting service, run `stet release --verify --target x86_64-linux-gnu` and then `stet deploy docker`, which adds a Dockerfile and out/backup. Ship everything in out/, and give it these settings. `stet doc DEPLOY BACKUPS` has the rest.
 - HOST=0.0.0.0 serves other machines, and PORT is 8080 by default. HOSTS lists the names that people call it by, separated by commas, such as keys.example.com. The server refuses any other, apart from an address or a local name such as localhost.
 - STET_BEHIND_PROXY=https says that a proxy in front of it handles TLS. With no proxy, as on a local network, set it to `none`. Passwords and cookies then travel unencrypted.
-- DATA is the folder that it saves in, which has to be on a disk that lasts. After the first start, set DATA_THERE=1, so that it won't start empty if that disk is missing. Back it up with `out/backup --from FOLDER --to NEW_FOLDER`, and never with cp.
+- DATA is the folder that it saves in, which has to be on a disk that lasts. After the first start, set DATA_THERE=1, so that it won't start empty if that disk is missing. Back it up with `out/backup --from FOLDER --to NEW_FOLDER`, and never with cp. A release from before the record of changes won't start on data that has an entry.
 - ADMIN_EMAIL and ADMIN_PASSWORD add a lead auditor. Use an address that's yours, since its mail can reset the password. If no lead auditor can sign in, a new address adds another.
 - SMTP is the mail relay's HOST:PORT, and SMTP_LOGIN is user:password@HOST if it needs a login. MAIL_FROM is the sender's address, and SITE_URL is where a mail's links lead. Nobody can be invited without them. SMTP=log prints each mail instead, which lets whoever reads the log use its link.
 - TZ is the office's time zone, such as Europe/Berlin, and decides when an exception's last day ends. Without it, the machine's zone is used.
