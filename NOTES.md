@@ -3,6 +3,7 @@
 ## Open questions
 
 - **Does a name stay taken once its owner has been renamed?** Today only the name that someone has now is taken. So an auditor can rename Ann, before or after she leaves, and then invite a new "Ann". Each step is in the record of changes. Instead, every name that a form's sender has ever had could stay taken, and so would a name that was entered for the wrong person.
+- **May someone be let back in under a name that they share with a leaver?** Today they can, since people who already share a name stay as they are. That includes an account which was given the name, and disabled, before the leaver first sent a form. Instead, it could have to be renamed first.
 
 ## Rules that must always hold
 

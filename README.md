@@ -2,7 +2,7 @@
 
 An internal control questionnaire for a revenue agency. It finds people who can both do and approve the same work, including when they cover for an absent colleague.
 
-Employees tick their duties and name a stand-in. Auditors list the duties and the forbidden pairs, review the cases, see who else could safely stand in, and record dated exceptions. What they change is kept in a record that all of them can read. [NOTES.md](NOTES.md) has the rules, and a question that's still open.
+Employees tick their duties and name a stand-in. Auditors list the duties and the forbidden pairs, review the cases, see who else could safely stand in, and record dated exceptions. What they change is kept in a record that all of them can read. [NOTES.md](NOTES.md) has the rules, and the questions that are still open.
 
 ## Starting it
 

@@ -212,8 +212,8 @@ fn account_of(tx: Tx, id: Str) -> Member {
   tx.members.get(id) else fail calls.not_found("That account has been removed.")
 }
 
-// People pick their stand-in by name, so no two in the office may share one. Nor may anyone take a
-// name that a form was sent under, since their own form could then pass for that one.
+// People pick their stand-in by name, so no two in the office may share one. Nor may anyone take
+// the name of someone who has sent a form, since their own form could then pass for that one.
 fn save_person(edit db: State, id: Str, person: Person) {
   name = person.profile.name
   if not person.has_left and is_name_taken(db, id, name) {
