@@ -2,14 +2,13 @@
 
 ## Open questions
 
-- **Does a name stay taken once its owner has been renamed?** Today only the name that someone has now is taken. So an auditor can rename Ann, before or after she leaves, and then invite a new "Ann". Each step is in the record of changes. Instead, every name that a form's sender has ever had could stay taken, and so would a name that was entered for the wrong person.
-- **May someone be let back in under a name that they share with a leaver?** Today they can, since people who already share a name stay as they are. That includes an account which was given the name, and disabled, before the leaver first sent a form. Instead, it could have to be renamed first.
+None.
 
 ## Rules that must always hold
 
 ### Who may see and do what
 - **A visitor** can only sign in, or choose a password by a mailed link. Everyone joins by invitation.
-- **An employee** sees the list of duties, their colleagues' names and job titles, and their own form, which they can send again, up to 50 times in 24 hours. They see nobody else's form, and so not who has named them. They see no pair, case or exception.
+- **An employee** sees the list of duties, their colleagues' names and job titles, and their own form, which they can send again, up to 50 times in 24 hours. They see nobody else's form, and so not who has named them or handed them a duty. They see no pair, case, exception or suggestion.
 - **An auditor** also lists duties and forbidden pairs, reads every form, sees the cases and the record of changes, records and withdraws exceptions, and invites and disables employees.
 - **A lead auditor** is an auditor who also gives out roles, and can disable other auditors.
 
@@ -17,14 +16,16 @@
 - Only I can fill in or change my form. An auditor can't, and nobody can delete it.
 - What I sent before is kept as I sent it, with the time that I sent it. My history has nothing that I didn't send.
 - No other employee can find out what's on my form.
-- I name one stand-in or nobody, and I can't be my own.
+- I name one main stand-in or nobody, and can hand any duty that I tick to another colleague or to nobody. I can't name myself or a leaver for either.
 
 ### Cases
 - If I hold both duties of a forbidden pair, the auditor sees a case.
 - If one colleague's absence would leave me holding both, the auditor sees a case that names that colleague.
-- There are no other cases. In particular, a stand-in inherits only the absent person's own duties, and never those that the absent person covers for others.
+- During an absence, each of the absent person's own duties goes to just the one colleague whom they chose for it, or to nobody. Nothing else is inherited, and so never a duty that they cover for others.
+- There are no other cases.
 - Only an auditor can change the duties or the pairs.
 - An absence never looks safe on the strength of a form that's missing or out of date.
+- A suggestion never gives anyone a forbidden pair, even one that they have an exception for, and never rests on a form that's missing or out of date. It saves nothing.
 
 ### Exceptions
 - An exception applies to one person and one pair, however they hold it: every day, or in any absence. It doesn't pass to that person's stand-in.
@@ -42,12 +43,15 @@
 
 ## Other rules
 - Two people in the office can't have the same name, since stand-ins are picked by name. The first lead auditor is called "Lead auditor" until they change that under People. One whom the settings add later gets a number after it, if that name is taken.
-- Once someone has sent a form, their name stays taken after they leave. It's refused in an invitation, and in renaming anyone, even a leaver, who could be let back in. People who already share a name keep it.
+- Once someone has sent a form, their name stays taken after they leave. It's refused in an invitation, and in renaming anyone, even a leaver, who could be let back in. People who already share a name keep it, and can be let back in under one that they share with a leaver. Only the name that someone has now is taken, so renaming them frees the old one.
 - Names that differ only in case, in runs of spaces or in invisible characters count as the same. Letters of different alphabets that look alike don't.
 - An address can be invited only once. Until its owner accepts, an auditor can send a new link, which changes nothing else, or withdraw the invitation.
 - Two duties can't have the same name. A duty is retired and never deleted, and only once it's in no forbidden pair, so that retiring it can't hide a case.
 - Adding, restoring or rewording a duty puts every form out of date until its owner sends it again. Moving a duty to another area doesn't. A form that's out of date still counts, and each tick keeps the name that the duty had when it was ticked.
-- Someone whose stand-in has left is treated as having none, and is asked to name another.
+- A ticked duty goes to the main stand-in unless it's handed elsewhere, so a form from before cover could be split hands everything to its one stand-in. A duty that's handed to the main stand-in by name stays with them if the main stand-in changes.
+- Sending a form with a duty unticked drops its choice, whoever that was. A form that hands one duty to two people is refused.
+- If a duty's stand-in leaves, it goes to nobody, and not to the main stand-in. Its owner is asked to name another, as they are if their main stand-in leaves. The choice counts again if the leaver is let back in before the form is sent again.
+- Forms lists a person's main stand-in, and then everyone else whom they've handed a duty. Each version in their history says who took each duty.
 - An auditor can start a new round, which puts every form out of date. Nobody is mailed about that.
 - A case is one person and one pair, and lists every absence that brings it about. A pair that someone holds every day isn't listed again for an absence.
 - A stand-in who hasn't sent a form still inherits duties. The form of someone who has left doesn't count.
@@ -56,5 +60,9 @@
 - Rewording a duty keeps its pairs and exceptions, so an auditor who means different work should add a new duty. The register shows the names that the duties had when each exception was recorded.
 - The record of changes has the newest entry first, 25 to a page. Loading the standard list is one entry, and sending an invitation again is one too. A request that's refused, or changes nothing, adds none. Nor does a lead auditor whom the settings add, or an exception, which is in the register. Data from before there was a record opens with an empty one.
 - The register points out an exception from 14 days before its last day.
-- An absence or a possible stand-in is "Not known", in place of "No new conflict" or "Under an exception", if the absent person's form or the stand-in's is missing or out of date, and the screen says whose. A form isn't out of date just because its own stand-in has left.
-- In the list of absences, someone whose up-to-date form ticks nothing is "No new conflict", whoever stands in.
+- An absence's outcome is the first of these that fits. "Conflict": someone gains a pair with no exception. "Nobody covers": some duty goes to nobody, and the screen says which. "Not known": the form of the absent person, or of anyone who takes a duty, is missing or out of date, and the screen says whose. "Under an exception": someone gains a pair. Otherwise it's "No new conflict". A form isn't out of date just because one of its own stand-ins has left.
+- An absence's stand-ins are those who take a duty. Someone who ticks nothing is shown with their main stand-in, whose form makes no difference to the outcome.
+- "Who else could stand in" tries each colleague with all of the duties, and leaves out only a stand-in who has them all already. Within an outcome, those who already perform more of the duties come first, and then it goes by name.
+- An absence that's "Conflict", "Nobody covers" or "Under an exception" has a suggestion, which marks what differs from the form. If the absent person's form is out of date, it says that instead.
+- A colleague is safe for a duty if their form is up to date, and the duty makes no forbidden pair with one of their own, or with one that the suggestion has already given them. So someone who holds a pair every day isn't safe for either of its duties.
+- A suggestion takes the duties in the order that they were added. First it leaves each with its present stand-in, if they're safe. Then it gives each of the rest to a safe colleague: one who performs it, else one who performs a duty in its area, else anyone. Ties go by name, in alphabetical order whatever the case or accents. If there's none, it says that nobody safe was found.
