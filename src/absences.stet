@@ -205,7 +205,7 @@ fn cover(db: State, office: Office, stand_in: Str, absent: Str, today: Date) -> 
   proved require db.is_described_by(office)
   claim succeeds and result.person.id == stand_in and result.is_true(db, absent, today)
 
-  gains = office.pairs_gained(stand_in, absent).map(pair => gain_of(db, stand_in, pair, today))
+  gains = office.pairs_gained(stand_in, office.duties_of(absent)).map(pair => gain_of(db, stand_in, pair, today))
   form = freshness(office, stand_in)
   is_known = form is :up_to_date and freshness(office, absent) is :up_to_date
   Cover { person: named(db, stand_in), form, outcome: outcome_of(gains, is_known), gains }

@@ -13,8 +13,14 @@ pub fn Pair.of(one: Str, other: Str) -> Pair? {
 
 pub fn Pair.key(self) -> (Text, Text) { (@first, @second) }
 
-// What one person's form says.
-pub data Post { duties: List<Text>, stand_in: Text? = none, is_out_of_date: Bool = false }
+// What one person's form says. `stand_in` is the main one, and `handed` has each duty that goes to
+// someone else instead, or to nobody.
+pub data Post {
+  duties: List<Text>,
+  stand_in: Text? = none,
+  handed: Map<Text, Text?> = Map(),
+  is_out_of_date: Bool = false,
+}
 
 // Someone who hasn't sent a form has no post, but can still be another's stand-in.
 pub data Office { posts: Map<Text, Post>, forbidden: List<Pair> }
@@ -29,13 +35,19 @@ pub spec fn Office.performs(self, person: Str, duty: Str) -> Bool {
   @posts.get(person) is some(post) and post.duties.has(duty)
 }
 
-// A stand-in inherits what the absent person performs, and not what that person holds in turn.
+// Only what the absent person performs is handed on, and not what that person holds in turn.
+pub spec fn Office.takes(self, person: Str, duty: Str, absent: Str) -> Bool {
+  @posts.get(absent) is some(post)
+    and post.duties.has(duty)
+    and if post.handed.get(duty) is some(chosen) {
+      chosen == person
+    } else {
+      post.stand_in == person
+    }
+}
+
 spec fn Office.holds(self, person: Str, duty: Str, absent: Text?) -> Bool {
-  @performs(person, duty)
-    or (absent is some(away)
-      and @posts.get(away) is some(post)
-      and post.stand_in == person
-      and @performs(away, duty))
+  @performs(person, duty) or (absent is some(away) and @takes(person, duty, away))
 }
 
 spec fn Office.holds_both(self, person: Str, pair: Pair, absent: Text?) -> Bool {
@@ -51,6 +63,33 @@ spec fn Office.is_conflict(self, found: Conflict) -> Bool {
 
 pub spec fn Office.is_case(self, person: Str, pair: Pair) -> Bool {
   @forbidden.has(pair) and any absent: Text? { @holds_both(person, pair, absent) }
+}
+
+// ## Who takes what
+
+// Returns none if the duty goes to nobody, or isn't one of theirs.
+pub fn Post.taker(self, duty: Str) -> Text? {
+  if not @duties.has(duty) { return none }
+  @handed.get(duty) else @stand_in
+}
+
+// Gives each stand-in who takes a duty, with the duties that they take.
+pub fn Office.shares(self, absent: Str) -> Map<Text, List<Text>> {
+  claim every person: Text {
+    result.has(person) == any duty: Text { @takes(person, duty, absent) }
+  }
+
+  claim every person, duties in result {
+    every duty: Text { duties.has(duty) == @takes(person, duty, absent) }
+  }
+
+  var shares = Map<Text, List<Text>>()
+  post = @posts.get(absent) else return shares
+  for duty in post.duties {
+    if post.taker(duty) is some(stand_in) { shares.get_or_insert(stand_in, []).push(duty) }
+  }
+
+  shares
 }
 
 // ## Finding them
@@ -70,6 +109,15 @@ pub fn Office.conflicts(self) -> List<Conflict> {
   claim every found in result {
     every duty in [found.pair.first, found.pair.second] {
       @performs(found.holder, duty) or (found.absent is some(away) and @performs(away, duty))
+    }
+  }
+
+  // Nor for one that the absent colleague handed to someone else, or to nobody.
+  claim every found in result {
+    every duty in [found.pair.first, found.pair.second] {
+      if found.absent is some(away) and @posts.get(away)?.handed.get(duty) is some(chosen) {
+        chosen == found.holder or @performs(found.holder, duty)
+      }
     }
   }
 
@@ -119,29 +167,37 @@ pub fn Office.conflicts_without(self, absent: Str) -> List<Conflict> {
     result.has(found) == (found.absent == absent and @is_conflict(found))
   }
 
-  post = @posts.get(absent) else return []
-  stand_in = post.stand_in else return []
-  @pairs_gained(stand_in, absent)
-    .map(pair => Conflict { holder: stand_in, pair, absent: Text(absent) })
+  var conflicts = List<Conflict>()
+  shares = @shares(absent)
+  for holder, duties in shares {
+    invariant every found: Conflict {
+      conflicts.has(found)
+        == (found.absent == absent and @is_conflict(found) and not _rest.has(found.holder))
+    }
+
+    conflicts += @pairs_gained(holder, duties)
+      .map(pair => Conflict { holder, pair, absent: Text(absent) })
+  }
+
+  conflicts
 }
 
-// Gives the forbidden pairs that someone would come to hold by standing in, whether or not they've
-// been named.
-pub fn Office.pairs_gained(self, stand_in: Str, absent: Str) -> List<Pair> {
+// Gives the forbidden pairs that someone would come to hold by taking on these duties.
+pub fn Office.pairs_gained(self, stand_in: Str, inherited: [Text]) -> List<Pair> {
   claim every pair: Pair {
     result.has(pair)
       == (@forbidden.has(pair)
-        and (@performs(stand_in, pair.first) or @performs(absent, pair.first))
-        and (@performs(stand_in, pair.second) or @performs(absent, pair.second))
+        and (@performs(stand_in, pair.first) or inherited.has(pair.first))
+        and (@performs(stand_in, pair.second) or inherited.has(pair.second))
         and not @holds_both(stand_in, pair, none))
   }
 
-  (own, inherited) = (@duties_of(stand_in), @duties_of(absent))
-  @forbidden.filter(pair => match (own.has(pair.first), own.has(pair.second)) {
-    (true, true) => false
-    (true, false) => inherited.has(pair.second)
-    (false, true) => inherited.has(pair.first)
-    (false, false) => inherited.has(pair.first) and inherited.has(pair.second)
+  own = @duties_of(stand_in)
+  @forbidden.filter(pair => match (inherited.has(pair.first), inherited.has(pair.second)) {
+    (true, true) => not own.has(pair.first) or not own.has(pair.second)
+    (true, false) => own.has(pair.second) and not own.has(pair.first)
+    (false, true) => own.has(pair.first) and not own.has(pair.second)
+    (false, false) => false
   })
 }
 
@@ -177,19 +233,20 @@ fn Office.holders(self, pair: Pair) -> Set<Text> {
     invariant every person: Text {
       holders.has(person) == any done: Text {
         not _rest.has(done)
-          and @posts.get(done) is some(it)
+          and @posts.has(done)
           and ((person == done and @holds_both(person, pair, none))
-            or (it.stand_in == person and @holds_both(person, pair, done)))
+            or ((@takes(person, pair.first, done) or @takes(person, pair.second, done))
+              and @holds_both(person, pair, done)))
       }
     }
 
-    (has_first, has_second) = (post.duties.has(pair.first), post.duties.has(pair.second))
-    if has_first and has_second { holders.add(id) }
-    stand_in = post.stand_in else continue
-    if (has_first or @has_ticked(stand_in, pair.first))
-        and (has_second or @has_ticked(stand_in, pair.second)) {
+    if post.duties.has(pair.first) and post.duties.has(pair.second) { holders.add(id) }
+    (first, second) = (post.taker(pair.first), post.taker(pair.second))
+    if first is some(stand_in) and (second == stand_in or @has_ticked(stand_in, pair.second)) {
       holders.add(stand_in)
     }
+
+    if second is some(stand_in) and @has_ticked(stand_in, pair.first) { holders.add(stand_in) }
   }
 
   holders

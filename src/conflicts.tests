@@ -63,3 +63,37 @@ test "two people who stand in for each other each have a conflict" {
   ]
   expect conflicts_among(posts) == ["bo without ann", "ann without bo"]
 }
+
+// ## Split cover
+
+fn split(duties: List<Text>, main: Text?, handed: List<(Text, Text?)>) -> Post {
+  Post { duties, stand_in: main, handed: Map.of(handed, entry => entry) }
+}
+
+test "a pair that's split between two stand-ins, or with nobody, passes to neither" {
+  other: Text? = each(some("cy"), none)
+  ann = split(["prepare", "approve"], "bo", [("approve", other)])
+  expect conflicts_among([("ann", ann)]) == ["ann without nobody"]
+}
+
+test "a duty that's handed on meets its own stand-in's duties, and not the main one's" {
+  ann = split(["prepare", "file"], "bo", [("prepare", "cy")])
+  expect conflicts_among([("ann", ann), ("bo", post(["approve"])), ("cy", post(["approve"]))])
+    == ["cy without ann"]
+}
+
+test "one absence can give two stand-ins the same pair" {
+  ann = split(["prepare", "approve"], none, [("prepare", "bo"), ("approve", "cy")])
+  expect conflicts_among([("ann", ann), ("bo", post(["approve"])), ("cy", post(["prepare"]))])
+    == ["ann without nobody", "bo without ann", "cy without ann"]
+}
+
+test "a duty that's handed to the main stand-in by name joins the rest, in one conflict" {
+  ann = split(["prepare", "approve"], "bo", [("approve", "bo")])
+  expect conflicts_among([("ann", ann)]) == ["ann without nobody", "bo without ann"]
+}
+
+test "nobody can hand on a duty that isn't their own" {
+  ann = split(["file"], "bo", [("prepare", "bo")])
+  expect conflicts_among([("ann", ann), ("bo", post(["approve"]))]).is_empty()
+}
