@@ -96,7 +96,7 @@ spec fn AbsenceFile.is_true(self, db: State, today: Date) -> Bool {
 
 // Whether this is about the stand-in whom they've named, or is none because they have none.
 spec fn is_stand_in(cover: Cover?, db: State, absent: Str, today: Date) -> Bool {
-  (every person: Text { (cover?.person.id == person) == db.stands_in(person, absent) })
+  (every person: Text { (cover?.person.id == person) == db.is_main_stand_in(person, absent) })
     and if cover is some(it) { it.is_true(db, absent, today) }
 }
 
@@ -108,7 +108,7 @@ spec fn are_the_others(covers: [Cover], db: State, absent: Str, today: Date) -> 
 }
 
 spec fn is_other(db: State, person: Str, absent: Str) -> Bool {
-  db.works_here(person) and person != absent and not db.stands_in(person, absent)
+  db.works_here(person) and person != absent and not db.is_main_stand_in(person, absent)
 }
 
 // ## Working it out
@@ -131,7 +131,7 @@ export query list(staff: Staff, db: State, now: Now, zone: ServerZone) -> List<A
     every it in result {
       if it.outcome.looks_safe() {
         db.is_up_to_date(it.absent.id) and every duty: Text, person: Text {
-          if db.performs(it.absent.id, duty) and db.stands_in(person, it.absent.id) {
+          if db.performs(it.absent.id, duty) and db.is_main_stand_in(person, it.absent.id) {
             db.is_up_to_date(person)
           }
         }

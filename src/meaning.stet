@@ -39,12 +39,26 @@ pub spec fn State.form_names(self, form: Form, stand_in: Str) -> Bool {
   form.stand_in == stand_in and @works_here(stand_in)
 }
 
+// Whom the form chooses for a duty. That's only the main stand-in if it makes no choice of its own,
+// and is nobody if the one who was chosen has left.
+pub spec fn State.form_chooses(self, form: Form, duty: Str, stand_in: Str) -> Bool {
+  chosen = form.handed.get(duty) else return @form_names(form, stand_in)
+  chosen == stand_in and @works_here(stand_in)
+}
+
 pub spec fn State.performs(self, person: Str, duty: Str) -> Bool {
   @works_here(person) and @latest_form(person) is some(form) and @form_lists(form, duty)
 }
 
-pub spec fn State.stands_in(self, person: Str, absent: Str) -> Bool {
+pub spec fn State.is_main_stand_in(self, person: Str, absent: Str) -> Bool {
   @works_here(absent) and @latest_form(absent) is some(form) and @form_names(form, person)
+}
+
+// Only what the absent person performs is handed on, and not what that person holds in turn.
+pub spec fn State.takes(self, person: Str, duty: Str, absent: Str) -> Bool {
+  @performs(absent, duty)
+    and @latest_form(absent) is some(form)
+    and @form_chooses(form, duty, person)
 }
 
 pub spec fn State.forbids(self, pair: Pair) -> Bool {
@@ -61,17 +75,18 @@ pub spec fn State.is_described_by(self, office: Office) -> Bool {
       office.performs(person, duty) == @performs(person, duty)
     })
     and (every person: Text, absent: Text {
-      (office.posts.get(absent)?.stand_in == person) == @stands_in(person, absent)
+      (office.posts.get(absent)?.stand_in == person) == @is_main_stand_in(person, absent)
+    })
+    and (every person: Text, duty: Text, absent: Text {
+      office.takes(person, duty, absent) == @takes(person, duty, absent)
     })
     and (every pair: Pair { office.forbidden.has(pair) == @forbids(pair) })
 }
 
 // ## Cases
 
-// A stand-in inherits what the absent person performs, and not what that person holds in turn.
 pub spec fn State.holds(self, person: Str, duty: Str, absent: Text?) -> Bool {
-  @performs(person, duty)
-    or (absent is some(away) and @stands_in(person, away) and @performs(away, duty))
+  @performs(person, duty) or (absent is some(away) and @takes(person, duty, away))
 }
 
 pub spec fn State.holds_both(self, person: Str, pair: Pair, absent: Text?) -> Bool {
@@ -88,7 +103,7 @@ pub spec fn State.gains(self, person: Str, pair: Pair, absent: Str) -> Bool {
   @forbids(pair) and @holds_both(person, pair, Text(absent)) and not @holds_both(person, pair, none)
 }
 
-// The same, if they were to stand in, whether or not they've been named.
+// The same, if they were to take all of the duties, whether or not they've been named.
 pub spec fn State.would_gain(self, person: Str, pair: Pair, absent: Str) -> Bool {
   @forbids(pair)
     and (@performs(person, pair.first) or @performs(absent, pair.first))

@@ -5,8 +5,16 @@ import server/private_rows { Private }
 import ./access
 import ./state { Form, FormStatus, Note, Profile, State, Tick, Wording, max_forms_a_day }
 
-// `duties` and `stand_in` are ids.
-pub data Answers { duties: List<Text> = [], stand_in: Text? = none, note: Note = "" }
+// A duty that doesn't go to the main stand-in. With no `stand_in`, it goes to nobody.
+pub data Handover { key duty_id: Text, stand_in: Text? }
+
+// `duties` and the main `stand_in` are ids.
+pub data Answers {
+  duties: List<Text> = [],
+  stand_in: Text? = none,
+  handed: List<Handover> = [],
+  note: Note = "",
+}
 
 // `is_new` says that the duty was added or reworded after the form was last sent.
 pub data Question { key id: Text, wording: Wording, is_new: Bool }
@@ -25,6 +33,14 @@ pub data MyForm {
 spec fn Answers.are_on(self, form: Form, db: State) -> Bool {
   (every duty: Text { @duties.has(duty) == db.form_lists(form, duty) })
     and (every person: Text { (@stand_in == person) == db.form_names(form, person) })
+    and (every duty: Text {
+      @handed.any(it => it.duty_id == duty) == (db.form_lists(form, duty) and form.handed.has(duty))
+    })
+    and (every it in @handed {
+      every person: Text {
+        (it.stand_in == person) == db.form_chooses(form, it.duty_id, person)
+      }
+    })
     and @note == form.note
 }
 
@@ -58,7 +74,10 @@ export query colleagues(user: User, db: State) -> List<Colleague> {
 fn answers_in(db: State, form: Form?) -> Answers {
   sent = form else return Answers {}
   post = db.post_of(sent)
-  Answers { duties: post.duties, stand_in: post.stand_in, note: sent.note }
+  handed = post.duties
+    .filter(id => post.handed.has(id))
+    .map(id => Handover { duty_id: id, stand_in: post.handed[id] })
+  Answers { duties: post.duties, stand_in: post.stand_in, handed, note: sent.note }
 }
 
 // `edition` is the one that the person was shown, so that they can't vouch for a list of duties
@@ -86,26 +105,53 @@ export mutation send(
   answers_in(db, form)
 }
 
+// A choice only counts for a duty that's ticked.
+spec fn Answers.hands(self, duty: Str, stand_in: Text?, db: State) -> Bool {
+  @duties.has(duty)
+    and db.duties.row(duty)?.is_retired == false
+    and any it in @handed { it.duty_id == duty and it.stand_in == stand_in }
+}
+
+// Whether each stand-in is someone else in the office, and no duty has two.
+spec fn Answers.are_allowed(self, db: State, owner: Str) -> Bool {
+  (if @stand_in is some(id) { id != owner and db.works_here(id) })
+    and (every duty: Text, id: Text {
+      if @hands(duty, id, db) { id != owner and db.works_here(id) }
+    })
+    and every duty: Text, one: Text?, other: Text? {
+      if @hands(duty, one, db) and @hands(duty, other, db) { one == other }
+    }
+}
+
 fn save(edit db: State, tx: Tx, answers: Answers) -> Form {
   spec me = tx.user_id
-  claim succeeds == (if answers.stand_in is some(id) { id != me and (old db).works_here(id) })
+  claim succeeds == answers.are_allowed(old db, me)
   claim if succeeds { db.latest_form(me) == result }
 
   // What they entered is what's saved, so no conflict is lost here.
   claim if succeeds {
     are_ticked(result.ticks, old db, answers.duties)
       and result.stand_in == answers.stand_in
+      and (every duty: Text, stand_in: Text? {
+        (result.handed.get(duty) == some(stand_in)) == answers.hands(duty, stand_in, old db)
+      })
       and result.note == answers.note
   }
 
-  if answers.stand_in == tx.user_id { fail calls.invalid("You can't stand in for yourself.") }
-  if answers.stand_in is some(id) and not db.is_present(id) {
+  ticks = ticks_for(db, answers.duties)
+  handed = handed_among(ticks, answers.handed)
+  if answers.stand_in == tx.user_id or handed.any((_, stand_in) => stand_in == tx.user_id) {
+    fail calls.invalid("You can't stand in for yourself.")
+  }
+
+  if db.has_left(answers.stand_in) or handed.any((_, stand_in) => db.has_left(stand_in)) {
     fail calls.invalid("That person is no longer in the office. Name another stand-in.")
   }
 
   form = Form {
-    ticks: ticks_for(db, answers.duties),
+    ticks,
     stand_in: answers.stand_in,
+    handed,
     note: answers.note,
     edition: db.edition,
     sent_at: tx.now,
@@ -140,4 +186,15 @@ fn ticks_for(db: State, chosen: [Text]) -> List<Tick> {
   db.asked_duties()
     .filter(((id, _)) => chosen.has(id))
     .map(((id, duty)) => Tick { duty_id: id, name: duty.wording.name })
+}
+
+// Drops the choice for any duty that isn't ticked.
+fn handed_among(ticks: [Tick], choices: [Handover]) -> Map<Text, Text?> {
+  kept = choices.filter(it => ticks.any(tick => tick.duty_id == it.duty_id))
+  handed = Map.of(kept, it => (it.duty_id, it.stand_in))
+  if kept.any(it => handed[it.duty_id] != it.stand_in) {
+    fail calls.invalid("A duty can go to only one stand-in.")
+  }
+
+  handed
 }

@@ -5,6 +5,7 @@ import ./account { signed_in }
 import ./duties { add_duty }
 import ./main { play }
 import ./people { employee, invited }
+import ./forms
 
 // The call that the person's page would make, if they had just opened it.
 pub fn sending(person: TestClient, answers: Answers) -> calls.ExportCall<Answers> {
@@ -12,8 +13,13 @@ pub fn sending(person: TestClient, answers: Answers) -> calls.ExportCall<Answers
   Server.my_form.send(Seen.of(form.edition), Edit.of(form.answers, answers))
 }
 
-pub fn answer(person: TestClient, duties: List<Text>, stand_in: Text? = none) {
-  _ = person.send(sending(person, Answers { duties, stand_in }))
+pub fn answer(
+  person: TestClient,
+  duties: List<Text>,
+  stand_in: Text? = none,
+  handed: List<Handover> = [],
+) {
+  _ = person.send(sending(person, Answers { duties, stand_in, handed }))
 }
 
 fn form_of(person: TestClient) -> MyForm { person.send(Server.my_form.get()) }
@@ -106,6 +112,62 @@ test "one employee can't fill the server with forms, and can send again the next
     expect ann.send(call) fails e and e.message.contains("50 times in 24 hours")
     move_clock(1m)
     for _ in 0..50 { _ = ann.send(call) }
+  })
+}
+
+// ## Handing duties to others
+
+pub fn hand(duty_id: Str, stand_in: Text?) -> Handover { Handover { duty_id, stand_in } }
+
+test "a duty can't be handed to its owner, to a leaver or to two people" with scenarios {
+  play(() => {
+    (ida, (ann, ann_id)) = (signed_in("admin"), invited("ann"))
+    ((_, bo), (_, cy), (_, di)) = (invited("bo"), invited("cy"), invited("di"))
+    assess = add_duty(ida, "Assess tax")
+    ida.send(Server.people.set_disabled(di, true))
+    answer(ann, [assess], bo, [hand(assess, cy)])
+    saved = ida.send(Server.forms.history(ann_id))
+    expect answer(ann, [assess], bo, [hand(assess, ann_id)]) fails e
+      and e.message == "You can't stand in for yourself."
+    for id in [di, "made up"] {
+      expect answer(ann, [assess], bo, [hand(assess, id)]) fails e
+        and e.message.contains("no longer in the office")
+    }
+
+    expect answer(ann, [assess], bo, [hand(assess, none), hand(assess, cy)]) fails e
+      and e.message == "A duty can go to only one stand-in."
+    expect ida.send(Server.forms.history(ann_id)) == saved
+    expect form_of(ann).answers.handed == [hand(assess, cy)]
+  })
+}
+
+test "sending a form with a duty unticked drops its choice, whoever that was" with scenarios {
+  play(() => {
+    (ida, (ann, ann_id), (_, bo), (_, cy)) =
+      (signed_in("admin"), invited("ann"), invited("bo"), invited("cy"))
+    (assess, file) = (add_duty(ida, "Assess tax"), add_duty(ida, "File"))
+    answer(ann, [assess, file], bo, [hand(file, none), hand(assess, cy)])
+    expect form_of(ann).answers.handed == [hand(assess, cy), hand(file, none)]
+    answer(ann, [file], bo, [hand(assess, each(cy, ann_id)), hand(file, none), hand("made up", cy)])
+    expect form_of(ann).answers.handed == [hand(file, none)]
+    answer(ann, [assess, file], bo, form_of(ann).answers.handed)
+    expect form_of(ann).answers.handed == [hand(file, none)]
+  })
+}
+
+test "a duty whose stand-in has left goes to nobody, which stops mattering once it's retired"
+    with scenarios {
+  play(() => {
+    (ida, ann, (_, bo), (_, cy)) =
+      (signed_in("admin"), employee("ann"), invited("bo"), invited("cy"))
+    file = add_duty(ida, "File")
+    answer(ann, [file], bo, [hand(file, cy)])
+    ida.send(Server.people.set_disabled(cy, true))
+    expect form_of(ann).status is :stand_in_left
+    expect form_of(ann).answers
+      == Answers { duties: [file], stand_in: bo, handed: [hand(file, none)] }
+    ida.send(Server.duties.retire(Seen.of(ida.send(Server.duties.list())[0])))
+    expect form_of(ann).status is :up_to_date and form_of(ann).answers == Answers { stand_in: bo }
   })
 }
 

@@ -246,9 +246,15 @@ fn within_daily_limit(before: State, after: State, author: Reader, now: Moment) 
 
 fn names_a_colleague(before: State, after: State, author: Reader) -> Bool {
   after.forms.all_changes(before.forms, (id, _, stored) => {
-    stand_in = stored?.read(author)?.stand_in else return true
-    stand_in != id and after.is_present(stand_in)
+    form = stored?.read(author) else return true
+    is_colleague_or_nobody(after, id, form.stand_in)
+      and form.handed.all((_, stand_in) => is_colleague_or_nobody(after, id, stand_in))
   })
+}
+
+fn is_colleague_or_nobody(db: State, owner: Str, stand_in: Text?) -> Bool {
+  id = stand_in else return true
+  id != owner and db.is_present(id)
 }
 
 fn decided_by_another(before: State, after: State, tx: saved_state.Tx) -> Bool {

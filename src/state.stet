@@ -60,7 +60,15 @@ pub data Ban { concern: Concern }
 // A tick keeps the name that the duty had, so that rewording it can't change what someone said.
 pub data Tick { duty_id: Text, name: DutyName }
 
-pub data Form { ticks: List<Tick>, stand_in: Text?, note: Note, edition: Int, sent_at: Moment }
+// A ticked duty goes to the main stand-in, unless `handed` gives it to someone else or to nobody.
+pub data Form {
+  ticks: List<Tick>,
+  stand_in: Text?,
+  handed: Map<Text, Text?> = Map(),  // by duty id
+  note: Note,
+  edition: Int,
+  sent_at: Moment,
+}
 
 // Every form is kept for good, so without a limit one account could fill the server.
 pub const max_forms_a_day = 50
@@ -131,22 +139,41 @@ pub fn State.stored_form(self, person_id: Str, age: Size) -> Private<Form>? {
   @past_forms.get((Text(person_id), @past_forms.count_under(Text(person_id)) - age))
 }
 
-// Gives what still counts in a form, without retired duties or a stand-in who has left.
+// Gives what still counts in a form, without retired duties. A stand-in who has left becomes
+// nobody, so a duty that was handed to them doesn't fall to the main stand-in.
 pub fn State.post_of(self, form: Form) -> Post {
   claim every duty: Text { result.duties.has(duty) == @form_lists(form, duty) }
   claim every person: Text { (result.stand_in == person) == @form_names(form, person) }
+  claim every duty: Text { result.handed.has(duty) == form.handed.has(duty) }
+  claim every duty, stand_in in result.handed {
+    every person: Text { (stand_in == person) == @form_chooses(form, duty, person) }
+  }
+
   claim result.is_out_of_date == (form.edition < @edition)
 
   Post {
     duties: form.ticks.map(tick => tick.duty_id).filter(id => @is_asked(id)),
-    stand_in: if form.stand_in is some(id) and @is_present(id) { id } else { none },
+    stand_in: @unless_left(form.stand_in),
+    handed: Map.of(form.handed.keys(), duty => (duty, @unless_left(form.handed[duty]))),
     is_out_of_date: form.edition < @edition,
   }
 }
 
+fn State.unless_left(self, stand_in: Text?) -> Text? {
+  if @has_left(stand_in) { none } else { stand_in }
+}
+
+pub fn State.has_left(self, stand_in: Text?) -> Bool {
+  stand_in is some(id) and not @is_present(id)
+}
+
 pub fn State.status_of(self, form: Form?) -> FormStatus {
   sent = form else return :not_sent
-  if sent.stand_in is some(id) and not @is_present(id) { return :stand_in_left }
+  if @has_left(sent.stand_in)
+      or sent.handed.any((duty, stand_in) => @is_asked(duty) and @has_left(stand_in)) {
+    return :stand_in_left
+  }
+
   if sent.edition < @edition { :out_of_date } else { :up_to_date }
 }
 

@@ -284,6 +284,20 @@ test "a stand-in is someone else in the office" {
     == rule
 }
 
+test "and so is anyone who is handed a duty" {
+  chosen: Text? = each(none, some("ann"), some("bo"), some("stranger"), some("lou"))
+  var form = Form { ticks: [], stand_in: "ida", note: "", edition: 0, sent_at: now }
+  form.handed["approve"] = "ida"
+  form.handed["file"] = chosen
+  broken: Text? = if chosen is none | some("ann") {
+    none
+  } else {
+    "a stand-in is someone else in the office"
+  }
+
+  expect broken_by("bo", db => db.forms.put("bo", Private("bo", form))) == broken
+}
+
 fn broken_by_saving(user_id: Str, role: Int, id: Str, exception: Exception) -> Text? {
   broken_by(user_id, role, db => db.exceptions.put(id, exception))
 }
