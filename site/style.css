@@ -101,6 +101,7 @@ label.duty:has(:checked) { border-color: var(--primary-text); background: color-
 .key > svg { width: 2.25rem; height: 2.25rem; margin-bottom: 0.5rem; color: var(--metal) }
 .key strong { font: 600 1.2rem / 1.2 var(--font-heading) }
 .key p { margin: 0; color: var(--muted-foreground) }
+.handover:has(+ .handover) { margin-bottom: 0 }
 .handover .card { align-self: stretch; align-content: start }
 .chips { --gap: 0.4rem }
 .chips .badge { white-space: normal }

@@ -4,6 +4,7 @@ import time { Date }
 import server/backend { Now, ServerZone, Staff }
 import ./access
 import ./conflicts { Office, Pair }
+import ./duties { NamedDuty }
 import ./pairs { ListedPair }
 import ./people { Named, named }
 import ./roles
@@ -18,23 +19,27 @@ pub type Outcome = conflict | uncovered | unknown | excepted | clear
 // Someone's duties are only known from a form that's up to date.
 pub type Freshness = missing | out_of_date | up_to_date
 
-// What would happen if this person stood in.
+// One stand-in's part in an absence.
+pub data Share { person: Named, form: Freshness, duties: List<NamedDuty>, gains: List<Gain> }
+
+// What would happen if this person took all of the duties.
 pub data Cover { person: Named, form: Freshness, gains: List<Gain>, outcome: Outcome }
 
+// `uncovered` has the duties that go to nobody.
 pub data Absence {
   absent: Named,
   form: Freshness,
   duty_count: Int,
-  stand_in: Cover?,
+  shares: List<Share>,
+  uncovered: List<NamedDuty>,
   outcome: Outcome,
 }
 
-// `handed_over` and `stand_in_duties` are duties' names.
+// `stand_in_duties` has the names of each stand-in's own duties, by their id.
 pub data AbsenceFile {
   absence: Absence,
-  handed_over: List<Text>,
   holds_a_pair: Bool,
-  stand_in_duties: List<Text>,
+  stand_in_duties: Map<Text, List<Text>>,
   others: List<Cover>,
 }
 
@@ -51,25 +56,50 @@ spec fn Freshness.is_true(self, db: State, person: Str) -> Bool {
     and (self is :up_to_date) == db.is_up_to_date(person)
 }
 
+// Whether this has just the duties that they take and the pairs that they gain, with their own
+// exception for each.
+spec fn Share.is_true(self, db: State, absent: Str, today: Date) -> Bool {
+  @person.is_true(db)
+    and @form.is_true(db, @person.id)
+    and (every id: Text {
+      @duties.any(it => it.id == id) == db.takes(@person.id, id, absent)
+    })
+    and (every duty in @duties { duty.is_true(db) })
+    and (every pair: Pair {
+      @gains.any(gain => gain.forbidden.pair.ids == pair) == db.gains(@person.id, pair, absent)
+    })
+    and every gain in @gains { gain.is_true(db, @person.id, today) }
+}
+
 // Whether this has each pair that they would gain and no other, with their own exception for it.
 spec fn Cover.is_true(self, db: State, absent: Str, today: Date) -> Bool {
   @person.is_true(db)
     and @form.is_true(db, @person.id)
-    and @outcome.fits(@gains, db.is_up_to_date(absent) and db.is_up_to_date(@person.id))
+    and @outcome.fits(
+      has_open_pair: any gain in @gains { gain.excepted_until is none },
+      has_gap: false,
+      is_known: db.is_up_to_date(absent) and db.is_up_to_date(@person.id),
+      has_pair: not @gains.is_empty(),
+    )
     and (every pair: Pair {
       @gains.any(gain => gain.forbidden.pair.ids == pair) == db.would_gain(@person.id, pair, absent)
     })
     and every gain in @gains { gain.is_true(db, @person.id, today) }
 }
 
-spec fn Outcome.fits(self, gains: [Gain], are_both_up_to_date: Bool) -> Bool {
-  are_all_excepted = every gain in gains { gain.excepted_until is not none }
+spec fn Outcome.fits(
+  self,
+  has_open_pair: Bool,
+  has_gap: Bool,
+  is_known: Bool,
+  has_pair: Bool,
+) -> Bool {
   match self {
-    :conflict => not are_all_excepted
-    :uncovered => false
-    :unknown => are_all_excepted and not are_both_up_to_date
-    :excepted => are_all_excepted and are_both_up_to_date and not gains.is_empty()
-    :clear => are_both_up_to_date and gains.is_empty()
+    :conflict => has_open_pair
+    :uncovered => not has_open_pair and has_gap
+    :unknown => not has_open_pair and not has_gap and not is_known
+    :excepted => not has_open_pair and not has_gap and is_known and has_pair
+    :clear => not has_gap and is_known and not has_pair
   }
 }
 
@@ -79,12 +109,23 @@ spec fn Absence.is_true(self, db: State, today: Date) -> Bool {
   @absent.is_true(db)
     and @form.is_true(db, @absent.id)
     and (@duty_count > 0) == (any duty: Text { db.performs(@absent.id, duty) })
-    and is_stand_in(@stand_in, db, @absent.id, today)
-    and if @duty_count > 0 {
-      @outcome == (@stand_in?.outcome else Outcome.uncovered)
-    } else {
-      @outcome == if db.is_up_to_date(@absent.id) { Outcome.clear } else { Outcome.unknown }
-    }
+    and are_the_shares(@shares, db, @absent.id, today)
+    and are_the_gaps(@uncovered, db, @absent.id)
+    and @outcome.fits(
+      has_open_pair: any it in @shares {
+        any gain in it.gains { gain.excepted_until is none }
+      },
+      has_gap: not @uncovered.is_empty(),
+      is_known: is_known(db, @absent.id),
+      has_pair: any it in @shares { not it.gains.is_empty() },
+    )
+}
+
+// Whether their form is up to date, and so is that of everyone who takes a duty.
+spec fn is_known(db: State, absent: Str) -> Bool {
+  db.is_up_to_date(absent) and every person: Text, duty: Text {
+    if db.takes(person, duty, absent) { db.is_up_to_date(person) }
+  }
 }
 
 spec fn AbsenceFile.is_true(self, db: State, today: Date) -> Bool {
@@ -94,10 +135,26 @@ spec fn AbsenceFile.is_true(self, db: State, today: Date) -> Bool {
     and are_the_others(@others, db, id, today)
 }
 
-// Whether this is about the stand-in whom they've named, or is none because they have none.
-spec fn is_stand_in(cover: Cover?, db: State, absent: Str, today: Date) -> Bool {
-  (every person: Text { (cover?.person.id == person) == db.is_main_stand_in(person, absent) })
-    and if cover is some(it) { it.is_true(db, absent, today) }
+spec fn are_the_shares(shares: [Share], db: State, absent: Str, today: Date) -> Bool {
+  (every person: Text {
+    shares.any(it => it.person.id == person) == is_stand_in(db, person, absent)
+  }) and every it in shares { it.is_true(db, absent, today) }
+}
+
+// Someone with nothing to hand over still has their main stand-in.
+spec fn is_stand_in(db: State, person: Str, absent: Str) -> Bool {
+  if any duty: Text { db.performs(absent, duty) } {
+    any duty: Text { db.takes(person, duty, absent) }
+  } else {
+    db.is_main_stand_in(person, absent)
+  }
+}
+
+spec fn are_the_gaps(gaps: [NamedDuty], db: State, absent: Str) -> Bool {
+  (every id: Text {
+    gaps.any(it => it.id == id)
+      == (db.performs(absent, id) and every person: Text { not db.takes(person, id, absent) })
+  }) and every duty in gaps { duty.is_true(db) }
 }
 
 // Whether everyone else in the office is considered, and nobody looks safer than they are.
@@ -107,8 +164,13 @@ spec fn are_the_others(covers: [Cover], db: State, absent: Str, today: Date) -> 
   }) and every it in covers { it.is_true(db, absent, today) }
 }
 
+// There's nothing to try for a stand-in who has all of the duties already.
 spec fn is_other(db: State, person: Str, absent: Str) -> Bool {
-  db.works_here(person) and person != absent and not db.is_main_stand_in(person, absent)
+  has_them_all = is_stand_in(db, person, absent) and every duty: Text {
+    if db.performs(absent, duty) { db.takes(person, duty, absent) }
+  }
+
+  db.works_here(person) and person != absent and not has_them_all
 }
 
 // ## Working it out
@@ -129,13 +191,7 @@ export query list(staff: Staff, db: State, now: Now, zone: ServerZone) -> List<A
   // An absence never looks safe on the strength of a form that's missing or out of date.
   claim if succeeds {
     every it in result {
-      if it.outcome.looks_safe() {
-        db.is_up_to_date(it.absent.id) and every duty: Text, person: Text {
-          if db.performs(it.absent.id, duty) and db.is_main_stand_in(person, it.absent.id) {
-            db.is_up_to_date(person)
-          }
-        }
-      }
+      if it.outcome.looks_safe() { is_known(db, it.absent.id) }
     }
   }
 
@@ -157,14 +213,19 @@ export query file(staff: Staff, db: State, now: Now, zone: ServerZone, id: Text)
   }
 
   (office, today) = (access.office(db, staff), zone.to_local(now).date)
-  post =
-    office.posts.get(id) else fail calls.not_found("That person has left, or hasn't sent a form.")
+  if not office.posts.has(id) {
+    fail calls.not_found("That person has left, or hasn't sent a form.")
+  }
+
+  absence = absence_of(db, office, id, today)
   AbsenceFile {
-    absence: absence_of(db, office, id, today),
-    handed_over: duty_names(db, office, id),
     holds_a_pair: office.conflicts().any(found => found.holder == id and found.absent is none),
-    stand_in_duties: post.stand_in.map(stand_in => duty_names(db, office, stand_in)) else [],
+    stand_in_duties: Map.of(
+      absence.shares,
+      it => (it.person.id, duty_names(db, office, it.person.id)),
+    ),
     others: other_covers(db, office, id, today),
+    absence,
   }
 }
 
@@ -172,31 +233,78 @@ fn absence_of(db: State, office: Office, id: Str, today: Date) -> Absence {
   proved require db.is_described_by(office)
   claim succeeds and result.absent.id == id and result.is_true(db, today)
 
-  (duty_count, stand_in) = (office.duties_of(id).size, named_cover(db, office, id, today))
-  form = freshness(office, id)
-  outcome: Outcome = if duty_count > 0 {
-    stand_in?.outcome else :uncovered
-  } else {
-    outcome_of([], form is :up_to_date)
-  }
+  (form, shares, uncovered) =
+    (freshness(office, id), shares_of(db, office, id, today), gaps(db, office, id))
+  outcome = outcome_of(
+    has_open_pair: shares.any(it => it.gains.any(gain => gain.excepted_until is none)),
+    has_gap: not uncovered.is_empty(),
+    is_known: form is :up_to_date
+      and shares.all(it => it.duties.is_empty() or it.form is :up_to_date),
+    has_pair: shares.any(it => not it.gains.is_empty()),
+  )
 
-  Absence { absent: named(db, id), form, duty_count, stand_in, outcome }
+  duty_count = office.duties_of(id).size
+  Absence { absent: named(db, id), form, duty_count, shares, uncovered, outcome }
 }
 
-fn named_cover(db: State, office: Office, absent: Str, today: Date) -> Cover? {
+fn shares_of(db: State, office: Office, absent: Str, today: Date) -> List<Share> {
   proved require db.is_described_by(office)
-  claim succeeds and is_stand_in(result, db, absent, today)
+  claim succeeds and are_the_shares(result, db, absent, today)
 
-  stand_in = try office.posts.get(absent)?.stand_in
-  cover(db, office, stand_in, absent, today)
+  taken = stand_ins(office, absent)
+  taken.keys().map(id => share(db, office, id, taken[id], absent, today))
+}
+
+// Gives the duties that each takes.
+fn stand_ins(office: Office, absent: Str) -> Map<Text, List<Text>> {
+  var taken = office.shares(absent)
+  if office.posts.get(absent) is some(post)
+      and post.duties.is_empty()
+      and post.stand_in is some(main) {
+    taken[main] = []
+  }
+
+  taken
+}
+
+fn share(
+  db: State,
+  office: Office,
+  stand_in: Str,
+  taken: [Text],
+  absent: Str,
+  today: Date,
+) -> Share {
+  proved require db.is_described_by(office)
+  proved require every duty: Text { taken.has(duty) == db.takes(stand_in, duty, absent) }
+  claim succeeds and result.person.id == stand_in and result.is_true(db, absent, today)
+
+  Share {
+    person: named(db, stand_in),
+    form: freshness(office, stand_in),
+    duties: taken.map(id => duties.named(db, id)),
+    gains: office.pairs_gained(stand_in, taken).map(pair => gain_of(db, stand_in, pair, today)),
+  }
+}
+
+fn gaps(db: State, office: Office, absent: Str) -> List<NamedDuty> {
+  proved require db.is_described_by(office)
+  claim are_the_gaps(result, db, absent)
+
+  post = office.posts.get(absent) else return []
+  post.duties.filter(id => post.taker(id) is none).map(id => duties.named(db, id))
 }
 
 fn other_covers(db: State, office: Office, absent: Str, today: Date) -> List<Cover> {
   proved require db.is_described_by(office)
   claim succeeds and are_the_others(result, db, absent, today)
 
-  stand_in = office.posts.get(absent)?.stand_in
-  others = db.present_people().map(((id, _)) => id).filter(id => id != absent and id != stand_in)
+  (all_duties, taken) = (office.duties_of(absent), stand_ins(office, absent))
+  others = db.present_people().map(((id, _)) => id).filter(id => {
+    has_them_all = taken.get(id) is some(theirs) and all_duties.all(duty => theirs.has(duty))
+    id != absent and not has_them_all
+  })
+
   prove every person: Text { others.has(person) == is_other(db, person, absent) }
   others.map(other => cover(db, office, other, absent, today))
 }
@@ -205,10 +313,17 @@ fn cover(db: State, office: Office, stand_in: Str, absent: Str, today: Date) -> 
   proved require db.is_described_by(office)
   claim succeeds and result.person.id == stand_in and result.is_true(db, absent, today)
 
-  gains = office.pairs_gained(stand_in, office.duties_of(absent)).map(pair => gain_of(db, stand_in, pair, today))
+  gains = office.pairs_gained(stand_in, office.duties_of(absent))
+    .map(pair => gain_of(db, stand_in, pair, today))
   form = freshness(office, stand_in)
-  is_known = form is :up_to_date and freshness(office, absent) is :up_to_date
-  Cover { person: named(db, stand_in), form, outcome: outcome_of(gains, is_known), gains }
+  outcome = outcome_of(
+    has_open_pair: gains.any(gain => gain.excepted_until is none),
+    has_gap: false,
+    is_known: form is :up_to_date and freshness(office, absent) is :up_to_date,
+    has_pair: not gains.is_empty(),
+  )
+
+  Cover { person: named(db, stand_in), form, gains, outcome }
 }
 
 fn freshness(office: Office, person: Str) -> Freshness {
@@ -216,10 +331,12 @@ fn freshness(office: Office, person: Str) -> Freshness {
   if post.is_out_of_date { :out_of_date } else { :up_to_date }
 }
 
-fn outcome_of(gains: [Gain], is_known: Bool) -> Outcome {
-  if gains.any(gain => gain.excepted_until is none) { return :conflict }
-  if not is_known { return :unknown }
-  if gains.is_empty() { :clear } else { :excepted }
+table outcome_of(has_open_pair: Bool, has_gap: Bool, is_known: Bool, has_pair: Bool) -> Outcome {
+  true | _    | _     | _    => :conflict
+  _    | true | _     | _    => :uncovered
+  _    | _    | false | _    => :unknown
+  _    | _    | _     | true => :excepted
+  _    | _    | _     | _    => :clear
 }
 
 fn gain_of(db: State, stand_in: Str, pair: Pair, today: Date) -> Gain {

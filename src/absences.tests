@@ -17,7 +17,7 @@ test "each absence shows its outcome, counting only the stand-in's exceptions"
     expect rows(office.ida.open_tab("/absences")) == [
       "Ann Lee Refund clerk Bo Diaz Conflict 1 forbidden pair with no exception 1",
       "Cy Okafor Cashier Di Novak Conflict 3 forbidden pairs with no exception 2",
-      "Di Novak Accountant Nobody Nobody covers 1",
+      "Di Novak Accountant Nobody Nobody covers Reconcile the bank account 1",
       "Bo Diaz Refund supervisor Flo Marsh Not known Flo Marsh hasn't sent a form 1",
       "Ed Park Records officer Ann Lee Under an exception 1 forbidden pair 1",
       "Gus Adler Refund clerk Bo Diaz No new conflict 1",
@@ -124,8 +124,10 @@ test "a conflict outlasts a new round, but an exception only reassures once both
     bo.answers(["Approve refunds"])
     ida.send(Server.forms.ask_again())
     tab = ida.open_tab("/absences")
-    expect rows(tab)
-      == ["Ann Bo Conflict 1 forbidden pair with no exception 1", "Bo Nobody Nobody covers 1"]
+    expect rows(tab) == [
+      "Ann Bo Conflict 1 forbidden pair with no exception 1",
+      "Bo Nobody Nobody covers Approve refunds 1",
+    ]
 
     allow(ida, bo, march(9))
     expect case_of(ida, bo).excepted_until == march(9)

@@ -12,6 +12,17 @@ fn listed(id: Str, duty: Duty) -> ListedDuty {
   ListedDuty { id, wording: duty.wording, is_retired: duty.is_retired }
 }
 
+// A duty as an absence's screen refers to it.
+pub data NamedDuty { key id: Text, name: Text }
+
+pub spec fn NamedDuty.is_true(self, db: State) -> Bool { db.duties.row(@id)?.wording.name == @name }
+
+pub fn named(db: State, id: Str) -> NamedDuty {
+  claim result.id == id and result.is_true(db)
+
+  NamedDuty { id, name: db.duty(id).wording.name }
+}
+
 fn saved_duty(db: State, id: Str) -> Duty { db.duties.get(id) else fail calls.not_found() }
 
 export query list(_: Staff, db: State) -> List<ListedDuty> {

@@ -57,12 +57,22 @@ pub fn hired(name: Str, job_title: Str = "", role: Role = :employee) -> Worker {
   Worker { client, id }
 }
 
-// Sends a form that ticks the duties with these names.
-pub fn Worker.answers(self, duties: [Str], stand_in: Worker? = none) {
-  questions = @client.send(Server.my_form.get()).questions
-  ticked = questions.filter(question => duties.has(question.wording.name))
-  expect ticked.size == duties.size
-  my_form.answer(@client, ticked.map(question => question.id), stand_in: stand_in?.id)
+// Gives the lead auditor, once she has loaded the standard list.
+pub fn standard_office() -> TestClient {
+  ida = signed_in("admin")
+  ida.send(Server.standard_list.load())
+  ida
+}
+
+// Sends a form that ticks the duties with these names, and hands some of them to others.
+pub fn Worker.answers(self, duties: [Str], stand_in: Worker? = none, handed: [(Str, Worker?)] = []) {
+  ids = Map.of(@client.send(Server.my_form.get()).questions, it => (Text(it.wording.name), it.id))
+  my_form.answer(
+    @client,
+    duties.map(name => ids[name]),
+    stand_in: stand_in?.id,
+    handed: handed.map(((name, taker)) => my_form.hand(ids[name], taker?.id)),
+  )
 }
 
 // Gives the text of each row in the page's tables, without the initials in an avatar.

@@ -1,10 +1,12 @@
-// One person's absence: what their stand-in would hold, and how it would go with anyone else.
+// One person's absence: what each stand-in would hold, and how it would go with anyone else.
 import fields
 import icons { Icon }
 import locale
 import extra/data_table { DataTable, column }
-import ../../src/absences { Absence, AbsenceFile, Cover }
-import ./absences_screen { OutcomeLabel, explanation, outcome_column }
+import ../../src/absences { Absence, AbsenceFile, Cover, Share }
+import ../../src/duties { NamedDuty }
+import ../../src/people { Named }
+import ./absences_screen { OutcomeLabel, cover_explanation, explanation, outcome_column }
 import ./case_parts { case_link }
 import ./layout { Shell }
 import ./pair_parts { PairLabel, RiskBadge, pair_title }
@@ -12,59 +14,73 @@ import ./parts { BackLink, Heading, PersonLabel, PersonLink }
 
 view AbsenceScreen(id: Text) at "/absences/{id}" in Shell {
   live file = await Server.absences.file(id)
-  live name = @file.absence.absent.name
+  live absence = @file.absence
+  live name = @absence.absent.name
 
   <main class="flow">
     <BackLink href="/absences">"Absences"</BackLink>
     <Heading
       title="If {@name} is away"
-      about="The stand-in inherits their own duties, and none that they cover for others."
-    />
-    if @file.absence.outcome is :unknown {
-      reasons = explanation(:unknown, @file.absence, @file.absence.stand_in)
-      <p class="alert warning">"Not known: {locale.list(reasons)}."</p>
+      about="Each stand-in keeps their duties, and adds just those that {@name} hands them. Nothing that {@name} covers for others is passed on."
+    >
+      <OutcomeLabel outcome={@absence.outcome}/>
+    </Heading>
+    if @absence.outcome is :uncovered {
+      <p class="alert warning">"Nobody covers: {locale.list(explanation(@absence))}."</p>
+    } else if @absence.outcome is :unknown {
+      <p class="alert warning">"Not known: {locale.list(explanation(@absence))}."</p>
     }
-    <Handover file={@file}/>
-    if @file.absence.stand_in is some(cover) and not cover.gains.is_empty() {
-      <Gains cover={cover}/>
+    <Handovers file={@file}/>
+    for share in @absence.shares key share.person.id {
+      if not share.gains.is_empty() { <Gains share={share}/> }
     }
     <section>
       <h2>"Who else could stand in"</h2>
       <p class="muted">
-        "This changes nothing. Only {@name} can name another stand-in, on their own form."
+        "Each colleague is tried with all of the duties. This changes nothing. Only {@name} can name another stand-in, on their own form."
       </p>
       if @file.holds_a_pair {
         <p class="alert warning">
-          "{@name} holds a forbidden pair every day, so any stand-in would hold it too."
+          "{@name} holds a forbidden pair every day, so anyone who took all of these duties would hold it too. Splitting them can keep it from passing on."
         </p>
       }
-      <Candidates absence={@file.absence} covers={@file.others}/>
+      <Candidates absence={@absence} covers={@file.others}/>
     </section>
   </main>
 }
 
-view Handover(file: AbsenceFile) {
-  <div class="handover">
-    <div class="card stack">
-      <p><PersonLink person={file.absence.absent}/>" hands over"</p>
-      <DutyChips names={file.handed_over}/>
-    </div>
-    <Icon name={icons.arrow_right}/>
-    <div class="card stack">
-      if file.absence.stand_in is some(cover) {
+view Handovers(file: AbsenceFile) {
+  live absence = file.absence
+
+  <div>
+    for share in @absence.shares key share.person.id {
+      <Handover absent={@absence.absent} duties={share.duties}>
         <p>
           "to "
-          <PersonLink person={cover.person}/> if cover.form is not :missing {
+          <PersonLink person={share.person}/> if share.form is not :missing {
             ", who already performs"
           } else {
             ", who hasn't sent a form"
           }
         </p>
-        if cover.form is not :missing { <DutyChips names={file.stand_in_duties}/> }
-      } else {
-        <p>"to nobody, since they have no stand-in"</p>
-      }
+        if share.form is not :missing { <DutyChips names={file.stand_in_duties[share.person.id]}/> }
+      </Handover>
+    }
+    if @absence.shares.is_empty() or not @absence.uncovered.is_empty() {
+      <Handover absent={@absence.absent} duties={@absence.uncovered}><p>"to nobody"</p></Handover>
+    }
+  </div>
+}
+
+// `children` says who takes the duties.
+view Handover(absent: Named, duties: List<NamedDuty>, children: view()) {
+  <div class="handover">
+    <div class="card stack">
+      <p><PersonLink person={absent}/>" hands over"</p>
+      <DutyChips names={duties.map(duty => duty.name)}/>
     </div>
+    <Icon name={icons.arrow_right}/>
+    <div class="card stack">children()</div>
   </div>
 }
 
@@ -75,11 +91,11 @@ view DutyChips(names: List<Text>) {
   </div>
 }
 
-view Gains(cover: Cover) {
+view Gains(share: Share) {
   <section>
-    <h2>"{cover.person.name} would then hold both keys"</h2>
+    <h2>"{share.person.name} would then hold both keys"</h2>
     <ul class="list gains">
-      for gain in cover.gains key gain.forbidden.pair.ids {
+      for gain in share.gains key gain.forbidden.pair.ids {
         pair = gain.forbidden.pair
         <li>
           <div><PairLabel pair={pair}/></div>
@@ -88,7 +104,7 @@ view Gains(cover: Cover) {
           }
           <RiskBadge risk={gain.forbidden.concern.risk}/>
           <a
-            href={case_link(cover.person.id, pair.ids)}
+            href={case_link(share.person.id, pair.ids)}
             aria-label="See the case: {pair_title(pair)}"
           >
             "See the case"
@@ -123,8 +139,7 @@ view Candidates(absence: Absence, covers: List<Cover>) {
       match field {
         "cover.outcome" => <OutcomeLabel
           outcome={row.cover.outcome}
-          absence={absence}
-          cover={row.cover}
+          reasons={cover_explanation(absence, row.cover)}
         />
         "gains" => {
           for gain in row.cover.gains key gain.forbidden.pair.ids {

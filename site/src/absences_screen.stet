@@ -1,10 +1,11 @@
 // The auditors' list of what would happen if each person were away.
 import fields
+import locale
 import extra/data_table { Column, DataTable, FilterOption, column }
-import ../../src/absences { Absence, Cover, Freshness, Outcome }
+import ../../src/absences { Absence, Cover, Freshness, Gain, Outcome }
 import ../../src/people { Named }
 import ./layout { Shell }
-import ./parts { Heading, PersonLabel }
+import ./parts { Heading, PersonLabel, names_or_nobody }
 
 table outcome_label(outcome: Outcome) -> Str {
   :conflict  => "Conflict"
@@ -22,29 +23,43 @@ table outcome_tone(outcome: Outcome) -> Literal {
 
 pub fn outcome_column(field: Str) -> Column {
   options = Outcome.all.map(it => FilterOption { value: it.name, label: outcome_label(it) })
-  column(field, "Outcome", options: options[..])
+  column(field, "Outcome", options: options[..], cell_class: "wrap")
 }
 
-// `cover` is the absence's own stand-in, or someone else who could be.
-pub view OutcomeLabel(outcome: Outcome, absence: Absence, cover: read Cover?) {
+pub view OutcomeLabel(outcome: Outcome, reasons: List<Text> = []) {
   <span class="two-lines">
     <span class="status {outcome_tone(outcome)}">{outcome_label(outcome)}</span>
-    for i, line in explanation(outcome, absence, cover) key i { <small>{line}</small> }
+    for i, line in reasons key i { <small>{line}</small> }
   </span>
 }
 
-pub fn explanation(outcome: Outcome, absence: Absence, cover: read Cover?) -> List<Text> {
-  gains = cover?.gains else []
-  match outcome {
-    :conflict => ["{pair_count(gains.count(it => it.excepted_until is none))} with no exception"]
-    :excepted => [pair_count(gains.size)]
-    :unknown =>
-      doubts(absence.absent, absence.form) + (cover.map(it => doubts(it.person, it.form)) else [])
+pub fn explanation(absence: Absence) -> List<Text> {
+  match absence.outcome {
+    :conflict | :excepted => [pair_count(absence.shares.flat_map(it => it.gains))]
+    :uncovered => [locale.list(absence.uncovered.map(duty => duty.name))]
+    :unknown => {
+      takers = absence.shares.filter(it => not it.duties.is_empty())
+      doubts(absence.absent, absence.form) + takers.flat_map(it => doubts(it.person, it.form))
+    }
+    :clear => []
+  }
+}
+
+// The same, for someone who could take all of the duties.
+pub fn cover_explanation(absence: Absence, cover: Cover) -> List<Text> {
+  match cover.outcome {
+    :conflict | :excepted => [pair_count(cover.gains)]
+    :unknown => doubts(absence.absent, absence.form) + doubts(cover.person, cover.form)
     :uncovered | :clear => []
   }
 }
 
-fn pair_count(count: Int) -> Text { count.with_noun("forbidden pair", "forbidden pairs") }
+// If some have no exception, this counts only those.
+fn pair_count(gains: [Gain]) -> Text {
+  open = gains.count(it => it.excepted_until is none)
+  if open == 0 { return gains.size.with_noun("forbidden pair", "forbidden pairs") }
+  "{open.with_noun("forbidden pair", "forbidden pairs")} with no exception"
+}
 
 fn doubts(person: Named, form: Freshness) -> List<Text> {
   match form {
@@ -54,12 +69,12 @@ fn doubts(person: Named, form: Freshness) -> List<Text> {
   }
 }
 
-data AbsenceRow { absence: Absence, stand_in: Text }
+data AbsenceRow { absence: Absence, stand_ins: Text }
 
 AbsenceRow is fields.Fields
 
 fn AbsenceRow.new(absence: Absence) -> AbsenceRow {
-  AbsenceRow { absence, stand_in: absence.stand_in?.person.name else "Nobody" }
+  AbsenceRow { absence, stand_ins: names_or_nobody(absence.shares.map(it => it.person.name)) }
 }
 
 view AbsencesScreen() at "/absences" in Shell {
@@ -67,7 +82,7 @@ view AbsencesScreen() at "/absences" in Shell {
   live rows = @listed.map(absence => AbsenceRow(absence))
   live columns = [
     column("absence.absent.name", "Who is away", also_shows: ["absence.absent.job_title"]),
-    column("stand_in", "Stand-in"),
+    column("stand_ins", "Stand-ins", cell_class: "wrap"),
     outcome_column("absence.outcome"),
     column("absence.duty_count", "Duties to cover"),
   ]
@@ -81,7 +96,7 @@ view AbsencesScreen() at "/absences" in Shell {
   <main class="flow">
     <Heading
       title="Absences"
-      about="What happens when one person is away, and their stand-in takes over their own duties."
+      about="What happens when one person is away, and each of that person's duties goes to the stand-in chosen for it."
     />
     <DataTable table={@table} label="Absences" empty="Nobody has sent a form yet.">
       view cell(row, field) {
@@ -96,8 +111,7 @@ view AbsencesScreen() at "/absences" in Shell {
           </a>
           "absence.outcome" => <OutcomeLabel
             outcome={row.absence.outcome}
-            absence={row.absence}
-            cover={row.absence.stand_in}
+            reasons={explanation(row.absence)}
           />
           else => "{@table.cell_text(row, field)}"
         }
