@@ -82,6 +82,8 @@ label.duty:hover { border-color: var(--primary-text) }
 label.duty:has(:checked) { border-color: var(--primary-text); background: color-mix(in oklab, var(--primary) 8%, var(--card)) }
 .step .stand-in { max-width: 24rem }
 .step :is(.stand-in input, textarea) { width: 100%; max-width: none }
+.step .split-cover { margin-top: 0.5rem }
+.duty-cover { display: grid; grid-template-columns: repeat(auto-fit, minmax(min(18rem, 100%), 1fr)); gap: 0.25rem 1rem; align-items: center; min-height: 3.25rem; margin: 0; padding-block: 0.4rem; border-top: 1px solid var(--border) }
 .send-bar { align-items: center }
 .send-bar output { margin-inline-end: auto; color: var(--muted-foreground) }
 .answers h2:not(:first-child) { margin-top: 1.5rem }

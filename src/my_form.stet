@@ -16,8 +16,9 @@ pub data Answers {
   note: Note = "",
 }
 
-// `is_new` says that the duty was added or reworded after the form was last sent.
-pub data Question { key id: Text, wording: Wording, is_new: Bool }
+// `is_new` says that the duty was added or reworded after the form was last sent, and
+// `has_lost_stand_in` that the colleague whom it was handed to has left.
+pub data Question { key id: Text, wording: Wording, is_new: Bool, has_lost_stand_in: Bool }
 
 pub data Colleague { key id: Text, profile: Profile }
 
@@ -26,6 +27,7 @@ pub data MyForm {
   questions: List<Question>,
   answers: Answers,
   status: FormStatus,
+  has_lost_main_stand_in: Bool,
   sent_at: Moment?,
 }
 
@@ -58,9 +60,11 @@ export query get(user: User, db: State) -> MyForm {
       id,
       wording: duty.wording,
       is_new: form is some(sent) and sent.edition < duty.edition,
+      has_lost_stand_in: form?.handed.get(id) is some(stand_in) and db.has_left(stand_in),
     }),
     answers: answers_in(db, form),
     status: db.status_of(form),
+    has_lost_main_stand_in: db.has_left(form?.stand_in),
     sent_at: form?.sent_at,
   }
 }

@@ -182,10 +182,10 @@ test "an employee ticks their duties, names a stand-in, and later clears it"
     ids = ["Prepare", "Approve", "File"].map(name => add_duty(ida, name))
     tab.reload()
     for name in ["File", "Prepare"] { tab.click(name) }
-    tab.type("Stand-in", "nobody real")
+    tab.type("Main stand-in", "nobody real")
     tab.click("Send my form")
     expect tab.is_visible("Choose a colleague from the list, or leave this blank.")
-    tab.type("Stand-in", "bo")
+    tab.type("Main stand-in", "bo")
     tab.type("Note", "I also post letters.")
     tab.click("Send my form")
     expect tab.is_visible("You sent this on Mar 1, 2027. If your work changes, send it again.")
@@ -195,9 +195,9 @@ test "an employee ticks their duties, names a stand-in, and later clears it"
     tab.reload()
     expect tab.is_checked("File")
       and not tab.is_checked("Approve")
-      and tab.value("Stand-in") == "bo"
+      and tab.value("Main stand-in") == "bo"
     expect tab.is_visible("2 duties ticked")
-    tab.type("Stand-in", "")
+    tab.type("Main stand-in", "")
     tab.click("Send my form")
     expect form_of(ann).answers.stand_in is none
   })
@@ -227,5 +227,116 @@ test "someone with no duties can say so" with scenarios, test_tabs {
     _ = add_duty(signed_in("admin"), "Prepare")
     ann.open_tab("/my-form").click("Send my form")
     expect form_of(ann).status is :up_to_date
+  })
+}
+
+const split_cover = "Hand some duties to someone else"
+
+test "an employee hands duties to a colleague and to nobody, and takes a choice back"
+    with scenarios, test_tabs {
+  play(() => {
+    (ida, ann, (_, bo), (_, cy)) =
+      (signed_in("admin"), employee("ann"), invited("bo"), invited("cy"))
+    ids = ["Prepare", "Approve", "File", "Stamp"].map(name => add_duty(ida, name))
+    tab = ann.open_tab("/my-form")
+    expect not tab.is_visible(split_cover)
+    for name in ["Prepare", "Approve", "File"] { tab.click(name) }
+    tab.type("Main stand-in", "bo")
+    tab.press("escape")
+    tab.click(split_cover)
+    for name in ["File", "Prepare"] { tab.click("Hand {name} to someone else") }
+    tab.type("Stand-in for Prepare", "cy")
+    tab.click("Send my form")
+    expect form_of(ann).answers
+      == Answers { duties: ids[..3], stand_in: bo, handed: [hand(ids[0], cy), hand(ids[2], none)] }
+
+    tab.reload()
+    expect tab.texts(css(".duty-cover"))
+      == ["Prepare", "Approve Goes to your main stand-in", "File"]
+    expect tab.value("Stand-in for Prepare") == "cy" and tab.value("Stand-in for File") == ""
+    tab.type("Stand-in for File", "bo")
+    tab.click("Hand Prepare to someone else")
+    expect tab.value("Stand-in for File") == "bo"
+    tab.click("Send my form")
+    expect form_of(ann).answers.handed == [hand(ids[2], bo)]
+  })
+}
+
+test "a duty that's sent unticked goes to the main stand-in once it's ticked again"
+    with scenarios, test_tabs {
+  play(() => {
+    (ida, ann, (_, bo), (_, cy)) =
+      (signed_in("admin"), employee("ann"), invited("bo"), invited("cy"))
+    assess = add_duty(ida, "Assess tax")
+    answer(ann, [assess], bo, [hand(assess, cy)])
+    tab = ann.open_tab("/my-form")
+    if each(false, true) { tab.type("Stand-in for Assess tax", "nobody real") }
+    for duties in [List<Text>(), [assess]] {
+      tab.click("Assess tax")
+      tab.click("Send my form")
+      expect form_of(ann).answers == Answers { duties, stand_in: bo }
+    }
+  })
+}
+
+test "a form says which of its stand-ins have left, and asks for another"
+    with scenarios, test_tabs {
+  play(() => {
+    (ida, ann, (_, bo), (_, cy)) =
+      (signed_in("admin"), employee("ann"), invited("bo"), invited("cy"))
+    (prepare, file, (_, di)) = (add_duty(ida, "Prepare"), add_duty(ida, "File"), invited("di"))
+    answer(ann, [prepare, file], bo, [hand(prepare, cy), hand(file, none)])
+    (leavers, news): (List<Text>, Str) = each(
+      ([bo], "Your main stand-in has left the office."),
+      ([cy], "Whoever you chose for “Prepare” has left the office."),
+      ([bo, cy], "Whoever you chose for “Prepare” has left the office. So has your main stand-in."),
+    )
+    for id in leavers { ida.send(Server.people.set_disabled(id, true)) }
+    tab = ann.open_tab("/my-form")
+    expect tab.texts(css(".alert"))
+      == ["{news} Name another if there is one, and send your form again."]
+    expect tab.is_visible("Prepare Stand-in has left") == leavers.has(cy)
+    tab.type("Stand-in for Prepare", "di")
+    tab.click("Send my form")
+    expect form_of(ann).status is :up_to_date
+    expect form_of(ann).answers.handed == [hand(prepare, di), hand(file, none)]
+  })
+}
+
+test "two devices that hand one duty to different people don't overwrite each other unasked"
+    with scenarios, test_tabs {
+  play(() => {
+    (ida, ann, (_, bo), (_, cy)) =
+      (signed_in("admin"), employee("ann"), invited("bo"), invited("cy"))
+    file = add_duty(ida, "File")
+    answer(ann, [file])
+    tab = ann.open_tab("/my-form")
+    tab.click(split_cover)
+    tab.click("Hand File to someone else")
+    tab.type("Stand-in for File", "bo")
+    answer(ann, [file], handed: [hand(file, cy)])
+    wait(5s)
+    tab.click("Send my form")
+    expect form_of(ann).answers.handed == [hand(file, cy)]
+    tab.click("Keep mine")
+    tab.click("Send my form")
+    expect form_of(ann).answers.handed == [hand(file, bo)]
+  })
+}
+
+test "a split that hasn't been sent is in view after a reload, and stays open when it's undone"
+    with scenarios, test_tabs {
+  play(() => {
+    ann = employee("ann")
+    answer(ann, [add_duty(signed_in("admin"), "File")])
+    tab = ann.open_tab("/my-form")
+    expect not tab.is_visible("Hand File to someone else")
+    tab.click(split_cover)
+    tab.click("Hand File to someone else")
+    wait(5s)
+    tab.reload()
+    expect tab.is_visible("Stand-in for File")
+    tab.click("Hand File to someone else")
+    expect tab.is_visible("Goes to your main stand-in")
   })
 }

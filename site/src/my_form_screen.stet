@@ -7,7 +7,7 @@ import locale
 import text_search
 import widgets/combobox { Option }
 import widgets/toasts
-import ../../src/my_form { Answers, Colleague, MyForm, Question }
+import ../../src/my_form { Answers, Colleague, Handover, MyForm, Question }
 import ./duty_forms { areas_of }
 import ./layout { Shell }
 import ./parts { Heading }
@@ -41,17 +41,25 @@ view StatusNotice(saved: MyForm) {
     class.warning={saved.status is not :up_to_date}
   >
     match saved.status {
-      :stand_in_left => "Your stand-in has left the office. Name another if there is one, and send your form again."
+      :stand_in_left => "{who_has_left(saved)} Name another if there is one, and send your form again."
       :out_of_date => "The questionnaire has been updated since you sent it on {sent}. Look it over, and send it again."
       :up_to_date | :not_sent => "You sent this on {sent}. If your work changes, send it again."
     }
   </p>
 }
 
+fn who_has_left(saved: MyForm) -> Text {
+  duties = saved.questions.filter(it => it.has_lost_stand_in).map(it => "“{it.wording.name}”")
+  if duties.is_empty() { return "Your main stand-in has left the office." }
+  also = if saved.has_lost_main_stand_in { " So has your main stand-in." } else { "" }
+  "Whoever you chose for {locale.list(duties)} has left the office.{also}"
+}
+
 view AnswerForm(saved: MyForm, colleagues: List<Colleague>) {
   var draft = Draft.of(saved.answers)
   live edition = calls.deciding_on(saved.edition)
-  live ticked = saved.questions.count(question => @draft.duties.value()?.has(question.id) == true)
+  live everyone = options_for(colleagues)
+  live ticked = saved.questions.filter(question => @draft.duties.value()?.has(question.id) == true)
 
   <form
     edits={edit @draft}
@@ -78,9 +86,12 @@ view AnswerForm(saved: MyForm, colleagues: List<Colleague>) {
     <section class="step">
       <h2>"Who stands in when you're away?"</h2>
       <p class="muted">
-        "Name the colleague who takes over your duties. Leave this blank if nobody does."
+        "Name your main stand-in, or leave this blank if you have none. They take each duty that you've ticked, unless you hand it to someone else."
       </p>
-      <StandInField answers={edit @draft} colleagues={colleagues}/>
+      <StandInField label="Main stand-in" chosen={edit @draft.stand_in} everyone={@everyone}/>
+      if not @ticked.is_empty() {
+        <SplitCover ticked={@ticked} handed={edit @draft.handed} everyone={@everyone}/>
+      }
     </section>
     <section class="step">
       <h2>"Anything else the auditor should know?"</h2>
@@ -94,7 +105,7 @@ view AnswerForm(saved: MyForm, colleagues: List<Colleague>) {
     </section>
     <drafts.Autosave name="my form"/>
     <footer class="send-bar">
-      <output>"{@ticked.with_noun("duty", "duties")} ticked"</output>
+      <output>"{@ticked.size.with_noun("duty", "duties")} ticked"</output>
       <button class="primary"><Icon name={icons.send}/>"Send my form"</button>
     </footer>
   </form>
@@ -119,18 +130,63 @@ view DutyBox(question: Question, edit answers: Draft<Answers>) {
   </label>
 }
 
-view StandInField(edit answers: Draft<Answers>, colleagues: List<Colleague>) {
+// This is folded away until something is handed on, and stays open if that is then taken back.
+view SplitCover(ticked: List<Question>, edit handed: Draft<List<Handover>>, everyone: List<Option>) {
+  var was_changed = false
+
+  <details class="split-cover" open={@was_changed or not @handed.is_empty()} on.change={@was_changed = true}>
+    <summary>"Hand some duties to someone else"</summary>
+    <p class="muted">
+      "Choose each duty that your main stand-in doesn't take, and name who does. Leave the name blank if nobody does."
+    </p>
+    for question in ticked {
+      <HandoverRow question={question} handed={edit @handed} everyone={everyone}/>
+    }
+  </details>
+}
+
+view HandoverRow(question: Question, edit handed: Draft<List<Handover>>, everyone: List<Option>) {
+  live name = question.wording.name
+  live position = @handed.find_where(it => it.duty_id.value() == question.id)
+
+  fn set_handed(is_handed: Bool) {
+    @handed.retain(it => it.duty_id.value() != question.id)
+    if is_handed { @handed.push(Draft.of(Handover { duty_id: question.id, stand_in: none })) }
+  }
+
+  <div class="duty-cover">
+    <label>
+      <input
+        type="checkbox"
+        aria-label="Hand {@name} to someone else"
+        checked={@position is not none}
+        on.change={set_handed(checked)}
+      />
+      <span>
+        {@name} if question.has_lost_stand_in {
+          " " <span class="badge warning">"Stand-in has left"</span>
+        }
+      </span>
+    </label>
+    if @position is some(i) {
+      <StandInField label="Stand-in for {@name}" chosen={edit @handed[i].stand_in} everyone={everyone}/>
+    } else {
+      <span class="muted">"Goes to your main stand-in"</span>
+    }
+  </div>
+}
+
+view StandInField(label: Str, edit chosen: Draft<Text?>, everyone: List<Option>) {
   var search = ""
-  live everyone = options_for(colleagues)
-  live matching = @everyone.filter(option => text_search.contains(option.label, @search))
+  live matching = everyone.filter(option => text_search.contains(option.label, @search))
 
   <div class="stand-in">
     <combobox.SelectField
-      aria-label="Stand-in"
+      aria-label={label}
       placeholder="Nobody"
-      value={edit @answers.stand_in}
+      value={edit @chosen}
       options={@matching.first_items(100)}
-      saved={@everyone.first_where(option => option.value == @answers.stand_in.value())}
+      saved={everyone.first_where(option => option.value == @chosen.value())}
       not_an_option="Choose a colleague from the list, or leave this blank."
       on.search={@search = value}
     />
