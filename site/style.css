@@ -54,6 +54,7 @@ footer > .aside { margin-inline-end: auto }
 .timeline > li::before { content: ""; position: absolute; inset-inline-start: -0.3rem; top: 0.35rem; width: 0.55rem; height: 0.55rem; border-radius: 50%; background: var(--primary-text) }
 .timeline small { color: var(--muted-foreground) }
 .timeline p { margin: 0.15rem 0 0 }
+.timeline :is(details, summary) { margin: 0.15rem 0 0; padding: 0; border: 0; min-height: 0; color: var(--muted-foreground) }
 
 /* A pair's two duties always have a brass key and a steel one. */
 .pair { display: grid; gap: 0.15rem }

@@ -3,16 +3,18 @@ import calls
 import server/backend { Staff, Tx }
 import ./access
 import ./changes
+import ./conflicts { Post }
 import ./people { Named, named }
 import ./roles
-import ./state { Form, FormStatus, State }
+import ./state { Form, FormStatus, State, Tick }
 
+// `stand_ins` are names, with the main one first.
 pub data FormSummary {
   person: Named,
   status: FormStatus,
   sent_at: Moment?,
   duty_count: Int?,
-  stand_in: Text?,
+  stand_ins: List<Text>,
   has_note: Bool,
 }
 
@@ -25,14 +27,26 @@ export query list(staff: Staff, db: State) -> List<FormSummary> {
       status: db.status_of(form),
       sent_at: form?.sent_at,
       duty_count: post?.duties.size,
-      stand_in: post?.stand_in.map(stand_in => named(db, stand_in).name),
+      stand_ins: (post.map(stand_ins_of) else []).map(stand_in => named(db, stand_in).name),
       has_note: form?.note.is_blank() == false,
     }
   })
 }
 
-// `name` is what the person ticked, and `name_now` is what that duty is called today.
-pub data TickedDuty { key id: Text, name: Text, name_now: Text, is_retired: Bool }
+fn stand_ins_of(post: Post) -> List<Text> {
+  Set.of(([post.stand_in] + post.duties.map(duty => post.taker(duty))).filter_map(id => id)).keys()
+}
+
+// `name` is what the person ticked, and `name_now` is what that duty is called today. `stand_in` is
+// whom the form gave it to, who is the main stand-in unless `is_handed`.
+pub data TickedDuty {
+  key id: Text,
+  name: Text,
+  name_now: Text,
+  is_retired: Bool,
+  is_handed: Bool,
+  stand_in: Named?,
+}
 
 pub data SentForm { sent_at: Moment, duties: List<TickedDuty>, stand_in: Named?, note: Text }
 
@@ -47,13 +61,20 @@ pub data FormHistory {
 
 const versions_per_page = 25
 
+spec fn TickedDuty.shows(self, tick: Tick, form: Form) -> Bool {
+  @name == tick.name and match form.handed.get(tick.duty_id) {
+    some(chosen) => @is_handed and @stand_in?.id == chosen
+    none => not @is_handed and @stand_in?.id == form.stand_in
+  }
+}
+
 // Whether this shows that form, or is none because there isn't one.
 spec fn shows(version: SentForm?, sent: Form?) -> Bool {
   form = sent else return version is none
   version is some(it)
     and it.sent_at == form.sent_at
     and it.duties.size == form.ticks.size
-    and (every i in 0..form.ticks.size { it.duties[i].name == form.ticks[i].name })
+    and (every i in 0..form.ticks.size { it.duties[i].shows(form.ticks[i], form) })
     and it.stand_in?.id == form.stand_in
     and it.note == form.note
 }
@@ -109,6 +130,8 @@ fn shown(db: State, form: Form) -> SentForm {
       name: tick.name,
       name_now: duty.wording.name,
       is_retired: duty.is_retired,
+      is_handed: form.handed.has(tick.duty_id),
+      stand_in: (form.handed.get(tick.duty_id) else form.stand_in).map(id => named(db, id)),
     }
   })
 

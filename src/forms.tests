@@ -1,10 +1,10 @@
 import calls { Edit, Seen }
 import test_tabs { css }
 import time
-import server/scenarios { move_clock }
+import server/scenarios { kill, move_clock, start }
 import ./main { play }
 import ./my_form { Answers, sending }
-import ./office { rows, sample_office }
+import ./office { hired, rows, sample_office, standard_office }
 import ./state { Wording }
 import ./duties
 
@@ -46,11 +46,11 @@ test "a form's history shows each change, and rewording a duty doesn't alter a t
     tab = office.ida.open_tab("/forms")
     tab.click("Cy Okafor's form")
     expect tab.texts(css(".ticks li"))
-      == ["Assess tax Since reworded as “Sign checks”", "Receive payments"]
+      == ["Assess tax Since reworded as “Sign checks” to nobody", "Receive payments to nobody"]
     expect tab.texts(css(".timeline p")) == [
-      "Ticked Assess tax", "No longer ticks Post payments", "Named nobody as stand-in",
+      "Ticked Assess tax", "No longer ticks Post payments", "Named nobody as main stand-in",
       "Confirmed with no changes",
-      "Ticked Receive payments", "Ticked Post payments", "Named Di Novak as stand-in",
+      "Ticked Receive payments", "Ticked Post payments", "Named Di Novak as main stand-in",
     ]
     expect tab.count(css("main input, main textarea, main button")) == 0
   })
@@ -110,7 +110,7 @@ test "a long history is read a page at a time, beside the latest answers"
     expect tab.texts(css(".timeline p")) == List.filled_by(25, i => "Wrote “Note {26 - i}”")
     expect not tab.is_visible("Later versions")
     tab.click("Earlier versions")
-    expect tab.texts(css(".timeline p")) == ["Named Di Novak as stand-in", "Wrote “Note 1”"]
+    expect tab.texts(css(".timeline p")) == ["Named Di Novak as main stand-in", "Wrote “Note 1”"]
     expect tab.texts(css("blockquote")) == ["Note 26"] and not tab.is_visible("Earlier versions")
     tab.click("Later versions")
     expect tab.count(css(".timeline li")) == 25
@@ -148,6 +148,62 @@ test "an auditor is shown that a form has a note, and reads it" with scenarios, 
     expect rows(tab).has("Flo Marsh Deputy director Up to date Has a note Mar 1, 2027 Di Novak 0")
     tab.click("Flo Marsh's form")
     expect tab.texts(css(".answers"))
-      == ["Duties They ticked none. Stand-in Di Novak Note I keep the safe's key."]
+      == ["Duties They ticked none. Main stand-in Di Novak Note I keep the safe's key."]
+  })
+}
+
+// ## Split cover
+
+const receive = "Receive payments"
+const post = "Post payments"
+
+test "Forms lists each of a person's stand-ins once, with the main one first"
+    with scenarios, test_tabs {
+  play(() => {
+    (ida, ann, bo, cy, di) =
+      (standard_office(), hired("Ann"), hired("Bo"), hired("Cy"), hired("Di"))
+    cy.answers(["Assess tax", receive, post], di, [("Assess tax", bo), (receive, ann), (post, bo)])
+    tab = ida.open_tab("/forms")
+    expect rows(tab).has("Cy Up to date Mar 1, 2027 Di, Bo, and Ann 3")
+    ida.send(Server.people.set_disabled(bo.id, true))
+    tab.reload()
+    expect rows(tab).has("Cy Stand-in has left Mar 1, 2027 Di and Ann 3")
+    tab.click("Cy's form")
+    expect tab.texts(css(".ticks li"))
+      == ["Assess tax to Bo (has left)", "{receive} to Ann", "{post} to Bo (has left)"]
+  })
+}
+
+test "a history shows who took each duty and what changed, also after a restart"
+    with scenarios, test_tabs {
+  play(() => {
+    (ida, ann, bo, cy) = (standard_office(), hired("Ann"), hired("Bo"), hired("Cy"))
+    cy.answers([receive, post], ann)
+    for _ in 0..2 { cy.answers([receive, post], ann, [(post, bo)]) }
+    cy.answers([receive, post], ann, [(receive, none), (post, none)])
+    cy.answers([receive, post], bo, [(post, none)])
+    kill()
+    start([])
+    tab = ida.open_tab("/forms/{cy.id}")
+    expect tab.texts(css(".timeline p")) == [
+      "Named Bo as main stand-in",
+      "Gave {receive} back to the main stand-in",
+      "Handed {receive} to nobody",
+      "Handed {post} to nobody",
+      "Confirmed with no changes",
+      "Handed {post} to Bo",
+      "Ticked {receive}",
+      "Ticked {post}",
+      "Named Ann as main stand-in",
+    ]
+
+    for n in 1..=5 { tab.click(css(".timeline li:nth-child({n}) summary")) }
+    expect tab.texts(css(".timeline details div")) == [
+      "{receive} to Bo", "{post} to nobody",
+      "{receive} to nobody", "{post} to nobody",
+      "{receive} to Ann", "{post} to Bo",
+      "{receive} to Ann", "{post} to Bo",
+      "{receive} to Ann", "{post} to Ann",
+    ]
   })
 }

@@ -5,7 +5,7 @@ import extra/data_table { Column, DataTable, FilterOption, column }
 import ../../src/absences { Absence, Cover, Freshness, Gain, Outcome }
 import ../../src/people { Named }
 import ./layout { Shell }
-import ./parts { Heading, PersonLabel, names_or_nobody }
+import ./parts { Heading, PersonLabel }
 
 table outcome_label(outcome: Outcome) -> Str {
   :conflict  => "Conflict"
@@ -74,7 +74,8 @@ data AbsenceRow { absence: Absence, stand_ins: Text }
 AbsenceRow is fields.Fields
 
 fn AbsenceRow.new(absence: Absence) -> AbsenceRow {
-  AbsenceRow { absence, stand_ins: names_or_nobody(absence.shares.map(it => it.person.name)) }
+  names = absence.shares.map(it => it.person.name)
+  AbsenceRow { absence, stand_ins: if names.is_empty() { "Nobody" } else { locale.list(names) } }
 }
 
 view AbsencesScreen() at "/absences" in Shell {

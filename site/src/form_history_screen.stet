@@ -43,10 +43,11 @@ view LatestAnswers(form: SentForm) {
             if duty.name_now != duty.name { <small>"Since reworded as “{duty.name_now}”"</small> }
           </div>
           if duty.is_retired { <span class="badge">"Retired"</span> }
+          <span class="muted"><GoesTo duty={duty}/></span>
         </li>
       }
     </ul>
-    <h2>"Stand-in"</h2>
+    <h2>"Main stand-in"</h2>
     <p>
       if form.stand_in is some(stand_in) { <PersonLink person={stand_in}/> } else { "Nobody" }
     </p>
@@ -55,6 +56,10 @@ view LatestAnswers(form: SentForm) {
       <blockquote class="written">{form.note}</blockquote>
     }
   </section>
+}
+
+view GoesTo(duty: TickedDuty) {
+  "to " if duty.stand_in is some(stand_in) { <PersonLink person={stand_in}/> } else { "nobody" }
 }
 
 view Changes(history: FormHistory, page: u32) {
@@ -67,6 +72,12 @@ view Changes(history: FormHistory, page: u32) {
           for line, change in changes(history.versions.get(i + 1) else history.earlier, form)
               key line {
             <p class="written">{change}</p>
+          }
+          if not form.duties.is_empty() {
+            <details>
+              <summary>"Who took each duty"</summary>
+              for duty in form.duties { <div>"{duty.name} " <GoesTo duty={duty}/></div> }
+            </details>
           }
         </li>
       }
@@ -89,7 +100,16 @@ fn changes(previous: read SentForm?, form: SentForm) -> List<Text> {
   for duty in missing_from(duties_before, form.duties) { lines.push("Ticked {duty.name}") }
   for duty in missing_from(form.duties, duties_before) { lines.push("No longer ticks {duty.name}") }
   if form.stand_in?.id != previous?.stand_in?.id {
-    lines.push("Named {form.stand_in?.name else "nobody"} as stand-in")
+    lines.push("Named {form.stand_in?.name else "nobody"} as main stand-in")
+  }
+
+  for duty in form.duties {
+    was = duties_before.first_where(it => it.id == duty.id and it.is_handed)
+    if duty.is_handed and (was is none or was?.stand_in?.id != duty.stand_in?.id) {
+      lines.push("Handed {duty.name} to {duty.stand_in?.name else "nobody"}")
+    } else if not duty.is_handed and was is not none {
+      lines.push("Gave {duty.name} back to the main stand-in")
+    }
   }
 
   if form.note != (previous?.note else "") {

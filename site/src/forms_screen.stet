@@ -58,9 +58,13 @@ fn ask_again() {
   }
 }
 
-data FormRow { form: FormSummary }
+data FormRow { form: FormSummary, stand_ins: Text? }
 
 FormRow is fields.Fields
+
+fn FormRow.new(form: FormSummary) -> FormRow {
+  FormRow { form, stand_ins: if form.stand_ins.is_empty() { none } else { locale.list(form.stand_ins) } }
+}
 
 view FormTable(summaries: List<FormSummary>) {
   live statuses = FormStatus.all.map(it => FilterOption { value: it.name, label: status_label(it) })
@@ -68,10 +72,10 @@ view FormTable(summaries: List<FormSummary>) {
     column("form.person.name", "Person", also_shows: ["form.person.job_title"]),
     column("form.status", "Form", options: @statuses[..]),
     column("form.sent_at", "Sent"),
-    column("form.stand_in", "Stand-in"),
+    column("stand_ins", "Stand-ins", cell_class: "wrap"),
     column("form.duty_count", "Duties"),
   ]
-  live rows = summaries.map(form => FormRow { form })
+  live rows = summaries.map(form => FormRow(form))
   live table = data_table.table(
     @rows,
     row => row.form.person.id,
@@ -97,8 +101,8 @@ view FormTable(summaries: List<FormSummary>) {
         "form.sent_at" => {
           if form.sent_at is some(sent_at) { {locale.moment_date(sent_at)} }
         }
-        "form.stand_in" => {
-          if form.sent_at is not none { {form.stand_in else "Nobody"} }
+        "stand_ins" => {
+          if form.sent_at is not none { {row.stand_ins else "Nobody"} }
         }
         else => "{@table.cell_text(row, field)}"
       }

@@ -1,7 +1,6 @@
 // Small views that several screens share.
 import avatar { Avatar }
 import icons { Icon }
-import locale
 import widgets/dialog
 import widgets/menus
 import ../../src/people { Named }
@@ -55,10 +54,6 @@ pub view PersonLabel(name: Str, detail: Str = "") {
 pub view PersonLink(person: Named) {
   <a href="/forms/{person.id}">{person.name}</a>
   if person.has_left { " (has left)" }
-}
-
-pub fn names_or_nobody(names: [Text]) -> Text {
-  if names.is_empty() { "Nobody" } else { locale.list(names) }
 }
 
 pub view BackLink(children: view(), ...a) {
