@@ -22,8 +22,15 @@ pub type Freshness = missing | out_of_date | up_to_date
 // One stand-in's part in an absence.
 pub data Share { person: Named, form: Freshness, duties: List<NamedDuty>, gains: List<Gain> }
 
-// What would happen if this person took all of the duties.
-pub data Cover { person: Named, form: Freshness, gains: List<Gain>, outcome: Outcome }
+// What would happen if this person took all of the duties. `duties_in_common` counts those that
+// they already perform.
+pub data Cover {
+  person: Named,
+  form: Freshness,
+  duties_in_common: Int,
+  gains: List<Gain>,
+  outcome: Outcome,
+}
 
 // `uncovered` has the duties that go to nobody.
 pub data Absence {
@@ -313,8 +320,8 @@ fn cover(db: State, office: Office, stand_in: Str, absent: Str, today: Date) -> 
   proved require db.is_described_by(office)
   claim succeeds and result.person.id == stand_in and result.is_true(db, absent, today)
 
-  gains = office.pairs_gained(stand_in, office.duties_of(absent))
-    .map(pair => gain_of(db, stand_in, pair, today))
+  inherited = office.duties_of(absent)
+  gains = office.pairs_gained(stand_in, inherited).map(pair => gain_of(db, stand_in, pair, today))
   form = freshness(office, stand_in)
   outcome = outcome_of(
     has_open_pair: gains.any(gain => gain.excepted_until is none),
@@ -323,7 +330,8 @@ fn cover(db: State, office: Office, stand_in: Str, absent: Str, today: Date) -> 
     has_pair: not gains.is_empty(),
   )
 
-  Cover { person: named(db, stand_in), form, gains, outcome }
+  duties_in_common = inherited.count(duty => office.has_ticked(stand_in, duty))
+  Cover { person: named(db, stand_in), form, duties_in_common, gains, outcome }
 }
 
 fn freshness(office: Office, person: Str) -> Freshness {

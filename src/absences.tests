@@ -34,12 +34,12 @@ test "an absence shows what's handed over, and who could safely stand in instead
       == ["Ann Lee hands over Prepare refunds", "to Bo Diaz, who already performs Approve refunds"]
     expect tab.texts(css(".gains .pair")) == ["Prepare refunds Approve refunds"]
     expect rows(tab) == [
-      "Cy Okafor Cashier No new conflict",
-      "Di Novak Accountant No new conflict",
-      "Gus Adler Refund clerk No new conflict",
+      "Gus Adler Refund clerk No new conflict 1",
+      "Cy Okafor Cashier No new conflict 0",
+      "Di Novak Accountant No new conflict 0",
       "Flo Marsh Deputy director Not known Flo Marsh hasn't sent a form",
       "Lead auditor Not known Lead auditor hasn't sent a form",
-      "Ed Park Records officer Conflict 1 forbidden pair with no exception Prepare refunds and Change taxpayer bank details",
+      "Ed Park Records officer Conflict 1 forbidden pair with no exception 0 Prepare refunds and Change taxpayer bank details",
     ]
 
     expect tab.count(css(".alert")) == 0
@@ -112,7 +112,7 @@ test "a stand-in who was never asked about a duty isn't shown as safe" with scen
     tab.reload()
     expect rows(tab).has("Ann Bo No new conflict 1")
     tab.click("If Ann is away")
-    expect rows(tab)[0] == "Cy Not known Cy's form is out of date"
+    expect rows(tab)[0] == "Cy Not known Cy's form is out of date 0"
   })
 }
 
@@ -180,6 +180,6 @@ test "an up-to-date form that ticks nothing is safe in the list, whoever stands 
     expect rows(tab)[1..] == ["Ann Bo No new conflict 0", "Cy Di No new conflict 0"]
 
     tab.click("If Bo is away")
-    expect rows(tab)[0] == "Ann Not known Bo's form is out of date"
+    expect rows(tab)[0] == "Ann Not known Bo's form is out of date 0"
   })
 }

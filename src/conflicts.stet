@@ -252,7 +252,7 @@ fn Office.holders(self, pair: Pair) -> Set<Text> {
   holders
 }
 
-fn Office.has_ticked(self, person: Str, duty: Str) -> Bool {
+pub fn Office.has_ticked(self, person: Str, duty: Str) -> Bool {
   @posts.get(person) is some(post) and post.duties.has(duty)
 }
 

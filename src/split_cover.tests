@@ -127,3 +127,23 @@ test "the form of a stand-in who has nothing to take isn't blamed" with scenario
     expect absence_of(ida, "Ann") == "Bo Not known Ann's form is out of date 0"
   })
 }
+
+test "everyone is tried with all of the duties, apart from a stand-in who has them all"
+    with scenarios, test_tabs {
+  play(() => {
+    (ida, ann, bo, cy, di) =
+      (standard_office(), hired("Ann"), hired("Bo"), hired("Cy"), hired("Di"))
+    bo.answers([approve, prepare, assess])
+    cy.answers([approve, assess])
+    di.answers([prepare])
+    (handed, names): (List<(Str, Worker?)>, List<Text>) = each(
+      ([], ["Di", "Lead auditor", "Cy"]),
+      ([(prepare, cy), (assess, cy)], ["Bo", "Di", "Lead auditor"]),
+      ([(assess, cy)], ["Bo", "Di", "Lead auditor", "Cy"]),
+      ([(assess, none)], ["Bo", "Di", "Lead auditor", "Cy"]),
+    )
+    ann.answers([prepare, assess], bo, handed)
+    tab = ida.open_tab("/absences/{ann.id}")
+    expect tab.texts(css("tbody .person strong")) == names
+  })
+}

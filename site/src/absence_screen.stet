@@ -124,13 +124,14 @@ view Candidates(absence: Absence, covers: List<Cover>) {
   live columns = [
     column("cover.person.name", "Person", also_shows: ["cover.person.job_title"]),
     outcome_column("cover.outcome"),
+    column("cover.duties_in_common", "Duties in common"),
     column("gains", "Would hold both", cell_class: "wrap", has_data: false),
   ]
   live table = data_table.table(
     @rows,
     row => row.cover.person.id,
     @columns,
-    default_sort: "-cover.outcome,cover.person.name",
+    default_sort: "-cover.outcome,-cover.duties_in_common,cover.person.name",
   )
 
   <DataTable table={@table} label="Other stand-ins" empty="There's nobody else in the office.">
@@ -141,6 +142,9 @@ view Candidates(absence: Absence, covers: List<Cover>) {
           outcome={row.cover.outcome}
           reasons={cover_explanation(absence, row.cover)}
         />
+        "cover.duties_in_common" => {
+          if row.cover.form is not :missing { "{row.cover.duties_in_common}" }
+        }
         "gains" => {
           for gain in row.cover.gains key gain.forbidden.pair.ids {
             <div>{pair_title(gain.forbidden.pair)}</div>
