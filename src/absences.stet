@@ -9,6 +9,7 @@ import ./pairs { ListedPair }
 import ./people { Named, named }
 import ./roles
 import ./state { State }
+import ./suggestion { Proposal }
 
 // A forbidden pair that a stand-in would come to hold, and the end of their exception for it.
 pub data Gain { forbidden: ListedPair, excepted_until: Date? }
@@ -42,11 +43,15 @@ pub data Absence {
   outcome: Outcome,
 }
 
+// There's no split for someone whose form is out of date, since their duties aren't known.
+pub type Suggestion = not_needed | form_out_of_date | split(List<Proposal>)
+
 // `stand_in_duties` has the names of each stand-in's own duties, by their id.
 pub data AbsenceFile {
   absence: Absence,
   holds_a_pair: Bool,
   stand_in_duties: Map<Text, List<Text>>,
+  suggestion: Suggestion,
   others: List<Cover>,
 }
 
@@ -139,7 +144,16 @@ spec fn AbsenceFile.is_true(self, db: State, today: Date) -> Bool {
   id = @absence.absent.id
   @absence.is_true(db, today)
     and @holds_a_pair == (any pair: Pair { db.forbids(pair) and db.holds_both(id, pair, none) })
+    and @suggestion.is_true(db, id, @absence.outcome)
     and are_the_others(@others, db, id, today)
+}
+
+spec fn Suggestion.is_true(self, db: State, absent: Str, outcome: Outcome) -> Bool {
+  (self is :not_needed) == (outcome is :unknown | :clear) and match self {
+    :not_needed => true
+    :form_out_of_date => not db.is_up_to_date(absent)
+    :split(split) => db.is_up_to_date(absent) and suggestion.is_split_of(split, db, absent)
+  }
 }
 
 spec fn are_the_shares(shares: [Share], db: State, absent: Str, today: Date) -> Bool {
@@ -219,6 +233,21 @@ export query file(staff: Staff, db: State, now: Now, zone: ServerZone, id: Text)
     }
   }
 
+  // Nor does a suggestion rest on such a form, or give anyone a duty of a forbidden pair that they
+  // would then hold both of.
+  claim if succeeds and result.suggestion is :split(split) {
+    every person: Text, duty: Text {
+      if suggestion.gives(split, person, duty) {
+        db.is_up_to_date(id) and db.is_up_to_date(person) and every pair: Pair {
+          if db.forbids(pair) and (pair.first == duty or pair.second == duty) {
+            not suggestion.would_hold(split, db, person, pair.first)
+              or not suggestion.would_hold(split, db, person, pair.second)
+          }
+        }
+      }
+    }
+  }
+
   (office, today) = (access.office(db, staff), zone.to_local(now).date)
   if not office.posts.has(id) {
     fail calls.not_found("That person has left, or hasn't sent a form.")
@@ -231,6 +260,7 @@ export query file(staff: Staff, db: State, now: Now, zone: ServerZone, id: Text)
       absence.shares,
       it => (it.person.id, duty_names(db, office, it.person.id)),
     ),
+    suggestion: suggest(db, office, absence),
     others: other_covers(db, office, id, today),
     absence,
   }
@@ -300,6 +330,15 @@ fn gaps(db: State, office: Office, absent: Str) -> List<NamedDuty> {
 
   post = office.posts.get(absent) else return []
   post.duties.filter(id => post.taker(id) is none).map(id => duties.named(db, id))
+}
+
+fn suggest(db: State, office: Office, absence: Absence) -> Suggestion {
+  proved require db.is_described_by(office) and absence.form.is_true(db, absence.absent.id)
+  claim result.is_true(db, absence.absent.id, absence.outcome)
+
+  if absence.outcome is :unknown | :clear { return :not_needed }
+  if absence.form is not :up_to_date { return :form_out_of_date }
+  :split(suggestion.split(db, office, absence.absent.id))
 }
 
 fn other_covers(db: State, office: Office, absent: Str, today: Date) -> List<Cover> {

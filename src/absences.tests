@@ -33,7 +33,7 @@ test "an absence shows what's handed over, and who could safely stand in instead
     expect tab.texts(css(".handover .card"))
       == ["Ann Lee hands over Prepare refunds", "to Bo Diaz, who already performs Approve refunds"]
     expect tab.texts(css(".gains .pair")) == ["Prepare refunds Approve refunds"]
-    expect rows(tab) == [
+    expect rows(tab, ".candidates") == [
       "Gus Adler Refund clerk No new conflict 1",
       "Cy Okafor Cashier No new conflict 0",
       "Di Novak Accountant No new conflict 0",

@@ -252,6 +252,12 @@ fn Office.holders(self, pair: Pair) -> Set<Text> {
   holders
 }
 
+// Gives the duties that make a forbidden pair with this one.
+pub fn Office.rivals(self, duty: Str) -> List<Text> {
+  @forbidden.filter(pair => pair.first == duty).map(pair => pair.second)
+    + @forbidden.filter(pair => pair.second == duty).map(pair => pair.first)
+}
+
 pub fn Office.has_ticked(self, person: Str, duty: Str) -> Bool {
   @posts.get(person) is some(post) and post.duties.has(duty)
 }

@@ -76,8 +76,8 @@ pub fn Worker.answers(self, duties: [Str], stand_in: Worker? = none, handed: [(S
 }
 
 // Gives the text of each row in the page's tables, without the initials in an avatar.
-pub fn rows(tab: BrowserTab) -> List<Text> {
+pub fn rows(tab: BrowserTab, within: Str = "main") -> List<Text> {
   initials = tab.texts(css("tbody .avatar"))
-  tab.texts(css("tbody tr"))
+  tab.texts(css("{within} tbody tr"))
     .map(row => row.words().list().filter(word => not initials.has(word)).join(" "))
 }

@@ -11,6 +11,7 @@ import ./case_parts { case_link }
 import ./layout { Shell }
 import ./pair_parts { PairLabel, RiskBadge, pair_title }
 import ./parts { BackLink, Heading, PersonLabel, PersonLink }
+import ./suggested_split { SuggestedSplit }
 
 view AbsenceScreen(id: Text) at "/absences/{id}" in Shell {
   live file = await Server.absences.file(id)
@@ -34,7 +35,8 @@ view AbsenceScreen(id: Text) at "/absences/{id}" in Shell {
     for share in @absence.shares key share.person.id {
       if not share.gains.is_empty() { <Gains share={share}/> }
     }
-    <section>
+    <SuggestedSplit suggestion={@file.suggestion} name={@name}/>
+    <section class="candidates">
       <h2>"Who else could stand in"</h2>
       <p class="muted">
         "Each colleague is tried with all of the duties. This changes nothing. Only {@name} can name another stand-in, on their own form."
