@@ -52,8 +52,12 @@ pub fn office(db: State, staff: Staff) -> Office {
       db.has_answered(person)
         and post.is_out_of_date != db.is_up_to_date(person)
         and (every duty: Text { post.duties.has(duty) == db.performs(person, duty) })
-        and (every other: Text { (post.stand_in == other) == db.is_main_stand_in(other, person) })
-        and (every other: Text, duty: Text { (post.taker(duty) == other) == db.takes(other, duty, person) })
+        and (every other: Text {
+          (post.stand_in == other) == db.is_main_stand_in(other, person)
+        })
+        and (every other: Text, duty: Text {
+          (post.taker(duty) == other) == db.takes(other, duty, person)
+        })
     }
 
     if audited_form(db, staff, id) is some(form) { posts[id] = db.post_of(form) }

@@ -3,13 +3,14 @@ import server/access_test { Customer }
 import server/request_search
 import server/scenarios { TestClient, anonymous }
 import server/two_worlds
+import ./absences
 import ./account { signed_in }
 import ./cases { Case }
 import ./conflicts { Pair }
 import ./duties { add_duty }
 import ./exceptions { allow, case_of, march, recording }
 import ./main { play }
-import ./my_form { Answers, answer, sending }
+import ./my_form { Answers, answer, hand, sending }
 import ./office { Worker }
 import ./pairs { ListedPair, NamedPair, forbid_pair }
 import ./people { Named, employee, invited }
@@ -43,6 +44,25 @@ test "an employee can't tell what's on a colleague's form, even as their stand-i
       () => ann.post_call(sending(ann, secret)),
     )
     pry([bo, anonymous()], bo_id, prepare, approve)
+  })
+}
+
+// Handing it to Bo also gives Ann's absence a conflict, and so a suggestion.
+test "an employee can't tell that they've been handed a duty, or what's suggested" with scenarios {
+  set_time_limit(5m)
+  two_worlds.run(play, worlds => {
+    (ida, (ann, ann_id)) = (signed_in("admin"), invited("ann"))
+    ((bo, bo_id), (cy, cy_id)) = (invited("bo"), invited("cy"))
+    (prepare, approve) = (add_duty(ida, "Prepare"), add_duty(ida, "Approve"))
+    _ = forbid_pair(ida, prepare, approve)
+    answer(bo, [approve])
+    answer(cy, [])
+    answer(ann, [prepare], stand_in: cy_id)
+    secret = Answers { duties: [prepare], stand_in: cy_id, handed: [hand(prepare, bo_id)] }
+    outsiders = [bo, cy, anonymous()]
+    _ = worlds.secretly(owner: ann, outsiders: outsiders, () => ann.post_call(sending(ann, secret)))
+    for outsider in outsiders { _ = outsider.post_call(Server.absences.file(ann_id)) }
+    pry(outsiders, bo_id, prepare, approve)
   })
 }
 

@@ -1,6 +1,7 @@
 // What follows when someone hands their duties to more than one stand-in.
 import test_tabs { css }
 import server/scenarios { TestClient }
+import ./absences
 import ./cases
 import ./changes
 import ./exceptions { allow, march }
@@ -145,5 +146,20 @@ test "everyone is tried with all of the duties, apart from a stand-in who has th
     ann.answers([prepare, assess], bo, handed)
     tab = ida.open_tab("/absences/{ann.id}")
     expect tab.texts(css("tbody .person strong")) == names
+  })
+}
+
+test "a stand-in's screens show nothing of a duty that's handed to them, and nor will the server"
+    with scenarios, test_tabs {
+  play(() => {
+    (_, ann, bo, cy) = (standard_office(), hired("Ann"), hired("Bo"), hired("Cy"))
+    before = cy.client.open_tab("/").screen()
+    ann.answers([assess], stand_in: bo, handed: [(assess, cy)])
+    expect cy.client.open_tab("/").screen() == before
+
+    // The suggestion only comes with the absence.
+    for person in [ann, cy] {
+      expect person.client.send(Server.absences.file(ann.id)) fails e and e.kind is :forbidden
+    }
   })
 }
