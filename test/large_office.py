@@ -1,7 +1,8 @@
 #!/usr/bin/env python3
 """Fills the built server with a large random office, and compares it with a plain model.
 
-The proofs cover the search for conflicts. This also covers what feeds it and what it's turned into.
+The proofs cover the search for conflicts. This also covers what feeds it and what it's turned into,
+and whom a suggestion prefers.
 """
 import json
 import os
@@ -13,7 +14,7 @@ import urllib.request
 from collections import Counter
 from itertools import combinations
 
-PEOPLE, DUTIES, PAIRS, LEAVERS, ROUNDS = 200, 60, 150, 10, 1000
+PEOPLE, DUTIES, PAIRS, LEAVERS, ROUNDS, AREAS = 200, 60, 150, 10, 1000, 8
 PASSWORD = "a-password"
 URL = os.environ["URL"]
 
@@ -47,7 +48,7 @@ def signed_in(email):
 
 
 def list_duties_and_pairs(auditor):
-    wordings = [{"name": f"Duty {n}", "area": f"Area {n % 8}", "description": ""} for n in range(DUTIES)]
+    wordings = [{"name": f"Duty {n}", "area": f"Area {n % AREAS}", "description": ""} for n in range(DUTIES)]
     duties = [auditor.call("duties/add", wording=wording) for wording in wordings]
     pairs = random.sample(list(combinations(duties, 2)), PAIRS)
     for one, other in pairs:
@@ -68,24 +69,84 @@ def invite_everyone(auditor):
     return {it["id"]: it["email"] for it in auditor.call("people/list") if it["role"] == "employee"}
 
 
-def send_form(email, duties, stand_in):
+def send_form(email, duties, stand_in, handed):
     Client().call("reset/set_password", code=mailed_code(email), password=PASSWORD)
     person = signed_in(email)
     form = person.call("my_form/get")
-    answers = {"duties": duties, "stand_in": stand_in, "note": ""}
+    choices = [{"duty_id": duty, "stand_in": taker} for duty, taker in handed.items()]
+    answers = {"duties": duties, "stand_in": stand_in, "handed": choices, "note": ""}
     person.call("my_form/send", edition=form["edition"], change={"was": form["answers"], "now": answers})
 
 
-def expected_conflicts(own, stand_ins, pairs, leavers):
-    present = [person for person in own if person not in leavers]
-    found = {(person, pair, None) for person in present for pair in pairs if pair <= own[person]}
-    for absent in present:
-        holder = stand_ins[absent]
-        if holder is None or holder in leavers:
-            continue
-        usual = own.get(holder, set())
-        found |= {(holder, pair, absent) for pair in pairs if pair <= usual | own[absent] and not pair <= usual}
-    return found
+class Model:
+    """`chosen[person][duty]` is whom they chose for each duty that they perform, or None.
+
+    `duties` are in the order that they were added, and `people` in the order of their names.
+    """
+
+    def __init__(self, duties, pairs, people):
+        self.duties, self.pairs, self.people = duties, pairs, people
+        self.chosen, self.leavers, self.out_of_date = {}, set(), set()
+
+    def own(self, person):
+        return set(self.chosen.get(person, {}))
+
+    def absentees(self):
+        return [person for person in self.chosen if person not in self.leavers]
+
+    def is_up_to_date(self, person):
+        return person in self.chosen and person not in self.leavers and person not in self.out_of_date
+
+    def takers(self, absent):
+        return {duty: None if it in self.leavers else it for duty, it in self.chosen[absent].items()}
+
+    def shares(self, absent):
+        takers = self.takers(absent)
+        return {it: {duty for duty in takers if takers[duty] == it} for it in takers.values() if it}
+
+    def gains(self, absent):
+        for holder, taken in self.shares(absent).items():
+            usual = self.own(holder)
+            yield from ((holder, pair, absent) for pair in self.pairs if pair <= usual | taken and not pair <= usual)
+
+    def conflicts(self):
+        found = set()
+        for person in self.absentees():
+            usual = self.own(person)
+            found |= {(person, pair, None) for pair in self.pairs if pair <= usual} | set(self.gains(person))
+        return found
+
+    def outcome(self, absent):
+        if any(self.gains(absent)):
+            return "conflict"
+        if None in self.takers(absent).values():
+            return "uncovered"
+        return "clear" if all(map(self.is_up_to_date, [absent, *self.shares(absent)])) else "unknown"
+
+    def suggestion(self, absent):
+        if self.outcome(absent) in ("unknown", "clear"):
+            return "not_needed"
+        if not self.is_up_to_date(absent):
+            return "form_out_of_date"
+        takers, given, forbidden = self.takers(absent), {}, set(self.pairs)
+        in_order = [duty for duty in self.duties if duty in takers]
+
+        def is_safe(person, duty):
+            held = self.own(person) | {other for other in given if given[other] == person}
+            return self.is_up_to_date(person) and not any({duty, other} in forbidden for other in held)
+
+        def area(duty):
+            return self.duties.index(duty) % AREAS
+
+        for duty in in_order:
+            if is_safe(takers[duty], duty):
+                given[duty] = takers[duty]
+        for duty in [duty for duty in in_order if duty not in given]:
+            safe = [person for person in self.people if person != absent and is_safe(person, duty)]
+            performers = [person for person in safe if duty in self.own(person)]
+            neighbors = [person for person in safe if area(duty) in map(area, self.own(person))]
+            given[duty] = (performers + neighbors + safe + [None])[0]
+        return [(duty, takers[duty], given[duty]) for duty in in_order]
 
 
 def listed_conflicts(cases):
@@ -95,16 +156,13 @@ def listed_conflicts(cases):
             yield case["holder"]["id"], pair, absent
 
 
-def expected_outcome(absent, own, stand_ins, pairs, leavers, out_of_date):
-    holder = stand_ins[absent]
-    if not own[absent]:
-        return "unknown" if absent in out_of_date else "clear"
-    if holder is None or holder in leavers:
-        return "uncovered"
-    usual = own.get(holder, set())
-    if any(pair <= usual | own[absent] and not pair <= usual for pair in pairs):
-        return "conflict"
-    return "unknown" if holder not in own or {absent, holder} & out_of_date else "clear"
+def listed_suggestion(suggestion):
+    if isinstance(suggestion, str):
+        return suggestion
+    return [
+        (it["duty"]["id"], (it.get("on_form") or {}).get("id"), (it.get("suggested") or {}).get("id"))
+        for it in suggestion["split"]
+    ]
 
 
 def cases_in(conflicts):
@@ -128,46 +186,66 @@ def check_long_record(auditor):
     assert len(newest["entries"]) == 25 and oldest["entries"][-1]["number"] == 0
 
 
+def send_random_forms(auditor, model, emails):
+    for person in list(emails)[10:]:  # The first ten never answer.
+        if len(model.chosen) == 40:
+            auditor.call("forms/ask_again")
+            model.out_of_date = set(model.chosen)
+        does_everything = len(model.chosen) in (100, 101)
+        own = random.sample(model.duties, DUTIES if does_everything else random.randint(0, 8))
+        choices = [other for other in emails if other != person] + [None] * 20
+        main = random.choice(choices)
+        splits = random.random() < 0.5
+        handed = {duty: random.choice(choices) for duty in own if splits and random.random() < 0.5}
+        model.chosen[person] = {duty: handed.get(duty, main) for duty in own}
+        send_form(emails[person], own, main, handed)
+
+
+def check_absences(auditor, model):
+    outcomes = {it["absent"]["id"]: it["outcome"] for it in auditor.call("absences/list")}
+    assert set(outcomes.values()) == {"conflict", "uncovered", "unknown", "clear"}
+    assert outcomes == {person: model.outcome(person) for person in model.absentees()}
+
+    slowest, kinds = 0, set()
+    for person in model.absentees():
+        started = time.monotonic()
+        file = auditor.call("absences/file", id=person)
+        slowest = max(slowest, time.monotonic() - started)
+        shares = {it["person"]["id"]: {duty["id"] for duty in it["duties"]} for it in file["absence"]["shares"]}
+        assert shares == model.shares(person) or not model.own(person)
+        assert all(it["duties_in_common"] == len(model.own(person) & model.own(it["person"]["id"])) for it in file["others"])
+        expected = model.suggestion(person)
+        assert listed_suggestion(file["suggestion"]) == expected, (file["suggestion"], expected)
+        kinds.add(expected if isinstance(expected, str) else "split")
+    assert kinds == {"not_needed", "form_out_of_date", "split"}
+    print(f"The slowest absence was read in {slowest:.3f} s")
+
+
 def compare_with_model():
     auditor = signed_in("lead@example.com")
     duties, pairs = list_duties_and_pairs(auditor)
     emails = invite_everyone(auditor)
-    own, stand_ins = {}, {}
-    for person in list(emails)[10:]:  # The first ten never answer.
-        if len(own) == 40:
-            auditor.call("forms/ask_again")
-            out_of_date = set(own)
-        own[person] = set(random.sample(duties, random.randint(0, 8)))
-        stand_ins[person] = random.choice([other for other in emails if other != person] + [None] * 20)
-        send_form(emails[person], list(own[person]), stand_ins[person])
+    model = Model(duties, pairs, people=sorted(emails, key=lambda it: int(re.search(r"\d+", emails[it])[0])))
+    send_random_forms(auditor, model, emails)
 
-    leavers = []
-    for person in random.sample(list(own), LEAVERS):
-        before = cases_in(expected_conflicts(own, stand_ins, pairs, leavers))
+    for person in random.sample(list(model.chosen), LEAVERS):
+        before = cases_in(model.conflicts())
         auditor.call("people/set_disabled", id=person, is_disabled=True)
-        leavers.append(person)
-        after = cases_in(expected_conflicts(own, stand_ins, pairs, leavers))
-        assert last_ended(auditor) == Counter(before - after)
+        model.leavers.add(person)
+        assert last_ended(auditor) == Counter(before - cases_in(model.conflicts()))
 
     started = time.monotonic()
     cases = auditor.call("cases/list")
     print(f"{len(cases)} cases among {PEOPLE} people were listed in {time.monotonic() - started:.3f} s")
-    listed, expected = list(listed_conflicts(cases)), expected_conflicts(own, stand_ins, pairs, leavers)
+    listed, expected = list(listed_conflicts(cases)), model.conflicts()
     assert len(listed) == len(expected) > PEOPLE, (len(listed), len(expected))
     assert set(listed) == expected
 
-    outcomes = {it["absent"]["id"]: it["outcome"] for it in auditor.call("absences/list")}
-    assert set(outcomes.values()) == {"conflict", "uncovered", "unknown", "clear"}
-    assert outcomes == {
-        person: expected_outcome(person, own, stand_ins, pairs, leavers, out_of_date)
-        for person in own
-        if person not in leavers
-    }
+    check_absences(auditor, model)
     check_long_record(auditor)
 
 
-def main():
-    random.seed(1)
+def with_server(check):
     settings = {
         "ADMIN_EMAIL": "lead@example.com",
         "ADMIN_PASSWORD": PASSWORD,
@@ -177,10 +255,12 @@ def main():
         server = subprocess.Popen([os.environ["PROGRAM"]], env=os.environ | settings, stdout=log, stderr=log)
     try:
         wait_for_log("ready")
-        compare_with_model()
+        check()
     finally:
         server.terminate()
         server.wait()
 
 
-main()
+if __name__ == "__main__":
+    random.seed(1)
+    with_server(compare_with_model)
