@@ -255,7 +255,9 @@ export query file(staff: Staff, db: State, now: Now, zone: ServerZone, id: Text)
 
   absence = absence_of(db, office, id, today)
   AbsenceFile {
-    holds_a_pair: office.conflicts().any(found => found.holder == id and found.absent is none),
+    holds_a_pair: office.forbidden.any(
+      pair => office.has_ticked(id, pair.first) and office.has_ticked(id, pair.second)
+    ),
     stand_in_duties: Map.of(
       absence.shares,
       it => (it.person.id, duty_names(db, office, it.person.id)),

@@ -56,7 +56,7 @@ pub fn office(db: State, staff: Staff) -> Office {
           (post.stand_in == other) == db.is_main_stand_in(other, person)
         })
         and (every other: Text, duty: Text {
-          (post.taker(duty) == other) == db.takes(other, duty, person)
+          (post.duties.has(duty) and post.taker(duty) == other) == db.takes(other, duty, person)
         })
     }
 

@@ -67,11 +67,8 @@ pub spec fn Office.is_case(self, person: Str, pair: Pair) -> Bool {
 
 // ## Who takes what
 
-// Returns none if the duty goes to nobody, or isn't one of theirs.
-pub fn Post.taker(self, duty: Str) -> Text? {
-  if not @duties.has(duty) { return none }
-  @handed.get(duty) else @stand_in
-}
+// Gives who takes one of their duties, or none if it goes to nobody.
+pub fn Post.taker(self, duty: Str) -> Text? { @handed.get(duty) else @stand_in }
 
 // Gives each stand-in who takes a duty, with the duties that they take.
 pub fn Office.shares(self, absent: Str) -> Map<Text, List<Text>> {
@@ -240,8 +237,10 @@ fn Office.holders(self, pair: Pair) -> Set<Text> {
       }
     }
 
-    if post.duties.has(pair.first) and post.duties.has(pair.second) { holders.add(id) }
-    (first, second) = (post.taker(pair.first), post.taker(pair.second))
+    (has_first, has_second) = (post.duties.has(pair.first), post.duties.has(pair.second))
+    if has_first and has_second { holders.add(id) }
+    first = if has_first { post.taker(pair.first) } else { none }
+    second = if has_second { post.taker(pair.second) } else { none }
     if first is some(stand_in) and (second == stand_in or @has_ticked(stand_in, pair.second)) {
       holders.add(stand_in)
     }
