@@ -172,10 +172,12 @@ spec fn is_stand_in(db: State, person: Str, absent: Str) -> Bool {
 }
 
 spec fn are_the_gaps(gaps: [NamedDuty], db: State, absent: Str) -> Bool {
-  (every id: Text {
-    gaps.any(it => it.id == id)
-      == (db.performs(absent, id) and every person: Text { not db.takes(person, id, absent) })
-  }) and every duty in gaps { duty.is_true(db) }
+  (every id: Text { gaps.any(it => it.id == id) == is_gap(db, id, absent) })
+    and every duty in gaps { duty.is_true(db) }
+}
+
+spec fn is_gap(db: State, duty: Str, absent: Str) -> Bool {
+  db.performs(absent, duty) and every person: Text { not db.takes(person, duty, absent) }
 }
 
 // Whether everyone else in the office is considered, and nobody looks safer than they are.
@@ -274,6 +276,16 @@ fn absence_of(db: State, office: Office, id: Str, today: Date) -> Absence {
 
   (form, shares, uncovered) =
     (freshness(office, id), shares_of(db, office, id, today), gaps(db, office, id))
+  prove every it in shares {
+    if it.duties.first() is some(duty) { db.takes(it.person.id, duty.id, id) }
+  }
+
+  prove every person: Text, duty: Text {
+    if db.takes(person, duty, id) {
+      any it in shares { it.person.id == person and not it.duties.is_empty() }
+    }
+  }
+
   outcome = outcome_of(
     has_open_pair: shares.any(it => it.gains.any(gain => gain.excepted_until is none)),
     has_gap: not uncovered.is_empty(),
@@ -290,12 +302,18 @@ fn shares_of(db: State, office: Office, absent: Str, today: Date) -> List<Share>
   proved require db.is_described_by(office)
   claim succeeds and are_the_shares(result, db, absent, today)
 
-  taken = stand_ins(office, absent)
+  taken = stand_ins(db, office, absent)
   taken.keys().map(id => share(db, office, id, taken[id], absent, today))
 }
 
 // Gives the duties that each takes.
-fn stand_ins(office: Office, absent: Str) -> Map<Text, List<Text>> {
+fn stand_ins(db: State, office: Office, absent: Str) -> Map<Text, List<Text>> {
+  proved require db.is_described_by(office)
+  claim every person: Text { result.has(person) == is_stand_in(db, person, absent) }
+  claim every person, taken in result {
+    every duty: Text { taken.has(duty) == db.takes(person, duty, absent) }
+  }
+
   var taken = office.shares(absent)
   if office.posts.get(absent) is some(post)
       and post.duties.is_empty()
@@ -330,8 +348,9 @@ fn gaps(db: State, office: Office, absent: Str) -> List<NamedDuty> {
   proved require db.is_described_by(office)
   claim are_the_gaps(result, db, absent)
 
-  post = office.posts.get(absent) else return []
-  post.duties.filter(id => post.taker(id) is none).map(id => duties.named(db, id))
+  ids = office.uncovered(absent)
+  prove every id: Text { ids.has(id) == is_gap(db, id, absent) }
+  ids.map(id => duties.named(db, id))
 }
 
 fn suggest(db: State, office: Office, absence: Absence) -> Suggestion {
@@ -347,14 +366,18 @@ fn other_covers(db: State, office: Office, absent: Str, today: Date) -> List<Cov
   proved require db.is_described_by(office)
   claim succeeds and are_the_others(result, db, absent, today)
 
-  (all_duties, taken) = (office.duties_of(absent), stand_ins(office, absent))
-  others = db.present_people().map(((id, _)) => id).filter(id => {
+  other_people(db, office, absent).map(other => cover(db, office, other, absent, today))
+}
+
+fn other_people(db: State, office: Office, absent: Str) -> List<Text> {
+  proved require db.is_described_by(office)
+  claim every person: Text { result.has(person) == is_other(db, person, absent) }
+
+  (all_duties, taken) = (office.duties_of(absent), stand_ins(db, office, absent))
+  db.present_people().map(((id, _)) => id).filter(id => {
     has_them_all = taken.get(id) is some(theirs) and all_duties.all(duty => theirs.has(duty))
     id != absent and not has_them_all
   })
-
-  prove every person: Text { others.has(person) == is_other(db, person, absent) }
-  others.map(other => cover(db, office, other, absent, today))
 }
 
 fn cover(db: State, office: Office, stand_in: Str, absent: Str, today: Date) -> Cover {

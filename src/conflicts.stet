@@ -65,6 +65,12 @@ pub spec fn Office.is_case(self, person: Str, pair: Pair) -> Bool {
   @forbidden.has(pair) and any absent: Text? { @holds_both(person, pair, absent) }
 }
 
+pub spec fn Office.are_rivals(self, one: Str, other: Str) -> Bool {
+  any pair in @forbidden {
+    (pair.first == one and pair.second == other) or (pair.first == other and pair.second == one)
+  }
+}
+
 // ## Who takes what
 
 // Gives who takes one of their duties, or none if it goes to nobody.
@@ -82,11 +88,36 @@ pub fn Office.shares(self, absent: Str) -> Map<Text, List<Text>> {
 
   var shares = Map<Text, List<Text>>()
   post = @posts.get(absent) else return shares
-  for duty in post.duties {
+  for done, duty in post.duties {
+    invariant every person, duties in shares {
+      not duties.is_empty() and every it: Text {
+        duties.has(it) == (post.duties[..done].has(it) and @takes(person, it, absent))
+      }
+    }
+
+    invariant every person: Text, it: Text {
+      if post.duties[..done].has(it) and @takes(person, it, absent) { shares.has(person) }
+    }
+
     if post.taker(duty) is some(stand_in) { shares.get_or_insert(stand_in, []).push(duty) }
   }
 
   shares
+}
+
+// Gives the duties that go to nobody.
+pub fn Office.uncovered(self, absent: Str) -> List<Text> {
+  claim every duty: Text {
+    result.has(duty)
+      == (@performs(absent, duty) and every person: Text { not @takes(person, duty, absent) })
+  }
+
+  post = @posts.get(absent) else return []
+  prove every duty in post.duties {
+    if post.taker(duty) is some(person) { @takes(person, duty, absent) }
+  }
+
+  post.duties.filter(duty => post.taker(duty) is none)
 }
 
 // ## Finding them
@@ -253,6 +284,8 @@ fn Office.holders(self, pair: Pair) -> Set<Text> {
 
 // Gives the duties that make a forbidden pair with this one.
 pub fn Office.rivals(self, duty: Str) -> List<Text> {
+  claim every other: Text { result.has(other) == @are_rivals(duty, other) }
+
   @forbidden.filter(pair => pair.first == duty).map(pair => pair.second)
     + @forbidden.filter(pair => pair.second == duty).map(pair => pair.first)
 }

@@ -143,6 +143,10 @@ fn save(edit db: State, tx: Tx, answers: Answers) -> Form {
   }
 
   ticks = ticks_for(db, answers.duties)
+  prove every duty: Text, stand_in: Text? {
+    is_kept(ticks, answers.handed, duty, stand_in) == answers.hands(duty, stand_in, db)
+  }
+
   handed = handed_among(ticks, answers.handed)
   if answers.stand_in == tx.user_id or handed.any((_, stand_in) => stand_in == tx.user_id) {
     fail calls.invalid("You can't stand in for yourself.")
@@ -192,8 +196,23 @@ fn ticks_for(db: State, chosen: [Text]) -> List<Tick> {
     .map(((id, duty)) => Tick { duty_id: id, name: duty.wording.name })
 }
 
+spec fn is_kept(ticks: [Tick], choices: [Handover], duty: Str, stand_in: Text?) -> Bool {
+  (any tick in ticks { tick.duty_id == duty })
+    and any it in choices { it.duty_id == duty and it.stand_in == stand_in }
+}
+
 // Drops the choice for any duty that isn't ticked.
 fn handed_among(ticks: [Tick], choices: [Handover]) -> Map<Text, Text?> {
+  claim succeeds == every duty: Text, one: Text?, other: Text? {
+    if is_kept(ticks, choices, duty, one) and is_kept(ticks, choices, duty, other) { one == other }
+  }
+
+  claim if succeeds {
+    every duty: Text, stand_in: Text? {
+      (result.get(duty) == some(stand_in)) == is_kept(ticks, choices, duty, stand_in)
+    }
+  }
+
   kept = choices.filter(it => ticks.any(tick => tick.duty_id == it.duty_id))
   handed = Map.of(kept, it => (it.duty_id, it.stand_in))
   if kept.any(it => handed[it.duty_id] != it.stand_in) {

@@ -65,7 +65,12 @@ pub fn standard_office() -> TestClient {
 }
 
 // Sends a form that ticks the duties with these names, and hands some of them to others.
-pub fn Worker.answers(self, duties: [Str], stand_in: Worker? = none, handed: [(Str, Worker?)] = []) {
+pub fn Worker.answers(
+  self,
+  duties: [Str],
+  stand_in: Worker? = none,
+  handed: [(Str, Worker?)] = [],
+) {
   ids = Map.of(@client.send(Server.my_form.get()).questions, it => (Text(it.wording.name), it.id))
   my_form.answer(
     @client,

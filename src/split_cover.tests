@@ -3,7 +3,6 @@ import test_tabs { css }
 import server/scenarios { TestClient }
 import ./absences
 import ./cases
-import ./changes
 import ./exceptions { allow, march }
 import ./forms
 import ./main { play }

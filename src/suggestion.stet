@@ -58,18 +58,77 @@ pub fn split(db: State, office: Office, absent: Str) -> List<Proposal> {
 
   post = office.posts.get(absent) else return []
   given = assign(db, office, absent)
-  post.duties.map(id => Proposal {
+  proposals = post.duties.map(id => Proposal {
     duty: duties.named(db, id),
     on_form: post.taker(id).map(person => named(db, person)),
     suggested: given.get(id).map(person => named(db, person)),
   })
+
+  prove every person: Text, duty: Text {
+    gives(proposals, person, duty) == (given.get(duty) == person)
+  }
+
+  prove every person: Text, duty: Text {
+    is_safe_for(proposals, db, person, duty, absent)
+      == can_take(office, given, person, duty, absent)
+  }
+
+  proposals
+}
+
+// This is is_safe_for, in the terms of the search.
+spec fn can_take(
+  office: Office,
+  given: Map<Text, Text>,
+  person: Str,
+  duty: Str,
+  absent: Str,
+) -> Bool {
+  person != absent and has_room(office, given, person, duty)
+}
+
+spec fn has_room(office: Office, given: Map<Text, Text>, person: Str, duty: Str) -> Bool {
+  office.posts.get(person)?.is_out_of_date == false and every other: Text {
+    if office.are_rivals(duty, other) {
+      not office.performs(person, other) and given.get(other) != person
+    }
+  }
+}
+
+spec fn is_all_safe(office: Office, given: Map<Text, Text>, absent: Str) -> Bool {
+  every duty, person in given {
+    office.performs(absent, duty) and can_take(office, given, person, duty, absent)
+  }
+}
+
+spec fn stays_if_safe(office: Office, given: Map<Text, Text>, duty: Str, absent: Str) -> Bool {
+  every person: Text {
+    if office.takes(person, duty, absent) and can_take(office, given, person, duty, absent) {
+      given.get(duty) == person
+    }
+  }
+}
+
+spec fn is_given_if_safe(office: Office, given: Map<Text, Text>, duty: Str, absent: Str) -> Bool {
+  given.has(duty) or every person: Text { not can_take(office, given, person, duty, absent) }
 }
 
 // Gives who is suggested for each duty that has someone safe.
 fn assign(db: State, office: Office, absent: Str) -> Map<Text, Text> {
+  claim is_all_safe(office, result, absent)
+  claim every duty: Text {
+    if office.performs(absent, duty) {
+      stays_if_safe(office, result, duty, absent) and is_given_if_safe(office, result, duty, absent)
+    }
+  }
+
   var given = Map<Text, Text>()
   post = office.posts.get(absent) else return given
-  for duty in post.duties {
+  for done, duty in post.duties {
+    invariant is_all_safe(office, given, absent)
+    invariant every it, person in given { post.taker(it) == person }
+    invariant every it in post.duties[..done] { stays_if_safe(office, given, it, absent) }
+
     person = post.taker(duty) else continue
     if person != absent and is_safe(office, given, person, office.rivals(duty)) {
       given[duty] = person
@@ -78,14 +137,26 @@ fn assign(db: State, office: Office, absent: Str) -> Map<Text, Text> {
 
   colleagues = by_name(db, office.posts.keys().filter(id => id != absent))
   areas = Map.of(db.asked_duties(), ((id, duty)) => (id, Text(duty.wording.area)))
-  for duty in post.duties {
+  for done, duty in post.duties {
+    invariant is_all_safe(office, given, absent)
+    invariant every it in post.duties { stays_if_safe(office, given, it, absent) }
+    invariant every it in post.duties[..done] { is_given_if_safe(office, given, it, absent) }
+
     if given.has(duty) { continue }
-    rivals = office.rivals(duty)
-    safe = colleagues.filter(person => is_safe(office, given, person, rivals))
+    safe = safe_among(office, given, colleagues, duty)
     given[duty] = closest(office, areas, safe, duty) else continue
   }
 
   given
+}
+
+fn safe_among(office: Office, given: Map<Text, Text>, people: [Text], duty: Str) -> List<Text> {
+  claim every person: Text {
+    result.has(person) == (people.has(person) and has_room(office, given, person, duty))
+  }
+
+  rivals = office.rivals(duty)
+  people.filter(person => is_safe(office, given, person, rivals))
 }
 
 // `rivals` are the duties that make a forbidden pair with the one in question.

@@ -57,7 +57,10 @@ pub fn cover_explanation(absence: Absence, cover: Cover) -> List<Text> {
 // If some have no exception, this counts only those.
 fn pair_count(gains: [Gain]) -> Text {
   open = gains.count(it => it.excepted_until is none)
-  if open == 0 { return gains.size.with_noun("forbidden pair", "forbidden pairs") }
+  if open == 0 {
+    return gains.size.with_noun("forbidden pair", "forbidden pairs")
+  }
+
   "{open.with_noun("forbidden pair", "forbidden pairs")} with no exception"
 }
 

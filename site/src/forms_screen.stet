@@ -63,7 +63,10 @@ data FormRow { form: FormSummary, stand_ins: Text? }
 FormRow is fields.Fields
 
 fn FormRow.new(form: FormSummary) -> FormRow {
-  FormRow { form, stand_ins: if form.stand_ins.is_empty() { none } else { locale.list(form.stand_ins) } }
+  FormRow {
+    form,
+    stand_ins: if form.stand_ins.is_empty() { none } else { locale.list(form.stand_ins) },
+  }
 }
 
 view FormTable(summaries: List<FormSummary>) {

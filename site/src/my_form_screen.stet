@@ -131,10 +131,18 @@ view DutyBox(question: Question, edit answers: Draft<Answers>) {
 }
 
 // This is folded away until something is handed on, and stays open if that is then taken back.
-view SplitCover(ticked: List<Question>, edit handed: Draft<List<Handover>>, everyone: List<Option>) {
+view SplitCover(
+  ticked: List<Question>,
+  edit handed: Draft<List<Handover>>,
+  everyone: List<Option>,
+) {
   var was_changed = false
 
-  <details class="split-cover" open={@was_changed or not @handed.is_empty()} on.change={@was_changed = true}>
+  <details
+    class="split-cover"
+    open={@was_changed or not @handed.is_empty()}
+    on.change={@was_changed = true}
+  >
     <summary>"Hand some duties to someone else"</summary>
     <p class="muted">
       "Choose each duty that your main stand-in doesn't take, and name who does. Leave the name blank if nobody does."
@@ -151,7 +159,9 @@ view HandoverRow(question: Question, edit handed: Draft<List<Handover>>, everyon
 
   fn set_handed(is_handed: Bool) {
     @handed.retain(it => it.duty_id.value() != question.id)
-    if is_handed { @handed.push(Draft.of(Handover { duty_id: question.id, stand_in: none })) }
+    if is_handed {
+      @handed.push(Draft.of(Handover { duty_id: question.id, stand_in: none }))
+    }
   }
 
   <div class="duty-cover">
@@ -169,7 +179,11 @@ view HandoverRow(question: Question, edit handed: Draft<List<Handover>>, everyon
       </span>
     </label>
     if @position is some(i) {
-      <StandInField label="Stand-in for {@name}" chosen={edit @handed[i].stand_in} everyone={everyone}/>
+      <StandInField
+        label="Stand-in for {@name}"
+        chosen={edit @handed[i].stand_in}
+        everyone={everyone}
+      />
     } else {
       <span class="muted">"Goes to your main stand-in"</span>
     }

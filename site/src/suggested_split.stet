@@ -17,7 +17,9 @@ pub view SuggestedSplit(suggestion: Suggestion, name: Str) {
       </p>
       <Proposals proposals={proposals}/>
     } else {
-      <p class="muted">"{name}'s form is out of date, so nothing is suggested until they send it again."</p>
+      <p class="muted">
+        "{name}'s form is out of date, so nothing is suggested until they send it again."
+      </p>
     }
   </section>
 }
@@ -52,5 +54,7 @@ view Proposals(proposals: List<Proposal>) {
       }
     }
   </data_table.Table>
-  if @table.page_count > 1 { <data_table.Footer table={@table} label="Pages of the suggestion"/> }
+  if @table.page_count > 1 {
+    <data_table.Footer table={@table} label="Pages of the suggestion"/>
+  }
 }
