@@ -2,7 +2,7 @@
 
 An internal control questionnaire for a revenue agency. It finds people who can both do and approve the same work, including when they cover for an absent colleague.
 
-Employees tick their duties and name a stand-in. Auditors list the duties and the forbidden pairs, review the cases, see who else could safely stand in, and record dated exceptions. What they change is kept in a record that all of them can read. [NOTES.md](NOTES.md) has the rules, and the questions that are still open.
+Employees tick their duties, name a main stand-in, and can hand any duty to another colleague or to nobody. Auditors list the duties and the forbidden pairs, review the cases, see who else could stand in and a safe way to split the cover, and record dated exceptions. What they change is kept in a record that all of them can read. [NOTES.md](NOTES.md) has the rules, and the questions that are still open.
 
 ## Starting it
 
@@ -17,22 +17,23 @@ Sign in at http://127.0.0.1:8081 as that lead auditor. Under Duties, start from 
 ### What auditors are sent
 These run from the saved rows to the reply of each query. src/meaning.stet says what the rows mean.
 
-- **Every conflict is a case, and nothing else is.** An auditor gets one case for each person and forbidden pair that the saved forms put together, every day or during one absence. It has the right names, and exactly the absences that bring it about. A stand-in inherits only the absent person's own duties.
+- **Every conflict is a case, and nothing else is.** An auditor gets one case for each person and forbidden pair that the saved forms put together, every day or during one absence. It has the right names, and exactly the absences that bring it about. Each of the absent person's own duties goes to just the colleague whom they chose for it, or to nobody if they chose nobody or that colleague has left. Nothing else is inherited.
 - **A case is marked as excepted just when that person has an exception for that pair,** through its last day, that hasn't been withdrawn or replaced.
-- **Each absence shows the pairs that its stand-in would gain,** marked with the stand-in's own exceptions, and the same for everyone else who could stand in. The lists of duties on that screen are only tested.
-- **An absence or a possible stand-in looks safe only if both people's forms are up to date,** and every pair that the stand-in would gain is excepted. An absence with no duties to hand over needs only the absent person's form. The reply says whose form is missing or out of date.
-- **A form's history comes in order, at most 25 versions at a time,** each with the time, ticks, stand-in and note that were sent.
+- **Each absence shows who takes which duties, which go to nobody, and the pairs that each stand-in would gain,** marked with that stand-in's own exceptions. It shows the same pairs for everyone else, if they took all of the duties. The stand-ins' own duties on that screen are only tested.
+- **An absence's outcome is the first that fits,** in the order that NOTES.md gives. So it looks safe only if every duty is covered, every pair that's gained is excepted, and the forms of the absent person and of everyone who takes a duty are up to date. A possible stand-in looks safe only if both people's forms are, and their pairs are excepted. The reply says whose form is missing or out of date.
+- **A suggestion never gives anyone a forbidden pair,** even one that they have an exception for, and rests on no form that's missing or out of date. It comes with just the outcomes that call for one, and lists each of the absent person's duties. A duty only leaves its present stand-in if they aren't safe for it, and only goes to nobody if nobody is, given what else has been suggested.
+- **A form's history comes in order, at most 25 versions at a time,** each with the time, ticks, main stand-in and note that were sent, and whom each duty went to. The sentences on what changed are only tested.
 - **The register lists every exception.** The function that describes one says that it's in force just when it is. Its other columns are only tested.
 - **The record of changes comes newest first, 25 entries at a time,** with none left out, and each as it was saved. An entry is marked just when one of the cases that it ended was its author's.
 
 ### What employees are sent
 - **People are shown their own saved answers,** and nobody else's. The only other function that hands out a saved form refuses anyone but an auditor.
-- **Nothing that an employee is sent depends on a colleague's form, past or present, on any pair or exception, even their own, or on the record of changes.** That covers the three queries that they may call, and sending a form, including refusals. A query that's added later is covered once it's listed in src/privacy.stet. The proof says nothing of timing, or of the routes for signing in and passwords.
+- **Nothing that an employee is sent depends on a colleague's form, past or present, on any pair or exception, even their own, or on the record of changes.** So they can't tell who has handed them a duty, or what's suggested. That covers the three queries that they may call, and sending a form, including refusals. A query that's added later is covered once it's listed in src/privacy.stet. The proof says nothing of timing, or of the routes for signing in and passwords.
 
 ### What's saved
 These hold for every change, including those that are added later.
 
-- **Only its owner can change a form,** and nobody can delete one. It carries the time and the edition at which it was sent, and any stand-in is someone else in the office.
+- **Only its owner can change a form,** and nobody can delete one. It carries the time and the edition at which it was sent, and each stand-in that it names, for one duty or for the rest, is someone else in the office.
 - **A form's history has each version that was replaced, unchanged, and no others.** Nobody sends more than 50 forms in 24 hours.
 - **Only an auditor can change the duties or the pairs.** A pair is two duties that are on the form. A new, restored or reworded duty starts a new edition, and the edition never goes back.
 - **Only an auditor can change the list of people,** though a new account may add itself, as the first lead does. Nobody is removed, and no change gives two people in the office the same name, or gives anyone a name that someone who has sent a form has, even if they've left.
@@ -43,7 +44,7 @@ These hold for every change, including those that are added later.
 
 These hold for today's mutations.
 
-- **A form is saved with the stand-in, note and listed duties that were entered.** Taking those from the request, and refusing one from an out-of-date screen, are only tested.
+- **A form is saved with the main stand-in, note and listed duties that were entered,** and with the choice for each ticked duty and no other. Taking those from the request, and refusing one from an out-of-date screen, are only tested.
 - **An exception is recorded only for a real case,** with today's date and the terms that were given, and changes no other person's or pair's. That a valid one is accepted is only tested.
 - **An invitation changes nobody who is already on the list of people.** That it leaves their roles alone is only tested.
 - **An auditor can't change the name or description of a duty that they have an exception in force for.** That other rewordings are accepted is only tested.
@@ -65,17 +66,22 @@ An exception doesn't end before it's recorded. It's recorded, withdrawn or repla
 - Which names read the same, and that a duty is refused such a name.
 - Who may invite, rename, disable and give roles, and that a disabled account counts as having left.
 - That renaming someone, changing a role, rewording a duty or a pair, or starting a new round ends no case and no exception.
-- Whether a form is shown as out of date to its owner, and under Forms.
+- Whether a form is shown as out of date, or as having lost a stand-in, to its owner and under Forms, and the stand-ins that Forms lists.
+- Which safe colleague a suggestion picks, and the order in which it takes the duties.
+- The order of "Who else could stand in", and its count of duties in common.
+- That forms from before cover could be split give the cases that they did, on data that the earlier release wrote.
 - That a request which is refused, or changes nothing, adds no entry, and that an entry has the right earlier role.
 - The rows and figures on each screen, and the spreadsheets, against answers worked out by hand.
 - Out-of-date screens, two people acting at once, lost replies, crashes, and midnight in three time zones.
-- The built server's cases, absences and ended cases for a random office of 200 people, against a separate model in test/large_office.py.
+- The built server's cases, absences, suggestions and ended cases for a random office of 200 people, against a separate model in test/large_office.py.
 
 ## What it can't do
 
 It knows only what people say about themselves.
 
-It's sized for an office, and not a whole agency. If someone ticks all of 60 duties, with 150 pairs, the screen for their absence loads 9 MB among 200 people, and is refused as too large among 4,000. A page of the record grows with the cases that its entries ended: 25 removals of pairs that everyone held come to 1 MB among 200 people, and 21 MB among 4,000.
+A suggestion can miss a split that exists, since it takes the duties in turn and never goes back on a choice. Say that Ann prepares and approves refunds and names nobody, Bo has no duties, and Cy grants system access, which is forbidden with approving. It gives preparing to Bo, who comes first by name, and then finds nobody safe to approve. Giving preparing to Cy and approving to Bo would have worked. It doesn't weigh anyone's workload either.
+
+It's sized for an office, and not a whole agency. If someone ticks all of 60 duties, with 150 pairs, the screen for their absence loads 6 to 9 MB among 200 people, and is refused as too large among 4,000. At 6 MB it was drawn in half a second, with the browser on the server's machine. With six duties each, it takes under a fifth of a second. A page of the record grows with the cases that its entries ended: 25 removals of pairs that everyone held come to 1 MB among 200 people, and 21 MB among 4,000.
 
 ### What an auditor can still get away with
 The record shows what was done, and prevents none of it. Nobody is alerted, so it only helps if another auditor reads it. It has no search, so an entry can be pushed many pages back by harmless changes.
@@ -91,12 +97,12 @@ Whoever runs the server can add a lead auditor by its settings, or restore an ol
 
 ## Reading the code
 
-Start with src/conflicts.stet, which finds the conflicts. src/state.stet, src/exception.stet and src/entry.stet have the saved data, src/meaning.stet says what it means, src/rules.stet says how it may change, and src/access.stet says who may see it. src/privacy.stet is only a proof. The other files in src/ export what the screens in site/src/ call.
+Start with src/conflicts.stet, which finds the conflicts, and src/suggestion.stet, which looks for a safe split. src/state.stet, src/exception.stet and src/entry.stet have the saved data, src/meaning.stet says what it means, src/rules.stet says how it may change, and src/access.stet says who may see it. src/privacy.stet is only a proof. The other files in src/ export what the screens in site/src/ call.
 
 The page uses Stet's data table, dialogs, menus, tabs, toasts, tooltips and combobox. Three parts that might have fitted were left:
 - The grid of pairs isn't an extra/data_table, since it's a triangle with its headings on the diagonal, and has no rows to sort or filter.
 - A form's history and the record of changes don't use extra/diff_view, which compares documents and code. A change of ticks, or of a name, reads better as a sentence.
-- Duties aren't an extra/sortable list, since a form groups them by area and their order decides nothing.
+- Duties aren't an extra/sortable list, since a form groups them by area and a suggestion takes them in the order that they were added.
 
 ## Putting it online
 Stet's pages are experimental.
@@ -104,7 +110,7 @@ Stet's pages are experimental.
 For a hosting service, run `stet release --verify --target x86_64-linux-gnu` and then `stet deploy docker`, which adds a Dockerfile and out/backup. Ship everything in out/, and give it these settings. `stet doc DEPLOY BACKUPS` has the rest.
 - HOST=0.0.0.0 serves other machines, and PORT is 8080 by default. HOSTS lists the names that people call it by, separated by commas, such as keys.example.com. The server refuses any other, apart from an address or a local name such as localhost.
 - STET_BEHIND_PROXY=https says that a proxy in front of it handles TLS. With no proxy, as on a local network, set it to `none`. Passwords and cookies then travel unencrypted.
-- DATA is the folder that it saves in, which has to be on a disk that lasts. After the first start, set DATA_THERE=1, so that it won't start empty if that disk is missing. Back it up with `out/backup --from FOLDER --to NEW_FOLDER`, and never with cp. A release from before the record of changes won't start on data that has an entry.
+- DATA is the folder that it saves in, which has to be on a disk that lasts. After the first start, set DATA_THERE=1, so that it won't start empty if that disk is missing. Back it up with `out/backup --from FOLDER --to NEW_FOLDER`, and never with cp. A release from before the record of changes won't start on data that has an entry, and one from before split cover won't once a form has been sent since.
 - ADMIN_EMAIL and ADMIN_PASSWORD add a lead auditor. Use an address that's yours, since its mail can reset the password. If no lead auditor can sign in, a new address adds another.
 - SMTP is the mail relay's HOST:PORT, and SMTP_LOGIN is user:password@HOST if it needs a login. MAIL_FROM is the sender's address, and SITE_URL is where a mail's links lead. Nobody can be invited without them. SMTP=log prints each mail instead, which lets whoever reads the log use its link.
 - TZ is the office's time zone, such as Europe/Berlin, and decides when an exception's last day ends. Without it, the machine's zone is used.
