@@ -2,7 +2,9 @@ import calls { Edit }
 import test_tabs { css }
 import server/scenarios { TestClient }
 import ./absences
+import ./account { signed_in }
 import ./cases
+import ./duties { add_duty }
 import ./exceptions { allow, march }
 import ./forms
 import ./main { play }
@@ -142,6 +144,20 @@ test "ties go by name, whatever its case or accents" with scenarios, test_tabs {
     for person in [zoe, flo, eli] { person.answers([]) }
     ann.answers([assess])
     expect suggested(ida, ann) == ["{assess} Nobody éli Differs"]
+  })
+}
+
+test "a long suggestion goes on to a second page" with scenarios, test_tabs {
+  play(() => {
+    (ida, ann, bo) = (signed_in("admin"), hired("Ann"), hired("Bo"))
+    names = List.filled_by(26, i => "Duty {26 - i}")
+    for name in names { _ = add_duty(ida, name) }
+    ann.answers(names.map(name => name[..]))
+    bo.answers([])
+    tab = ida.open_tab("/absences/{ann.id}")
+    expect rows(tab, ".suggestion") == names[..25].map(name => "{name} Nobody Bo Differs")
+    tab.click(css(".suggestion button", text: "2"))
+    expect rows(tab, ".suggestion") == ["Duty 1 Nobody Bo Differs"]
   })
 }
 
