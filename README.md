@@ -19,7 +19,7 @@ These run from the saved rows to the reply of each query. src/meaning.stet says 
 
 - **Every conflict is a case, and nothing else is.** An auditor gets one case for each person and forbidden pair that the saved forms put together, every day or during one absence. It has the right names, and exactly the absences that bring it about. Each of the absent person's own duties goes to just the colleague whom they chose for it, or to nobody if they chose nobody or that colleague has left. Nothing else is inherited.
 - **A case is marked as excepted just when that person has an exception for that pair,** through its last day, that hasn't been withdrawn or replaced.
-- **Each absence shows who takes which duties, which go to nobody, and the pairs that each stand-in would gain,** marked with that stand-in's own exceptions. It shows the same pairs for everyone else, if they took all of the duties. The stand-ins' own duties on that screen are only tested.
+- **Each absence shows who takes which duties, which go to nobody, and the pairs that each stand-in would gain,** marked with that stand-in's own exceptions. It also shows the pairs that each colleague would gain by taking all of the duties. The stand-ins' own duties on that screen are only tested.
 - **An absence's outcome is the first that fits,** in the order that NOTES.md gives. So it looks safe only if every duty is covered, every pair that's gained is excepted, and the forms of the absent person and of everyone who takes a duty are up to date. A possible stand-in looks safe only if both people's forms are, and their pairs are excepted. The reply says whose form is missing or out of date.
 - **A suggestion never gives anyone a forbidden pair,** even one that they have an exception for, and rests on no form that's missing or out of date. It comes with just the outcomes that call for one, and lists each of the absent person's duties. A duty only leaves its present stand-in if they aren't safe for it, and only goes to nobody if nobody is, given what else has been suggested.
 - **A form's history comes in order, at most 25 versions at a time,** each with the time, ticks, main stand-in and note that were sent, and whom each duty went to. The sentences on what changed are only tested.
