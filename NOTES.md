@@ -9,7 +9,7 @@ None.
 ### Who may see and do what
 - **A visitor** can only sign in, or choose a password by a mailed link. Everyone joins by invitation.
 - **An employee** sees the list of duties, their colleagues' names and job titles, and their own form, which they can send again, up to 50 times in 24 hours. They see nobody else's form, and so not who has named them or handed them a duty. They see no pair, case, exception or suggestion.
-- **An auditor** also lists duties and forbidden pairs, reads every form, sees the cases and the record of changes, records and withdraws exceptions, and invites and disables employees.
+- **An auditor** also lists duties and forbidden pairs, reads every form, sees the cases and the record of changes, records, renews and withdraws exceptions, and invites and disables employees.
 - **A lead auditor** is an auditor who also gives out roles, and can disable other auditors.
 
 ### Forms
@@ -30,9 +30,11 @@ None.
 ### Exceptions
 - An exception applies to one person and one pair, however they hold it: every day, or in any absence. It doesn't pass to that person's stand-in.
 - It applies through the whole of its end date, by the server's time zone, and not a day longer.
-- Only an auditor can record or withdraw one, in their own name, and never for themselves. Auditors have forms too, and decide each other's exceptions.
+- Only an auditor can record, renew or withdraw one, in their own name, and never for themselves. Auditors have forms too, and decide each other's exceptions.
 - An exception is never backdated, rewritten or deleted. It can only be withdrawn or replaced, once, and that isn't backdated either.
 - A person has at most one exception in force for a pair.
+- A renewal changes only the exceptions that the auditor saw and ticked, and never shortens one.
+- A renewal is saved whole or not at all, and sending it twice renews nothing twice.
 - An auditor can't change a duty's name or description while they have an exception in force for a pair that includes it, even a pair that's no longer forbidden. They can move it to another area, and any other auditor can reword it.
 
 ### The record of changes
@@ -59,7 +61,10 @@ None.
 - A downloaded spreadsheet has the rows that match the table's search and filters.
 - Rewording a duty keeps its pairs and exceptions, so an auditor who means different work should add a new duty. The register shows the names that the duties had when each exception was recorded.
 - The record of changes has the newest entry first, 25 to a page. Loading the standard list is one entry, and sending an invitation again is one too. A request that's refused, or changes nothing, adds none. Nor does a lead auditor whom the settings add, or an exception, which is in the register. Data from before there was a record opens with an empty one.
-- The register points out an exception from 14 days before its last day.
+- An exception is ending soon if it's in force, and its last day is at most 14 days from today. The register points those out, and has "Renew those ending soon" whenever there's one, whatever its search and filters.
+- That dialog lists them by last day, then by name whatever the case or accents, and they start ticked. It leaves out one whose case has gone, and the auditor's own, and says why. Its list stays as it was when it opened.
+- A renewal replaces each ticked exception with one for the same person and pair, from today to the one new last day, with the old reason and in the renewing auditor's name. Like any new exception, it has today's names for its duties. The dialog shows those, and the old ones if they differ.
+- A renewal is refused if nothing is ticked, if the new last day isn't later than every ticked one's, or if a ticked one has expired, been withdrawn or replaced, or lost its case. So is a request for one that the dialog wouldn't have offered. A case that has only changed, as from an absence to every day, doesn't stop it.
 - An absence's outcome is the first of these that fits. "Conflict": someone gains a pair with no exception. "Nobody covers": some duty goes to nobody, and the screen says which. "Not known": the form of the absent person, or of anyone who takes a duty, is missing or out of date, and the screen says whose. "Under an exception": someone gains a pair. Otherwise it's "No new conflict". A form isn't out of date just because one of its own stand-ins has left.
 - An absence's stand-ins are those who take a duty. Someone who ticks nothing is shown with their main stand-in, whose form makes no difference to the outcome.
 - "Who else could stand in" tries each colleague with all of the duties, and leaves out only a stand-in who has them all already. Within an outcome, those who already perform more of the duties come first, and then it goes by name.
