@@ -35,6 +35,13 @@ pub ExceptionIndexes is store.Indexes<Text, Exception> {
 
 pub fn Exception.is_in_force(self, today: Date) -> Bool { @closing is none and today <= @ends_on }
 
+// An exception is pointed out this many days before its last, to leave time to review it.
+const days_of_notice = 14
+
+pub fn Exception.is_ending_soon(self, today: Date) -> Bool {
+  @is_in_force(today) and time.days_between(today, @ends_on) <= days_of_notice
+}
+
 // Gives the exception that hasn't been withdrawn or replaced, though it may have expired.
 pub fn State.unclosed_exception(self, holder_id: Str, pair: Pair) -> (Text, Exception)? {
   @exceptions.find(it => it.unclosed, (Text(holder_id), pair.first, pair.second))

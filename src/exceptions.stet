@@ -21,6 +21,7 @@ pub data ListedException {
   recorded_on: Date,
   ends_on: Date,
   stage: Stage,
+  is_ending_soon: Bool,
   closed: Closed?,
 }
 
@@ -58,6 +59,7 @@ pub fn listed(db: State, id: Str, exception: Exception, today: Date) -> ListedEx
       some(:replaced) => :replaced
       none => if exception.is_in_force(today) { :in_force } else { :expired }
     },
+    is_ending_soon: exception.is_ending_soon(today),
     closed: early.map(it => Closed { on: it.on, by: named(db, it.by).name }),
   }
 }

@@ -11,9 +11,6 @@ import ./pair_parts { PairLabel, pair_title }
 import ./parts { Heading, PersonLabel }
 import ./spreadsheets { DownloadButton, download_exceptions }
 
-// An exception is pointed out this many days before its last, to leave time to review it.
-const days_of_notice = 14
-
 data ExceptionRow { exception: ListedException, pair: Text }
 
 ExceptionRow is fields.Fields
@@ -88,15 +85,14 @@ view StageLabel(exception: ListedException, today: Date) {
   <span class="two-lines">
     <span class="status" class.success={@is_in_force}>{stage_label(exception.stage)}</span>
     if exception.closed is some(closed) { <small>"on {locale.date(closed.on)}"</small> }
-    if @is_in_force and notice(today, exception.ends_on) is some(words) {
-      <span class="warning">{words}</span>
+    if exception.is_ending_soon {
+      <span class="warning">{notice(today, exception.ends_on)}</span>
     }
   </span>
 }
 
-fn notice(today: Date, last_day: Date) -> Text? {
+fn notice(today: Date, last_day: Date) -> Text {
   days = time.days_between(today, last_day)
-  if days > days_of_notice { return none }
   match days {
     0 => "Ends today"
     1 => "Ends tomorrow"
