@@ -220,7 +220,7 @@ fn set_up_users(name: Str) -> Customer {
     staff_only: [
       "/_calls/people/*", "/_calls/duties/*", "/_calls/pairs/*", "/_calls/absences/*",
       "/_calls/exceptions/*", "/_calls/cases/*", "/_calls/forms/*", "/_calls/standard_list/*",
-      "/_calls/changes/*",
+      "/_calls/changes/*", "/_calls/renewals/*",
     ],
     refused: [
       (signed_out, "/_calls/account/me"),

@@ -99,6 +99,16 @@ pub spec fn is_case_of(found: Case?, db: State, person: Str, pair: Pair, today: 
   case.is_about(person, pair) and case.is_true(db, today)
 }
 
+// Gives the person and the pair of each case.
+pub fn keys(db: State, staff: Staff) -> Set<(Text, Pair)> {
+  claim if roles.is_auditor(staff.role) { succeeds }
+  claim if succeeds {
+    every person: Text, pair: Pair { result.has((person, pair)) == db.is_case(person, pair) }
+  }
+
+  Set.of(conflicts_by_case(db, access.office(db, staff)).keys())
+}
+
 // Gives the cases that a change has ended.
 pub fn ended(before: State, after: State, staff: Staff) -> List<EndedCase> {
   claim if succeeds { state.are_ended(result, before, after) }

@@ -12,6 +12,7 @@ import ./forms
 import ./my_form
 import ./pairs
 import ./people
+import ./renewals
 import ./reset
 import ./standard_list
 import ./state { database }
@@ -35,6 +36,7 @@ pub fn add(edit router: backend.Router) {
   my_form.add_routes(edit router)
   pairs.add_routes(edit router)
   people.add_routes(edit router)
+  renewals.add_routes(edit router)
   reset.add_routes(edit router)
   standard_list.add_routes(edit router)
   backend.add_sign_out(edit router, database)
