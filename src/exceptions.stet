@@ -197,6 +197,6 @@ export mutation withdraw(_: Staff, edit db: State, edit tx: Tx, zone: ServerZone
   close(edit db, id, Closing { kind: :withdrawn, on: today, by: tx.user_id })
 }
 
-fn close(edit db: State, id: Str, closing: Closing) {
+pub fn close(edit db: State, id: Str, closing: Closing) {
   _ = db.exceptions.update(id, exception => { exception.closing = closing })
 }

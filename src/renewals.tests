@@ -1,6 +1,9 @@
 import calls { Seen }
-import server/scenarios { TestClient, move_clock }
-import ./exceptions { allow, case_of, march }
+import tasks
+import server/scenarios { TestClient, kill, move_clock, start }
+import ./account { signed_in }
+import ./duties
+import ./exceptions { allow, case_of, march, recording }
 import ./main { play, play_in_zone }
 import ./office { Worker, hired, standard_office }
 import ./people
@@ -69,5 +72,177 @@ test "an exception is left out if its case has gone, or for the auditor whom it 
     office.bo.answers(refunds)
     expect due_for(office.jo) == ["Ann", "Bo case_gone"]
     expect due_for(office.ann.client) == ["Ann own", "Bo case_gone"]
+  })
+}
+
+// ## Renewing
+
+const june_30 = Date.of(2027, 6, 30) else never
+
+// Gives the ids that the dialog would now show for these people.
+fn ids_for(auditor: TestClient, names: [Str]) -> Set<Text> {
+  listed = auditor.send(Server.renewals.due()).map(it => it.exception)
+  Set.of(listed.filter(it => names.has(it.holder.name)).map(it => it.id))
+}
+
+fn renewing(auditor: TestClient, names: [Str], ends_on: Date = june_30) -> calls.ExportCall<Int> {
+  Server.renewals.renew(ids_for(auditor, names), ends_on)
+}
+
+fn saved(auditor: TestClient) -> List<ListedException> {
+  auditor.send(Server.exceptions.register()).exceptions
+}
+
+// Gives each row of the register, in alphabetical order.
+fn register_of(auditor: TestClient) -> List<Text> {
+  saved(auditor)
+    .map(it => {
+      closed = it.closed.map(closing => " on {closing.on} by {closing.by}") else ""
+      "{it.holder.name}, {it.recorded_on} to {it.ends_on}, by {it.recorded_by}: {it.stage.name}{closed}"
+    })
+    .sorted()
+}
+
+const with_two_renewed: List<Text> = [
+  "Ann, 2027-03-01 to 2027-03-01, by Lead auditor: replaced on 2027-03-01 by Jo",
+  "Ann, 2027-03-01 to 2027-06-30, by Jo: in_force",
+  "Bo, 2027-03-01 to 2027-03-15, by Lead auditor: replaced on 2027-03-01 by Jo",
+  "Bo, 2027-03-01 to 2027-06-30, by Jo: in_force",
+  "Cy, 2027-03-01 to 2027-03-16, by Lead auditor: in_force",
+]
+
+test "a renewal keeps each reason word for word, and lasts through its new last day"
+    with scenarios {
+  play(() => {
+    office = end_of_quarter()
+    expect office.jo.send(renewing(office.jo, ["Ann", "Bo"])) == 2
+    kill()
+    start([])
+    expect register_of(office.jo) == with_two_renewed
+    expect saved(office.jo).map(it => it.reason)
+      == [bos_reason, anns_reason, cys_reason, bos_reason, anns_reason]
+
+    move_clock(24h * 121)
+    expect signed_in("admin").send(Server.exceptions.register()).today == june_30
+    expect case_of(signed_in("admin"), office.ann).excepted_until == june_30
+    move_clock(24h)
+    expect case_of(signed_in("admin"), office.ann).excepted_until is none
+  })
+}
+
+test "a renewal starts on the day that it's made, with that day's names for the duties"
+    with scenarios {
+  play(() => {
+    Quarter { ida, jo, .. } = end_of_quarter()
+    assess =
+      ida.send(Server.duties.list()).first_where(it => it.wording.name == "Assess tax") else never
+    renamed = state.Wording { ..assess.wording, name: "Set tax" }
+    _ = ida.send(Server.duties.reword(assess.id, calls.Edit.of(assess.wording, renamed)))
+    move_clock(48h)
+    expect jo.send(renewing(jo, ["Bo"])) == 1
+    [newer, _, older, _] = saved(jo) else never
+    expect (newer.pair.first, older.pair.first) == ("Set tax", "Assess tax")
+    expect newer.recorded_on == march(3) and older.closed?.on == march(3)
+  })
+}
+
+type Meanwhile = expired | withdrawn | replaced | unticked | left | pair_removed
+
+test "nothing is renewed if one has ended or lost its case since it was shown" with scenarios {
+  play(() => {
+    Quarter { ida, jo, bo, .. } = end_of_quarter()
+    move_clock(24h)
+    call = Server.renewals.renew(
+      Set.of(ids_for(jo, ["Cy"]).keys() + ids_for(jo, ["Bo"]).keys()),
+      june_30,
+    )
+    meanwhile = each(Meanwhile.all)
+    match meanwhile {
+      :expired => move_clock(24h * 14)
+      :withdrawn => ida.send(Server.exceptions.withdraw(saved(ida)[1].id))
+      :replaced => allow(ida, bo, march(15))
+      :unticked => bo.answers(["Assess tax"])
+      :left => ida.send(Server.people.set_disabled(bo.id, true))
+      :pair_removed => ida.send(Server.pairs.remove(Seen.of(case_of(ida, bo).forbidden)))
+    }
+
+    why = match meanwhile {
+      :expired => "has expired"
+      :withdrawn => "has been withdrawn"
+      :replaced => "has been replaced"
+      else => "has lost its case"
+    }
+
+    before = saved(jo)
+    expect jo.send(call) fails e
+      and e.message.starts_with("Bo's exception for Assess tax and Decide appeals {why}.")
+    expect saved(jo) == before
+  })
+}
+
+test "nothing is renewed for an employee, or that the dialog wouldn't have offered" with scenarios {
+  play(() => {
+    Quarter { ida, jo, bo, cy, .. } = end_of_quarter()
+    before = saved(ida)
+    expect cy.client.send(renewing(jo, ["Bo"])) fails e and e.kind is :forbidden
+    ida.send(Server.people.set_role(bo.id, :auditor))
+    expect bo.client.send(renewing(jo, ["Ann", "Bo"])) fails e
+      and e.message.contains("Another auditor")
+    expect jo.send(Server.renewals.renew(Set.of(before.map(it => it.id)), june_30)) fails e
+      and e.message.starts_with("Cy's")
+      and e.message.contains("isn't ending soon")
+    expect jo.send(Server.renewals.renew(Set.of([before[1].id, "made up"]), june_30)) fails e
+      and e.kind is :not_found
+    expect saved(ida) == before
+  })
+}
+
+test "a request that's sent twice renews once, even if the new exception is ending soon"
+    with scenarios {
+  play(() => {
+    jo = end_of_quarter().jo
+    call = renewing(jo, ["Ann"], each(march(2), june_30))
+    expect jo.send(call) == 1
+    expect jo.send(call) fails e and e.message.contains("has been replaced")
+    expect saved(jo).size == 4
+  })
+}
+
+test "of a renewal and another decision on one of its exceptions, just one is saved"
+    with scenarios {
+  play(() => {
+    Quarter { ida, jo, bo, .. } = end_of_quarter()
+    (both, bos) = (renewing(jo, ["Ann", "Bo"]), renewing(ida, ["Bo"], march(31)))
+    (withdrawing, replacing) =
+      (Server.exceptions.withdraw(saved(ida)[1].id), recording(case_of(ida, bo), march(31)))
+    simulate(only: [], () => {
+      statuses = tasks.map_index(4, i => match i {
+        0 => jo.post_call(both).status()
+        1 => ida.post_call(bos).status()
+        2 => ida.post_call(withdrawing).status()
+        else => ida.post_call(replacing).status()
+      })
+
+      expect statuses.count(it => it == 200) == 1
+      if statuses[0] == 200 {
+        expect register_of(jo) == with_two_renewed
+      } else {
+        expect saved(jo).all(it => it.recorded_by != "Jo" and it.closed?.by != "Jo")
+      }
+    })
+  })
+}
+
+test "a renewal is saved whole or not at all, even if the server crashes or its disk fails"
+    with scenarios {
+  play(() => {
+    jo = end_of_quarter().jo
+    (before, call) = (register_of(jo), renewing(jo, ["Ann", "Bo"]))
+    same_request = jo.with_header("idempotency-key", "quarter")
+    _ = simulate(() => same_request.post_call(call))
+    kill()
+    start([])
+    expect register_of(jo) == before or register_of(jo) == with_two_renewed
+    expect same_request.send(call) == 2 and register_of(jo) == with_two_renewed
   })
 }
