@@ -117,6 +117,19 @@ label.duty:has(:checked) { border-color: var(--primary-text); background: color-
   .keys > svg, .handover > svg { justify-self: center; rotate: 90deg }
 }
 
+/* Renewing exceptions */
+dialog:has(.renewal) { width: 60rem }
+form.renewal { max-width: none }
+.renewal label.person { display: flex; flex-wrap: nowrap; gap: 0.6rem }
+.renewal td { padding-block: 0.5rem }
+.renewal [type=date] { max-width: 14rem }
+.renewal footer { align-items: center }
+
+@media (max-width: 36rem) {
+  .renewal td { padding-block: 0 }
+  .renewal td.wrap { grid-column: 1 / -1; flex-basis: 100% }
+}
+
 /* The record of changes */
 .record .wrap { overflow-wrap: anywhere }
 .record details, .record summary { margin: 0; padding: 0; border: 0; min-height: 0 }

@@ -1,11 +1,13 @@
 import calls { Seen }
 import tasks
-import server/scenarios { TestClient, kill, move_clock, start }
+import test_tabs { BrowserTab, css }
+import server/scenarios { TestClient, becomes_true, kill, move_clock, start, wait }
 import ./account { signed_in }
 import ./duties
 import ./exceptions { allow, case_of, march, recording }
 import ./main { play, play_in_zone }
-import ./office { Worker, hired, standard_office }
+import ./my_form
+import ./office { Worker, hired, rows, standard_office }
 import ./people
 
 // Ida is the lead auditor, and Jo is an auditor.
@@ -130,14 +132,18 @@ test "a renewal keeps each reason word for word, and lasts through its new last 
   })
 }
 
+fn reword_assessing(auditor: TestClient) {
+  assess =
+    auditor.send(Server.duties.list()).first_where(it => it.wording.name == "Assess tax") else never
+  renamed = state.Wording { ..assess.wording, name: "Set tax" }
+  _ = auditor.send(Server.duties.reword(assess.id, calls.Edit.of(assess.wording, renamed)))
+}
+
 test "a renewal starts on the day that it's made, with that day's names for the duties"
     with scenarios {
   play(() => {
     Quarter { ida, jo, .. } = end_of_quarter()
-    assess =
-      ida.send(Server.duties.list()).first_where(it => it.wording.name == "Assess tax") else never
-    renamed = state.Wording { ..assess.wording, name: "Set tax" }
-    _ = ida.send(Server.duties.reword(assess.id, calls.Edit.of(assess.wording, renamed)))
+    reword_assessing(ida)
     move_clock(48h)
     expect jo.send(renewing(jo, ["Bo"])) == 1
     [newer, _, older, _] = saved(jo) else never
@@ -244,5 +250,240 @@ test "a renewal is saved whole or not at all, even if the server crashes or its 
     start([])
     expect register_of(jo) == before or register_of(jo) == with_two_renewed
     expect same_request.send(call) == 2 and register_of(jo) == with_two_renewed
+  })
+}
+
+// ## Through the page
+
+const renew_button = "Renew those ending soon"
+const anns_box = "Ann: Prepare refunds and Approve refunds"
+const bos_box = "Bo: Assess tax and Decide appeals"
+
+fn open_dialog(auditor: TestClient) -> BrowserTab {
+  tab = auditor.open_tab("/exceptions")
+  tab.click(renew_button)
+  tab
+}
+
+fn names_in_dialog(tab: BrowserTab) -> List<Text> { tab.texts(css("dialog tbody strong")) }
+
+fn renew_to(tab: BrowserTab, last_day: Str) {
+  tab.type("New last day", last_day)
+  tab.click("Renew")
+}
+
+test "an auditor renews all that are ending soon, and the button goes" with scenarios, test_tabs {
+  play(() => {
+    jo = end_of_quarter().jo
+    tab = open_dialog(jo)
+    expect rows(tab, within: "dialog") == [
+      "Ann Prepare refunds Approve refunds Flo checks each refund. She signs the list. Mar 1, 2027",
+      "Bo Assess tax Decide appeals Appeals are sampled. Mar 15, 2027",
+    ]
+    expect tab.is_checked(anns_box) and tab.is_checked(bos_box)
+    renew_to(tab, "2027-06-30")
+    expect tab.is_visible("2 exceptions were renewed.") and not tab.is_visible(renew_button)
+    expect rows(tab).size == 5 and register_of(jo) == with_two_renewed
+  })
+}
+
+test "one that's unticked runs to its end" with scenarios, test_tabs {
+  play(() => {
+    office = end_of_quarter()
+    tab = open_dialog(office.jo)
+    tab.click(anns_box)
+    expect tab.is_visible("1 of 2 ticked")
+    renew_to(tab, "2027-06-30")
+    expect tab.is_visible("1 exception was renewed.")
+    expect case_of(office.jo, office.ann).excepted_until == march(1)
+    move_clock(24h)
+    expect case_of(office.jo, office.ann).excepted_until is none
+    expect names_in_dialog(open_dialog(office.jo)) == ["Cy"]
+  })
+}
+
+test "a renewal needs a tick, and a day that's later than every ticked one's"
+    with scenarios, test_tabs {
+  play(() => {
+    jo = end_of_quarter().jo
+    (before, tab) = (saved(jo), open_dialog(jo))
+    renew_to(tab, "2027-03-15")
+    expect tab.is_visible("The new last day has to be later than that of every ticked exception.")
+    for box in [anns_box, bos_box] { tab.click(box) }
+    renew_to(tab, "2027-06-30")
+    expect tab.is_visible("Tick at least one exception to renew.") and saved(jo) == before
+    tab.click(anns_box)
+    renew_to(tab, "2027-03-15")
+    expect saved(jo).size == 4
+      and register_of(jo).has("Ann, 2027-03-01 to 2027-03-15, by Jo: in_force")
+  })
+}
+
+test "unticking the later one is enough to have a refused day accepted" with scenarios, test_tabs {
+  play(() => {
+    tab = open_dialog(end_of_quarter().jo)
+    renew_to(tab, "2027-03-15")
+    tab.click(bos_box)
+    tab.click("Renew")
+    expect tab.is_visible("1 exception was renewed.")
+  })
+}
+
+test "one whose case has gone is shown as left out, and runs to its end" with scenarios, test_tabs {
+  play(() => {
+    Quarter { ida, jo, bo, .. } = end_of_quarter()
+    has_left = each(false, true)
+    if has_left {
+      ida.send(Server.people.set_disabled(bo.id, true))
+    } else {
+      bo.answers(["Assess tax"])
+    }
+
+    (bos, tab) = (saved(jo)[1], open_dialog(jo))
+    expect rows(tab, within: "dialog")[1].starts_with("Bo Left out: its case has gone Assess tax")
+    expect tab.count(css("dialog [type=checkbox]")) == 1
+    renew_to(tab, "2027-06-30")
+    expect tab.is_visible("1 exception was renewed.") and saved(jo)[0].holder.name == "Ann"
+    tab.close()
+    move_clock(24h * 14)
+    expect saved(jo)[2] == bos and bos.stage is :in_force
+    move_clock(24h)
+    expect saved(jo)[2].stage is :expired
+  })
+}
+
+test "an auditor's own is shown as left out, and the rest are renewed" with scenarios, test_tabs {
+  play(() => {
+    Quarter { ida, ann, .. } = end_of_quarter()
+    ida.send(Server.people.set_role(ann.id, :auditor))
+    tab = open_dialog(ann.client)
+    expect rows(tab, within: "dialog")[0].starts_with("Ann Left out: another auditor has to renew")
+    renew_to(tab, "2027-06-30")
+    expect saved(ida).size == 4
+      and register_of(ida).has("Bo, 2027-03-01 to 2027-06-30, by Ann: in_force")
+  })
+}
+
+test "the search makes no difference, and an exception for an absence is renewed too"
+    with scenarios, test_tabs {
+  play(() => {
+    Quarter { ida, jo, .. } = end_of_quarter()
+    (di, ed) = (hired("Di"), hired("Ed"))
+    di.answers(["Prepare refunds"], stand_in: ed)
+    ed.answers(["Approve refunds"])
+    allow(ida, ed, march(10))
+    tab = jo.open_tab("/exceptions")
+    tab.type("Search", each("Ann", "Cy", "nobody at all"))
+    tab.click(renew_button)
+    expect names_in_dialog(tab) == ["Ann", "Ed", "Bo"]
+    renew_to(tab, "2027-06-30")
+    expect tab.is_visible("3 exceptions were renewed.")
+    tab.close()
+    move_clock(24h * 10)
+    expect rows(jo.open_tab("/absences")).any(row => row.starts_with("Di Ed Under an exception"))
+  })
+}
+
+test "a dialog that's out of date is refused, until the auditor looks again"
+    with scenarios, test_tabs {
+  play(() => {
+    Quarter { ida, jo, .. } = end_of_quarter()
+    (tab, for_ann) = (open_dialog(jo), renewing(jo, ["Ann"]))
+    ida.send(Server.exceptions.withdraw(saved(ida)[1].id))
+    before = saved(jo)
+    wait(5s)
+    renew_to(tab, "2027-06-30")
+    expect tab.has_text(
+      css("dialog"),
+      "Bo's exception for Assess tax and Decide appeals has been withdrawn.",
+    )
+    expect saved(jo) == before
+
+    tab.click("Cancel")
+    tab.click(renew_button)
+    expect names_in_dialog(tab) == ["Ann"]
+    renew_to(tab, "2027-06-30")
+    expect tab.is_visible("1 exception was renewed.")
+    expect jo.send(for_ann) fails e and e.message.contains("has been replaced")
+    expect saved(jo).size == 4
+  })
+}
+
+test "one that comes due or gets its case back while the dialog is open isn't renewed"
+    with scenarios, test_tabs {
+  play(() => {
+    Quarter { ida, jo, bo, cy, .. } = end_of_quarter()
+    bo.answers([])
+    tab = open_dialog(jo)
+    bo.answers(["Assess tax", "Decide appeals"])
+    allow(ida, cy, march(2))
+    wait(5s)
+    renew_to(tab, "2027-06-30")
+    expect tab.is_visible("1 exception was renewed.") and due_for(jo) == ["Cy", "Bo"]
+  })
+}
+
+test "a dialog stays open to say why it's refused, even once its button has gone"
+    with scenarios, test_tabs {
+  play(() => {
+    Quarter { ida, jo, .. } = end_of_quarter()
+    tab = open_dialog(jo)
+    _ = ida.send(renewing(ida, ["Ann", "Bo"]))
+    expect becomes_true(5s, () => tab.count(css("main > header button")) == 0)
+    renew_to(tab, "2027-09-30")
+    expect tab.has_text(css("dialog"), "has been replaced.") and saved(jo).size == 5
+  })
+}
+
+test "the dialog shows a duty's new name beside the one that was recorded"
+    with scenarios, test_tabs {
+  play(() => {
+    Quarter { ida, jo, .. } = end_of_quarter()
+    reword_assessing(ida)
+    expect rows(open_dialog(jo), within: "dialog")[1]
+      .starts_with("Bo Set tax Decide appeals Recorded as Assess tax and Decide appeals")
+  })
+}
+
+test "a long list has no second page" with scenarios, test_tabs {
+  play(() => {
+    ida = standard_office()
+    every_duty = ida.send(Server.duties.list())
+    for name in ["Ann", "Bo", "Cy"] {
+      my_form.answer(hired(name).client, every_duty.map(it => it.id))
+    }
+
+    for case in ida.send(Server.cases.list()) { ida.send(recording(case, march(9))) }
+    tab = open_dialog(ida)
+    expect names_in_dialog(tab).size == 36
+    renew_to(tab, "2027-06-30")
+    expect tab.is_visible("36 exceptions were renewed.")
+  })
+}
+
+test "the dialog says so if none is left by the time that it opens" with scenarios, test_tabs {
+  play(() => {
+    Quarter { ida, jo, .. } = end_of_quarter()
+    tab = jo.open_tab("/exceptions")
+    tab.set_network(:late_request(5s), only: "/_calls/renewals/due")
+    tab.click(renew_button)
+    _ = ida.send(renewing(ida, ["Ann", "Bo"]))
+    wait(10s)
+    expect tab.is_visible("None is ending soon any more.")
+  })
+}
+
+test "a renewal is saved once, whatever the network does" with scenarios, test_tabs {
+  play(() => {
+    jo = end_of_quarter().jo
+    tab = open_dialog(jo)
+    tab.set_network(
+      each(:lost_request(1), :lost_reply(1), :repeat(5s)),
+      only: "/_calls/renewals/renew",
+    )
+    renew_to(tab, "2027-06-30")
+    expect becomes_true(45s, () => tab.is_visible("2 exceptions were renewed."))
+    wait(10s)
+    expect register_of(jo) == with_two_renewed
   })
 }

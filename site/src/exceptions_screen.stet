@@ -4,11 +4,13 @@ import locale
 import time { Date }
 import extra/data_table { DataTable, FilterOption, column }
 import ../../src/exceptions { ListedException, Stage }
+import ../../src/renewals { Due }
 import ./case_parts { case_link }
 import ./exception_panel { stage_label }
 import ./layout { Shell }
 import ./pair_parts { PairLabel, pair_title }
 import ./parts { Heading, PersonLabel }
+import ./renewal_dialog { RenewalDialog }
 import ./spreadsheets { DownloadButton, download_exceptions }
 
 data ExceptionRow { exception: ListedException, pair: Text }
@@ -39,11 +41,20 @@ view ExceptionsScreen() at "/exceptions" in Shell {
     default_sort: "exception.stage,exception.ends_on",
   )
 
+  var renewing: List<Due>? = none
+
   <main class="flow">
     <Heading
       title="Exceptions"
       about="Each covers one person and one pair, through its last day. None is ever deleted."
-    />
+    >
+      if @register.exceptions.any(it => it.is_ending_soon) {
+        <button class="primary" on.click={@renewing = await Server.renewals.due()}>
+          "Renew those ending soon"
+        </button>
+      }
+    </Heading>
+    if @renewing is some(due) { <RenewalDialog due={due} on.close={@renewing = none}/> }
     <DataTable
       table={@table}
       label="Exceptions"
