@@ -14,6 +14,7 @@ import ./my_form { Answers, answer, hand, sending }
 import ./office { Worker }
 import ./pairs { ListedPair, NamedPair, forbid_pair }
 import ./people { Named, employee, invited }
+import ./renewals
 import ./state { Concern, Profile }
 import ./standard_list
 
@@ -97,7 +98,7 @@ test "an employee can't tell what a colleague sent before, or how often" with sc
   })
 }
 
-type Decision = record | replace | withdraw
+type Decision = record | replace | renew | withdraw
 
 test "an employee can't tell what's decided about an exception, even their own" with scenarios {
   set_time_limit(5m)
@@ -109,13 +110,15 @@ test "an employee can't tell what's decided about an exception, even their own" 
     answer(ann, [prepare, approve], stand_in: bo_id)
     (holder, outsiders) = (Worker { client: ann, id: ann_id }, [ann, bo, anonymous()])
     if decision is not :record { allow(ida, holder, march(9)) }
-    deciding = if decision is :withdraw {
-      Server.exceptions.withdraw(ida.send(Server.exceptions.register()).exceptions[0].id)
-    } else {
-      recording(case_of(ida, holder), march(31))
-    }
+    ids = ida.send(Server.exceptions.register()).exceptions.map(it => it.id)
+    (case, renewing) = (case_of(ida, holder), Server.renewals.renew(Set.of(ids), march(31)))
+    _ = worlds.secretly(owner: ida, outsiders: outsiders, () => match decision {
+      :record | :replace => ida.post_call(recording(case, march(31)))
+      :renew => ida.post_call(renewing)
+      :withdraw => ida.post_call(Server.exceptions.withdraw(ids[0]))
+    })
 
-    _ = worlds.secretly(owner: ida, outsiders: outsiders, () => ida.post_call(deciding))
+    for outsider in outsiders { _ = outsider.post_call(renewing) }
 
     // Employees see duties' ids, which mustn't count the exceptions that came before them.
     _ = add_duty(ida, "File")
