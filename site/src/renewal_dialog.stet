@@ -17,11 +17,15 @@ pub view RenewalDialog(due: List<Due>, on.close) {
   var ticked = Set.of(due.filter(it => it.left_out is none).map(it => it.exception.id))
 
   <FormDialog title="Exceptions ending soon" on.close={on.close()}>
+    // allow(unchecked-edit): the day starts blank, and the server checks each ticked exception.
     <form
       class="renewal"
       on.submit={
         count = await Server.renewals.renew(@ticked, form)
-        toasts.show("{count.with_noun("exception was", "exceptions were")} renewed.", kind: :success)
+        toasts.show(
+          "{count.with_noun("exception was", "exceptions were")} renewed.",
+          kind: :success,
+        )
         on.close()
       }
     >
@@ -51,7 +55,8 @@ view DueTable(due: List<Due>, edit ticked: Set<Text>) {
   ]
 
   // A second page could hide some that are ticked.
-  live table = data_table.table(@rows, row => row.due.exception.id, @columns, Query { page_size: due.size })
+  live table =
+    data_table.table(@rows, row => row.due.exception.id, @columns, Query { page_size: due.size })
 
   <data_table.Table table={@table} label="Ending soon" empty="None is ending soon any more.">
     view cell(row, field) {
@@ -76,7 +81,11 @@ view DueTable(due: List<Due>, edit ticked: Set<Text>) {
                 aria-label="{exception.holder.name}: {pair_title(pair)}"
                 checked={@ticked.has(exception.id)}
                 on.change={
-                  if checked { @ticked.add(exception.id) } else { @ticked.swap_remove(exception.id) }
+                  if checked {
+                    @ticked.add(exception.id)
+                  } else {
+                    @ticked.swap_remove(exception.id)
+                  }
                 }
               />
               <strong>{exception.holder.name}</strong>
