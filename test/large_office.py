@@ -2,7 +2,7 @@
 """Fills the built server with a large random office, and compares it with a plain model.
 
 The proofs cover the search for conflicts. This also covers what feeds it and what it's turned into,
-and whom a suggestion prefers.
+whom a suggestion prefers, and a renewal of hundreds of exceptions at once.
 """
 import json
 import os
@@ -12,6 +12,7 @@ import subprocess
 import time
 import urllib.request
 from collections import Counter
+from datetime import date, timedelta
 from itertools import combinations
 
 PEOPLE, DUTIES, PAIRS, LEAVERS, ROUNDS, AREAS = 200, 60, 150, 10, 1000, 8
@@ -221,6 +222,49 @@ def check_absences(auditor, model):
     print(f"The slowest absence was read in {slowest:.3f} s")
 
 
+def except_every_case(auditor):
+    """Each ends in 2 to 13 days, or in 20, so that passing midnight changes nothing."""
+    today = date.fromisoformat(auditor.call("exceptions/register")["today"])
+    for case in auditor.call("cases/list"):
+        ends_on = today + timedelta(days=random.choice([*range(2, 14), 20]))
+        reason = "".join(random.choices("abc é\n", k=999)) + "."
+        auditor.call("exceptions/record", seen=case, ends_on=str(ends_on), reason=reason)
+    return today
+
+
+def terms(exception):
+    return exception["holder"]["id"], frozenset(exception["pair"]["ids"].values()), exception["reason"]
+
+
+def check_renewal(auditor, model):
+    today = except_every_case(auditor)
+    for person in random.sample(model.absentees(), LEAVERS):
+        auditor.call("people/set_disabled", id=person, is_disabled=True)
+        model.leavers.add(person)
+
+    before = {it["id"]: it for it in auditor.call("exceptions/register")["exceptions"]}
+    soon = {id for id, it in before.items() if it["ends_on"] <= str(today + timedelta(days=14))}
+    cases = cases_in(model.conflicts())
+    gone = {id for id in soon if terms(before[id])[:2] not in cases}
+    ticked = soon - gone - set(random.sample(sorted(soon), 5))
+    assert gone and len(ticked) > PEOPLE and len(soon) < len(before)
+
+    started = time.monotonic()
+    due = auditor.call("renewals/due")
+    count = auditor.call("renewals/renew", ticked=list(ticked), ends_on="9999-12-31")
+    print(f"{len(due)} exceptions were listed, and {count} renewed, in {time.monotonic() - started:.3f} s")
+    assert sorted(it["exception"]["id"] for it in due) == sorted(soon) and count == len(ticked)
+    assert {it["exception"]["id"] for it in due if it.get("left_out")} == gone
+    order = [(it["exception"]["ends_on"], model.people.index(it["exception"]["holder"]["id"])) for it in due]
+    assert order == sorted(order)
+
+    after = {it["id"]: it for it in auditor.call("exceptions/register")["exceptions"]}
+    assert all(after[id]["stage"] == "replaced" if id in ticked else after[id] == before[id] for id in before)
+    added = [after[id] for id in after if id not in before]
+    assert Counter(map(terms, added)) == Counter(terms(before[id]) for id in ticked)
+    assert all((it["stage"], it["ends_on"]) == ("in_force", "9999-12-31") for it in added)
+
+
 def compare_with_model():
     auditor = signed_in("lead@example.com")
     duties, pairs = list_duties_and_pairs(auditor)
@@ -243,6 +287,7 @@ def compare_with_model():
 
     check_absences(auditor, model)
     check_long_record(auditor)
+    check_renewal(auditor, model)
 
 
 def with_server(check):
