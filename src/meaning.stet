@@ -127,6 +127,10 @@ pub spec fn State.is_excepted(self, person: Str, pair: Pair, today: Date, last_d
   }
 }
 
+pub spec fn Exception.is_due(self, today: Date) -> Bool {
+  @closing is none and today <= @ends_on and time.days_between(today, @ends_on) <= 14
+}
+
 // Whether they have an exception in force for a pair with this duty, even one that's no longer
 // forbidden.
 pub spec fn State.is_excepted_for_duty(self, person: Str, duty: Str, today: Date) -> Bool {

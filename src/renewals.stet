@@ -8,6 +8,7 @@ import ./cases
 import ./conflicts { Pair }
 import ./exceptions { ListedException }
 import ./pairs { NamedPair }
+import ./roles
 import ./state { Closing, Exception, State }
 
 // Why an exception that's ending soon can't be renewed by this auditor.
@@ -16,25 +17,108 @@ pub type LeftOut = case_gone | own
 // `pair` has today's names, which a renewal would record.
 pub data Due { exception: ListedException, pair: NamedPair, left_out: LeftOut? }
 
+// ## Listing them
+
+spec fn Due.is_true(self, db: State, auditor_id: Str) -> Bool {
+  saved = db.exceptions.row(@exception.id) else return false
+  has_case = db.is_case(saved.holder_id, saved.pair)
+  (@exception.holder.id, @pair.ids) == (saved.holder_id, saved.pair)
+    and @exception.holder.is_true(db)
+    and db.duties.row(saved.pair.first)?.wording.name == @pair.first
+    and db.duties.row(saved.pair.second)?.wording.name == @pair.second
+    and @exception.reason == saved.reason
+    and @exception.ends_on == saved.ends_on
+    and (@left_out == :case_gone) == not has_case
+    and (@left_out == :own) == (has_case and saved.holder_id == auditor_id)
+}
+
 // Gives the earliest last day first, and then goes by name.
 export query due(staff: Staff, db: State, now: Now, zone: ServerZone) -> List<Due> {
+  spec day = zone.to_local(now).date
+  claim if roles.is_auditor(staff.role) { succeeds }
+  claim if succeeds {
+    every id: Text {
+      result.any(it => it.exception.id == id)
+        == (db.exceptions.row(id) is some(it) and it.is_due(day))
+    }
+  }
+
+  claim if succeeds {
+    every it in result { it.is_true(db, staff.id) }
+  }
+
   today = zone.to_local(now).date
   held = cases.keys(db, staff)
-  db.exceptions.all()
-    .to_list()
-    .filter(((_, exception)) => exception.is_ending_soon(today))
-    .map(((id, exception)) => Due {
-      exception: exceptions.listed(db, id, exception, today),
-      pair: pairs.named(db, exception.pair),
-      left_out: why_left_out(exception, staff.id, held),
-    })
-    .sorted_by(it => (it.exception.ends_on, text_order.sort_key(it.exception.holder.name)))
+  found = ending_soon(db, today).map(((id, exception)) => Due {
+    exception: exceptions.listed(db, id, exception, today),
+    pair: pairs.named(db, exception.pair),
+    left_out: why_left_out(exception, staff.id, held),
+  })
+
+  found.sorted_by(it => (it.exception.ends_on, text_order.sort_key(it.exception.holder.name)))
+}
+
+fn ending_soon(db: State, today: Date) -> List<(Text, Exception)> {
+  claim every (id, it) in result { db.exceptions.row(id) == it and it.is_due(today) }
+  claim every id: Text {
+    if db.exceptions.row(id) is some(it) and it.is_due(today) { result.has((id, it)) }
+  }
+
+  db.exceptions.all().to_list().filter(((_, it)) => it.is_ending_soon(today))
 }
 
 // `held` has the person and the pair of each case.
 fn why_left_out(exception: Exception, auditor_id: Str, held: Set<(Text, Pair)>) -> LeftOut? {
   if not held.has((exception.holder_id, exception.pair)) { return :case_gone }
   if access.may_decide(auditor_id, exception.holder_id) { none } else { :own }
+}
+
+// ## Renewing them
+
+spec fn may_renew(db: State, id: Str, auditor_id: Str, today: Date, ends_on: Date) -> Bool {
+  db.exceptions.row(id) is some(it)
+    and it.is_due(today)
+    and db.is_case(it.holder_id, it.pair)
+    and it.holder_id != auditor_id
+    and it.ends_on < ends_on
+}
+
+spec fn renews(later: Exception, earlier: Exception, by: Str, today: Date, ends_on: Date) -> Bool {
+  (later.holder_id, later.pair) == (earlier.holder_id, earlier.pair)
+    and later.reason == earlier.reason
+    and later.recorded_by == by
+    and (later.recorded_on, later.ends_on) == (today, ends_on)
+    and later.closing is none
+}
+
+// Whether these exceptions, and no others, have been replaced, and all that's new is their
+// renewals.
+spec fn are_renewed(
+  ids: [Text],
+  before: State,
+  after: State,
+  by: Str,
+  today: Date,
+  ends_on: Date,
+) -> Bool {
+  closing = Closing { kind: :replaced, on: today, by }
+  (every id: Text {
+    if before.exceptions.row(id) is some(was) {
+      after.exceptions.row(id) == if ids.has(id) { Exception { ..was, closing } } else { was }
+    }
+  })
+    and (every id in ids {
+      before.exceptions.row(id) is some(was) and any new_id: Text {
+        after.exceptions.row(new_id) is some(it) and renews(it, was, by, today, ends_on)
+      }
+    })
+    and every new_id: Text {
+      if before.exceptions.row(new_id) is none and after.exceptions.row(new_id) is some(it) {
+        any id in ids {
+          before.exceptions.row(id) is some(was) and renews(it, was, by, today, ends_on)
+        }
+      }
+    }
 }
 
 // An exception's terms never change, so its id says exactly what the auditor saw. Returns how many
@@ -47,12 +131,69 @@ export mutation renew(
   ticked: Set<Text>,
   ends_on: Date,
 ) -> Int {
+  spec day = zone.to_local(old tx.now).date
+  spec by = old tx.user_id
+  claim if roles.is_auditor(staff.role) {
+    succeeds == (ticked.size > 0 and every id in ticked { may_renew(old db, id, by, day, ends_on) })
+  }
+
+  claim if succeeds { are_renewed(ticked.keys(), old db, db, by, day, ends_on) }
+  claim if succeeds { result == db.exceptions.size() - (old db).exceptions.size() }
+  claim if fails { identical(db, old db) }
+  claim identical(db, State { ..old db, exceptions: db.exceptions })
+
+  // Nobody's exception ends sooner than it would have.
+  claim every person: Text, pair: Pair, last_day: Date {
+    if (old db).is_excepted(person, pair, day, last_day) {
+      db.is_excepted(person, pair, day, last_day)
+        or (last_day < ends_on and db.is_excepted(person, pair, day, ends_on))
+    }
+  }
+
+  // Nobody is let off who wasn't already.
+  claim every person: Text, pair: Pair, last_day: Date {
+    if db.is_excepted(person, pair, day, last_day) {
+      any earlier: Date { (old db).is_excepted(person, pair, day, earlier) }
+    }
+  }
+
+  // Sending it again renews nothing, whoever sends it and whenever.
+  claim if succeeds {
+    every id in ticked {
+      every other: Text, later: Date, last_day: Date {
+        not may_renew(db, id, other, later, last_day)
+      }
+    }
+  }
+
   if ticked.is_empty() { fail calls.invalid("Tick at least one exception to renew.") }
   today = zone.to_local(tx.now).date
   held = cases.keys(db, staff)
-  for id in ticked { check_renewable(db, tx, id, today, ends_on, held) }
-  for id in ticked { renew_one(edit db, edit tx, id, today, ends_on) }
-  ticked.size
+  ids = ticked.keys()
+  for done, id in ids {
+    invariant every it in ids[..done] { may_renew(db, it, by, today, ends_on) }
+
+    check_renewable(db, tx, id, today, ends_on, held)
+  }
+
+  for done, id in ids {
+    invariant tx.user_id == by and are_renewed(ids[..done], old db, db, by, today, ends_on)
+    invariant db.exceptions.size() == (old db).exceptions.size() + done
+
+    renew_one(edit db, edit tx, id, today, ends_on)
+  }
+
+  prove every id in ids { db.exceptions.row(id) is some(it) and it.closing is not none }
+  prove every id: Text {
+    if db.exceptions.row(id) is some(it) and it.closing is none and day <= it.ends_on {
+      any earlier_id: Text {
+        (old db).exceptions.row(earlier_id) is some(was)
+          and (old db).is_excepted(it.holder_id, it.pair, day, was.ends_on)
+      }
+    }
+  }
+
+  ids.size
 }
 
 fn check_renewable(
@@ -63,6 +204,12 @@ fn check_renewable(
   ends_on: Date,
   held: Set<(Text, Pair)>,
 ) {
+  proved require every person: Text, pair: Pair {
+    held.has((person, pair)) == db.is_case(person, pair)
+  }
+
+  claim succeeds == may_renew(db, id, tx.user_id, today, ends_on)
+
   exception = db.exceptions.get(id) else fail calls.not_found()
   access.check_may_decide(tx, exception.holder_id)
   if obstacle(exception, today, held) is some(words) {
