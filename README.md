@@ -2,7 +2,7 @@
 
 An internal control questionnaire for a revenue agency. It finds people who can both do and approve the same work, including when they cover for an absent colleague.
 
-Employees tick their duties, name a main stand-in, and can hand any duty to another colleague or to nobody. Auditors list the duties and the forbidden pairs, review the cases, see who else could stand in and a safe way to split the cover, and record dated exceptions. What they change is kept in a record that all of them can read. [NOTES.md](NOTES.md) has the rules, and the questions that are still open.
+Employees tick their duties, name a main stand-in, and can hand any duty to another colleague or to nobody. Auditors list the duties and the forbidden pairs, review the cases, see who else could stand in and a safe way to split the cover, record dated exceptions, and renew in one go those that are ending soon. What they change is kept in a record that all of them can read. [NOTES.md](NOTES.md) has the rules, and the questions that are still open.
 
 ## Starting it
 
@@ -23,7 +23,8 @@ These run from the saved rows to the reply of each query. src/meaning.stet says 
 - **An absence's outcome is the first that fits,** in the order that NOTES.md gives. So it looks safe only if every duty is covered, every pair that's gained is excepted, and the forms of the absent person and of everyone who takes a duty are up to date. A possible stand-in looks safe only if both people's forms are, and their pairs are excepted. The reply says whose form is missing or out of date.
 - **A suggestion never gives anyone a forbidden pair,** even one that they have an exception for, and rests on no form that's missing or out of date. It comes with just the outcomes that call for one, and lists each of the absent person's duties. A duty only leaves its present stand-in if they aren't safe for it, and only goes to nobody if nobody is, given what else has been suggested.
 - **A form's history comes in order, at most 25 versions at a time,** each with the time, ticks, main stand-in and note that were sent, and whom each duty went to. The sentences on what changed are only tested.
-- **The register lists every exception.** The function that describes one says that it's in force just when it is. Its other columns are only tested.
+- **The register lists every exception.** The function that describes one says that it's in force, or ending soon, just when it is. Its other columns are only tested.
+- **The list for renewal has just the exceptions that are ending soon,** each with its person, pair, reason and last day. One is left out just when its case has gone, or it's the auditor's own. Their order is only tested.
 - **The record of changes comes newest first, 25 entries at a time,** with none left out, and each as it was saved. An entry is marked just when one of the cases that it ended was its author's.
 
 ### What employees are sent
@@ -46,6 +47,8 @@ These hold for today's mutations.
 
 - **A form is saved with the main stand-in, note and listed duties that were entered,** and with the choice for each ticked duty and no other. Taking those from the request, and refusing one from an out-of-date screen, are only tested.
 - **An exception is recorded only for a real case,** with today's date and the terms that were given, and changes no other person's or pair's. That a valid one is accepted is only tested.
+- **A renewal replaces just the exceptions in its request,** each with one for the same person, pair and reason, from today to the new last day, in the auditor's name. It says how many. Nobody's exception ends sooner for it, and nobody is let off who wasn't already. That the request has just what was shown and ticked is only tested, as are the names that it records for the duties.
+- **A renewal is accepted just when** it has at least one exception, and each is ending soon, still has its case, is someone else's and ends before the new last day. One that's refused changes nothing, and once one is saved, the same request is always refused.
 - **An invitation changes nobody who is already on the list of people.** That it leaves their roles alone is only tested.
 - **An auditor can't change the name or description of a duty that they have an exception in force for.** That other rewordings are accepted is only tested.
 - **Withdrawing an exception ends just that one,** and works whenever it's in force and is someone else's.
@@ -73,7 +76,7 @@ An exception doesn't end before it's recorded. It's recorded, withdrawn or repla
 - That a request which is refused, or changes nothing, adds no entry, and that an entry has the right earlier role.
 - The rows and figures on each screen, and the spreadsheets, against answers worked out by hand.
 - Out-of-date screens, two people acting at once, lost replies, crashes, and midnight in three time zones.
-- The built server's cases, absences, suggestions and ended cases for a random office of 200 people, against a separate model in test/large_office.py.
+- The built server's cases, absences, suggestions, ended cases and a renewal for a random office of 200 people, against a separate model in test/large_office.py.
 
 ## What it can't do
 
@@ -82,6 +85,8 @@ It knows only what people say about themselves.
 A suggestion can miss a split that exists, since it takes the duties in turn and never goes back on a choice. Say that Ann prepares and approves refunds and names nobody, Bo has no duties, and Cy grants system access, which is forbidden with approving. It gives preparing to Bo, who comes first by name, and then finds nobody safe to approve. Giving preparing to Cy and approving to Bo would have worked. It doesn't weigh anyone's workload either.
 
 It's sized for an office, and not a whole agency. If someone ticks all of 60 duties, with 150 pairs, the screen for their absence loads 6 to 9 MB among 200 people, and is refused as too large among 4,000. At 6 MB it was drawn in half a second, with the browser on the server's machine. With six duties each, it takes under a fifth of a second. A page of the record grows with the cases that its entries ended: 25 removals of pairs that everyone held come to 1 MB among 200 people, and 21 MB among 4,000.
+
+The dialog for renewing draws all of its rows, so that no ticked one is on another page. It opens in under half a second with 200 exceptions, and in 4 to 8 seconds with 2,400, which the server renews in about a tenth of a second.
 
 ### What an auditor can still get away with
 The record shows what was done, and prevents none of it. Nobody is alerted, so it only helps if another auditor reads it. It has no search, so an entry can be pushed many pages back by harmless changes.
@@ -103,6 +108,8 @@ The page uses Stet's data table, dialogs, menus, tabs, toasts, tooltips and comb
 - The grid of pairs isn't an extra/data_table, since it's a triangle with its headings on the diagonal, and has no rows to sort or filter.
 - A form's history and the record of changes don't use extra/diff_view, which compares documents and code. A change of ticks, or of a name, reads better as a sentence.
 - Duties aren't an extra/sortable list, since a form groups them by area and a suggestion takes them in the order that they were added.
+
+The dialog for renewing has its own checkboxes in place of the data table's, since a row that's left out mustn't have one.
 
 ## Putting it online
 Stet's pages are experimental.

@@ -176,6 +176,7 @@ export mutation renew(
     check_renewable(db, tx, id, today, ends_on, held)
   }
 
+  // All of them have passed, so nothing is refused after the first is changed.
   for done, id in ids {
     invariant tx.user_id == by and are_renewed(ids[..done], old db, db, by, today, ends_on)
     invariant db.exceptions.size() == (old db).exceptions.size() + done
@@ -184,6 +185,8 @@ export mutation renew(
   }
 
   prove every id in ids { db.exceptions.row(id) is some(it) and it.closing is not none }
+
+  // Each exception that's now in force was already, or else it renews one that was.
   prove every id: Text {
     if db.exceptions.row(id) is some(it) and it.closing is none and day <= it.ends_on {
       any earlier_id: Text {
