@@ -14,47 +14,56 @@ Sign in at http://127.0.0.1:8081 as that lead auditor. Under Duties, start from 
 
 ## What's proved
 
-### What auditors are sent
-These run from the saved rows to the reply of each query. src/meaning.stet says what the rows mean.
+The proofs are about what the server sends and saves. None covers the page: what a screen shows or says, what it sends, or what it leaves in the browser.
 
-- **Every conflict is a case, and nothing else is.** An auditor gets one case for each person and forbidden pair that the saved forms put together, every day or during one absence. It has the right names, and exactly the absences that bring it about. Each of the absent person's own duties goes to just the colleague whom they chose for it, or to nobody if they chose nobody or that colleague has left. Nothing else is inherited.
+### What auditors are sent
+These go from the saved data to the server's reply. src/meaning.stet says what that data means.
+
+- **Every conflict is a case, and nothing else is.** An auditor gets one case for each person and forbidden pair that the saved forms put together, every day or during one absence. It has the right names, and exactly the absences that bring it about.
+- **A stand-in inherits only the absent person's own duties.** Each goes to just the colleague whom they chose for it, or to nobody if they chose nobody or that colleague has left.
 - **A case is marked as excepted just when that person has an exception for that pair,** through its last day, that hasn't been withdrawn or replaced.
-- **Each absence shows who takes which duties, which go to nobody, and the pairs that each stand-in would gain,** marked with that stand-in's own exceptions. It also shows the pairs that each colleague would gain by taking all of the duties. The stand-ins' own duties on that screen are only tested.
-- **An absence's outcome is the first that fits,** in the order that NOTES.md gives. So it looks safe only if every duty is covered, every pair that's gained is excepted, and the forms of the absent person and of everyone who takes a duty are up to date. A possible stand-in looks safe only if both people's forms are, and their pairs are excepted. The reply says whose form is missing or out of date.
-- **A suggestion never gives anyone a forbidden pair,** even one that they have an exception for, and rests on no form that's missing or out of date. It comes with just the outcomes that call for one, and lists each of the absent person's duties. A duty only leaves its present stand-in if they aren't safe for it, and only goes to nobody if nobody is, given what else has been suggested.
+- **Everyone in the office who has sent a form has an absence, and nobody else does.** It shows who takes which duties, which go to nobody, and the pairs that each stand-in would gain, marked with that stand-in's own exceptions. It also shows the pairs that each colleague would gain by taking all of the duties. The stand-ins' own duties on that screen are only tested.
+- **An absence looks safe only if** every duty is covered, every pair that's gained is excepted, and the forms of the absent person and of everyone who takes a duty are up to date. A possible stand-in looks safe only if both people's forms are up to date, and every pair that they would gain is excepted. A pair that a stand-in already holds every day isn't gained, so it doesn't count here.
+- **An absence's outcome is the first that fits,** in the order that NOTES.md gives. The reply says whose form is missing or out of date.
+- **A suggestion never gives anyone a forbidden pair,** even one that they have an exception for, and rests on no form that's missing or out of date. There's one just when the outcome is "Conflict", "Nobody covers" or "Under an exception", and the absent person's form is up to date. It lists each of their duties. Given the rest of the suggestion, a duty leaves its present stand-in only if they aren't safe for it, and goes to nobody only if nobody is.
 - **A form's history comes in order, at most 25 versions at a time,** each with the time, ticks, main stand-in and note that were sent, and whom each duty went to. The sentences on what changed are only tested.
-- **The register lists every exception.** The function that describes one says that it's in force, or ending soon, just when it is. Its other columns are only tested.
+- **The register lists every exception.** Whether one is in force or ending soon on a given day is proved too. That the register goes by today's date is only tested, as are its other columns.
 - **The list for renewal has just the exceptions that are ending soon,** each with its person, pair, reason and last day. One is left out just when its case has gone, or it's the auditor's own. Their order is only tested.
 - **The record of changes comes newest first, 25 entries at a time,** with none left out, and each as it was saved. An entry is marked just when one of the cases that it ended was its author's.
 
 ### What employees are sent
 - **People are shown their own saved answers,** and nobody else's. The only other function that hands out a saved form refuses anyone but an auditor.
-- **Nothing that an employee is sent depends on a colleague's form, past or present, on any pair or exception, even their own, or on the record of changes.** So they can't tell who has handed them a duty, or what's suggested. That covers the three queries that they may call, and sending a form, including refusals. A query that's added later is covered once it's listed in src/privacy.stet. The proof says nothing of timing, or of the routes for signing in and passwords.
+- **The server's replies to an employee don't depend on a colleague's form, past or present, on any pair or exception, even their own, or on the record of changes.** So no reply tells them who has handed them a duty, or what's suggested. That covers reading their own account, their form and the list of colleagues, and sending their form, including refusals. It doesn't cover timing, signing in, passwords, or a query that's added later and isn't listed in src/privacy.stet.
+
+This doesn't keep a form private on a shared browser. If someone edits their form and signs out without sending it, the next person can read what they edited there (REVIEWS.md).
 
 ### What's saved
 These hold for every change, including those that are added later.
 
-- **Only its owner can change a form,** and nobody can delete one. It carries the time and the edition at which it was sent, and each stand-in that it names, for one duty or for the rest, is someone else in the office.
+- **Only its owner can change a form,** and nobody can delete one. It records when it was sent, and which version of the questionnaire it answered. Each stand-in that it names, for one duty or for the rest, is someone else in the office.
 - **A form's history has each version that was replaced, unchanged, and no others.** Nobody sends more than 50 forms in 24 hours.
-- **Only an auditor can change the duties or the pairs.** A pair is two duties that are on the form. A new, restored or reworded duty starts a new edition, and the edition never goes back.
-- **Only an auditor can change the list of people,** though a new account may add itself, as the first lead does. Nobody is removed, and no change gives two people in the office the same name, or gives anyone a name that someone who has sent a form has, even if they've left.
-- **Only an auditor can record or withdraw an exception,** in their own name and never for themselves. Its terms are never rewritten, and it's never deleted.
+- **Only an auditor can change the duties or the pairs.** A pair is two duties that are on the form. Adding or restoring a duty, or rewording one that's on the form, puts every form out of date until it's sent again.
+- **Only an auditor can change the list of people,** though a new account may add itself, as the first lead does. Nobody is removed.
+- **No change gives someone a name that's taken,** by a colleague in the office or by a leaver who has sent a form. Which names count as the same is only tested, and some that look identical get through (REVIEWS.md).
+- **Only an auditor can record or withdraw an exception,** in their own name and never for their own account. Its terms are never rewritten, and it's never deleted.
 - **No change to a duty, a pair or the list of people, and no new round, is saved without its entry,** apart from a new account that adds itself. Roles are checked on every save instead. Addresses, invitations' links and whether an account can sign in are in Stet's own tables, so what the record says of them is only tested.
 - **Nobody can alter or delete an entry.** A new one has the time, the auditor who made the change, and what the duty, pair or person was before and after, under the names of the time.
 - **An entry names just the cases that its change ended.**
 
-These hold for today's mutations.
+These hold for the requests that the app has today.
 
 - **A form is saved with the main stand-in, note and listed duties that were entered,** and with the choice for each ticked duty and no other. Taking those from the request, and refusing one from an out-of-date screen, are only tested.
 - **An exception is recorded only for a real case,** with today's date and the terms that were given, and changes no other person's or pair's. That a valid one is accepted is only tested.
-- **A renewal replaces just the exceptions in its request,** each with one for the same person, pair and reason, from today to the new last day, in the auditor's name. It says how many. Nobody's exception ends sooner for it, and nobody is let off who wasn't already. That the request has just what was shown and ticked is only tested, as are the names that it records for the duties.
+- **A renewal replaces just the exceptions in its request,** each with one for the same person, pair and reason, from today to the new last day, in the auditor's name. It says how many. Nobody's exception ends sooner for it, and nobody is let off who wasn't already. That the request has just what was shown and ticked is only tested.
 - **A renewal is accepted just when** it has at least one exception, and each is ending soon, still has its case, is someone else's and ends before the new last day. One that's refused changes nothing, and once one is saved, the same request is always refused.
 - **An invitation changes nobody who is already on the list of people.** That it leaves their roles alone is only tested.
 - **An auditor can't change the name or description of a duty that they have an exception in force for.** That other rewordings are accepted is only tested.
 - **Withdrawing an exception ends just that one,** and works whenever it's in force and is someone else's.
 
+No proof covers the names that a new or renewed exception records for its duties. A renewal can record names that its dialog didn't show (REVIEWS.md).
+
 ### Where the proofs stop
-They take Stet's store, its sign-in and its time zones on trust, including that only an auditor reaches a route that's for auditors. They say nothing of a request that panics, or of rows that an earlier release saved in breach of a newer rule. Nothing about the page is proved.
+They take Stet's store, its sign-in and its time zones on trust, including that only an auditor reaches a route that's for auditors. They say nothing of a request that panics or is refused as too large, or of rows that an earlier release saved in breach of a newer rule.
 
 The compiler also refuses the library's calls that would skip a rule's proof, make a change in another's name, set an existing account's password or address, or give the code in a mailed link to any module but src/account_mail.stet. package.stet lists those, and refuses any other call that the library marks as weakening a check.
 
