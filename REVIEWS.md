@@ -51,3 +51,45 @@ README.md or NOTES.md names each of these gaps. I tried them, and they could hur
 - **Should "Nobody safe was found" say that a safe split may still exist?** README.md's example does miss one, and the screen doesn't warn of that. An auditor could record an exception that wasn't needed.
 
 The other named gaps are as described. The limits on size did no harm here. With the longest descriptions of harm, one absence among 200 people is 36 MB, and not the 6 to 9 MB that README.md gives, but was drawn in 1.3 s. The register is sent whole: 16,240 exceptions are 13 MB, and were drawn in 0.6 s.
+
+## 9 January 2027, a second look, at b1364f2
+
+The program is the same as above, so those bugs are still open, and aren't repeated here. I read the server and the page, and used the built server by requests and in Chromium, where the first review hadn't:
+- **The form:** unsent edits after a closed tab, a second device, a retired duty or a departure; accented and padded names; 60 handed duties among 400 people; requests with 20,000 choices.
+- **Sessions:** Back and a second tab after signing out, and a demotion or an ended session under an open screen or dialog.
+- **Accounts:** a leaver's reset link, restarts with other ADMIN_EMAILs, and a mail relay that's down across a restart or refuses an address.
+- **The rest:** each table's search, both spreadsheets, bad page numbers, a phone's width, another time zone, a journal cut short, and two servers on one folder.
+
+The server gave no wrong case or date, lost nothing that it had saved, and didn't panic. I couldn't try out/backup, since `stet deploy docker` needs a tool that isn't installed.
+
+### Bugs, worst first
+Each starts afresh with the standard list. The first two can each leave a conflict unreported, while its holder believes that they've reported it.
+
+1. **A form says "You sent this" over ticks that were never sent.**
+   - Input: Ann has sent "Prepare refunds". She ticks "Approve refunds", and closes the tab without sending. She opens the app again in that browser, to check her answers.
+   - Right: the top of the form says that it has unsent changes, or it shows only what she sent.
+   - Seen: a green "You sent this on Jan 9, 2027. If your work changes, send it again.", with both duties ticked just below. The auditor has no case. "You typed this earlier, and it hasn't been saved" is under the note, two screens down in a window 650 pixels high, and doesn't say what.
+
+2. **A quick correction isn't sent, while the screen says that the form has been.**
+   - Input: in a window of 1366 by 650, or 1280 by 900, Bo ticks "Prepare refunds" and sends his form. Within five seconds, while the thanks are still showing, he ticks "Approve refunds" and clicks the middle of "Send my form".
+   - Right: the second form is sent, and he has a case. That's what happens at 1440 by 780, and at 1920 by 950.
+   - Seen: the button's words are in view, but the click does nothing. The first "Thank you. Your form has been sent." is still beside it, both duties stay ticked, and there's no warning. The server has only "Prepare refunds", and no case.
+
+3. **Searching finds nothing for words that are in the rows, on five more screens.** The first review saw this under Cases.
+   - Input: Bo prepares and approves refunds, and names nobody. In his absence, search "Who else could stand in" for "Prepare refunds". Search Forms for "Nobody", to find who has no stand-in.
+   - Right: the rows that show those words.
+   - Seen: "No results", though three rows and two rows showed them. It's the same for "Has a note" under Forms, for "Has left" and "Ends in" under Exceptions, for "Retired" under Duties, and under Absences for a duty that nobody covers, "hasn't sent" and "out of date".
+
+4. **A space before a name puts that person first in a suggestion.**
+   - Input: invite Ann, Bo and " Zoe", whose name was pasted with a space before it. Ann assesses tax and names nobody, and the others send empty forms. Open Ann's absence.
+   - Right: "Assess tax" goes to Bo. NOTES.md says that ties go by name, in alphabetical order, and no screen shows the space.
+   - Seen: it goes to Zoe, who is also above Bo in "Who else could stand in". The list for renewal puts such a name first too.
+
+5. **A new round can't be started if every form that's current has lost a stand-in.**
+   - Input: Ann and Bo have sent the only forms, and both name Cy. Cy is marked as having left. Ida opens Forms.
+   - Right: she can start one. NOTES.md says that an auditor can, and that a form isn't out of date just because its stand-in has left.
+   - Seen: "Start a new round" is disabled, with no reason given.
+
+### For the owner to decide
+- **Should an auditor be able to swap names with an employee?** Jo, an auditor with an open case, renamed Cy to "x", herself to "Cy", and him to "Jo". Cases then showed her case as Cy's, and the register said that Cy had recorded an exception that she had. The record has the three renamings, unmarked. NOTES.md allows each step, but README.md doesn't list this among what an auditor can get away with.
+- **Should an auditor be told that an invitation can't be delivered?** The relay refused a mistyped address for good. The invitation was accepted like any other, and People's list went on giving that person as invited, so they look like someone who is slow to answer.
