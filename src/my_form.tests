@@ -1,9 +1,10 @@
 import tasks
-import test_tabs { css }
+import test_tabs { BrowserTab, css }
 import server/scenarios { TestClient, becomes_true, kill, move_clock, start, wait }
-import ./account { signed_in }
+import ./account { sign_in_by_form, signed_in }
 import ./duties { add_duty }
 import ./main { play }
+import ./office { standard_office }
 import ./people { employee, invited }
 import ./forms
 
@@ -338,5 +339,39 @@ test "a split that hasn't been sent is in view after a reload, and stays open wh
     expect tab.is_visible("Stand-in for File")
     tab.click("Hand File to someone else")
     expect tab.is_visible("Goes to your main stand-in")
+  })
+}
+
+// ## On a shared browser
+
+fn sign_out(tab: BrowserTab) {
+  tab.click("Your account")
+  tab.click("Sign out")
+}
+
+// A scene only sees the storage of whoever is signed in, so this looks once Ann is back.
+test "unsent changes leave the browser with their owner" with scenarios, test_tabs {
+  play(() => {
+    (_, ann, _) = (standard_office(), employee("ann"), employee("cy"))
+    tab = ann.open_tab("/my-form")
+    tab.click("Assess tax")
+    tab.type("Note", "I also sign for Bo")
+    tab.click("Send my form")
+    tab.click("Post payments")
+    tab.type("Note", "I also sign for Bo.")
+    wait(5s)
+    expect tab.stored_keys(:unsent).size == 1
+
+    sign_out(tab)
+    if each(false, true) {
+      sign_in_by_form(tab, "cy", "a-password")
+      expect tab.value("Note") == "" and tab.is_visible("0 duties ticked")
+      sign_out(tab)
+    }
+
+    sign_in_by_form(tab, "ann", "a-password")
+    expect tab.stored_keys(:unsent).is_empty()
+    expect tab.is_checked("Assess tax") and tab.is_visible("1 duty ticked")
+    expect tab.value("Note") == "I also sign for Bo"
   })
 }
