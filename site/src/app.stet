@@ -20,7 +20,8 @@ import ./people_screen
 import ./reset_screens
 import ./sign_in { SignInForm }
 
-const config = site.Config {}
+// Staff share computers, and a draft of a form has its answers in plain text.
+const config = site.Config { erase_unsent_at_sign_out: true }
 
 view Home() at "/" in Shell {
   live me = await Server.account.me()

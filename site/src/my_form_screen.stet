@@ -61,9 +61,11 @@ view AnswerForm(saved: MyForm, colleagues: List<Colleague>) {
   live everyone = options_for(colleagues)
   live ticked = saved.questions.filter(question => @draft.duties.value()?.has(question.id) == true)
 
+  // Without autocomplete="off", the browser keeps the answers in its history for the next person.
   <form
     edits={edit @draft}
     key={1}
+    autocomplete="off"
     on.submit={
       await Server.my_form.send(@edition.seen, form)
       toasts.show("Thank you. Your form has been sent.", kind: :success)
