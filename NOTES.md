@@ -17,6 +17,7 @@ None.
 - What I sent before is kept as I sent it, with the time that I sent it. My history has nothing that I didn't send.
 - No other employee can find out what's on my form.
 - Once I've signed out, or someone else has signed in, the next person at that browser can learn nothing of my form from it.
+- My form never says that I've sent answers which I haven't.
 - I name one main stand-in or nobody, and can hand any duty that I tick to another colleague or to nobody. I can't name myself or a leaver for either.
 
 ### Cases
@@ -51,6 +52,7 @@ None.
 - An address can be invited only once. Until its owner accepts, an auditor can send a new link, which changes nothing else, or withdraw the invitation.
 - Two duties can't have the same name. A duty is retired and never deleted, and only once it's in no forbidden pair, so that retiring it can't hide a case.
 - Adding, restoring or rewording a duty puts every form out of date until its owner sends it again. Moving a duty to another area doesn't. A form that's out of date still counts, and each tick keeps the name that the duty had when it was ticked.
+- Whenever the answers on its screen differ from those last sent, a form says that it has unsent changes, at the top and beside its button, and stops saying that it has been sent. Its other warnings stay. Half a name in a stand-in's field is a change, and so is any answer on a form that has never been sent. The blank that a leaver makes isn't one, and has its own warning.
 - Unsent changes to a form stay in the browser through a reload or a closed tab. They're lost when their owner signs out or someone else signs in there, and may be once the session has expired.
 - A ticked duty goes to the main stand-in unless it's handed elsewhere, so a form from before cover could be split hands everything to its one stand-in. A duty that's handed to the main stand-in by name stays with them if the main stand-in changes.
 - Sending a form with a duty unticked drops its choice, whoever that was. A form that hands one duty to two people is refused.

@@ -64,6 +64,8 @@ footer > .aside { margin-inline-end: auto }
 
 /* The questionnaire */
 .questionnaire { max-width: 54rem }
+.questionnaire > .alert { align-items: center; box-sizing: content-box; min-height: 2lh }
+.questionnaire > .alert .two-lines { gap: 0 }
 .questionnaire form { max-width: none; gap: 2rem; counter-reset: step }
 .step { display: grid; gap: 0.5rem; margin: 0; padding: 0; border: 0 }
 .step > * { max-width: none; margin-block: 0 }
@@ -86,10 +88,15 @@ label.duty:has(:checked) { border-color: var(--primary-text); background: color-
 .step .split-cover { margin-top: 0.5rem }
 .duty-cover { display: grid; grid-template-columns: repeat(auto-fit, minmax(min(18rem, 100%), 1fr)); gap: 0.25rem 1rem; align-items: center; min-height: 3.25rem; margin: 0; padding-block: 0.4rem; border-top: 1px solid var(--border) }
 .send-bar { align-items: center }
+.send-bar p { margin: 0 }
 .send-bar output { margin-inline-end: auto; color: var(--muted-foreground) }
 .answers h2:not(:first-child) { margin-top: 1.5rem }
 .ticks li { align-items: center }
 .ticks svg { color: var(--primary-text) }
+
+@media (max-width: 36rem) {
+  .send-bar p { flex-basis: 100%; min-height: 1.5lh }
+}
 
 /* Cases */
 .first-steps { max-width: 36rem }

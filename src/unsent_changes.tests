@@ -77,6 +77,22 @@ test "a change to any part is called unsent, beside the warning of a new round"
   })
 }
 
+test "on a laptop, a tick moves no duty, and a quick correction is sent" with scenarios, test_tabs {
+  play(() => {
+    (ida, bo) = (standard_office(), hired("Bo").client)
+    tab = bo.open_tab("/my-form")
+    tab.resize(1366, 650)
+    expect tab.is_visible("You haven't sent your form yet.")
+    place = tab.bounding_box("Approve refunds")
+    tab.click("Prepare refunds")
+    expect tab.bounding_box("Approve refunds") == place
+    tab.click("Send my form")
+    tab.click("Approve refunds")
+    tab.click("Send my form")
+    expect ida.send(Server.cases.list()).size == 1
+  })
+}
+
 // ## Whatever is done to a form
 
 // A form as a person reads it. `handed` is by duty, and a stand-in who is nobody is blank.

@@ -6,7 +6,6 @@ import icons { Icon }
 import locale
 import text_search
 import widgets/combobox { Option }
-import widgets/toasts
 import ../../src/my_form { Answers, Colleague, Handover, MyForm, Question }
 import ./duty_forms { areas_of }
 import ./layout { Shell }
@@ -26,25 +25,34 @@ view MyFormScreen() at "/my-form" in Shell {
         "There's nothing to answer yet. The auditor is still listing the office's duties."
       </p>
     } else {
-      <StatusNotice saved={@saved}/>
       <AnswerForm saved={@saved} colleagues={@colleagues}/>
     }
   </main>
 }
 
-view StatusNotice(saved: MyForm) {
-  sent = locale.moment_date(saved.sent_at else return)
+// There's always one notice, so that the first tick doesn't move the duties under the pointer.
+view StatusNotice(saved: MyForm, has_unsent_changes: Bool) {
+  live sent = saved.sent_at.map(at => locale.moment_date(at)) else ""
 
   <p
     class="alert"
-    class.success={saved.status is :up_to_date}
-    class.warning={saved.status is not :up_to_date}
+    class.success={saved.status is :up_to_date and not has_unsent_changes}
+    class.warning={saved.status is :stand_in_left | :out_of_date or has_unsent_changes}
   >
-    match saved.status {
-      :stand_in_left => "{who_has_left(saved)} Name another if there is one, and send your form again."
-      :out_of_date => "The questionnaire has been updated since you sent it on {sent}. Look it over, and send it again."
-      :up_to_date | :not_sent => "You sent this on {sent}. If your work changes, send it again."
-    }
+    <span class="two-lines">
+      if has_unsent_changes {
+        <strong>
+          "Your form has unsent changes. The auditors won't see them until you send it."
+        </strong>
+      }
+      match saved.status {
+        :stand_in_left => "{who_has_left(saved)} Name another if there is one, and send your form again."
+        :out_of_date => "The questionnaire has been updated since you sent it on {@sent}. Look it over, and send it again."
+        :up_to_date | :not_sent if has_unsent_changes => {}
+        :up_to_date => "You sent this on {@sent}. If your work changes, send it again."
+        :not_sent => "You haven't sent your form yet."
+      }
+    </span>
   </p>
 }
 
@@ -55,11 +63,28 @@ fn who_has_left(saved: MyForm) -> Text {
   "Whoever you chose for {locale.list(duties)} has left the office.{also}"
 }
 
+// How many stand-ins' fields have words that aren't a colleague's name, which the draft never gets.
+var unfinished_names = 0
+
+// Leaves out what makes no difference on the screen: the order of the ticks, a retired duty, and
+// the choice for one that isn't ticked.
+fn as_shown(answers: Answers, questions: [Question]) -> Answers {
+  duties = questions.map(it => it.id).filter(id => answers.duties.has(id))
+  handed = duties.filter_map(id => answers.handed.first_where(it => it.duty_id == id))
+  Answers { ..answers, duties, handed }
+}
+
 view AnswerForm(saved: MyForm, colleagues: List<Colleague>) {
   var draft = Draft.of(saved.answers)
   live edition = calls.deciding_on(saved.edition)
   live everyone = options_for(colleagues)
   live ticked = saved.questions.filter(question => @draft.duties.value()?.has(question.id) == true)
+  live has_unsent_changes = @unfinished_names > 0
+    or @draft.value().map(it => as_shown(it, saved.questions))
+      != as_shown(saved.answers, saved.questions)
+  var was_accepted = false
+
+  <StatusNotice saved={saved} has_unsent_changes={@has_unsent_changes}/>
 
   // Without autocomplete="off", the browser keeps the answers in its history for the next person.
   <form
@@ -67,8 +92,9 @@ view AnswerForm(saved: MyForm, colleagues: List<Colleague>) {
     key={1}
     autocomplete="off"
     on.submit={
+      @was_accepted = false
       await Server.my_form.send(@edition.seen, form)
-      toasts.show("Thank you. Your form has been sent.", kind: :success)
+      @was_accepted = true
     }
   >
     <section class="step">
@@ -108,6 +134,15 @@ view AnswerForm(saved: MyForm, colleagues: List<Colleague>) {
     <drafts.Autosave name="my form"/>
     <footer class="send-bar">
       <output>"{@ticked.size.with_noun("duty", "duties")} ticked"</output>
+
+      // A toast would go on saying that the form has been sent after the next tick.
+      <p role="status">
+        if @has_unsent_changes {
+          <span class="status warning">"You have unsent changes."</span>
+        } else if @was_accepted and saved.status is :up_to_date {
+          <span class="status success">"Thank you. Your form has been sent."</span>
+        }
+      </p>
       <button class="primary"><Icon name={icons.send}/>"Send my form"</button>
     </footer>
   </form>
@@ -195,6 +230,17 @@ view HandoverRow(question: Question, edit handed: Draft<List<Handover>>, everyon
 view StandInField(label: Str, edit chosen: Draft<Text?>, everyone: List<Option>) {
   var search = ""
   live matching = everyone.filter(option => text_search.contains(option.label, @search))
+  live named = everyone.first_where(option => option.value == @chosen.value())
+  live is_unfinished =
+    not @search.is_blank() and not text_search.equals_no_case(@search, @named?.label else "")
+
+  task count_while_unfinished {
+    run while @is_unfinished
+
+    @unfinished_names += 1
+    on_exit(() => { @unfinished_names -= 1 })
+    await until false
+  }
 
   <div class="stand-in">
     <combobox.SelectField
@@ -202,7 +248,7 @@ view StandInField(label: Str, edit chosen: Draft<Text?>, everyone: List<Option>)
       placeholder="Nobody"
       value={edit @chosen}
       options={@matching.first_items(100)}
-      saved={everyone.first_where(option => option.value == @chosen.value())}
+      saved={@named}
       not_an_option="Choose a colleague from the list, or leave this blank."
       on.search={@search = value}
     />
