@@ -9,6 +9,7 @@ import ./main { play, play_in_zone }
 import ./my_form
 import ./office { Worker, hired, rows, standard_office }
 import ./people
+import ./state { Wording }
 
 // Ida is the lead auditor, and Jo is an auditor.
 data Quarter { ida: TestClient, jo: TestClient, ann: Worker, bo: Worker, cy: Worker }
@@ -132,18 +133,21 @@ test "a renewal keeps each reason word for word, and lasts through its new last 
   })
 }
 
-fn reword_assessing(auditor: TestClient) {
-  assess =
-    auditor.send(Server.duties.list()).first_where(it => it.wording.name == "Assess tax") else never
-  renamed = state.Wording { ..assess.wording, name: "Set tax" }
-  _ = auditor.send(Server.duties.reword(assess.id, calls.Edit.of(assess.wording, renamed)))
+fn reword(auditor: TestClient, duty: Str, change: fn(Wording) -> Wording) {
+  listed = auditor.send(Server.duties.list()).first_where(it => it.wording.name == duty) else never
+  edit_made = calls.Edit.of(listed.wording, change(listed.wording))
+  _ = auditor.send(Server.duties.reword(listed.id, edit_made))
+}
+
+fn rename(auditor: TestClient, duty: Str, name: Str) {
+  reword(auditor, duty, it => Wording { ..it, name })
 }
 
 test "a renewal starts on the day that it's made, with that day's names for the duties"
     with scenarios {
   play(() => {
     Quarter { ida, jo, .. } = end_of_quarter()
-    reword_assessing(ida)
+    rename(ida, "Assess tax", "Set tax")
     move_clock(48h)
     expect jo.send(renewing(jo, ["Bo"])) == 1
     [newer, _, older, _] = saved(jo) else never
@@ -439,9 +443,57 @@ test "the dialog shows a duty's new name beside the one that was recorded"
     with scenarios, test_tabs {
   play(() => {
     Quarter { ida, jo, .. } = end_of_quarter()
-    reword_assessing(ida)
+    rename(ida, "Assess tax", "Set tax")
     expect rows(open_dialog(jo), within: "dialog")[1]
       .starts_with("Bo Set tax Decide appeals Recorded as Assess tax and Decide appeals")
+  })
+}
+
+// Gives Ida, and then Jo. Ann's exception ends on March 4, and Bo's on the 5th.
+fn two_ending_soon() -> (TestClient, TestClient) {
+  (ida, ann, bo) = (standard_office(), hired("Ann"), hired("Bo"))
+  ann.answers(refunds)
+  bo.answers(["Assess tax", "Decide appeals"])
+  allow(ida, ann, march(4))
+  allow(ida, bo, march(5))
+  (ida, hired("Jo", role: :auditor).client)
+}
+
+test "nothing is renewed if a duty has been renamed since the dialog showed it"
+    with scenarios, test_tabs {
+  play(() => {
+    (ida, jo) = two_ending_soon()
+    (before, tab) = (saved(ida), open_dialog(ida))
+    rename(jo, "Prepare refunds", "Enter refunds")
+    wait(5s)
+    renew_to(tab, "2027-06-30")
+    expect saved(ida) == before and before.size == 2
+    expect tab.is_visible(
+      "Ann's exception for Enter refunds and Approve refunds has a duty that's been reworded since this list was opened. Untick it, or open this list again."
+    )
+
+    tab.click(anns_box)
+    tab.click("Renew")
+    expect tab.is_visible("1 exception was renewed.") and saved(ida)[0].holder.name == "Bo"
+    wait(10s)
+    tab.click(renew_button)
+    expect rows(tab, within: "dialog")[0].starts_with("Ann Enter refunds Approve refunds")
+    renew_to(tab, "2027-06-30")
+    expect rows(tab).size == 4
+    expect (saved(ida)[0].holder.name, saved(ida)[0].pair.first) == ("Ann", "Enter refunds")
+  })
+}
+
+test "a duty's new area or description doesn't stop a renewal" with scenarios, test_tabs {
+  play(() => {
+    (ida, jo) = two_ending_soon()
+    (tab, is_moved) = (open_dialog(ida), each(true, false))
+    reword(jo, "Prepare refunds", it => {
+      if is_moved { Wording { ..it, area: "Desk" } } else { Wording { ..it, description: "" } }
+    })
+
+    renew_to(tab, "2027-06-30")
+    expect tab.is_visible("2 exceptions were renewed.")
   })
 }
 
