@@ -14,7 +14,7 @@ import ./my_form { Answers, answer, hand, sending }
 import ./office { Worker }
 import ./pairs { ListedPair, NamedPair, forbid_pair }
 import ./people { Named, employee, invited }
-import ./renewals
+import ./renewals { renewing_ids }
 import ./state { Concern, Profile }
 import ./standard_list
 
@@ -111,7 +111,7 @@ test "an employee can't tell what's decided about an exception, even their own" 
     (holder, outsiders) = (Worker { client: ann, id: ann_id }, [ann, bo, anonymous()])
     if decision is not :record { allow(ida, holder, march(9)) }
     ids = ida.send(Server.exceptions.register()).exceptions.map(it => it.id)
-    (case, renewing) = (case_of(ida, holder), Server.renewals.renew(Set.of(ids), march(31)))
+    (case, renewing) = (case_of(ida, holder), renewing_ids(ida, Set.of(ids), march(31)))
     _ = worlds.secretly(owner: ida, outsiders: outsiders, () => match decision {
       :record | :replace => ida.post_call(recording(case, march(31)))
       :renew => ida.post_call(renewing)

@@ -149,6 +149,14 @@ export mutation record(
     }
   }
 
+  // The auditor's name is put only to duties that they were shown.
+  spec shown = seen.value.forbidden.pair
+  claim every id: Text {
+    if (old db).exceptions.row(id) is none and db.exceptions.row(id) is some(it) {
+      it.duty_names == (shown.first, shown.second)
+    }
+  }
+
   (holder_id, pair) = (seen.value.holder.id, seen.value.forbidden.pair.ids)
   access.check_may_decide(tx, holder_id)
   today = zone.to_local(tx.now).date

@@ -121,14 +121,16 @@ spec fn are_renewed(
     }
 }
 
-// An exception's terms never change, so its id says exactly what the auditor saw. Returns how many
-// were renewed.
+// An exception's terms never change, so its id says what the auditor saw of it. Its duties can be
+// reworded, so `shown_names` has the names that they saw, by duty id. Returns how many were
+// renewed.
 export mutation renew(
   staff: Staff,
   edit db: State,
   edit tx: Tx,
   zone: ServerZone,
   ticked: Set<Text>,
+  shown_names: Map<Text, Text>,
   ends_on: Date,
 ) -> Int {
   spec day = zone.to_local(old tx.now).date
@@ -154,6 +156,14 @@ export mutation renew(
   claim every person: Text, pair: Pair, last_day: Date {
     if db.is_excepted(person, pair, day, last_day) {
       any earlier: Date { (old db).is_excepted(person, pair, day, earlier) }
+    }
+  }
+
+  // The auditor's name is put only to duties that they were shown.
+  claim every id: Text {
+    if (old db).exceptions.row(id) is none and db.exceptions.row(id) is some(it) {
+      shown_names.get(it.pair.first) == it.duty_names.0
+        and shown_names.get(it.pair.second) == it.duty_names.1
     }
   }
 

@@ -88,8 +88,18 @@ fn ids_for(auditor: TestClient, names: [Str]) -> Set<Text> {
   Set.of(listed.filter(it => names.has(it.holder.name)).map(it => it.id))
 }
 
+// The call that a dialog would make for these exceptions, if it had just been opened.
+pub fn renewing_ids(
+  auditor: TestClient,
+  ids: Set<Text>,
+  ends_on: Date = june_30,
+) -> calls.ExportCall<Int> {
+  shown_names = Map.of(auditor.send(Server.duties.list()), it => (it.id, Text(it.wording.name)))
+  Server.renewals.renew(ids, shown_names, ends_on)
+}
+
 fn renewing(auditor: TestClient, names: [Str], ends_on: Date = june_30) -> calls.ExportCall<Int> {
-  Server.renewals.renew(ids_for(auditor, names), ends_on)
+  renewing_ids(auditor, ids_for(auditor, names), ends_on)
 }
 
 fn saved(auditor: TestClient) -> List<ListedException> {
@@ -162,10 +172,7 @@ test "nothing is renewed if one has ended or lost its case since it was shown" w
   play(() => {
     Quarter { ida, jo, bo, .. } = end_of_quarter()
     move_clock(24h)
-    call = Server.renewals.renew(
-      Set.of(ids_for(jo, ["Cy"]).keys() + ids_for(jo, ["Bo"]).keys()),
-      june_30,
-    )
+    call = renewing_ids(jo, Set.of(ids_for(jo, ["Cy"]).keys() + ids_for(jo, ["Bo"]).keys()))
     meanwhile = each(Meanwhile.all)
     match meanwhile {
       :expired => move_clock(24h * 14)
@@ -198,10 +205,10 @@ test "nothing is renewed for an employee, or that the dialog wouldn't have offer
     ida.send(Server.people.set_role(bo.id, :auditor))
     expect bo.client.send(renewing(jo, ["Ann", "Bo"])) fails e
       and e.message.contains("Another auditor")
-    expect jo.send(Server.renewals.renew(Set.of(before.map(it => it.id)), june_30)) fails e
+    expect jo.send(renewing_ids(jo, Set.of(before.map(it => it.id)))) fails e
       and e.message.starts_with("Cy's")
       and e.message.contains("isn't ending soon")
-    expect jo.send(Server.renewals.renew(Set.of([before[1].id, "made up"]), june_30)) fails e
+    expect jo.send(renewing_ids(jo, Set.of([before[1].id, "made up"]))) fails e
       and e.kind is :not_found
     expect saved(ida) == before
   })

@@ -251,7 +251,8 @@ def check_renewal(auditor, model):
 
     started = time.monotonic()
     due = auditor.call("renewals/due")
-    count = auditor.call("renewals/renew", ticked=list(ticked), ends_on="9999-12-31")
+    names = {it["pair"]["ids"][side]: it["pair"][side] for it in due for side in ("first", "second")}
+    count = auditor.call("renewals/renew", ticked=list(ticked), shown_names=names, ends_on="9999-12-31")
     print(f"{len(due)} exceptions were listed, and {count} renewed, in {time.monotonic() - started:.3f} s")
     assert sorted(it["exception"]["id"] for it in due) == sorted(soon) and count == len(ticked)
     assert {it["exception"]["id"] for it in due if it.get("left_out")} == gone

@@ -12,6 +12,16 @@ table left_out_label(why: LeftOut) -> Str {
   :own       => "Left out: another auditor has to renew yours"
 }
 
+fn duty_names(due: [Due]) -> Map<Text, Text> {
+  var names = Map<Text, Text>()
+  for Due { pair, .. } in due {
+    names[pair.ids.first] = pair.first
+    names[pair.ids.second] = pair.second
+  }
+
+  names
+}
+
 // `due` doesn't follow other people's changes, so nothing is ticked or dropped unseen.
 pub view RenewalDialog(due: List<Due>, on.close) {
   var ticked = Set.of(due.filter(it => it.left_out is none).map(it => it.exception.id))
@@ -21,7 +31,7 @@ pub view RenewalDialog(due: List<Due>, on.close) {
     <form
       class="renewal"
       on.submit={
-        count = await Server.renewals.renew(@ticked, form)
+        count = await Server.renewals.renew(@ticked, duty_names(due), form)
         toasts.show(
           "{count.with_noun("exception was", "exceptions were")} renewed.",
           kind: :success,
