@@ -88,6 +88,16 @@ test "an exception isn't recorded for a case that has grown or gone since it was
   })
 }
 
+test "an exception isn't recorded for a duty that has been renamed since it was read"
+    with scenarios {
+  play(() => {
+    office = sample_office()
+    as_it_was = case_of(office.ida, office.cy)
+    duties.rename(office.ida, as_it_was.forbidden.pair.ids.second, "Enter write-offs")
+    expect office.ida.send(recording(as_it_was, march(9))) fails e and e.code == "changed_elsewhere"
+  })
+}
+
 test "an exception isn't replaced unseen, even by one with the same last day" with scenarios {
   play(() => {
     office = sample_office()

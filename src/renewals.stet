@@ -83,6 +83,13 @@ spec fn may_renew(db: State, id: Str, auditor_id: Str, today: Date, ends_on: Dat
     and it.ends_on < ends_on
 }
 
+// Whether both of its duties still have the names that were shown.
+spec fn is_as_shown(db: State, id: Str, shown_names: Map<Text, Text>) -> Bool {
+  db.exceptions.row(id) is some(it)
+    and shown_names.get(it.pair.first) == db.duties.row(it.pair.first)?.wording.name
+    and shown_names.get(it.pair.second) == db.duties.row(it.pair.second)?.wording.name
+}
+
 spec fn renews(later: Exception, earlier: Exception, by: Str, today: Date, ends_on: Date) -> Bool {
   (later.holder_id, later.pair) == (earlier.holder_id, earlier.pair)
     and later.reason == earlier.reason
@@ -121,6 +128,16 @@ spec fn are_renewed(
     }
 }
 
+// Whether each exception that's been added has those names for its duties.
+spec fn have_shown_names(before: State, after: State, shown_names: Map<Text, Text>) -> Bool {
+  every id: Text {
+    if before.exceptions.row(id) is none and after.exceptions.row(id) is some(it) {
+      shown_names.get(it.pair.first) == it.duty_names.0
+        and shown_names.get(it.pair.second) == it.duty_names.1
+    }
+  }
+}
+
 // An exception's terms never change, so its id says what the auditor saw of it. Its duties can be
 // reworded, so `shown_names` has the names that they saw, by duty id. Returns how many were
 // renewed.
@@ -136,7 +153,10 @@ export mutation renew(
   spec day = zone.to_local(old tx.now).date
   spec by = old tx.user_id
   claim if roles.is_auditor(staff.role) {
-    succeeds == (ticked.size > 0 and every id in ticked { may_renew(old db, id, by, day, ends_on) })
+    succeeds
+      == (ticked.size > 0 and every id in ticked {
+        may_renew(old db, id, by, day, ends_on) and is_as_shown(old db, id, shown_names)
+      })
   }
 
   claim if succeeds { are_renewed(ticked.keys(), old db, db, by, day, ends_on) }
@@ -160,12 +180,7 @@ export mutation renew(
   }
 
   // The auditor's name is put only to duties that they were shown.
-  claim every id: Text {
-    if (old db).exceptions.row(id) is none and db.exceptions.row(id) is some(it) {
-      shown_names.get(it.pair.first) == it.duty_names.0
-        and shown_names.get(it.pair.second) == it.duty_names.1
-    }
-  }
+  claim have_shown_names(old db, db, shown_names)
 
   // Sending it again renews nothing, whoever sends it and whenever.
   claim if succeeds {
@@ -181,15 +196,18 @@ export mutation renew(
   held = cases.keys(db, staff)
   ids = ticked.keys()
   for done, id in ids {
-    invariant every it in ids[..done] { may_renew(db, it, by, today, ends_on) }
+    invariant every it in ids[..done] {
+      may_renew(db, it, by, today, ends_on) and is_as_shown(db, it, shown_names)
+    }
 
-    check_renewable(db, tx, id, today, ends_on, held)
+    check_renewable(db, tx, id, shown_names, today, ends_on, held)
   }
 
   // All of them have passed, so nothing is refused after the first is changed.
   for done, id in ids {
     invariant tx.user_id == by and are_renewed(ids[..done], old db, db, by, today, ends_on)
     invariant db.exceptions.size() == (old db).exceptions.size() + done
+    invariant have_shown_names(old db, db, shown_names)
 
     renew_one(edit db, edit tx, id, today, ends_on)
   }
@@ -213,6 +231,7 @@ fn check_renewable(
   db: State,
   tx: Tx,
   id: Str,
+  shown_names: Map<Text, Text>,
   today: Date,
   ends_on: Date,
   held: Set<(Text, Pair)>,
@@ -221,12 +240,14 @@ fn check_renewable(
     held.has((person, pair)) == db.is_case(person, pair)
   }
 
-  claim succeeds == may_renew(db, id, tx.user_id, today, ends_on)
+  claim succeeds
+    == (may_renew(db, id, tx.user_id, today, ends_on) and is_as_shown(db, id, shown_names))
 
   exception = db.exceptions.get(id) else fail calls.not_found()
   access.check_may_decide(tx, exception.holder_id)
-  if obstacle(exception, today, held) is some(words) {
-    (holder, pair) = (db.person(exception.holder_id).profile.name, pairs.named(db, exception.pair))
+  pair = pairs.named(db, exception.pair)
+  if (obstacle(exception, today, held) else rewording(pair, shown_names)) is some(words) {
+    holder = db.person(exception.holder_id).profile.name
     fail calls.invalid(
       "{holder}'s exception for {pair.first} and {pair.second} {words}. Untick it, or open this list again."
     )
@@ -245,6 +266,12 @@ fn obstacle(exception: Exception, today: Date, held: Set<(Text, Pair)>) -> Text?
   if not exception.is_in_force(today) { return "has expired" }
   if not held.has((exception.holder_id, exception.pair)) { return "has lost its case" }
   if exception.is_ending_soon(today) { none } else { "isn't ending soon" }
+}
+
+fn rewording(pair: NamedPair, shown_names: Map<Text, Text>) -> Text? {
+  is_same = shown_names.get(pair.ids.first) == pair.first
+    and shown_names.get(pair.ids.second) == pair.second
+  if is_same { none } else { "has a duty that's been reworded since this list was opened" }
 }
 
 fn renew_one(edit db: State, edit tx: Tx, id: Str, today: Date, ends_on: Date) {

@@ -197,6 +197,25 @@ test "nothing is renewed if one has ended or lost its case since it was shown" w
   })
 }
 
+test "either duty's new name stops a renewal, as does a name that's missing from the request"
+    with scenarios {
+  play(() => {
+    Quarter { ida, jo, .. } = end_of_quarter()
+    (before, call) = (saved(jo), renewing(jo, ["Ann", "Bo"]))
+    expect jo.send(Server.renewals.renew(ids_for(jo, ["Bo"]), Map(), june_30)) fails e
+      and e.message.contains("reworded")
+    duty = each("Assess tax", "Decide appeals")
+    rename(ida, duty, duty.upper_ascii())
+    expect jo.send(call) fails e
+      and e.message.starts_with("Bo's")
+      and e.message.contains("reworded")
+    expect saved(jo) == before
+
+    rename(ida, duty.upper_ascii(), duty)
+    expect jo.send(call) == 2
+  })
+}
+
 test "nothing is renewed for an employee, or that the dialog wouldn't have offered" with scenarios {
   play(() => {
     Quarter { ida, jo, bo, cy, .. } = end_of_quarter()
