@@ -4,7 +4,7 @@ import ./account { signed_in }
 import ./duties { add_duty }
 import ./exceptions { allow, case_of, march }
 import ./main { play }
-import ./office { hired, refund_office, rows, sample_office }
+import ./office { hired, refund_office, rows, sample_office, standard_office }
 import ./pairs { forbid_pair }
 import ./forms
 
@@ -181,5 +181,33 @@ test "an up-to-date form that ticks nothing is safe in the list, whoever stands 
 
     tab.click("If Bo is away")
     expect rows(tab)[0] == "Ann Not known Bo's form is out of date 0"
+  })
+}
+
+test "someone who hasn't sent a form has an absence that isn't known, until they leave"
+    with scenarios, test_tabs {
+  play(() => {
+    (ida, _) = (standard_office(), hired("Jo", role: :auditor))
+    (ann, bo, cy) = (hired("Ann"), hired("Bo"), hired("Cy"))
+    ann.answers(["Assess tax"], stand_in: bo)
+    bo.answers([])
+    tab = ida.open_tab("/absences")
+    expect rows(tab) == [
+      "Cy Not known Cy hasn't sent a form",
+      "Jo Not known Jo hasn't sent a form",
+      "Lead auditor Not known Lead auditor hasn't sent a form",
+      "Ann Bo No new conflict 1",
+      "Bo Nobody No new conflict 0",
+    ]
+
+    tab.click("If Cy is away")
+    expect tab.texts(css("main .alert")) == ["Not known: Cy hasn't sent a form."]
+    expect tab.count(css(".handover, .suggestion, .candidates")) == 0
+
+    ida.send(Server.people.set_disabled(cy.id, true))
+    tab.reload()
+    expect tab.is_visible("That person isn't in the office.")
+    tab.visit("/absences")
+    expect rows(tab).size == 4 and not rows(tab).any(row => row.starts_with("Cy"))
   })
 }
