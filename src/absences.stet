@@ -198,12 +198,12 @@ spec fn is_other(db: State, person: Str, absent: Str) -> Bool {
 
 // ## Working it out
 
-// Lists everyone who has sent a form.
+// Lists everyone in the office.
 export query list(staff: Staff, db: State, now: Now, zone: ServerZone) -> List<Absence> {
   claim if roles.is_auditor(staff.role) { succeeds }
   claim if succeeds {
     every person: Text {
-      result.any(it => it.absent.id == person) == db.has_answered(person)
+      result.any(it => it.absent.id == person) == db.works_here(person)
     }
   }
 
@@ -218,12 +218,19 @@ export query list(staff: Staff, db: State, now: Now, zone: ServerZone) -> List<A
     }
   }
 
+  // Nor does the office as a whole.
+  claim if succeeds and result.all(it => it.outcome.looks_safe()) {
+    every person: Text {
+      if db.works_here(person) { db.is_up_to_date(person) }
+    }
+  }
+
   (office, today) = (access.office(db, staff), zone.to_local(now).date)
   office.posts.keys().map(id => absence_of(db, office, id, today))
 }
 
 export query file(staff: Staff, db: State, now: Now, zone: ServerZone, id: Text) -> AbsenceFile {
-  claim if roles.is_auditor(staff.role) { succeeds == db.has_answered(id) }
+  claim if roles.is_auditor(staff.role) { succeeds == db.works_here(id) }
   claim if succeeds {
     result.absence.absent.id == id and result.is_true(db, zone.to_local(now).date)
   }
