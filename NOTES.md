@@ -70,6 +70,7 @@ None.
 - That dialog lists them by last day, then by name whatever the case or accents, and they start ticked. It leaves out one whose case has gone, and the auditor's own, and says why. Its list stays as it was when it opened.
 - A renewal replaces each ticked exception with one for the same person and pair, from today to the one new last day, with the old reason and in the renewing auditor's name. Like any new exception, it has today's names for its duties. The dialog shows those, and the old ones if they differ.
 - A renewal is refused if nothing is ticked, if the new last day isn't later than every ticked one's, or if a ticked one has expired, been withdrawn or replaced, or lost its case, or has a duty whose name is no longer the one in the dialog. So is a request for one that the dialog wouldn't have offered. A case that has only changed, as from an absence to every day, doesn't stop it, and nor does a duty's new area or description.
+- Absences lists everyone whom Forms lists. Someone who hasn't sent a form is "Not known", with their stand-ins and count of duties blank. Their absence says that they haven't sent one, and has no suggestion and no "Who else could stand in".
 - An absence's outcome is the first of these that fits. "Conflict": someone gains a pair with no exception. "Nobody covers": some duty goes to nobody, and the screen says which. "Not known": the form of the absent person, or of anyone who takes a duty, is missing or out of date, and the screen says whose. "Under an exception": someone gains a pair. Otherwise it's "No new conflict". A form isn't out of date just because one of its own stand-ins has left.
 - An absence's stand-ins are those who take a duty. Someone who ticks nothing is shown with their main stand-in, whose form makes no difference to the outcome.
 - "Who else could stand in" tries each colleague with all of the duties, and leaves out only a stand-in who has them all already. Within an outcome, those who already perform more of the duties come first, and then it goes by name.

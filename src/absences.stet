@@ -33,11 +33,11 @@ pub data Cover {
   outcome: Outcome,
 }
 
-// `uncovered` has the duties that go to nobody.
+// `duty_count` is none if they haven't sent a form. `uncovered` has the duties that go to nobody.
 pub data Absence {
   absent: Named,
   form: Freshness,
-  duty_count: Int,
+  duty_count: Int?,
   shares: List<Share>,
   uncovered: List<NamedDuty>,
   outcome: Outcome,
@@ -120,7 +120,9 @@ spec fn Outcome.looks_safe(self) -> Bool { self is :excepted | :clear }
 spec fn Absence.is_true(self, db: State, today: Date) -> Bool {
   @absent.is_true(db)
     and @form.is_true(db, @absent.id)
-    and (@duty_count > 0) == (any duty: Text { db.performs(@absent.id, duty) })
+    and (@duty_count is not none) == db.has_answered(@absent.id)
+    and (@duty_count is some(count) and count > 0)
+      == (any duty: Text { db.performs(@absent.id, duty) })
     and are_the_shares(@shares, db, @absent.id, today)
     and are_the_gaps(@uncovered, db, @absent.id)
     and @outcome.fits(
@@ -187,13 +189,14 @@ spec fn are_the_others(covers: [Cover], db: State, absent: Str, today: Date) -> 
   }) and every it in covers { it.is_true(db, absent, today) }
 }
 
-// There's nothing to try for a stand-in who has all of the duties already.
+// There's nothing to try without the absent person's form, or for a stand-in who has all of the
+// duties already.
 spec fn is_other(db: State, person: Str, absent: Str) -> Bool {
   has_them_all = is_stand_in(db, person, absent) and every duty: Text {
     if db.performs(absent, duty) { db.takes(person, duty, absent) }
   }
 
-  db.works_here(person) and person != absent and not has_them_all
+  db.has_answered(absent) and db.works_here(person) and person != absent and not has_them_all
 }
 
 // ## Working it out
@@ -226,7 +229,7 @@ export query list(staff: Staff, db: State, now: Now, zone: ServerZone) -> List<A
   }
 
   (office, today) = (access.office(db, staff), zone.to_local(now).date)
-  office.posts.keys().map(id => absence_of(db, office, id, today))
+  db.present_people().map(((id, _)) => absence_of(db, office, id, today))
 }
 
 export query file(staff: Staff, db: State, now: Now, zone: ServerZone, id: Text) -> AbsenceFile {
@@ -258,9 +261,7 @@ export query file(staff: Staff, db: State, now: Now, zone: ServerZone, id: Text)
   }
 
   (office, today) = (access.office(db, staff), zone.to_local(now).date)
-  if not office.posts.has(id) {
-    fail calls.not_found("That person has left, or hasn't sent a form.")
-  }
+  if not db.is_present(id) { fail calls.not_found("That person isn't in the office.") }
 
   absence = absence_of(db, office, id, today)
   AbsenceFile {
@@ -301,7 +302,7 @@ fn absence_of(db: State, office: Office, id: Str, today: Date) -> Absence {
     has_pair: shares.any(it => not it.gains.is_empty()),
   )
 
-  duty_count = office.duties_of(id).size
+  duty_count = office.posts.get(id)?.duties.size
   Absence { absent: named(db, id), form, duty_count, shares, uncovered, outcome }
 }
 
@@ -380,6 +381,7 @@ fn other_people(db: State, office: Office, absent: Str) -> List<Text> {
   proved require db.is_described_by(office)
   claim every person: Text { result.has(person) == is_other(db, person, absent) }
 
+  if not office.posts.has(absent) { return [] }
   (all_duties, taken) = (office.duties_of(absent), stand_ins(db, office, absent))
   db.present_people().map(((id, _)) => id).filter(id => {
     has_them_all = taken.get(id) is some(theirs) and all_duties.all(duty => theirs.has(duty))

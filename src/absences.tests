@@ -19,6 +19,8 @@ test "each absence shows its outcome, counting only the stand-in's exceptions"
       "Cy Okafor Cashier Di Novak Conflict 3 forbidden pairs with no exception 2",
       "Di Novak Accountant Nobody Nobody covers Reconcile the bank account 1",
       "Bo Diaz Refund supervisor Flo Marsh Not known Flo Marsh hasn't sent a form 1",
+      "Flo Marsh Deputy director Not known Flo Marsh hasn't sent a form",
+      "Lead auditor Not known Lead auditor hasn't sent a form",
       "Ed Park Records officer Ann Lee Under an exception 1 forbidden pair 1",
       "Gus Adler Refund clerk Bo Diaz No new conflict 1",
     ]
@@ -127,6 +129,7 @@ test "a conflict outlasts a new round, but an exception only reassures once both
     expect rows(tab) == [
       "Ann Bo Conflict 1 forbidden pair with no exception 1",
       "Bo Nobody Nobody covers Approve refunds 1",
+      "Lead auditor Not known Lead auditor hasn't sent a form",
     ]
 
     allow(ida, bo, march(9))
@@ -155,8 +158,12 @@ test "a form isn't out of date because its stand-in has left, but a new round st
     di.answers([])
     ida.send(Server.people.set_disabled(cy.id, true))
     tab = ida.open_tab("/absences")
-    expect rows(tab)
-      == ["Ann Bo No new conflict 1", "Bo Nobody No new conflict 0", "Di Nobody No new conflict 0"]
+    expect rows(tab) == [
+      "Lead auditor Not known Lead auditor hasn't sent a form",
+      "Ann Bo No new conflict 1",
+      "Bo Nobody No new conflict 0",
+      "Di Nobody No new conflict 0",
+    ]
 
     ida.send(Server.forms.ask_again())
     tab.reload()
@@ -164,6 +171,7 @@ test "a form isn't out of date because its stand-in has left, but a new round st
       "Ann Bo Not known Ann's form is out of date Bo's form is out of date 1",
       "Bo Nobody Not known Bo's form is out of date 0",
       "Di Nobody Not known Di's form is out of date 0",
+      "Lead auditor Not known Lead auditor hasn't sent a form",
     ]
   })
 }
@@ -177,7 +185,12 @@ test "an up-to-date form that ticks nothing is safe in the list, whoever stands 
     ann.answers([], stand_in: bo)
     cy.answers([], stand_in: hired("Di"))
     tab = ida.open_tab("/absences")
-    expect rows(tab)[1..] == ["Ann Bo No new conflict 0", "Cy Di No new conflict 0"]
+    expect rows(tab)[1..] == [
+      "Di Not known Di hasn't sent a form",
+      "Lead auditor Not known Lead auditor hasn't sent a form",
+      "Ann Bo No new conflict 0",
+      "Cy Di No new conflict 0",
+    ]
 
     tab.click("If Bo is away")
     expect rows(tab)[0] == "Ann Not known Bo's form is out of date 0"

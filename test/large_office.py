@@ -203,9 +203,15 @@ def send_random_forms(auditor, model, emails):
 
 
 def check_absences(auditor, model):
-    outcomes = {it["absent"]["id"]: it["outcome"] for it in auditor.call("absences/list")}
+    absences = auditor.call("absences/list")
+    outcomes = {it["absent"]["id"]: it["outcome"] for it in absences}
+    formless = {it["id"] for it in auditor.call("people/list")} - set(model.chosen)
     assert set(outcomes.values()) == {"conflict", "uncovered", "unknown", "clear"}
-    assert outcomes == {person: model.outcome(person) for person in model.absentees()}
+    assert outcomes == {person: model.outcome(person) for person in model.absentees()} | dict.fromkeys(formless, "unknown")
+    assert {it["absent"]["id"] for it in absences if it.get("duty_count") is None} == formless != set()
+    for person in formless:
+        file = auditor.call("absences/file", id=person)
+        assert (file["absence"]["shares"], file["suggestion"], file["others"]) == ([], "not_needed", [])
 
     slowest, kinds = 0, set()
     for person in model.absentees():

@@ -31,24 +31,31 @@ view AbsenceScreen(id: Text) at "/absences/{id}" in Shell {
     } else if @absence.outcome is :unknown {
       <p class="alert warning">"Not known: {locale.list(explanation(@absence))}."</p>
     }
-    <Handovers file={@file}/>
-    for share in @absence.shares key share.person.id {
-      if not share.gains.is_empty() { <Gains share={share}/> }
-    }
-    <SuggestedSplit suggestion={@file.suggestion} name={@name}/>
-    <section class="candidates">
-      <h2>"Who else could stand in"</h2>
-      <p class="muted">
-        "Each colleague is tried with all of the duties. This changes nothing. Only {@name} can name another stand-in, on their own form."
-      </p>
-      if @file.holds_a_pair {
-        <p class="alert warning">
-          "{@name} holds a forbidden pair every day, so anyone who took all of these duties would hold it too. Splitting them can keep it from passing on."
-        </p>
-      }
-      <Candidates absence={@absence} covers={@file.others}/>
-    </section>
+    if @absence.form is not :missing { <CoverDetails file={@file}/> }
   </main>
+}
+
+view CoverDetails(file: AbsenceFile) {
+  live absence = file.absence
+  live name = @absence.absent.name
+
+  <Handovers file={file}/>
+  for share in @absence.shares key share.person.id {
+    if not share.gains.is_empty() { <Gains share={share}/> }
+  }
+  <SuggestedSplit suggestion={file.suggestion} name={@name}/>
+  <section class="candidates">
+    <h2>"Who else could stand in"</h2>
+    <p class="muted">
+      "Each colleague is tried with all of the duties. This changes nothing. Only {@name} can name another stand-in, on their own form."
+    </p>
+    if file.holds_a_pair {
+      <p class="alert warning">
+        "{@name} holds a forbidden pair every day, so anyone who took all of these duties would hold it too. Splitting them can keep it from passing on."
+      </p>
+    }
+    <Candidates absence={@absence} covers={file.others}/>
+  </section>
 }
 
 view Handovers(file: AbsenceFile) {

@@ -72,11 +72,12 @@ fn doubts(person: Named, form: Freshness) -> List<Text> {
   }
 }
 
-data AbsenceRow { absence: Absence, stand_ins: Text }
+data AbsenceRow { absence: Absence, stand_ins: Text? }
 
 AbsenceRow is fields.Fields
 
 fn AbsenceRow.new(absence: Absence) -> AbsenceRow {
+  if absence.form is :missing { return AbsenceRow { absence, stand_ins: none } }
   names = absence.shares.map(it => it.person.name)
   AbsenceRow { absence, stand_ins: if names.is_empty() { "Nobody" } else { locale.list(names) } }
 }
@@ -102,7 +103,7 @@ view AbsencesScreen() at "/absences" in Shell {
       title="Absences"
       about="What happens when one person is away, and each of that person's duties goes to the stand-in chosen for it."
     />
-    <DataTable table={@table} label="Absences" empty="Nobody has sent a form yet.">
+    <DataTable table={@table} label="Absences">
       view cell(row, field) {
         absent = row.absence.absent
         match field {
