@@ -63,6 +63,7 @@ None.
 - A case is one person and one pair, and lists every absence that brings it about. A pair that someone holds every day isn't listed again for an absence.
 - A stand-in who hasn't sent a form still inherits duties. The form of someone who has left doesn't count.
 - An exception can be recorded only for a case that exists, needs a reason, and starts on the day that it's recorded. There's no longest exception. A new one replaces the old. It stays in force if its case goes away and comes back.
+- A table's search finds a row by any name, duty, status, label or explanation that it shows. It needn't find a date, a number or a button.
 - A downloaded spreadsheet has the rows that match the table's search and filters.
 - Rewording a duty keeps its pairs and exceptions, so an auditor who means different work should add a new duty. The register shows the names that the duties had when each exception was recorded.
 - The record of changes has the newest entry first, 25 to a page. Loading the standard list is one entry, and sending an invitation again is one too. A request that's refused, or changes nothing, adds none. Nor does a lead auditor whom the settings add, or an exception, which is in the register. Data from before there was a record opens with an empty one.

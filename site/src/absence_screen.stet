@@ -124,17 +124,22 @@ view Gains(share: Share) {
   </section>
 }
 
-data CandidateRow { cover: Cover }
+data CandidateRow { cover: Cover, reasons: List<Text>, gains: List<Text> }
 
 CandidateRow is fields.Fields
 
 view Candidates(absence: Absence, covers: List<Cover>) {
-  live rows = covers.map(cover => CandidateRow { cover })
+  live rows = covers.map(cover => CandidateRow {
+    cover,
+    reasons: cover_explanation(absence, cover),
+    gains: cover.gains.map(gain => pair_title(gain.forbidden.pair)),
+  })
+
   live columns = [
     column("cover.person.name", "Person", also_shows: ["cover.person.job_title"]),
     outcome_column("cover.outcome"),
     column("cover.duties_in_common", "Duties in common"),
-    column("gains", "Would hold both", cell_class: "wrap", has_data: false),
+    column("gains", "Would hold both", sortable: false, cell_class: "wrap"),
   ]
   live table = data_table.table(
     @rows,
@@ -147,17 +152,12 @@ view Candidates(absence: Absence, covers: List<Cover>) {
     view cell(row, field) {
       person = row.cover.person
       match field {
-        "cover.outcome" => <OutcomeLabel
-          outcome={row.cover.outcome}
-          reasons={cover_explanation(absence, row.cover)}
-        />
+        "cover.outcome" => <OutcomeLabel outcome={row.cover.outcome} reasons={row.reasons}/>
         "cover.duties_in_common" => {
           if row.cover.form is not :missing { "{row.cover.duties_in_common}" }
         }
         "gains" => {
-          for gain in row.cover.gains key gain.forbidden.pair.ids {
-            <div>{pair_title(gain.forbidden.pair)}</div>
-          }
+          for i, title in row.gains key i { <div>{title}</div> }
         }
         else => <PersonLabel name={person.name} detail={person.job_title}/>
       }

@@ -21,9 +21,10 @@ table outcome_tone(outcome: Outcome) -> Literal {
   :excepted or :clear    => "success"
 }
 
+// The rows need a field `reasons`, with the lines that go under the outcome.
 pub fn outcome_column(field: Str) -> Column {
   options = Outcome.all.map(it => FilterOption { value: it.name, label: outcome_label(it) })
-  column(field, "Outcome", options: options[..], cell_class: "wrap")
+  column(field, "Outcome", options: options[..], cell_class: "wrap", also_shows: ["reasons"])
 }
 
 pub view OutcomeLabel(outcome: Outcome, reasons: List<Text> = []) {
@@ -72,14 +73,18 @@ fn doubts(person: Named, form: Freshness) -> List<Text> {
   }
 }
 
-data AbsenceRow { absence: Absence, stand_ins: Text? }
+data AbsenceRow { absence: Absence, stand_ins: Text?, reasons: List<Text> }
 
 AbsenceRow is fields.Fields
 
 fn AbsenceRow.new(absence: Absence) -> AbsenceRow {
-  if absence.form is :missing { return AbsenceRow { absence, stand_ins: none } }
-  names = absence.shares.map(it => it.person.name)
-  AbsenceRow { absence, stand_ins: if names.is_empty() { "Nobody" } else { locale.list(names) } }
+  AbsenceRow { absence, stand_ins: stand_ins_of(absence), reasons: explanation(absence) }
+}
+
+fn stand_ins_of(absence: Absence) -> Text? {
+  if absence.form is :missing { return none }
+  if absence.shares.is_empty() { return "Nobody" }
+  locale.list(absence.shares.map(it => it.person.name))
 }
 
 view AbsencesScreen() at "/absences" in Shell {
@@ -114,10 +119,7 @@ view AbsencesScreen() at "/absences" in Shell {
           >
             <PersonLabel name={absent.name} detail={absent.job_title}/>
           </a>
-          "absence.outcome" => <OutcomeLabel
-            outcome={row.absence.outcome}
-            reasons={explanation(row.absence)}
-          />
+          "absence.outcome" => <OutcomeLabel outcome={row.absence.outcome} reasons={row.reasons}/>
           else => "{@table.cell_text(row, field)}"
         }
       }

@@ -12,16 +12,22 @@ pub fn when_held(case: Case) -> Text {
   "While {locale.list(case.absences.map(person => person.name), list_type: :disjunction)} is away"
 }
 
+pub fn status_label(case: Case) -> Text {
+  if case.excepted_until is none { "Open" } else { "Excepted" }
+}
+
+pub fn status_detail(case: Case) -> Text? {
+  if case.excepted_until is some(last_day) { return "until {locale.date(last_day)}" }
+  case.last_exception.map(expired => "Exception ended {locale.date(expired.ends_on)}")
+}
+
 pub view CaseStatus(case: Case) {
+  live is_open = case.excepted_until is none
+
   <span class="two-lines">
-    if case.excepted_until is some(last_day) {
-      <span class="status success">"Excepted"</span>
-      <small>"until {locale.date(last_day)}"</small>
-    } else {
-      <span class="status danger">"Open"</span>
-      if case.last_exception is some(expired) {
-        <small>"Exception ended {locale.date(expired.ends_on)}"</small>
-      }
-    }
+    <span class="status" class.danger={@is_open} class.success={not @is_open}>
+      {status_label(case)}
+    </span>
+    if status_detail(case) is some(detail) { <small>{detail}</small> }
   </span>
 }

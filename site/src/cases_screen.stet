@@ -4,7 +4,7 @@ import extra/data_table { DataTable, FilterOption, Query, column }
 import ../../src/cases { Case }
 import ../../src/forms { FormSummary }
 import ../../src/pairs
-import ./case_parts { CaseStatus, case_link, when_held }
+import ./case_parts { CaseStatus, case_link, status_detail, status_label, when_held }
 import ./layout { Shell }
 import ./pair_parts { PairLabel, RiskBadge, pair_key, pair_title, risk_column }
 import ./parts { Heading, PersonLabel }
@@ -91,7 +91,15 @@ table Timing | label: Str {
   in_absence | "During an absence"
 }
 
-data CaseRow { case: Case, pair: Text, timing: Timing, when: Text, is_excepted: Bool }
+data CaseRow {
+  case: Case,
+  pair: Text,
+  timing: Timing,
+  when: Text,
+  is_excepted: Bool,
+  status: Text,
+  status_detail: Text?,
+}
 
 CaseRow is fields.Fields
 
@@ -103,6 +111,8 @@ fn CaseRow.new(case: Case) -> CaseRow {
     timing,
     when: when_held(case),
     is_excepted: case.excepted_until is not none,
+    status: status_label(case),
+    status_detail: status_detail(case),
   }
 }
 
@@ -122,7 +132,9 @@ view CaseTable(cases: List<Case>, query: Query, on.query: Query) {
     column("pair", "Holds both", cell_class: "wrap"),
     column("timing", "When", options: @timings[..], cell_class: "wrap", also_shows: ["when"]),
     risk_column("case.forbidden.concern.risk"),
-    column("is_excepted", "Status", options: @statuses[..]),
+    column("is_excepted", "Status", options: @statuses[..], also_shows: [
+      "status", "status_detail",
+    ]),
   ]
   live rows = cases.map(case => CaseRow(case)).sorted_by(row => row.urgency())
   live table = data_table.table(

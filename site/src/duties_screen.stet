@@ -47,14 +47,22 @@ view NoDuties() {
   </div>
 }
 
-data DutyRow { name: Text, area: Text, duty: ListedDuty }
+data DutyRow { name: Text, area: Text, retired_label: Text?, duty: ListedDuty }
 
 DutyRow is fields.Fields
 
 view DutyTable(listed: List<ListedDuty>, on.edit: Text) {
-  live rows = listed.map(duty => DutyRow { name: duty.wording.name, area: duty.wording.area, duty })
+  live rows = listed.map(duty => DutyRow {
+    name: duty.wording.name,
+    area: duty.wording.area,
+    retired_label: if duty.is_retired { "Retired" } else { none },
+    duty,
+  })
+
   live columns = [
-    column("name", "Duty", cell_class: "wrap", also_shows: ["duty.wording.description"]),
+    column("name", "Duty", cell_class: "wrap", also_shows: [
+      "retired_label", "duty.wording.description",
+    ]),
     column("area", "Area", filter: true),
     data_table.actions_column("Actions"),
   ]
@@ -63,7 +71,7 @@ view DutyTable(listed: List<ListedDuty>, on.edit: Text) {
   <DataTable table={@table} label="Duties">
     view cell(row, field) {
       match field {
-        "name" => <DutyLabel duty={row.duty}/>
+        "name" => <DutyLabel row={row}/>
         "actions" => <DutyActions duty={row.duty} on.edit={on.edit(row.duty.id)}/>
         else => "{@table.cell_text(row, field)}"
       }
@@ -71,12 +79,12 @@ view DutyTable(listed: List<ListedDuty>, on.edit: Text) {
   </DataTable>
 }
 
-view DutyLabel(duty: ListedDuty) {
-  <div class="two-lines" class.muted={duty.is_retired}>
+view DutyLabel(row: DutyRow) {
+  <div class="two-lines" class.muted={row.duty.is_retired}>
     <strong>
-      {duty.wording.name} if duty.is_retired { " " <span class="badge">"Retired"</span> }
+      {row.name} if row.retired_label is some(label) { " " <span class="badge">{label}</span> }
     </strong>
-    <small>{duty.wording.description}</small>
+    <small>{row.duty.wording.description}</small>
   </div>
 }
 

@@ -13,27 +13,39 @@ import ./parts { Heading, PersonLabel }
 import ./renewal_dialog { RenewalDialog }
 import ./spreadsheets { DownloadButton, download_exceptions }
 
-data ExceptionRow { exception: ListedException, pair: Text }
+data ExceptionRow {
+  exception: ListedException,
+  pair: Text,
+  left_label: Text,
+  closed_on: Text?,
+  notice: Text?,
+}
 
 ExceptionRow is fields.Fields
+
+fn ExceptionRow.new(exception: ListedException, today: Date) -> ExceptionRow {
+  ExceptionRow {
+    exception,
+    pair: pair_title(exception.pair),
+    left_label: if exception.holder.has_left { "Has left" } else { "" },
+    closed_on: exception.closed.map(closed => "on {locale.date(closed.on)}"),
+    notice: if exception.is_ending_soon { notice(today, exception.ends_on) } else { none },
+  }
+}
 
 view ExceptionsScreen() at "/exceptions" in Shell {
   live register = await Server.exceptions.register()
   live stages = Stage.all.map(it => FilterOption { value: it.name, label: stage_label(it) })
   live columns = [
-    column("exception.holder.name", "Person"),
+    column("exception.holder.name", "Person", also_shows: ["left_label"]),
     column("pair", "Pair", cell_class: "wrap"),
     column("exception.reason", "Reason", sortable: false, cell_class: "wrap", also_shows: [
       "exception.recorded_by",
     ]),
     column("exception.ends_on", "Last day"),
-    column("exception.stage", "Status", options: @stages[..]),
+    column("exception.stage", "Status", options: @stages[..], also_shows: ["closed_on", "notice"]),
   ]
-  live rows = @register.exceptions.map(exception => ExceptionRow {
-    exception,
-    pair: pair_title(exception.pair),
-  })
-
+  live rows = @register.exceptions.map(exception => ExceptionRow(exception, @register.today))
   live table = data_table.table(
     @rows,
     row => row.exception.id,
@@ -72,10 +84,7 @@ view ExceptionsScreen() at "/exceptions" in Shell {
             class="row-link"
             href={case_link(exception.holder.id, exception.pair.ids)}
           >
-            <PersonLabel
-              name={exception.holder.name}
-              detail={if exception.holder.has_left { "Has left" } else { "" }}
-            />
+            <PersonLabel name={exception.holder.name} detail={row.left_label}/>
           </a>
           "pair" => <PairLabel pair={exception.pair}/>
           "exception.reason" => <div class="two-lines reason">
@@ -83,22 +92,20 @@ view ExceptionsScreen() at "/exceptions" in Shell {
             <small>"{exception.recorded_by}, {locale.date(exception.recorded_on)}"</small>
           </div>
           "exception.ends_on" => "{locale.date(exception.ends_on)}"
-          else => <StageLabel exception={exception} today={@register.today}/>
+          else => <StageLabel row={row}/>
         }
       }
     </DataTable>
   </main>
 }
 
-view StageLabel(exception: ListedException, today: Date) {
-  live is_in_force = exception.stage is :in_force
+view StageLabel(row: ExceptionRow) {
+  live stage = row.exception.stage
 
   <span class="two-lines">
-    <span class="status" class.success={@is_in_force}>{stage_label(exception.stage)}</span>
-    if exception.closed is some(closed) { <small>"on {locale.date(closed.on)}"</small> }
-    if exception.is_ending_soon {
-      <span class="warning">{notice(today, exception.ends_on)}</span>
-    }
+    <span class="status" class.success={@stage is :in_force}>{stage_label(@stage)}</span>
+    if row.closed_on is some(day) { <small>{day}</small> }
+    if row.notice is some(words) { <span class="warning">{words}</span> }
   </span>
 }
 

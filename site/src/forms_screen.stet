@@ -58,7 +58,8 @@ fn ask_again() {
   }
 }
 
-data FormRow { form: FormSummary, stand_ins: Text? }
+// "Nobody" isn't in `stand_ins`, so that it sorts after every name.
+data FormRow { form: FormSummary, stand_ins: Text?, nobody_label: Text?, note_label: Text? }
 
 FormRow is fields.Fields
 
@@ -66,6 +67,12 @@ fn FormRow.new(form: FormSummary) -> FormRow {
   FormRow {
     form,
     stand_ins: if form.stand_ins.is_empty() { none } else { locale.list(form.stand_ins) },
+    nobody_label: if form.sent_at is not none and form.stand_ins.is_empty() {
+      "Nobody"
+    } else {
+      none
+    },
+    note_label: if form.has_note { "Has a note" } else { none },
   }
 }
 
@@ -73,9 +80,9 @@ view FormTable(summaries: List<FormSummary>) {
   live statuses = FormStatus.all.map(it => FilterOption { value: it.name, label: status_label(it) })
   live columns = [
     column("form.person.name", "Person", also_shows: ["form.person.job_title"]),
-    column("form.status", "Form", options: @statuses[..]),
+    column("form.status", "Form", options: @statuses[..], also_shows: ["note_label"]),
     column("form.sent_at", "Sent"),
-    column("stand_ins", "Stand-ins", cell_class: "wrap"),
+    column("stand_ins", "Stand-ins", cell_class: "wrap", also_shows: ["nobody_label"]),
     column("form.duty_count", "Duties"),
   ]
   live rows = summaries.map(form => FormRow(form))
@@ -99,13 +106,13 @@ view FormTable(summaries: List<FormSummary>) {
         </a>
         "form.status" => {
           <FormStatusLabel status={form.status}/>
-          if form.has_note { " " <span class="badge">"Has a note"</span> }
+          if row.note_label is some(label) { " " <span class="badge">{label}</span> }
         }
         "form.sent_at" => {
           if form.sent_at is some(sent_at) { {locale.moment_date(sent_at)} }
         }
         "stand_ins" => {
-          if form.sent_at is not none { {row.stand_ins else "Nobody"} }
+          if (row.stand_ins else row.nobody_label) is some(names) { {names} }
         }
         else => "{@table.cell_text(row, field)}"
       }

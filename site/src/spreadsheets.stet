@@ -5,7 +5,7 @@ import icons { Icon }
 import time { Date }
 import ../../src/cases { Case }
 import ../../src/exceptions { ListedException }
-import ./case_parts { when_held }
+import ./case_parts { status_label, when_held }
 import ./exception_panel { stage_label }
 import ./pair_parts { risk_label }
 
@@ -26,7 +26,7 @@ pub fn download_cases(cases: [Case]) {
       case.forbidden.pair.second,
       when_held(case),
       risk_label(case.forbidden.concern.risk),
-      if case.excepted_until is none { "Open" } else { "Excepted" },
+      status_label(case),
       date_cell(case.excepted_until),
     ])
   }
