@@ -248,8 +248,12 @@ fn check_renewable(
   pair = pairs.named(db, exception.pair)
   if (obstacle(exception, today, held) else rewording(pair, shown_names)) is some(words) {
     holder = db.person(exception.holder_id).profile.name
+
+    // The auditor has to find it in the dialog, under the names that it has there.
+    first = shown_names.get(pair.ids.first) else pair.first
+    second = shown_names.get(pair.ids.second) else pair.second
     fail calls.invalid(
-      "{holder}'s exception for {pair.first} and {pair.second} {words}. Untick it, or open this list again."
+      "{holder}'s exception for {first} and {second} {words}. Untick it, or open this list again."
     )
   }
 
@@ -269,9 +273,11 @@ fn obstacle(exception: Exception, today: Date, held: Set<(Text, Pair)>) -> Text?
 }
 
 fn rewording(pair: NamedPair, shown_names: Map<Text, Text>) -> Text? {
-  is_same = shown_names.get(pair.ids.first) == pair.first
-    and shown_names.get(pair.ids.second) == pair.second
-  if is_same { none } else { "has a duty that's been reworded since this list was opened" }
+  for (id, name) in [(pair.ids.first, pair.first), (pair.ids.second, pair.second)] {
+    if shown_names.get(id) != name { return "has a duty that's been reworded to “{name}”" }
+  }
+
+  none
 }
 
 fn renew_one(edit db: State, edit tx: Tx, id: Str, today: Date, ends_on: Date) {

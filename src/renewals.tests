@@ -495,7 +495,7 @@ test "nothing is renewed if a duty has been renamed since the dialog showed it"
     renew_to(tab, "2027-06-30")
     expect saved(ida) == before and before.size == 2
     expect tab.is_visible(
-      "Ann's exception for Enter refunds and Approve refunds has a duty that's been reworded since this list was opened. Untick it, or open this list again."
+      "Ann's exception for Prepare refunds and Approve refunds has a duty that's been reworded to “Enter refunds”. Untick it, or open this list again."
     )
 
     tab.click(anns_box)
