@@ -159,7 +159,9 @@ fn pry(outsiders: [TestClient], holder_id: Str, prepare: Str, approve: Str) {
     last_exception: none,
   }
 
+  shown_names = Map.of([(prepare, "Prepare"), (approve, "Approve")], it => (Text(it.0), Text(it.1)))
   for outsider in outsiders {
+    _ = outsider.post_call(Server.renewals.renew(Set.of([Text("a guess")]), shown_names, march(31)))
     _ = outsider.post_call(Server.exceptions.case_file(holder_id, prepare, approve))
     _ = outsider.post_call(recording(guess, march(31)))
     _ = outsider.post_call(Server.standard_list.load())
