@@ -1,11 +1,10 @@
 import test_tabs { css }
 import server/scenarios
-import ./account { signed_in }
-import ./duties { add_duty }
-import ./exceptions { allow, case_of, march }
 import ./main { play }
-import ./office { hired, refund_office, rows, sample_office, standard_office }
-import ./pairs { forbid_pair }
+import ./office {
+  add_duty, allow, case_of, forbid_pair, hired, march, refund_office, rows, sample_office,
+  signed_in, standard_office,
+}
 import ./forms
 
 test "each absence shows its outcome, counting only the stand-in's exceptions"

@@ -4,17 +4,19 @@ import server/request_search
 import server/scenarios { TestClient, anonymous }
 import server/two_worlds
 import ./absences
-import ./account { signed_in }
 import ./cases { Case }
 import ./conflicts { Pair }
-import ./duties { add_duty }
-import ./exceptions { allow, case_of, march, recording }
+import ./duties
+import ./exceptions
 import ./main { play }
-import ./my_form { Answers, answer, hand, sending }
-import ./office { Worker }
-import ./pairs { ListedPair, NamedPair, forbid_pair }
-import ./people { Named, employee, invited }
-import ./renewals { renewing_ids }
+import ./my_form { Answers }
+import ./office {
+  Worker, add_duty, allow, answer, case_of, employee, forbid_pair, hand, invited, march, recording,
+  renewing_ids, sending, signed_in,
+}
+import ./pairs { ListedPair, NamedPair }
+import ./people { Named }
+import ./renewals
 import ./state { Concern, Profile }
 import ./standard_list
 

@@ -1,12 +1,10 @@
 import calls { Edit, Seen }
 import test_tabs { css }
 import server/scenarios { TestClient, becomes_true }
-import ./account { signed_in }
 import ./conflicts { Pair }
-import ./duties { add_duty }
-import ./exceptions { allow, march }
+import ./duties
 import ./main { play }
-import ./office { rows, sample_office }
+import ./office { add_duty, allow, march, rows, sample_office, signed_in }
 import ./roles { Role }
 import ./state { Concern, Profile, Wording }
 import ./forms

@@ -2,15 +2,14 @@ import calls { Edit, Seen }
 import tasks
 import test_tabs { BrowserTab, css }
 import server/scenarios { TestClient, anonymous, kill, move_clock, start }
-import ./account { signed_in }
 import ./cases
 import ./conflicts { Pair }
-import ./duties { ListedDuty, add_duty, rename }
+import ./duties { ListedDuty }
 import ./forms
 import ./main { play }
 import ./my_form
-import ./office { Worker, hired, refund_office }
-import ./pairs { ListedPair, forbid_pair }
+import ./office { Worker, add_duty, forbid_pair, hired, refund_office, rename_duty, signed_in }
+import ./pairs { ListedPair }
 import ./people { Account }
 import ./roles { Role }
 import ./standard_list
@@ -145,7 +144,7 @@ test "an auditor who ends their own case is marked, and the entry never reads di
 
     renaming = Edit.of(Profile { name: "Al" }, Profile { name: "Alf" })
     _ = ida.send(Server.people.rename(al.id, renaming))
-    rename(ida, ida.send(Server.duties.list())[0].id, "Draft refunds")
+    rename_duty(ida, ida.send(Server.duties.list())[0].id, "Draft refunds")
     later = record_of(ida)
     expect later[2..] == [removal] + earlier
     kill()

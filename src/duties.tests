@@ -1,24 +1,14 @@
 import test_tabs { css }
 import server/scenarios { TestClient, anonymous, move_clock }
-import ./account { signed_in }
-import ./exceptions { allow, case_of, march }
+import ./exceptions
 import ./main { play, play_in_zone }
-import ./office { hired, refund_office }
-import ./pairs { forbid_pair }
-import ./people { employee }
+import ./office {
+  add_duty, allow, case_of, employee, forbid_pair, hired, march, refund_office, rename_duty,
+  signed_in,
+}
+import ./pairs
+import ./people
 import ./state { Profile }
-
-pub fn add_duty(auditor: TestClient, name: Str) -> Text {
-  auditor.send(Server.duties.add(Wording { name, area: "Refunds" }))
-}
-
-pub fn rename(auditor: TestClient, id: Str, name: Str) {
-  duty = auditor.send(Server.duties.list()).first_where(it => it.id == id) else panic("not listed")
-  _ = auditor.send(Server.duties.reword(id, Edit.of(duty.wording, Wording {
-    ..duty.wording,
-    name,
-  })))
-}
 
 test "an auditor lists a duty, but not twice" with scenarios, test_tabs {
   play(() => {
@@ -84,11 +74,11 @@ test "a duty isn't retired from a screen that's behind, or restored by rewording
     ida = signed_in("admin")
     id = add_duty(ida, "File")
     as_it_was = ida.send(Server.duties.list())[0]
-    rename(ida, id, "Sign checks")
+    rename_duty(ida, id, "Sign checks")
     expect ida.send(Server.duties.retire(Seen.of(as_it_was))) fails e
       and e.code == "changed_elsewhere"
     ida.send(Server.duties.retire(Seen.of(ida.send(Server.duties.list())[0])))
-    rename(ida, id, "Sign letters")
+    rename_duty(ida, id, "Sign letters")
     expect ida.send(Server.duties.list()).map(it => (it.wording.name, it.is_retired))
       == [("Sign letters", true)]
   })
@@ -148,11 +138,11 @@ test "an excepted auditor can only move their duties, and another auditor can re
       expect al.client.send(moving).area == "Desk"
     }
 
-    rename(al.client, add_duty(ida, "File"), "File letters")
-    rename(ida, duties[0].id, "Draft refunds")
+    rename_duty(al.client, add_duty(ida, "File"), "File letters")
+    rename_duty(ida, duties[0].id, "Draft refunds")
     expect case_of(ida, al).excepted_until == march(9)
     ida.send(Server.exceptions.withdraw(ida.send(Server.exceptions.register()).exceptions[0].id))
-    rename(al.client, duties[0].id, "Enter refunds")
+    rename_duty(al.client, duties[0].id, "Enter refunds")
   })
 }
 
@@ -169,8 +159,9 @@ test "removing the pair doesn't let an auditor reword it before their exception'
     duty = ida.send(Server.duties.list())[0]
     al.client.send(Server.duties.retire(Seen.of(duty)))
     move_clock(until_midnight - 10m)
-    expect rename(signed_in("Al"), duty.id, "Enter write-offs") fails e and e.kind is :forbidden
+    expect rename_duty(signed_in("Al"), duty.id, "Enter write-offs") fails e
+      and e.kind is :forbidden
     move_clock(20m)
-    rename(signed_in("Al"), duty.id, "Enter write-offs")
+    rename_duty(signed_in("Al"), duty.id, "Enter write-offs")
   })
 }

@@ -2,25 +2,9 @@ import tasks
 import test_tabs { BrowserTab, css }
 import server/scenarios { TestClient, becomes_true, wait, kill, move_clock, start }
 import ./main { play, play_in_zone }
-import ./office { Worker, rows, sample_office }
-import ./people { invited }
+import ./office { allow, case_of, invited, march, recording, rename_duty, rows, sample_office }
+import ./people
 import ./duties
-
-pub fn march(day: Int) -> Date { Date.of(2027, 3, day) else panic("March has no such day") }
-
-// Gives the first of this person's cases.
-pub fn case_of(auditor: TestClient, holder: Worker) -> Case {
-  auditor.send(Server.cases.list()).first_where(case => case.holder.id == holder.id)
-    else panic("no case")
-}
-
-pub fn recording(case: Case, ends_on: Date) -> calls.ExportCall<()> {
-  Server.exceptions.record(Seen.of(case), ends_on, "The director checks their work weekly.")
-}
-
-pub fn allow(auditor: TestClient, holder: Worker, ends_on: Date) {
-  auditor.send(recording(case_of(auditor, holder), ends_on))
-}
 
 fn excepted(auditor: TestClient) -> List<Text> {
   covered = auditor.send(Server.cases.list()).filter(case => case.excepted_until is not none)
@@ -93,7 +77,7 @@ test "an exception isn't recorded for a duty that has been renamed since it was 
   play(() => {
     office = sample_office()
     as_it_was = case_of(office.ida, office.cy)
-    duties.rename(office.ida, as_it_was.forbidden.pair.ids.second, "Enter write-offs")
+    rename_duty(office.ida, as_it_was.forbidden.pair.ids.second, "Enter write-offs")
     expect office.ida.send(recording(as_it_was, march(9))) fails e and e.code == "changed_elsewhere"
   })
 }

@@ -3,8 +3,8 @@ import test_tabs { css }
 import time
 import server/scenarios { kill, move_clock, start }
 import ./main { play }
-import ./my_form { Answers, sending }
-import ./office { hired, rows, sample_office, standard_office }
+import ./my_form { Answers }
+import ./office { add_duty, hired, rows, sample_office, sending, standard_office }
 import ./state { Wording }
 import ./duties
 
@@ -62,7 +62,7 @@ test "each version is dated and in order, even after a duty is retired and its s
     office = sample_office()
     (ida, flo) = (office.ida, office.flo)
     expect ida.send(Server.forms.history(flo.id)).versions.is_empty()
-    file = duties.add_duty(ida, "File")
+    file = add_duty(ida, "File")
     for duty in ["File", "Assess tax", "Post payments"] {
       move_clock(24h)
       ida.send(Server.forms.ask_again())

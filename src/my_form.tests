@@ -1,27 +1,13 @@
 import tasks
 import test_tabs { BrowserTab, css }
 import server/scenarios { TestClient, becomes_true, kill, move_clock, start, wait }
-import ./account { sign_in_by_form, signed_in }
-import ./duties { add_duty }
+import ./duties
 import ./main { play }
-import ./office { standard_office }
-import ./people { employee, invited }
+import ./office {
+  add_duty, answer, employee, hand, invited, sending, sign_in_by_form, signed_in, standard_office,
+}
+import ./people
 import ./forms
-
-// The call that the person's page would make, if they had just opened it.
-pub fn sending(person: TestClient, answers: Answers) -> calls.ExportCall<Answers> {
-  form = person.send(Server.my_form.get())
-  Server.my_form.send(Seen.of(form.edition), Edit.of(form.answers, answers))
-}
-
-pub fn answer(
-  person: TestClient,
-  duties: List<Text>,
-  stand_in: Text? = none,
-  handed: List<Handover> = [],
-) {
-  _ = person.send(sending(person, Answers { duties, stand_in, handed }))
-}
 
 fn form_of(person: TestClient) -> MyForm { person.send(Server.my_form.get()) }
 
@@ -117,8 +103,6 @@ test "one employee can't fill the server with forms, and can send again the next
 }
 
 // ## Handing duties to others
-
-pub fn hand(duty_id: Str, stand_in: Text?) -> Handover { Handover { duty_id, stand_in } }
 
 test "a duty can't be handed to its owner, to a leaver or to two people" with scenarios {
   play(() => {

@@ -1,9 +1,9 @@
 import calls { Edit }
 import server/scenarios
-import ./account { signed_in }
-import ./duties { add_duty }
+import ./duties
 import ./main { play }
-import ./people { invited }
+import ./office { add_duty, invited, signed_in }
+import ./people
 import ./state { Profile, Wording }
 
 // What typing or pasting can leave in a name without showing.

@@ -1,18 +1,168 @@
-// A small office for scenes to use, with the standard duties and pairs.
+// All that the scenes share: people, duties, forms, exceptions and a few offices to start from. A
+// helper that only one file uses stays in that file.
+import calls { Edit, Seen }
 import test_tabs { BrowserTab, css }
-import server/scenarios { TestClient }
-import ./account { signed_in }
-import ./duties { add_duty }
-import ./my_form
-import ./pairs { forbid_pair }
-import ./people { invited }
+import time { Date }
+import server/scenarios {
+  Checkpoint, TestClient, anonymous, as_user, becomes_true, checkpoint, last_as_reply,
+}
+import ./account
+import ./cases { Case }
+import ./conflicts { Pair }
+import ./duties
+import ./exceptions
+import ./my_form { Answers, Handover }
+import ./pairs
+import ./people
+import ./renewals
+import ./reset
 import ./roles { Role }
 import ./standard_list
+import ./state { Concern, Profile, Risk, Wording }
+
+// ## People
 
 pub data Worker { client: TestClient, id: Text }
 
+// Ann Lee's address is ann@example.com.
+pub fn address(name: Str) -> Text { "{name.cut(' ').0.lower_ascii()}@example.com" }
+
+// The settings in `play` add a lead auditor, who is `signed_in("admin")`.
+pub fn signed_in(name: Str) -> TestClient {
+  signing_in = Server.account.sign_in(address(name), "a-password")
+  as_user(name).with_login(anonymous().post_call(signing_in))
+}
+
+pub fn hired(name: Str, job_title: Str = "", role: Role = :employee) -> Worker {
+  (client, id) = invited(name, role, job_title)
+  Worker { client, id }
+}
+
+// Returns someone whom the lead auditor has invited, and their account's id.
+pub fn invited(name: Str, role: Role = :employee, job_title: Str = "") -> (TestClient, Text) {
+  (admin, since) = (signed_in("admin"), checkpoint())
+  admin.send(Server.people.invite(Profile { name, job_title }, address(name), role))
+  anonymous().send(Server.reset.set_password(mailed_code(name, since), "a-password"))
+  (signed_in(name), id_of(admin, name))
+}
+
+pub fn employee(name: Str) -> TestClient { invited(name).0 }
+
+pub fn id_of(staff: TestClient, name: Str) -> Text {
+  everyone = staff.send(Server.people.list())
+  copy (everyone.first_where(it => it.email == address(name)) else panic("not listed")).id
+}
+
+// Returns the code in the newest mail to them, which starts with a link that ends in it.
+pub fn mailed_code(name: Str, since: Checkpoint) -> Text {
+  to_them: Text = "MAIL {address(name)}"
+  expect becomes_true(20s, () => not since.outgoing_calls(to_them).is_empty())
+  line = copy last_as_reply(since.outgoing_calls(to_them)).body.lines()[0]
+  Text(line.cut('#').1 else panic("the mail has no link"))
+}
+
+// ## Duties and pairs
+
+pub fn add_duty(auditor: TestClient, name: Str) -> Text {
+  auditor.send(Server.duties.add(Wording { name, area: "Refunds" }))
+}
+
+pub fn rename_duty(auditor: TestClient, id: Str, name: Str) {
+  duty = auditor.send(Server.duties.list()).first_where(it => it.id == id) else panic("not listed")
+  _ = auditor.send(Server.duties.reword(id, Edit.of(duty.wording, Wording {
+    ..duty.wording,
+    name,
+  })))
+}
+
+pub fn forbid_pair(auditor: TestClient, one: Str, other: Str, risk: Risk = :high) -> Pair {
+  auditor.send(Server.pairs.forbid(Concern { risk }, one, other))
+  Pair.of(one, other) else panic("the server took it")
+}
+
+// ## Forms
+
+// Sends a form that ticks the duties with these names, and hands some of them to others.
+pub fn Worker.answers(
+  self,
+  duties: [Str],
+  stand_in: Worker? = none,
+  handed: [(Str, Worker?)] = [],
+) {
+  ids = Map.of(@client.send(Server.my_form.get()).questions, it => (Text(it.wording.name), it.id))
+  answer(
+    @client,
+    duties.map(name => ids[name]),
+    stand_in: stand_in?.id,
+    handed: handed.map(((name, taker)) => hand(ids[name], taker?.id)),
+  )
+}
+
+pub fn answer(
+  person: TestClient,
+  duties: List<Text>,
+  stand_in: Text? = none,
+  handed: List<Handover> = [],
+) {
+  _ = person.send(sending(person, Answers { duties, stand_in, handed }))
+}
+
+// The call that the person's page would make, if they had just opened it.
+pub fn sending(person: TestClient, answers: Answers) -> calls.ExportCall<Answers> {
+  form = person.send(Server.my_form.get())
+  Server.my_form.send(Seen.of(form.edition), Edit.of(form.answers, answers))
+}
+
+pub fn hand(duty_id: Str, stand_in: Text?) -> Handover { Handover { duty_id, stand_in } }
+
+// ## Exceptions
+
+pub fn march(day: Int) -> Date { Date.of(2027, 3, day) else panic("March has no such day") }
+
+pub const june_30 = Date.of(2027, 6, 30) else never
+
+// Gives the first of this person's cases.
+pub fn case_of(auditor: TestClient, holder: Worker) -> Case {
+  auditor.send(Server.cases.list()).first_where(case => case.holder.id == holder.id)
+    else panic("no case")
+}
+
+pub fn allow(auditor: TestClient, holder: Worker, ends_on: Date) {
+  auditor.send(recording(case_of(auditor, holder), ends_on))
+}
+
+pub fn recording(case: Case, ends_on: Date) -> calls.ExportCall<()> {
+  Server.exceptions.record(Seen.of(case), ends_on, "The director checks their work weekly.")
+}
+
+// The call that a dialog would make for these exceptions, if it had just been opened.
+pub fn renewing_ids(
+  auditor: TestClient,
+  ids: Set<Text>,
+  ends_on: Date = june_30,
+) -> calls.ExportCall<Int> {
+  shown_names = Map.of(auditor.send(Server.duties.list()), it => (it.id, Text(it.wording.name)))
+  Server.renewals.renew(ids, shown_names, ends_on)
+}
+
+// ## Offices
+
+// Gives the lead auditor, once she has loaded the standard list.
+pub fn standard_office() -> TestClient {
+  ida = signed_in("admin")
+  ida.send(Server.standard_list.load())
+  ida
+}
+
+// Lists two duties and forbids them together. Returns the lead auditor.
+pub fn refund_office() -> TestClient {
+  ida = signed_in("admin")
+  _ = forbid_pair(ida, add_duty(ida, "Prepare refunds"), add_duty(ida, "Approve refunds"))
+  ida
+}
+
 // Ida is the lead auditor. Neither she nor Flo has sent a form.
-pub data Staff {
+pub data SampleOffice {
   ida: TestClient,
   ann: Worker,
   bo: Worker,
@@ -23,8 +173,8 @@ pub data Staff {
   gus: Worker,
 }
 
-pub fn sample_office() -> Staff {
-  office = Staff {
+pub fn sample_office() -> SampleOffice {
+  office = SampleOffice {
     ida: signed_in("admin"),
     ann: hired("Ann Lee", "Refund clerk"),
     bo: hired("Bo Diaz", "Refund supervisor"),
@@ -45,39 +195,12 @@ pub fn sample_office() -> Staff {
   office
 }
 
-// Lists two duties and forbids them together. Returns the lead auditor.
-pub fn refund_office() -> TestClient {
-  ida = signed_in("admin")
-  _ = forbid_pair(ida, add_duty(ida, "Prepare refunds"), add_duty(ida, "Approve refunds"))
-  ida
-}
+// ## The page
 
-pub fn hired(name: Str, job_title: Str = "", role: Role = :employee) -> Worker {
-  (client, id) = invited(name, role, job_title)
-  Worker { client, id }
-}
-
-// Gives the lead auditor, once she has loaded the standard list.
-pub fn standard_office() -> TestClient {
-  ida = signed_in("admin")
-  ida.send(Server.standard_list.load())
-  ida
-}
-
-// Sends a form that ticks the duties with these names, and hands some of them to others.
-pub fn Worker.answers(
-  self,
-  duties: [Str],
-  stand_in: Worker? = none,
-  handed: [(Str, Worker?)] = [],
-) {
-  ids = Map.of(@client.send(Server.my_form.get()).questions, it => (Text(it.wording.name), it.id))
-  my_form.answer(
-    @client,
-    duties.map(name => ids[name]),
-    stand_in: stand_in?.id,
-    handed: handed.map(((name, taker)) => my_form.hand(ids[name], taker?.id)),
-  )
+pub fn sign_in_by_form(tab: BrowserTab, name: Str, password: Str) {
+  tab.type("Email", address(name))
+  tab.type("Password", password)
+  tab.click("Sign in")
 }
 
 // Gives the text of each row in the page's tables, without the initials in an avatar.

@@ -1,16 +1,8 @@
 import test_tabs { css }
 import server/scenarios { TestClient, becomes_true }
-import ./account { signed_in }
-import ./duties { add_duty }
 import ./main { play }
-import ./my_form { answer }
-import ./office { hired, refund_office }
+import ./office { add_duty, answer, forbid_pair, hired, refund_office, signed_in }
 import ./state { Risk }
-
-pub fn forbid_pair(auditor: TestClient, one: Str, other: Str, risk: Risk = :high) -> Pair {
-  auditor.send(Server.pairs.forbid(Concern { risk }, one, other))
-  Pair.of(one, other) else panic("the server took it")
-}
 
 test "an auditor forbids a pair, lowers its risk, and removes it" with scenarios, test_tabs {
   play(() => {

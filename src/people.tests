@@ -1,30 +1,15 @@
 import test_tabs { css }
 import server/private_rows { Private }
 import server/scenarios { TestClient, anonymous, checkpoint, start, wait }
-import ./account { address, mailed_code, signed_in }
+import ./account
 import ./forms
 import ./main { play }
-import ./my_form { answer }
-import ./office { hired }
+import ./my_form
+import ./office { answer, employee, hired, id_of, invited, mailed_code, signed_in }
 import ./people
 import ./reset
 import ./roles { Role }
 import ./state { Form }
-
-// Returns someone whom the lead auditor has invited, and their account's id.
-pub fn invited(name: Str, role: Role = :employee, job_title: Str = "") -> (TestClient, Text) {
-  (admin, since) = (signed_in("admin"), checkpoint())
-  admin.send(Server.people.invite(Profile { name, job_title }, address(name), role))
-  anonymous().send(Server.reset.set_password(mailed_code(name, since), "a-password"))
-  (signed_in(name), id_of(admin, name))
-}
-
-pub fn employee(name: Str) -> TestClient { invited(name).0 }
-
-fn id_of(staff: TestClient, name: Str) -> Text {
-  everyone = staff.send(Server.people.list())
-  copy (everyone.first_where(it => it.email == address(name)) else panic("not listed")).id
-}
 
 test "a lead invites someone as an auditor, demotes them, and marks them as having left"
     with scenarios, test_tabs {

@@ -2,12 +2,13 @@ import calls { Seen }
 import tasks
 import test_tabs { BrowserTab, css }
 import server/scenarios { TestClient, becomes_true, kill, move_clock, start, wait }
-import ./account { signed_in }
 import ./duties
-import ./exceptions { allow, case_of, march, recording }
+import ./exceptions
 import ./main { play, play_in_zone }
-import ./my_form
-import ./office { Worker, hired, rows, standard_office }
+import ./office {
+  Worker, allow, answer, case_of, hired, june_30, march, recording, renewing_ids, rows, signed_in,
+  standard_office,
+}
 import ./people
 import ./state { Wording }
 
@@ -80,22 +81,10 @@ test "an exception is left out if its case has gone, or for the auditor whom it 
 
 // ## Renewing
 
-const june_30 = Date.of(2027, 6, 30) else never
-
 // Gives the ids that the dialog would now show for these people.
 fn ids_for(auditor: TestClient, names: [Str]) -> Set<Text> {
   listed = auditor.send(Server.renewals.due()).map(it => it.exception)
   Set.of(listed.filter(it => names.has(it.holder.name)).map(it => it.id))
-}
-
-// The call that a dialog would make for these exceptions, if it had just been opened.
-pub fn renewing_ids(
-  auditor: TestClient,
-  ids: Set<Text>,
-  ends_on: Date = june_30,
-) -> calls.ExportCall<Int> {
-  shown_names = Map.of(auditor.send(Server.duties.list()), it => (it.id, Text(it.wording.name)))
-  Server.renewals.renew(ids, shown_names, ends_on)
 }
 
 fn renewing(auditor: TestClient, names: [Str], ends_on: Date = june_30) -> calls.ExportCall<Int> {
@@ -527,9 +516,7 @@ test "a long list has no second page" with scenarios, test_tabs {
   play(() => {
     ida = standard_office()
     every_duty = ida.send(Server.duties.list())
-    for name in ["Ann", "Bo", "Cy"] {
-      my_form.answer(hired(name).client, every_duty.map(it => it.id))
-    }
+    for name in ["Ann", "Bo", "Cy"] { answer(hired(name).client, every_duty.map(it => it.id)) }
 
     for case in ida.send(Server.cases.list()) { ida.send(recording(case, march(9))) }
     tab = open_dialog(ida)

@@ -3,11 +3,14 @@ import calls { Seen }
 import test_tabs { BrowserTab, css }
 import server/scenarios { TestClient, move_clock }
 import ./absences
-import ./duties { add_duty }
-import ./exceptions { allow, march }
+import ./duties
+import ./exceptions
 import ./main { play }
-import ./my_form { Answers, sending }
-import ./office { Staff, Worker, hired, rows, sample_office, standard_office }
+import ./my_form { Answers }
+import ./office {
+  SampleOffice, Worker, add_duty, address, allow, hired, march, rows, sample_office, sending,
+  standard_office,
+}
 import ./people
 import ./state { Profile }
 
@@ -64,7 +67,7 @@ test "a search finds just the rows that show a status, a label or a duty"
 
 // Gives the lead auditor of an office whose tables have all of `labels`, on March 3.
 fn office_with_every_label() -> TestClient {
-  Staff { ida, ann, bo, cy, di, ed, gus, .. } = sample_office()
+  SampleOffice { ida, ann, bo, cy, di, ed, gus, .. } = sample_office()
   (hal, ivy, jo) = (hired("Hal"), hired("Ivy"), hired("Jo", role: :auditor))
   ida.send(Server.people.invite(Profile { name: "Kim" }, "kim@example.com", :employee))
   retire_new_duty(ida, "File letters")

@@ -3,11 +3,10 @@ import test_tabs { css }
 import server/scenarios { TestClient }
 import ./absences
 import ./cases
-import ./exceptions { allow, march }
 import ./forms
 import ./main { play }
 import ./my_form
-import ./office { Worker, hired, rows, standard_office }
+import ./office { Worker, allow, hired, march, rows, standard_office }
 import ./people
 
 const prepare = "Prepare refunds"

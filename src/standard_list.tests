@@ -1,7 +1,7 @@
 import test_tabs { css }
 import server/scenarios
-import ./account { signed_in }
 import ./main { play }
+import ./office { signed_in }
 
 test "an auditor starts from the standard list, which is added only once"
     with scenarios, test_tabs {

@@ -2,13 +2,11 @@ import calls { Edit }
 import test_tabs { css }
 import server/scenarios { TestClient }
 import ./absences
-import ./account { signed_in }
 import ./cases
-import ./duties { add_duty }
-import ./exceptions { allow, march }
+import ./duties
 import ./forms
 import ./main { play }
-import ./office { Worker, hired, rows, standard_office }
+import ./office { Worker, add_duty, allow, hired, march, rows, signed_in, standard_office }
 import ./state { Wording }
 
 const prepare = "Prepare refunds"

@@ -2,12 +2,11 @@
 import calls { Seen }
 import test_tabs { BrowserTab, css, role }
 import server/scenarios { TestClient, wait }
-import ./account { signed_in }
 import ./cases
-import ./duties { ListedDuty, add_duty }
+import ./duties { ListedDuty }
 import ./forms
 import ./main { play }
-import ./office { Worker, hired, standard_office }
+import ./office { Worker, add_duty, hired, signed_in, standard_office }
 import ./people { Named }
 
 // Whether the form says so at the top, and whether it does beside its button.
