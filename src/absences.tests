@@ -1,11 +1,11 @@
 import test_tabs { css }
 import server/scenarios
 import ./main { play }
+import ./forms
 import ./office {
   add_duty, allow, case_of, forbid_pair, hired, march, refund_office, rows, sample_office,
   signed_in, standard_office,
 }
-import ./forms
 
 test "each absence shows its outcome, counting only the stand-in's exceptions"
     with scenarios, test_tabs {

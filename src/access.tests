@@ -11,8 +11,7 @@ import ./exceptions
 import ./main { play }
 import ./my_form { Answers }
 import ./office {
-  Worker, add_duty, allow, answer, case_of, employee, forbid_pair, hand, invited, march, recording,
-  renewing_ids, sending, signed_in,
+  add_duty, allow, case_of, forbid_pair, hand, hired, march, recording, renewing_ids, signed_in,
 }
 import ./pairs { ListedPair, NamedPair }
 import ./people { Named }
@@ -36,17 +35,17 @@ test "each route keeps users apart" with scenarios {
 test "an employee can't tell what's on a colleague's form, even as their stand-in" with scenarios {
   set_time_limit(5m)
   two_worlds.run(play, worlds => {
-    (ida, ann, (bo, bo_id)) = (signed_in("admin"), employee("ann"), invited("bo"))
+    (ida, ann, bo) = (signed_in("admin"), hired("ann"), hired("bo"))
     (prepare, approve) = (add_duty(ida, "Prepare"), add_duty(ida, "Approve"))
     _ = forbid_pair(ida, prepare, approve)
-    answer(bo, [approve])
-    secret = Answers { duties: [prepare], stand_in: bo_id, note: "Only on Fridays" }
+    bo.answers(["Approve"])
+    secret = Answers { duties: [prepare], stand_in: bo.id, note: "Only on Fridays" }
     _ = worlds.secretly(
-      owner: ann,
-      outsiders: [bo, anonymous()],
-      () => ann.post_call(sending(ann, secret)),
+      owner: ann.client,
+      outsiders: [bo.client, anonymous()],
+      () => ann.client.post_call(ann.sending(secret)),
     )
-    pry([bo, anonymous()], bo_id, prepare, approve)
+    pry([bo.client, anonymous()], bo.id, prepare, approve)
   })
 }
 
@@ -54,30 +53,37 @@ test "an employee can't tell what's on a colleague's form, even as their stand-i
 test "an employee can't tell that they've been handed a duty, or what's suggested" with scenarios {
   set_time_limit(5m)
   two_worlds.run(play, worlds => {
-    (ida, (ann, ann_id)) = (signed_in("admin"), invited("ann"))
-    ((bo, bo_id), (cy, cy_id)) = (invited("bo"), invited("cy"))
+    (ida, ann, bo, cy) = (signed_in("admin"), hired("ann"), hired("bo"), hired("cy"))
     (prepare, approve) = (add_duty(ida, "Prepare"), add_duty(ida, "Approve"))
     _ = forbid_pair(ida, prepare, approve)
-    answer(bo, [approve])
-    answer(cy, [])
-    answer(ann, [prepare], stand_in: cy_id)
-    secret = Answers { duties: [prepare], stand_in: cy_id, handed: [hand(prepare, bo_id)] }
-    outsiders = [bo, cy, anonymous()]
-    _ = worlds.secretly(owner: ann, outsiders: outsiders, () => ann.post_call(sending(ann, secret)))
-    for outsider in outsiders { _ = outsider.post_call(Server.absences.file(ann_id)) }
-    pry(outsiders, bo_id, prepare, approve)
+    bo.answers(["Approve"])
+    cy.answers([])
+    ann.answers(["Prepare"], stand_in: cy)
+    secret = Answers { duties: [prepare], stand_in: cy.id, handed: [hand(prepare, bo.id)] }
+    outsiders = [bo.client, cy.client, anonymous()]
+    _ = worlds.secretly(
+      owner: ann.client,
+      outsiders: outsiders,
+      () => ann.client.post_call(ann.sending(secret)),
+    )
+    for outsider in outsiders { _ = outsider.post_call(Server.absences.file(ann.id)) }
+    pry(outsiders, bo.id, prepare, approve)
   })
 }
 
 test "an employee can't tell which pairs are forbidden" with scenarios {
   set_time_limit(5m)
   two_worlds.run(play, worlds => {
-    (ida, (ann, ann_id)) = (signed_in("admin"), invited("ann"))
+    (ida, ann) = (signed_in("admin"), hired("ann"))
     (prepare, approve) = (add_duty(ida, "Prepare"), add_duty(ida, "Approve"))
-    answer(ann, [prepare, approve])
+    ann.answers(["Prepare", "Approve"])
     forbidding = Server.pairs.forbid(Concern { risk: :high }, prepare, approve)
-    _ = worlds.secretly(owner: ida, outsiders: [ann, anonymous()], () => ida.post_call(forbidding))
-    pry([ann, anonymous()], ann_id, prepare, approve)
+    _ = worlds.secretly(
+      owner: ida,
+      outsiders: [ann.client, anonymous()],
+      () => ida.post_call(forbidding),
+    )
+    pry([ann.client, anonymous()], ann.id, prepare, approve)
   })
 }
 
@@ -85,18 +91,18 @@ test "an employee can't tell which pairs are forbidden" with scenarios {
 test "an employee can't tell what a colleague sent before, or how often" with scenarios {
   set_time_limit(5m)
   two_worlds.run(play, worlds => {
-    (ida, (ann, ann_id), (bo, bo_id)) = (signed_in("admin"), invited("ann"), invited("bo"))
+    (ida, ann, bo) = (signed_in("admin"), hired("ann"), hired("bo"))
     (prepare, approve) = (add_duty(ida, "Prepare"), add_duty(ida, "Approve"))
     _ = forbid_pair(ida, prepare, approve)
-    answer(bo, [approve], stand_in: ann_id)
-    secret = Answers { duties: [prepare], stand_in: bo_id, note: "Only on Fridays" }
+    bo.answers(["Approve"], stand_in: ann)
+    secret = Answers { duties: [prepare], stand_in: bo.id, note: "Only on Fridays" }
     _ = worlds.secretly(
       owner: ida,
-      outsiders: [bo, anonymous()],
-      () => ann.post_call(sending(ann, secret)),
+      outsiders: [bo.client, anonymous()],
+      () => ann.client.post_call(ann.sending(secret)),
     )
-    answer(ann, [], stand_in: bo_id)
-    pry([bo, anonymous()], ann_id, prepare, approve)
+    ann.answers([], stand_in: bo)
+    pry([bo.client, anonymous()], ann.id, prepare, approve)
   })
 }
 
@@ -106,14 +112,14 @@ test "an employee can't tell what's decided about an exception, even their own" 
   set_time_limit(5m)
   decision = each(Decision.all)
   two_worlds.run(play, worlds => {
-    (ida, (ann, ann_id), (bo, bo_id)) = (signed_in("admin"), invited("ann"), invited("bo"))
+    (ida, ann, bo) = (signed_in("admin"), hired("ann"), hired("bo"))
     (prepare, approve) = (add_duty(ida, "Prepare"), add_duty(ida, "Approve"))
     _ = forbid_pair(ida, prepare, approve)
-    answer(ann, [prepare, approve], stand_in: bo_id)
-    (holder, outsiders) = (Worker { client: ann, id: ann_id }, [ann, bo, anonymous()])
-    if decision is not :record { allow(ida, holder, march(9)) }
+    ann.answers(["Prepare", "Approve"], stand_in: bo)
+    outsiders = [ann.client, bo.client, anonymous()]
+    if decision is not :record { allow(ida, ann, march(9)) }
     ids = ida.send(Server.exceptions.register()).exceptions.map(it => it.id)
-    (case, renewing) = (case_of(ida, holder), renewing_ids(ida, Set.of(ids), march(31)))
+    (case, renewing) = (case_of(ida, ann), renewing_ids(ida, Set.of(ids), march(31)))
     _ = worlds.secretly(owner: ida, outsiders: outsiders, () => match decision {
       :record | :replace => ida.post_call(recording(case, march(31)))
       :renew => ida.post_call(renewing)
@@ -124,7 +130,7 @@ test "an employee can't tell what's decided about an exception, even their own" 
 
     // Employees see duties' ids, which mustn't count the exceptions that came before them.
     _ = add_duty(ida, "File")
-    pry(outsiders, ann_id, prepare, approve)
+    pry(outsiders, ann.id, prepare, approve)
   })
 }
 
@@ -132,14 +138,18 @@ test "an employee can't tell what's decided about an exception, even their own" 
 test "an employee can't tell what's in the record of changes" with scenarios {
   set_time_limit(5m)
   two_worlds.run(play, worlds => {
-    (ida, (ann, ann_id)) = (signed_in("admin"), invited("ann"))
+    (ida, ann) = (signed_in("admin"), hired("ann"))
     (prepare, approve) = (add_duty(ida, "Prepare"), add_duty(ida, "Approve"))
     _ = forbid_pair(ida, prepare, approve)
-    answer(ann, [prepare, approve])
+    ann.answers(["Prepare", "Approve"])
     removing = Server.pairs.remove(Seen.of(ida.send(Server.pairs.list())[0]))
-    _ = worlds.secretly(owner: ida, outsiders: [ann, anonymous()], () => ida.post_call(removing))
+    _ = worlds.secretly(
+      owner: ida,
+      outsiders: [ann.client, anonymous()],
+      () => ida.post_call(removing),
+    )
     _ = ida.post_call(Server.pairs.forbid(Concern { risk: :high }, prepare, approve))
-    pry([ann, anonymous()], ann_id, prepare, approve)
+    pry([ann.client, anonymous()], ann.id, prepare, approve)
   })
 }
 
@@ -173,16 +183,16 @@ fn pry(outsiders: [TestClient], holder_id: Str, prepare: Str, approve: Str) {
 test "only an auditor can tell what someone's email address is" with scenarios {
   set_time_limit(5m)
   two_worlds.run(play, worlds => {
-    (ida, (bo, bo_id), ann) = (signed_in("admin"), invited("bo"), Profile { name: "Ann" })
+    (ida, bo, ann) = (signed_in("admin"), hired("bo"), Profile { name: "Ann" })
     (prepare, approve) = (add_duty(ida, "Prepare"), add_duty(ida, "Approve"))
     _ = forbid_pair(ida, prepare, approve)
     _ = worlds.secretly_either(
       owner: ida,
-      outsiders: [bo, anonymous()],
+      outsiders: [bo.client, anonymous()],
       () => ida.post_call(Server.people.invite(ann, "ann@example.com", :employee)),
       () => ida.post_call(Server.people.invite(ann, "amy@example.com", :employee)),
     )
-    pry([bo, anonymous()], bo_id, prepare, approve)
+    pry([bo.client, anonymous()], bo.id, prepare, approve)
   })
 }
 
@@ -210,19 +220,18 @@ fn play_with_duties(scene: fn()) {
 
 // This is called for each of two employees, on one server.
 fn set_up_users(name: Str) -> Customer {
-  (user, signed_out, lead) = (employee(name), employee("old-{name}"), signed_in("admin"))
+  (user, signed_out, lead) = (hired(name), hired("old-{name}").client, signed_in("admin"))
   expect signed_out.post("/_calls/sign_out", "").status() == 204
-  ((auditor, _), (leaver, leaver_id)) =
-    (invited("aud-{name}", :auditor), invited("left-{name}", :auditor))
+  (auditor, leaver) =
+    (hired("aud-{name}", role: :auditor).client, hired("left-{name}", role: :auditor))
 
   // This changes nothing, but shows the test a request to retire a duty that works.
   lead.send(Server.duties.retire(Seen.of(lead.send(Server.duties.list())[3])))
   duties = lead.send(Server.duties.list()).map(duty => duty.id)
-  _ = user.send(sending(user, Answers { duties, note: "From {name}" }))
-  case = lead.send(Server.cases.list()).first_where(it => it.holder.name == name) else never
-  lead.send(recording(case, march(31)))
+  _ = user.client.send(user.sending(Answers { duties, note: "From {name}" }))
+  allow(lead, user, march(31))
   Customer {
-    people: [copy user],
+    people: [copy user.client],
     staff: [copy lead, copy auditor],
     staff_only: [
       "/_calls/people/*", "/_calls/duties/*", "/_calls/pairs/*", "/_calls/absences/*",
@@ -231,10 +240,10 @@ fn set_up_users(name: Str) -> Customer {
     ],
     refused: [
       (signed_out, "/_calls/account/me"),
-      (user, not_for_employees),
+      (user.client, not_for_employees),
       (auditor, only_for_leads),
     ],
-    leavers: [(leaver, lead.new_call(Server.people.set_disabled(leaver_id, true)))],
+    leavers: [(leaver.client, lead.new_call(Server.people.set_disabled(leaver.id, true)))],
   }
 }
 

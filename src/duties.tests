@@ -3,8 +3,7 @@ import server/scenarios { TestClient, anonymous, move_clock }
 import ./exceptions
 import ./main { play, play_in_zone }
 import ./office {
-  add_duty, allow, case_of, employee, forbid_pair, hired, march, refund_office, rename_duty,
-  signed_in,
+  add_duty, allow, case_of, forbid_pair, hired, march, refund_office, rename_duty, signed_in,
 }
 import ./pairs
 import ./people
@@ -28,7 +27,7 @@ test "an auditor lists a duty, but not twice" with scenarios, test_tabs {
 
 test "a second space doesn't make a second duty or colleague" with scenarios {
   play(() => {
-    (ida, _) = (signed_in("admin"), employee("Ann Lee"))
+    (ida, _) = (signed_in("admin"), hired("Ann Lee"))
     _ = add_duty(ida, "Prepare refunds")
     if each(true, false) {
       expect add_duty(ida, "Prepare  refunds") fails e and e.message.contains("already a duty")
@@ -43,7 +42,7 @@ test "a second space doesn't make a second duty or colleague" with scenarios {
 test "an employee or a visitor can't add a duty" with scenarios {
   play(() => {
     adding = Server.duties.add(Wording { name: "Open the mail", area: "Receipts" })
-    expect employee("ann").send(adding) fails e and e.kind is :forbidden
+    expect hired("ann").client.send(adding) fails e and e.kind is :forbidden
     expect anonymous().send(adding) fails e and e.kind is :signed_out
   })
 }

@@ -2,7 +2,7 @@ import tasks
 import test_tabs { BrowserTab, css }
 import server/scenarios { TestClient, becomes_true, wait, kill, move_clock, start }
 import ./main { play, play_in_zone }
-import ./office { allow, case_of, invited, march, recording, rename_duty, rows, sample_office }
+import ./office { allow, case_of, hired, march, recording, rename_duty, rows, sample_office }
 import ./people
 import ./duties
 
@@ -87,7 +87,7 @@ test "an exception isn't replaced unseen, even by one with the same last day" wi
     office = sample_office()
     allow(office.ida, office.cy, march(9))
     as_it_was = case_of(office.ida, office.cy)
-    allow(invited("Jo", :auditor).0, office.cy, march(9))
+    allow(hired("Jo", role: :auditor).client, office.cy, march(9))
     expect office.ida.send(recording(as_it_was, march(31))) fails e
       and e.code == "changed_elsewhere"
   })
@@ -126,7 +126,7 @@ test "an employee can't decide on an exception, and nor can an auditor on their 
 test "of two auditors who record an exception at once, the second is told" with scenarios {
   play(() => {
     office = sample_office()
-    auditors = [office.ida, invited("Jo", :auditor).0]
+    auditors = [office.ida, hired("Jo", role: :auditor).client]
     case = case_of(office.ida, office.cy)
     simulate(only: [], () => {
       statuses =
@@ -311,7 +311,7 @@ test "the register says who withdrew an exception and when, even after its holde
     with scenarios, test_tabs {
   play(() => {
     office = sample_office()
-    (ida, (jo, _)) = (office.ida, invited("Jo", :auditor))
+    (ida, jo) = (office.ida, hired("Jo", role: :auditor).client)
     allow(ida, office.cy, march(9))
     move_clock(48h)
     jo.send(Server.exceptions.withdraw(jo.send(Server.exceptions.register()).exceptions[0].id))

@@ -4,7 +4,7 @@ import time
 import server/scenarios { kill, move_clock, start }
 import ./main { play }
 import ./my_form { Answers }
-import ./office { add_duty, hired, rows, sample_office, sending, standard_office }
+import ./office { add_duty, hired, rows, sample_office, standard_office }
 import ./state { Wording }
 import ./duties
 
@@ -101,9 +101,8 @@ test "a long history is read a page at a time, beside the latest answers"
     with scenarios, test_tabs {
   play(() => {
     office = sample_office()
-    flo = office.flo.client
     for n in 1..=26 {
-      _ = flo.send(sending(flo, Answers { stand_in: office.di.id, note: "Note {n}" }))
+      office.flo.answers([], stand_in: office.di, note: "Note {n}")
     }
 
     tab = office.ida.open_tab("/forms/{office.flo.id}")
@@ -133,7 +132,7 @@ test "an auditor who sends an employee's own call changes only the auditor's for
   play(() => {
     office = sample_office()
     before = office.ida.send(Server.forms.history(office.flo.id))
-    _ = office.ida.send(sending(office.flo.client, Answers { note: "Written by Ida" }))
+    _ = office.ida.send(office.flo.sending(Answers { note: "Written by Ida" }))
     expect office.ida.send(Server.forms.history(office.flo.id)) == before
     expect office.ida.send(Server.my_form.get()).answers.note == "Written by Ida"
   })
@@ -142,8 +141,7 @@ test "an auditor who sends an employee's own call changes only the auditor's for
 test "an auditor is shown that a form has a note, and reads it" with scenarios, test_tabs {
   play(() => {
     office = sample_office()
-    flo = office.flo.client
-    _ = flo.send(sending(flo, Answers { stand_in: office.di.id, note: "I keep the safe's key." }))
+    office.flo.answers([], stand_in: office.di, note: "I keep the safe's key.")
     tab = office.ida.open_tab("/forms")
     expect rows(tab).has("Flo Marsh Deputy director Up to date Has a note Mar 1, 2027 Di Novak 0")
     tab.click("Flo Marsh's form")

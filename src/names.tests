@@ -2,7 +2,7 @@ import calls { Edit }
 import server/scenarios
 import ./duties
 import ./main { play }
-import ./office { add_duty, invited, signed_in }
+import ./office { add_duty, hired, signed_in }
 import ./people
 import ./state { Profile, Wording }
 
@@ -33,11 +33,11 @@ fn Disguise.of_name(self, name: Str) -> Text {
 test "names that read the same are one name, wherever they're entered" (disguise: Disguise)
     with scenarios {
   play(() => {
-    (ida, _, (_, bo_id)) = (signed_in("admin"), invited("Ann Lee"), invited("Bo"))
+    (ida, _, bo) = (signed_in("admin"), hired("Ann Lee"), hired("Bo"))
     ann = Profile { name: disguise.of_name("Ann Lee") }
     expect ida.send(Server.people.invite(ann, "lee@example.com", :employee)) fails e
       and e.message.contains("has that name")
-    expect ida.send(Server.people.rename(bo_id, Edit.of(Profile { name: "Bo" }, ann))) fails e
+    expect ida.send(Server.people.rename(bo.id, Edit.of(Profile { name: "Bo" }, ann))) fails e
       and e.message.contains("has that name")
 
     _ = ida.send(Server.duties.add(Wording { name: "Pay out", area: "Cash desk" }))

@@ -33,23 +33,16 @@ pub fn signed_in(name: Str) -> TestClient {
   as_user(name).with_login(anonymous().post_call(signing_in))
 }
 
+// The lead auditor invites them, and they choose a password and sign in.
 pub fn hired(name: Str, job_title: Str = "", role: Role = :employee) -> Worker {
-  (client, id) = invited(name, role, job_title)
-  Worker { client, id }
-}
-
-// Returns someone whom the lead auditor has invited, and their account's id.
-pub fn invited(name: Str, role: Role = :employee, job_title: Str = "") -> (TestClient, Text) {
   (admin, since) = (signed_in("admin"), checkpoint())
   admin.send(Server.people.invite(Profile { name, job_title }, address(name), role))
   anonymous().send(Server.reset.set_password(mailed_code(name, since), "a-password"))
-  (signed_in(name), id_of(admin, name))
+  Worker { client: signed_in(name), id: id_of(admin, name) }
 }
 
-pub fn employee(name: Str) -> TestClient { invited(name).0 }
-
-pub fn id_of(staff: TestClient, name: Str) -> Text {
-  everyone = staff.send(Server.people.list())
+pub fn id_of(auditor: TestClient, name: Str) -> Text {
+  everyone = auditor.send(Server.people.list())
   copy (everyone.first_where(it => it.email == address(name)) else panic("not listed")).id
 }
 
@@ -88,28 +81,20 @@ pub fn Worker.answers(
   duties: [Str],
   stand_in: Worker? = none,
   handed: [(Str, Worker?)] = [],
+  note: Str = "",
 ) {
   ids = Map.of(@client.send(Server.my_form.get()).questions, it => (Text(it.wording.name), it.id))
-  answer(
-    @client,
-    duties.map(name => ids[name]),
+  _ = @client.send(@sending(Answers {
+    duties: duties.map(name => ids[name]),
     stand_in: stand_in?.id,
     handed: handed.map(((name, taker)) => hand(ids[name], taker?.id)),
-  )
+    note,
+  }))
 }
 
-pub fn answer(
-  person: TestClient,
-  duties: List<Text>,
-  stand_in: Text? = none,
-  handed: List<Handover> = [],
-) {
-  _ = person.send(sending(person, Answers { duties, stand_in, handed }))
-}
-
-// The call that the person's page would make, if they had just opened it.
-pub fn sending(person: TestClient, answers: Answers) -> calls.ExportCall<Answers> {
-  form = person.send(Server.my_form.get())
+// The call that their page would make, if they had just opened it.
+pub fn Worker.sending(self, answers: Answers) -> calls.ExportCall<Answers> {
+  form = @client.send(Server.my_form.get())
   Server.my_form.send(Seen.of(form.edition), Edit.of(form.answers, answers))
 }
 

@@ -1,7 +1,7 @@
 import test_tabs { css }
 import server/scenarios { TestClient, becomes_true }
 import ./main { play }
-import ./office { add_duty, answer, forbid_pair, hired, refund_office, signed_in }
+import ./office { add_duty, forbid_pair, hired, refund_office, signed_in }
 import ./state { Risk }
 
 test "an auditor forbids a pair, lowers its risk, and removes it" with scenarios, test_tabs {
@@ -80,9 +80,10 @@ test "the keyboard stays on its row when a pair with the same title goes"
   path = each("/pairs", "/cases")
   play(() => {
     ida = signed_in("admin")
-    ids = ["Open", "sort and file", "Open and sort", "file"].map(name => add_duty(ida, name))
+    names = ["Open", "sort and file", "Open and sort", "file"]
+    ids = names.map(name => add_duty(ida, name))
     for first in [0, 2] { _ = forbid_pair(ida, ids[first], ids[first + 1]) }
-    answer(ida, ids.map(id => id))
+    hired("Ann").answers(names)
     tab = ida.open_tab(path)
     tab.press_in(css("tbody tr:nth-child(2) :is(a, button)"), "shift")
     ida.send(Server.pairs.remove(Seen.of(ida.send(Server.pairs.list())[0])))

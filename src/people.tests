@@ -5,8 +5,7 @@ import ./account
 import ./forms
 import ./main { play }
 import ./my_form
-import ./office { answer, employee, hired, id_of, invited, mailed_code, signed_in }
-import ./people
+import ./office { Worker, hired, id_of, mailed_code, signed_in }
 import ./reset
 import ./roles { Role }
 import ./state { Form }
@@ -39,7 +38,7 @@ test "a lead invites someone as an auditor, demotes them, and marks them as havi
 
 test "a name can be corrected, but not to a colleague's" with scenarios, test_tabs {
   play(() => {
-    _ = employee("Ann")
+    _ = hired("Ann")
     tab = signed_in("admin").open_tab("/people")
     tab.click("Actions for Lead auditor")
     tab.click("Edit name or job title")
@@ -69,7 +68,7 @@ test "an invitation can be sent again, and one that's withdrawn frees its name" 
 test "a new link ends the old one, and only goes to someone whom the auditor looks after"
     with scenarios {
   play(() => {
-    (lead, (jo, _), first) = (signed_in("admin"), invited("Jo", :auditor), checkpoint())
+    (lead, jo, first) = (signed_in("admin"), hired("Jo", role: :auditor).client, checkpoint())
     lead.send(Server.people.invite(Profile { name: "Bo" }, "bo@example.com", :auditor))
     (id, old_code, second) = (id_of(lead, "bo"), mailed_code("bo", first), checkpoint())
     expect jo.send(Server.people.invite_again(id)) fails e and e.kind is :forbidden
@@ -95,11 +94,11 @@ test "inviting an address twice says whose it is, and leaves their link working"
 
 test "inviting someone at a colleague's address doesn't change whom a form names" with scenarios {
   play(() => {
-    (lead, (ann, ann_id)) = (signed_in("admin"), invited("ann"))
+    (lead, ann) = (signed_in("admin"), hired("ann"))
     lead.send(Server.people.invite(Profile { name: "Bo" }, "bo@example.com", :employee))
-    answer(ann, [], stand_in: id_of(lead, "bo"))
+    ann.answers([], stand_in: Worker { client: anonymous(), id: id_of(lead, "bo") })
     _ = lead.post_call(Server.people.invite(Profile { name: "Cy" }, "BO@example.com", :employee))
-    expect lead.send(Server.forms.history(ann_id)).versions[0].stand_in?.name == "Bo"
+    expect lead.send(Server.forms.history(ann.id)).versions[0].stand_in?.name == "Bo"
   })
 }
 
@@ -122,7 +121,7 @@ test "an invitation changes no account that's already there" with scenarios {
   play(() => {
     lead = signed_in("admin")
     if status is :active {
-      _ = invited("Bo", role)
+      _ = hired("Bo", role: role)
     } else {
       lead.send(Server.people.invite(Profile { name: "Bo" }, "bo@example.com", role))
     }
@@ -159,7 +158,7 @@ test "someone who has left stays gone if they're renamed or invited again" with 
 
 test "an auditor can't take over an account by inviting its owner again" with scenarios {
   play(() => {
-    _ = employee("ann")
+    _ = hired("ann")
     inviting = Server.people.invite(Profile { name: "Other" }, "ann@example.com", :employee)
     expect signed_in("admin").send(inviting) fails _
     expect signed_in("ann").send(Server.account.me()).name == "ann"
@@ -168,7 +167,7 @@ test "an auditor can't take over an account by inviting its owner again" with sc
 
 test "an auditor can't give a role, or change their equals or a lead" with scenarios {
   play(() => {
-    ((ann, _), _) = (invited("ann", :auditor), invited("bo", :auditor))
+    (ann, _) = (hired("ann", role: :auditor).client, hired("bo", role: :auditor))
     inviting = Server.people.invite(Profile { name: "cy" }, "cy@example.com", :auditor)
     expect ann.send(inviting) fails e and e.kind is :forbidden
     for person in ann.send(Server.people.list()) {
@@ -181,16 +180,17 @@ test "an auditor can't give a role, or change their equals or a lead" with scena
 
 test "a lead can disable another, even the first, but not themselves" with scenarios {
   play(() => {
-    ((ann, ann_id), first) = (invited("ann", :lead_auditor), signed_in("admin"))
-    ann.send(Server.people.set_disabled(id_of(ann, "admin"), true))
+    (ann, first) = (hired("ann", role: :lead_auditor), signed_in("admin"))
+    ann.client.send(Server.people.set_disabled(id_of(first, "admin"), true))
     expect first.send(Server.people.list()) fails e and e.kind is :signed_out
-    expect ann.send(Server.people.set_disabled(ann_id, true)) fails e and e.kind is :forbidden
+    expect ann.client.send(Server.people.set_disabled(ann.id, true)) fails e
+      and e.kind is :forbidden
   })
 }
 
 test "a lead auditor whom the settings add later gets a name that's free" with scenarios {
   play(() => {
-    _ = employee("LEAD auditor 2")
+    _ = hired("LEAD auditor 2")
     start(["ADMIN_EMAIL=ida@example.com"])
     names = signed_in("ida").send(Server.people.list()).map(it => it.profile.name)
     expect names == ["Lead auditor", "LEAD auditor 2", "Lead auditor 3"]
@@ -199,7 +199,7 @@ test "a lead auditor whom the settings add later gets a name that's free" with s
 
 test "a newcomer can't take the name of a leaver who sent a form" with scenarios, test_tabs {
   play(() => {
-    ((al, _), ann) = (invited("Al", :auditor), hired("Ann"))
+    (al, ann) = (hired("Al", role: :auditor).client, hired("Ann"))
     ann.answers([])
     al.send(Server.people.set_disabled(ann.id, true))
     tab = al.open_tab("/people")

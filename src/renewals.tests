@@ -6,7 +6,7 @@ import ./duties
 import ./exceptions
 import ./main { play, play_in_zone }
 import ./office {
-  Worker, allow, answer, case_of, hired, june_30, march, recording, renewing_ids, rows, signed_in,
+  Worker, allow, case_of, hired, june_30, march, recording, renewing_ids, rows, signed_in,
   standard_office,
 }
 import ./people
@@ -515,8 +515,8 @@ test "a duty's new area or description doesn't stop a renewal" with scenarios, t
 test "a long list has no second page" with scenarios, test_tabs {
   play(() => {
     ida = standard_office()
-    every_duty = ida.send(Server.duties.list())
-    for name in ["Ann", "Bo", "Cy"] { answer(hired(name).client, every_duty.map(it => it.id)) }
+    every_duty = ida.send(Server.duties.list()).map(it => it.wording.name)
+    for name in ["Ann", "Bo", "Cy"] { hired(name).answers(every_duty.map(duty => duty[..])) }
 
     for case in ida.send(Server.cases.list()) { ida.send(recording(case, march(9))) }
     tab = open_dialog(ida)

@@ -6,10 +6,8 @@ import ./absences
 import ./duties
 import ./exceptions
 import ./main { play }
-import ./my_form { Answers }
 import ./office {
-  SampleOffice, Worker, add_duty, address, allow, hired, march, rows, sample_office, sending,
-  standard_office,
+  SampleOffice, add_duty, address, allow, hired, march, rows, sample_office, standard_office,
 }
 import ./people
 import ./state { Profile }
@@ -22,11 +20,6 @@ fn found(tab: BrowserTab, words: Str) -> List<Text> {
 
 const refunds = ["Prepare refunds", "Approve refunds"]
 
-fn write_note(person: Worker) {
-  answers = person.client.send(Server.my_form.get()).answers
-  _ = person.client.send(sending(person.client, Answers { ..answers, note: "Only on Fridays" }))
-}
-
 fn retire_new_duty(auditor: TestClient, name: Str) {
   id = add_duty(auditor, name)
   duty = auditor.send(Server.duties.list()).first_where(it => it.id == id) else never
@@ -38,8 +31,8 @@ test "a search finds just the rows that show a status, a label or a duty"
   play(() => {
     (ida, _) = (standard_office(), hired("Jo", role: :auditor))
     (ann, bo, cy) = (hired("Ann"), hired("Bo"), hired("Cy"))
-    for person in [ann, bo, cy] { person.answers(refunds) }
-    write_note(cy)
+    for person in [ann, bo] { person.answers(refunds) }
+    cy.answers(refunds, note: "Only on Fridays")
     allow(ida, ann, march(4))
 
     tab = ida.open_tab("/cases")
@@ -73,11 +66,10 @@ fn office_with_every_label() -> TestClient {
   retire_new_duty(ida, "File letters")
   ann.answers(["Prepare refunds"], stand_in: bo)
   bo.answers(["Approve refunds"], stand_in: jo)
-  ed.answers(["Change taxpayer bank details"], stand_in: ann)
+  ed.answers(["Change taxpayer bank details"], stand_in: ann, note: "Only on Fridays")
   gus.answers(["Assess tax"], stand_in: bo)
   hal.answers(refunds)
   ivy.answers([], stand_in: hal)
-  write_note(ed)
 
   for (holder, day) in [(ann, 3), (bo, 2), (cy, 9), (cy, 4), (hal, 9), (di, 31)] {
     allow(ida, holder, march(day))
