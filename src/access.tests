@@ -11,7 +11,8 @@ import ./exceptions
 import ./main { play }
 import ./my_form { Answers }
 import ./office {
-  add_duty, allow, case_of, forbid_pair, hand, hired, march, recording, renewing_ids, signed_in,
+  add_duty, allow, case_of, forbid_pair, hand, hired, march, recording, renewing_ids, retire,
+  signed_in,
 }
 import ./pairs { ListedPair, NamedPair }
 import ./people { Named }
@@ -213,7 +214,7 @@ fn play_with_duties(scene: fn()) {
     lead = signed_in("admin")
     _ = forbid_pair(lead, add_duty(lead, "Prepare"), add_duty(lead, "Approve"))
     for name in ["File", "Stamp"] { _ = add_duty(lead, name) }
-    lead.send(Server.duties.retire(Seen.of(lead.send(Server.duties.list())[3])))
+    retire(lead, "Stamp")
     scene()
   })
 }
@@ -226,7 +227,7 @@ fn set_up_users(name: Str) -> Customer {
     (hired("aud-{name}", role: :auditor).client, hired("left-{name}", role: :auditor))
 
   // This changes nothing, but shows the test a request to retire a duty that works.
-  lead.send(Server.duties.retire(Seen.of(lead.send(Server.duties.list())[3])))
+  retire(lead, "Stamp")
   duties = lead.send(Server.duties.list()).map(duty => duty.id)
   _ = user.client.send(user.sending(Answers { duties, note: "From {name}" }))
   allow(lead, user, march(31))

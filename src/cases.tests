@@ -4,7 +4,7 @@ import server/scenarios { TestClient, becomes_true }
 import ./conflicts { Pair }
 import ./duties
 import ./main { play }
-import ./office { add_duty, allow, march, rows, sample_office, signed_in }
+import ./office { add_duty, allow, march, retire, reword, rows, sample_office, signed_in }
 import ./roles { Role }
 import ./state { Concern, Profile, Wording }
 import ./forms
@@ -86,10 +86,9 @@ test "looking after people, duties and pairs ends no case and no exception" with
     }
 
     for duty in ida.send(Server.duties.list()) {
-      moved = Wording { ..duty.wording, area: "Front desk" }
-      reworded = Wording { ..moved, name: "{moved.name} online", description: "" }
-      _ = ida.send(Server.duties.reword(duty.id, Edit.of(duty.wording, moved)))
-      _ = ida.send(Server.duties.reword(duty.id, Edit.of(moved, reworded)))
+      name = duty.wording.name
+      _ = reword(ida, name, it => Wording { ..it, area: "Front desk" })
+      _ = reword(ida, name, it => Wording { ..it, name: "{name} online", description: "" })
       expect findings(ida) == before
     }
 
@@ -100,7 +99,7 @@ test "looking after people, duties and pairs ends no case and no exception" with
     }
 
     file = add_duty(ida, "File")
-    ida.send(Server.duties.retire(Seen.of(ida.send(Server.duties.list()).last() else never)))
+    retire(ida, "File")
     ida.send(Server.duties.restore(file))
     ida.send(Server.forms.ask_again())
     expect findings(ida) == before and before.size == 6

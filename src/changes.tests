@@ -8,7 +8,10 @@ import ./duties { ListedDuty }
 import ./forms
 import ./main { play }
 import ./my_form
-import ./office { Worker, add_duty, forbid_pair, hired, refund_office, rename_duty, signed_in }
+import ./office {
+  Worker, add_duty, forbid_pair, hired, refund_office, refunds, rename_duty, retire, reword,
+  signed_in,
+}
 import ./pairs { ListedPair }
 import ./people { Account }
 import ./roles { Role }
@@ -30,11 +33,11 @@ test "each change to a duty or a pair says who changed what, from what to what"
     file = Wording { name: "File", area: "Records", description: "On paper." }
     (id, pay) = (ida.send(Server.duties.add(file)), add_duty(ida, "Pay"))
     pair = forbid_pair(ida, id, pay)
-    _ = ida.send(Server.duties.reword(id, Edit.of(file, Wording { name: "Scan", area: "Desk" })))
+    _ = reword(ida, "File", _ => Wording { name: "Scan", area: "Desk" })
     theft = Concern { risk: :low, harm: "Theft" }
     _ = ida.send(Server.pairs.update(pair, Edit.of(Concern { risk: :high }, theft)))
     ida.send(Server.pairs.remove(Seen.of(ida.send(Server.pairs.list())[0])))
-    ida.send(Server.duties.retire(Seen.of(ida.send(Server.duties.list())[1])))
+    retire(ida, "Pay")
     ida.send(Server.duties.restore(pay))
     ida.send(Server.forms.ask_again())
     expect record_of(ida) == [
@@ -126,25 +129,23 @@ test "only an auditor has a link to the record, or can ask for it" with scenario
 
 // ## The cases that a change ends
 
-const both: List<Str> = ["Prepare refunds", "Approve refunds"]
-const refunds = "“Prepare refunds” and “Approve refunds”"
+const quoted_refunds = "“Prepare refunds” and “Approve refunds”"
 
 test "an auditor who ends their own case is marked, and the entry never reads differently"
     with scenarios, test_tabs {
   play(() => {
     (ida, al, bo) = (refund_office(), hired("Al", role: :auditor), hired("Bo"))
-    for person in [al, bo] { person.answers(both) }
+    for person in [al, bo] { person.answers(refunds) }
     earlier = record_of(ida)
     move_clock(90m)
     al.client.send(Server.pairs.remove(Seen.of(ida.send(Server.pairs.list())[0])))
-    removal =
-      "Al Removed the pair {refunds} Risk: High Ended their own case Al: {refunds} Bo: {refunds}"
+    removal = "Al Removed the pair {quoted_refunds} Risk: High Ended their own case Al: {quoted_refunds} Bo: {quoted_refunds}"
     expect record_of(ida) == [removal] + earlier
     expect ida.open_tab("/changes").texts(css("tbody td"))[0] == "Mar 1, 2027, 10:30 AM"
 
     renaming = Edit.of(Profile { name: "Al" }, Profile { name: "Alf" })
     _ = ida.send(Server.people.rename(al.id, renaming))
-    rename_duty(ida, ida.send(Server.duties.list())[0].id, "Draft refunds")
+    rename_duty(ida, "Prepare refunds", "Draft refunds")
     later = record_of(ida)
     expect later[2..] == [removal] + earlier
     kill()
@@ -156,11 +157,11 @@ test "an auditor who ends their own case is marked, and the entry never reads di
 test "a departure ends the leaver's case and their stand-in's" with scenarios, test_tabs {
   play(() => {
     (ida, al, ann, bo) = (refund_office(), hired("Al", role: :auditor), hired("Ann"), hired("Bo"))
-    ann.answers(both, stand_in: bo)
+    ann.answers(refunds, stand_in: bo)
     bo.answers([])
     al.client.send(Server.people.set_disabled(ann.id, true))
     record = record_of(ida)
-    expect record[0] == "Al Marked Ann as having left Ann: {refunds} Bo: {refunds}"
+    expect record[0] == "Al Marked Ann as having left Ann: {quoted_refunds} Bo: {quoted_refunds}"
 
     inviting = Server.people.invite(Profile { name: "ann" }, "new@example.com", :employee)
     expect al.client.send(inviting) fails e and e.kind is :invalid
@@ -178,7 +179,7 @@ test "an auditor's case for two absences only ends with the second departure"
     for person in [ann, bo] { person.answers(["Prepare refunds"], stand_in: al) }
     for person in [ann, bo] { al.client.send(Server.people.set_disabled(person.id, true)) }
     expect record_of(ida)[..2] == [
-      "Al Marked Bo as having left Ended their own case Al: {refunds}",
+      "Al Marked Bo as having left Ended their own case Al: {quoted_refunds}",
       "Al Marked Ann as having left",
     ]
   })
@@ -189,10 +190,10 @@ test "withdrawing a stand-in's invitation ends their case" with scenarios, test_
     (ida, ann) = (refund_office(), hired("Ann"))
     ida.send(Server.people.invite(Profile { name: "Di" }, "di@example.com", :employee))
     di = Worker { client: anonymous(), id: ida.send(Server.people.list())[2].id }
-    ann.answers(both, stand_in: di)
+    ann.answers(refunds, stand_in: di)
     ida.send(Server.people.withdraw(di.id))
     expect record_of(ida)[0]
-      == "Lead auditor Withdrew Di's invitation at di@example.com Di: {refunds}"
+      == "Lead auditor Withdrew Di's invitation at di@example.com Di: {quoted_refunds}"
   })
 }
 
@@ -237,8 +238,8 @@ fn Step.send(self, auditor: TestClient) {
     :leave => auditor.send(Server.people.set_disabled(person.id, true))
     :come_back => auditor.send(Server.people.set_disabled(person.id, false))
     :add_duty => _ = auditor.send(Server.duties.add(wording))
-    :reword => _ = auditor.send(Server.duties.reword(duty.id, Edit.of(duty.wording, wording)))
-    :retire => auditor.send(Server.duties.retire(Seen.of(duty)))
+    :reword => _ = reword(auditor, duty.wording.name, _ => wording)
+    :retire => retire(auditor, duty.wording.name)
     :restore => auditor.send(Server.duties.restore(duty.id))
     :forbid => auditor.send(Server.pairs.forbid(concern, duty.id, duties[value].id))
     :update_pair => if pair is some(it) {
@@ -270,7 +271,7 @@ fn check_entries(steps: [Step]) {
   di = Worker { client: anonymous(), id: ida.send(Server.people.list())[4].id }
   al.answers(["Approve refunds"])
   ann.answers(["Prepare refunds", "File"], stand_in: al)
-  bo.answers(both, stand_in: di)
+  bo.answers(refunds, stand_in: di)
   for step in steps {
     (shown, held) = (all_that_shows(ida), case_keys(ida))
     earlier = ida.send(Server.changes.list()).entries
@@ -313,7 +314,7 @@ test "so does each kind of request, when it's sent twice" with scenarios {
 test "auditors who act at once each get an entry, and a case is only ended once" with scenarios {
   play(() => {
     (ida, al, ann) = (refund_office(), hired("Al", role: :auditor), hired("Ann"))
-    ann.answers(both)
+    ann.answers(refunds)
     removing = Server.pairs.remove(Seen.of(ida.send(Server.pairs.list())[0]))
     calls = [removing, removing, Server.people.set_disabled(ann.id, true)]
     (auditors, count) = ([ida, al.client, al.client], ida.send(Server.changes.list()).entries.size)

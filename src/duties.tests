@@ -3,7 +3,8 @@ import server/scenarios { TestClient, anonymous, move_clock }
 import ./exceptions
 import ./main { play, play_in_zone }
 import ./office {
-  add_duty, allow, case_of, forbid_pair, hired, march, refund_office, rename_duty, signed_in,
+  add_duty, allow, case_of, forbid_pair, hired, listed_duty, march, prepare, refund_office, refunds,
+  rename_duty, retire, reword, signed_in,
 }
 import ./pairs
 import ./people
@@ -71,13 +72,13 @@ test "a duty isn't retired from a screen that's behind, or restored by rewording
     with scenarios {
   play(() => {
     ida = signed_in("admin")
-    id = add_duty(ida, "File")
-    as_it_was = ida.send(Server.duties.list())[0]
-    rename_duty(ida, id, "Sign checks")
+    _ = add_duty(ida, "File")
+    as_it_was = listed_duty(ida, "File")
+    rename_duty(ida, "File", "Sign checks")
     expect ida.send(Server.duties.retire(Seen.of(as_it_was))) fails e
       and e.code == "changed_elsewhere"
-    ida.send(Server.duties.retire(Seen.of(ida.send(Server.duties.list())[0])))
-    rename_duty(ida, id, "Sign letters")
+    retire(ida, "Sign checks")
+    rename_duty(ida, "Sign checks", "Sign letters")
     expect ida.send(Server.duties.list()).map(it => (it.wording.name, it.is_retired))
       == [("Sign letters", true)]
   })
@@ -88,13 +89,11 @@ test "a duty in a pair can't be retired, and a retired one can't be paired" with
     ida = signed_in("admin")
     ids = ["Prepare", "Approve", "File"].map(name => add_duty(ida, name))
     _ = forbid_pair(ida, ids[0], ids[1])
-    all = ida.send(Server.duties.list())
-    for paired in all[..2] {
-      expect ida.send(Server.duties.retire(Seen.of(paired))) fails e
-        and e.message.contains("Remove its pairs")
+    for paired in ["Prepare", "Approve"] {
+      expect retire(ida, paired) fails e and e.message.contains("Remove its pairs")
     }
 
-    ida.send(Server.duties.retire(Seen.of(all[2])))
+    retire(ida, "File")
     expect forbid_pair(ida, ids[0], ids[2]) fails e and e.kind is :invalid
     expect add_duty(ida, "File") fails e and e.message.contains("you can restore it")
   })
@@ -103,7 +102,7 @@ test "a duty in a pair can't be retired, and a retired one can't be paired" with
 test "an auditor can't reword their own exception into other work" with scenarios, test_tabs {
   play(() => {
     (ida, al) = (refund_office(), hired("Al", role: :auditor))
-    al.answers(["Prepare refunds", "Approve refunds"])
+    al.answers(refunds)
     allow(ida, al, march(9))
     tab = al.client.open_tab("/duties")
     tab.click("Actions for Approve refunds")
@@ -121,27 +120,21 @@ test "an excepted auditor can only move their duties, and another auditor can re
     with scenarios {
   play(() => {
     (ida, al) = (refund_office(), hired("Al", role: :auditor))
-    al.answers(["Prepare refunds", "Approve refunds"])
+    al.answers(refunds)
     allow(ida, al, march(9))
-    duties = ida.send(Server.duties.list())
-    for ListedDuty { id, wording, .. } in duties {
-      for other in [
-        Wording { ..wording, name: "Pay" },
-        Wording { ..wording, description: "Pay." },
-      ] {
-        expect al.client.send(Server.duties.reword(id, Edit.of(wording, other))) fails e
-          and e.kind is :forbidden
-      }
-
-      moving = Server.duties.reword(id, Edit.of(wording, Wording { ..wording, area: "Desk" }))
-      expect al.client.send(moving).area == "Desk"
+    for duty in refunds {
+      expect rename_duty(al.client, duty, "Pay") fails e and e.kind is :forbidden
+      expect reword(al.client, duty, it => Wording { ..it, description: "Pay." }) fails e
+        and e.kind is :forbidden
+      expect reword(al.client, duty, it => Wording { ..it, area: "Desk" }).area == "Desk"
     }
 
-    rename_duty(al.client, add_duty(ida, "File"), "File letters")
-    rename_duty(ida, duties[0].id, "Draft refunds")
+    _ = add_duty(ida, "File")
+    rename_duty(al.client, "File", "File letters")
+    rename_duty(ida, prepare, "Draft refunds")
     expect case_of(ida, al).excepted_until == march(9)
     ida.send(Server.exceptions.withdraw(ida.send(Server.exceptions.register()).exceptions[0].id))
-    rename_duty(al.client, duties[0].id, "Enter refunds")
+    rename_duty(al.client, "Draft refunds", "Enter refunds")
   })
 }
 
@@ -152,15 +145,14 @@ test "removing the pair doesn't let an auditor reword it before their exception'
   (zone, until_midnight): (Str, Duration) = each(("UTC0", 15h), ("JST-9", 6h), ("EST5", 20h))
   play_in_zone(zone, () => {
     (ida, al) = (refund_office(), hired("Al", role: :auditor))
-    al.answers(["Prepare refunds", "Approve refunds"])
+    al.answers(refunds)
     allow(ida, al, march(1))
     al.client.send(Server.pairs.remove(Seen.of(ida.send(Server.pairs.list())[0])))
-    duty = ida.send(Server.duties.list())[0]
-    al.client.send(Server.duties.retire(Seen.of(duty)))
+    retire(al.client, prepare)
     move_clock(until_midnight - 10m)
-    expect rename_duty(signed_in("Al"), duty.id, "Enter write-offs") fails e
+    expect rename_duty(signed_in("Al"), prepare, "Enter write-offs") fails e
       and e.kind is :forbidden
     move_clock(20m)
-    rename_duty(signed_in("Al"), duty.id, "Enter write-offs")
+    rename_duty(signed_in("Al"), prepare, "Enter write-offs")
   })
 }

@@ -2,9 +2,10 @@ import tasks
 import test_tabs { BrowserTab, css }
 import server/scenarios { TestClient, becomes_true, wait, kill, move_clock, start }
 import ./main { play, play_in_zone }
-import ./office { allow, case_of, hired, march, recording, rename_duty, rows, sample_office }
+import ./office {
+  allow, case_of, hired, march, post, prepare, recording, refunds, rename_duty, rows, sample_office,
+}
 import ./people
-import ./duties
 
 fn excepted(auditor: TestClient) -> List<Text> {
   covered = auditor.send(Server.cases.list()).filter(case => case.excepted_until is not none)
@@ -62,7 +63,7 @@ test "an exception isn't recorded for a case that has grown or gone since it was
   play(() => {
     office = sample_office()
     in_absences = case_of(office.ida, office.bo)
-    office.bo.answers(["Prepare refunds", "Approve refunds"])
+    office.bo.answers(refunds)
     expect office.ida.send(recording(in_absences, march(9))) fails e
       and e.code == "changed_elsewhere"
     every_day = case_of(office.ida, office.cy)
@@ -77,7 +78,7 @@ test "an exception isn't recorded for a duty that has been renamed since it was 
   play(() => {
     office = sample_office()
     as_it_was = case_of(office.ida, office.cy)
-    rename_duty(office.ida, as_it_was.forbidden.pair.ids.second, "Enter write-offs")
+    rename_duty(office.ida, post, "Enter write-offs")
     expect office.ida.send(recording(as_it_was, march(9))) fails e and e.code == "changed_elsewhere"
   })
 }
@@ -101,7 +102,7 @@ test "an exception is still in force when its case goes away and comes back" wit
     expect excepted(office.ida).is_empty() and stages(office.ida) == [:in_force]
 
     // It was recorded for an absence, and now he holds the pair every day.
-    office.bo.answers(["Prepare refunds", "Approve refunds"])
+    office.bo.answers(refunds)
     case = case_of(office.ida, office.bo)
     expect case.absences.is_empty() and case.excepted_until == march(9)
   })
@@ -334,9 +335,7 @@ test "the register keeps a duty's old name, and a withdrawal on the last day"
     ida = office.ida
     allow(ida, office.bo, march(1))
     ida.send(Server.exceptions.withdraw(ida.send(Server.exceptions.register()).exceptions[0].id))
-    prepare = ida.send(Server.duties.list())[0]
-    renamed = state.Wording { ..prepare.wording, name: "Open the mail" }
-    _ = ida.send(Server.duties.reword(prepare.id, calls.Edit.of(prepare.wording, renamed)))
+    rename_duty(ida, prepare, "Open the mail")
     [row] = rows(ida.open_tab("/exceptions")) else never
     expect row.starts_with("Bo Diaz Prepare refunds Approve refunds")
       and row.ends_with("Withdrawn on Mar 1, 2027")

@@ -4,9 +4,9 @@ import time
 import server/scenarios { kill, move_clock, start }
 import ./main { play }
 import ./my_form { Answers }
-import ./office { add_duty, hired, rows, sample_office, standard_office }
-import ./state { Wording }
-import ./duties
+import ./office {
+  add_duty, hired, post, receive, rename_duty, retire, rows, sample_office, standard_office,
+}
 
 test "an auditor sees who has answered, and starts a new round" with scenarios, test_tabs {
   play(() => {
@@ -39,9 +39,7 @@ test "a form's history shows each change, and rewording a duty doesn't alter a t
     office = sample_office()
     office.cy.answers(["Receive payments", "Post payments"], stand_in: office.di)
     office.cy.answers(["Receive payments", "Assess tax"])
-    assess = office.ida.send(Server.duties.list())[3]
-    renamed = Wording { ..assess.wording, name: "Sign checks" }
-    _ = office.ida.send(Server.duties.reword(assess.id, Edit.of(assess.wording, renamed)))
+    rename_duty(office.ida, "Assess tax", "Sign checks")
 
     tab = office.ida.open_tab("/forms")
     tab.click("Cy Okafor's form")
@@ -62,7 +60,7 @@ test "each version is dated and in order, even after a duty is retired and its s
     office = sample_office()
     (ida, flo) = (office.ida, office.flo)
     expect ida.send(Server.forms.history(flo.id)).versions.is_empty()
-    file = add_duty(ida, "File")
+    _ = add_duty(ida, "File")
     for duty in ["File", "Assess tax", "Post payments"] {
       move_clock(24h)
       ida.send(Server.forms.ask_again())
@@ -70,8 +68,7 @@ test "each version is dated and in order, even after a duty is retired and its s
     }
 
     expect ida.send(Server.forms.history(flo.id)).status is :up_to_date
-    listed = ida.send(Server.duties.list()).first_where(it => it.id == file) else never
-    ida.send(Server.duties.retire(Seen.of(listed)))
+    retire(ida, "File")
     ida.send(Server.people.set_disabled(flo.id, true))
     versions = ida.send(Server.forms.history(flo.id)).versions
     expect versions.map(
@@ -151,9 +148,6 @@ test "an auditor is shown that a form has a note, and reads it" with scenarios, 
 }
 
 // ## Split cover
-
-const receive = "Receive payments"
-const post = "Post payments"
 
 test "Forms lists each of a person's stand-ins once, with the main one first"
     with scenarios, test_tabs {

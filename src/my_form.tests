@@ -3,7 +3,10 @@ import test_tabs { BrowserTab, css }
 import server/scenarios { anonymous, becomes_true, kill, move_clock, start, wait }
 import ./duties
 import ./main { play }
-import ./office { Worker, add_duty, hand, hired, sign_in_by_form, signed_in, standard_office }
+import ./office {
+  Worker, add_duty, hand, hired, rename_duty, retire, reword, sign_in_by_form, signed_in,
+  standard_office,
+}
 import ./people
 import ./forms
 
@@ -58,11 +61,9 @@ test "a new or reworded duty puts a form out of date, and can't be vouched for u
     expect form_of(ann).questions.map(it => it.is_new) == [false, true]
 
     ann.answers(["Prepare"])
-    wording = Wording { name: "Prepare", area: "Refunds" }
-    moved =
-      ida.send(Server.duties.reword(prepare, Edit.of(wording, Wording { ..wording, area: "Desk" })))
+    _ = reword(ida, "Prepare", it => Wording { ..it, area: "Desk" })
     expect form_of(ann).status is :up_to_date
-    _ = ida.send(Server.duties.reword(prepare, Edit.of(moved, Wording { ..moved, name: "Pay" })))
+    rename_duty(ida, "Prepare", "Pay")
     expect form_of(ann).questions.map(it => it.is_new) == [true, false]
   })
 }
@@ -72,7 +73,7 @@ test "a retired duty leaves the form, and is asked about again once it's restore
     (ida, ann) = (signed_in("admin"), hired("ann"))
     file = add_duty(ida, "File")
     ann.answers(["File"])
-    ida.send(Server.duties.retire(Seen.of(ida.send(Server.duties.list())[0])))
+    retire(ida, "File")
     expect form_of(ann).questions.is_empty() and form_of(ann).answers.duties.is_empty()
     expect form_of(ann).status is :up_to_date
     ida.send(Server.duties.restore(file))
@@ -156,7 +157,7 @@ test "a duty whose stand-in has left goes to nobody, which stops mattering once 
     expect form_of(ann).status is :stand_in_left
     expect form_of(ann).answers
       == Answers { duties: [file], stand_in: bo.id, handed: [hand(file, none)] }
-    ida.send(Server.duties.retire(Seen.of(ida.send(Server.duties.list())[0])))
+    retire(ida, "File")
     expect form_of(ann).status is :up_to_date
       and form_of(ann).answers == Answers { stand_in: bo.id }
   })

@@ -2,7 +2,7 @@ import calls { Edit }
 import server/scenarios
 import ./duties
 import ./main { play }
-import ./office { add_duty, hired, signed_in }
+import ./office { add_duty, hired, listed_duty, rename_duty, signed_in }
 import ./people
 import ./state { Profile, Wording }
 
@@ -41,14 +41,12 @@ test "names that read the same are one name, wherever they're entered" (disguise
       and e.message.contains("has that name")
 
     _ = ida.send(Server.duties.add(Wording { name: "Pay out", area: "Cash desk" }))
-    file_id =
-      ida.send(Server.duties.add(Wording { name: "File", area: disguise.of_name("Cash desk") }))
-    file = ida.send(Server.duties.list())[1].wording
+    _ = ida.send(Server.duties.add(Wording { name: "File", area: disguise.of_name("Cash desk") }))
+    file = listed_duty(ida, "File").wording
     expect file.area == "Cash desk"
     pay = Wording { ..file, name: disguise.of_name("Pay out") }
     expect ida.send(Server.duties.add(pay)) fails e and e.message.contains("already a duty")
-    expect ida.send(Server.duties.reword(file_id, Edit.of(file, pay))) fails e
-      and e.message.contains("already a duty")
+    expect rename_duty(ida, "File", pay.name) fails e and e.message.contains("already a duty")
   })
 }
 

@@ -9,7 +9,7 @@ import server/scenarios {
 import ./account
 import ./cases { Case }
 import ./conflicts { Pair }
-import ./duties
+import ./duties { ListedDuty }
 import ./exceptions
 import ./my_form { Answers, Handover }
 import ./pairs
@@ -56,16 +56,36 @@ pub fn mailed_code(name: Str, since: Checkpoint) -> Text {
 
 // ## Duties and pairs
 
+// These are on the standard list, which forbids the first two together, and the last two.
+pub const prepare = "Prepare refunds"
+pub const approve = "Approve refunds"
+pub const assess = "Assess tax"
+pub const receive = "Receive payments"
+pub const post = "Post payments"
+
+pub const refunds: List<Str> = [prepare, approve]
+
 pub fn add_duty(auditor: TestClient, name: Str) -> Text {
   auditor.send(Server.duties.add(Wording { name, area: "Refunds" }))
 }
 
-pub fn rename_duty(auditor: TestClient, id: Str, name: Str) {
-  duty = auditor.send(Server.duties.list()).first_where(it => it.id == id) else panic("not listed")
-  _ = auditor.send(Server.duties.reword(id, Edit.of(duty.wording, Wording {
-    ..duty.wording,
-    name,
-  })))
+pub fn listed_duty(auditor: TestClient, name: Str) -> ListedDuty {
+  auditor.send(Server.duties.list()).first_where(it => it.wording.name == name)
+    else panic("no duty is called {name}")
+}
+
+// Returns the wording that was saved.
+pub fn reword(auditor: TestClient, duty: Str, change: fn(Wording) -> Wording) -> Wording {
+  listed = listed_duty(auditor, duty)
+  auditor.send(Server.duties.reword(listed.id, Edit.of(listed.wording, change(listed.wording))))
+}
+
+pub fn rename_duty(auditor: TestClient, duty: Str, name: Str) {
+  _ = reword(auditor, duty, it => Wording { ..it, name })
+}
+
+pub fn retire(auditor: TestClient, duty: Str) {
+  auditor.send(Server.duties.retire(Seen.of(listed_duty(auditor, duty))))
 }
 
 pub fn forbid_pair(auditor: TestClient, one: Str, other: Str, risk: Risk = :high) -> Pair {
@@ -142,7 +162,7 @@ pub fn standard_office() -> TestClient {
 // Lists two duties and forbids them together. Returns the lead auditor.
 pub fn refund_office() -> TestClient {
   ida = signed_in("admin")
-  _ = forbid_pair(ida, add_duty(ida, "Prepare refunds"), add_duty(ida, "Approve refunds"))
+  _ = forbid_pair(ida, add_duty(ida, prepare), add_duty(ida, approve))
   ida
 }
 
@@ -171,12 +191,12 @@ pub fn sample_office() -> SampleOffice {
   }
 
   office.ida.send(Server.standard_list.load())
-  office.ann.answers(["Prepare refunds"], stand_in: office.bo)
-  office.bo.answers(["Approve refunds"], stand_in: office.flo)
-  office.cy.answers(["Receive payments", "Post payments"], stand_in: office.di)
+  office.ann.answers([prepare], stand_in: office.bo)
+  office.bo.answers([approve], stand_in: office.flo)
+  office.cy.answers([receive, post], stand_in: office.di)
   office.di.answers(["Reconcile the bank account"])
   office.ed.answers(["Change taxpayer bank details"], stand_in: office.ann)
-  office.gus.answers(["Prepare refunds", "Assess tax"], stand_in: office.bo)
+  office.gus.answers([prepare, assess], stand_in: office.bo)
   office
 }
 

@@ -1,7 +1,7 @@
 import test_tabs { css }
 import server/scenarios { TestClient, becomes_true }
 import ./main { play }
-import ./office { add_duty, forbid_pair, hired, refund_office, signed_in }
+import ./office { add_duty, forbid_pair, hired, refund_office, refunds, signed_in }
 import ./state { Risk }
 
 test "an auditor forbids a pair, lowers its risk, and removes it" with scenarios, test_tabs {
@@ -95,7 +95,7 @@ test "the keyboard stays on its row when a pair with the same title goes"
 test "an auditor can't remove a pair that they hold unseen" with scenarios, test_tabs {
   play(() => {
     (ida, al) = (refund_office(), hired("Al", role: :auditor))
-    al.answers(["Prepare refunds", "Approve refunds"])
+    al.answers(refunds)
     al.client.send(Server.pairs.remove(Seen.of(ida.send(Server.pairs.list())[0])))
     expect ida.open_tab("/changes")
       .is_visible("Removed the pair “Prepare refunds” and “Approve refunds”")

@@ -6,8 +6,8 @@ import ./duties
 import ./exceptions
 import ./main { play, play_in_zone }
 import ./office {
-  Worker, allow, case_of, hired, june_30, march, recording, renewing_ids, rows, signed_in,
-  standard_office,
+  Worker, allow, case_of, hired, june_30, march, recording, refunds, rename_duty, renewing_ids,
+  reword, rows, signed_in, standard_office,
 }
 import ./people
 import ./state { Wording }
@@ -15,7 +15,6 @@ import ./state { Wording }
 // Ida is the lead auditor, and Jo is an auditor.
 data Quarter { ida: TestClient, jo: TestClient, ann: Worker, bo: Worker, cy: Worker }
 
-const refunds = ["Prepare refunds", "Approve refunds"]
 const anns_reason = " Flo checks each refund.\n\nShe signs the  list. "
 const bos_reason = "Appeals are sampled."
 const cys_reason = "The till is counted daily."
@@ -132,21 +131,11 @@ test "a renewal keeps each reason word for word, and lasts through its new last 
   })
 }
 
-fn reword(auditor: TestClient, duty: Str, change: fn(Wording) -> Wording) {
-  listed = auditor.send(Server.duties.list()).first_where(it => it.wording.name == duty) else never
-  edit_made = calls.Edit.of(listed.wording, change(listed.wording))
-  _ = auditor.send(Server.duties.reword(listed.id, edit_made))
-}
-
-fn rename(auditor: TestClient, duty: Str, name: Str) {
-  reword(auditor, duty, it => Wording { ..it, name })
-}
-
 test "a renewal starts on the day that it's made, with that day's names for the duties"
     with scenarios {
   play(() => {
     Quarter { ida, jo, .. } = end_of_quarter()
-    rename(ida, "Assess tax", "Set tax")
+    rename_duty(ida, "Assess tax", "Set tax")
     move_clock(48h)
     expect jo.send(renewing(jo, ["Bo"])) == 1
     [newer, _, older, _] = saved(jo) else never
@@ -194,13 +183,13 @@ test "either duty's new name stops a renewal, as does a name that's missing from
     expect jo.send(Server.renewals.renew(ids_for(jo, ["Bo"]), Map(), june_30)) fails e
       and e.message.contains("reworded")
     duty = each("Assess tax", "Decide appeals")
-    rename(ida, duty, duty.upper_ascii())
+    rename_duty(ida, duty, duty.upper_ascii())
     expect jo.send(call) fails e
       and e.message.starts_with("Bo's")
       and e.message.contains("reworded")
     expect saved(jo) == before
 
-    rename(ida, duty.upper_ascii(), duty)
+    rename_duty(ida, duty.upper_ascii(), duty)
     expect jo.send(call) == 2
   })
 }
@@ -458,7 +447,7 @@ test "the dialog shows a duty's new name beside the one that was recorded"
     with scenarios, test_tabs {
   play(() => {
     Quarter { ida, jo, .. } = end_of_quarter()
-    rename(ida, "Assess tax", "Set tax")
+    rename_duty(ida, "Assess tax", "Set tax")
     expect rows(open_dialog(jo), within: "dialog")[1]
       .starts_with("Bo Set tax Decide appeals Recorded as Assess tax and Decide appeals")
   })
@@ -479,7 +468,7 @@ test "nothing is renewed if a duty has been renamed since the dialog showed it"
   play(() => {
     (ida, jo) = two_ending_soon()
     (before, tab) = (saved(ida), open_dialog(ida))
-    rename(jo, "Prepare refunds", "Enter refunds")
+    rename_duty(jo, "Prepare refunds", "Enter refunds")
     wait(5s)
     renew_to(tab, "2027-06-30")
     expect saved(ida) == before and before.size == 2
@@ -503,7 +492,7 @@ test "a duty's new area or description doesn't stop a renewal" with scenarios, t
   play(() => {
     (ida, jo) = two_ending_soon()
     (tab, is_moved) = (open_dialog(ida), each(true, false))
-    reword(jo, "Prepare refunds", it => {
+    _ = reword(jo, "Prepare refunds", it => {
       if is_moved { Wording { ..it, area: "Desk" } } else { Wording { ..it, description: "" } }
     })
 

@@ -3,11 +3,11 @@ import calls { Seen }
 import test_tabs { BrowserTab, css }
 import server/scenarios { TestClient, move_clock }
 import ./absences
-import ./duties
 import ./exceptions
 import ./main { play }
 import ./office {
-  SampleOffice, add_duty, address, allow, hired, march, rows, sample_office, standard_office,
+  SampleOffice, add_duty, address, allow, hired, march, refunds, retire, rows, sample_office,
+  standard_office,
 }
 import ./people
 import ./state { Profile }
@@ -18,12 +18,9 @@ fn found(tab: BrowserTab, words: Str) -> List<Text> {
   tab.texts(css("tbody strong")).filter(it => it != "Every day").sorted()
 }
 
-const refunds = ["Prepare refunds", "Approve refunds"]
-
 fn retire_new_duty(auditor: TestClient, name: Str) {
-  id = add_duty(auditor, name)
-  duty = auditor.send(Server.duties.list()).first_where(it => it.id == id) else never
-  auditor.send(Server.duties.retire(Seen.of(duty)))
+  _ = add_duty(auditor, name)
+  retire(auditor, name)
 }
 
 test "a search finds just the rows that show a status, a label or a duty"

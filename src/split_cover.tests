@@ -6,14 +6,10 @@ import ./cases
 import ./forms
 import ./main { play }
 import ./my_form
-import ./office { Worker, allow, hired, march, rows, standard_office }
+import ./office {
+  Worker, allow, approve, assess, hired, march, post, prepare, receive, rows, standard_office,
+}
 import ./people
-
-const prepare = "Prepare refunds"
-const approve = "Approve refunds"
-const assess = "Assess tax"
-const receive = "Receive payments"
-const post = "Post payments"
 
 // Gives each case's holder, and whose absences bring it about.
 fn cases_of(auditor: TestClient) -> List<Text> {

@@ -3,17 +3,14 @@ import test_tabs { css }
 import server/scenarios { TestClient }
 import ./absences
 import ./cases
-import ./duties
 import ./forms
 import ./main { play }
-import ./office { Worker, add_duty, allow, hired, march, rows, signed_in, standard_office }
+import ./office {
+  Worker, add_duty, allow, approve, assess, hired, march, post, prepare, receive, rename_duty, rows,
+  signed_in, standard_office,
+}
 import ./state { Wording }
 
-const prepare = "Prepare refunds"
-const approve = "Approve refunds"
-const assess = "Assess tax"
-const receive = "Receive payments"
-const post = "Post payments"
 const nobody_safe = "Nobody safe was found"
 
 // Each row has a duty, who takes it on the form, and who is suggested.
@@ -117,12 +114,7 @@ test "duties go in the order that they were added, however they're ticked or rew
     with scenarios, test_tabs {
   play(() => {
     (ida, ann, bo, cy) = (standard_office(), hired("Ann"), hired("Bo"), hired("Cy"))
-    duty = ida.send(Server.duties.list()).first_where(it => it.wording.name == receive) else never
-    _ = ida.send(Server.duties.reword(duty.id, Edit.of(duty.wording, Wording {
-      ..duty.wording,
-      name: "Take cash",
-    })))
-
+    rename_duty(ida, receive, "Take cash")
     for person in [ann, bo] { person.answers([]) }
     cy.answers([post, "Take cash"], stand_in: bo)
     expect suggested(ida, cy) == ["Take cash Bo Bo", "{post} Bo Ann Differs"]

@@ -3,10 +3,11 @@ import calls { Seen }
 import test_tabs { BrowserTab, css, role }
 import server/scenarios { TestClient, wait }
 import ./cases
-import ./duties { ListedDuty }
 import ./forms
 import ./main { play }
-import ./office { Worker, add_duty, hired, signed_in, standard_office }
+import ./office {
+  Worker, add_duty, hired, listed_duty, prepare, retire, signed_in, standard_office,
+}
 import ./people { Named }
 
 // Whether the form says so at the top, and whether it does beside its button.
@@ -177,10 +178,12 @@ fn Desk.take_step(self, step: Step) {
       wait(40s)
       @tab.set_network(:ok)
     }
-    :send_from_a_phone(duty) => if not @listed(duty).is_retired { @ann.answers([duty.title]) }
+    :send_from_a_phone(duty) => if not listed_duty(@ida, duty.title).is_retired {
+      @ann.answers([duty.title])
+    }
     :reload => @tab.reload()
     :new_round => @ida.send(Server.forms.ask_again())
-    :retire(duty) => @ida.send(Server.duties.retire(Seen.of(@listed(duty))))
+    :retire(duty) => retire(@ida, duty.title)
     :bo_leaves => @ida.send(Server.people.set_disabled(@bo.id, true))
   }
 
@@ -188,8 +191,6 @@ fn Desk.take_step(self, step: Step) {
   if step is :name_taker(_, _) | :name_main_stand_in(_) { @tab.press("escape") }
   wait(3s)
 }
-
-fn Desk.listed(self, duty: Duty) -> ListedDuty { @ida.send(Server.duties.list())[Int(duty)] }
 
 fn check_every_step(has_sent_one: Bool, steps: [Step]) {
   (ida, ann, bo, cy) = (signed_in("admin"), hired("Ann"), hired("Bo"), hired("Cy"))
