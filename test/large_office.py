@@ -4,48 +4,16 @@
 The proofs cover the search for conflicts. This also covers what feeds it and what it's turned into,
 whom a suggestion prefers, and a renewal of hundreds of exceptions at once.
 """
-import json
-import os
 import random
 import re
-import subprocess
 import time
-import urllib.request
 from collections import Counter
 from datetime import date, timedelta
 from itertools import combinations
 
+from built_server import LEAD, accept_invitation, invite, send_form, signed_in, with_server
+
 PEOPLE, DUTIES, PAIRS, LEAVERS, ROUNDS, AREAS = 200, 60, 150, 10, 1000, 8
-PASSWORD = "a-password"
-URL = os.environ["URL"]
-
-
-def wait_for_log(pattern):
-    for _ in range(6000):
-        with open("server.log") as log:
-            if found := re.search(pattern, log.read(), re.S):
-                return found
-        time.sleep(0.01)
-    raise TimeoutError(pattern)
-
-
-class Client:
-    def __init__(self):
-        self.opener = urllib.request.build_opener(
-            urllib.request.ProxyHandler({}), urllib.request.HTTPCookieProcessor()
-        )
-
-    def call(self, export, **arguments):
-        headers = {"content-type": "application/json", "origin": URL}
-        request = urllib.request.Request(f"{URL}/_calls/{export}", json.dumps(arguments).encode(), headers)
-        with self.opener.open(request, timeout=60) as reply:
-            return json.load(reply)
-
-
-def signed_in(email):
-    client = Client()
-    client.call("account/sign_in", email=email, password=PASSWORD)
-    return client
 
 
 def list_duties_and_pairs(auditor):
@@ -57,26 +25,11 @@ def list_duties_and_pairs(auditor):
     return duties, [frozenset(pair) for pair in pairs]
 
 
-def mailed_code(email):
-    return wait_for_log(re.escape(f'to "{email}"') + r'.*?/reset#([\w-]+)"').group(1)
-
-
 def invite_everyone(auditor):
     """Returns each person's address by their id."""
     for n in range(PEOPLE):
-        email, profile = f"person{n}@example.com", {"name": f"Person {n}", "job_title": "Clerk"}
-        auditor.call("people/invite", profile=profile, email=email, role="employee")
-        mailed_code(email)  # Waiting keeps two mails' lines from mixing in the log.
+        invite(auditor, f"Person {n}", f"person{n}@example.com", job_title="Clerk")
     return {it["id"]: it["email"] for it in auditor.call("people/list") if it["role"] == "employee"}
-
-
-def send_form(email, duties, stand_in, handed):
-    Client().call("reset/set_password", code=mailed_code(email), password=PASSWORD)
-    person = signed_in(email)
-    form = person.call("my_form/get")
-    choices = [{"duty_id": duty, "stand_in": taker} for duty, taker in handed.items()]
-    answers = {"duties": duties, "stand_in": stand_in, "handed": choices, "note": ""}
-    person.call("my_form/send", edition=form["edition"], change={"was": form["answers"], "now": answers})
 
 
 class Model:
@@ -199,7 +152,8 @@ def send_random_forms(auditor, model, emails):
         splits = random.random() < 0.5
         handed = {duty: random.choice(choices) for duty in own if splits and random.random() < 0.5}
         model.chosen[person] = {duty: handed.get(duty, main) for duty in own}
-        send_form(emails[person], own, main, handed)
+        accept_invitation(emails[person])
+        send_form(emails[person], duties=own, stand_in=main, handed=handed)
 
 
 def check_absences(auditor, model):
@@ -273,7 +227,7 @@ def check_renewal(auditor, model):
 
 
 def compare_with_model():
-    auditor = signed_in("lead@example.com")
+    auditor = signed_in(LEAD)
     duties, pairs = list_duties_and_pairs(auditor)
     emails = invite_everyone(auditor)
     model = Model(duties, pairs, people=sorted(emails, key=lambda it: int(re.search(r"\d+", emails[it])[0])))
@@ -297,22 +251,5 @@ def compare_with_model():
     check_renewal(auditor, model)
 
 
-def with_server(check):
-    settings = {
-        "ADMIN_EMAIL": "lead@example.com",
-        "ADMIN_PASSWORD": PASSWORD,
-        "SMTP": "log",
-    }
-    with open("server.log", "w") as log:
-        server = subprocess.Popen([os.environ["PROGRAM"]], env=os.environ | settings, stdout=log, stderr=log)
-    try:
-        wait_for_log("ready")
-        check()
-    finally:
-        server.terminate()
-        server.wait()
-
-
-if __name__ == "__main__":
-    random.seed(1)
-    with_server(compare_with_model)
+random.seed(1)
+with_server(compare_with_model)

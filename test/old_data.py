@@ -8,7 +8,7 @@ Bo. Its only case was Bo's, while Ann is away.
 import subprocess
 from pathlib import Path
 
-from large_office import signed_in, with_server
+from built_server import LEAD, send_form, signed_in, with_server
 
 
 def takers(version):
@@ -16,7 +16,7 @@ def takers(version):
 
 
 def check_old_forms():
-    auditor = signed_in("lead@example.com")
+    auditor = signed_in(LEAD)
     [case] = auditor.call("cases/list")
     [ann], pair = case["absences"], case["forbidden"]["pair"]
     assert (case["holder"]["name"], ann["name"]) == ("Bo", "Ann")
@@ -29,10 +29,7 @@ def check_old_forms():
         [("Assess tax", None)],
     ]
 
-    owner = signed_in("ann@example.com")
-    form = owner.call("my_form/get")
-    split = form["answers"] | {"handed": [{"duty_id": pair["ids"]["first"], "stand_in": None}]}
-    owner.call("my_form/send", edition=form["edition"], change={"was": form["answers"], "now": split})
+    send_form("ann@example.com", handed={pair["ids"]["first"]: None})
     assert auditor.call("cases/list") == []
 
 

@@ -7,8 +7,8 @@ import os
 from pathlib import Path
 
 import chromium
+from built_server import LEAD, PASSWORD, URL, accept_invitation, invite, send_form, signed_in, with_server
 from chromium import Tab
-from large_office import PASSWORD, URL, Client, mailed_code, signed_in, with_server
 
 NOTE = "I also sign for Bo"
 
@@ -160,19 +160,16 @@ def hand_over(leave, secrets):
 
 def set_up_office():
     """Gives each text that would say something of Ann's form, and what it would say."""
-    auditor = signed_in("lead@example.com")
+    auditor = signed_in(LEAD)
     auditor.call("standard_list/load")
     for name in ["Ann", "Bo", "Cy"]:
         email = f"{name.lower()}@example.com"
-        auditor.call("people/invite", profile={"name": name, "job_title": ""}, email=email, role="employee")
-        Client().call("reset/set_password", code=mailed_code(email), password=PASSWORD)
+        invite(auditor, name, email)
+        accept_invitation(email)
 
     duties = {it["wording"]["name"]: it["id"] for it in auditor.call("duties/list")}
     people = {it["profile"]["name"]: it["id"] for it in auditor.call("people/list")}
-    ann = signed_in("ann@example.com")
-    form = ann.call("my_form/get")
-    sent = form["answers"] | {"duties": [duties["Assess tax"]], "note": NOTE}
-    ann.call("my_form/send", edition=form["edition"], change={"was": form["answers"], "now": sent})
+    send_form("ann@example.com", duties=[duties["Assess tax"]], note=NOTE)
     return {
         NOTE: "her note",
         duties["Assess tax"]: "a tick that she sent",
