@@ -3,7 +3,8 @@ import test_tabs { BrowserTab, css }
 import server/scenarios { TestClient, becomes_true, wait, kill, move_clock, start }
 import ./main { play, play_in_zone }
 import ./office {
-  allow, case_of, hired, march, post, prepare, recording, refunds, rename_duty, rows, sample_office,
+  allow, approve, case_of, hired, march, post, prepare, recording, refunds, rename_duty, rows,
+  sample_office, standard_office,
 }
 import ./people
 
@@ -268,6 +269,11 @@ test "the register lists every exception, with those that end soonest first"
   })
 }
 
+// Gives the lines of the first download, without its quotes or its byte-order mark.
+fn downloaded_lines(tab: BrowserTab) -> List<Text> {
+  tab.downloads()[0].text().replace("\"", "").replace("\u{feff}", "").lines().map(it => Text(it))
+}
+
 test "a spreadsheet has the rows that match the search, and runs no formula"
     with scenarios, test_tabs {
   play(() => {
@@ -289,6 +295,45 @@ test "a spreadsheet has the rows that match the search, and runs no formula"
         """,
       "Cy Okafor,Cashier,Receive payments,Post payments,Every day,High,Excepted,2027-03-09",
       "Cy Okafor,Receive payments,Post payments,'=1+1,Lead auditor,2027-03-01,2027-03-09,In force,,",
+    ]
+  })
+}
+
+test "a spreadsheet of the open cases has its headings, and no case that's excepted"
+    with scenarios, test_tabs {
+  play(() => {
+    (ida, ann, bo) = (standard_office(), hired("Ann", "Clerk"), hired("Bo", "Clerk"))
+    for person in [ann, bo] { person.answers(refunds) }
+    allow(ida, ann, march(9))
+    tab = ida.open_tab("/cases")
+    tab.click(css("button:not(th *)", text: "Status"))
+    tab.click("Open")
+    tab.press("escape")
+    tab.click("Download as CSV")
+    expect downloaded_lines(tab) == [
+      "Person,Job title,First duty,Second duty,When,Risk,Status,Excepted until",
+      "Bo,Clerk,Prepare refunds,Approve refunds,Every day,High,Open,",
+    ]
+
+    // Someone may have kept this as a link.
+    expect tab.address() == "/cases?filter=is_excepted%3Afalse"
+  })
+}
+
+test "an exception that had expired isn't shown as closed by the next" with scenarios, test_tabs {
+  play(() => {
+    (ida, ann) = (standard_office(), hired("Ann"))
+    ann.answers(refunds)
+    allow(ida, ann, march(1))
+    move_clock(24h)
+    allow(ida, ann, march(31))
+    tab = ida.open_tab("/exceptions")
+    tab.click("Download as CSV")
+    terms = "Ann,{prepare},{approve},The director checks their work weekly.,Lead auditor"
+    expect downloaded_lines(tab) == [
+      "Person,First duty,Second duty,Reason,Recorded by,Recorded on,Last day,Status,Closed by,Closed on",
+      "{terms},2027-03-02,2027-03-31,In force,,",
+      "{terms},2027-03-01,2027-03-01,Expired,,",
     ]
   })
 }
@@ -320,10 +365,7 @@ test "the register says who withdrew an exception and when, even after its holde
     tab = ida.open_tab("/exceptions")
     expect rows(tab)[0].starts_with("Cy Okafor Has left")
     tab.click("Download as CSV")
-    expect tab.downloads()[0]
-      .text()
-      .replace("\"", "")
-      .lines()[1]
+    expect downloaded_lines(tab)[1]
       .ends_with("Lead auditor,2027-03-01,2027-03-09,Withdrawn,Jo,2027-03-03")
   })
 }

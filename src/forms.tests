@@ -5,7 +5,7 @@ import server/scenarios { kill, move_clock, start }
 import ./main { play }
 import ./my_form { Answers }
 import ./office {
-  add_duty, hired, post, receive, rename_duty, retire, rows, sample_office, standard_office,
+  add_duty, assess, hired, post, receive, rename_duty, retire, rows, sample_office, standard_office,
 }
 
 test "an auditor sees who has answered, and starts a new round" with scenarios, test_tabs {
@@ -197,5 +197,38 @@ test "a history shows who took each duty and what changed, also after a restart"
       "{receive} to Ann", "{post} to Bo",
       "{receive} to Ann", "{post} to Ann",
     ]
+  })
+}
+
+test "a leaver's history says when a note came and went, and someone with no form has none"
+    with scenarios, test_tabs {
+  play(() => {
+    (ida, ann, bo) = (standard_office(), hired("Ann"), hired("Bo"))
+    for note in ["", "Only on Fridays", ""] { ann.answers([], note: note) }
+    ida.send(Server.people.set_disabled(ann.id, true))
+    tab = ida.open_tab("/forms/{ann.id}")
+    expect tab.is_visible("Has left, so this no longer counts")
+    expect tab.texts(css(".timeline p"))
+      == ["Removed the note", "Wrote “Only on Fridays”", "Ticked nothing"]
+    tab.visit("/forms/{bo.id}")
+    expect tab.is_visible("Bo hasn't sent a form, so their own duties aren't known.")
+  })
+}
+
+test "sorted by stand-ins, Forms has Nobody after every name, and Absences has it among them"
+    with scenarios, test_tabs {
+  play(() => {
+    (ida, ann, bo, cy, zoe) =
+      (standard_office(), hired("Ann"), hired("Bo"), hired("Cy"), hired("Zoe"))
+    ann.answers([assess], stand_in: zoe)
+    bo.answers([assess], stand_in: cy)
+    cy.answers([assess])
+    tab = ida.open_tab("/forms")
+    tab.click(css("th button", text: "Stand-ins"))
+    expect tab.texts(css("tbody strong"))[..2] == ["Bo", "Ann"]
+    tab.visit("/absences")
+    tab.click(css("th button", text: "Stand-ins"))
+    names = tab.texts(css("tbody strong"))
+    expect names[..3] == ["Bo", "Cy", "Ann"] and names[3..].sorted() == ["Lead auditor", "Zoe"]
   })
 }

@@ -6,8 +6,8 @@ import ./duties
 import ./exceptions
 import ./main { play, play_in_zone }
 import ./office {
-  Worker, allow, case_of, hired, june_30, march, recording, refunds, rename_duty, renewing_ids,
-  reword, rows, signed_in, standard_office,
+  Worker, allow, case_of, hired, june_30, march, prepare, recording, refunds, rename_duty,
+  renewing_ids, reword, rows, signed_in, standard_office,
 }
 import ./people
 import ./state { Wording }
@@ -485,6 +485,23 @@ test "nothing is renewed if a duty has been renamed since the dialog showed it"
     renew_to(tab, "2027-06-30")
     expect rows(tab).size == 4
     expect (saved(ida)[0].holder.name, saved(ida)[0].pair.first) == ("Ann", "Enter refunds")
+  })
+}
+
+test "one that's been both withdrawn and reworded is refused as withdrawn, under the names shown"
+    with scenarios, test_tabs {
+  play(() => {
+    (ida, jo, ann) = (standard_office(), hired("Jo", role: :auditor).client, hired("Ann"))
+    ann.answers(refunds)
+    allow(ida, ann, march(4))
+    tab = open_dialog(ida)
+    rename_duty(jo, prepare, "Enter refunds")
+    jo.send(Server.exceptions.withdraw(saved(jo)[0].id))
+    wait(5s)
+    renew_to(tab, "2027-06-30")
+    expect tab.is_visible(
+      "Ann's exception for Prepare refunds and Approve refunds has been withdrawn. Untick it, or open this list again."
+    )
   })
 }
 

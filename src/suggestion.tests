@@ -6,8 +6,8 @@ import ./cases
 import ./forms
 import ./main { play }
 import ./office {
-  Worker, add_duty, allow, approve, assess, hired, march, post, prepare, receive, rename_duty, rows,
-  signed_in, standard_office,
+  Worker, add_duty, allow, approve, assess, hired, id_of, march, post, prepare, receive,
+  rename_duty, rows, signed_in, standard_office,
 }
 import ./state { Wording }
 
@@ -98,6 +98,18 @@ test "there's a suggestion for a duty that nobody covers, but none if all is wel
     expect suggested(ida, ann) == ["{assess} Nobody Bo Differs"]
     ann.answers([assess], stand_in: bo)
     expect ida.open_tab("/absences/{ann.id}").count(css(".suggestion")) == 0
+  })
+}
+
+test "someone who is alone in the office has nobody to suggest or to try"
+    with scenarios, test_tabs {
+  play(() => {
+    ida = Worker { client: standard_office(), id: id_of(signed_in("admin"), "admin") }
+    ida.answers([assess])
+    expect suggested(ida.client, ida) == ["{assess} Nobody {nobody_safe}"]
+    tab = ida.client.open_tab("/absences/{ida.id}")
+    expect tab.texts(css("main > header .status")) == ["Nobody covers"]
+    expect tab.has_text(css(".candidates"), "There's nobody else in the office.")
   })
 }
 

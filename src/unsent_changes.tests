@@ -6,7 +6,7 @@ import ./cases
 import ./forms
 import ./main { play }
 import ./office {
-  Worker, add_duty, hired, listed_duty, prepare, retire, signed_in, standard_office,
+  Worker, add_duty, assess, hired, listed_duty, prepare, retire, signed_in, standard_office,
 }
 import ./people { Named }
 
@@ -74,6 +74,35 @@ test "a change to any part is called unsent, beside the warning of a new round"
     wait(5s)
     expect says_unsent(tab) == (true, true) and not says_sent(tab)
     expect tab.has_text(css("main > .alert"), "The questionnaire has been updated")
+  })
+}
+
+test "with half a name in two fields, a form is called unsent until both are put back"
+    with scenarios, test_tabs {
+  play(() => {
+    (_, jo, ann, bo) = (standard_office(), hired("Jo", role: :auditor), hired("Ann"), hired("Bo"))
+    jo.answers([assess], stand_in: ann, handed: [(assess, bo)])
+    tab = jo.client.open_tab("/my-form")
+    tab.type("Main stand-in", "A")
+    tab.type("Stand-in for Assess tax", "B")
+    tab.type("Main stand-in", "Ann")
+    expect says_unsent(tab) == (true, true) and not says_sent(tab)
+    tab.type("Stand-in for Assess tax", "Bo")
+    expect tab.is_visible("You sent this on Mar 1, 2027. If your work changes, send it again.")
+    expect says_unsent(tab) == (false, false)
+  })
+}
+
+test "half a name stops being a change when its field goes" with scenarios, test_tabs {
+  play(() => {
+    (_, ann, bo) = (standard_office(), hired("Ann"), hired("Bo"))
+    ann.answers([assess], handed: [(assess, bo)])
+    tab = ann.client.open_tab("/my-form")
+    tab.type("Stand-in for Assess tax", "B")
+    tab.press("escape")
+    expect says_unsent(tab) == (true, true)
+    for _ in 0..2 { tab.click(role(:checkbox, assess)) }
+    expect tab.value("Stand-in for Assess tax") == "Bo" and says_unsent(tab) == (false, false)
   })
 }
 
