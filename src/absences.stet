@@ -1,4 +1,7 @@
-// What happens while each person is away, and who else could stand in for them.
+// What happens while each person is away, and who else could stand in for them. The claims
+// are stated in the terms of absences_meaning.stet.
+part absences_meaning
+
 import calls
 import time { Date }
 import server/backend { Now, ServerZone, Staff }
@@ -17,15 +20,16 @@ pub data Gain { forbidden: ListedPair, excepted_until: Date? }
 // The worst comes first.
 pub type Outcome = conflict | uncovered | unknown | excepted | clear
 
-// Someone's duties are only known from a form that's up to date.
+// Whether a form can be relied on for someone's own duties. FormStatus can't say, since it gives
+// :stand_in_left whether or not the form is out of date. Otherwise the two agree.
 pub type Freshness = missing | out_of_date | up_to_date
 
-// One stand-in's part in an absence.
+// The duties that one stand-in really takes, by the absent person's form.
 pub data Share { person: Named, form: Freshness, duties: List<NamedDuty>, gains: List<Gain> }
 
-// What would happen if this person took all of the duties. `duties_in_common` counts those that
-// they already perform.
-pub data Cover {
+// A colleague who could stand in instead, and what would happen if they took all of the duties.
+// `duties_in_common` counts those that they already perform.
+pub data Candidate {
   person: Named,
   form: Freshness,
   duties_in_common: Int,
@@ -46,160 +50,17 @@ pub data Absence {
 // There's no split for someone whose form is out of date, since their duties aren't known.
 pub type Suggestion = not_needed | form_out_of_date | split(List<Proposal>)
 
-// `stand_in_duties` has the names of each stand-in's own duties, by their id.
+// `stand_in_duties` has the names of each stand-in's own duties, by their id. `others` is who else
+// could stand in.
 pub data AbsenceFile {
   absence: Absence,
   holds_a_pair: Bool,
   stand_in_duties: Map<Text, List<Text>>,
   suggestion: Suggestion,
-  others: List<Cover>,
+  others: List<Candidate>,
 }
 
-// ## What the auditor has to be told
-
-spec fn Gain.is_true(self, db: State, person: Str, today: Date) -> Bool {
-  @forbidden.is_true(db) and every day: Date {
-    (@excepted_until == day) == db.is_excepted(person, @forbidden.pair.ids, today, day)
-  }
-}
-
-spec fn Freshness.is_true(self, db: State, person: Str) -> Bool {
-  (self is not :missing) == db.has_answered(person)
-    and (self is :up_to_date) == db.is_up_to_date(person)
-}
-
-// Whether this has just the duties that they take and the pairs that they gain, with their own
-// exception for each.
-spec fn Share.is_true(self, db: State, absent: Str, today: Date) -> Bool {
-  @person.is_true(db)
-    and @form.is_true(db, @person.id)
-    and (every id: Text {
-      @duties.any(it => it.id == id) == db.takes(@person.id, id, absent)
-    })
-    and (every duty in @duties { duty.is_true(db) })
-    and (every pair: Pair {
-      @gains.any(gain => gain.forbidden.pair.ids == pair) == db.gains(@person.id, pair, absent)
-    })
-    and every gain in @gains { gain.is_true(db, @person.id, today) }
-}
-
-// Whether this has each pair that they would gain and no other, with their own exception for it.
-spec fn Cover.is_true(self, db: State, absent: Str, today: Date) -> Bool {
-  @person.is_true(db)
-    and @form.is_true(db, @person.id)
-    and @outcome.fits(
-      has_open_pair: any gain in @gains { gain.excepted_until is none },
-      has_gap: false,
-      is_known: db.is_up_to_date(absent) and db.is_up_to_date(@person.id),
-      has_pair: not @gains.is_empty(),
-    )
-    and (every pair: Pair {
-      @gains.any(gain => gain.forbidden.pair.ids == pair) == db.would_gain(@person.id, pair, absent)
-    })
-    and every gain in @gains { gain.is_true(db, @person.id, today) }
-}
-
-spec fn Outcome.fits(
-  self,
-  has_open_pair: Bool,
-  has_gap: Bool,
-  is_known: Bool,
-  has_pair: Bool,
-) -> Bool {
-  match self {
-    :conflict => has_open_pair
-    :uncovered => not has_open_pair and has_gap
-    :unknown => not has_open_pair and not has_gap and not is_known
-    :excepted => not has_open_pair and not has_gap and is_known and has_pair
-    :clear => not has_gap and is_known and not has_pair
-  }
-}
-
-spec fn Outcome.looks_safe(self) -> Bool { self is :excepted | :clear }
-
-spec fn Absence.is_true(self, db: State, today: Date) -> Bool {
-  @absent.is_true(db)
-    and @form.is_true(db, @absent.id)
-    and (@duty_count is not none) == db.has_answered(@absent.id)
-    and (@duty_count is some(count) and count > 0)
-      == (any duty: Text { db.performs(@absent.id, duty) })
-    and are_the_shares(@shares, db, @absent.id, today)
-    and are_the_gaps(@uncovered, db, @absent.id)
-    and @outcome.fits(
-      has_open_pair: any it in @shares {
-        any gain in it.gains { gain.excepted_until is none }
-      },
-      has_gap: not @uncovered.is_empty(),
-      is_known: is_known(db, @absent.id),
-      has_pair: any it in @shares { not it.gains.is_empty() },
-    )
-}
-
-// Whether their form is up to date, and so is that of everyone who takes a duty.
-spec fn is_known(db: State, absent: Str) -> Bool {
-  db.is_up_to_date(absent) and every person: Text, duty: Text {
-    if db.takes(person, duty, absent) { db.is_up_to_date(person) }
-  }
-}
-
-spec fn AbsenceFile.is_true(self, db: State, today: Date) -> Bool {
-  id = @absence.absent.id
-  @absence.is_true(db, today)
-    and @holds_a_pair == (any pair: Pair { db.forbids(pair) and db.holds_both(id, pair, none) })
-    and @suggestion.is_true(db, id, @absence.outcome)
-    and are_the_others(@others, db, id, today)
-}
-
-spec fn Suggestion.is_true(self, db: State, absent: Str, outcome: Outcome) -> Bool {
-  (self is :not_needed) == (outcome is :unknown | :clear) and match self {
-    :not_needed => true
-    :form_out_of_date => not db.is_up_to_date(absent)
-    :split(split) => db.is_up_to_date(absent) and suggestion.is_split_of(split, db, absent)
-  }
-}
-
-spec fn are_the_shares(shares: [Share], db: State, absent: Str, today: Date) -> Bool {
-  (every person: Text {
-    shares.any(it => it.person.id == person) == is_stand_in(db, person, absent)
-  }) and every it in shares { it.is_true(db, absent, today) }
-}
-
-// Someone with nothing to hand over still has their main stand-in.
-spec fn is_stand_in(db: State, person: Str, absent: Str) -> Bool {
-  if any duty: Text { db.performs(absent, duty) } {
-    any duty: Text { db.takes(person, duty, absent) }
-  } else {
-    db.is_main_stand_in(person, absent)
-  }
-}
-
-spec fn are_the_gaps(gaps: [NamedDuty], db: State, absent: Str) -> Bool {
-  (every id: Text { gaps.any(it => it.id == id) == is_gap(db, id, absent) })
-    and every duty in gaps { duty.is_true(db) }
-}
-
-spec fn is_gap(db: State, duty: Str, absent: Str) -> Bool {
-  db.performs(absent, duty) and every person: Text { not db.takes(person, duty, absent) }
-}
-
-// Whether everyone else in the office is considered, and nobody looks safer than they are.
-spec fn are_the_others(covers: [Cover], db: State, absent: Str, today: Date) -> Bool {
-  (every person: Text {
-    covers.any(it => it.person.id == person) == is_other(db, person, absent)
-  }) and every it in covers { it.is_true(db, absent, today) }
-}
-
-// There's nothing to try without the absent person's form, or for a stand-in who has all of the
-// duties already.
-spec fn is_other(db: State, person: Str, absent: Str) -> Bool {
-  has_them_all = is_stand_in(db, person, absent) and every duty: Text {
-    if db.performs(absent, duty) { db.takes(person, duty, absent) }
-  }
-
-  db.has_answered(absent) and db.works_here(person) and person != absent and not has_them_all
-}
-
-// ## Working it out
+// ## The queries
 
 // Lists everyone in the office.
 export query list(staff: Staff, db: State, now: Now, zone: ServerZone) -> List<Absence> {
@@ -273,10 +134,25 @@ export query file(staff: Staff, db: State, now: Now, zone: ServerZone, id: Text)
       it => (it.person.id, duty_names(db, office, it.person.id)),
     ),
     suggestion: suggest(db, office, absence),
-    others: other_covers(db, office, id, today),
+    others: candidates(db, office, id, today),
     absence,
   }
 }
+
+fn suggest(db: State, office: Office, absence: Absence) -> Suggestion {
+  proved require db.is_described_by(office) and absence.form.is_true(db, absence.absent.id)
+  claim result.is_true(db, absence.absent.id, absence.outcome)
+
+  if absence.outcome is :unknown | :clear { return :not_needed }
+  if absence.form is not :up_to_date { return :form_out_of_date }
+  :split(suggestion.split(db, office, absence.absent.id))
+}
+
+fn duty_names(db: State, office: Office, person: Str) -> List<Text> {
+  office.duties_of(person).map(id => db.duty(id).wording.name)
+}
+
+// ## The absence as the form has it
 
 fn absence_of(db: State, office: Office, id: Str, today: Date) -> Absence {
   proved require db.is_described_by(office)
@@ -310,29 +186,24 @@ fn shares_of(db: State, office: Office, absent: Str, today: Date) -> List<Share>
   proved require db.is_described_by(office)
   claim succeeds and are_the_shares(result, db, absent, today)
 
-  taken = stand_ins(db, office, absent)
-  taken.keys().map(id => share(db, office, id, taken[id], absent, today))
-}
+  var taken = office.inherited_from(absent)
 
-// Gives the duties that each takes.
-fn stand_ins(db: State, office: Office, absent: Str) -> Map<Text, List<Text>> {
-  proved require db.is_described_by(office)
-  claim every person: Text { result.has(person) == is_stand_in(db, person, absent) }
-  claim every person, taken in result {
-    every duty: Text { taken.has(duty) == db.takes(person, duty, absent) }
-  }
-
-  var taken = office.shares(absent)
+  // Someone who ticks nothing is still shown with their main stand-in.
   if office.posts.get(absent) is some(post)
       and post.duties.is_empty()
       and post.stand_in is some(main) {
     taken[main] = []
   }
 
-  taken
+  prove every person: Text { taken.has(person) == is_stand_in(db, person, absent) }
+  prove every person, ids in taken {
+    every duty: Text { ids.has(duty) == db.takes(person, duty, absent) }
+  }
+
+  taken.keys().map(id => share_of(db, office, id, taken[id], absent, today))
 }
 
-fn share(
+fn share_of(
   db: State,
   office: Office,
   stand_in: Str,
@@ -348,7 +219,7 @@ fn share(
     person: named(db, stand_in),
     form: freshness(office, stand_in),
     duties: taken.map(id => duties.named(db, id)),
-    gains: office.pairs_gained(stand_in, taken).map(pair => gain_of(db, stand_in, pair, today)),
+    gains: gains_of(db, office, stand_in, taken, today),
   }
 }
 
@@ -361,41 +232,39 @@ fn gaps(db: State, office: Office, absent: Str) -> List<NamedDuty> {
   ids.map(id => duties.named(db, id))
 }
 
-fn suggest(db: State, office: Office, absence: Absence) -> Suggestion {
-  proved require db.is_described_by(office) and absence.form.is_true(db, absence.absent.id)
-  claim result.is_true(db, absence.absent.id, absence.outcome)
+// ## Who else could stand in
 
-  if absence.outcome is :unknown | :clear { return :not_needed }
-  if absence.form is not :up_to_date { return :form_out_of_date }
-  :split(suggestion.split(db, office, absence.absent.id))
+fn candidates(db: State, office: Office, absent: Str, today: Date) -> List<Candidate> {
+  proved require db.is_described_by(office)
+  claim succeeds and are_the_candidates(result, db, absent, today)
+
+  candidate_ids(db, office, absent).map(id => try_instead(db, office, id, absent, today))
 }
 
-fn other_covers(db: State, office: Office, absent: Str, today: Date) -> List<Cover> {
+fn candidate_ids(db: State, office: Office, absent: Str) -> List<Text> {
   proved require db.is_described_by(office)
-  claim succeeds and are_the_others(result, db, absent, today)
-
-  other_people(db, office, absent).map(other => cover(db, office, other, absent, today))
-}
-
-fn other_people(db: State, office: Office, absent: Str) -> List<Text> {
-  proved require db.is_described_by(office)
-  claim every person: Text { result.has(person) == is_other(db, person, absent) }
+  claim every person: Text { result.has(person) == is_candidate(db, person, absent) }
 
   if not office.posts.has(absent) { return [] }
-  (all_duties, taken) = (office.duties_of(absent), stand_ins(db, office, absent))
-  db.present_people().map(((id, _)) => id).filter(id => {
-    has_them_all = taken.get(id) is some(theirs) and all_duties.all(duty => theirs.has(duty))
-    id != absent and not has_them_all
-  })
+  everyone = db.present_people().map(((id, _)) => id)
+  everyone.filter(id => id != absent and not takes_all(db, office, id, absent))
 }
 
-fn cover(db: State, office: Office, stand_in: Str, absent: Str, today: Date) -> Cover {
+fn takes_all(db: State, office: Office, person: Str, absent: Str) -> Bool {
   proved require db.is_described_by(office)
-  claim succeeds and result.person.id == stand_in and result.is_true(db, absent, today)
+  claim result == has_them_all(db, person, absent)
+
+  post = office.posts.get(absent) else return false
+  if post.duties.is_empty() { return post.stand_in == person }
+  post.duties.all(duty => post.taker(duty) == person)
+}
+
+fn try_instead(db: State, office: Office, person: Str, absent: Str, today: Date) -> Candidate {
+  proved require db.is_described_by(office)
+  claim succeeds and result.person.id == person and result.is_true(db, absent, today)
 
   inherited = office.duties_of(absent)
-  gains = office.pairs_gained(stand_in, inherited).map(pair => gain_of(db, stand_in, pair, today))
-  form = freshness(office, stand_in)
+  (form, gains) = (freshness(office, person), gains_of(db, office, person, inherited, today))
   outcome = outcome_of(
     has_open_pair: gains.any(gain => gain.excepted_until is none),
     has_gap: false,
@@ -403,9 +272,11 @@ fn cover(db: State, office: Office, stand_in: Str, absent: Str, today: Date) -> 
     has_pair: not gains.is_empty(),
   )
 
-  duties_in_common = inherited.count(duty => office.has_ticked(stand_in, duty))
-  Cover { person: named(db, stand_in), form, duties_in_common, gains, outcome }
+  duties_in_common = inherited.count(duty => office.has_ticked(person, duty))
+  Candidate { person: named(db, person), form, duties_in_common, gains, outcome }
 }
+
+// ## What goes for a stand-in and a candidate alike
 
 fn freshness(office: Office, person: Str) -> Freshness {
   post = office.posts.get(person) else return :missing
@@ -420,18 +291,15 @@ table outcome_of(has_open_pair: Bool, has_gap: Bool, is_known: Bool, has_pair: B
   _    | _    | _     | _    => :clear
 }
 
-fn gain_of(db: State, stand_in: Str, pair: Pair, today: Date) -> Gain {
-  claim succeeds == db.forbids(pair)
-  claim if succeeds {
-    result.forbidden.pair.ids == pair and result.is_true(db, stand_in, today)
-  }
-
-  Gain {
-    forbidden: pairs.listed(db, pair),
-    excepted_until: db.excepted_until(stand_in, pair, today),
-  }
+fn gains_of(db: State, office: Office, person: Str, inherited: [Text], today: Date) -> List<Gain> {
+  office.pairs_gained(person, inherited).map(pair => gain_of(db, person, pair, today))
 }
 
-fn duty_names(db: State, office: Office, person: Str) -> List<Text> {
-  office.duties_of(person).map(id => db.duty(id).wording.name)
+fn gain_of(db: State, person: Str, pair: Pair, today: Date) -> Gain {
+  claim succeeds == db.forbids(pair)
+  claim if succeeds {
+    result.forbidden.pair.ids == pair and result.is_true(db, person, today)
+  }
+
+  Gain { forbidden: pairs.listed(db, pair), excepted_until: db.excepted_until(person, pair, today) }
 }

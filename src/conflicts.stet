@@ -77,7 +77,7 @@ pub spec fn Office.are_rivals(self, one: Str, other: Str) -> Bool {
 pub fn Post.taker(self, duty: Str) -> Text? { @handed.get(duty) else @stand_in }
 
 // Gives each stand-in who takes a duty, with the duties that they take.
-pub fn Office.shares(self, absent: Str) -> Map<Text, List<Text>> {
+pub fn Office.inherited_from(self, absent: Str) -> Map<Text, List<Text>> {
   claim every person: Text {
     result.has(person) == any duty: Text { @takes(person, duty, absent) }
   }
@@ -86,23 +86,23 @@ pub fn Office.shares(self, absent: Str) -> Map<Text, List<Text>> {
     every duty: Text { duties.has(duty) == @takes(person, duty, absent) }
   }
 
-  var shares = Map<Text, List<Text>>()
-  post = @posts.get(absent) else return shares
+  var taken = Map<Text, List<Text>>()
+  post = @posts.get(absent) else return taken
   for done, duty in post.duties {
-    invariant every person, duties in shares {
+    invariant every person, duties in taken {
       not duties.is_empty() and every it: Text {
         duties.has(it) == (post.duties[..done].has(it) and @takes(person, it, absent))
       }
     }
 
     invariant every person: Text, it: Text {
-      if post.duties[..done].has(it) and @takes(person, it, absent) { shares.has(person) }
+      if post.duties[..done].has(it) and @takes(person, it, absent) { taken.has(person) }
     }
 
-    if post.taker(duty) is some(stand_in) { shares.get_or_insert(stand_in, []).push(duty) }
+    if post.taker(duty) is some(stand_in) { taken.get_or_insert(stand_in, []).push(duty) }
   }
 
-  shares
+  taken
 }
 
 // Gives the duties that go to nobody.
@@ -196,8 +196,8 @@ pub fn Office.conflicts_without(self, absent: Str) -> List<Conflict> {
   }
 
   var conflicts = List<Conflict>()
-  shares = @shares(absent)
-  for holder, duties in shares {
+  taken = @inherited_from(absent)
+  for holder, duties in taken {
     invariant every found: Conflict {
       conflicts.has(found)
         == (found.absent == absent and @is_conflict(found) and not _rest.has(found.holder))

@@ -73,6 +73,8 @@ pub data Form {
 // Every form is kept for good, so without a limit one account could fill the server.
 pub const max_forms_a_day = 50
 
+// What a form's owner has to do next. A stand-in's leaving comes before the form's being out of
+// date, so to ask only that, see absences.Freshness.
 pub type FormStatus = not_sent | stand_in_left | out_of_date | up_to_date
 
 pub type State {

@@ -3,10 +3,10 @@ import fields
 import icons { Icon }
 import locale
 import extra/data_table { DataTable, column }
-import ../../src/absences { Absence, AbsenceFile, Cover, Share }
+import ../../src/absences { Absence, AbsenceFile, Candidate, Share }
 import ../../src/duties { NamedDuty }
 import ../../src/people { Named }
-import ./absences_screen { OutcomeLabel, cover_explanation, explanation, outcome_column }
+import ./absences_screen { OutcomeLabel, candidate_explanation, explanation, outcome_column }
 import ./case_parts { case_link }
 import ./layout { Shell }
 import ./pair_parts { PairLabel, RiskBadge, pair_title }
@@ -54,7 +54,7 @@ view CoverDetails(file: AbsenceFile) {
         "{@name} holds a forbidden pair every day, so anyone who took all of these duties would hold it too. Splitting them can keep it from passing on."
       </p>
     }
-    <Candidates absence={@absence} covers={file.others}/>
+    <Candidates absence={@absence} candidates={file.others}/>
   </section>
 }
 
@@ -124,37 +124,37 @@ view Gains(share: Share) {
   </section>
 }
 
-data CandidateRow { cover: Cover, reasons: List<Text>, gains: List<Text> }
+data CandidateRow { candidate: Candidate, reasons: List<Text>, gains: List<Text> }
 
 CandidateRow is fields.Fields
 
-view Candidates(absence: Absence, covers: List<Cover>) {
-  live rows = covers.map(cover => CandidateRow {
-    cover,
-    reasons: cover_explanation(absence, cover),
-    gains: cover.gains.map(gain => pair_title(gain.forbidden.pair)),
+view Candidates(absence: Absence, candidates: List<Candidate>) {
+  live rows = candidates.map(candidate => CandidateRow {
+    candidate,
+    reasons: candidate_explanation(absence, candidate),
+    gains: candidate.gains.map(gain => pair_title(gain.forbidden.pair)),
   })
 
   live columns = [
-    column("cover.person.name", "Person", also_shows: ["cover.person.job_title"]),
-    outcome_column("cover.outcome"),
-    column("cover.duties_in_common", "Duties in common"),
+    column("candidate.person.name", "Person", also_shows: ["candidate.person.job_title"]),
+    outcome_column("candidate.outcome"),
+    column("candidate.duties_in_common", "Duties in common"),
     column("gains", "Would hold both", sortable: false, cell_class: "wrap"),
   ]
   live table = data_table.table(
     @rows,
-    row => row.cover.person.id,
+    row => row.candidate.person.id,
     @columns,
-    default_sort: "-cover.outcome,-cover.duties_in_common,cover.person.name",
+    default_sort: "-candidate.outcome,-candidate.duties_in_common,candidate.person.name",
   )
 
   <DataTable table={@table} label="Other stand-ins" empty="There's nobody else in the office.">
     view cell(row, field) {
-      person = row.cover.person
+      person = row.candidate.person
       match field {
-        "cover.outcome" => <OutcomeLabel outcome={row.cover.outcome} reasons={row.reasons}/>
-        "cover.duties_in_common" => {
-          if row.cover.form is not :missing { "{row.cover.duties_in_common}" }
+        "candidate.outcome" => <OutcomeLabel outcome={row.candidate.outcome} reasons={row.reasons}/>
+        "candidate.duties_in_common" => {
+          if row.candidate.form is not :missing { "{row.candidate.duties_in_common}" }
         }
         "gains" => {
           for i, title in row.gains key i { <div>{title}</div> }

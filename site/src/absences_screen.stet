@@ -2,7 +2,7 @@
 import fields
 import locale
 import extra/data_table { Column, DataTable, FilterOption, column }
-import ../../src/absences { Absence, Cover, Freshness, Gain, Outcome }
+import ../../src/absences { Absence, Candidate, Freshness, Gain, Outcome }
 import ../../src/people { Named }
 import ./layout { Shell }
 import ./parts { Heading, PersonLabel }
@@ -47,10 +47,10 @@ pub fn explanation(absence: Absence) -> List<Text> {
 }
 
 // The same, for someone who could take all of the duties.
-pub fn cover_explanation(absence: Absence, cover: Cover) -> List<Text> {
-  match cover.outcome {
-    :conflict | :excepted => [pair_count(cover.gains)]
-    :unknown => doubts(absence.absent, absence.form) + doubts(cover.person, cover.form)
+pub fn candidate_explanation(absence: Absence, candidate: Candidate) -> List<Text> {
+  match candidate.outcome {
+    :conflict | :excepted => [pair_count(candidate.gains)]
+    :unknown => doubts(absence.absent, absence.form) + doubts(candidate.person, candidate.form)
     :uncovered | :clear => []
   }
 }
