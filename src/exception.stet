@@ -44,6 +44,14 @@ pub fn Exception.is_ending_soon(self, today: Date) -> Bool {
 
 // Gives the exception that hasn't been withdrawn or replaced, though it may have expired.
 pub fn State.unclosed_exception(self, holder_id: Str, pair: Pair) -> (Text, Exception)? {
+  claim every id: Text {
+    (result?.0 == id)
+      == (@exceptions.row(id) is some(it)
+        and it.holder_id == holder_id
+        and it.pair == pair
+        and it.closing is none)
+  }
+
   @exceptions.find(it => it.unclosed, (Text(holder_id), pair.first, pair.second))
 }
 

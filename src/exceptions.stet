@@ -167,6 +167,21 @@ export mutation record(
     fail calls.invalid("That date has already passed.", field: "ends_on")
   }
 
+  put_in_force(edit db, edit tx, holder_id, pair, reason, today, ends_on)
+}
+
+// Adds an exception in the caller's name and under today's names for its duties, in place of any
+// that the person has for the pair. The caller has checked that they may.
+pub fn put_in_force(
+  edit db: State,
+  edit tx: Tx,
+  holder_id: Str,
+  pair: Pair,
+  reason: Reason,
+  today: Date,
+  ends_on: Date,
+) {
+  NamedPair { first, second, .. } = pairs.named(db, pair)
   if db.unclosed_exception(holder_id, pair) is some((earlier_id, _)) {
     close(edit db, earlier_id, Closing { kind: :replaced, on: today, by: tx.user_id })
   }
@@ -174,7 +189,7 @@ export mutation record(
   db.exceptions.insert(tx.new_id(), Exception {
     holder_id,
     pair,
-    duty_names: (case.forbidden.pair.first, case.forbidden.pair.second),
+    duty_names: (first, second),
     reason,
     recorded_by: tx.user_id,
     recorded_on: today,
@@ -206,6 +221,6 @@ export mutation withdraw(_: Staff, edit db: State, edit tx: Tx, zone: ServerZone
   close(edit db, id, Closing { kind: :withdrawn, on: today, by: tx.user_id })
 }
 
-pub fn close(edit db: State, id: Str, closing: Closing) {
+fn close(edit db: State, id: Str, closing: Closing) {
   _ = db.exceptions.update(id, exception => { exception.closing = closing })
 }

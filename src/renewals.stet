@@ -9,7 +9,7 @@ import ./conflicts { Pair }
 import ./exceptions { ListedException }
 import ./pairs { NamedPair }
 import ./roles
-import ./state { Closing, Exception, State }
+import ./state { Closing, ClosingKind, Exception, State }
 
 // Why an exception that's ending soon can't be renewed by this auditor.
 pub type LeftOut = case_gone | own
@@ -209,7 +209,10 @@ export mutation renew(
     invariant db.exceptions.size() == (old db).exceptions.size() + done
     invariant have_shown_names(old db, db, shown_names)
 
-    renew_one(edit db, edit tx, id, today, ends_on)
+    Exception { holder_id, pair, reason, .. } =
+      db.exceptions.get(id) else panic("an exception is never deleted")
+    prove (old db).exceptions.row(id) == db.exceptions.row(id)
+    exceptions.put_in_force(edit db, edit tx, holder_id, pair, reason, today, ends_on)
   }
 
   prove every id in ids { db.exceptions.row(id) is some(it) and it.closing is not none }
@@ -246,15 +249,8 @@ fn check_renewable(
   exception = db.exceptions.get(id) else fail calls.not_found()
   access.check_may_decide(tx, exception.holder_id)
   pair = pairs.named(db, exception.pair)
-  if (obstacle(exception, today, held) else rewording(pair, shown_names)) is some(words) {
-    holder = db.person(exception.holder_id).profile.name
-
-    // The auditor has to find it in the dialog, under the names that it has there.
-    first = shown_names.get(pair.ids.first) else pair.first
-    second = shown_names.get(pair.ids.second) else pair.second
-    fail calls.invalid(
-      "{holder}'s exception for {first} and {second} {words}. Untick it, or open this list again."
-    )
+  if obstacle(exception, pair, shown_names, today, held) is some(why) {
+    fail calls.invalid(refusal(db.person(exception.holder_id).profile.name, pair, shown_names, why))
   }
 
   if ends_on <= exception.ends_on {
@@ -265,32 +261,37 @@ fn check_renewable(
   }
 }
 
-fn obstacle(exception: Exception, today: Date, held: Set<(Text, Pair)>) -> Text? {
-  if exception.closing is some(closing) { return "has been {closing.kind.name}" }
-  if not exception.is_in_force(today) { return "has expired" }
-  if not held.has((exception.holder_id, exception.pair)) { return "has lost its case" }
-  if exception.is_ending_soon(today) { none } else { "isn't ending soon" }
-}
+// Why a ticked exception can't be renewed to any day.
+type Obstacle = closed(ClosingKind) | expired | case_gone | not_ending_soon | reworded(name: Text)
 
-fn rewording(pair: NamedPair, shown_names: Map<Text, Text>) -> Text? {
-  for (id, name) in [(pair.ids.first, pair.first), (pair.ids.second, pair.second)] {
-    if shown_names.get(id) != name { return "has a duty that's been reworded to “{name}”" }
-  }
-
+// Gives the first that fits. `pair` has today's names.
+fn obstacle(
+  exception: Exception,
+  pair: NamedPair,
+  shown_names: Map<Text, Text>,
+  today: Date,
+  held: Set<(Text, Pair)>,
+) -> Obstacle? {
+  if exception.closing is some(closing) { return :closed(closing.kind) }
+  if not exception.is_in_force(today) { return :expired }
+  if not held.has((exception.holder_id, exception.pair)) { return :case_gone }
+  if not exception.is_ending_soon(today) { return :not_ending_soon }
+  if shown_names.get(pair.ids.first) != pair.first { return :reworded(pair.first) }
+  if shown_names.get(pair.ids.second) != pair.second { return :reworded(pair.second) }
   none
 }
 
-fn renew_one(edit db: State, edit tx: Tx, id: Str, today: Date, ends_on: Date) {
-  earlier = db.exceptions.get(id) else panic("an exception is never deleted")
-  NamedPair { first, second, .. } = pairs.named(db, earlier.pair)
-  exceptions.close(edit db, id, Closing { kind: :replaced, on: today, by: tx.user_id })
-  db.exceptions.insert(tx.new_id(), Exception {
-    holder_id: earlier.holder_id,
-    pair: earlier.pair,
-    duty_names: (first, second),
-    reason: earlier.reason,
-    recorded_by: tx.user_id,
-    recorded_on: today,
-    ends_on,
-  })
+fn refusal(holder: Str, pair: NamedPair, shown_names: Map<Text, Text>, why: Obstacle) -> Text {
+  // The auditor has to find it in the dialog, under the names that it has there.
+  first = shown_names.get(pair.ids.first) else pair.first
+  second = shown_names.get(pair.ids.second) else pair.second
+  problem: Text = match why {
+    :closed(kind) => "has been {kind.name}"
+    :expired => "has expired"
+    :case_gone => "has lost its case"
+    :not_ending_soon => "isn't ending soon"
+    :reworded(name) => "has a duty that's been reworded to “{name}”"
+  }
+
+  "{holder}'s exception for {first} and {second} {problem}. Untick it, or open this list again."
 }
