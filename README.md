@@ -128,7 +128,7 @@ REVIEWS.md has the steps for these. The others there have been fixed.
 
 ## Reading the code
 
-Start with src/conflicts.stet, which finds the conflicts, and src/suggestion.stet, which looks for a safe split. src/state.stet, src/exception.stet and src/entry.stet have the saved data, src/meaning.stet says what it means, src/rules.stet says how it may change, and src/access.stet says who may see it. src/privacy.stet is only a proof. The other files in src/ export what the screens in site/src/ call.
+Start with src/conflicts.stet, which finds the conflicts, and src/suggestion.stet, which looks for a safe split. src/state.stet, src/saved_exception.stet and src/saved_entry.stet have the saved data, src/meaning.stet says what it means, src/rules.stet says how it may change, and src/access.stet says who may see it. src/privacy.stet is only a proof. The other files in src/ export what the screens in site/src/ call.
 
 The page uses Stet's data table, dialogs, menus, tabs, toasts, tooltips and combobox. Three parts that might have fitted were left:
 - The grid of pairs isn't an extra/data_table, since it's a triangle with its headings on the diagonal, and has no rows to sort or filter.

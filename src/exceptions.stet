@@ -35,7 +35,7 @@ pub fn listed(db: State, id: Str, exception: Exception, today: Date) -> ListedEx
 
   // The register can't call an exception ended while it still lets someone off, or the reverse.
   claim (result.stage is :in_force) == (exception.closing is none and today <= exception.ends_on)
-  claim result.is_ending_soon == exception.is_due(today)
+  claim result.is_ending_soon == exception.counts_as_ending_soon(today)
 
   early = if exception.closing is some(closing) and closing.on <= exception.ends_on {
     some(closing)

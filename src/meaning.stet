@@ -127,7 +127,7 @@ pub spec fn State.is_excepted(self, person: Str, pair: Pair, today: Date, last_d
   }
 }
 
-pub spec fn Exception.is_due(self, today: Date) -> Bool {
+pub spec fn Exception.counts_as_ending_soon(self, today: Date) -> Bool {
   @closing is none and today <= @ends_on and time.days_between(today, @ends_on) <= 14
 }
 

@@ -14,12 +14,12 @@ import ./state { Closing, ClosingKind, Exception, State }
 // Why an exception that's ending soon can't be renewed by this auditor.
 pub type LeftOut = case_gone | own
 
-// `pair` has today's names, which a renewal would record.
-pub data Due { exception: ListedException, pair: NamedPair, left_out: LeftOut? }
+// A row of the dialog. `pair` has today's names, which a renewal would record.
+pub data EndingSoon { exception: ListedException, pair: NamedPair, left_out: LeftOut? }
 
 // ## Listing them
 
-spec fn Due.is_true(self, db: State, auditor_id: Str) -> Bool {
+spec fn EndingSoon.is_true(self, db: State, auditor_id: Str) -> Bool {
   saved = db.exceptions.row(@exception.id) else return false
   has_case = db.is_case(saved.holder_id, saved.pair)
   (@exception.holder.id, @pair.ids) == (saved.holder_id, saved.pair)
@@ -32,14 +32,15 @@ spec fn Due.is_true(self, db: State, auditor_id: Str) -> Bool {
     and (@left_out == :own) == (has_case and saved.holder_id == auditor_id)
 }
 
-// Gives the earliest last day first, and then goes by name.
-export query due(staff: Staff, db: State, now: Now, zone: ServerZone) -> List<Due> {
+// Lists those that are ending soon, by last day and then by name. A query's name is its address, so
+// renaming this one would break any tab that's open through a deploy.
+export query due(staff: Staff, db: State, now: Now, zone: ServerZone) -> List<EndingSoon> {
   spec day = zone.to_local(now).date
   claim if roles.is_auditor(staff.role) { succeeds }
   claim if succeeds {
     every id: Text {
       result.any(it => it.exception.id == id)
-        == (db.exceptions.row(id) is some(it) and it.is_due(day))
+        == (db.exceptions.row(id) is some(it) and it.counts_as_ending_soon(day))
     }
   }
 
@@ -49,7 +50,7 @@ export query due(staff: Staff, db: State, now: Now, zone: ServerZone) -> List<Du
 
   today = zone.to_local(now).date
   held = cases.keys(db, staff)
-  found = ending_soon(db, today).map(((id, exception)) => Due {
+  found = ending_soon(db, today).map(((id, exception)) => EndingSoon {
     exception: exceptions.listed(db, id, exception, today),
     pair: pairs.named(db, exception.pair),
     left_out: why_left_out(exception, staff.id, held),
@@ -59,9 +60,14 @@ export query due(staff: Staff, db: State, now: Now, zone: ServerZone) -> List<Du
 }
 
 fn ending_soon(db: State, today: Date) -> List<(Text, Exception)> {
-  claim every (id, it) in result { db.exceptions.row(id) == it and it.is_due(today) }
+  claim every (id, it) in result {
+    db.exceptions.row(id) == it and it.counts_as_ending_soon(today)
+  }
+
   claim every id: Text {
-    if db.exceptions.row(id) is some(it) and it.is_due(today) { result.has((id, it)) }
+    if db.exceptions.row(id) is some(it) and it.counts_as_ending_soon(today) {
+      result.has((id, it))
+    }
   }
 
   db.exceptions.all().to_list().filter(((_, it)) => it.is_ending_soon(today))
@@ -77,7 +83,7 @@ fn why_left_out(exception: Exception, auditor_id: Str, held: Set<(Text, Pair)>) 
 
 spec fn may_renew(db: State, id: Str, auditor_id: Str, today: Date, ends_on: Date) -> Bool {
   db.exceptions.row(id) is some(it)
-    and it.is_due(today)
+    and it.counts_as_ending_soon(today)
     and db.is_case(it.holder_id, it.pair)
     and it.holder_id != auditor_id
     and it.ends_on < ends_on

@@ -33,20 +33,21 @@ fn end_of_quarter() -> Quarter {
   Quarter { ida, jo, ann, bo, cy }
 }
 
-fn due_for(auditor: TestClient) -> List<Text> {
+fn ending_soon_for(auditor: TestClient) -> List<Text> {
   auditor.send(Server.renewals.due())
     .map(it => it.exception.holder.name + (it.left_out.map(why => " {why.name}") else ""))
 }
 
 // A scene starts just after 09:00 UTC on March 1, which is 18:00 in the zone that's 9 hours ahead.
-test "an exception is due from 14 days before its last, by the office's clock" with scenarios {
+test "an exception is ending soon from 14 days before its last, by the office's clock"
+    with scenarios {
   (zone, until_midnight): (Str, Duration) = each(("UTC0", 15h), ("JST-9", 6h), ("EST5", 20h))
   play_in_zone(zone, () => {
     office = end_of_quarter()
     move_clock(until_midnight - 5m)
-    expect due_for(office.jo) == ["Ann", "Bo"]
+    expect ending_soon_for(office.jo) == ["Ann", "Bo"]
     move_clock(5m)
-    expect due_for(office.jo) == ["Bo", "Cy"]
+    expect ending_soon_for(office.jo) == ["Bo", "Cy"]
   })
 }
 
@@ -61,7 +62,7 @@ test "those that end on one day go by name, and none that was replaced is listed
 
     allow(office.ida, office.cy, march(2))
     allow(office.ida, office.ann, march(31))
-    expect due_for(office.jo) == ["Cy", "al", "Bo", "Émile", "Zed"]
+    expect ending_soon_for(office.jo) == ["Cy", "al", "Bo", "Émile", "Zed"]
   })
 }
 
@@ -73,8 +74,8 @@ test "an exception is left out if its case has gone, or for the auditor whom it 
 
     // He still has a case, but for another pair.
     office.bo.answers(refunds)
-    expect due_for(office.jo) == ["Ann", "Bo case_gone"]
-    expect due_for(office.ann.client) == ["Ann own", "Bo case_gone"]
+    expect ending_soon_for(office.jo) == ["Ann", "Bo case_gone"]
+    expect ending_soon_for(office.ann.client) == ["Ann own", "Bo case_gone"]
   })
 }
 
@@ -417,7 +418,7 @@ test "a dialog that's out of date is refused, until the auditor looks again"
   })
 }
 
-test "one that comes due or gets its case back while the dialog is open isn't renewed"
+test "one that comes to be ending soon or gets its case back while the dialog is open isn't renewed"
     with scenarios, test_tabs {
   play(() => {
     Quarter { ida, jo, bo, cy, .. } = end_of_quarter()
@@ -427,7 +428,7 @@ test "one that comes due or gets its case back while the dialog is open isn't re
     allow(ida, cy, march(2))
     wait(5s)
     renew_to(tab, "2027-06-30")
-    expect tab.is_visible("1 exception was renewed.") and due_for(jo) == ["Cy", "Bo"]
+    expect tab.is_visible("1 exception was renewed.") and ending_soon_for(jo) == ["Cy", "Bo"]
   })
 }
 

@@ -1,7 +1,7 @@
 // What the server saves. Rows are held in memory, and each change is synced to a log on disk before
 // the reply is sent. rules.stet says how they may change.
-part entry
-part exception
+part saved_entry
+part saved_exception
 part meaning
 part rules
 

@@ -210,13 +210,13 @@ def check_renewal(auditor, model):
     assert gone and len(ticked) > PEOPLE and len(soon) < len(before)
 
     started = time.monotonic()
-    due = auditor.call("renewals/due")
-    names = {it["pair"]["ids"][side]: it["pair"][side] for it in due for side in ("first", "second")}
+    listed = auditor.call("renewals/due")
+    names = {it["pair"]["ids"][side]: it["pair"][side] for it in listed for side in ("first", "second")}
     count = auditor.call("renewals/renew", ticked=list(ticked), shown_names=names, ends_on="9999-12-31")
-    print(f"{len(due)} exceptions were listed, and {count} renewed, in {time.monotonic() - started:.3f} s")
-    assert sorted(it["exception"]["id"] for it in due) == sorted(soon) and count == len(ticked)
-    assert {it["exception"]["id"] for it in due if it.get("left_out")} == gone
-    order = [(it["exception"]["ends_on"], model.people.index(it["exception"]["holder"]["id"])) for it in due]
+    print(f"{len(listed)} exceptions were listed, and {count} renewed, in {time.monotonic() - started:.3f} s")
+    assert sorted(it["exception"]["id"] for it in listed) == sorted(soon) and count == len(ticked)
+    assert {it["exception"]["id"] for it in listed if it.get("left_out")} == gone
+    order = [(it["exception"]["ends_on"], model.people.index(it["exception"]["holder"]["id"])) for it in listed]
     assert order == sorted(order)
 
     after = {it["id"]: it for it in auditor.call("exceptions/register")["exceptions"]}

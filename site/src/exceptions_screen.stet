@@ -4,7 +4,7 @@ import locale
 import time { Date }
 import extra/data_table { DataTable, FilterOption, column }
 import ../../src/exceptions { ListedException, Stage }
-import ../../src/renewals { Due }
+import ../../src/renewals { EndingSoon }
 import ./case_parts { case_link }
 import ./exception_panel { stage_label }
 import ./layout { Shell }
@@ -53,7 +53,7 @@ view ExceptionsScreen() at "/exceptions" in Shell {
     default_sort: "exception.stage,exception.ends_on",
   )
 
-  var renewing: List<Due>? = none
+  var renewing: List<EndingSoon>? = none
 
   <main class="flow">
     <Heading
@@ -66,7 +66,9 @@ view ExceptionsScreen() at "/exceptions" in Shell {
         </button>
       }
     </Heading>
-    if @renewing is some(due) { <RenewalDialog due={due} on.close={@renewing = none}/> }
+    if @renewing is some(listed) {
+      <RenewalDialog listed={listed} on.close={@renewing = none}/>
+    }
     <DataTable
       table={@table}
       label="Exceptions"

@@ -3,7 +3,7 @@ import fields
 import locale
 import extra/data_table { Query, column }
 import widgets/toasts
-import ../../src/renewals { Due, LeftOut }
+import ../../src/renewals { EndingSoon, LeftOut }
 import ./pair_parts { PairLabel, pair_title }
 import ./parts { Field, FormButtons, FormDialog }
 
@@ -12,9 +12,9 @@ table left_out_label(why: LeftOut) -> Str {
   :own       => "Left out: another auditor has to renew yours"
 }
 
-fn duty_names(due: [Due]) -> Map<Text, Text> {
+fn duty_names(listed: [EndingSoon]) -> Map<Text, Text> {
   var names = Map<Text, Text>()
-  for Due { pair, .. } in due {
+  for EndingSoon { pair, .. } in listed {
     names[pair.ids.first] = pair.first
     names[pair.ids.second] = pair.second
   }
@@ -22,16 +22,16 @@ fn duty_names(due: [Due]) -> Map<Text, Text> {
   names
 }
 
-// `due` doesn't follow other people's changes, so nothing is ticked or dropped unseen.
-pub view RenewalDialog(due: List<Due>, on.close) {
-  var ticked = Set.of(due.filter(it => it.left_out is none).map(it => it.exception.id))
+// `listed` doesn't follow other people's changes, so nothing is ticked or dropped unseen.
+pub view RenewalDialog(listed: List<EndingSoon>, on.close) {
+  var ticked = Set.of(listed.filter(it => it.left_out is none).map(it => it.exception.id))
 
   <FormDialog title="Exceptions ending soon" on.close={on.close()}>
     // allow(unchecked-edit): the day starts blank, and the server checks each ticked exception.
     <form
       class="renewal"
       on.submit={
-        count = await Server.renewals.renew(@ticked, duty_names(due), form)
+        count = await Server.renewals.renew(@ticked, duty_names(listed), form)
         toasts.show(
           "{count.with_noun("exception was", "exceptions were")} renewed.",
           kind: :success,
@@ -42,42 +42,43 @@ pub view RenewalDialog(due: List<Due>, on.close) {
       <p class="muted">
         "Each one that's ticked is replaced by a new one in your name, which starts today and keeps its reason. The others run to their end."
       </p>
-      <DueTable due={due} ticked={edit @ticked}/>
+      <RenewalTable listed={listed} ticked={edit @ticked}/>
       <Field label="New last day" name="ends_on" type="date" required/>
       <FormButtons submit="Renew" on.cancel={on.close()}>
-        <span class="aside muted">"{@ticked.size} of {due.size} ticked"</span>
+        <span class="aside muted">"{@ticked.size} of {listed.size} ticked"</span>
       </FormButtons>
     </form>
   </FormDialog>
 }
 
-data DueRow { due: Due }
+data RenewalRow { ending: EndingSoon }
 
-DueRow is fields.Fields
+RenewalRow is fields.Fields
 
-view DueTable(due: List<Due>, edit ticked: Set<Text>) {
-  live rows = due.map(it => DueRow { due: it })
+view RenewalTable(listed: List<EndingSoon>, edit ticked: Set<Text>) {
+  live rows = listed.map(it => RenewalRow { ending: it })
   live columns = [
-    column("due.exception.holder.name", "Person", sortable: false, cell_class: "wrap"),
+    column("ending.exception.holder.name", "Person", sortable: false, cell_class: "wrap"),
     column("pair", "Pair", cell_class: "wrap", has_data: false),
-    column("due.exception.reason", "Reason", sortable: false, cell_class: "wrap"),
-    column("due.exception.ends_on", "Last day", sortable: false),
+    column("ending.exception.reason", "Reason", sortable: false, cell_class: "wrap"),
+    column("ending.exception.ends_on", "Last day", sortable: false),
   ]
 
   // A second page could hide some that are ticked.
-  live table =
-    data_table.table(@rows, row => row.due.exception.id, @columns, Query { page_size: due.size })
+  live table = data_table.table(@rows, row => row.ending.exception.id, @columns, Query {
+    page_size: listed.size,
+  })
 
   <data_table.Table table={@table} label="Ending soon" empty="None is ending soon any more.">
     view cell(row, field) {
-      Due { exception, pair, left_out } = row.due
+      EndingSoon { exception, pair, left_out } = row.ending
       match field {
         "pair" => <div class="two-lines">
           <PairLabel pair={pair}/>
           if pair != exception.pair { <small>"Recorded as {pair_title(exception.pair)}"</small> }
         </div>
-        "due.exception.reason" => <span class="written">{exception.reason}</span>
-        "due.exception.ends_on" => "{locale.date(exception.ends_on)}"
+        "ending.exception.reason" => <span class="written">{exception.reason}</span>
+        "ending.exception.ends_on" => "{locale.date(exception.ends_on)}"
         else => {
           if left_out is some(why) {
             <span class="two-lines">

@@ -1,4 +1,4 @@
-// A saved exception, and when it applies.
+// An exception as it's saved, and when it applies. exceptions.stet has what auditors do with one.
 part of state
 
 pub type Reason = Text
