@@ -4,6 +4,11 @@ part saved_entry
 part saved_exception
 part meaning
 part rules
+part rules/duties
+part rules/exceptions
+part rules/forms
+part rules/people
+part rules/record
 
 import time { Date }
 import unicode
