@@ -8,8 +8,8 @@ import server/backend { Now, ServerZone, Staff }
 import ./access
 import ./conflicts { Office, Pair }
 import ./duties { NamedDuty }
+import ./named { Named, named }
 import ./pairs { ListedPair }
-import ./people { Named, named }
 import ./roles
 import ./state { State }
 import ./suggestion { Proposal }

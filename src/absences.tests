@@ -6,6 +6,7 @@ import ./office {
   add_duty, allow, case_of, forbid_pair, hired, march, refund_office, rows, sample_office,
   signed_in, standard_office,
 }
+import ./people
 
 test "each absence shows its outcome, counting only the stand-in's exceptions"
     with scenarios, test_tabs {

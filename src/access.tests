@@ -10,12 +10,13 @@ import ./duties
 import ./exceptions
 import ./main { play }
 import ./my_form { Answers }
+import ./named { Named }
 import ./office {
   add_duty, allow, case_of, forbid_pair, hand, hired, march, recording, renewing_ids, retire,
   signed_in,
 }
 import ./pairs { ListedPair, NamedPair }
-import ./people { Named }
+import ./people
 import ./renewals
 import ./state { Concern, Profile }
 import ./standard_list

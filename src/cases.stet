@@ -5,8 +5,8 @@ import time { Date }
 import server/backend { Now, ServerZone, Staff }
 import ./access
 import ./conflicts { Conflict, Office, Pair }
+import ./named { Named, named }
 import ./pairs { ListedPair, NamedPair }
-import ./people { Named, named }
 import ./roles
 import ./state { EndedCase, State }
 

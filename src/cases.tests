@@ -8,6 +8,7 @@ import ./office { add_duty, allow, march, retire, reword, rows, sample_office, s
 import ./roles { Role }
 import ./state { Concern, Profile, Wording }
 import ./forms
+import ./people
 
 fn holders(auditor: TestClient) -> List<Text> {
   auditor.send(Server.cases.list()).map(case => case.holder.name).sorted()

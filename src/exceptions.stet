@@ -5,8 +5,8 @@ import server/backend { Now, ServerZone, Staff, Tx }
 import ./access
 import ./cases { Case }
 import ./conflicts { Pair }
+import ./named { Named, named }
 import ./pairs { NamedPair }
-import ./people { Named, named }
 import ./state { Closing, ClosingKind, Exception, Reason, State }
 
 pub type Stage = in_force | expired | withdrawn | replaced

@@ -4,7 +4,7 @@ import server/backend { Staff, Tx }
 import ./access
 import ./changes
 import ./conflicts { Post }
-import ./people { Named, named }
+import ./named { Named, named }
 import ./roles
 import ./state { Form, FormStatus, State, Tick }
 

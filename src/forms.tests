@@ -7,6 +7,7 @@ import ./my_form { Answers }
 import ./office {
   add_duty, assess, hired, post, receive, rename_duty, retire, rows, sample_office, standard_office,
 }
+import ./people
 
 test "an auditor sees who has answered, and starts a new round" with scenarios, test_tabs {
   play(() => {

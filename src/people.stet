@@ -11,10 +11,10 @@ import ./access
 import ./account_mail
 import ./cases
 import ./changes
-import ./names
 import ./roles
 import ./roles { Role }
 import ./state { database, Person, Profile, State }
+import ./taken_names
 
 // If the role went to whoever came first, a stranger could take over a new server. If no lead
 // auditor can sign in, a new ADMIN_EMAIL adds another, who can then disable the old ones.
@@ -34,29 +34,12 @@ pub fn add_first_lead() {
 // An earlier lead may never have changed theirs.
 fn name_for_lead(db: State, id: Str) -> Text {
   var name = "Lead auditor", number = 1
-  while is_name_taken(db, id, name) or is_name_on_a_form(db, id, name) {
+  while not taken_names.is_free(db, id, name) {
     number += 1
     name = "Lead auditor {number}"
   }
 
   name
-}
-
-// Someone as the auditors' screens refer to them.
-pub data Named { key id: Text, name: Text, job_title: Text, has_left: Bool }
-
-pub spec fn Named.is_true(self, db: State) -> Bool {
-  db.people.row(@id) is some(it)
-    and it.profile.name == @name
-    and it.profile.job_title == @job_title
-    and it.has_left == @has_left
-}
-
-pub fn named(db: State, id: Str) -> Named {
-  claim result.id == id and result.is_true(db)
-
-  Person { profile, has_left } = db.person(id)
-  Named { id, name: profile.name, job_title: profile.job_title, has_left }
 }
 
 pub type Status = active | invited | disabled
@@ -212,50 +195,7 @@ fn account_of(tx: Tx, id: Str) -> Member {
   tx.members.get(id) else fail calls.not_found("That account has been removed.")
 }
 
-// People pick their stand-in by name, so no two in the office may share one. Nor may anyone take
-// the name of someone who has sent a form, since their own form could then pass for that one.
 fn save_person(edit db: State, id: Str, person: Person) {
-  name = person.profile.name
-  if not person.has_left and is_name_taken(db, id, name) {
-    fail calls.invalid("Someone else has that name. Add an initial to tell them apart.")
-  }
-
-  has_it_already = db.people.get(id) is some(it) and names.key(it.profile.name) == names.key(name)
-  if not has_it_already and is_name_on_a_form(db, id, name) {
-    fail calls.invalid(
-      "Someone who has sent a form has that name, and keeps it after they leave. Add an initial to tell them apart."
-    )
-  }
-
+  taken_names.check_may_have(db, id, person)
   db.people.put(id, person)
-}
-
-fn is_name_taken(db: State, id: Str, name: Str) -> Bool {
-  claim every other_id: Text {
-    if other_id != id
-        and db.people.row(other_id) is some(other)
-        and not other.has_left
-        and names.key(other.profile.name) == names.key(name) {
-      result
-    }
-  }
-
-  key = names.key(name)
-  db.people.all().to_list().any(((other_id, other)) => {
-    other_id != id and not other.has_left and names.key(other.profile.name) == key
-  })
-}
-
-fn is_name_on_a_form(db: State, id: Str, name: Str) -> Bool {
-  claim result == any other_id: Text {
-    other_id != id
-      and db.people.row(other_id) is some(other)
-      and db.forms.row(other_id) is not none
-      and names.key(other.profile.name) == names.key(name)
-  }
-
-  key = names.key(name)
-  db.people.all().to_list().any(((other_id, other)) => {
-    other_id != id and db.forms.has(other_id) and names.key(other.profile.name) == key
-  })
 }

@@ -3,7 +3,7 @@
 import extra/text_order
 import ./conflicts { Office, Pair }
 import ./duties { NamedDuty }
-import ./people { Named, named }
+import ./named { Named, named }
 import ./state { State }
 
 // `on_form` is who takes the duty today. `suggested` is none if nobody safe was found.

@@ -10,6 +10,7 @@ import ./office {
   rename_duty, rows, signed_in, standard_office,
 }
 import ./state { Wording }
+import ./people
 
 const nobody_safe = "Nobody safe was found"
 

@@ -5,10 +5,11 @@ import server/scenarios { TestClient, wait }
 import ./cases
 import ./forms
 import ./main { play }
+import ./named { Named }
 import ./office {
   Worker, add_duty, assess, hired, listed_duty, prepare, retire, signed_in, standard_office,
 }
-import ./people { Named }
+import ./people
 
 // Whether the form says so at the top, and whether it does beside its button.
 fn says_unsent(tab: BrowserTab) -> (Bool, Bool) {

@@ -5,7 +5,7 @@ import locale
 import extra/data_table { DataTable, column }
 import ../../src/absences { Absence, AbsenceFile, Candidate, Share }
 import ../../src/duties { NamedDuty }
-import ../../src/people { Named }
+import ../../src/named { Named }
 import ./absences_screen { OutcomeLabel, candidate_explanation, explanation, outcome_column }
 import ./case_parts { case_link }
 import ./layout { Shell }

@@ -3,7 +3,7 @@ import fields
 import locale
 import extra/data_table { Column, DataTable, FilterOption, column }
 import ../../src/absences { Absence, Candidate, Freshness, Gain, Outcome }
-import ../../src/people { Named }
+import ../../src/named { Named }
 import ./layout { Shell }
 import ./parts { Heading, PersonLabel }
 

@@ -3,7 +3,7 @@ import avatar { Avatar }
 import icons { Icon }
 import widgets/dialog
 import widgets/menus
-import ../../src/people { Named }
+import ../../src/named { Named }
 
 // An input and its label. If what's typed is refused, Stet puts the reason after the label, inside
 // the div.
