@@ -6,11 +6,12 @@ import extra/data_table { DataTable, column }
 import ../../src/absences { Absence, AbsenceFile, Candidate, Share }
 import ../../src/duties { NamedDuty }
 import ../../src/named { Named }
-import ./absences_screen { OutcomeLabel, candidate_explanation, explanation, outcome_column }
+import ./absence_parts { OutcomeLabel, candidate_explanation, explanation, outcome_column }
 import ./case_parts { case_link }
 import ./layout { Shell }
 import ./pair_parts { PairLabel, RiskBadge, pair_title }
-import ./parts { BackLink, Heading, PersonLabel, PersonLink }
+import ./parts { BackLink, Heading }
+import ./person_parts { PersonLabel, PersonLink }
 import ./suggested_split { SuggestedSplit }
 
 view AbsenceScreen(id: Text) at "/absences/{id}" in Shell {

@@ -6,7 +6,8 @@ import ./case_parts { CaseStatus, when_held }
 import ./exception_panel { ExceptionPanel }
 import ./layout { Shell }
 import ./pair_parts { PairLabel, RiskBadge }
-import ./parts { BackLink, Heading, PersonLabel, PersonLink }
+import ./parts { BackLink, Heading }
+import ./person_parts { PersonLink }
 
 view CaseScreen(
   holder_id: Text,

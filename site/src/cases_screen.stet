@@ -7,7 +7,8 @@ import ../../src/pairs
 import ./case_parts { CaseStatus, case_link, status_detail, status_label, when_held }
 import ./layout { Shell }
 import ./pair_parts { PairLabel, RiskBadge, pair_key, pair_title, risk_column }
-import ./parts { Heading, PersonLabel }
+import ./parts { Heading }
+import ./person_parts { PersonLabel }
 import ./spreadsheets { DownloadButton, download_cases }
 
 // The table's search, filters and order are in the address, so they're still there after Back.

@@ -1,7 +1,7 @@
 // How a change in the record is put into words.
 import ../../src/state { Change, Concern }
 import ./pair_parts { risk_label }
-import ./people_forms { role_label }
+import ./person_parts { role_label }
 
 pub fn headline(change: Change) -> Text {
   match change {

@@ -6,7 +6,8 @@ import extra/data_table { DataTable, column }
 import widgets/menus { MenuItem }
 import ../../src/duties { ListedDuty }
 import ../../src/standard_list
-import ./duty_forms { DutyEditor, NewDutyDialog, areas_of }
+import ./duty_forms { DutyEditor, NewDutyDialog }
+import ./duty_parts { areas_of }
 import ./layout { Shell }
 import ./parts { Heading, RowMenu }
 

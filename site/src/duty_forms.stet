@@ -6,13 +6,6 @@ import ../../src/duties { ListedDuty }
 import ../../src/state { Wording }
 import ./parts { Field, FormButtons, FormDialog }
 
-// Gives each area once, in the order that they were first used.
-pub fn areas_of(duties: [Wording]) -> List<Text> {
-  var areas = List<Text>()
-  for duty in duties { areas.push_unique(duty.area) }
-  areas
-}
-
 pub view NewDutyDialog(areas: List<Text>, on.close) {
   var draft = Draft<Wording>.blank()
 

@@ -4,16 +4,10 @@ import locale
 import time { Date }
 import widgets/dialog
 import ../../src/cases { Case }
-import ../../src/exceptions { CaseFile, ListedException, Stage }
+import ../../src/exceptions { CaseFile, ListedException }
+import ./exception_parts { stage_label }
 import ./pair_parts { PairLabel }
 import ./parts { Field, FormButtons, FormDialog }
-
-pub table stage_label(stage: Stage) -> Str {
-  :in_force  => "In force"
-  :expired   => "Expired"
-  :withdrawn => "Withdrawn"
-  :replaced  => "Replaced"
-}
 
 pub view ExceptionPanel(file: CaseFile) {
   <section>

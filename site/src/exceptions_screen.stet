@@ -6,10 +6,11 @@ import extra/data_table { DataTable, FilterOption, column }
 import ../../src/exceptions { ListedException, Stage }
 import ../../src/renewals { EndingSoon }
 import ./case_parts { case_link }
-import ./exception_panel { stage_label }
+import ./exception_parts { stage_label }
 import ./layout { Shell }
 import ./pair_parts { PairLabel, pair_title }
-import ./parts { Heading, PersonLabel }
+import ./parts { Heading }
+import ./person_parts { PersonLabel }
 import ./renewal_dialog { RenewalDialog }
 import ./spreadsheets { DownloadButton, download_exceptions }
 

@@ -2,9 +2,10 @@
 import icons { Icon }
 import locale
 import ../../src/forms { FormHistory, SentForm, TickedDuty }
-import ./forms_screen { FormStatusLabel }
+import ./form_parts { FormStatusLabel }
 import ./layout { Shell }
-import ./parts { BackLink, Heading, PersonLink }
+import ./parts { BackLink, Heading }
+import ./person_parts { PersonLink }
 
 view FormHistoryScreen(person_id: Text, page: u32 = 0) at "/forms/{person_id}" in Shell {
   live history = await Server.forms.history(person_id, page: page)

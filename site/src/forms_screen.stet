@@ -6,25 +6,10 @@ import extra/data_table { DataTable, FilterOption, column }
 import widgets/dialog
 import ../../src/forms { FormSummary }
 import ../../src/state { FormStatus }
+import ./form_parts { FormStatusLabel, status_label }
 import ./layout { Shell }
-import ./parts { Heading, PersonLabel }
-
-table status_label(status: FormStatus) -> Str {
-  :not_sent      => "Not sent"
-  :stand_in_left => "Stand-in has left"
-  :out_of_date   => "Out of date"
-  :up_to_date    => "Up to date"
-}
-
-pub view FormStatusLabel(status: FormStatus) {
-  tone: Literal = match status {
-    :up_to_date => "success"
-    :not_sent => "danger"
-    :stand_in_left | :out_of_date => "warning"
-  }
-
-  <span class="status {tone}">{status_label(status)}</span>
-}
+import ./parts { Heading }
+import ./person_parts { PersonLabel }
 
 view FormsScreen() at "/forms" in Shell {
   live summaries = await Server.forms.list()

@@ -7,7 +7,7 @@ import locale
 import text_search
 import widgets/combobox { Option }
 import ../../src/my_form { Answers, Colleague, Handover, MyForm, Question }
-import ./duty_forms { areas_of }
+import ./duty_parts { areas_of }
 import ./layout { Shell }
 import ./parts { Heading }
 

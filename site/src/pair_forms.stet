@@ -6,7 +6,7 @@ import ../../src/conflicts { Pair }
 import ../../src/duties { ListedDuty }
 import ../../src/pairs { ListedPair }
 import ../../src/state { Concern, Risk }
-import ./duty_forms { areas_of }
+import ./duty_parts { areas_of }
 import ./pair_parts { PairLabel, pair_title, risk_label }
 import ./parts { FormButtons, FormDialog }
 

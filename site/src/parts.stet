@@ -1,9 +1,7 @@
 // Small views that several screens share.
-import avatar { Avatar }
 import icons { Icon }
 import widgets/dialog
 import widgets/menus
-import ../../src/named { Named }
 
 // An input and its label. If what's typed is refused, Stet puts the reason after the label, inside
 // the div.
@@ -39,21 +37,6 @@ pub view RowMenu(subject: Str, children: view()) {
     view label() { <Icon name={icons.ellipsis}/> }
     children()
   </menus.Menu>
-}
-
-pub view PersonLabel(name: Str, detail: Str = "") {
-  <span class="person">
-    <Avatar name={name} aria-hidden="true"/>
-    <span class="two-lines">
-      <strong>{name}</strong> if not detail.is_empty() { <small>{detail}</small> }
-    </span>
-  </span>
-}
-
-// Someone's name, which leads to their form.
-pub view PersonLink(person: Named) {
-  <a href="/forms/{person.id}">{person.name}</a>
-  if person.has_left { " (has left)" }
 }
 
 pub view BackLink(children: view(), ...a) {

@@ -5,12 +5,7 @@ import ../../src/people { Account }
 import ../../src/roles { Role }
 import ../../src/state { Profile }
 import ./parts { Field, FormButtons, FormDialog }
-
-pub table role_label(role: Role) -> Str {
-  :employee     => "Employee"
-  :auditor      => "Auditor"
-  :lead_auditor => "Lead auditor"
-}
+import ./person_parts { role_label }
 
 pub view InviteDialog(gives_roles: Bool, on.close) {
   var draft = Draft<Profile>.blank()

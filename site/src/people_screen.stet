@@ -9,8 +9,9 @@ import ../../src/account
 import ../../src/people { Account, Status }
 import ../../src/roles { Role }
 import ./layout { Shell }
-import ./parts { Heading, PersonLabel, RowMenu }
-import ./people_forms { InviteDialog, RenameDialog, role_label }
+import ./parts { Heading, RowMenu }
+import ./people_forms { InviteDialog, RenameDialog }
+import ./person_parts { PersonLabel, role_label }
 
 data AccountRow { name: Text, role: Text, status: Text, account: Account }
 

@@ -6,7 +6,7 @@ import time { Date }
 import ../../src/cases { Case }
 import ../../src/exceptions { ListedException }
 import ./case_parts { status_label, when_held }
-import ./exception_panel { stage_label }
+import ./exception_parts { stage_label }
 import ./pair_parts { risk_label }
 
 pub view DownloadButton(...button) {

@@ -3,7 +3,7 @@ import fields
 import extra/data_table { column }
 import ../../src/absences { Suggestion }
 import ../../src/suggestion { Proposal }
-import ./parts { PersonLink }
+import ./person_parts { PersonLink }
 
 // `name` is the absent person's.
 pub view SuggestedSplit(suggestion: Suggestion, name: Str) {
