@@ -3,6 +3,7 @@ import locale
 import extra/data_table { Column, FilterOption, column }
 import ../../src/absences { Absence, Candidate, Freshness, Gain, Outcome }
 import ../../src/named { Named }
+import ./words { Words }
 
 table outcome_label(outcome: Outcome) -> Str {
   :conflict  => "Conflict"
@@ -12,23 +13,20 @@ table outcome_label(outcome: Outcome) -> Str {
   :clear     => "No new conflict"
 }
 
-table outcome_tone(outcome: Outcome) -> Literal {
+pub table outcome_tone(outcome: Outcome) -> Literal {
   :conflict              => "danger"
   :uncovered or :unknown => "warning"
   :excepted or :clear    => "success"
 }
 
-// The rows need a field `reasons`, with the lines that go under the outcome.
+// The rows need a field `outcome`, with its Words.
 pub fn outcome_column(field: Str) -> Column {
   options = Outcome.all.map(it => FilterOption { value: it.name, label: outcome_label(it) })
-  column(field, "Outcome", options: options[..], cell_class: "wrap", also_shows: ["reasons"])
+  column(field, "Outcome", options: options[..], cell_class: "wrap", also_shows: ["outcome"])
 }
 
-pub view OutcomeLabel(outcome: Outcome, reasons: List<Text> = []) {
-  <span class="two-lines">
-    <span class="status {outcome_tone(outcome)}">{outcome_label(outcome)}</span>
-    for i, line in reasons key i { <small>{line}</small> }
-  </span>
+pub fn outcome_words(outcome: Outcome, reasons: List<Text> = []) -> Words {
+  Words { label: outcome_label(outcome), notes: reasons }
 }
 
 pub fn explanation(absence: Absence) -> List<Text> {

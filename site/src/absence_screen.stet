@@ -6,13 +6,16 @@ import extra/data_table { DataTable, column }
 import ../../src/absences { Absence, AbsenceFile, Candidate, Share }
 import ../../src/duties { NamedDuty }
 import ../../src/named { Named }
-import ./absence_parts { OutcomeLabel, candidate_explanation, explanation, outcome_column }
+import ./absence_parts {
+  candidate_explanation, explanation, outcome_column, outcome_tone, outcome_words,
+}
 import ./case_parts { case_link }
 import ./layout { Shell }
 import ./pair_parts { PairLabel, RiskBadge, pair_title }
 import ./parts { BackLink, Heading }
 import ./person_parts { PersonLabel, PersonLink }
 import ./suggested_split { SuggestedSplit }
+import ./words { StatusLabel, Words }
 
 view AbsenceScreen(id: Text) at "/absences/{id}" in Shell {
   live file = await Server.absences.file(id)
@@ -25,7 +28,7 @@ view AbsenceScreen(id: Text) at "/absences/{id}" in Shell {
       title="If {@name} is away"
       about="Each stand-in keeps their duties, and adds just those that {@name} hands them. Nothing that {@name} covers for others is passed on."
     >
-      <OutcomeLabel outcome={@absence.outcome}/>
+      <StatusLabel words={outcome_words(@absence.outcome)} tone={outcome_tone(@absence.outcome)}/>
     </Heading>
     if @absence.outcome is :uncovered {
       <p class="alert warning">"Nobody covers: {locale.list(explanation(@absence))}."</p>
@@ -125,14 +128,14 @@ view Gains(share: Share) {
   </section>
 }
 
-data CandidateRow { candidate: Candidate, reasons: List<Text>, gains: List<Text> }
+data CandidateRow { candidate: Candidate, outcome: Words, gains: List<Text> }
 
 CandidateRow is fields.Fields
 
 view Candidates(absence: Absence, candidates: List<Candidate>) {
   live rows = candidates.map(candidate => CandidateRow {
     candidate,
-    reasons: candidate_explanation(absence, candidate),
+    outcome: outcome_words(candidate.outcome, candidate_explanation(absence, candidate)),
     gains: candidate.gains.map(gain => pair_title(gain.forbidden.pair)),
   })
 
@@ -153,7 +156,10 @@ view Candidates(absence: Absence, candidates: List<Candidate>) {
     view cell(row, field) {
       person = row.candidate.person
       match field {
-        "candidate.outcome" => <OutcomeLabel outcome={row.candidate.outcome} reasons={row.reasons}/>
+        "candidate.outcome" => <StatusLabel
+          words={row.outcome}
+          tone={outcome_tone(row.candidate.outcome)}
+        />
         "candidate.duties_in_common" => {
           if row.candidate.form is not :missing { "{row.candidate.duties_in_common}" }
         }

@@ -1,25 +1,25 @@
 // The auditors' list of what would happen if each person were away.
 import fields
-import locale
 import extra/data_table { DataTable, column }
 import ../../src/absences { Absence }
-import ./absence_parts { OutcomeLabel, explanation, outcome_column }
+import ./absence_parts { explanation, outcome_column, outcome_tone, outcome_words }
+import ./form_parts { stand_in_words }
 import ./layout { Shell }
 import ./parts { Heading }
 import ./person_parts { PersonLabel }
+import ./words { StatusLabel, Words }
 
-data AbsenceRow { absence: Absence, stand_ins: Text?, reasons: List<Text> }
+data AbsenceRow { absence: Absence, stand_ins: Words?, outcome: Words }
 
 AbsenceRow is fields.Fields
 
 fn AbsenceRow.new(absence: Absence) -> AbsenceRow {
-  AbsenceRow { absence, stand_ins: stand_ins_of(absence), reasons: explanation(absence) }
-}
-
-fn stand_ins_of(absence: Absence) -> Text? {
-  if absence.form is :missing { return none }
-  if absence.shares.is_empty() { return "Nobody" }
-  locale.list(absence.shares.map(it => it.person.name))
+  names = absence.shares.map(it => it.person.name)
+  AbsenceRow {
+    absence,
+    stand_ins: if absence.form is :missing { none } else { stand_in_words(names) },
+    outcome: outcome_words(absence.outcome, explanation(absence)),
+  }
 }
 
 view AbsencesScreen() at "/absences" in Shell {
@@ -27,7 +27,7 @@ view AbsencesScreen() at "/absences" in Shell {
   live rows = @listed.map(absence => AbsenceRow(absence))
   live columns = [
     column("absence.absent.name", "Who is away", also_shows: ["absence.absent.job_title"]),
-    column("stand_ins", "Stand-ins", cell_class: "wrap"),
+    column("stand_ins.label", "Stand-ins", cell_class: "wrap"),
     outcome_column("absence.outcome"),
     column("absence.duty_count", "Duties to cover"),
   ]
@@ -54,7 +54,10 @@ view AbsencesScreen() at "/absences" in Shell {
           >
             <PersonLabel name={absent.name} detail={absent.job_title}/>
           </a>
-          "absence.outcome" => <OutcomeLabel outcome={row.absence.outcome} reasons={row.reasons}/>
+          "absence.outcome" => <StatusLabel
+            words={row.outcome}
+            tone={outcome_tone(row.absence.outcome)}
+          />
           else => "{@table.cell_text(row, field)}"
         }
       }

@@ -2,6 +2,7 @@
 import locale
 import ../../src/cases { Case }
 import ../../src/conflicts { Pair }
+import ./words { Words }
 
 pub fn case_link(holder_id: Str, pair: Pair) -> Href {
   "/cases/{holder_id}/{pair.first}/{pair.second}"
@@ -12,22 +13,21 @@ pub fn when_held(case: Case) -> Text {
   "While {locale.list(case.absences.map(person => person.name), list_type: :disjunction)} is away"
 }
 
-pub fn status_label(case: Case) -> Text {
-  if case.excepted_until is none { "Open" } else { "Excepted" }
+pub table status_label(is_excepted: Bool) -> Str {
+  false => "Open"
+  true  => "Excepted"
 }
 
-pub fn status_detail(case: Case) -> Text? {
-  if case.excepted_until is some(last_day) { return "until {locale.date(last_day)}" }
-  case.last_exception.map(expired => "Exception ended {locale.date(expired.ends_on)}")
+pub fn status_words(case: Case) -> Words {
+  label = status_label(case.excepted_until is not none)
+  if case.excepted_until is some(last_day) {
+    return Words { label, notes: ["until {locale.date(last_day)}"] }
+  }
+
+  expired = case.last_exception else return Words { label }
+  Words { label, notes: ["Exception ended {locale.date(expired.ends_on)}"] }
 }
 
-pub view CaseStatus(case: Case) {
-  live is_open = case.excepted_until is none
-
-  <span class="two-lines">
-    <span class="status" class.danger={@is_open} class.success={not @is_open}>
-      {status_label(case)}
-    </span>
-    if status_detail(case) is some(detail) { <small>{detail}</small> }
-  </span>
+pub fn status_tone(case: Case) -> Literal {
+  if case.excepted_until is none { "danger" } else { "success" }
 }

@@ -2,12 +2,13 @@
 import icons { Icon }
 import ../../src/cases { Case }
 import ../../src/exceptions
-import ./case_parts { CaseStatus, when_held }
+import ./case_parts { status_tone, status_words, when_held }
 import ./exception_panel { ExceptionPanel }
 import ./layout { Shell }
 import ./pair_parts { PairLabel, RiskBadge }
 import ./parts { BackLink, Heading }
 import ./person_parts { PersonLink }
+import ./words { StatusLabel }
 
 view CaseScreen(
   holder_id: Text,
@@ -63,7 +64,7 @@ view Explanation(case: Case) {
         {@forbidden.concern.harm}
       </span>
     </dd>
-    <dt>"Status"</dt><dd><CaseStatus case={case}/></dd>
+    <dt>"Status"</dt><dd><StatusLabel words={status_words(case)} tone={status_tone(case)}/></dd>
   </dl>
   for absent in case.absences {
     <p><a href="/absences/{absent.id}">"See who else could stand in for {absent.name}"</a></p>

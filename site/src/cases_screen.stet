@@ -4,12 +4,13 @@ import extra/data_table { DataTable, FilterOption, Query, column }
 import ../../src/cases { Case }
 import ../../src/forms { FormSummary }
 import ../../src/pairs
-import ./case_parts { CaseStatus, case_link, status_detail, status_label, when_held }
+import ./case_parts { case_link, status_label, status_tone, status_words, when_held }
 import ./layout { Shell }
 import ./pair_parts { PairLabel, RiskBadge, pair_key, pair_title, risk_column }
 import ./parts { Heading }
 import ./person_parts { PersonLabel }
 import ./spreadsheets { DownloadButton, download_cases }
+import ./words { StatusLabel, Words }
 
 // The table's search, filters and order are in the address, so they're still there after Back.
 view CasesScreen(
@@ -92,14 +93,14 @@ table Timing | label: Str {
   in_absence | "During an absence"
 }
 
+// `timing` and `is_excepted` are what the address calls two of the filters.
 data CaseRow {
   case: Case,
   pair: Text,
   timing: Timing,
-  when: Text,
+  when: Words,
   is_excepted: Bool,
-  status: Text,
-  status_detail: Text?,
+  status: Words,
 }
 
 CaseRow is fields.Fields
@@ -110,10 +111,9 @@ fn CaseRow.new(case: Case) -> CaseRow {
     case,
     pair: pair_title(case.forbidden.pair),
     timing,
-    when: when_held(case),
+    when: Words { label: when_held(case) },
     is_excepted: case.excepted_until is not none,
-    status: status_label(case),
-    status_detail: status_detail(case),
+    status: status_words(case),
   }
 }
 
@@ -124,18 +124,13 @@ fn CaseRow.urgency(self) -> (Bool, Int, Int, Text) {
 
 view CaseTable(cases: List<Case>, query: Query, on.query: Query) {
   live timings = Timing.all.map(it => FilterOption { value: it.name, label: it.label })
-  live statuses = [
-    FilterOption { value: "false", label: "Open" },
-    FilterOption { value: "true", label: "Excepted" },
-  ]
+  live statuses = [false, true].map(it => FilterOption { value: "{it}", label: status_label(it) })
   live columns = [
     column("case.holder.name", "Person", also_shows: ["case.holder.job_title"]),
     column("pair", "Holds both", cell_class: "wrap"),
     column("timing", "When", options: @timings[..], cell_class: "wrap", also_shows: ["when"]),
     risk_column("case.forbidden.concern.risk"),
-    column("is_excepted", "Status", options: @statuses[..], also_shows: [
-      "status", "status_detail",
-    ]),
+    column("is_excepted", "Status", options: @statuses[..], also_shows: ["status"]),
   ]
   live rows = cases.map(case => CaseRow(case)).sorted_by(row => row.urgency())
   live table = data_table.table(
@@ -160,10 +155,14 @@ view CaseTable(cases: List<Case>, query: Query, on.query: Query) {
         >
           <PersonLabel name={case.holder.name} detail={case.holder.job_title}/>
         </a>
-        "is_excepted" => <CaseStatus case={case}/>
+        "is_excepted" => <StatusLabel words={row.status} tone={status_tone(case)}/>
         "pair" => <PairLabel pair={case.forbidden.pair}/>
         "timing" => {
-          if row.timing is :every_day { <strong>{row.when}</strong> } else { {row.when} }
+          if row.timing is :every_day {
+            <strong>{row.when.label}</strong>
+          } else {
+            {row.when.label}
+          }
         }
         else => <RiskBadge risk={case.forbidden.concern.risk}/>
       }

@@ -10,6 +10,7 @@ import ./duty_forms { DutyEditor, NewDutyDialog }
 import ./duty_parts { areas_of }
 import ./layout { Shell }
 import ./parts { Heading, RowMenu }
+import ./words { Words }
 
 view DutiesScreen() at "/duties" in Shell {
   live listed = await Server.duties.list()
@@ -48,21 +49,20 @@ view NoDuties() {
   </div>
 }
 
-data DutyRow { name: Text, area: Text, retired_label: Text?, duty: ListedDuty }
+data DutyRow { name: Words, area: Text, duty: ListedDuty }
 
 DutyRow is fields.Fields
 
 view DutyTable(listed: List<ListedDuty>, on.edit: Text) {
   live rows = listed.map(duty => DutyRow {
-    name: duty.wording.name,
+    name: Words { label: duty.wording.name, notes: if duty.is_retired { ["Retired"] } else { [] } },
     area: duty.wording.area,
-    retired_label: if duty.is_retired { "Retired" } else { none },
     duty,
   })
 
   live columns = [
-    column("name", "Duty", cell_class: "wrap", also_shows: [
-      "retired_label", "duty.wording.description",
+    column("duty.wording.name", "Duty", cell_class: "wrap", also_shows: [
+      "name", "duty.wording.description",
     ]),
     column("area", "Area", filter: true),
     data_table.actions_column("Actions"),
@@ -72,7 +72,7 @@ view DutyTable(listed: List<ListedDuty>, on.edit: Text) {
   <DataTable table={@table} label="Duties">
     view cell(row, field) {
       match field {
-        "name" => <DutyLabel row={row}/>
+        "duty.wording.name" => <DutyLabel row={row}/>
         "actions" => <DutyActions duty={row.duty} on.edit={on.edit(row.duty.id)}/>
         else => "{@table.cell_text(row, field)}"
       }
@@ -83,7 +83,7 @@ view DutyTable(listed: List<ListedDuty>, on.edit: Text) {
 view DutyLabel(row: DutyRow) {
   <div class="two-lines" class.muted={row.duty.is_retired}>
     <strong>
-      {row.name} if row.retired_label is some(label) { " " <span class="badge">{label}</span> }
+      {row.name.label} for note in row.name.notes { " " <span class="badge">{note}</span> }
     </strong>
     <small>{row.duty.wording.description}</small>
   </div>

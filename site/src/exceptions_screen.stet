@@ -13,24 +13,30 @@ import ./parts { Heading }
 import ./person_parts { PersonLabel }
 import ./renewal_dialog { RenewalDialog }
 import ./spreadsheets { DownloadButton, download_exceptions }
+import ./words { StatusLabel, Words }
 
-data ExceptionRow {
-  exception: ListedException,
-  pair: Text,
-  left_label: Text,
-  closed_on: Text?,
-  notice: Text?,
-}
+data ExceptionRow { exception: ListedException, holder: Words, pair: Text, status: Words }
 
 ExceptionRow is fields.Fields
 
 fn ExceptionRow.new(exception: ListedException, today: Date) -> ExceptionRow {
+  holder = exception.holder
   ExceptionRow {
     exception,
+    holder: Words { label: holder.name, notes: if holder.has_left { ["Has left"] } else { [] } },
     pair: pair_title(exception.pair),
-    left_label: if exception.holder.has_left { "Has left" } else { "" },
-    closed_on: exception.closed.map(closed => "on {locale.date(closed.on)}"),
-    notice: if exception.is_ending_soon { notice(today, exception.ends_on) } else { none },
+    status: Words { label: stage_label(exception.stage), notes: stage_notes(exception, today) },
+  }
+}
+
+fn stage_notes(exception: ListedException, today: Date) -> List<Text> {
+  if exception.closed is some(closed) { return ["on {locale.date(closed.on)}"] }
+  if not exception.is_ending_soon { return [] }
+  days = time.days_between(today, exception.ends_on)
+  match days {
+    0 => ["Ends today"]
+    1 => ["Ends tomorrow"]
+    else => ["Ends in {days} days"]
   }
 }
 
@@ -38,13 +44,13 @@ view ExceptionsScreen() at "/exceptions" in Shell {
   live register = await Server.exceptions.register()
   live stages = Stage.all.map(it => FilterOption { value: it.name, label: stage_label(it) })
   live columns = [
-    column("exception.holder.name", "Person", also_shows: ["left_label"]),
+    column("exception.holder.name", "Person", also_shows: ["holder"]),
     column("pair", "Pair", cell_class: "wrap"),
     column("exception.reason", "Reason", sortable: false, cell_class: "wrap", also_shows: [
       "exception.recorded_by",
     ]),
     column("exception.ends_on", "Last day"),
-    column("exception.stage", "Status", options: @stages[..], also_shows: ["closed_on", "notice"]),
+    column("exception.stage", "Status", options: @stages[..], also_shows: ["status"]),
   ]
   live rows = @register.exceptions.map(exception => ExceptionRow(exception, @register.today))
   live table = data_table.table(
@@ -87,7 +93,7 @@ view ExceptionsScreen() at "/exceptions" in Shell {
             class="row-link"
             href={case_link(exception.holder.id, exception.pair.ids)}
           >
-            <PersonLabel name={exception.holder.name} detail={row.left_label}/>
+            <PersonLabel name={row.holder.label} detail={row.holder.notes.join(" ")}/>
           </a>
           "pair" => <PairLabel pair={exception.pair}/>
           "exception.reason" => <div class="two-lines reason">
@@ -95,28 +101,13 @@ view ExceptionsScreen() at "/exceptions" in Shell {
             <small>"{exception.recorded_by}, {locale.date(exception.recorded_on)}"</small>
           </div>
           "exception.ends_on" => "{locale.date(exception.ends_on)}"
-          else => <StageLabel row={row}/>
+          else => <StatusLabel
+            words={row.status}
+            tone={if exception.stage is :in_force { "success" } else { "" }}
+            is_warning={exception.is_ending_soon}
+          />
         }
       }
     </DataTable>
   </main>
-}
-
-view StageLabel(row: ExceptionRow) {
-  live stage = row.exception.stage
-
-  <span class="two-lines">
-    <span class="status" class.success={@stage is :in_force}>{stage_label(@stage)}</span>
-    if row.closed_on is some(day) { <small>{day}</small> }
-    if row.notice is some(words) { <span class="warning">{words}</span> }
-  </span>
-}
-
-fn notice(today: Date, last_day: Date) -> Text {
-  days = time.days_between(today, last_day)
-  match days {
-    0 => "Ends today"
-    1 => "Ends tomorrow"
-    else => "Ends in {days} days"
-  }
 }

@@ -1,5 +1,7 @@
 // How the auditors' screens describe a form.
+import locale
 import ../../src/state { FormStatus }
+import ./words { Words }
 
 pub table status_label(status: FormStatus) -> Str {
   :not_sent      => "Not sent"
@@ -16,4 +18,8 @@ pub view FormStatusLabel(status: FormStatus) {
   }
 
   <span class="status {tone}">{status_label(status)}</span>
+}
+
+pub fn stand_in_words(names: [Text]) -> Words {
+  Words { label: if names.is_empty() { "Nobody" } else { locale.list(names) } }
 }

@@ -6,10 +6,11 @@ import extra/data_table { DataTable, FilterOption, column }
 import widgets/dialog
 import ../../src/forms { FormSummary }
 import ../../src/state { FormStatus }
-import ./form_parts { FormStatusLabel, status_label }
+import ./form_parts { FormStatusLabel, stand_in_words, status_label }
 import ./layout { Shell }
 import ./parts { Heading }
 import ./person_parts { PersonLabel }
+import ./words { Words }
 
 view FormsScreen() at "/forms" in Shell {
   live summaries = await Server.forms.list()
@@ -43,21 +44,21 @@ fn ask_again() {
   }
 }
 
-// "Nobody" isn't in `stand_ins`, so that it sorts after every name.
-data FormRow { form: FormSummary, stand_ins: Text?, nobody_label: Text?, note_label: Text? }
+// `stand_in_order` is none for "Nobody", so that it sorts after every name.
+data FormRow { form: FormSummary, status: Words, stand_ins: Words?, stand_in_order: Text? }
 
 FormRow is fields.Fields
 
 fn FormRow.new(form: FormSummary) -> FormRow {
+  stand_ins = stand_in_words(form.stand_ins)
   FormRow {
     form,
-    stand_ins: if form.stand_ins.is_empty() { none } else { locale.list(form.stand_ins) },
-    nobody_label: if form.sent_at is not none and form.stand_ins.is_empty() {
-      "Nobody"
-    } else {
-      none
+    status: Words {
+      label: status_label(form.status),
+      notes: if form.has_note { ["Has a note"] } else { [] },
     },
-    note_label: if form.has_note { "Has a note" } else { none },
+    stand_ins: if form.sent_at is none { none } else { stand_ins },
+    stand_in_order: if form.stand_ins.is_empty() { none } else { stand_ins.label },
   }
 }
 
@@ -65,9 +66,9 @@ view FormTable(summaries: List<FormSummary>) {
   live statuses = FormStatus.all.map(it => FilterOption { value: it.name, label: status_label(it) })
   live columns = [
     column("form.person.name", "Person", also_shows: ["form.person.job_title"]),
-    column("form.status", "Form", options: @statuses[..], also_shows: ["note_label"]),
+    column("form.status", "Form", options: @statuses[..], also_shows: ["status"]),
     column("form.sent_at", "Sent"),
-    column("stand_ins", "Stand-ins", cell_class: "wrap", also_shows: ["nobody_label"]),
+    column("stand_in_order", "Stand-ins", cell_class: "wrap", also_shows: ["stand_ins"]),
     column("form.duty_count", "Duties"),
   ]
   live rows = summaries.map(form => FormRow(form))
@@ -91,13 +92,13 @@ view FormTable(summaries: List<FormSummary>) {
         </a>
         "form.status" => {
           <FormStatusLabel status={form.status}/>
-          if row.note_label is some(label) { " " <span class="badge">{label}</span> }
+          for note in row.status.notes { " " <span class="badge">{note}</span> }
         }
         "form.sent_at" => {
           if form.sent_at is some(sent_at) { {locale.moment_date(sent_at)} }
         }
-        "stand_ins" => {
-          if (row.stand_ins else row.nobody_label) is some(names) { {names} }
+        "stand_in_order" => {
+          if row.stand_ins is some(words) { {words.label} }
         }
         else => "{@table.cell_text(row, field)}"
       }

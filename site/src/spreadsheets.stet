@@ -26,7 +26,7 @@ pub fn download_cases(cases: [Case]) {
       case.forbidden.pair.second,
       when_held(case),
       risk_label(case.forbidden.concern.risk),
-      status_label(case),
+      status_label(case.excepted_until is not none),
       date_cell(case.excepted_until),
     ])
   }
