@@ -4,7 +4,7 @@ import text_search
 import widgets/combobox
 import ../../src/duties { ListedDuty }
 import ../../src/state { Wording }
-import ./parts { Field, FormButtons, FormDialog }
+import ./parts { Field, FormButtons, FormDialog, fixed_key }
 
 pub view NewDutyDialog(areas: List<Text>, on.close) {
   var draft = Draft<Wording>.blank()
@@ -12,7 +12,7 @@ pub view NewDutyDialog(areas: List<Text>, on.close) {
   <FormDialog title="New duty" on.close={on.close()}>
     <form
       edits={edit @draft}
-      key={1}
+      key={fixed_key}
       on.submit={
         _ = await Server.duties.add(form)
         on.close()

@@ -8,7 +8,7 @@ import ../../src/pairs { ListedPair }
 import ../../src/state { Concern, Risk }
 import ./duty_parts { areas_of }
 import ./pair_parts { PairLabel, pair_title, risk_label }
-import ./parts { FormButtons, FormDialog }
+import ./parts { FormButtons, FormDialog, fixed_key }
 
 pub view NewPairDialog(duties: List<ListedDuty>, chosen: Pair?, on.close) {
   var draft = Draft.of(Concern { risk: :high })
@@ -16,7 +16,7 @@ pub view NewPairDialog(duties: List<ListedDuty>, chosen: Pair?, on.close) {
   <FormDialog title="New forbidden pair" on.close={on.close()}>
     <form
       edits={edit @draft}
-      key={1}
+      key={fixed_key}
       on.submit={
         await Server.pairs.forbid(form)
         on.close()

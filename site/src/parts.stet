@@ -3,6 +3,10 @@ import icons { Icon }
 import widgets/dialog
 import widgets/menus
 
+// A form that edits a draft has to say by its `key` which record it's for, and starts afresh when
+// that changes. This is for one that never moves on to another record, so any constant would do.
+pub const fixed_key = 1
+
 // An input and its label. If what's typed is refused, Stet puts the reason after the label, inside
 // the div.
 pub view Field(label: Str, ...input) {<div><label>{label} <input .../></label></div>}

@@ -4,7 +4,7 @@ import widgets/toasts
 import ../../src/people { Account }
 import ../../src/roles { Role }
 import ../../src/state { Profile }
-import ./parts { Field, FormButtons, FormDialog }
+import ./parts { Field, FormButtons, FormDialog, fixed_key }
 import ./person_parts { role_label }
 
 pub view InviteDialog(gives_roles: Bool, on.close) {
@@ -13,7 +13,7 @@ pub view InviteDialog(gives_roles: Bool, on.close) {
   <FormDialog title="Invitation" on.close={on.close()}>
     <form
       edits={edit @draft}
-      key={1}
+      key={fixed_key}
       on.submit={
         await Server.people.invite(form)
         toasts.show("They've been mailed a link to choose a password.", kind: :success)
