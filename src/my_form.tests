@@ -4,7 +4,7 @@ import server/scenarios { anonymous, becomes_true, kill, move_clock, start, wait
 import ./duties
 import ./main { play }
 import ./office {
-  Worker, add_duty, hand, hired, rename_duty, retire, reword, sign_in_by_form, signed_in,
+  Worker, add_duty, hand, hired, rename_duty, retire, reword, sign_in_by_form, sign_out, signed_in,
   standard_office,
 }
 import ./people
@@ -334,11 +334,6 @@ test "a split that hasn't been sent is in view after a reload, and stays open wh
 }
 
 // ## On a shared browser
-
-fn sign_out(tab: BrowserTab) {
-  tab.click("Your account")
-  tab.click("Sign out")
-}
 
 // A scene only sees the storage of whoever is signed in, so this looks once Ann is back.
 test "unsent changes leave the browser with their owner" with scenarios, test_tabs {

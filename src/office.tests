@@ -208,6 +208,11 @@ pub fn sign_in_by_form(tab: BrowserTab, name: Str, password: Str) {
   tab.click("Sign in")
 }
 
+pub fn sign_out(tab: BrowserTab) {
+  tab.click("Your account")
+  tab.click("Sign out")
+}
+
 // Gives the text of each row in the page's tables, without the initials in an avatar.
 pub fn rows(tab: BrowserTab, within: Str = "main") -> List<Text> {
   initials = tab.texts(css("tbody .avatar"))

@@ -164,7 +164,7 @@ test "a long suggestion goes on to a second page" with scenarios, test_tabs {
   })
 }
 
-// README.md gives this example.
+// README.md gives this as a limit.
 test "a split that exists can be missed" with scenarios, test_tabs {
   play(() => {
     (ida, ann, bo, cy) = (standard_office(), hired("Ann"), hired("Bo"), hired("Cy"))
